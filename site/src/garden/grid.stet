@@ -1,0 +1,67 @@
+// The tray is a grid of cells. Every length in the garden is measured in cells, with y pointing
+// down.
+import vectors
+
+pub const width = 768
+pub const height = 512
+pub const cell_count = width * height
+
+// Cells are numbered row by row, from the top left.
+pub type Cell = Int where 0 <= it < cell_count
+
+// A place or a direction. The cell in column x and row y has its middle at the point (x, y).
+pub type Point = vectors.Vec2<F64>
+
+pub fn point(x: F64, y: F64) -> Point { vectors.vec2(x, y) }
+
+pub fn direction(angle: F64) -> Point { point(angle.cos(), angle.sin()) }
+
+pub fn distance(from: Point, to: Point) -> F64 { (to - from).length() }
+
+pub fn cell_at(x: Int, y: Int) -> Cell {
+  require 0 <= x < width, 0 <= y < height
+
+  y * width + x
+}
+
+pub fn middle_of(cell: Cell) -> Point { point(F64(cell % width), F64(cell / width)) }
+
+// For a point outside the tray, this is the nearest cell along the rim.
+pub fn cell_nearest(place: Point) -> Cell {
+  x = place.x.round().to_int_clamped(0, width - 1)
+  y = place.y.round().to_int_clamped(0, height - 1)
+  cell_at(x, y)
+}
+
+// The nearest point that's at least `margin` inside the rim.
+pub fn inside_rim(place: Point, margin: F64 = 0.0) -> Point {
+  point(
+    place.x.clamp(margin, F64(width - 1) - margin),
+    place.y.clamp(margin, F64(height - 1) - margin),
+  )
+}
+
+// A rectangle of cells in the tray. It stops short of the column `right` and the row `bottom`.
+pub data Area { left: Column, top: Row, right: Column, bottom: Row }
+
+pub type Column = Int where 0 <= it <= width
+pub type Row = Int where 0 <= it <= height
+
+pub const whole_tray = Area { left: 0, top: 0, right: width, bottom: height }
+
+// The cells of the tray that are within `margin` of the rectangle with corners `a` and `b`.
+pub fn Area.spanning(a: Point, b: Point, margin: F64) -> Area {
+  Area {
+    left: (min(a.x, b.x) - margin).ceil().to_int_clamped(0, width),
+    top: (min(a.y, b.y) - margin).ceil().to_int_clamped(0, height),
+    right: ((max(a.x, b.x) + margin).floor() + 1.0).to_int_clamped(0, width),
+    bottom: ((max(a.y, b.y) + margin).floor() + 1.0).to_int_clamped(0, height),
+  }
+}
+
+pub fn Area.around(center: Point, margin: F64) -> Area { Area.spanning(center, center, margin) }
+
+expect Area.around(point(10.0, 20.5), 2.0) == Area { left: 8, top: 19, right: 13, bottom: 23 }
+expect Area.around(point(0.0, 511.0), 3.0) == Area { left: 0, top: 508, right: 4, bottom: 512 }
+expect cell_nearest(point(-40.0, 1.6)) == cell_at(0, 2)
+expect middle_of(cell_at(5, 7)) == point(5.0, 7.0)

@@ -1,0 +1,47 @@
+// A stone's shape, as it's seen from above.
+import ./grid { Area, Cell, Point, direction, middle_of }
+
+// No part of a stone is further from its center than this many times its radius.
+const longest_reach = 1.2
+
+// The seed chooses the lumps, so that no two stones look alike.
+pub data Stone { center: Point, radius: F64, seed: u16 }
+
+// How far the edge is from the center in one direction. The lumps are small enough to leave the
+// stone convex, so that a rake can follow its edge all the way round.
+pub fn Stone.radius_at(self, angle: F64) -> F64 {
+  seed = F64(@seed)
+  oval = 0.13 * (2.0 * angle + seed * 1.7).cos()
+  egg = 0.035 * (3.0 * angle + seed * 2.9).cos()
+  @radius * (1.0 + oval + egg)
+}
+
+pub fn Stone.edge_at(self, angle: F64) -> Point { @center + direction(angle) * @radius_at(angle) }
+
+// The direction that points straight out from the edge.
+pub fn Stone.outward_at(self, angle: F64) -> Point {
+  (@edge_at(angle - 0.01) - @edge_at(angle + 0.01)).perpendicular().normalize_or_zero()
+}
+
+// How far a point is beyond the edge, on the line from the center. It's negative inside the stone.
+pub fn Stone.gap_to(self, place: Point) -> F64 {
+  away = place - @center
+  away.length() - @radius_at(away.y.atan2(away.x))
+}
+
+pub fn Stone.reach(self) -> F64 { @radius * longest_reach }
+
+pub fn Stone.area(self, margin: F64) -> Area { Area.around(@center, @reach() + margin) }
+
+pub fn Stone.covers(self, cell: Cell) -> Bool {
+  place = middle_of(cell)
+  (place - @center).length_squared() <= @reach() * @reach() and @gap_to(place) <= 0.0
+}
+
+test "a stone lies within its reach, and its edge faces outward" (seed: u16, degrees: u16) {
+  stone = Stone { center: grid.point(100.0, 100.0), radius: 30.0, seed }
+  angle = F64(degrees).to_radians()
+  expect 24.0 < stone.radius_at(angle) < stone.reach()
+  expect stone.gap_to(stone.edge_at(angle)).abs() < 1e-6
+  expect stone.outward_at(angle).dot(direction(angle)) > 0.9
+}
