@@ -61,6 +61,15 @@ pub fn Area.spanning(a: Point, b: Point, margin: F64) -> Area {
 
 pub fn Area.around(center: Point, margin: F64) -> Area { Area.spanning(center, center, margin) }
 
+pub fn Area.grown(self, margin: u8) -> Area {
+  Area {
+    left: max(@left - margin, 0),
+    top: max(@top - margin, 0),
+    right: min(@right + margin, width),
+    bottom: min(@bottom + margin, height),
+  }
+}
+
 expect Area.around(point(10.0, 20.5), 2.0) == Area { left: 8, top: 19, right: 13, bottom: 23 }
 expect Area.around(point(0.0, 511.0), 3.0) == Area { left: 0, top: 508, right: 4, bottom: 512 }
 expect cell_nearest(point(-40.0, 1.6)) == cell_at(0, 2)
