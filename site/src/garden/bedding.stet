@@ -1,0 +1,77 @@
+// What the sand does when a stone is pressed into it, or lifted out.
+import ./grid { Area, Point, cell_at, cell_nearest, distance, inside_rim, middle_of }
+import ./mold { Spot, mold }
+import ./stone { Stone }
+import ./tray { Tray, level_depth }
+
+pub const most_stones = 9
+
+// Stones stand this far apart and this far from the rim, so that their sand has somewhere to go.
+const least_gap = 6.0
+
+// The sand that a stone pushes out lies in a low bank, which is this many radiuses wide.
+const bank_width = 1.5
+
+pub type Refusal = too_many_stones | stone_in_the_way
+
+// The nearest place to `center` where a stone of this size is clear of the rim.
+pub fn fitted(stone: Stone, center: Point) -> Stone {
+  Stone { ..stone, center: inside_rim(center, stone.reach() + least_gap) }
+}
+
+pub fn objection(tray: Tray, stone: Stone) -> Refusal? {
+  if tray.stones.size >= most_stones { return :too_many_stones }
+  if tray.stones.any(other => are_crowded(stone, other)) { return :stone_in_the_way }
+  none
+}
+
+fn are_crowded(a: Stone, b: Stone) -> Bool {
+  distance(a.center, b.center) < a.reach() + b.reach() + least_gap
+}
+
+// All the cells that change when this stone is set down or lifted.
+pub fn bank_area(stone: Stone) -> Area { stone.area(stone.radius * bank_width) }
+
+// The stone has to be `fitted`, and to meet no `objection`.
+pub fn set_down(edit tray: Tray, stone: Stone) {
+  spill = cell_nearest(stone.center + grid.point(stone.reach() + 2.0, 0.0))
+  bank = spots_around(tray, stone, (cell, nearness) => Spot {
+    cell,
+    wanted: F64(tray.grains[cell]),
+    share: nearness,
+  })
+
+  tray.add_stone(stone, spill)
+  mold(edit tray, bank.filter(spot => tray.is_open(spot.cell)))
+}
+
+// Takes a stone out, and brushes its bank back into the hollow.
+pub fn lift(edit tray: Tray, index: Int) -> Stone {
+  stone = tray.remove_stone(index)
+  hollow = spots_around(tray, stone, (cell, nearness) => Spot {
+    cell,
+    wanted: F64(level_depth) * nearness + F64(tray.grains[cell]) * (1.0 - nearness),
+    share: nearness,
+  })
+
+  mold(edit tray, hollow)
+  stone
+}
+
+// A spot for each open cell under a stone or its bank. Its nearness eases from 1 at the stone's
+// edge to 0 at the foot of the bank.
+fn spots_around(tray: Tray, stone: Stone, spot_for: fn(grid.Cell, F64) -> Spot) -> List<Spot> {
+  area = bank_area(stone)
+  var spots = List<Spot>()
+  for y in area.top..area.bottom {
+    for x in area.left..area.right {
+      cell = cell_at(x, y)
+      out = max(stone.gap_to(middle_of(cell)) / (stone.radius * bank_width), 0.0)
+      if out < 1.0 and tray.is_open(cell) {
+        spots.push(spot_for(cell, 1.0 - out * out * (3.0 - 2.0 * out)))
+      }
+    }
+  }
+
+  spots
+}

@@ -1,0 +1,36 @@
+import ./grid { point }
+
+const boulder = Stone { center: point(300.0, 200.0), radius: 30.0, seed: 4 }
+
+test "a stone's sand lies in a bank round it, and goes back when it's lifted" {
+  var tray = Tray()
+  set_down(edit tray, boulder)
+  expect tray.grains[cell_at(300, 200)] == 0
+  expect tray.grains[cell_at(300, 240)] > level_depth + 50
+  expect tray.grains[cell_at(300, 290)] == level_depth
+  expect tray.grains.all(count => count < 2 * level_depth)
+
+  expect lift(edit tray, 0) == boulder
+  expect tray.grains.all(count => (count - level_depth).abs() < 30)
+}
+
+test "a stone in a corner is moved clear of the rim" {
+  var tray = Tray()
+  stone = fitted(boulder, point(900.0, -50.0))
+  expect stone.center == point(725.0, 42.0)
+  set_down(edit tray, stone)
+  expect tray.stones == [stone]
+}
+
+test "a stone can't go on another, and a tenth can't go anywhere" {
+  var tray = Tray()
+  set_down(edit tray, boulder)
+  expect objection(tray, fitted(boulder, point(370.0, 200.0))) == :stone_in_the_way
+  for i in 1..most_stones {
+    stone = fitted(boulder, point(F64(i) * 80.0, 400.0))
+    expect objection(tray, stone) is none
+    set_down(edit tray, stone)
+  }
+
+  expect objection(tray, fitted(boulder, point(600.0, 100.0))) == :too_many_stones
+}
