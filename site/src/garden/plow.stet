@@ -1,0 +1,90 @@
+// What a moving tooth does to the sand. It scoops out a furrow, pushes that sand to either side,
+// and shoves a small heap along in front.
+import math { tau }
+import ./grid { Area, Cell, Point, cell_at }
+import ./mold { Spot, mold }
+import ./rake { Head, Pose, pitch }
+import ./tray { Tray, level_depth }
+
+// How far a fresh ridge stands above the sand's level, and a furrow below it, in grains. That's
+// steeper than sand can stand, so the ridges slump a little behind the rake.
+const relief = 84.0
+
+// A tooth moves the sand from this far behind it to this far ahead.
+const wake = 2.0
+const heap_length = 8.0
+
+// The last tooth on each side spills its ridge this far onto the sand beside the rake.
+const spill_width = 3.0
+
+// The teeth ride this many grains below the sand that's round them, which is what builds the heap.
+const bite = 22.0
+
+// A hand can't hold a rake perfectly level, so it only partly follows the lie of the sand.
+const leveling = 0.4
+
+// A cell near a tooth. `weight` falls from 1 to 0 at the outer edge of the rake.
+data Nearby { cell: Cell, ahead: F64, aside: F64, weight: F64 }
+
+// Drags each tooth through the sand, for a step of about one cell. Returns the area that changed.
+pub fn plow(edit tray: Tray, head: Head, from: Pose, to: Pose) -> Area {
+  for tooth in 0..head.teeth {
+    // In a tight turn, the teeth on the inside go backward.
+    travel = head.tooth_at(to, tooth) - head.tooth_at(from, tooth)
+    forward = if travel.dot(to.facing) < 0.0 { -1.0 } else { 1.0 }
+    mold(edit tray, furrow_shape(tray, cells_near(tray, head, to, tooth, forward)))
+  }
+
+  Area.around(to.center, head.half_span() + pitch + heap_length)
+}
+
+fn cells_near(tray: Tray, head: Head, pose: Pose, tooth: Int, forward: F64) -> List<Nearby> {
+  tip = head.tooth_at(pose, tooth)
+  (along, across) = (pose.facing * forward, pose.facing.perpendicular())
+  leftmost = -pitch / 2.0 - if tooth == 0 { spill_width } else { 0.0 }
+  rightmost = pitch / 2.0 + if tooth == head.teeth - 1 { spill_width } else { 0.0 }
+  area = Area.around(tip + along * ((heap_length - wake) / 2.0), pitch)
+
+  var cells = List<Nearby>()
+  for y in area.top..area.bottom {
+    for x in area.left..area.right {
+      (dx, dy) = (F64(x) - tip.x, F64(y) - tip.y)
+      ahead = dx * along.x + dy * along.y
+      aside = dx * across.x + dy * across.y
+      cell = cell_at(x, y)
+      if -wake <= ahead < heap_length and leftmost <= aside < rightmost and tray.is_open(cell) {
+        spilled = max(aside.abs() - pitch / 2.0, 0.0) / spill_width
+        cells.push(Nearby { cell, ahead, aside, weight: (1.0 - spilled) * (1.0 - spilled) })
+      }
+    }
+  }
+
+  cells
+}
+
+// Level with the tooth, the sand takes the shape of a furrow between two ridges. Further ahead it's
+// less and less disturbed, and that's where any spare sand piles up.
+fn furrow_shape(tray: Tray, cells: [Nearby]) -> List<Spot> {
+  level = riding_level(tray, cells)
+  cells.map(near => {
+    ahead = max(near.ahead / heap_length, 0.0)
+    pressed = near.weight * max(1.0 - 3.0 * ahead, 0.0)
+    furrow = level - relief * (tau * near.aside / pitch).cos()
+    Spot {
+      cell: near.cell,
+      wanted: furrow * pressed + F64(tray.grains[near.cell]) * (1.0 - pressed),
+      share: near.weight * ahead * (1.0 - ahead) * (1.0 - ahead),
+    }
+  })
+}
+
+fn riding_level(tray: Tray, cells: [Nearby]) -> F64 {
+  var grains = 0.0, weight = 0.0
+  for near in cells {
+    grains += F64(tray.grains[near.cell]) * near.weight
+    weight += near.weight
+  }
+
+  depth = if weight > 0.0 { grains / weight } else { 0.0 }
+  depth + (F64(level_depth) - depth) * leveling - bite
+}
