@@ -1,4 +1,5 @@
 // A stone's shape, as it's seen from above.
+import ./edge { Edge }
 import ./grid { Area, Cell, Point, direction, middle_of }
 
 // No part of a stone is further from its center than this many times its radius.
@@ -16,11 +17,25 @@ pub fn Stone.radius_at(self, angle: F64) -> F64 {
   @radius * (1.0 + oval + egg)
 }
 
-pub fn Stone.edge_at(self, angle: F64) -> Point { @center + direction(angle) * @radius_at(angle) }
+pub fn Stone.outline_at(self, angle: F64) -> Point {
+  @center + direction(angle) * @radius_at(angle)
+}
 
-// The direction that points straight out from the edge.
-pub fn Stone.outward_at(self, angle: F64) -> Point {
-  (@edge_at(angle - 0.01) - @edge_at(angle + 0.01)).perpendicular().normalize_or_zero()
+fn Stone.edge_at(self, angle: F64) -> Edge {
+  backward = @outline_at(angle - 0.01) - @outline_at(angle + 0.01)
+  Edge { at: @outline_at(angle), outward: backward.perpendicular().normalize_or_zero() }
+}
+
+// This starts on the line from the center, and slides along the edge until it faces `place`.
+pub fn Stone.edge_nearest(self, place: Point) -> Edge {
+  away = place - @center
+  var angle = away.y.atan2(away.x)
+  for _ in 0..4 {
+    edge = @edge_at(angle)
+    angle += edge.outward.cross(place - edge.at) / (@radius + 1.3 * max(edge.gap_to(place), 0.0))
+  }
+
+  @edge_at(angle)
 }
 
 // How far a point is beyond the edge, on the line from the center. It's negative inside the stone.
@@ -38,10 +53,16 @@ pub fn Stone.covers(self, cell: Cell) -> Bool {
   (place - @center).length_squared() <= @reach() * @reach() and @gap_to(place) <= 0.0
 }
 
-test "a stone lies within its reach, and its edge faces outward" (seed: u16, degrees: u16) {
+test "a stone lies within its reach" (seed: u16, degrees: u16) {
   stone = Stone { center: grid.point(100.0, 100.0), radius: 30.0, seed }
   angle = F64(degrees).to_radians()
   expect 24.0 < stone.radius_at(angle) < stone.reach()
-  expect stone.gap_to(stone.edge_at(angle)).abs() < 1e-6
-  expect stone.outward_at(angle).dot(direction(angle)) > 0.9
+  expect stone.gap_to(stone.outline_at(angle)).abs() < 1e-6
+}
+
+test "the nearest edge is as near as any on the outline" (seed: u16, degrees: u16, gap: u8) {
+  stone = Stone { center: grid.point(100.0, 100.0), radius: 30.0, seed }
+  place = stone.center + direction(F64(degrees).to_radians()) * (40.0 + F64(gap))
+  gaps = List.filled_by(720, i => grid.distance(place, stone.outline_at(F64(i) / 100.0)))
+  expect stone.edge_nearest(place).gap_to(place).is_near(gaps.min() else 0.0, 0.1)
 }

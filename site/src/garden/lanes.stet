@@ -1,0 +1,88 @@
+// Finds the lanes that a rake could follow from where it is.
+import ./edge { Edge }
+import ./garden { Garden }
+import ./grid { Point, height, point, width }
+import ./guides { Guide, Lane }
+import ./rake { Head, pitch }
+import ./towing
+
+// The first furrow runs this far from a stone or the rim.
+const standoff = 7.0
+
+// A lane that's further off than this is of no interest.
+const range = 40.0
+
+// A furrow's mark speaks for this much of the furrow on each side of it.
+const mark_reach = 5.0
+
+const rim = [
+  Edge { at: point(0.0, 0.0), outward: point(0.0, 1.0) },
+  Edge { at: point(0.0, 0.0), outward: point(1.0, 0.0) },
+  Edge { at: point(F64(width - 1), F64(height - 1)), outward: point(0.0, -1.0) },
+  Edge { at: point(F64(width - 1), F64(height - 1)), outward: point(-1.0, 0.0) },
+]
+
+// `aim` is the point that the rake is being drawn toward, and `course` is the way that the hand is
+// going.
+pub data Outlook { head: Head, aim: Point, hand: Point, course: Point, held: Guide? }
+
+pub fn lanes_in_sight(garden: Garden, outlook: Outlook) -> List<Lane> {
+  var lanes = List<Lane>()
+  for index, stone in garden.tray.stones {
+    lanes.push(outlook.lane_by_wall(:stone(index), stone.edge_nearest(outlook.aim)))
+  }
+
+  for side in rim { lanes.push(outlook.lane_by_wall(:rim, side)) }
+
+  // The rake can run beside an earlier stroke, or go over it again in the same furrows.
+  half_span = outlook.head.half_span()
+  for mark in garden.furrows.marks {
+    if not outlook.is_abreast_of(mark.edge) { continue }
+    for gap in [half_span + pitch, -half_span] {
+      lanes.push(outlook.lane(:furrow(mark.stroke), mark.edge.moved_out(gap), 0.0))
+    }
+  }
+
+  lanes.retain(lane => {
+    F64(lane.distance) < range and outlook.runs_along(lane) and outlook.fits_in(lane, garden)
+  })
+
+  lanes
+}
+
+// A hand that leans in toward a stone or the rim isn't pulling away from it.
+fn Outlook.lane_by_wall(self, guide: Guide, wall: Edge) -> Lane {
+  @lane(guide, wall.moved_out(@head.half_span() + standoff), @head.half_span())
+}
+
+// A point that's up to `leeway` on the inner side of the line counts as being on it.
+fn Outlook.lane(self, guide: Guide, line: Edge, leeway: F64) -> Lane {
+  Lane {
+    guide,
+    line,
+    distance: cells_off(line.gap_to(@aim), leeway),
+    stray: cells_off(line.gap_to(@hand), leeway),
+  }
+}
+
+fn cells_off(gap: F64, leeway: F64) -> Int { max(gap, max(-gap - leeway, 0.0)).to_int_clamped() }
+
+// This is asked of every mark at every step, so it's written out to save making vectors.
+fn Outlook.is_abreast_of(self, mark: Edge) -> Bool {
+  (dx, dy) = (@aim.x - mark.at.x, @aim.y - mark.at.y)
+  (dx * mark.outward.y - dy * mark.outward.x).abs() <= mark_reach
+    and dx * dx + dy * dy < 80.0 * 80.0
+}
+
+// What the hand is cutting across is no guide. A stone catches the rake from a wider angle, since
+// it's hard to meet a curve squarely.
+fn Outlook.runs_along(self, lane: Lane) -> Bool {
+  widest_sine = if lane.guide is :stone(_) { 0.7 } else { 0.38 }
+  @held == lane.guide or lane.line.outward.dot(@course).abs() <= widest_sine
+}
+
+// Nor is a lane that's blocked, or that's off the sand.
+fn Outlook.fits_in(self, lane: Lane, garden: Garden) -> Bool {
+  place = lane.line.foot_of(@aim)
+  grid.distance(place, grid.inside_rim(place)) < 1.0 and towing.has_room(garden, @head, place)
+}

@@ -1,0 +1,128 @@
+// One pull of the rake, from when the hand comes down until it lifts.
+//
+// The hand leads a point called the aim, which eases onto the lane of a guide, or back to the hand
+// when there's none. The rake's head trails after the aim.
+import ./furrows { mark_spacing }
+import ./garden { Garden }
+import ./grid { Point, distance }
+import ./guides { Guide, Lane }
+import ./lanes { Outlook, lanes_in_sight }
+import ./rake { Head, Pose, Rake }
+import ./towing { leash }
+
+// The hand's course is the direction to it from a point that trails this far behind.
+const course_length = 12.0
+
+// For each cell that the hand moves, the aim closes this much of the gap to where it belongs.
+const easing = 0.07
+
+// The most steps that the head takes for each of the hand's, when it has fallen behind.
+const hurry = 12
+
+pub type Stroke {
+  number: Int,
+  head: Head,
+  hand: Point,
+  trail: Point,
+  aim: Point,
+  pub readonly lane: Lane? = none,
+  // This is none until the hand has shown which way it's going.
+  pub readonly rake: Rake? = none,
+  pub readonly is_stuck: Bool = false,
+  // A rake can be pushed as well as pulled.
+  is_pushed: Bool = false,
+  unmarked_length: F64 = mark_spacing,
+}
+
+pub fn Stroke.new(number: Int, head: Head, hand: Point) -> Stroke {
+  Stroke { number, head, hand, trail: hand, aim: hand }
+}
+
+pub fn Stroke.guide(self) -> Guide? { @lane?.guide }
+
+// Moves the hand in a straight line, a cell at a time, so that a quick stroke comes out the same as
+// a slow one.
+pub fn Stroke.pull(edit self, edit garden: Garden, to: Point, is_guided: Bool = true) {
+  while distance(@hand, to) >= 1.0 {
+    step = (to - @hand).normalize_or_zero()
+    @hand += step
+    course = (@hand - @trail).normalize_or_zero()
+    if distance(@trail, @hand) > course_length {
+      @trail = @hand - course * course_length
+      if @rake is none { @come_down(garden, course, is_guided) }
+    }
+
+    if @rake is not none {
+      @steer(garden, step, course, is_guided)
+      @tow(edit garden)
+    }
+  }
+}
+
+// The rake comes down where the hand set out from, and is already in line if there's a guide there.
+fn Stroke.come_down(edit self, garden: Garden, course: Point, is_guided: Bool) {
+  @is_stuck = true
+  start = towing.place_with_room(garden, @head, @trail) else return
+  outlook = Outlook { head: @head, aim: start, hand: start, course, held: none }
+  @lane = if is_guided { lane_for(garden, outlook) } else { none }
+  pose = match @lane {
+    some(lane) => Pose { center: lane.line.foot_of(start), facing: lane.line.along(course) }
+    none => Pose { center: start, facing: towing.turned_aside(garden, @head, start, course) }
+  }
+
+  @aim = pose.center
+  @rake = Rake.lower(@head, pose, garden.tray)
+  @is_stuck = @rake is none
+}
+
+fn lane_for(garden: Garden, outlook: Outlook) -> Lane? {
+  guides.choose(lanes_in_sight(garden, outlook), outlook.held)
+}
+
+fn Stroke.steer(edit self, garden: Garden, step: Point, course: Point, is_guided: Bool) {
+  outlook = Outlook { head: @head, aim: @aim, hand: @hand, course, held: @guide() }
+  @lane = if is_guided { lane_for(garden, outlook) } else { none }
+  if @lane is some(lane) {
+    // Along the lane, the aim keeps up with the hand. Across it, only the lane counts.
+    along = lane.line.along(course)
+    @aim += along * (@hand - @aim).dot(along).clamp(-2.0, 2.0)
+    @aim = @aim.mix(lane.line.foot_of(@aim), easing)
+  } else {
+    @aim = (@aim + step).mix(@hand, easing)
+  }
+}
+
+fn Stroke.tow(edit self, edit garden: Garden) {
+  for _ in 0..hurry {
+    rake = @rake else return
+    if distance(rake.pose.center, @aim) <= leash { return }
+    @is_stuck = not @take_step(edit garden, rake)
+    if @is_stuck { return }
+  }
+}
+
+// Returns false if something is in the way.
+fn Stroke.take_step(edit self, edit garden: Garden, take rake: Rake) -> Bool {
+  from = rake.pose
+  if @turned_if_pushed(from).facing.dot((@aim - from.center).normalize_or_zero()) < -0.6 {
+    @is_pushed = not @is_pushed
+  }
+
+  onward = towing.next_pose(garden, @head, @turned_if_pushed(from), @aim) else return false
+  if not rake.move_to(@turned_if_pushed(onward), garden.tray) { return false }
+  garden.drag_teeth(@head, from, rake.pose)
+  @rake = rake
+
+  @unmarked_length += distance(from.center, onward.center)
+  if @unmarked_length >= mark_spacing {
+    @unmarked_length = 0.0
+    garden.record_furrows(@number, @head, onward)
+  }
+
+  true
+}
+
+// Converts between a pose that faces along the handle and one that faces the way that it's going.
+fn Stroke.turned_if_pushed(self, pose: Pose) -> Pose {
+  if @is_pushed { Pose { ..pose, facing: -pose.facing } } else { pose }
+}

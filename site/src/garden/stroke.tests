@@ -1,0 +1,141 @@
+import ./grid { cell_at, direction, point }
+import ./stone { Stone }
+import ./tray { grain_total, level_depth }
+
+const boulder = Stone { center: point(400.0, 250.0), radius: 30.0, seed: 3 }
+
+fn garden_with(stones: [Stone]) -> Garden {
+  var garden = Garden()
+  for stone in stones { expect garden.set_stone(stone) is none }
+  garden
+}
+
+// Where the rake was, and what it followed, when the hand reached a point of its path.
+data Snapshot { center: Point, guide: Guide? }
+
+fn rake_along(edit garden: Garden, number: Int, path: [Point]) -> List<Snapshot> {
+  var stroke = Stroke(number, :medium, path[0])
+  var seen = List<Snapshot>()
+  for hand in path {
+    stroke.pull(edit garden, hand)
+    if stroke.rake is some(rake) {
+      seen.push(Snapshot { center: rake.pose.center, guide: stroke.guide() })
+    }
+  }
+
+  seen
+}
+
+// A line from x = 100 to 500, drawn by a hand that wanders up and down.
+fn shaky_line(y: F64, shake: F64) -> List<Point> {
+  List.filled_by(101, i => point(100.0 + 4.0 * F64(i), y + shake * (F64(i) / 9.0).sin()))
+}
+
+fn shaky_circle(radius: F64) -> List<Point> {
+  List.filled_by(140, i => {
+    boulder.center + direction(F64(i) / 20.0) * (radius + 7.0 * (F64(i) / 6.0).sin())
+  })
+}
+
+test "in open sand, the rake goes where the hand goes" {
+  var garden = Garden()
+  seen = rake_along(edit garden, 0, shaky_line(200.0, 10.0))
+  expect seen.all(it => it.guide is none)
+  expect seen.any(it => it.center.y > 208.0) and seen.any(it => it.center.y < 192.0)
+}
+
+test "a shaky hand beside an earlier stroke makes even ripples" {
+  var garden = Garden()
+  _ = rake_along(edit garden, 0, shaky_line(200.0, 0.0))
+  seen = rake_along(edit garden, 1, shaky_line(255.0, 10.0))
+  expect seen[..85].all(it => it.guide == :furrow(0) and it.center.y.is_near(250.0, 0.3))
+
+  garden.settle_fully()
+  for y in 180..=270 by 10 {
+    expect garden.tray.grains[cell_at(300, y)] < level_depth - 50
+    expect garden.tray.grains[cell_at(300, y + 5)] > level_depth + 35
+  }
+}
+
+test "a rake that drifts up to a furrow eases into line, with no jerk" {
+  var garden = Garden()
+  _ = rake_along(edit garden, 0, shaky_line(200.0, 0.0))
+  path = List.filled_by(90, i => point(100.0 + 4.0 * F64(i), max(290.0 - 0.6 * F64(i), 262.0)))
+  seen = rake_along(edit garden, 1, path)
+  expect seen[0].guide is none and seen[seen.size - 1].center.y.is_near(250.0, 0.3)
+  for i in 1..seen.size { expect (seen[i].center.y - seen[i - 1].center.y).abs() < 2.2 }
+}
+
+test "a shaky hand makes an even ring round a stone, and then another round that" {
+  var garden = garden_with([boulder])
+  for (number, radius, gap) in [(0, 60.0, 27.0), (1, 110.0, 77.0)] {
+    for it in rake_along(edit garden, number, shaky_circle(radius)) {
+      expect boulder.edge_nearest(it.center).gap_to(it.center).is_near(gap, 1.5)
+    }
+  }
+}
+
+test "a ring stays with its stone as it crosses straight furrows" {
+  var garden = Garden()
+  for row in 0..5 {
+    _ = rake_along(edit garden, row, shaky_line(150.0 + 50.0 * F64(row), 0.0))
+  }
+
+  expect garden.set_stone(boulder) is none
+  expect rake_along(edit garden, 5, shaky_circle(60.0)).all(it => it.guide == :stone(0))
+}
+
+test "the rake lets go when the hand clearly pulls away, and not before" {
+  var garden = Garden()
+  _ = rake_along(edit garden, 0, shaky_line(200.0, 0.0))
+  path = [point(120.0, 250.0), point(200.0, 250.0), point(260.0, 272.0), point(400.0, 340.0)]
+  seen = rake_along(edit garden, 1, path)
+  expect seen.map(it => it.guide) == [some(:furrow(0)), some(:furrow(0)), none]
+  expect seen[1].center.y.is_near(250.0, 0.3)
+  expect distance(seen[2].center, path[3]) < leash + 2.0
+}
+
+test "a furrow that has been raked out is no longer a guide" {
+  var garden = Garden()
+  _ = rake_along(edit garden, 0, shaky_line(200.0, 0.0))
+  _ = rake_along(edit garden, 1, [point(300.0, 100.0), point(300.0, 320.0)])
+  expect not garden.furrows.marks.any(mark => mark.stroke == 0 and 276.0 < mark.edge.at.x < 324.0)
+}
+
+test "a rake that's pulled straight at a stone goes round it" {
+  var garden = garden_with([boulder])
+  path = List.filled_by(100, i => point(250.0 + 3.0 * F64(i), 250.0))
+  seen = rake_along(edit garden, 0, path)
+  expect seen.all(it => boulder.gap_to(it.center) > 23.0)
+  expect distance(seen[seen.size - 1].center, path[99]) < leash + 2.0
+}
+
+test "a rake sticks in a gap that's too narrow, and can be pushed back out" {
+  var garden = garden_with([boulder, Stone { ..boulder, center: point(400.0, 340.0) }])
+  var stroke = Stroke(0, :wide, point(250.0, 295.0))
+  stroke.pull(edit garden, point(550.0, 295.0))
+  expect stroke.is_stuck and (stroke.rake?.pose.center.x else 999.0) < 400.0
+  stroke.pull(edit garden, point(200.0, 295.0))
+  expect not stroke.is_stuck and (stroke.rake?.pose.center.x else 999.0) < 225.0
+}
+
+test "however the hand moves, no tooth is near a stone and no grain is lost" (
+  head: Head,
+  start: (u8, u8),
+  path: [(u8, u8); 4],
+) {
+  var garden = garden_with([boulder, Stone { center: point(330.0, 310.0), radius: 18.0, seed: 8 }])
+  var stroke = Stroke(0, head, point(270.0 + F64(start.0), 130.0 + F64(start.1)))
+  for (x, y) in path {
+    to = point(270.0 + F64(x), 130.0 + F64(y))
+    while distance(stroke.hand, to) >= 2.0 {
+      stroke.pull(edit garden, stroke.hand + (to - stroke.hand).normalize_or_zero() * 1.5)
+      rake = stroke.rake else continue
+      for tooth in 0..head.teeth {
+        expect garden.tray.stones.all(stone => stone.gap_to(head.tooth_at(rake.pose, tooth)) > 2.0)
+      }
+    }
+  }
+
+  expect garden.tray.grains.sum() == grain_total
+}

@@ -1,0 +1,64 @@
+// How a rake trails after the point that it's being drawn toward, and finds its way round things.
+// This only proposes each pose. `Rake.move_to` has the last word.
+import ./garden { Garden }
+import ./grid { Point, direction, inside_rim }
+import ./rake { Head, Pose }
+
+// The head trails this far behind, which smooths out the tremor of a hand.
+pub const leash = 20.0
+
+// The head keeps room to turn, with this much to spare beyond its last tooth.
+const spare_room = 4.5
+
+// It starts to turn aside when it's this far from running out of room.
+const warning = 18.0
+
+fn room_needed(head: Head) -> F64 { head.half_span() + spare_room }
+
+pub fn has_room(garden: Garden, head: Head, place: Point) -> Bool {
+  room = room_needed(head)
+  garden.obstacles_near(place, room).all(edge => edge.gap_to(place) > room - 0.5)
+}
+
+// The nearest place where the head has room, if there's one close by.
+pub fn place_with_room(garden: Garden, head: Head, wanted: Point) -> Point? {
+  room = room_needed(head)
+  var place = inside_rim(wanted)
+  for edge in garden.obstacles_near(place, room) {
+    place = inside_rim(place + edge.outward * max(room - edge.gap_to(place), 0.0))
+  }
+
+  if has_room(garden, head, place) { place } else { none }
+}
+
+// The pose after a step of up to one cell toward `aim`, or none if the rake can get no nearer. Both
+// poses face the way that the rake is going.
+pub fn next_pose(garden: Garden, head: Head, pose: Pose, aim: Point) -> Pose? {
+  toward = (aim - pose.center).normalize_or_zero()
+  wanted = turned_aside(garden, head, pose.center, toward)
+  if wanted.dot(toward) < 0.15 { return none }
+
+  // This turn puts the head on a circle through `aim`, so it follows a curve without cutting
+  // inside. If it's facing well away, it slows down and pivots.
+  error = pose.facing.cross(wanted).atan2(pose.facing.dot(wanted))
+  sharpest = 1.0 / max(head.half_span(), leash)
+  facing = pose.facing.rotate(direction((2.0 * error / leash).clamp(-sharpest, sharpest)))
+  stride = (2.0 - 1.7 * error.abs()).clamp(0.0, 1.0)
+  center = try place_with_room(garden, head, pose.center + facing * stride)
+  if (center - pose.center).dot(facing) < 0.3 * stride - 1e-9 { return none }
+
+  Pose { center, facing: facing.normalize_or_zero() }
+}
+
+// Bends a course, more and more as it nears an obstacle, until it runs along the obstacle's edge.
+pub fn turned_aside(garden: Garden, head: Head, place: Point, toward: Point) -> Point {
+  var course = toward
+  for edge in garden.obstacles_near(place, room_needed(head) + warning) {
+    steepest = ((edge.gap_to(place) - room_needed(head)) / warning).clamp(0.0, 1.0).sqrt()
+    if -course.dot(edge.outward) > steepest {
+      course = edge.along(course) * (1.0 - steepest * steepest).sqrt() - edge.outward * steepest
+    }
+  }
+
+  course
+}
