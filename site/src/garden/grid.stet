@@ -61,6 +61,10 @@ pub fn Area.spanning(a: Point, b: Point, margin: F64) -> Area {
 
 pub fn Area.around(center: Point, margin: F64) -> Area { Area.spanning(center, center, margin) }
 
+pub fn Area.overlaps(self, other: Area) -> Bool {
+  @left < other.right and other.left < @right and @top < other.bottom and other.top < @bottom
+}
+
 pub fn Area.grown(self, margin: u8) -> Area {
   Area {
     left: max(@left - margin, 0),
