@@ -1,6 +1,6 @@
 // Gives a patch of sand a new shape, using only the grains that are already in it.
 import ./grid { Cell }
-import ./tray { Tray, grain_total }
+import ./tray { Grains, Tray, grain_total }
 
 // One cell of a shape. A patch seldom holds just the sand that its shape asks for, so each cell
 // takes some of what's over, or goes without some of what's lacking, in proportion to its `share`.
@@ -22,7 +22,7 @@ pub fn mold(edit tray: Tray, spots: [Spot]) {
 }
 
 // How many grains each spot should end up with.
-fn fitted_counts(tray: Tray, spots: [Spot]) -> List<Int> {
+fn fitted_counts(tray: Tray, spots: [Spot]) -> List<Grains> {
   var spare = 0.0, shares = 0.0
   for spot in spots {
     spare += F64(tray.grains[spot.cell]) - spot.wanted
@@ -32,7 +32,7 @@ fn fitted_counts(tray: Tray, spots: [Spot]) -> List<Int> {
   spare_per_share = if shares > 0.0 { spare / shares } else { 0.0 }
 
   // What's lost to rounding is carried to the next spot, so that it can't add up to a lump.
-  var counts = List<Int>(), carried = 0.0
+  var counts = List<Grains>(), carried = 0.0
   for spot in spots {
     exact = spot.wanted + spot.share * spare_per_share + carried
     count = exact.round().to_int_clamped(0, grain_total)

@@ -1,6 +1,6 @@
 // Sand slides downhill wherever it's steeper than it can stand.
-import ./grid { Area, Cell, cell_at, height, width }
-import ./tray { Tray }
+import ./grid { Area, Cell, Column, Row, cell_at, height, width }
+import ./tray { Grains, Tray }
 
 // The most that a cell can stand above its neighbor, in grains. Both come to about 35 degrees.
 pub const steepest_side = 45
@@ -18,7 +18,7 @@ pub fn slump(edit tray: Tray, area: Area) -> Bool {
 }
 
 // Each pair of neighbors is visited from the one that comes first in the grid.
-fn slide_around(edit tray: Tray, x: Int, y: Int) -> Int {
+fn slide_around(edit tray: Tray, x: Column, y: Row) -> Int {
   cell = cell_at(x, y)
   var moved = 0
   if x + 1 < width { moved += slide(edit tray, cell, cell + 1, steepest_side) }
@@ -31,11 +31,12 @@ fn slide_around(edit tray: Tray, x: Int, y: Int) -> Int {
   moved
 }
 
-fn slide(edit tray: Tray, a: Cell, b: Cell, steepest: Int) -> Int {
+fn slide(edit tray: Tray, a: Cell, b: Cell, steepest: Grains) -> Grains {
   drop = tray.grains[a] - tray.grains[b]
   excess = drop.abs() - steepest
   if excess <= 0 { return 0 }
 
-  sliding = excess / 3 + 1
+  // Once sand starts to slide, it runs on to a slightly gentler slope than it could have stood at.
+  sliding = excess / 3 + 3
   if drop > 0 { tray.shift(a, b, sliding) } else { tray.shift(b, a, sliding) }
 }

@@ -10,15 +10,16 @@ pub const grains_per_length = 64
 pub const level_depth = 220
 pub const grain_total = level_depth * cell_count
 
+pub type Grains = Int where 0 <= it <= grain_total
+
 pub type Tray {
-  pub readonly grains: List<Int>,
+  pub readonly grains: List<Grains>,
   pub readonly stones: List<Stone>,
   is_covered: List<Bool>,
 }
   claim @grains.size == cell_count and @is_covered.size == cell_count
-  // The tray always holds exactly the same number of grains, and no cell is in debt.
+  // The tray always holds exactly the same number of grains.
   claim @grains.sum() == grain_total
-  claim every count in @grains { count >= 0 }
   // No sand is under a stone.
   claim every cell in 0..cell_count {
     if is_under(@stones, cell) { @grains[cell] == 0 }
@@ -52,7 +53,7 @@ pub fn Tray.is_open(self, cell: Cell) -> Bool {
 
 // Moves `wanted` grains from one cell to another, or as many as there are. It moves none onto a
 // stone. Returns the number that moved.
-pub fn Tray.shift(edit self, from: Cell, to: Cell, wanted: Size) -> ignorable Int {
+pub fn Tray.shift(edit self, from: Cell, to: Cell, wanted: Grains) -> ignorable Grains {
   claim result == if from != to and old @is_open(to) { min(wanted, old @grains[from]) } else { 0 }
   claim @grains[from] == old @grains[from] - result and @grains[to] == old @grains[to] + result
   claim every cell in 0..cell_count {

@@ -15,12 +15,12 @@ pub data Light { toward: Point, slope: F64, sun: Color, sky: Color }
 
 // The bearing and the elevation are in degrees. A bearing of 0 is to the right, and -90 is up.
 table Phase | label: Str  | hour: F64 | bearing: F64 | elevation: F64 | sun: Color              | sky: Color {
-  dawn      | "Dawn"      | 6.0       | -22.0        | 11.0           | color(0.80, 0.50, 0.40) | color(0.24, 0.23, 0.33)
-  morning   | "Morning"   | 9.0       | -50.0        | 22.0           | color(0.66, 0.59, 0.47) | color(0.28, 0.30, 0.36)
-  noon      | "Noon"      | 12.5      | -90.0        | 48.0           | color(0.62, 0.60, 0.54) | color(0.34, 0.35, 0.38)
-  afternoon | "Afternoon" | 16.5      | -132.0       | 21.0           | color(0.70, 0.58, 0.42) | color(0.27, 0.27, 0.32)
-  dusk      | "Dusk"      | 19.5      | -158.0       | 11.0           | color(0.85, 0.44, 0.19) | color(0.17, 0.15, 0.22)
-  moonlight | "Moonlight" | 22.0      | -125.0       | 16.0           | color(0.13, 0.21, 0.36) | color(0.02, 0.035, 0.08)
+  dawn      | "Dawn"      | 6.0       | -22.0        | 12.0           | color(0.66, 0.47, 0.41) | color(0.29, 0.27, 0.36)
+  morning   | "Morning"   | 9.0       | -50.0        | 24.0           | color(0.58, 0.56, 0.50) | color(0.34, 0.35, 0.39)
+  noon      | "Noon"      | 12.5      | -90.0        | 48.0           | color(0.58, 0.58, 0.55) | color(0.41, 0.41, 0.43)
+  afternoon | "Afternoon" | 16.5      | -125.0       | 23.0           | color(0.60, 0.55, 0.46) | color(0.35, 0.32, 0.32)
+  dusk      | "Dusk"      | 19.5      | -152.0       | 12.0           | color(0.76, 0.44, 0.22) | color(0.21, 0.165, 0.22)
+  moonlight | "Moonlight" | 22.0      | -125.0       | 18.0           | color(0.14, 0.21, 0.35) | color(0.028, 0.045, 0.095)
 }
 
 pub fn light_at(hour: Hour) -> Light {
@@ -58,7 +58,7 @@ pub fn to_byte(energy: F64) -> u8 {
   u8((max(eased, 0.0).sqrt() * 255.0).to_int_clamped(0, 255))
 }
 
-expect light_at(6.0).toward.x > 0.9 and light_at(19.5).toward.x < -0.9
-expect light_at(12.5).slope > 1.0 and light_at(19.5).slope < 0.2
+expect light_at(6.0).toward.x > 0.9 and light_at(19.5).toward.x < -0.8
+expect light_at(12.5).slope > 1.0 and light_at(19.5).slope < 0.25
 expect light_at(9.0).falling_on(0.0, 0.0).is_near(1.0, 1e-9)
 expect name_of(17.0) == "Afternoon" and name_of(22.0) == "Moonlight"

@@ -1,33 +1,33 @@
 // Works out the color of the sand in each cell, from its slope and the shadows that fall on it.
-import ../garden/grid { Area, cell_at, height, width }
+import ../garden/grid { Area, Cell, cell_at, cell_count, width }
 import ../garden/stone { Stone }
 import ../garden/tray { Tray, grains_per_length }
 import ./light { Light, color, to_byte }
 import ./shadows { Shadow, sun_over_rim }
 
-const sand_color = color(0.78, 0.715, 0.61)
+const sand_color = color(0.76, 0.71, 0.615)
 
 const length_per_grain = 1.0 / F64(grains_per_length)
 
 // A ridge's shadow is found by looking toward the sun, at the sand that's this far away.
-const lookout_distances = [2.0, 3.5, 5.0, 7.5, 11.0]
+const lookout_distances = [2.0, 3.5, 5.5, 9.0]
 
 // A change to the sand can alter the color of cells this far away.
-pub const influence = 12
+pub const influence = 10
 
-data Lookout { dx: Int, dy: Int, slope_per_grain: F64 }
+// The difference between the numbers of two cells that are near each other.
+type Offset = Int where -cell_count < it < cell_count
+
+data Lookout { offset: Offset, per_length: F64 }
 
 // All that the color of the sand depends on, apart from its depth.
-pub type Lighting { pub readonly light: Light, lookouts: List<Lookout>, shadows: List<Shadow> }
+pub type Lighting { light: Light, lookouts: List<Lookout>, shadows: List<Shadow> }
 
 pub fn Lighting.new(light: Light, stones: [Stone]) -> Lighting {
   lookouts = lookout_distances.map(distance => {
-    offset = (light.toward * distance).map(F64.round)
-    Lookout {
-      dx: offset.x.to_int_clamped(),
-      dy: offset.y.to_int_clamped(),
-      slope_per_grain: length_per_grain / offset.length(),
-    }
+    step = (light.toward * distance).map(F64.round)
+    offset = (step.y * F64(width) + step.x).to_int_clamped()
+    Lookout { offset, per_length: 1.0 / step.length() }
   })
 
   Lighting { light, lookouts, shadows: stones.map(stone => Shadow.of(stone, light)) }
@@ -41,8 +41,8 @@ pub fn Lighting.paint(self, edit pixels: [u8], tray: Tray, area: Area) {
     for x in area.left..area.right {
       cell = cell_at(x, y)
       depth = F64(tray.grains[cell]) * length_per_grain
-      var sun = @sun_on_slope(tray, x, y) * sun_over_rim(@light, F64(x), F64(y), depth)
-      var sky = open_sky(tray, x, y)
+      var sun = @sun_on_slope(tray, cell) * sun_over_rim(@light, F64(x), F64(y), depth)
+      var sky = open_sky(tray, cell)
       for shadow in shadows {
         sun *= shadow.sun_at(@light, F64(x), F64(y), depth)
         sky *= shadow.sky_at(F64(x), F64(y))
@@ -56,29 +56,29 @@ pub fn Lighting.paint(self, edit pixels: [u8], tray: Tray, area: Area) {
   }
 }
 
-fn Lighting.sun_on_slope(self, tray: Tray, x: Int, y: Int) -> F64 {
-  rise_x = (rise_to(tray, x, y, 1, 0) - rise_to(tray, x, y, -1, 0)) * length_per_grain / 2.0
-  rise_y = (rise_to(tray, x, y, 0, 1) - rise_to(tray, x, y, 0, -1)) * length_per_grain / 2.0
+fn Lighting.sun_on_slope(self, tray: Tray, cell: Cell) -> F64 {
+  rise_x = (rise(tray, cell, 1) - rise(tray, cell, -1)) / 2.0
+  rise_y = (rise(tray, cell, width) - rise(tray, cell, -width)) / 2.0
   var skyline = -1.0
   for lookout in @lookouts {
-    skyline = max(skyline, rise_to(tray, x, y, lookout.dx, lookout.dy) * lookout.slope_per_grain)
+    skyline = max(skyline, rise(tray, cell, lookout.offset) * lookout.per_length)
   }
 
-  @light.falling_on(rise_x, rise_y) * ((@light.slope - skyline) / 0.2 + 0.5).clamp(0.0, 1.0)
+  @light.falling_on(rise_x, rise_y) * ((@light.slope - skyline) / 0.3 + 0.55).clamp(0.0, 1.0)
 }
 
 // The floor of a furrow sees less of the sky than the top of a ridge does.
-fn open_sky(tray: Tray, x: Int, y: Int) -> F64 {
-  walls = rise_to(tray, x, y, 3, 0)
-    + rise_to(tray, x, y, -3, 0)
-    + rise_to(tray, x, y, 0, 3)
-    + rise_to(tray, x, y, 0, -3)
-  (1.0 - walls * 0.0011).clamp(0.6, 1.25)
+fn open_sky(tray: Tray, cell: Cell) -> F64 {
+  across = rise(tray, cell, 3) + rise(tray, cell, -3)
+  down = rise(tray, cell, 3 * width) + rise(tray, cell, -3 * width)
+  (1.0 - (across + down) * 0.075).clamp(0.6, 1.3)
 }
 
-// How many more grains a nearby cell has. The rim and the stones count as level.
-fn rise_to(tray: Tray, x: Int, y: Int, dx: Int, dy: Int) -> F64 {
-  if not (0 <= x + dx < width and 0 <= y + dy < height) { return 0.0 }
-  there = cell_at(x + dx, y + dy)
-  if tray.is_open(there) { F64(tray.grains[there] - tray.grains[cell_at(x, y)]) } else { 0.0 }
+// How much higher the sand is in a nearby cell. A stone, where there's no sand, counts as level.
+// Looking past the left or right rim finds the far side of the tray, but the rim's shadow hides
+// that.
+fn rise(tray: Tray, cell: Cell, offset: Offset) -> F64 {
+  there = cell + offset
+  if not 0 <= there < cell_count or tray.grains[there] == 0 { return 0.0 }
+  F64(tray.grains[there] - tray.grains[cell]) * length_per_grain
 }

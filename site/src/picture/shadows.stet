@@ -4,7 +4,7 @@ import ../garden/stone { Stone }
 import ./light { Light }
 
 // How far the rim and a stone stand above the floor of the tray, in cells and in radiuses.
-const rim_height = 8.0
+const rim_height = 7.0
 const stone_height = 0.7
 
 // A stone, seen from the sun as an oval that's twice `half_width` across.
@@ -46,5 +46,5 @@ pub fn Shadow.sky_at(self, x: F64, y: F64) -> F64 {
 pub fn sun_over_rim(light: Light, x: F64, y: F64, depth: F64) -> F64 {
   from_side = if light.toward.x < 0.0 { x } else { F64(width - 1) - x }
   run = min(from_side / max(light.toward.x.abs(), 0.01), y / max(-light.toward.y, 0.01))
-  (run * light.slope + depth - rim_height + 0.5).clamp(0.0, 1.0)
+  ((run * light.slope + depth - rim_height) / 1.6 + 0.5).clamp(0.0, 1.0)
 }
