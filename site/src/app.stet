@@ -1,35 +1,26 @@
-import browser
-import ./garden/garden { Garden }
-import ./garden/grid { Point }
-import ./picture/layout { Layout }
-import ./picture/light { light_at }
-import ./picture/painter { Painter }
-import ./play { Play }
+import ./controls
+import ./stage { Stage }
+import ./state
 
-var play = Play(Garden())
-
-fn place_of(event: PointerEvent) -> Point {
-  Layout { width: event.width, height: event.height }.place_at(event.x, event.y)
-}
-
-fn animate(canvas: HTMLCanvasElement) {
-  var painter = Painter(canvas.get_context("2d") else return)
-  loop {
-    changes = @play.advance()
-    painter.draw(@play.garden.tray, changes, @play.scene(), light_at(16.5))
-    _ = await Window.next_frame()
-  }
+live caption = match state.play.guide() {
+  _ if state.play.is_stuck() => "There's no room for the rake there."
+  some(:stone(_)) => "Following a stone."
+  some(:furrow(_)) => "Following a furrow."
+  some(:rim) => "Following the rim."
+  none if state.play.is_pressing() => "Following your hand."
+  none => "Drag through the sand. Beside a stone or a furrow, the rake eases into line."
 }
 
 view Page() {
-  <canvas
-    width="1137"
-    height="778"
-    role="img"
-    aria-label="A tray of sand"
-    on.pointerdown={@play.press(:medium, place_of(event))}
-    on.pointermove={@play.move_to(place_of(event))}
-    on.pointerup={@play.release()}
-    on.mount={await animate(element)}
-  ></canvas>
+  <div class="room dark">
+    <header><h1>"A Rake for " <em>"Quiet Sand"</em></h1></header>
+    <main>
+      <Stage/>
+      <p class="caption" role="status">{@caption}</p>
+    </main>
+    <aside aria-label="Controls">
+      <section class="options"><controls.RakeOptions/></section>
+      <section class="weather"><controls.Weather/></section>
+    </aside>
+  </div>
 }

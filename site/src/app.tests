@@ -1,12 +1,62 @@
-import test_tabs { css, open_tab, wait }
+import test_tabs { css, wait }
+import ./visitor { arrive }
 
-test "a stroke leaves furrows" with test_tabs {
-  tab = open_tab("/")
-  level = tab.color_at(css("canvas"), 300.0, 196.0).g
-  tab.point_at(css("canvas"), 200.0, 200.0)
-  tab.pointer_down()
-  tab.point_at(css("canvas"), 400.0, 200.0)
-  tab.pointer_up()
-  wait(100ms)
-  expect tab.color_at(css("canvas"), 300.0, 196.0).g < level - 30
+with test_tabs
+
+test "each tooth leaves a furrow, and the rake has as many teeth as its button says" {
+  visitor = arrive()
+  visitor.drag([(100.0, 100.0), (220.0, 100.0)])
+  for y in [80.0, 90.0, 100.0, 110.0, 120.0] { expect visitor.sees_furrow(150.0, y) }
+  expect visitor.sees_smooth_sand(150.0, 64.0) and visitor.sees_smooth_sand(150.0, 134.0)
+
+  visitor.tab.click("3 teeth")
+  visitor.drag([(100.0, 300.0), (220.0, 300.0)])
+  for y in [290.0, 300.0, 310.0] { expect visitor.sees_furrow(150.0, y) }
+  expect visitor.sees_smooth_sand(150.0, 274.0) and visitor.sees_smooth_sand(150.0, 324.0)
+}
+
+test "the rake lines up with a furrow, and lets go when the hand pulls away" {
+  visitor = arrive()
+  visitor.drag([(100.0, 100.0), (400.0, 100.0)])
+  visitor.press_at(110.0, 155.0)
+  visitor.move_to(220.0, 165.0)
+  expect visitor.caption() == "Following a furrow."
+  visitor.move_to(300.0, 230.0)
+  expect visitor.caption() == "Following your hand."
+  visitor.let_go()
+  for y in [130.0, 150.0, 170.0] { expect visitor.sees_furrow(180.0, y) }
+}
+
+test "with easing switched off, the rake follows only the hand" {
+  visitor = arrive()
+  visitor.drag([(100.0, 100.0), (250.0, 100.0)])
+  visitor.tab.click("Ease into line")
+  visitor.press_at(110.0, 165.0)
+  visitor.move_to(220.0, 165.0)
+  expect visitor.caption() == "Following your hand."
+  visitor.let_go()
+  expect visitor.sees_furrow(160.0, 185.0)
+}
+
+test "a second finger doesn't disturb the first one's stroke" {
+  visitor = arrive()
+  (tab, canvas) = (visitor.tab, css("canvas"))
+  tab.finger_down(canvas, visitor.pixel(100.0), visitor.pixel(100.0))
+  tab.finger_down(canvas, visitor.pixel(100.0), visitor.pixel(300.0), finger: 2)
+  tab.finger_move(canvas, visitor.pixel(220.0), visitor.pixel(300.0), finger: 2)
+  tab.finger_up(finger: 2)
+  tab.finger_move(canvas, visitor.pixel(220.0), visitor.pixel(100.0))
+  tab.finger_up()
+  wait(200ms)
+  expect visitor.sees_furrow(150.0, 100.0) and visitor.sees_smooth_sand(150.0, 300.0)
+}
+
+test "the light follows its slider" {
+  visitor = arrive()
+  expect visitor.tab.texts(css("output")) == ["Afternoon"]
+  by_day = visitor.brightness(400.0, 300.0)
+  visitor.tab.type("Light", "22")
+  wait(200ms)
+  expect visitor.tab.texts(css("output")) == ["Moonlight"]
+  expect visitor.brightness(400.0, 300.0) < by_day - 70
 }

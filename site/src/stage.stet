@@ -1,0 +1,53 @@
+// The canvas, its pointer, and the loop that keeps it drawn.
+import browser
+import ./garden/grid { Point }
+import ./picture/layout { Layout }
+import ./picture/light { light_at }
+import ./picture/painter { Painter }
+import ./state
+
+// More pixels than this to each of the page's would cost time, and add nothing to sand.
+const sharpest = 2.0
+
+pub view Stage() {
+  <div class="stage">
+    <canvas
+      id="tray"
+      role="img"
+      aria-label="A tray of sand"
+      class.pressing={state.play.is_pressing()}
+      on.pointerdown={if event.button == 0 { state.press(event.id, place_of(event)) }}
+      on.pointermove={state.move_to(event.id, place_of(event))}
+      on.pointerup={state.release(event.id)}
+      on.pointercancel={state.release(event.id)}
+      on.pointerleave={state.withdraw_hand()}
+      on.mount={await animate(element)}
+    ></canvas>
+  </div>
+}
+
+fn place_of(event: PointerEvent) -> Point {
+  Layout { width: event.width, height: event.height }.place_at(event.x, event.y)
+}
+
+fn animate(canvas: HTMLCanvasElement) {
+  var painter = Painter(canvas.get_context("2d") else return)
+  loop {
+    match_screen(canvas)
+    changes = state.advance()
+    scene = state.play.scene(state.kit)
+    painter.draw(state.play.garden.tray, changes, scene, light_at(state.hour))
+    _ = await Window.next_frame()
+  }
+}
+
+// Setting a canvas's size wipes it, so this does that only when it has changed.
+fn match_screen(canvas: HTMLCanvasElement) {
+  ratio = min(window.device_pixel_ratio, sharpest)
+  width = (F64(canvas.client_width) * ratio).round().to_int_clamped(1, 8192)
+  height = (F64(canvas.client_height) * ratio).round().to_int_clamped(1, 8192)
+  if canvas.width != width or canvas.height != height {
+    canvas.width = width
+    canvas.height = height
+  }
+}

@@ -1,0 +1,51 @@
+// What the page knows, and the ways to change it.
+import ./garden/garden { Garden }
+import ./garden/grid { Area, Point }
+import ./garden/rake { Head }
+import ./picture/light { Hour }
+import ./play { Kit, Play }
+
+pub var play = Play(Garden())
+pub var kit = Kit {}
+pub var hour: Hour = 16.5
+
+// The pointer that's pressing. Any other is ignored until it lifts.
+var pressing_pointer: Int? = none
+
+pub fn choose_head(head: Head) { @kit.head = head }
+
+pub fn set_guided(is_guided: Bool) { @kit.is_guided = is_guided }
+
+pub fn set_hour(hour: Hour) { @hour = hour }
+
+pub fn press(pointer: Int, place: Point) {
+  if @play.is_pressing() { return }
+  @pressing_pointer = pointer
+  @play.press(@kit, place)
+}
+
+pub fn move_to(pointer: Int, place: Point) {
+  if @pressing_pointer is none or @pressing_pointer == pointer { @play.move_to(@kit, place) }
+}
+
+pub fn release(pointer: Int) {
+  if @pressing_pointer == pointer { interrupt() }
+}
+
+pub fn interrupt() {
+  @pressing_pointer = none
+  @play.release()
+}
+
+pub fn withdraw_hand() { @play.withdraw_hand() }
+
+// Moves the garden on by one frame, and returns where the sand has changed.
+pub fn advance() -> List<Area> { @play.advance() }
+
+// A button that's let go in another window is never reported.
+task interrupt_on_blur {
+  loop {
+    await Window.wait_for(["blur"])
+    interrupt()
+  }
+}

@@ -1,0 +1,51 @@
+// Helpers for page tests, which work in the garden's cells and not in pixels.
+import test_tabs { BrowserTab, css, open_tab, role, wait }
+
+pub data Visitor { tab: BrowserTab, pixels_per_cell: F64 }
+
+pub fn arrive() -> Visitor {
+  tab = open_tab("/")
+  tab.set_frame_rate(10)
+  Visitor { tab, pixels_per_cell: tab.bounding_box(css("canvas")).width / 812.0 }
+}
+
+// The sand begins inside a frame that's 22 cells wide.
+pub fn Visitor.pixel(self, cells: F64) -> F64 { (cells + 22.5) * @pixels_per_cell }
+
+pub fn Visitor.move_to(self, x: F64, y: F64) { @tab.point_at(css("canvas"), @pixel(x), @pixel(y)) }
+
+pub fn Visitor.press_at(self, x: F64, y: F64) {
+  @move_to(x, y)
+  @tab.pointer_down()
+}
+
+// Takes the hand away too, so that nothing hides the sand.
+pub fn Visitor.let_go(self) {
+  @tab.pointer_up()
+  @tab.hover(css("h1"))
+  wait(200ms)
+}
+
+pub fn Visitor.drag(self, path: [(F64, F64)]) {
+  @press_at(path[0].0, path[0].1)
+  for (x, y) in path[1..] { @move_to(x, y) }
+  @let_go()
+}
+
+pub fn Visitor.caption(self) -> Text { @tab.texts(css(".caption")).join("") }
+
+pub fn Visitor.brightness(self, x: F64, y: F64) -> Int {
+  @tab.color_at(css("canvas"), @pixel(x), @pixel(y)).g
+}
+
+// How much darker the top wall of a level furrow is than its bottom wall, in the afternoon's light.
+// It's about 0 on smooth sand.
+pub fn Visitor.contrast(self, x: F64, y: F64) -> Int {
+  [x - 3.0, x, x + 3.0].sum(at => @brightness(at, y + 3.0) - @brightness(at, y - 2.0)) / 3
+}
+
+pub fn Visitor.sees_furrow(self, x: F64, y: F64) -> Bool { @contrast(x, y) > 45 }
+
+pub fn Visitor.sees_smooth_sand(self, x: F64, y: F64) -> Bool {
+  @contrast(x, y).abs() < 15 and @contrast(x, y + 2.5).abs() < 15 and @brightness(x, y) > 170
+}
