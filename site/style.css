@@ -64,6 +64,34 @@ aside { grid-area: panel; display: flex; flex-direction: column; gap: 1.1rem; mi
 
 aside section { display: grid; gap: 0.8rem; align-content: start; }
 
+.tools { display: grid; grid-auto-columns: 1fr; grid-auto-flow: column; gap: 0.4rem; }
+
+.tools button {
+  display: grid;
+  justify-items: center;
+  gap: 0.25rem;
+  padding: 0.65rem 0 0.45rem;
+  font-size: 0.8rem;
+  color: var(--muted-foreground);
+  border: 1px solid var(--line);
+  border-radius: var(--radius);
+}
+
+.tools button:hover { color: var(--foreground); background: #ffffff0d; }
+.tools button[aria-pressed="true"] { color: #241d12; background: #e3cda3; }
+
+.tools svg {
+  width: 1.6rem;
+  fill: none;
+  stroke: currentColor;
+  stroke-width: 1.5;
+  stroke-linecap: round;
+  stroke-linejoin: round;
+}
+
+/* Every tool's options get the same room, so that nothing below them jumps. */
+.options { display: grid; gap: 0.8rem; align-content: start; min-height: 4.75rem; }
+
 .weather { padding-top: 1.1rem; border-top: 1px solid var(--line); }
 
 .segmented { display: flex; width: 100%; }

@@ -1,3 +1,4 @@
+import widgets/toasts
 import ./controls
 import ./stage { Stage }
 import ./state
@@ -7,8 +8,8 @@ live caption = match state.play.guide() {
   some(:stone(_)) => "Following a stone."
   some(:furrow(_)) => "Following a furrow."
   some(:rim) => "Following the rim."
-  none if state.play.is_pressing() => "Following your hand."
-  none => "Drag through the sand. Beside a stone or a furrow, the rake eases into line."
+  none if state.play.gesture is :raking(_) => "Following your hand."
+  none => state.kit.tool.hint
 }
 
 view Page() {
@@ -19,8 +20,9 @@ view Page() {
       <p class="caption" role="status">{@caption}</p>
     </main>
     <aside aria-label="Controls">
-      <section class="options"><controls.RakeOptions/></section>
+      <section><controls.Tools/></section>
       <section class="weather"><controls.Weather/></section>
     </aside>
+    <toasts.ToastList/>
   </div>
 }

@@ -60,3 +60,33 @@ test "the light follows its slider" {
   expect visitor.tab.texts(css("output")) == ["Moonlight"]
   expect visitor.brightness(400.0, 300.0) < by_day - 70
 }
+
+test "a stone is set, circled, moved and put away" {
+  visitor = arrive()
+  visitor.tab.click("Stone")
+  visitor.drag([(300.0, 300.0)])
+  expect visitor.tab.name_of(css("canvas")) == "A tray of sand, with 1 stone"
+  expect visitor.brightness(300.0, 300.0) < 160
+
+  visitor.tab.click("Rake")
+  visitor.press_at(270.0, 245.0)
+  visitor.move_to(320.0, 240.0)
+  expect visitor.caption() == "Following a stone."
+  visitor.let_go()
+
+  visitor.tab.click("Stone")
+  visitor.drag([(300.0, 300.0), (150.0, 150.0)])
+  expect visitor.brightness(150.0, 150.0) < 160 and visitor.sees_smooth_sand(300.0, 300.0)
+  visitor.drag([(150.0, 150.0), (150.0, -10.0)])
+  expect visitor.tab.name_of(css("canvas")) == "A tray of sand, with 0 stones"
+  expect visitor.sees_smooth_sand(150.0, 150.0)
+}
+
+test "a stone can't be set against another, and the page says why" {
+  visitor = arrive()
+  visitor.tab.click("Stone")
+  visitor.drag([(300.0, 300.0)])
+  visitor.drag([(350.0, 300.0)])
+  expect visitor.tab.is_visible("That's too close to a stone.")
+  expect visitor.tab.name_of(css("canvas")) == "A tray of sand, with 1 stone"
+}

@@ -2,8 +2,50 @@
 import ./garden/rake { Head }
 import ./picture/light
 import ./state
+import ./tools { StoneSize, Tool }
 
-pub view RakeOptions() {
+pub view Tools() {
+  <div class="tools" role="group" aria-label="Tool">
+    for tool in Tool.all {
+      <button
+        class="plain"
+        aria-pressed={state.kit.tool == tool}
+        on.click={state.choose_tool(tool)}
+      >
+        <ToolIcon tool={tool}/>
+        {tool.label}
+      </button>
+    }
+  </div>
+  <div class="options">
+    match state.kit.tool {
+      :rake => <RakeOptions/>
+      :stone => <StoneOptions/>
+    }
+  </div>
+}
+
+// Lucide has no rake, so the tools' icons are drawn here, to match one another.
+view ToolIcon(tool: Tool) {
+  live outline = match tool {
+    :rake => "M12 2v13M4 21v-6h16v6M8 15v6M12 15v6M16 15v6"
+    :stone => "M3 17c0-5 3-11 8-11 3 0 5 2 7 5s3 5 3 6c0 2-4 2-9 2s-9 0-9-2zM11 10l3 4"
+  }
+
+  <svg viewBox="0 0 24 24" aria-hidden="true"><path d={@outline}/></svg>
+}
+
+view StoneOptions() {
+  <div class="segmented" role="group" aria-label="Size of the next stone">
+    for size in StoneSize.all {
+      <button aria-pressed={state.kit.stone_size == size} on.click={state.choose_stone_size(size)}>
+        {size.label}
+      </button>
+    }
+  </div>
+}
+
+view RakeOptions() {
   <div class="segmented" role="group" aria-label="Width of the rake">
     for head in Head.all {
       <button aria-pressed={state.kit.head == head} on.click={state.choose_head(head)}>

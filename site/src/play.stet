@@ -1,28 +1,36 @@
 // A garden with a hand in it. This turns presses and movements into changes to the garden.
+import ./garden/bedding { Refusal }
 import ./garden/garden { Garden }
-import ./garden/grid { Area, Point, distance, point }
+import ./garden/grid { Area, Point, distance, is_on_sand, point }
 import ./garden/guides { Guide }
-import ./garden/rake { Head, Pose }
+import ./garden/stone { Stone }
 import ./garden/stroke { Stroke }
-import ./scene { Scene, ShownRake }
+import ./tools { Kit }
 
-// The choices that the person has made.
-pub data Kit { head: Head = :medium, is_guided: Bool = true }
+// A hand that has moved less than this since it pressed has only clicked.
+const click_distance = 4.0
 
-// What the hand is in the middle of.
-type Gesture = idle | raking(Stroke)
+// What the hand is in the middle of. A stone that's only being gripped hasn't left the sand yet.
+pub type Gesture =
+  | idle
+  | raking(Stroke)
+  | gripping(index: Int, at: Point)
+  | carrying(stone: Stone, grip: Point)
 
 pub type Play {
   pub readonly garden: Garden,
   // This is none while the hand is away from the tray.
   pub readonly hand: Point? = none,
   // The way that the hand has lately been going.
-  course: Point = point(1.0, 0.0),
-  gesture: Gesture = :idle,
+  pub readonly course: Point = point(1.0, 0.0),
+  pub readonly gesture: Gesture = :idle,
+  // The garden as it was when the gesture began.
+  before: Garden? = none,
   gestures_made: Int = 0,
+  next_seed: u16,
 }
 
-pub fn Play.new(take garden: Garden) -> Play { Play { garden } }
+pub fn Play.new(take garden: Garden, seed: u16) -> Play { Play { garden, next_seed: seed } }
 
 pub fn Play.is_pressing(self) -> Bool { @gesture is not :idle }
 
@@ -32,11 +40,27 @@ pub fn Play.guide(self) -> Guide? {
 
 pub fn Play.is_stuck(self) -> Bool { @gesture is :raking(stroke) and stroke.is_stuck }
 
+// The stone that a press on open sand would bring.
+pub fn Play.next_stone(self, kit: Kit, center: Point) -> Stone {
+  Stone { center, radius: kit.stone_size.radius, seed: @next_seed }
+}
+
 pub fn Play.press(edit self, kit: Kit, place: Point) {
   if @is_pressing() { return }
   @hand = place
+  @before = @garden
   @gestures_made += 1
-  @gesture = :raking(Stroke(@gestures_made, kit.head, place))
+  @gesture = match kit.tool {
+    :rake => :raking(Stroke(@gestures_made, kit.head, place))
+    :stone => @reach_for_stone(kit, place)
+  }
+}
+
+fn Play.reach_for_stone(edit self, kit: Kit, place: Point) -> Gesture {
+  if @garden.stone_at(place) is some(index) { return :gripping(index, place) }
+  stone = @next_stone(kit, place)
+  @next_seed = @next_seed +% 1
+  :carrying(stone, point(0.0, 0.0))
 }
 
 pub fn Play.move_to(edit self, kit: Kit, place: Point) {
@@ -45,12 +69,44 @@ pub fn Play.move_to(edit self, kit: Kit, place: Point) {
   }
 
   @hand = place
-  if edit @gesture is :raking(stroke) { stroke.pull(edit @garden, place, is_guided: kit.is_guided) }
+  match edit @gesture {
+    :raking(stroke) => stroke.pull(edit @garden, place, is_guided: kit.is_guided)
+    :gripping(index, at) if distance(at, place) > click_distance => {
+      stone = @garden.lift_stone(index)
+      @gesture = :carrying(Stone { ..stone, center: stone.center + place - at }, stone.center - at)
+    }
+    :carrying(stone, grip) => stone.center = place + grip
+    :idle | :gripping(_, _) => {}
+  }
 }
 
-pub fn Play.release(edit self) {
-  @gesture = :idle
+// Finishes the gesture. If that can't be done, the garden goes back to how it was.
+pub fn Play.release(edit self) -> Refusal? {
+  refusal = match replace(edit @gesture, :idle) {
+    // A stone that's dropped off the sand is put away.
+    :carrying(stone, grip) if is_on_sand(stone.center - grip) => @garden.set_stone(stone)
+    else => none
+  }
+
+  if refusal is not none { @go_back() }
+  @before = none
   @garden.forget_faded_furrows()
+  refusal
+}
+
+// Ends a gesture that the person didn't finish. Furrows stay, and a stone goes back to its place.
+pub fn Play.interrupt(edit self) {
+  if @gesture is :carrying(_, _) {
+    @gesture = :idle
+    @go_back()
+  }
+
+  _ = @release()
+}
+
+fn Play.go_back(edit self) {
+  @garden = @before.take() else return
+  @garden.mark_all_changed()
 }
 
 pub fn Play.withdraw_hand(edit self) {
@@ -61,20 +117,4 @@ pub fn Play.withdraw_hand(edit self) {
 pub fn Play.advance(edit self) -> List<Area> {
   @garden.settle()
   @garden.drain_changes()
-}
-
-pub fn Play.scene(self, kit: Kit) -> Scene {
-  var scene = Scene { stones: @garden.tray.stones }
-  hand = @hand else return scene
-  if @gesture is :raking(stroke) and stroke.rake is some(rake) {
-    scene.rake = ShownRake { head: rake.head, pose: rake.pose }
-  } else {
-    scene.rake = ShownRake {
-      head: kit.head,
-      pose: Pose { center: hand, facing: @course },
-      lift: 6.0,
-    }
-  }
-
-  scene
 }

@@ -1,8 +1,42 @@
 // What there is to draw besides the sand, as plain values.
+import ./garden/bedding
+import ./garden/grid { Point, is_on_sand }
 import ./garden/rake { Head, Pose }
 import ./garden/stone { Stone }
+import ./play { Play }
+import ./tools { Kit }
 
-pub data Scene { stones: List<Stone>, rake: ShownRake? = none }
+pub data Scene { stones: List<Stone>, held: Held? = none }
 
-// `lift` is how far the teeth are above the sand.
-pub data ShownRake { head: Head, pose: Pose, lift: F64 = 0.0 }
+// What's in the hand. `lift` is how far the teeth are above the sand. A stone is faint if it can't
+// be set down where it is, or if it's only a preview.
+pub type Held = rake(head: Head, pose: Pose, lift: F64) | stone(Stone, is_faint: Bool)
+
+const hover_height = 6.0
+
+pub fn Scene.of(play: Play, kit: Kit) -> Scene {
+  Scene { stones: play.garden.tray.stones, held: held_in(play, kit) }
+}
+
+fn held_in(play: Play, kit: Kit) -> Held? {
+  hand = try play.hand
+  match play.gesture {
+    :raking(stroke) if stroke.rake is some(rake) => :rake(rake.head, rake.pose, 0.0)
+    :carrying(stone, _) if is_on_sand(hand) => {
+      fitted = bedding.fitted(stone, stone.center)
+      :stone(fitted, bedding.objection(play.garden.tray, fitted) is not none)
+    }
+    :carrying(stone, _) => :stone(stone, true)
+    else => hovering(play, kit, hand)
+  }
+}
+
+fn hovering(play: Play, kit: Kit, hand: Point) -> Held? {
+  match kit.tool {
+    :rake => :rake(kit.head, Pose { center: hand, facing: play.course }, hover_height)
+    :stone if is_on_sand(hand) and play.garden.stone_at(hand) is none => {
+      :stone(bedding.fitted(play.next_stone(kit, hand), hand), true)
+    }
+    :stone => none
+  }
+}

@@ -4,6 +4,7 @@ import ./garden/grid { Point }
 import ./picture/layout { Layout }
 import ./picture/light { light_at }
 import ./picture/painter { Painter }
+import ./scene { Scene }
 import ./state
 
 // More pixels than this to each of the page's would cost time, and add nothing to sand.
@@ -14,12 +15,12 @@ pub view Stage() {
     <canvas
       id="tray"
       role="img"
-      aria-label="A tray of sand"
+      aria-label="A tray of sand, with {state.play.garden.tray.stones.size.with_noun("stone", "stones")}"
       class.pressing={state.play.is_pressing()}
       on.pointerdown={if event.button == 0 { state.press(event.id, place_of(event)) }}
       on.pointermove={state.move_to(event.id, place_of(event))}
       on.pointerup={state.release(event.id)}
-      on.pointercancel={state.release(event.id)}
+      on.pointercancel={state.cancel(event.id)}
       on.pointerleave={state.withdraw_hand()}
       on.mount={await animate(element)}
     ></canvas>
@@ -35,7 +36,7 @@ fn animate(canvas: HTMLCanvasElement) {
   loop {
     match_screen(canvas)
     changes = state.advance()
-    scene = state.play.scene(state.kit)
+    scene = Scene.of(state.play, state.kit)
     painter.draw(state.play.garden.tray, changes, scene, light_at(state.hour))
     _ = await Window.next_frame()
   }

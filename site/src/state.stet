@@ -1,16 +1,26 @@
 // What the page knows, and the ways to change it.
+import widgets/toasts
+import ./garden/bedding { Refusal, most_stones }
 import ./garden/garden { Garden }
 import ./garden/grid { Area, Point }
 import ./garden/rake { Head }
 import ./picture/light { Hour }
-import ./play { Kit, Play }
+import ./play { Play }
+import ./tools { Kit, StoneSize, Tool }
 
-pub var play = Play(Garden())
+pub var play = Play(Garden(), u16.wrap(Random.below(65536)))
 pub var kit = Kit {}
 pub var hour: Hour = 16.5
 
 // The pointer that's pressing. Any other is ignored until it lifts.
 var pressing_pointer: Int? = none
+
+pub fn choose_tool(tool: Tool) {
+  interrupt()
+  @kit.tool = tool
+}
+
+pub fn choose_stone_size(size: StoneSize) { @kit.stone_size = size }
 
 pub fn choose_head(head: Head) { @kit.head = head }
 
@@ -29,12 +39,25 @@ pub fn move_to(pointer: Int, place: Point) {
 }
 
 pub fn release(pointer: Int) {
+  if @pressing_pointer != pointer { return }
+  @pressing_pointer = none
+  if @play.release() is some(refusal) { toasts.show(explain(refusal)) }
+}
+
+pub fn cancel(pointer: Int) {
   if @pressing_pointer == pointer { interrupt() }
 }
 
 pub fn interrupt() {
   @pressing_pointer = none
-  @play.release()
+  @play.interrupt()
+}
+
+fn explain(refusal: Refusal) -> Text {
+  match refusal {
+    :too_many_stones => "The tray has room for {most_stones} stones. Drag one off the sand first."
+    :stone_in_the_way => "That's too close to a stone."
+  }
 }
 
 pub fn withdraw_hand() { @play.withdraw_hand() }

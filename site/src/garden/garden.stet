@@ -2,7 +2,7 @@
 import ./bedding { Refusal }
 import ./edge { Edge }
 import ./furrows { Furrows }
-import ./grid { Area, Point }
+import ./grid { Area, Point, whole_tray }
 import ./patches { Patches }
 import ./plow { plow }
 import ./rake { Head, Pose }
@@ -31,6 +31,8 @@ fn Garden.disturb(edit self, area: Area) {
 
 pub fn Garden.drain_changes(edit self) -> List<Area> { @changed.drain() }
 
+pub fn Garden.mark_all_changed(edit self) { @changed.mark(whole_tray) }
+
 pub fn Garden.is_at_rest(self) -> Bool { @restless.is_empty() }
 
 // Lets steep sand slide for a moment.
@@ -42,6 +44,10 @@ pub fn Garden.settle(edit self) {
 
 pub fn Garden.settle_fully(edit self) {
   while not @is_at_rest() { @settle() }
+}
+
+pub fn Garden.stone_at(self, place: Point) -> Int? {
+  @tray.stones.find_where(stone => stone.gap_to(place) <= 0.0)
 }
 
 // Returns the reason, if the stone can't go there.

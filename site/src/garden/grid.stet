@@ -41,6 +41,8 @@ pub fn inside_rim(place: Point, margin: F64 = 0.0) -> Point {
   )
 }
 
+pub fn is_on_sand(place: Point) -> Bool { inside_rim(place) == place }
+
 // A rectangle of cells in the tray. It stops short of the column `right` and the row `bottom`.
 pub data Area { left: Column, top: Row, right: Column, bottom: Row }
 

@@ -1,7 +1,7 @@
 // Finds the lanes that a rake could follow from where it is.
 import ./edge { Edge }
 import ./garden { Garden }
-import ./grid { Point, height, point, width }
+import ./grid { Point, height, is_on_sand, point, width }
 import ./guides { Guide, Lane }
 import ./rake { Head, pitch }
 import ./towing
@@ -84,5 +84,5 @@ fn Outlook.runs_along(self, lane: Lane) -> Bool {
 // Nor is a lane that's blocked, or that's off the sand.
 fn Outlook.fits_in(self, lane: Lane, garden: Garden) -> Bool {
   place = lane.line.foot_of(@aim)
-  grid.distance(place, grid.inside_rim(place)) < 1.0 and towing.has_room(garden, @head, place)
+  is_on_sand(place) and towing.has_room(garden, @head, place)
 }

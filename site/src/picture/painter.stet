@@ -1,19 +1,22 @@
 // Puts the whole picture together.
 import browser
+import ../garden/bedding { most_stones }
 import ../garden/grid { Area, whole_tray }
+import ../garden/stone { Stone }
 import ../garden/tray { Tray }
-import ../scene { Scene }
+import ../scene { Held, Scene }
 import ./ground { Ground }
 import ./layout { Layout, frame }
 import ./light { Light }
 import ./pen { Pen }
 import ./relief { Lighting }
+import ./rock { Rock }
 import ./woodwork
 
 // All that the picture depends on, apart from the sand.
 data Sitting { scene: Scene, light: Light, layout: Layout }
 
-pub type Painter { pen: Pen, ground: Ground, last: Sitting? = none }
+pub type Painter { pen: Pen, ground: Ground, rocks: List<Rock> = [], last: Sitting? = none }
 
 pub fn Painter.new(pen: Pen) -> Painter { Painter { pen, ground: Ground() } }
 
@@ -34,9 +37,32 @@ pub fn Painter.draw(edit self, tray: Tray, changes: [Area], scene: Scene, light:
   measure_in_cells(@pen, layout)
   @ground.draw(@pen, layout.pixels_per_cell())
   woodwork.draw_frame(@pen, light)
-  if scene.rake is some(rake) {
-    woodwork.draw_rake(@pen, light, rake.head, rake.pose, rake.lift)
+  for stone in scene.stones { @draw_stone(stone, light) }
+  if scene.held is some(held) { @draw_held(held, light) }
+}
+
+fn Painter.draw_held(edit self, held: Held, light: Light) {
+  match held {
+    :rake(head, pose, lift) => woodwork.draw_rake(@pen, light, head, pose, lift)
+    :stone(stone, is_faint) => {
+      @pen.global_alpha = if is_faint { 0.45 } else { 1.0 }
+      rock.draw_hovering_shadow(@pen, light, stone)
+      @draw_stone(stone, light)
+      @pen.global_alpha = 1.0
+    }
   }
+}
+
+// A stone's picture is slow to make, so the ones that were drawn most lately are kept.
+fn Painter.draw_stone(edit self, stone: Stone, light: Light) {
+  var picture = match @rocks.find_where(it => it.depicts(stone)) {
+    some(index) => @rocks.remove(index)
+    none => Rock(stone)
+  }
+
+  picture.draw(@pen, light, stone.center)
+  @rocks.insert(0, picture)
+  @rocks.truncate(most_stones + 3)
 }
 
 // This undoes `Layout.place_at`.
