@@ -1,6 +1,5 @@
 // A garden with a hand in it. This turns presses and movements into changes to the garden.
-import ./garden/bedding { Refusal }
-import ./garden/garden { Garden }
+import ./garden/garden { Garden, Refusal }
 import ./garden/grid { Area, Point, distance, is_on_sand, point }
 import ./garden/guides { Guide }
 import ./garden/stone { Stone }

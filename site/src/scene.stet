@@ -24,7 +24,7 @@ fn held_in(play: Play, kit: Kit) -> Held? {
     :raking(stroke) if stroke.rake is some(rake) => :rake(rake.head, rake.pose, 0.0)
     :carrying(stone, _) if is_on_sand(hand) => {
       fitted = bedding.fitted(stone, stone.center)
-      :stone(fitted, bedding.objection(play.garden.tray, fitted) is not none)
+      :stone(fitted, play.garden.objection_to_stone(fitted) is not none)
     }
     :carrying(stone, _) => :stone(stone, true)
     else => hovering(play, kit, hand)

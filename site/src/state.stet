@@ -1,7 +1,6 @@
 // What the page knows, and the ways to change it.
 import widgets/toasts
-import ./garden/bedding { Refusal, most_stones }
-import ./garden/garden { Garden }
+import ./garden/garden { Garden, Refusal, most_fences, most_stones }
 import ./garden/grid { Area, Point }
 import ./garden/rake { Head }
 import ./picture/light { Hour }
@@ -57,6 +56,9 @@ fn explain(refusal: Refusal) -> Text {
   match refusal {
     :too_many_stones => "The tray has room for {most_stones} stones. Drag one off the sand first."
     :stone_in_the_way => "That's too close to a stone."
+    :too_many_fences => "There's straw for {most_fences} fences. Click one to pull it up."
+    :fence_in_the_way => "That's too close to a fence."
+    :too_short => "Drag a line to plant a fence."
   }
 }
 

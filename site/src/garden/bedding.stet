@@ -4,28 +4,18 @@ import ./mold { Spot, mold }
 import ./stone { Stone }
 import ./tray { Tray, level_depth }
 
-pub const most_stones = 9
-
 // Stones stand this far apart and this far from the rim, so that their sand has somewhere to go.
 const least_gap = 6.0
 
 // The sand that a stone pushes out lies in a low bank, which is this many radiuses wide.
 const bank_width = 1.5
 
-pub type Refusal = too_many_stones | stone_in_the_way
-
 // The nearest place to `center` where a stone of this size is clear of the rim.
 pub fn fitted(stone: Stone, center: Point) -> Stone {
   Stone { ..stone, center: inside_rim(center, stone.reach() + least_gap) }
 }
 
-pub fn objection(tray: Tray, stone: Stone) -> Refusal? {
-  if tray.stones.size >= most_stones { return :too_many_stones }
-  if tray.stones.any(other => are_crowded(stone, other)) { return :stone_in_the_way }
-  none
-}
-
-fn are_crowded(a: Stone, b: Stone) -> Bool {
+pub fn are_crowded(a: Stone, b: Stone) -> Bool {
   distance(a.center, b.center) < a.reach() + b.reach() + least_gap
 }
 

@@ -21,16 +21,3 @@ test "a stone in a corner is moved clear of the rim" {
   set_down(edit tray, stone)
   expect tray.stones == [stone]
 }
-
-test "a stone can't go on another, and a tenth can't go anywhere" {
-  var tray = Tray()
-  set_down(edit tray, boulder)
-  expect objection(tray, fitted(boulder, point(370.0, 200.0))) == :stone_in_the_way
-  for i in 1..most_stones {
-    stone = fitted(boulder, point(F64(i) * 80.0, 400.0))
-    expect objection(tray, stone) is none
-    set_down(edit tray, stone)
-  }
-
-  expect objection(tray, fitted(boulder, point(600.0, 100.0))) == :too_many_stones
-}

@@ -1,8 +1,10 @@
 // Everything in the garden, and the changes that take no rake.
-import ./bedding { Refusal }
+import ./bedding
+import ./breeze
 import ./edge { Edge }
+import ./fence { Fence, shortest_fence }
 import ./furrows { Furrows }
-import ./grid { Area, Point, whole_tray }
+import ./grid { Area, Point, height, whole_tray, width }
 import ./patches { Patches }
 import ./plow { plow }
 import ./rake { Head, Pose }
@@ -10,9 +12,23 @@ import ./slump { slump }
 import ./stone { Stone }
 import ./tray { Tray }
 
+pub const most_stones = 9
+pub const most_fences = 6
+
+// Why a stone or a fence can't be put where it was wanted.
+pub type Refusal =
+  | too_many_stones
+  | too_many_fences
+  | stone_in_the_way
+  | fence_in_the_way
+  | too_short
+
 pub type Garden {
   pub readonly tray: Tray,
   pub readonly furrows: Furrows,
+  pub readonly fences: List<Fence> = [],
+  // The column that the breeze will reach next. Gust after gust crosses the tray.
+  gust: Int = 0,
   // Where the sand may be too steep, and where it has changed since `drain_changes` was last
   // called.
   restless: Patches,
@@ -50,10 +66,17 @@ pub fn Garden.stone_at(self, place: Point) -> Int? {
   @tray.stones.find_where(stone => stone.gap_to(place) <= 0.0)
 }
 
+pub fn Garden.objection_to_stone(self, stone: Stone) -> Refusal? {
+  if @tray.stones.size >= most_stones { return :too_many_stones }
+  if @tray.stones.any(other => bedding.are_crowded(stone, other)) { return :stone_in_the_way }
+  if @fences.any(fence => fence.touches(stone)) { return :fence_in_the_way }
+  none
+}
+
 // Returns the reason, if the stone can't go there.
 pub fn Garden.set_stone(edit self, wanted: Stone) -> Refusal? {
   stone = bedding.fitted(wanted, wanted.center)
-  if bedding.objection(@tray, stone) is some(refusal) { return refusal }
+  if @objection_to_stone(stone) is some(refusal) { return refusal }
 
   bedding.set_down(edit @tray, stone)
   @disturb(bedding.bank_area(stone))
@@ -68,11 +91,42 @@ pub fn Garden.lift_stone(edit self, index: Int) -> Stone {
   stone
 }
 
+pub fn Garden.objection_to_fence(self, fence: Fence) -> Refusal? {
+  if @fences.size >= most_fences { return :too_many_fences }
+  if fence.length() < shortest_fence { return :too_short }
+  if @tray.stones.any(stone => fence.touches(stone)) { return :stone_in_the_way }
+  none
+}
+
+// Returns the reason, if the fence can't go there.
+pub fn Garden.plant_fence(edit self, fence: Fence) -> Refusal? {
+  if @objection_to_fence(fence) is some(refusal) { return refusal }
+  @fences.push(fence)
+  none
+}
+
+pub fn Garden.fence_at(self, place: Point) -> Int? {
+  @fences.find_last_where(fence => fence.distance_to(place) < 10.0)
+}
+
+pub fn Garden.pull_up_fence(edit self, index: Int) { _ = @fences.remove(index) }
+
+// Moves the gust on by this many columns.
+pub fn Garden.blow(edit self, columns: Int) {
+  for _ in 0..columns {
+    if breeze.blow(edit @tray, @fences, @gust) {
+      @disturb(Area { left: @gust, top: 0, right: @gust + 1, bottom: height })
+    }
+
+    @gust = (@gust + 1) % width
+    if @gust == 0 { @forget_faded_furrows() }
+  }
+}
+
 // The nearest edge of each thing that the rake has to go round, if it may be within `range`.
 pub fn Garden.obstacles_near(self, place: Point, range: F64) -> List<Edge> {
-  @tray.stones
-    .filter(stone => grid.distance(stone.center, place) < stone.reach() + range)
-    .map(stone => stone.edge_nearest(place))
+  stones = @tray.stones.filter(stone => grid.distance(stone.center, place) < stone.reach() + range)
+  @fences.map(fence => fence.edge_nearest(place)) + stones.map(stone => stone.edge_nearest(place))
 }
 
 pub fn Garden.drag_teeth(edit self, head: Head, from: Pose, to: Pose) {

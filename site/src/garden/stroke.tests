@@ -1,3 +1,4 @@
+import ./fence { Fence }
 import ./grid { cell_at, direction, point }
 import ./stone { Stone }
 import ./tray { grain_total, level_depth }
@@ -108,6 +109,15 @@ test "a rake that's pulled straight at a stone goes round it" {
   seen = rake_along(edit garden, 0, path)
   expect seen.all(it => boulder.gap_to(it.center) > 23.0)
   expect distance(seen[seen.size - 1].center, path[99]) < leash + 2.0
+}
+
+test "a rake goes round a fence, and not through it" {
+  var garden = Garden()
+  straw = Fence { from: point(300.0, 230.0), to: point(330.0, 270.0) }
+  expect garden.plant_fence(straw) is none
+  seen = rake_along(edit garden, 0, shaky_line(255.0, 0.0))
+  expect seen.all(it => straw.distance_to(it.center) > 23.0)
+    and seen[seen.size - 1].center.x > 470.0
 }
 
 test "a rake sticks in a gap that's too narrow, and can be pushed back out" {

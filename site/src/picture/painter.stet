@@ -1,6 +1,6 @@
 // Puts the whole picture together.
 import browser
-import ../garden/bedding { most_stones }
+import ../garden/garden { most_stones }
 import ../garden/grid { Area, whole_tray }
 import ../garden/stone { Stone }
 import ../garden/tray { Tray }

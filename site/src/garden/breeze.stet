@@ -1,0 +1,64 @@
+// The wind wears down ridges and fills in furrows, wherever no fence keeps it off.
+import ./fence { Exposure, Fence, exposure, full_exposure }
+import ./grid { Cell, cell_at, cell_count, height, middle_of, width }
+import ./tray { Tray }
+
+// A gust moves this many hundredths of the difference between two cells. More goes with the wind
+// than against it, so ridges creep a little as they fade.
+const downwind_percent = 24
+const other_percent = 18
+
+pub spec fn is_sheltered(fences: [Fence], cell: Cell) -> Bool {
+  fences.any(fence => fence.exposure_at(middle_of(cell)) == 0)
+}
+
+// A gust passes over one column of cells. Returns whether it moved any sand.
+pub fn blow(edit tray: Tray, fences: [Fence], x: Int) -> Bool {
+  require 0 <= x < width
+
+  // Not one grain comes or goes behind a fence.
+  claim every cell in 0..cell_count {
+    if is_sheltered(fences, cell) { tray.grains[cell] == old tray.grains[cell] }
+  }
+
+  var has_moved = false
+  for y in 0..height {
+    cell = cell_at(x, y)
+    if x + 1 < width and soften(edit tray, fences, cell, cell + 1, downwind_percent) {
+      has_moved = true
+    }
+
+    if y + 1 < height and soften(edit tray, fences, cell, cell + width, other_percent) {
+      has_moved = true
+    }
+  }
+
+  has_moved
+}
+
+// Moves a little sand from the higher of two cells to the lower.
+fn soften(edit tray: Tray, fences: [Fence], a: Cell, b: Cell, percent_from_a: Int) -> Bool {
+  require 0 <= percent_from_a <= 50
+  claim every cell in 0..cell_count {
+    if is_sheltered(fences, cell) { tray.grains[cell] == old tray.grains[cell] }
+  }
+
+  // The wind never makes a slope steeper.
+  claim (tray.grains[a] - tray.grains[b]).abs() <= (old tray.grains[a] - old tray.grains[b]).abs()
+
+  drop = tray.grains[a] - tray.grains[b]
+  if drop.abs() < 2 { return false }
+  wind = min(exposure(fences, middle_of(a)), exposure(fences, middle_of(b)))
+  moved = if drop > 0 {
+    tray.shift(a, b, carried(drop, percent_from_a, wind))
+  } else {
+    tray.shift(b, a, carried(-drop, other_percent, wind))
+  }
+
+  moved > 0
+}
+
+// This rounds up, or a faint pattern would last for ever.
+fn carried(drop: Int, percent: Int, wind: Exposure) -> Int {
+  min((drop * percent * wind).ceil_div(100 * full_exposure), drop / 2)
+}
