@@ -92,6 +92,8 @@ aside section { display: grid; gap: 0.8rem; align-content: start; }
 /* Every tool's options get the same room, so that nothing below them jumps. */
 .options { display: grid; gap: 0.8rem; align-content: start; min-height: 4.75rem; }
 
+.options p { margin: 0; font-size: 0.875rem; color: var(--muted-foreground); }
+
 .weather { padding-top: 1.1rem; border-top: 1px solid var(--line); }
 
 .segmented { display: flex; width: 100%; }

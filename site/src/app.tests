@@ -65,7 +65,7 @@ test "a stone is set, circled, moved and put away" {
   visitor = arrive()
   visitor.tab.click("Stone")
   visitor.drag([(300.0, 300.0)])
-  expect visitor.tab.name_of(css("canvas")) == "A tray of sand, with 1 stone"
+  expect visitor.tab.name_of(css("canvas")) == "A tray of sand, with 1 stone and 0 fences"
   expect visitor.brightness(300.0, 300.0) < 160
 
   visitor.tab.click("Rake")
@@ -78,7 +78,7 @@ test "a stone is set, circled, moved and put away" {
   visitor.drag([(300.0, 300.0), (150.0, 150.0)])
   expect visitor.brightness(150.0, 150.0) < 160 and visitor.sees_smooth_sand(300.0, 300.0)
   visitor.drag([(150.0, 150.0), (150.0, -10.0)])
-  expect visitor.tab.name_of(css("canvas")) == "A tray of sand, with 0 stones"
+  expect visitor.tab.name_of(css("canvas")) == "A tray of sand, with 0 stones and 0 fences"
   expect visitor.sees_smooth_sand(150.0, 150.0)
 }
 
@@ -88,5 +88,39 @@ test "a stone can't be set against another, and the page says why" {
   visitor.drag([(300.0, 300.0)])
   visitor.drag([(350.0, 300.0)])
   expect visitor.tab.is_visible("That's too close to a stone.")
-  expect visitor.tab.name_of(css("canvas")) == "A tray of sand, with 1 stone"
+  expect visitor.tab.name_of(css("canvas")) == "A tray of sand, with 1 stone and 0 fences"
+}
+
+test "the breeze softens the furrows, but not behind a fence, and stops when it's switched off" {
+  set_time_limit(2m)
+  visitor = arrive()
+  visitor.drag([(100.0, 250.0), (420.0, 250.0)])
+  visitor.tab.click("Fence")
+  visitor.drag([(280.0, 180.0), (280.0, 320.0)])
+  visitor.tab.click("Rake")
+  wait(200ms)
+  (exposed, sheltered) = (visitor.contrast(200.0, 250.0), visitor.contrast(350.0, 250.0))
+
+  visitor.tab.click("Breeze")
+  wait(20s)
+  visitor.tab.click("Breeze")
+  wait(500ms)
+  softened = visitor.contrast(200.0, 250.0)
+  expect exposed / 3 < softened < exposed - 5
+  expect visitor.contrast(350.0, 250.0) == sheltered
+  wait(5s)
+  expect visitor.contrast(200.0, 250.0) == softened
+}
+
+test "a drag plants a fence, and a click pulls it up" {
+  visitor = arrive()
+  visitor.tab.click("Fence")
+  visitor.drag([(280.0, 200.0)])
+  expect visitor.tab.is_visible("Drag a line to plant a fence.")
+  visitor.drag([(280.0, 180.0), (280.0, 320.0)])
+  expect visitor.tab.name_of(css("canvas")) == "A tray of sand, with 0 stones and 1 fence"
+  expect visitor.brightness(280.0, 240.0) < 150
+  visitor.drag([(283.0, 200.0)])
+  expect visitor.tab.name_of(css("canvas")) == "A tray of sand, with 0 stones and 0 fences"
+  expect visitor.sees_smooth_sand(280.0, 240.0)
 }

@@ -21,6 +21,7 @@ pub view Tools() {
     match state.kit.tool {
       :rake => <RakeOptions/>
       :stone => <StoneOptions/>
+      :fence => <p>"The breeze can't touch the shaded sand behind a fence."</p>
     }
   </div>
 }
@@ -30,6 +31,7 @@ view ToolIcon(tool: Tool) {
   live outline = match tool {
     :rake => "M12 2v13M4 21v-6h16v6M8 15v6M12 15v6M16 15v6"
     :stone => "M3 17c0-5 3-11 8-11 3 0 5 2 7 5s3 5 3 6c0 2-4 2-9 2s-9 0-9-2zM11 10l3 4"
+    :fence => "M5 21V6M9.5 21V3M14.5 21V5M19 21V4M2 10h20M2 16h20"
   }
 
   <svg viewBox="0 0 24 24" aria-hidden="true"><path d={@outline}/></svg>
@@ -65,6 +67,15 @@ view RakeOptions() {
 }
 
 pub view Weather() {
+  <label class="toggle">
+    "Breeze"
+    <input
+      type="checkbox"
+      role="switch"
+      checked={state.is_breezy}
+      on.change={state.set_breezy(checked)}
+    />
+  </label>
   <div class="sun">
     <label for="hour">"Light"</label>
     <output for="hour">{light.name_of(state.hour)}</output>

@@ -1,4 +1,5 @@
 // A garden with a hand in it. This turns presses and movements into changes to the garden.
+import ./garden/fence { Fence }
 import ./garden/garden { Garden, Refusal }
 import ./garden/grid { Area, Point, distance, is_on_sand, point }
 import ./garden/guides { Guide }
@@ -9,12 +10,16 @@ import ./tools { Kit }
 // A hand that has moved less than this since it pressed has only clicked.
 const click_distance = 4.0
 
+// A gust crosses this many cells in a second.
+const gust_speed = 256.0
+
 // What the hand is in the middle of. A stone that's only being gripped hasn't left the sand yet.
 pub type Gesture =
   | idle
   | raking(Stroke)
   | gripping(index: Int, at: Point)
   | carrying(stone: Stone, grip: Point)
+  | fencing(from: Point, to: Point)
 
 pub type Play {
   pub readonly garden: Garden,
@@ -23,6 +28,7 @@ pub type Play {
   // The way that the hand has lately been going.
   pub readonly course: Point = point(1.0, 0.0),
   pub readonly gesture: Gesture = :idle,
+  pub readonly breeze_seconds: F64 = 0.0,
   // The garden as it was when the gesture began.
   before: Garden? = none,
   gestures_made: Int = 0,
@@ -52,6 +58,7 @@ pub fn Play.press(edit self, kit: Kit, place: Point) {
   @gesture = match kit.tool {
     :rake => :raking(Stroke(@gestures_made, kit.head, place))
     :stone => @reach_for_stone(kit, place)
+    :fence => :fencing(place, place)
   }
 }
 
@@ -75,6 +82,7 @@ pub fn Play.move_to(edit self, kit: Kit, place: Point) {
       @gesture = :carrying(Stone { ..stone, center: stone.center + place - at }, stone.center - at)
     }
     :carrying(stone, grip) => stone.center = place + grip
+    :fencing(_, to) => to = place
     :idle | :gripping(_, _) => {}
   }
 }
@@ -84,6 +92,7 @@ pub fn Play.release(edit self) -> Refusal? {
   refusal = match replace(edit @gesture, :idle) {
     // A stone that's dropped off the sand is put away.
     :carrying(stone, grip) if is_on_sand(stone.center - grip) => @garden.set_stone(stone)
+    :fencing(from, to) => @finish_fence(from, to)
     else => none
   }
 
@@ -93,9 +102,18 @@ pub fn Play.release(edit self) -> Refusal? {
   refusal
 }
 
-// Ends a gesture that the person didn't finish. Furrows stay, and a stone goes back to its place.
+fn Play.finish_fence(edit self, from: Point, to: Point) -> Refusal? {
+  if distance(from, to) <= click_distance and @garden.fence_at(from) is some(index) {
+    @garden.pull_up_fence(index)
+    return none
+  }
+
+  @garden.plant_fence(Fence.between(from, to))
+}
+
+// Ends a gesture that the person didn't finish. Furrows stay, but nothing is moved or planted.
 pub fn Play.interrupt(edit self) {
-  if @gesture is :carrying(_, _) {
+  if @gesture is :carrying(_, _) | :fencing(_, _) {
     @gesture = :idle
     @go_back()
   }
@@ -110,6 +128,12 @@ fn Play.go_back(edit self) {
 
 pub fn Play.withdraw_hand(edit self) {
   if not @is_pressing() { @hand = none }
+}
+
+pub fn Play.blow(edit self, seconds: F64) {
+  gone = (@breeze_seconds * gust_speed).to_int_clamped()
+  @breeze_seconds += seconds
+  @garden.blow((@breeze_seconds * gust_speed).to_int_clamped() - gone)
 }
 
 // Lets the sand slide, and returns where it has changed since the last frame.

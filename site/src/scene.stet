@@ -1,21 +1,38 @@
 // What there is to draw besides the sand, as plain values.
 import ./garden/bedding
+import ./garden/fence { Fence }
 import ./garden/grid { Point, is_on_sand }
 import ./garden/rake { Head, Pose }
 import ./garden/stone { Stone }
 import ./play { Play }
 import ./tools { Kit }
 
-pub data Scene { stones: List<Stone>, held: Held? = none }
+pub data Scene {
+  stones: List<Stone>,
+  fences: List<Fence>,
+  shows_shelter: Bool,
+  held: Held?,
+  // How long the breeze has been blowing, if it's to be seen.
+  wind: F64?,
+}
 
-// What's in the hand. `lift` is how far the teeth are above the sand. A stone is faint if it can't
-// be set down where it is, or if it's only a preview.
-pub type Held = rake(head: Head, pose: Pose, lift: F64) | stone(Stone, is_faint: Bool)
+// What's in the hand. `lift` is how far the teeth are above the sand. A thing is faint if it can't
+// be put where it is, or if it's only a preview.
+pub type Held =
+  | rake(head: Head, pose: Pose, lift: F64)
+  | stone(Stone, is_faint: Bool)
+  | fence(Fence, is_faint: Bool)
 
 const hover_height = 6.0
 
-pub fn Scene.of(play: Play, kit: Kit) -> Scene {
-  Scene { stones: play.garden.tray.stones, held: held_in(play, kit) }
+pub fn Scene.of(play: Play, kit: Kit, shows_wind: Bool) -> Scene {
+  Scene {
+    stones: play.garden.tray.stones,
+    fences: play.garden.fences,
+    shows_shelter: kit.tool == :fence,
+    held: held_in(play, kit),
+    wind: if shows_wind { play.breeze_seconds } else { none },
+  }
 }
 
 fn held_in(play: Play, kit: Kit) -> Held? {
@@ -27,6 +44,10 @@ fn held_in(play: Play, kit: Kit) -> Held? {
       :stone(fitted, play.garden.objection_to_stone(fitted) is not none)
     }
     :carrying(stone, _) => :stone(stone, true)
+    :fencing(from, to) => {
+      fence = Fence.between(from, to)
+      :fence(fence, play.garden.objection_to_fence(fence) is not none)
+    }
     else => hovering(play, kit, hand)
   }
 }
@@ -37,6 +58,6 @@ fn hovering(play: Play, kit: Kit, hand: Point) -> Held? {
     :stone if is_on_sand(hand) and play.garden.stone_at(hand) is none => {
       :stone(bedding.fitted(play.next_stone(kit, hand), hand), true)
     }
-    :stone => none
+    :stone | :fence => none
   }
 }

@@ -11,11 +11,14 @@ import ./state
 const sharpest = 2.0
 
 pub view Stage() {
+  live stones = state.play.garden.tray.stones.size.with_noun("stone", "stones")
+  live fences = state.play.garden.fences.size.with_noun("fence", "fences")
+
   <div class="stage">
     <canvas
       id="tray"
       role="img"
-      aria-label="A tray of sand, with {state.play.garden.tray.stones.size.with_noun("stone", "stones")}"
+      aria-label="A tray of sand, with {@stones} and {@fences}"
       class.pressing={state.play.is_pressing()}
       on.pointerdown={if event.button == 0 { state.press(event.id, place_of(event)) }}
       on.pointermove={state.move_to(event.id, place_of(event))}
@@ -33,12 +36,18 @@ fn place_of(event: PointerEvent) -> Point {
 
 fn animate(canvas: HTMLCanvasElement) {
   var painter = Painter(canvas.get_context("2d") else return)
+  var last_frame = await Window.next_frame(), seconds = 0.0
   loop {
     match_screen(canvas)
-    changes = state.advance()
-    scene = Scene.of(state.play, state.kit)
+    changes = state.advance(seconds)
+    shows_wind = state.is_breezy and not Window.matches_media("(prefers-reduced-motion: reduce)")
+    scene = Scene.of(state.play, state.kit, shows_wind)
     painter.draw(state.play.garden.tray, changes, scene, light_at(state.hour))
-    _ = await Window.next_frame()
+
+    // A hidden tab gets no frames, so a long gap counts as a short one.
+    now = await Window.next_frame()
+    seconds = min(now - last_frame, 100.0) / 1000.0
+    last_frame = now
   }
 }
 

@@ -9,7 +9,8 @@ import ./tools { Kit, StoneSize, Tool }
 
 pub var play = Play(Garden(), u16.wrap(Random.below(65536)))
 pub var kit = Kit {}
-pub var hour: Hour = 16.5
+pub var hour: Hour = 17.5
+pub var is_breezy = false
 
 // The pointer that's pressing. Any other is ignored until it lifts.
 var pressing_pointer: Int? = none
@@ -26,6 +27,8 @@ pub fn choose_head(head: Head) { @kit.head = head }
 pub fn set_guided(is_guided: Bool) { @kit.is_guided = is_guided }
 
 pub fn set_hour(hour: Hour) { @hour = hour }
+
+pub fn set_breezy(is_breezy: Bool) { @is_breezy = is_breezy }
 
 pub fn press(pointer: Int, place: Point) {
   if @play.is_pressing() { return }
@@ -65,7 +68,10 @@ fn explain(refusal: Refusal) -> Text {
 pub fn withdraw_hand() { @play.withdraw_hand() }
 
 // Moves the garden on by one frame, and returns where the sand has changed.
-pub fn advance() -> List<Area> { @play.advance() }
+pub fn advance(seconds: F64) -> List<Area> {
+  if @is_breezy { @play.blow(seconds) }
+  @play.advance()
+}
 
 // A button that's let go in another window is never reported.
 task interrupt_on_blur {

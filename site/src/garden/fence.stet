@@ -10,7 +10,7 @@ const longest_fence = 240.0
 const least_gap = 3.0
 
 // The share of the lee that's perfectly still. The wind picks up again over the rest.
-const still_share = 0.7
+pub const still_share = 0.7
 
 // How much of the wind reaches a place.
 pub const full_exposure = 16

@@ -11,6 +11,8 @@ import ./light { Light }
 import ./pen { Pen }
 import ./relief { Lighting }
 import ./rock { Rock }
+import ./straw
+import ./wind
 import ./woodwork
 
 // All that the picture depends on, apart from the sand.
@@ -36,9 +38,15 @@ pub fn Painter.draw(edit self, tray: Tray, changes: [Area], scene: Scene, light:
 
   measure_in_cells(@pen, layout)
   @ground.draw(@pen, layout.pixels_per_cell())
+  if scene.shows_shelter {
+    for fence in scene.fences { straw.draw_shelter(@pen, fence) }
+  }
+
   woodwork.draw_frame(@pen, light)
+  for fence in scene.fences { straw.draw_fence(@pen, light, fence) }
   for stone in scene.stones { @draw_stone(stone, light) }
   if scene.held is some(held) { @draw_held(held, light) }
+  if scene.wind is some(seconds) { wind.draw_wind(@pen, light, scene.fences, seconds) }
 }
 
 fn Painter.draw_held(edit self, held: Held, light: Light) {
@@ -48,9 +56,15 @@ fn Painter.draw_held(edit self, held: Held, light: Light) {
       @pen.global_alpha = if is_faint { 0.45 } else { 1.0 }
       rock.draw_hovering_shadow(@pen, light, stone)
       @draw_stone(stone, light)
-      @pen.global_alpha = 1.0
+    }
+    :fence(fence, is_faint) => {
+      @pen.global_alpha = if is_faint { 0.45 } else { 1.0 }
+      straw.draw_shelter(@pen, fence)
+      straw.draw_fence(@pen, light, fence)
     }
   }
+
+  @pen.global_alpha = 1.0
 }
 
 // A stone's picture is slow to make, so the ones that were drawn most lately are kept.

@@ -13,6 +13,11 @@ pub fn lit(material: Color, light: Light, sun: F64 = 1.0) -> Text {
 
 pub fn shade(opacity: F64) -> Text { "rgb(22 16 30 / {opacity})" }
 
+// A number from 0 to 1 that looks random, and is the same each time that it's asked for.
+pub fn scatter(item: Int, question: Int) -> F64 {
+  ((F64(item) * 12.9898 + F64(question) * 78.233).sin() * 43758.5453).floor_mod(1.0)
+}
+
 // Adds a line to the path that's being built.
 pub fn trace(pen: Pen, from: Point, to: Point) {
   pen.move_to(from.x, from.y)
