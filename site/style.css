@@ -96,6 +96,10 @@ aside section { display: grid; gap: 0.8rem; align-content: start; }
 
 .weather { padding-top: 1.1rem; border-top: 1px solid var(--line); }
 
+aside footer { display: grid; gap: 0.8rem; margin-top: auto; }
+
+.actions { display: flex; justify-content: space-between; }
+
 .segmented { display: flex; width: 100%; }
 .segmented button { flex: 1; padding-inline: 0.25rem; }
 

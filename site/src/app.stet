@@ -1,4 +1,5 @@
 import widgets/toasts
+import widgets/tooltips
 import ./controls
 import ./stage { Stage }
 import ./state
@@ -22,7 +23,9 @@ view Page() {
     <aside aria-label="Controls">
       <section><controls.Tools/></section>
       <section class="weather"><controls.Weather/></section>
+      <footer><controls.Actions/></footer>
     </aside>
+    <tooltips.Tooltips/>
     <toasts.ToastList/>
   </div>
 }

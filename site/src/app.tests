@@ -124,3 +124,34 @@ test "a drag plants a fence, and a click pulls it up" {
   expect visitor.tab.name_of(css("canvas")) == "A tray of sand, with 0 stones and 0 fences"
   expect visitor.sees_smooth_sand(280.0, 240.0)
 }
+
+test "the trowel smooths the furrows that it's rubbed over, and they guide the rake no more" {
+  visitor = arrive()
+  visitor.drag([(100.0, 100.0), (400.0, 100.0)])
+  visitor.tab.click("Trowel")
+  visitor.drag([(90.0, 85.0), (260.0, 85.0), (260.0, 115.0), (90.0, 115.0)])
+  expect visitor.sees_smooth_sand(170.0, 100.0) and visitor.sees_furrow(340.0, 100.0)
+
+  visitor.tab.click("Rake")
+  visitor.press_at(110.0, 155.0)
+  visitor.move_to(200.0, 155.0)
+  expect visitor.caption() == "Following your hand."
+  visitor.let_go()
+
+  visitor.tab.click("Trowel")
+  visitor.tab.click("Smooth the whole tray")
+  wait(200ms)
+  expect visitor.sees_smooth_sand(340.0, 100.0)
+}
+
+test "a stroke, and clearing the tray, can be undone and redone" {
+  visitor = arrive()
+  visitor.drag([(100.0, 100.0), (220.0, 100.0)])
+  for (button, has_furrow) in [
+    ("Undo", false), ("Redo", true), ("Clear the tray", false), ("Undo", true),
+  ] {
+    visitor.tab.click(button)
+    wait(200ms)
+    expect visitor.sees_furrow(150.0, 100.0) == has_furrow
+  }
+}

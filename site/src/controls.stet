@@ -1,4 +1,5 @@
 // The panel beside the tray.
+import icons { Icon }
 import ./garden/rake { Head }
 import ./picture/light
 import ./state
@@ -22,6 +23,7 @@ pub view Tools() {
       :rake => <RakeOptions/>
       :stone => <StoneOptions/>
       :fence => <p>"The breeze can't touch the shaded sand behind a fence."</p>
+      :trowel => <button on.click={state.start_over(true)}>"Smooth the whole tray"</button>
     }
   </div>
 }
@@ -32,6 +34,7 @@ view ToolIcon(tool: Tool) {
     :rake => "M12 2v13M4 21v-6h16v6M8 15v6M12 15v6M16 15v6"
     :stone => "M3 17c0-5 3-11 8-11 3 0 5 2 7 5s3 5 3 6c0 2-4 2-9 2s-9 0-9-2zM11 10l3 4"
     :fence => "M5 21V6M9.5 21V3M14.5 21V5M19 21V4M2 10h20M2 16h20"
+    :trowel => "M3 15h18l-2 3H5zM8 15V9h8v6M2 21.5h20"
   }
 
   <svg viewBox="0 0 24 24" aria-hidden="true"><path d={@outline}/></svg>
@@ -64,6 +67,37 @@ view RakeOptions() {
       on.change={state.set_guided(checked)}
     />
   </label>
+}
+
+pub view Actions() {
+  <div class="actions">
+    <button
+      class="ghost icon"
+      aria-label="Undo"
+      data-tip="Undo"
+      disabled={not state.play.can_undo()}
+      on.click={state.undo()}
+    >
+      <Icon name={icons.undo_2}/>
+    </button>
+    <button
+      class="ghost icon"
+      aria-label="Redo"
+      data-tip="Redo"
+      disabled={not state.play.can_redo()}
+      on.click={state.redo()}
+    >
+      <Icon name={icons.redo_2}/>
+    </button>
+    <button
+      class="ghost icon"
+      aria-label="Clear the tray"
+      data-tip="Clear the tray"
+      on.click={state.start_over(false)}
+    >
+      <Icon name={icons.trash_2}/>
+    </button>
+  </div>
 }
 
 pub view Weather() {

@@ -1,4 +1,5 @@
 // A garden with a hand in it. This turns presses and movements into changes to the garden.
+import extra/undo
 import ./garden/fence { Fence }
 import ./garden/garden { Garden, Refusal }
 import ./garden/grid { Area, Point, distance, is_on_sand, point }
@@ -13,6 +14,9 @@ const click_distance = 4.0
 // A gust crosses this many cells in a second.
 const gust_speed = 256.0
 
+// Each step keeps a whole copy of the sand.
+const undo_steps = 20
+
 // What the hand is in the middle of. A stone that's only being gripped hasn't left the sand yet.
 pub type Gesture =
   | idle
@@ -20,6 +24,9 @@ pub type Gesture =
   | gripping(index: Int, at: Point)
   | carrying(stone: Stone, grip: Point)
   | fencing(from: Point, to: Point)
+  | smoothing(last: Point)
+
+type Outcome = unchanged | changed | refused(Refusal)
 
 pub type Play {
   pub readonly garden: Garden,
@@ -31,6 +38,7 @@ pub type Play {
   pub readonly breeze_seconds: F64 = 0.0,
   // The garden as it was when the gesture began.
   before: Garden? = none,
+  history: undo.History<Garden> = undo.History<Garden>.new(max_steps: undo_steps),
   gestures_made: Int = 0,
   next_seed: u16,
 }
@@ -59,7 +67,10 @@ pub fn Play.press(edit self, kit: Kit, place: Point) {
     :rake => :raking(Stroke(@gestures_made, kit.head, place))
     :stone => @reach_for_stone(kit, place)
     :fence => :fencing(place, place)
+    :trowel => :smoothing(place)
   }
+
+  @move_to(kit, place)
 }
 
 fn Play.reach_for_stone(edit self, kit: Kit, place: Point) -> Gesture {
@@ -83,47 +94,97 @@ pub fn Play.move_to(edit self, kit: Kit, place: Point) {
     }
     :carrying(stone, grip) => stone.center = place + grip
     :fencing(_, to) => to = place
+    :smoothing(last) => {
+      @garden.smooth(last, place)
+      last = place
+    }
     :idle | :gripping(_, _) => {}
   }
 }
 
 // Finishes the gesture. If that can't be done, the garden goes back to how it was.
 pub fn Play.release(edit self) -> Refusal? {
-  refusal = match replace(edit @gesture, :idle) {
-    // A stone that's dropped off the sand is put away.
-    :carrying(stone, grip) if is_on_sand(stone.center - grip) => @garden.set_stone(stone)
-    :fencing(from, to) => @finish_fence(from, to)
-    else => none
+  outcome = @finish(replace(edit @gesture, :idle))
+  before = try @before.take()
+  match outcome {
+    :unchanged => {}
+    :changed => {
+      @garden.forget_faded_furrows()
+      @history.record(before)
+    }
+    :refused(refusal) => {
+      @show(before)
+      return refusal
+    }
   }
 
-  if refusal is not none { @go_back() }
-  @before = none
-  @garden.forget_faded_furrows()
-  refusal
+  none
 }
 
-fn Play.finish_fence(edit self, from: Point, to: Point) -> Refusal? {
+fn Play.finish(edit self, gesture: Gesture) -> Outcome {
+  match gesture {
+    :raking(stroke) if stroke.has_dug => :changed
+    :smoothing(_) => :changed
+    :carrying(stone, grip) if is_on_sand(stone.center - grip) =>
+      outcome_of(@garden.set_stone(stone))
+
+    // A stone that's dropped off the sand is put away.
+    :carrying(_, _) if @before?.tray.stones != @garden.tray.stones => :changed
+    :fencing(from, to) => @finish_fence(from, to)
+    else => :unchanged
+  }
+}
+
+fn Play.finish_fence(edit self, from: Point, to: Point) -> Outcome {
   if distance(from, to) <= click_distance and @garden.fence_at(from) is some(index) {
     @garden.pull_up_fence(index)
-    return none
+    return :changed
   }
 
-  @garden.plant_fence(Fence.between(from, to))
+  outcome_of(@garden.plant_fence(Fence.between(from, to)))
 }
+
+fn outcome_of(refusal: Refusal?) -> Outcome { refusal.map(Outcome.refused) else :changed }
 
 // Ends a gesture that the person didn't finish. Furrows stay, but nothing is moved or planted.
 pub fn Play.interrupt(edit self) {
-  if @gesture is :carrying(_, _) | :fencing(_, _) {
+  if @gesture is :carrying(_, _) | :fencing(_, _) and @before.take() is some(before) {
     @gesture = :idle
-    @go_back()
+    @show(before)
   }
 
   _ = @release()
 }
 
-fn Play.go_back(edit self) {
-  @garden = @before.take() else return
+fn Play.show(edit self, take garden: Garden) {
+  @garden = garden
   @garden.mark_all_changed()
+}
+
+// Puts another garden in place of this one, as a step that can be undone.
+pub fn Play.start_over(edit self, keeps_things: Bool) {
+  @interrupt()
+  @history.record(@garden)
+  @show(if keeps_things { @garden.leveled() } else { Garden() })
+}
+
+pub fn Play.can_undo(self) -> Bool { @history.can_undo() }
+
+pub fn Play.can_redo(self) -> Bool { @history.can_redo() }
+
+// In the middle of a gesture, this takes back just that gesture.
+pub fn Play.undo(edit self) {
+  if @before.take() is some(before) {
+    @gesture = :idle
+    @show(before)
+  } else if @history.undo(edit @garden) {
+    @garden.mark_all_changed()
+  }
+}
+
+pub fn Play.redo(edit self) {
+  @interrupt()
+  if @history.redo(edit @garden) { @garden.mark_all_changed() }
 }
 
 pub fn Play.withdraw_hand(edit self) {

@@ -1,4 +1,6 @@
 import ./garden/grid { cell_at }
+import ./garden/tray { grain_total }
+import ./tools { Tool }
 
 const mason = Kit { tool: :stone }
 
@@ -54,4 +56,69 @@ test "a stone goes back if its move is interrupted" {
   play.move_to(mason, point(200.0, 400.0))
   play.interrupt()
   expect play.garden.tray == before and not play.is_pressing()
+}
+
+test "a gesture that changed nothing isn't a step to undo" {
+  var play = Play(Garden(), 0)
+  expect drag(edit play, Kit {}, point(200.0, 200.0), point(203.0, 200.0)) is none
+  expect drag(edit play, mason, point(200.0, 200.0), point(200.0, -9.0)) is none
+  expect drag(edit play, Kit { tool: :fence }, point(9.0, 9.0), point(9.0, 9.0)) == :too_short
+  expect not play.can_undo()
+}
+
+test "undo in the middle of a stroke takes back that stroke, and no more" {
+  var play = with_two_stones()
+  before = play.garden.tray
+  play.press(Kit {}, point(100.0, 400.0))
+  play.move_to(Kit {}, point(300.0, 400.0))
+  play.undo()
+  play.move_to(Kit {}, point(400.0, 400.0))
+  expect play.release() is none
+  expect play.garden.tray == before
+}
+
+test "smoothing the whole tray keeps its stones and fences" {
+  var play = with_two_stones()
+  expect drag(edit play, Kit { tool: :fence }, point(90.0, 90.0), point(90.0, 190.0)) is none
+  before = play.garden
+  expect drag(edit play, Kit {}, point(100.0, 400.0), point(300.0, 400.0)) is none
+  play.start_over(true)
+  expect play.garden.tray == before.tray and play.garden.fences == before.fences
+}
+
+type Step = press(Tool, u8, u8) | move_to(u8, u8) | release | interrupt | undo | redo | level | blow
+
+// This takes in a corner of the tray, and some of what lies outside it.
+fn place(x: u8, y: u8) -> Point { point(F64(x) - 20.0, F64(y) - 20.0) }
+
+test "whatever the hand does, the grains add up and none is under a stone" (steps: [Step; 14]) {
+  set_time_limit(2m)
+  var play = Play(Garden(), 0), kit = Kit {}
+  for step in steps {
+    match step {
+      :press(tool, x, y) => {
+        _ = play.release()
+        kit.tool = tool
+        play.press(kit, place(x, y))
+      }
+      :move_to(x, y) => play.move_to(kit, place(x, y))
+      :release => _ = play.release()
+      :interrupt => play.interrupt()
+      :undo => play.undo()
+      :redo => play.redo()
+      :level => play.start_over(true)
+      :blow => play.blow(0.5)
+    }
+
+    _ = play.advance()
+  }
+
+  tray = play.garden.tray
+  expect tray.grains.sum() == grain_total
+  for stone in tray.stones {
+    for turn in 0..60 {
+      just_inside = stone.center.mix(stone.outline_at(F64(turn)), 0.95)
+      expect tray.grains[grid.cell_nearest(just_inside)] == 0
+    }
+  }
 }

@@ -16,12 +16,13 @@ pub data Scene {
   wind: F64?,
 }
 
-// What's in the hand. `lift` is how far the teeth are above the sand. A thing is faint if it can't
+// What's in the hand. `lift` is how far a tool is above the sand. A thing is faint if it can't
 // be put where it is, or if it's only a preview.
 pub type Held =
   | rake(head: Head, pose: Pose, lift: F64)
   | stone(Stone, is_faint: Bool)
   | fence(Fence, is_faint: Bool)
+  | trowel(center: Point, lift: F64)
 
 const hover_height = 6.0
 
@@ -48,6 +49,7 @@ fn held_in(play: Play, kit: Kit) -> Held? {
       fence = Fence.between(from, to)
       :fence(fence, play.garden.objection_to_fence(fence) is not none)
     }
+    :smoothing(_) => :trowel(hand, 0.0)
     else => hovering(play, kit, hand)
   }
 }
@@ -58,6 +60,7 @@ fn hovering(play: Play, kit: Kit, hand: Point) -> Held? {
     :stone if is_on_sand(hand) and play.garden.stone_at(hand) is none => {
       :stone(bedding.fitted(play.next_stone(kit, hand), hand), true)
     }
+    :trowel => :trowel(hand, hover_height)
     :stone | :fence => none
   }
 }

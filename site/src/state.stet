@@ -65,6 +65,21 @@ fn explain(refusal: Refusal) -> Text {
   }
 }
 
+pub fn undo() {
+  @pressing_pointer = none
+  @play.undo()
+}
+
+pub fn redo() {
+  @pressing_pointer = none
+  @play.redo()
+}
+
+pub fn start_over(keeps_things: Bool) {
+  @pressing_pointer = none
+  @play.start_over(keeps_things)
+}
+
 pub fn withdraw_hand() { @play.withdraw_hand() }
 
 // Moves the garden on by one frame, and returns where the sand has changed.

@@ -1,4 +1,5 @@
-// Everything in the garden, and the changes that take no rake.
+// Everything in the garden. Each change notes where the sand now needs to settle, and to be
+// redrawn.
 import ./bedding
 import ./breeze
 import ./edge { Edge }
@@ -11,6 +12,7 @@ import ./rake { Head, Pose }
 import ./slump { slump }
 import ./stone { Stone }
 import ./tray { Tray }
+import ./trowel
 
 pub const most_stones = 9
 pub const most_fences = 6
@@ -78,10 +80,14 @@ pub fn Garden.set_stone(edit self, wanted: Stone) -> Refusal? {
   stone = bedding.fitted(wanted, wanted.center)
   if @objection_to_stone(stone) is some(refusal) { return refusal }
 
+  @bed(stone)
+  none
+}
+
+fn Garden.bed(edit self, stone: Stone) {
   bedding.set_down(edit @tray, stone)
   @disturb(bedding.bank_area(stone))
   @forget_faded_furrows()
-  none
 }
 
 pub fn Garden.lift_stone(edit self, index: Int) -> Stone {
@@ -131,6 +137,21 @@ pub fn Garden.obstacles_near(self, place: Point, range: F64) -> List<Edge> {
 
 pub fn Garden.drag_teeth(edit self, head: Head, from: Pose, to: Pose) {
   @disturb(plow(edit @tray, head, from, to))
+}
+
+// Rubs the trowel along a line.
+pub fn Garden.smooth(edit self, from: Point, to: Point) {
+  presses = (grid.distance(from, to) / 4.0).ceil().to_int_clamped(1, 1000)
+  for press in 1..=presses {
+    @disturb(trowel.smooth(edit @tray, from.mix(to, F64(press) / F64(presses))))
+  }
+}
+
+// The same stones and fences, in sand that has never been raked.
+pub fn Garden.leveled(self) -> Garden {
+  var garden = Garden { ..Garden(), fences: @fences }
+  for stone in @tray.stones { garden.bed(stone) }
+  garden
 }
 
 pub fn Garden.record_furrows(edit self, stroke: Int, head: Head, pose: Pose) {

@@ -28,6 +28,7 @@ pub type Stroke {
   pub readonly lane: Lane? = none,
   // This is none until the hand has shown which way it's going.
   pub readonly rake: Rake? = none,
+  pub readonly has_dug: Bool = false,
   pub readonly is_stuck: Bool = false,
   // A rake can be pushed as well as pulled.
   is_pushed: Bool = false,
@@ -112,6 +113,7 @@ fn Stroke.take_step(edit self, edit garden: Garden, take rake: Rake) -> Bool {
   if not rake.move_to(@turned_if_pushed(onward), garden.tray) { return false }
   garden.drag_teeth(@head, from, rake.pose)
   @rake = rake
+  @has_dug = true
 
   @unmarked_length += distance(from.center, onward.center)
   if @unmarked_length >= mark_spacing {

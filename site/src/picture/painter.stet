@@ -52,6 +52,7 @@ pub fn Painter.draw(edit self, tray: Tray, changes: [Area], scene: Scene, light:
 fn Painter.draw_held(edit self, held: Held, light: Light) {
   match held {
     :rake(head, pose, lift) => woodwork.draw_rake(@pen, light, head, pose, lift)
+    :trowel(center, lift) => woodwork.draw_trowel(@pen, light, center, lift)
     :stone(stone, is_faint) => {
       @pen.global_alpha = if is_faint { 0.45 } else { 1.0 }
       rock.draw_hovering_shadow(@pen, light, stone)

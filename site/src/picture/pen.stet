@@ -1,5 +1,6 @@
 // Small helpers for drawing on a 2D canvas.
 import browser
+import math
 import ../garden/grid { Point }
 import ./light { Color, Light, to_byte }
 
@@ -34,6 +35,13 @@ pub fn line(pen: Pen, from: Point, to: Point, color: Str, width: F64) {
   pen.begin_path()
   trace(pen, from, to)
   stroke(pen, color, width)
+}
+
+pub fn disc(pen: Pen, center: Point, radius: F64, color: Str) {
+  pen.begin_path()
+  pen.arc(center.x, center.y, radius, 0, math.tau)
+  pen.fill_style = color
+  pen.fill()
 }
 
 // A picture that's worked out a pixel at a time, and then drawn like any other.

@@ -1,9 +1,9 @@
 // Draws the fences, and the calm behind them.
 import browser
 import ../garden/fence { Fence, still_share }
-import ../garden/grid { Point, point }
+import ../garden/grid { Point }
 import ./light { Light, color }
-import ./pen { Pen, line, lit, scatter, shade, stroke, trace }
+import ./pen { Pen, disc, line, lit, scatter, shade, stroke, trace }
 
 const straw = color(0.70, 0.52, 0.19)
 const twine = color(0.07, 0.045, 0.03)
@@ -59,8 +59,8 @@ fn draw_posts(pen: Pen, light: Light, fence: Fence) {
   for i in 0..=spans {
     post = fence.from.mix(fence.to, F64(i) / F64(spans))
     line(pen, post, post + light.shadow_offset(stalk_height * 1.35), shade(0.25), 3.4)
-    line(pen, post, post + point(0.01, 0.0), lit(twine, light), 6.0)
-    line(pen, post, post + light.toward * 0.4, lit(straw * 0.55, light), 4.0)
+    disc(pen, post, 3.0, lit(twine, light))
+    disc(pen, post + light.toward * 0.4, 2.0, lit(straw * 0.55, light))
   }
 }
 

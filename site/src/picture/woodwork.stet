@@ -1,10 +1,11 @@
-// Draws the wooden things: the tray's frame and the rake.
+// Draws the wooden things: the tray's frame, the rake and the trowel.
 import browser
 import ../garden/grid { Point, height, point, width }
 import ../garden/rake { Head, Pose }
+import ../garden/trowel { trowel_radius }
 import ./layout { frame }
 import ./light { Color, Light, color }
-import ./pen { Pen, line, lit, shade, stroke, trace }
+import ./pen { Pen, disc, line, lit, shade, stroke, trace }
 
 const walnut = color(0.105, 0.058, 0.032)
 const cedar = color(0.50, 0.25, 0.10)
@@ -92,6 +93,22 @@ pub fn draw_rake(pen: Pen, light: Light, head: Head, pose: Pose, lift: F64) {
     (place, side) = (bar.mix(grip, joint), pose.facing.perpendicular() * 1.9)
     line(pen, place - side, place + side, lit(cedar, light, 0.2), 0.9)
   }
+}
+
+pub fn draw_trowel(pen: Pen, light: Light, center: Point, lift: F64) {
+  radius = 0.8 * trowel_radius
+  shadow = center + light.shadow_offset(lift + 1.5)
+  for spread in [1.5, 0.0] { disc(pen, shadow, radius + spread, shade(0.15)) }
+  disc(pen, center, radius, lit(cedar, light, 0.1))
+  disc(pen, center + light.toward * 0.6, radius - 0.8, lit(cedar, light, 1.7))
+  for ring in 0..7 {
+    disc(pen, center, radius - 1.6 - 3.0 * F64(ring), lit(cedar, light, 1.0 + 0.15 * F64(ring % 2)))
+  }
+
+  (grip, offset) = (point(14.0, 0.0), light.shadow_offset(2.0))
+  pen.line_cap = :round
+  line(pen, center - grip + offset, center + grip + offset, shade(0.3), 7.0)
+  draw_rod(pen, light, bamboo, center - grip, center + grip, 7.0)
 }
 
 // A round stick, which is brightest along the side that faces the sun.
