@@ -1,7 +1,29 @@
 import test_tabs { css, wait }
-import ./visitor { arrive }
+import ./visitor { arrive, arrive_at_opening }
 
 with test_tabs
+
+test "the page opens on a garden that's partly raked, with nothing to undo" {
+  visitor = arrive_at_opening()
+  wait(3s)
+  expect visitor.tab.name_of(css("canvas")) == "A tray of sand, with 3 stones and 1 fence"
+  expect visitor.tab.is_disabled("Undo") and visitor.tab.is_visible("Rake it for me")
+  expect visitor.sees_smooth_sand(400.0, 80.0)
+  expect List.filled_by(10, y => visitor.contrast(400.0, 440.0 + F64(y))).any(it => it > 45)
+}
+
+test "the gardener stops at a press, and its work can be undone" {
+  visitor = arrive()
+  visitor.tab.click("Rake it for me")
+  wait(3s)
+  expect visitor.tab.is_visible("Stop raking")
+  visitor.drag([(400.0, 400.0)])
+  expect visitor.tab.is_visible("Rake it for me")
+  expect List.filled_by(10, y => visitor.contrast(600.0, 35.0 + F64(y))).any(it => it > 45)
+  visitor.tab.click("Undo")
+  wait(200ms)
+  expect visitor.sees_smooth_sand(600.0, 40.0)
+}
 
 test "each tooth leaves a furrow, and the rake has as many teeth as its button says" {
   visitor = arrive()

@@ -70,6 +70,9 @@ view RakeOptions() {
 }
 
 pub view Actions() {
+  <button class="gardener" on.click={state.toggle_gardener()}>
+    if state.play.is_watching() { "Stop raking" } else { "Rake it for me" }
+  </button>
   <div class="actions">
     <button
       class="ghost icon"

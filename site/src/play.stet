@@ -2,8 +2,10 @@
 import extra/undo
 import ./garden/fence { Fence }
 import ./garden/garden { Garden, Refusal }
+import ./garden/gardener { Gardener }
 import ./garden/grid { Area, Point, distance, is_on_sand, point }
 import ./garden/guides { Guide }
+import ./garden/patterns
 import ./garden/stone { Stone }
 import ./garden/stroke { Stroke }
 import ./tools { Kit }
@@ -11,8 +13,9 @@ import ./tools { Kit }
 // A hand that has moved less than this since it pressed has only clicked.
 const click_distance = 4.0
 
-// A gust crosses this many cells in a second.
+// These are in cells a second.
 const gust_speed = 256.0
+const gardener_speed = 620.0
 
 // Each step keeps a whole copy of the sand.
 const undo_steps = 20
@@ -25,6 +28,7 @@ pub type Gesture =
   | carrying(stone: Stone, grip: Point)
   | fencing(from: Point, to: Point)
   | smoothing(last: Point)
+  | watching(Gardener)
 
 type Outcome = unchanged | changed | refused(Refusal)
 
@@ -39,13 +43,19 @@ pub type Play {
   // The garden as it was when the gesture began.
   before: Garden? = none,
   history: undo.History<Garden> = undo.History<Garden>.new(max_steps: undo_steps),
-  gestures_made: Int = 0,
   next_seed: u16,
 }
 
 pub fn Play.new(take garden: Garden, seed: u16) -> Play { Play { garden, next_seed: seed } }
 
-pub fn Play.is_pressing(self) -> Bool { @gesture is not :idle }
+// The gardener's work here is part of the scenery, so it isn't a step to undo.
+pub fn Play.tended_by(take gardener: Gardener, take garden: Garden, seed: u16) -> Play {
+  Play { garden, gesture: :watching(gardener), next_seed: seed }
+}
+
+pub fn Play.is_pressing(self) -> Bool { not (@gesture is :idle | :watching(_)) }
+
+pub fn Play.is_watching(self) -> Bool { @gesture is :watching(_) }
 
 pub fn Play.guide(self) -> Guide? {
   if @gesture is :raking(stroke) { stroke.guide() } else { none }
@@ -59,12 +69,11 @@ pub fn Play.next_stone(self, kit: Kit, center: Point) -> Stone {
 }
 
 pub fn Play.press(edit self, kit: Kit, place: Point) {
-  if @is_pressing() { return }
+  @interrupt()
   @hand = place
   @before = @garden
-  @gestures_made += 1
   @gesture = match kit.tool {
-    :rake => :raking(Stroke(@gestures_made, kit.head, place))
+    :rake => :raking(Stroke(@garden.number_a_stroke(), kit.head, place))
     :stone => @reach_for_stone(kit, place)
     :fence => :fencing(place, place)
     :trowel => :smoothing(place)
@@ -98,7 +107,7 @@ pub fn Play.move_to(edit self, kit: Kit, place: Point) {
       @garden.smooth(last, place)
       last = place
     }
-    :idle | :gripping(_, _) => {}
+    :idle | :gripping(_, _) | :watching(_) => {}
   }
 }
 
@@ -124,7 +133,7 @@ pub fn Play.release(edit self) -> Refusal? {
 fn Play.finish(edit self, gesture: Gesture) -> Outcome {
   match gesture {
     :raking(stroke) if stroke.has_dug => :changed
-    :smoothing(_) => :changed
+    :smoothing(_) | :watching(_) => :changed
     :carrying(stone, grip) if is_on_sand(stone.center - grip) =>
       outcome_of(@garden.set_stone(stone))
 
@@ -168,7 +177,16 @@ pub fn Play.start_over(edit self, keeps_things: Bool) {
   @show(if keeps_things { @garden.leveled() } else { Garden() })
 }
 
-pub fn Play.can_undo(self) -> Bool { @history.can_undo() }
+// Has the gardener rake the whole tray. Any press stops that.
+pub fn Play.call_gardener(edit self, variation: Int) {
+  @interrupt()
+  @before = @garden
+  @gesture = :watching(Gardener(patterns.whole_pattern(@garden, variation), gardener_speed))
+}
+
+pub fn Play.can_undo(self) -> Bool {
+  @history.can_undo() or (@is_watching() and @before is not none)
+}
 
 pub fn Play.can_redo(self) -> Bool { @history.can_redo() }
 
@@ -197,8 +215,13 @@ pub fn Play.blow(edit self, seconds: F64) {
   @garden.blow((@breeze_seconds * gust_speed).to_int_clamped() - gone)
 }
 
-// Lets the sand slide, and returns where it has changed since the last frame.
-pub fn Play.advance(edit self) -> List<Area> {
+// Lets time pass, and returns where the sand has changed since the last frame.
+pub fn Play.advance(edit self, seconds: F64) -> List<Area> {
+  if edit @gesture is :watching(gardener) {
+    gardener.work(edit @garden, seconds)
+    if gardener.is_done() { @interrupt() }
+  }
+
   @garden.settle()
   @garden.drain_changes()
 }

@@ -86,7 +86,16 @@ test "smoothing the whole tray keeps its stones and fences" {
   expect play.garden.tray == before.tray and play.garden.fences == before.fences
 }
 
-type Step = press(Tool, u8, u8) | move_to(u8, u8) | release | interrupt | undo | redo | level | blow
+type Step =
+  | press(Tool, u8, u8)
+  | move_to(u8, u8)
+  | release
+  | interrupt
+  | undo
+  | redo
+  | level
+  | blow
+  | tend
 
 // This takes in a corner of the tray, and some of what lies outside it.
 fn place(x: u8, y: u8) -> Point { point(F64(x) - 20.0, F64(y) - 20.0) }
@@ -107,10 +116,11 @@ test "whatever the hand does, the grains add up and none is under a stone" (step
       :undo => play.undo()
       :redo => play.redo()
       :level => play.start_over(true)
+      :tend => play.call_gardener(3)
       :blow => play.blow(0.5)
     }
 
-    _ = play.advance()
+    _ = play.advance(0.05)
   }
 
   tray = play.garden.tray

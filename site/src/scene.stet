@@ -37,6 +37,10 @@ pub fn Scene.of(play: Play, kit: Kit, shows_wind: Bool) -> Scene {
 }
 
 fn held_in(play: Play, kit: Kit) -> Held? {
+  if play.gesture is :watching(gardener) {
+    return gardener.stroke?.rake.map(rake => Held.rake(rake.head, rake.pose, 0.0))
+  }
+
   hand = try play.hand
   match play.gesture {
     :raking(stroke) if stroke.rake is some(rake) => :rake(rake.head, rake.pose, 0.0)

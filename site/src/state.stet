@@ -1,13 +1,13 @@
 // What the page knows, and the ways to change it.
 import widgets/toasts
-import ./garden/garden { Garden, Refusal, most_fences, most_stones }
+import ./garden/garden { Refusal, most_fences, most_stones }
 import ./garden/grid { Area, Point }
 import ./garden/rake { Head }
+import ./opening { opening_play }
 import ./picture/light { Hour }
-import ./play { Play }
 import ./tools { Kit, StoneSize, Tool }
 
-pub var play = Play(Garden(), u16.wrap(Random.below(65536)))
+pub var play = opening_play(u16.wrap(Random.below(65536)))
 pub var kit = Kit {}
 pub var hour: Hour = 17.5
 pub var is_breezy = false
@@ -16,7 +16,7 @@ pub var is_breezy = false
 var pressing_pointer: Int? = none
 
 pub fn choose_tool(tool: Tool) {
-  interrupt()
+  if @play.is_pressing() { interrupt() }
   @kit.tool = tool
 }
 
@@ -80,18 +80,24 @@ pub fn start_over(keeps_things: Bool) {
   @play.start_over(keeps_things)
 }
 
+pub fn toggle_gardener() {
+  was_watching = @play.is_watching()
+  interrupt()
+  if not was_watching { @play.call_gardener(Random.below(20)) }
+}
+
 pub fn withdraw_hand() { @play.withdraw_hand() }
 
 // Moves the garden on by one frame, and returns where the sand has changed.
 pub fn advance(seconds: F64) -> List<Area> {
   if @is_breezy { @play.blow(seconds) }
-  @play.advance()
+  @play.advance(seconds)
 }
 
 // A button that's let go in another window is never reported.
 task interrupt_on_blur {
   loop {
     await Window.wait_for(["blur"])
-    interrupt()
+    if @play.is_pressing() { interrupt() }
   }
 }

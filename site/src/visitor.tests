@@ -3,7 +3,15 @@ import test_tabs { BrowserTab, css, open_tab, role, wait }
 
 pub data Visitor { tab: BrowserTab, pixels_per_cell: F64 }
 
+// Opens the page, and clears the tray.
 pub fn arrive() -> Visitor {
+  visitor = arrive_at_opening()
+  visitor.tab.click("Clear the tray")
+  wait(200ms)
+  visitor
+}
+
+pub fn arrive_at_opening() -> Visitor {
   tab = open_tab("/")
   tab.set_frame_rate(10)
   Visitor { tab, pixels_per_cell: tab.bounding_box(css("canvas")).width / 812.0 }

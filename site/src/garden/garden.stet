@@ -31,6 +31,7 @@ pub type Garden {
   pub readonly fences: List<Fence> = [],
   // The column that the breeze will reach next. Gust after gust crosses the tray.
   gust: Int = 0,
+  strokes_made: Int = 0,
   // Where the sand may be too steep, and where it has changed since `drain_changes` was last
   // called.
   restless: Patches,
@@ -133,6 +134,12 @@ pub fn Garden.blow(edit self, columns: Int) {
 pub fn Garden.obstacles_near(self, place: Point, range: F64) -> List<Edge> {
   stones = @tray.stones.filter(stone => grid.distance(stone.center, place) < stone.reach() + range)
   @fences.map(fence => fence.edge_nearest(place)) + stones.map(stone => stone.edge_nearest(place))
+}
+
+// Gives a new stroke the number by which its furrows will be known.
+pub fn Garden.number_a_stroke(edit self) -> Int {
+  @strokes_made += 1
+  @strokes_made
 }
 
 pub fn Garden.drag_teeth(edit self, head: Head, from: Pose, to: Pose) {

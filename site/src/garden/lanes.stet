@@ -7,7 +7,7 @@ import ./rake { Head, pitch }
 import ./towing
 
 // The first furrow runs this far from a stone or the rim.
-const standoff = 7.0
+pub const standoff = 7.0
 
 // A lane that's further off than this is of no interest.
 const range = 40.0

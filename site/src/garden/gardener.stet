@@ -1,0 +1,47 @@
+// An unseen hand that rakes a list of passes, with the same rake as anyone else.
+import ./garden { Garden }
+import ./patterns { Pass, spacing }
+import ./stroke { Stroke }
+
+// `speed` is in cells a second, and `owed` is the distance that's due but not yet raked.
+pub type Gardener {
+  passes: List<Pass>,
+  speed: F64,
+  pub readonly stroke: Stroke? = none,
+  next_point: Int = 0,
+  owed: F64 = 0.0,
+}
+
+pub fn Gardener.new(take passes: List<Pass>, speed: F64) -> Gardener { Gardener { passes, speed } }
+
+pub fn Gardener.is_done(self) -> Bool { @passes.is_empty() }
+
+pub fn Gardener.work(edit self, edit garden: Garden, seconds: F64) {
+  @owed += seconds * @speed
+  while @owed >= spacing and not @is_done() {
+    @owed -= spacing
+    @step(edit garden)
+  }
+}
+
+pub fn rake_at_once(edit garden: Garden, take passes: List<Pass>) {
+  var gardener = Gardener(passes, 0.0)
+  while not gardener.is_done() { gardener.step(edit garden) }
+}
+
+// The gardener's hand is steady, so it needs no guides.
+fn Gardener.step(edit self, edit garden: Garden) {
+  place = @passes[0].path[@next_point]
+  if edit @stroke is some(stroke) {
+    stroke.pull(edit garden, place, is_guided: false)
+  } else {
+    @stroke = Stroke(garden.number_a_stroke(), @passes[0].head, place)
+  }
+
+  @next_point += 1
+  if @next_point == @passes[0].path.size {
+    _ = @passes.remove(0)
+    @next_point = 0
+    @stroke = none
+  }
+}
