@@ -132,7 +132,10 @@ pub fn Play.release(edit self) -> Refusal? {
 
 fn Play.finish(edit self, gesture: Gesture) -> Outcome {
   match gesture {
-    :raking(stroke) if stroke.has_dug => :changed
+    :raking(stroke) if stroke.has_dug => {
+      stroke.finish(edit @garden)
+      :changed
+    }
     :smoothing(_) | :watching(_) => :changed
     :carrying(stone, grip) if is_on_sand(stone.center - grip) =>
       outcome_of(@garden.set_stone(stone))

@@ -40,7 +40,7 @@ pub fn Furrows.forget_faded(edit self, tray: Tray) {
   @marks.retain(mark => is_visible(mark.edge, tray))
 }
 
-fn is_visible(furrow: Edge, tray: Tray) -> Bool {
+pub fn is_visible(furrow: Edge, tray: Tray) -> Bool {
   floor = cell_nearest(furrow.at)
   ridge = cell_nearest(furrow.moved_out(-pitch / 2.0).at)
   tray.is_open(floor) and tray.grains[ridge] - tray.grains[floor] >= faintest

@@ -7,7 +7,7 @@ import ./fence { Fence, shortest_fence }
 import ./furrows { Furrows }
 import ./grid { Area, Point, height, whole_tray, width }
 import ./patches { Patches }
-import ./plow { plow }
+import ./plow { lift_out, plow }
 import ./rake { Head, Pose }
 import ./slump { slump }
 import ./stone { Stone }
@@ -144,6 +144,10 @@ pub fn Garden.number_a_stroke(edit self) -> Int {
 
 pub fn Garden.drag_teeth(edit self, head: Head, from: Pose, to: Pose) {
   @disturb(plow(edit @tray, head, from, to))
+}
+
+pub fn Garden.lift_teeth(edit self, head: Head, pose: Pose) {
+  @disturb(lift_out(edit @tray, head, pose))
 }
 
 // Rubs the trowel along a line.

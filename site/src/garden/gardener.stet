@@ -40,8 +40,8 @@ fn Gardener.step(edit self, edit garden: Garden) {
 
   @next_point += 1
   if @next_point == @passes[0].path.size {
+    if @stroke.take() is some(stroke) { stroke.finish(edit garden) }
     _ = @passes.remove(0)
     @next_point = 0
-    @stroke = none
   }
 }

@@ -19,9 +19,8 @@ test "the whole pattern leaves no bare sand, and rings the stone" {
     }
   }
 
-  // The ring ends in a heap, at about 1 radian.
-  for turn in 2..=6 {
-    edge = stone.edge_nearest(stone.outline_at(F64(turn)))
+  for turn in 0..63 {
+    edge = stone.edge_nearest(stone.outline_at(F64(turn) / 10.0))
     for furrow in 0..8 {
       floor = grid.cell_nearest(edge.moved_out(7.0 + 10.0 * F64(furrow)).at)
       ridge = grid.cell_nearest(edge.moved_out(12.0 + 10.0 * F64(furrow)).at)

@@ -1,4 +1,5 @@
-// Plans the strokes of a classic pattern: waves across the tray, and then rings round each fence and stone.
+// Plans the strokes of a classic pattern: waves across the tray, and then rings round each fence
+// and stone.
 import ./edge { Edge }
 import ./fence { Fence }
 import ./garden { Garden }

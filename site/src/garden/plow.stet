@@ -1,6 +1,8 @@
 // What a moving tooth does to the sand. It scoops out a furrow, pushes that sand to either side,
 // and shoves a small heap along in front.
 import math { tau }
+import ./edge { Edge }
+import ./furrows { is_visible }
 import ./grid { Area, Cell, Point, cell_at }
 import ./mold { Spot, mold }
 import ./rake { Head, Pose, pitch }
@@ -11,7 +13,7 @@ import ./tray { Tray, level_depth }
 const relief = 84.0
 
 // A tooth moves the sand from this far behind it to this far ahead.
-const wake = 2.0
+const wake = 3.0
 const heap_length = 8.0
 
 // The last tooth on each side spills its ridge this far onto the sand beside the rake.
@@ -21,9 +23,9 @@ const spill_width = 3.0
 const bite = 22.0
 
 // A hand can't hold a rake perfectly level, so it only partly follows the lie of the sand.
-const leveling = 0.4
+const leveling = 0.25
 
-// A cell near a tooth. `weight` falls from 1 to 0 at the outer edge of the rake.
+// A cell near a tooth. `weight` falls from 1 to 0 at the edge of the rake's reach.
 data Nearby { cell: Cell, ahead: F64, aside: F64, weight: F64 }
 
 // Drags each tooth through the sand, for a step of about one cell. Returns the area that changed.
@@ -35,7 +37,42 @@ pub fn plow(edit tray: Tray, head: Head, from: Pose, to: Pose) -> Area {
     mold(edit tray, furrow_shape(tray, cells_near(tray, head, to, tooth, forward)))
   }
 
-  Area.around(to.center, head.half_span() + pitch + heap_length)
+  reach_of(head, to)
+}
+
+// A stroke that ends in open sand leaves its heap. One that has run into furrows which carry on its
+// own, as when a ring closes, is flicked up so that the heap doesn't dam them.
+pub fn lift_out(edit tray: Tray, head: Head, pose: Pose) -> Area {
+  if has_furrows_ahead(tray, head, pose) {
+    for tooth in 0..head.teeth {
+      mold(edit tray, flicked_shape(tray, cells_near(tray, head, pose, tooth, 1.0)))
+    }
+  }
+
+  reach_of(head, pose)
+}
+
+// This cuts straight on through the heap. It fades out, since the furrows ahead may be curving
+// away.
+fn flicked_shape(tray: Tray, cells: [Nearby]) -> List<Spot> {
+  cells.map(near => {
+    pressed = near.weight * min((heap_length - near.ahead) / 4.0, 1.0)
+    pressed_spot(tray, near, F64(level_depth), pressed)
+  })
+}
+
+fn has_furrows_ahead(tray: Tray, head: Head, pose: Pose) -> Bool {
+  var joined = 0
+  for tooth in 0..head.teeth {
+    ahead = head.tooth_at(pose, tooth) + pose.facing * (heap_length + 2.0)
+    if is_visible(Edge { at: ahead, outward: pose.facing.perpendicular() }, tray) { joined += 1 }
+  }
+
+  joined >= head.teeth - 1
+}
+
+fn reach_of(head: Head, pose: Pose) -> Area {
+  Area.around(pose.center, head.half_span() + pitch + heap_length)
 }
 
 fn cells_near(tray: Tray, head: Head, pose: Pose, tooth: Int, forward: F64) -> List<Nearby> {
@@ -53,13 +90,18 @@ fn cells_near(tray: Tray, head: Head, pose: Pose, tooth: Int, forward: F64) -> L
       aside = dx * across.x + dy * across.y
       cell = cell_at(x, y)
       if -wake <= ahead < heap_length and leftmost <= aside < rightmost and tray.is_open(cell) {
-        spilled = max(aside.abs() - pitch / 2.0, 0.0) / spill_width
-        cells.push(Nearby { cell, ahead, aside, weight: (1.0 - spilled) * (1.0 - spilled) })
+        cells.push(Nearby { cell, ahead, aside, weight: weight_at(ahead, aside) })
       }
     }
   }
 
   cells
+}
+
+// If a whole row of cells could leave a tooth's reach at once, it would leave a bump.
+fn weight_at(ahead: F64, aside: F64) -> F64 {
+  kept = 1.0 - max(aside.abs() - pitch / 2.0, 0.0) / spill_width
+  kept * kept * min(min(ahead + wake, heap_length - ahead), 1.0)
 }
 
 // Level with the tooth, the sand takes the shape of a furrow between two ridges. Further ahead it's
@@ -69,13 +111,16 @@ fn furrow_shape(tray: Tray, cells: [Nearby]) -> List<Spot> {
   cells.map(near => {
     ahead = max(near.ahead / heap_length, 0.0)
     pressed = near.weight * max(1.0 - 3.0 * ahead, 0.0)
-    furrow = level - relief * (tau * near.aside / pitch).cos()
-    Spot {
-      cell: near.cell,
-      wanted: furrow * pressed + F64(tray.grains[near.cell]) * (1.0 - pressed),
-      share: near.weight * ahead * (1.0 - ahead) * (1.0 - ahead),
-    }
+    share = near.weight * ahead * (1.0 - ahead) * (1.0 - ahead)
+    Spot { ..pressed_spot(tray, near, level, pressed), share }
   })
+}
+
+// `pressed` is how far the cell is pressed into the shape of a furrow, from 0 to 1.
+fn pressed_spot(tray: Tray, near: Nearby, level: F64, pressed: F64) -> Spot {
+  furrow = level - relief * (tau * near.aside / pitch).cos()
+  wanted = furrow * pressed + F64(tray.grains[near.cell]) * (1.0 - pressed)
+  Spot { cell: near.cell, wanted, share: pressed }
 }
 
 fn riding_level(tray: Tray, cells: [Nearby]) -> F64 {

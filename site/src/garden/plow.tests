@@ -21,7 +21,16 @@ test "each tooth leaves a furrow between ridges, and the sand further off is unt
 test "a stroke ends in a heap" {
   var tray = Tray()
   rake_line(edit tray, point(100.0, 100.0), point(1.0, 0.0))
+  _ = lift_out(edit tray, :narrow, Pose { center: point(200.0, 100.0), facing: point(1.0, 0.0) })
   expect rise(tray, 204, 100) > 40
+}
+
+test "a stroke that ends in furrows like its own leaves them clear" {
+  var tray = Tray()
+  rake_line(edit tray, point(150.0, 100.0), point(1.0, 0.0))
+  rake_line(edit tray, point(100.0, 100.0), point(1.0, 0.0))
+  _ = lift_out(edit tray, :narrow, Pose { center: point(200.0, 100.0), facing: point(1.0, 0.0) })
+  for x in 190..215 { expect rise(tray, x, 100) < -40 }
 }
 
 test "a new stroke wipes out the furrows that it crosses" {

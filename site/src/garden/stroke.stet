@@ -60,6 +60,10 @@ pub fn Stroke.pull(edit self, edit garden: Garden, to: Point, is_guided: Bool = 
   }
 }
 
+pub fn Stroke.finish(self, edit garden: Garden) {
+  if @has_dug and @rake is some(rake) { garden.lift_teeth(@head, @turned_if_pushed(rake.pose)) }
+}
+
 // The rake comes down where the hand set out from, and is already in line if there's a guide there.
 fn Stroke.come_down(edit self, garden: Garden, course: Point, is_guided: Bool) {
   @is_stuck = true
@@ -71,7 +75,7 @@ fn Stroke.come_down(edit self, garden: Garden, course: Point, is_guided: Bool) {
     none => Pose { center: start, facing: towing.turned_aside(garden, @head, start, course) }
   }
 
-  @aim = pose.center
+  @aim = if @lane is none { @hand } else { pose.center }
   @rake = Rake.lower(@head, pose, garden.tray)
   @is_stuck = @rake is none
 }
