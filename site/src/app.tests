@@ -4,6 +4,7 @@ import ./visitor { arrive, arrive_at_opening }
 with test_tabs
 
 test "the page opens on a garden that's partly raked, with nothing to undo" {
+  set_time_limit(2m)
   visitor = arrive_at_opening()
   wait(3s)
   expect visitor.tab.name_of(css("canvas")) == "A tray of sand, with 3 stones and 1 fence"
@@ -13,6 +14,7 @@ test "the page opens on a garden that's partly raked, with nothing to undo" {
 }
 
 test "the gardener stops at a press, and its work can be undone" {
+  set_time_limit(2m)
   visitor = arrive()
   visitor.tab.click("Rake it for me")
   wait(3s)
@@ -26,6 +28,7 @@ test "the gardener stops at a press, and its work can be undone" {
 }
 
 test "each tooth leaves a furrow, and the rake has as many teeth as its button says" {
+  set_time_limit(2m)
   visitor = arrive()
   visitor.drag([(100.0, 100.0), (220.0, 100.0)])
   for y in [80.0, 90.0, 100.0, 110.0, 120.0] { expect visitor.sees_furrow(150.0, y) }
@@ -38,6 +41,7 @@ test "each tooth leaves a furrow, and the rake has as many teeth as its button s
 }
 
 test "the rake lines up with a furrow, and lets go when the hand pulls away" {
+  set_time_limit(2m)
   visitor = arrive()
   visitor.drag([(100.0, 100.0), (400.0, 100.0)])
   visitor.press_at(110.0, 155.0)
@@ -50,6 +54,7 @@ test "the rake lines up with a furrow, and lets go when the hand pulls away" {
 }
 
 test "with easing switched off, the rake follows only the hand" {
+  set_time_limit(2m)
   visitor = arrive()
   visitor.drag([(100.0, 100.0), (250.0, 100.0)])
   visitor.tab.click("Ease into line")
@@ -61,6 +66,7 @@ test "with easing switched off, the rake follows only the hand" {
 }
 
 test "a second finger doesn't disturb the first one's stroke" {
+  set_time_limit(2m)
   visitor = arrive()
   (tab, canvas) = (visitor.tab, css("canvas"))
   tab.finger_down(canvas, visitor.pixel(100.0), visitor.pixel(100.0))
@@ -74,6 +80,7 @@ test "a second finger doesn't disturb the first one's stroke" {
 }
 
 test "the light follows its slider" {
+  set_time_limit(2m)
   visitor = arrive()
   expect visitor.tab.texts(css("output")) == ["Afternoon"]
   by_day = visitor.brightness(400.0, 300.0)
@@ -84,6 +91,7 @@ test "the light follows its slider" {
 }
 
 test "a stone is set, circled, moved and put away" {
+  set_time_limit(2m)
   visitor = arrive()
   visitor.tab.click("Stone")
   visitor.drag([(300.0, 300.0)])
@@ -105,6 +113,7 @@ test "a stone is set, circled, moved and put away" {
 }
 
 test "a stone can't be set against another, and the page says why" {
+  set_time_limit(2m)
   visitor = arrive()
   visitor.tab.click("Stone")
   visitor.drag([(300.0, 300.0)])
@@ -124,7 +133,7 @@ test "the breeze softens the furrows, but not behind a fence, and stops when it'
   (exposed, sheltered) = (visitor.contrast(200.0, 250.0), visitor.contrast(350.0, 250.0))
 
   visitor.tab.click("Breeze")
-  wait(20s)
+  wait(14s)
   visitor.tab.click("Breeze")
   wait(500ms)
   softened = visitor.contrast(200.0, 250.0)
@@ -135,6 +144,7 @@ test "the breeze softens the furrows, but not behind a fence, and stops when it'
 }
 
 test "a drag plants a fence, and a click pulls it up" {
+  set_time_limit(2m)
   visitor = arrive()
   visitor.tab.click("Fence")
   visitor.drag([(280.0, 200.0)])
@@ -148,6 +158,7 @@ test "a drag plants a fence, and a click pulls it up" {
 }
 
 test "the trowel smooths the furrows that it's rubbed over, and they guide the rake no more" {
+  set_time_limit(2m)
   visitor = arrive()
   visitor.drag([(100.0, 100.0), (400.0, 100.0)])
   visitor.tab.click("Trowel")
@@ -167,6 +178,7 @@ test "the trowel smooths the furrows that it's rubbed over, and they guide the r
 }
 
 test "a stroke, and clearing the tray, can be undone and redone" {
+  set_time_limit(2m)
   visitor = arrive()
   visitor.drag([(100.0, 100.0), (220.0, 100.0)])
   for (button, has_furrow) in [

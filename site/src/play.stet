@@ -14,7 +14,7 @@ import ./tools { Kit }
 const click_distance = 4.0
 
 // These are in cells a second.
-const gust_speed = 256.0
+const gust_speed = 384.0
 const gardener_speed = 620.0
 
 // Each step keeps a whole copy of the sand.

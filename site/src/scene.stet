@@ -1,7 +1,8 @@
 // What there is to draw besides the sand, as plain values.
 import ./garden/bedding
 import ./garden/fence { Fence }
-import ./garden/grid { Point, is_on_sand }
+import ./garden/grid { Point, distance, is_on_sand }
+import ./garden/lanes
 import ./garden/rake { Head, Pose }
 import ./garden/stone { Stone }
 import ./play { Play }
@@ -12,9 +13,13 @@ pub data Scene {
   fences: List<Fence>,
   shows_shelter: Bool,
   held: Held?,
+  // These mark the guide that the rake is following.
+  glints: List<Glint>,
   // How long the breeze has been blowing, if it's to be seen.
   wind: F64?,
 }
+
+pub data Glint { at: Point, brightness: F64 }
 
 // What's in the hand. `lift` is how far a tool is above the sand. A thing is faint if it can't
 // be put where it is, or if it's only a preview.
@@ -32,8 +37,20 @@ pub fn Scene.of(play: Play, kit: Kit, shows_wind: Bool) -> Scene {
     fences: play.garden.fences,
     shows_shelter: kit.tool == :fence,
     held: held_in(play, kit),
+    glints: glints_in(play) else [],
     wind: if shows_wind { play.breeze_seconds } else { none },
   }
+}
+
+// They fade with distance from the rake.
+fn glints_in(play: Play) -> List<Glint>? {
+  :raking(stroke) = play.gesture else return none
+  rake = try stroke.rake
+  points = lanes.points_along(play.garden, rake.head, try stroke.lane)
+  points.map(at => Glint {
+    at,
+    brightness: (1.5 - distance(at, rake.pose.center) / 90.0).clamp(0.0, 1.0),
+  })
 }
 
 fn held_in(play: Play, kit: Kit) -> Held? {

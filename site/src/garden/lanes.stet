@@ -1,4 +1,5 @@
 // Finds the lanes that a rake could follow from where it is.
+import math { tau }
 import ./edge { Edge }
 import ./garden { Garden }
 import ./grid { Point, height, is_on_sand, point, width }
@@ -48,6 +49,32 @@ pub fn lanes_in_sight(garden: Garden, outlook: Outlook) -> List<Lane> {
   })
 
   lanes
+}
+
+// Points along the guide itself, near where the rake is in its lane, to show what it's following.
+pub fn points_along(garden: Garden, head: Head, lane: Lane) -> List<Point> {
+  match lane.guide {
+    :stone(index) => List.filled_by(36, i => {
+      stone = garden.tray.stones[index]
+      stone.edge_nearest(stone.outline_at(tau * F64(i) / 36.0)).moved_out(3.5).at
+    })
+    :furrow(stroke) => {
+      marks =
+        garden.furrows.marks.filter(mark => mark.stroke == stroke and is_beside(mark.edge, lane))
+      marks.chunks(2).map(pair => pair[0].edge.at)
+    }
+    :rim => {
+      wall = lane.line.moved_out(2.5 - head.half_span() - standoff)
+      List
+        .filled_by(2 * width / 7, i => wall.at + wall.outward.perpendicular() * F64(7 * i - width))
+        .filter(is_on_sand)
+    }
+  }
+}
+
+// Whether a mark is on the same side of its stroke as the one that gave the lane.
+fn is_beside(mark: Edge, lane: Lane) -> Bool {
+  mark.outward.dot(lane.line.outward) > 0.3 and grid.distance(mark.at, lane.line.at) < 120.0
 }
 
 // A hand that leans in toward a stone or the rim isn't pulling away from it.

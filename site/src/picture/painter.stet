@@ -4,11 +4,11 @@ import ../garden/garden { most_stones }
 import ../garden/grid { Area, whole_tray }
 import ../garden/stone { Stone }
 import ../garden/tray { Tray }
-import ../scene { Held, Scene }
+import ../scene { Glint, Held, Scene }
 import ./ground { Ground }
 import ./layout { Layout, frame }
 import ./light { Light }
-import ./pen { Pen }
+import ./pen { Pen, disc }
 import ./relief { Lighting }
 import ./rock { Rock }
 import ./straw
@@ -45,6 +45,7 @@ pub fn Painter.draw(edit self, tray: Tray, changes: [Area], scene: Scene, light:
   woodwork.draw_frame(@pen, light)
   for fence in scene.fences { straw.draw_fence(@pen, light, fence) }
   for stone in scene.stones { @draw_stone(stone, light) }
+  for glint in scene.glints { draw_glint(@pen, glint) }
   if scene.held is some(held) { @draw_held(held, light) }
   if scene.wind is some(seconds) { wind.draw_wind(@pen, light, scene.fences, seconds) }
 }
@@ -78,6 +79,11 @@ fn Painter.draw_stone(edit self, stone: Stone, light: Light) {
   picture.draw(@pen, light, stone.center)
   @rocks.insert(0, picture)
   @rocks.truncate(most_stones + 3)
+}
+
+fn draw_glint(pen: Pen, glint: Glint) {
+  disc(pen, glint.at, 2.2, "rgb(30 85 95 / {0.45 * glint.brightness})")
+  disc(pen, glint.at, 1.2, "rgb(225 255 250 / {glint.brightness})")
 }
 
 // This undoes `Layout.place_at`.

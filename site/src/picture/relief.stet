@@ -1,5 +1,5 @@
 // Works out the color of the sand in each cell, from its slope and the shadows that fall on it.
-import ../garden/grid { Area, Cell, cell_at, cell_count, width }
+import ../garden/grid { Area, Column, Row, cell_at, height, width }
 import ../garden/stone { Stone }
 import ../garden/tray { Tray, grains_per_length }
 import ./light { Light, color, to_byte }
@@ -15,10 +15,11 @@ const lookout_distances = [2.0, 3.5, 5.5, 9.0]
 // A change to the sand can alter the color of cells this far away.
 pub const influence = 10
 
-// The difference between the numbers of two cells that are near each other.
-type Offset = Int where -cell_count < it < cell_count
+// With their ranges known, these need no checks for overflow, which matters in the busiest loop.
+type Offset = Int where -influence <= it <= influence
+type Nearby = Int where -influence <= it <= width + influence
 
-data Lookout { offset: Offset, per_length: F64 }
+data Lookout { dx: Offset, dy: Offset, per_length: F64 }
 
 // All that the color of the sand depends on, apart from its depth.
 pub type Lighting { light: Light, lookouts: List<Lookout>, shadows: List<Shadow> }
@@ -26,8 +27,11 @@ pub type Lighting { light: Light, lookouts: List<Lookout>, shadows: List<Shadow>
 pub fn Lighting.new(light: Light, stones: [Stone]) -> Lighting {
   lookouts = lookout_distances.map(distance => {
     step = (light.toward * distance).map(F64.round)
-    offset = (step.y * F64(width) + step.x).to_int_clamped()
-    Lookout { offset, per_length: 1.0 / step.length() }
+    Lookout {
+      dx: step.x.to_int_clamped(-influence, influence),
+      dy: step.y.to_int_clamped(-influence, influence),
+      per_length: 1.0 / step.length(),
+    }
   })
 
   Lighting { light, lookouts, shadows: stones.map(stone => Shadow.of(stone, light)) }
@@ -41,8 +45,8 @@ pub fn Lighting.paint(self, edit pixels: [u8], tray: Tray, area: Area) {
     for x in area.left..area.right {
       cell = cell_at(x, y)
       depth = F64(tray.grains[cell]) * length_per_grain
-      var sun = @sun_on_slope(tray, cell) * sun_over_rim(@light, F64(x), F64(y), depth)
-      var sky = open_sky(tray, cell)
+      var sun = @sun_on_slope(tray, x, y, depth) * sun_over_rim(@light, F64(x), F64(y), depth)
+      var sky = open_sky(tray, x, y, depth)
       for shadow in shadows {
         sun *= shadow.sun_at(@light, F64(x), F64(y), depth)
         sky *= shadow.sky_at(F64(x), F64(y))
@@ -56,29 +60,27 @@ pub fn Lighting.paint(self, edit pixels: [u8], tray: Tray, area: Area) {
   }
 }
 
-fn Lighting.sun_on_slope(self, tray: Tray, cell: Cell) -> F64 {
-  rise_x = (rise(tray, cell, 1) - rise(tray, cell, -1)) / 2.0
-  rise_y = (rise(tray, cell, width) - rise(tray, cell, -width)) / 2.0
+fn Lighting.sun_on_slope(self, tray: Tray, x: Column, y: Row, depth: F64) -> F64 {
+  rise_x = (rise(tray, x + 1, y, depth) - rise(tray, x - 1, y, depth)) / 2.0
+  rise_y = (rise(tray, x, y + 1, depth) - rise(tray, x, y - 1, depth)) / 2.0
   var skyline = -1.0
   for lookout in @lookouts {
-    skyline = max(skyline, rise(tray, cell, lookout.offset) * lookout.per_length)
+    skyline = max(skyline, rise(tray, x + lookout.dx, y + lookout.dy, depth) * lookout.per_length)
   }
 
   @light.falling_on(rise_x, rise_y) * ((@light.slope - skyline) / 0.3 + 0.55).clamp(0.0, 1.0)
 }
 
 // The floor of a furrow sees less of the sky than the top of a ridge does.
-fn open_sky(tray: Tray, cell: Cell) -> F64 {
-  across = rise(tray, cell, 3) + rise(tray, cell, -3)
-  down = rise(tray, cell, 3 * width) + rise(tray, cell, -3 * width)
-  (1.0 - (across + down) * 0.075).clamp(0.6, 1.3)
+fn open_sky(tray: Tray, x: Column, y: Row, depth: F64) -> F64 {
+  across = rise(tray, x + 3, y, depth) + rise(tray, x - 3, y, depth)
+  down = rise(tray, x, y + 3, depth) + rise(tray, x, y - 3, depth)
+  (1.0 - (across + down) * 0.1).clamp(0.55, 1.4)
 }
 
-// How much higher the sand is in a nearby cell. A stone, where there's no sand, counts as level.
-// Looking past the left or right rim finds the far side of the tray, but the rim's shadow hides
-// that.
-fn rise(tray: Tray, cell: Cell, offset: Offset) -> F64 {
-  there = cell + offset
-  if not 0 <= there < cell_count or tray.grains[there] == 0 { return 0.0 }
-  F64(tray.grains[there] - tray.grains[cell]) * length_per_grain
+// How far the sand in a cell stands above `depth`. The rim and the stones count as level with it.
+fn rise(tray: Tray, x: Nearby, y: Nearby, depth: F64) -> F64 {
+  if not (0 <= x < width and 0 <= y < height) { return 0.0 }
+  grains = tray.grains[y * width + x]
+  if grains == 0 { 0.0 } else { F64(grains) * length_per_grain - depth }
 }

@@ -81,7 +81,7 @@ fn illuminate(edit pixels: [u8], texels: [Texel], side: Int, light: Light) {
     rise_x = (texels[at + 1].height - texels[at - 1].height) * texels_per_cell / 2.0
     rise_y = (texels[at + side].height - texels[at - side].height) * texels_per_cell / 2.0
     sky = 0.3 + 0.75 / (1.0 + rise_x * rise_x + rise_y * rise_y).sqrt()
-    sun = 1.15 * light.falling_on(0.6 * rise_x, 0.6 * rise_y)
+    sun = 1.3 * light.falling_on(0.75 * rise_x, 0.75 * rise_y)
     energy = texel.material.times(light.sun * sun + light.sky * sky)
     pixels[4 * at] = to_byte(energy.x)
     pixels[4 * at + 1] = to_byte(energy.y)

@@ -5,7 +5,7 @@ import ./light { Light }
 
 // How far the rim and a stone stand above the floor of the tray, in cells and in radiuses.
 const rim_height = 7.0
-const stone_height = 0.7
+const stone_height = 0.95
 
 // A stone, seen from the sun as an oval that's twice `half_width` across.
 pub data Shadow { center: Point, radius: F64, half_width: F64, top: F64, length: F64 }

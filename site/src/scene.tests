@@ -1,0 +1,27 @@
+import ./garden/garden { Garden }
+import ./garden/grid { point }
+
+fn pull(edit play: Play, from: Point, to: Point) -> List<Point> {
+  play.press(Kit {}, from)
+  play.move_to(Kit {}, to)
+  glints = Scene.of(play, Kit {}, false).glints
+  expect play.release() is none
+  glints.filter(glint => glint.brightness > 0.0).map(glint => glint.at)
+}
+
+test "the glints lie along the guide that's being followed, and nowhere else" {
+  var play = Play(Garden(), 0)
+  expect pull(edit play, point(100.0, 200.0), point(500.0, 200.0)).is_empty()
+
+  by_furrow = pull(edit play, point(200.0, 255.0), point(300.0, 255.0))
+  expect by_furrow.size > 20 and by_furrow.all(at => at.y.is_near(220.0, 0.1))
+
+  by_rim = pull(edit play, point(740.0, 200.0), point(740.0, 300.0))
+  expect by_rim.size > 20 and by_rim.all(at => at.x > 762.0)
+
+  play.press(Kit { tool: :stone }, point(400.0, 400.0))
+  expect play.release() is none
+  by_stone = pull(edit play, point(380.0, 345.0), point(420.0, 345.0))
+  expect by_stone.size > 20
+  expect by_stone.all(at => play.garden.tray.stones[0].gap_to(at).is_near(3.5, 0.5))
+}
