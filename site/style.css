@@ -108,3 +108,9 @@ aside footer { display: grid; gap: 0.8rem; margin-top: auto; }
 .sun { display: grid; grid-template-columns: 1fr auto; gap: 0.35rem 0.5rem; align-items: center; }
 .sun output { color: var(--muted-foreground); }
 .sun input { grid-column: 1 / -1; width: 100%; }
+
+/* Help */
+
+dialog.help { width: min(30rem, 100vw - 2rem); }
+dialog.help h2 { font-size: 1.6rem; font-weight: 400; font-style: italic; }
+dialog.help dl { columns: 2; column-gap: 2rem; display: block; }

@@ -1,6 +1,8 @@
 import widgets/toasts
 import widgets/tooltips
 import ./controls
+import ./help { Help }
+import ./keys
 import ./stage { Stage }
 import ./state
 
@@ -14,7 +16,7 @@ live caption = match state.play.guide() {
 }
 
 view Page() {
-  <div class="room dark">
+  <div class="room dark" on.keydown={keys.run_shortcut(event)}>
     <header><h1>"A Rake for " <em>"Quiet Sand"</em></h1></header>
     <main>
       <Stage/>
@@ -25,6 +27,7 @@ view Page() {
       <section class="weather"><controls.Weather/></section>
       <footer><controls.Actions/></footer>
     </aside>
+    if state.shows_help { <Help/> }
     <tooltips.Tooltips/>
     <toasts.ToastList/>
   </div>

@@ -189,3 +189,52 @@ test "a stroke, and clearing the tray, can be undone and redone" {
     expect visitor.sees_furrow(150.0, 100.0) == has_furrow
   }
 }
+
+test "the keyboard alone can rake, set a stone and undo" {
+  set_time_limit(2m)
+  visitor = arrive()
+  tab = visitor.tab
+  tab.press_in(css("canvas"), "space")
+  tab.key_down("right")
+  wait(1s)
+  tab.key_up("right")
+  tab.press("space")
+  wait(200ms)
+
+  // The hand starts in the middle of the tray.
+  expect visitor.sees_furrow(430.0, 256.0)
+  for key in ["s", "space", "space"] { tab.press(key) }
+  expect tab.name_of(css("canvas")) == "A tray of sand, with 1 stone and 0 fences"
+  for key in ["ctrl+z", "ctrl+z", "b"] { tab.press(key) }
+  wait(200ms)
+  expect visitor.sees_smooth_sand(430.0, 256.0) and tab.is_checked("Breeze")
+}
+
+test "a stone goes back if Escape, another tool or a cancelled touch interrupts its move" {
+  set_time_limit(2m)
+  visitor = arrive()
+  (tab, canvas) = (visitor.tab, css("canvas"))
+  tab.click("Stone")
+  visitor.drag([(300.0, 300.0)])
+  tab.finger_down(canvas, visitor.pixel(300.0), visitor.pixel(300.0))
+  tab.finger_move(canvas, visitor.pixel(100.0), visitor.pixel(100.0))
+  tab.cancel_touch()
+  for key in ["escape", "r"] {
+    visitor.press_at(300.0, 300.0)
+    visitor.move_to(100.0, 100.0)
+    tab.press(key)
+    visitor.let_go()
+    expect visitor.brightness(300.0, 300.0) < 160 and visitor.sees_smooth_sand(100.0, 100.0)
+  }
+}
+
+test "the help opens from its button or its key, and closes again" {
+  set_time_limit(2m)
+  tab = arrive_at_opening().tab
+  tab.click("Help")
+  expect tab.is_visible("How to rake")
+  tab.click("Back to the sand")
+  expect not tab.is_visible("How to rake")
+  tab.press("?")
+  expect tab.is_visible("How to rake")
+}

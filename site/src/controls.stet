@@ -74,33 +74,23 @@ pub view Actions() {
     if state.play.is_watching() { "Stop raking" } else { "Rake it for me" }
   </button>
   <div class="actions">
-    <button
-      class="ghost icon"
-      aria-label="Undo"
-      data-tip="Undo"
-      disabled={not state.play.can_undo()}
-      on.click={state.undo()}
-    >
+    <IconButton label="Undo" disabled={not state.play.can_undo()} on.click={state.undo()}>
       <Icon name={icons.undo_2}/>
-    </button>
-    <button
-      class="ghost icon"
-      aria-label="Redo"
-      data-tip="Redo"
-      disabled={not state.play.can_redo()}
-      on.click={state.redo()}
-    >
+    </IconButton>
+    <IconButton label="Redo" disabled={not state.play.can_redo()} on.click={state.redo()}>
       <Icon name={icons.redo_2}/>
-    </button>
-    <button
-      class="ghost icon"
-      aria-label="Clear the tray"
-      data-tip="Clear the tray"
-      on.click={state.start_over(false)}
-    >
+    </IconButton>
+    <IconButton label="Clear the tray" on.click={state.start_over(false)}>
       <Icon name={icons.trash_2}/>
-    </button>
+    </IconButton>
+    <IconButton label="Help" on.click={state.show_help(true)}>
+      <Icon name={icons.circle_question_mark}/>
+    </IconButton>
   </div>
+}
+
+view IconButton(label: Str, children: view(), ...button) {
+  <button class="ghost icon" aria-label={label} data-tip={label} ...>children()</button>
 }
 
 pub view Weather() {

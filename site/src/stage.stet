@@ -1,6 +1,7 @@
 // The canvas, its pointer, and the loop that keeps it drawn.
 import browser
 import ./garden/grid { Point }
+import ./keys
 import ./picture/layout { Layout }
 import ./picture/light { light_at }
 import ./picture/painter { Painter }
@@ -17,14 +18,18 @@ pub view Stage() {
   <div class="stage">
     <canvas
       id="tray"
-      role="img"
+      role="application"
+      tabindex="0"
       aria-label="A tray of sand, with {@stones} and {@fences}"
       class.pressing={state.play.is_pressing()}
-      on.pointerdown={if event.button == 0 { state.press(event.id, place_of(event)) }}
-      on.pointermove={state.move_to(event.id, place_of(event))}
-      on.pointerup={state.release(event.id)}
-      on.pointercancel={state.cancel(event.id)}
+      on.pointerdown={if event.button == 0 { state.press(:pointer(event.id), place_of(event)) }}
+      on.pointermove={state.move_to(:pointer(event.id), place_of(event))}
+      on.pointerup={state.release(:pointer(event.id))}
+      on.pointercancel={state.cancel(:pointer(event.id))}
       on.pointerleave={state.withdraw_hand()}
+      on.keydown={keys.press_on_tray(event)}
+      on.keyup={keys.lift(event)}
+      on.blur={keys.leave_tray()}
       on.mount={await animate(element)}
     ></canvas>
   </div>
@@ -39,6 +44,7 @@ fn animate(canvas: HTMLCanvasElement) {
   var last_frame = await Window.next_frame(), seconds = 0.0
   loop {
     match_screen(canvas)
+    keys.move_hand(Layout { width: F64(canvas.width), height: F64(canvas.height) }, seconds)
     changes = state.advance(seconds)
     shows_wind = state.is_breezy and not Window.matches_media("(prefers-reduced-motion: reduce)")
     scene = Scene.of(state.play, state.kit, shows_wind)

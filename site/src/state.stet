@@ -7,16 +7,19 @@ import ./opening { opening_play }
 import ./picture/light { Hour }
 import ./tools { Kit, StoneSize, Tool }
 
+pub type Input = pointer(id: Int) | keys
+
 pub var play = opening_play(u16.wrap(Random.below(65536)))
 pub var kit = Kit {}
 pub var hour: Hour = 17.5
 pub var is_breezy = false
+pub var shows_help = false
 
-// The pointer that's pressing. Any other is ignored until it lifts.
-var pressing_pointer: Int? = none
+// What began the latest press. Until that's over, nothing else moves the hand.
+var presser: Input = :keys
 
 pub fn choose_tool(tool: Tool) {
-  if @play.is_pressing() { interrupt() }
+  if @play.is_pressing() { @play.interrupt() }
   @kit.tool = tool
 }
 
@@ -30,30 +33,35 @@ pub fn set_hour(hour: Hour) { @hour = hour }
 
 pub fn set_breezy(is_breezy: Bool) { @is_breezy = is_breezy }
 
-pub fn press(pointer: Int, place: Point) {
-  if @play.is_pressing() { return }
-  @pressing_pointer = pointer
+pub fn show_help(is_shown: Bool) {
+  if @play.is_pressing() { @play.interrupt() }
+  @shows_help = is_shown
+}
+
+fn is_pressing_with(input: Input) -> Bool { @play.is_pressing() and @presser == input }
+
+// A second finger is ignored, but a pointer can take over from the keys.
+pub fn press(input: Input, place: Point) {
+  if @play.is_pressing() and @presser != input and @presser != :keys { return }
+  @presser = input
   @play.press(@kit, place)
 }
 
-pub fn move_to(pointer: Int, place: Point) {
-  if @pressing_pointer is none or @pressing_pointer == pointer { @play.move_to(@kit, place) }
+pub fn move_to(input: Input, place: Point) {
+  if not @play.is_pressing() or @presser == input { @play.move_to(@kit, place) }
 }
 
-pub fn release(pointer: Int) {
-  if @pressing_pointer != pointer { return }
-  @pressing_pointer = none
-  if @play.release() is some(refusal) { toasts.show(explain(refusal)) }
+pub fn release(input: Input) {
+  if is_pressing_with(input) and @play.release() is some(refusal) { toasts.show(explain(refusal)) }
 }
 
-pub fn cancel(pointer: Int) {
-  if @pressing_pointer == pointer { interrupt() }
+pub fn cancel(input: Input) {
+  if is_pressing_with(input) { @play.interrupt() }
 }
 
-pub fn interrupt() {
-  @pressing_pointer = none
-  @play.interrupt()
-}
+pub fn interrupt() { @play.interrupt() }
+
+pub fn withdraw_hand() { @play.withdraw_hand() }
 
 fn explain(refusal: Refusal) -> Text {
   match refusal {
@@ -65,28 +73,15 @@ fn explain(refusal: Refusal) -> Text {
   }
 }
 
-pub fn undo() {
-  @pressing_pointer = none
-  @play.undo()
-}
+pub fn undo() { @play.undo() }
 
-pub fn redo() {
-  @pressing_pointer = none
-  @play.redo()
-}
+pub fn redo() { @play.redo() }
 
-pub fn start_over(keeps_things: Bool) {
-  @pressing_pointer = none
-  @play.start_over(keeps_things)
-}
+pub fn start_over(keeps_things: Bool) { @play.start_over(keeps_things) }
 
 pub fn toggle_gardener() {
-  was_watching = @play.is_watching()
-  interrupt()
-  if not was_watching { @play.call_gardener(Random.below(20)) }
+  if @play.is_watching() { @play.interrupt() } else { @play.call_gardener(Random.below(20)) }
 }
-
-pub fn withdraw_hand() { @play.withdraw_hand() }
 
 // Moves the garden on by one frame, and returns where the sand has changed.
 pub fn advance(seconds: F64) -> List<Area> {
@@ -98,6 +93,6 @@ pub fn advance(seconds: F64) -> List<Area> {
 task interrupt_on_blur {
   loop {
     await Window.wait_for(["blur"])
-    if @play.is_pressing() { interrupt() }
+    if @play.is_pressing() { @play.interrupt() }
   }
 }

@@ -1,0 +1,24 @@
+import widgets/dialog
+import widgets/shortcuts
+import ./keys
+import ./state
+
+pub view Help() {
+  <dialog.Dialog class="help dark" aria-label="How to rake" on.close={state.show_help(false)}>
+    <h2>"How to rake"</h2>
+    <p>
+      "Drag slowly alongside a stone, a furrow or the rim. The rake eases into line with the nearest, "
+      "and a row of dots shows which that is. To get free, pull clearly away."
+    </p>
+    <p>
+      "The breeze wears the pattern down in a minute or so, except behind a fence. "
+      "Nothing is kept when you leave, so save a picture of any garden that you like."
+    </p>
+    <h3>"With the keyboard"</h3>
+    <p>"Tab to the tray. The arrow keys move your hand, and Space puts it down or lifts it."</p>
+    <shortcuts.Sheet commands={keys.commands}/>
+    <footer>
+      <button class="primary" on.click={state.show_help(false)}>"Back to the sand"</button>
+    </footer>
+  </dialog.Dialog>
+}

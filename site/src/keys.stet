@@ -1,0 +1,74 @@
+// The keyboard: shortcuts, and a hand that the arrow keys move.
+import widgets/shortcuts { Command }
+import ./garden/grid { Point, height, inside_rim, point, width }
+import ./picture/layout { Layout }
+import ./state
+import ./tools { Tool }
+
+// In cells a second.
+const hand_speed = 140.0
+
+// The hand can go this far over the rim, so that it can put a stone away.
+const overhang = 12.0
+
+type Shortcut = tool(Tool) | breeze | undo | redo | help
+
+pub const commands: List<Command<Shortcut>> = [
+  Command { id: :tool(:rake), label: "Rake", keys: "r" },
+  Command { id: :tool(:stone), label: "Stone", keys: "s" },
+  Command { id: :tool(:fence), label: "Fence", keys: "f" },
+  Command { id: :tool(:trowel), label: "Trowel", keys: "t" },
+  Command { id: :breeze, label: "Breeze", keys: "b" },
+  Command { id: :undo, label: "Undo", keys: "mod+z" },
+  Command { id: :redo, label: "Redo", keys: "mod+shift+z" },
+  Command { id: :help, label: "Help", keys: "?" },
+]
+
+var listener = shortcuts.Listener()
+var held_arrows = Set<Text>()
+
+pub fn run_shortcut(event: KeyEvent) {
+  match @listener.press(event, commands) else return {
+    :tool(tool) => state.choose_tool(tool)
+    :breeze => state.set_breezy(not state.is_breezy)
+    :undo => state.undo()
+    :redo => state.redo()
+    :help => state.show_help(true)
+  }
+}
+
+// This hears the keys while the tray has the focus.
+pub fn press_on_tray(event: KeyEvent) {
+  match event.key {
+    "ArrowUp" | "ArrowDown" | "ArrowLeft" | "ArrowRight" => @held_arrows.add(event.key)
+    " " | "Enter" if event.repeat => {}
+    " " | "Enter" if state.play.is_pressing() => state.release(:keys)
+    " " | "Enter" => state.press(:keys, hand())
+    "Escape" => state.interrupt()
+    else => return
+  }
+
+  event.prevent_default()
+}
+
+pub fn lift(event: KeyEvent) { @held_arrows.swap_remove(event.key) }
+
+// A key that's let go while something else has the focus is never reported.
+pub fn leave_tray() {
+  @held_arrows.clear()
+  state.cancel(:keys)
+  state.withdraw_hand()
+}
+
+pub fn move_hand(layout: Layout, seconds: F64) {
+  if @held_arrows.is_empty() { return }
+  (right, down) = (axis("ArrowLeft", "ArrowRight"), axis("ArrowUp", "ArrowDown"))
+  course = (layout.place_at(right, down) - layout.place_at(0.0, 0.0)).normalize_or_zero()
+  state.move_to(:keys, inside_rim(hand() + course * (hand_speed * seconds), -overhang))
+}
+
+fn hand() -> Point { state.play.hand else point(F64(width / 2), F64(height / 2)) }
+
+fn axis(backward: Str, forward: Str) -> F64 {
+  F64(Int(@held_arrows.has(forward)) - Int(@held_arrows.has(backward)))
+}
