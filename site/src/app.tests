@@ -1,4 +1,4 @@
-import test_tabs { css, wait }
+import test_tabs { becomes_true, css, wait }
 import ./visitor { arrive, arrive_at_opening }
 
 with test_tabs
@@ -237,4 +237,31 @@ test "the help opens from its button or its key, and closes again" {
   expect not tab.is_visible("How to rake")
   tab.press("?")
   expect tab.is_visible("How to rake")
+}
+
+test "a saved picture is a PNG as large as the tray" {
+  set_time_limit(2m)
+  tab = arrive_at_opening().tab
+  wait(200ms)
+  tab.click("Save a picture")
+  expect becomes_true(10s, () => tab.downloads().size == 1)
+  picture = tab.downloads()[0]
+  expect picture.name == "quiet-sand.png" and picture.body[1..4] == "PNG".bytes
+  expect "{picture.body.be32(16) else 0}" == (tab.attribute(css("canvas"), "width") else "")
+}
+
+test "raking and the breeze go on as usual with the sound on" {
+  set_time_limit(2m)
+  visitor = arrive()
+  expect not visitor.tab.is_checked("Sound")
+  visitor.tab.click("Sound")
+  visitor.tab.click("Breeze")
+  visitor.press_at(100.0, 100.0)
+  for x in [160.0, 220.0] {
+    visitor.move_to(x, 100.0)
+    wait(200ms)
+  }
+
+  visitor.let_go()
+  expect visitor.tab.is_checked("Sound") and visitor.sees_furrow(150.0, 100.0)
 }

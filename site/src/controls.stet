@@ -2,6 +2,8 @@
 import icons { Icon }
 import ./garden/rake { Head }
 import ./picture/light
+import ./sound
+import ./stage
 import ./state
 import ./tools { StoneSize, Tool }
 
@@ -58,15 +60,7 @@ view RakeOptions() {
       </button>
     }
   </div>
-  <label class="toggle">
-    "Ease into line"
-    <input
-      type="checkbox"
-      role="switch"
-      checked={state.kit.is_guided}
-      on.change={state.set_guided(checked)}
-    />
-  </label>
+  <Switch label="Ease into line" is_on={state.kit.is_guided} on.flip={state.set_guided(value)}/>
 }
 
 pub view Actions() {
@@ -83,10 +77,20 @@ pub view Actions() {
     <IconButton label="Clear the tray" on.click={state.start_over(false)}>
       <Icon name={icons.trash_2}/>
     </IconButton>
+    <IconButton label="Save a picture" on.click={stage.save_picture()}>
+      <Icon name={icons.camera}/>
+    </IconButton>
     <IconButton label="Help" on.click={state.show_help(true)}>
       <Icon name={icons.circle_question_mark}/>
     </IconButton>
   </div>
+}
+
+view Switch(label: Str, is_on: Bool, on.flip: Bool) {
+  <label class="toggle">
+    {label}
+    <input type="checkbox" role="switch" checked={is_on} on.change={on.flip(checked)}/>
+  </label>
 }
 
 view IconButton(label: Str, children: view(), ...button) {
@@ -94,15 +98,8 @@ view IconButton(label: Str, children: view(), ...button) {
 }
 
 pub view Weather() {
-  <label class="toggle">
-    "Breeze"
-    <input
-      type="checkbox"
-      role="switch"
-      checked={state.is_breezy}
-      on.change={state.set_breezy(checked)}
-    />
-  </label>
+  <Switch label="Breeze" is_on={state.is_breezy} on.flip={state.set_breezy(value)}/>
+  <Switch label="Sound" is_on={sound.is_on} on.flip={sound.switch_to(value)}/>
   <div class="sun">
     <label for="hour">"Light"</label>
     <output for="hour">{light.name_of(state.hour)}</output>

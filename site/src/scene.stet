@@ -42,6 +42,15 @@ pub fn Scene.of(play: Play, kit: Kit, shows_wind: Bool) -> Scene {
   }
 }
 
+// Where a tool is touching the sand, if one is.
+pub fn Scene.contact(self) -> Point? {
+  match try @held {
+    :rake(_, pose, lift) if lift == 0.0 => pose.center
+    :trowel(center, lift) if lift == 0.0 => center
+    else => none
+  }
+}
+
 // They fade with distance from the rake.
 fn glints_in(play: Play) -> List<Glint>? {
   :raking(stroke) = play.gesture else return none

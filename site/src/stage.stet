@@ -1,11 +1,13 @@
 // The canvas, its pointer, and the loop that keeps it drawn.
 import browser
+import widgets/toasts
 import ./garden/grid { Point }
 import ./keys
 import ./picture/layout { Layout }
 import ./picture/light { light_at }
 import ./picture/painter { Painter }
 import ./scene { Scene }
+import ./sound
 import ./state
 
 // More pixels than this to each of the page's would cost time, and add nothing to sand.
@@ -41,20 +43,35 @@ fn place_of(event: PointerEvent) -> Point {
 
 fn animate(canvas: HTMLCanvasElement) {
   var painter = Painter(canvas.get_context("2d") else return)
-  var last_frame = await Window.next_frame(), seconds = 0.0
+  var last_frame = await Window.next_frame()
   loop {
-    match_screen(canvas)
-    keys.move_hand(Layout { width: F64(canvas.width), height: F64(canvas.height) }, seconds)
-    changes = state.advance(seconds)
-    shows_wind = state.is_breezy and not Window.matches_media("(prefers-reduced-motion: reduce)")
-    scene = Scene.of(state.play, state.kit, shows_wind)
-    painter.draw(state.play.garden.tray, changes, scene, light_at(state.hour))
-
     // A hidden tab gets no frames, so a long gap counts as a short one.
     now = await Window.next_frame()
-    seconds = min(now - last_frame, 100.0) / 1000.0
+    match_screen(canvas)
+    play_frame(edit painter, min(now - last_frame, 100.0) / 1000.0)
     last_frame = now
   }
+}
+
+fn play_frame(edit painter: Painter, seconds: F64) {
+  keys.move_hand(painter.layout(), seconds)
+  changes = state.advance(seconds)
+  shows_wind = state.is_breezy and not Window.matches_media("(prefers-reduced-motion: reduce)")
+  scene = Scene.of(state.play, state.kit, shows_wind)
+  painter.draw(state.play.garden.tray, changes, scene, light_at(state.hour))
+  wind = if state.is_breezy { state.play.breeze_seconds } else { none }
+  sound.follow(scene.contact(), wind, seconds)
+}
+
+pub action save_picture() {
+  skip if running
+
+  picture = await document.element("canvas#tray").blob("image/png") else {
+    toasts.show("This browser wouldn't make the picture.", kind: :error)
+    return
+  }
+
+  Files.download(File([picture], "quiet-sand.png", type: "image/png"))
 }
 
 // Setting a canvas's size wipes it, so this does that only when it has changed.

@@ -22,9 +22,13 @@ pub type Painter { pen: Pen, ground: Ground, rocks: List<Rock> = [], last: Sitti
 
 pub fn Painter.new(pen: Pen) -> Painter { Painter { pen, ground: Ground() } }
 
+pub fn Painter.layout(self) -> Layout {
+  Layout { width: F64(@pen.canvas.width), height: F64(@pen.canvas.height) }
+}
+
 // `changes` has all the sand that has moved since the last call. A still garden isn't drawn again.
 pub fn Painter.draw(edit self, tray: Tray, changes: [Area], scene: Scene, light: Light) {
-  layout = Layout { width: F64(@pen.canvas.width), height: F64(@pen.canvas.height) }
+  layout = @layout()
   sitting = Sitting { scene, light, layout }
   if changes.is_empty() and @last == sitting { return }
 
