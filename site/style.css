@@ -58,9 +58,12 @@ canvas.pressing { cursor: grabbing; }
   color: #cfc6b3;
 }
 
+/* At the bottom, a toast would hide the caption. */
+.toasts { --toasts-inset: 0.75rem 1rem auto auto; }
+
 /* The panel */
 
-aside { grid-area: panel; display: flex; flex-direction: column; gap: 1.1rem; min-height: 0; }
+aside { grid-area: panel; display: flex; flex-direction: column; gap: 1.1rem; min-height: 0; margin: -4px; padding: 4px; overflow-y: auto; }
 
 aside section { display: grid; gap: 0.8rem; align-content: start; }
 
@@ -100,6 +103,8 @@ aside footer { display: grid; gap: 0.8rem; margin-top: auto; }
 
 .actions { display: flex; justify-content: space-between; }
 
+.grains { margin: 0; font: italic 0.9rem var(--font-heading); text-align: center; color: var(--muted-foreground); }
+
 .segmented { display: flex; width: 100%; }
 .segmented button { flex: 1; padding-inline: 0.25rem; }
 
@@ -112,5 +117,31 @@ aside footer { display: grid; gap: 0.8rem; margin-top: auto; }
 /* Help */
 
 dialog.help { width: min(30rem, 100vw - 2rem); }
-dialog.help h2 { font-size: 1.6rem; font-weight: 400; font-style: italic; }
+dialog.help h2 { font: italic 1.6rem var(--font-heading); }
+dialog.help p { color: var(--foreground); }
 dialog.help dl { columns: 2; column-gap: 2rem; display: block; }
+
+/* On a tall screen, the tray fills most of the window and the panel goes below it. */
+
+@media (orientation: portrait) {
+  .room {
+    grid-template: "title" auto "tray" max(18rem, 100svh - 13.5rem) "panel" auto / minmax(0, 1fr);
+    gap: 0.5rem;
+    height: auto;
+    min-height: 100dvh;
+    padding: 0.75rem;
+  }
+
+  h1 { text-align: center; }
+  h1 em { display: inline; font-size: 1.4rem; }
+  .caption { height: 2.6em; font-size: 0.9rem; line-height: 1.3; }
+  aside { gap: 0.9rem; }
+  aside footer { margin-top: 0; }
+  .weather { order: 1; }
+}
+
+@media (orientation: landscape) and (max-height: 32rem) {
+  .room { grid-template-columns: 14rem minmax(0, 1fr); gap: 0.6rem 1rem; min-height: 0; padding: 0.6rem 0.9rem 0.3rem; }
+  h1 em { display: inline; font-size: 1.3rem; }
+  .caption { font-size: 0.85rem; }
+}

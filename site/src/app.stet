@@ -1,6 +1,7 @@
 import widgets/toasts
 import widgets/tooltips
 import ./controls
+import ./garden/tray { grain_total }
 import ./help { Help }
 import ./keys
 import ./stage { Stage }
@@ -25,7 +26,10 @@ view Page() {
     <aside aria-label="Controls">
       <section><controls.Tools/></section>
       <section class="weather"><controls.Weather/></section>
-      <footer><controls.Actions/></footer>
+      <footer>
+        <controls.Actions/>
+        <p class="grains">"{grain_total.with_commas()} grains, always"</p>
+      </footer>
     </aside>
     if state.shows_help { <Help/> }
     <tooltips.Tooltips/>
