@@ -61,7 +61,10 @@ pub fn Play.guide(self) -> Guide? {
   if @gesture is :raking(stroke) { stroke.guide() } else { none }
 }
 
-pub fn Play.is_stuck(self) -> Bool { @gesture is :raking(stroke) and stroke.is_stuck }
+// A rake that has been pulled up to the rim has only reached the end of its line.
+pub fn Play.is_stuck(self) -> Bool {
+  @gesture is :raking(stroke) and stroke.is_stuck and @hand is some(hand) and is_on_sand(hand)
+}
 
 // The stone that a press on open sand would bring.
 pub fn Play.next_stone(self, kit: Kit, center: Point) -> Stone {
@@ -191,7 +194,7 @@ pub fn Play.can_undo(self) -> Bool {
   @history.can_undo() or (@is_watching() and @before is not none)
 }
 
-pub fn Play.can_redo(self) -> Bool { @history.can_redo() }
+pub fn Play.can_redo(self) -> Bool { @history.can_redo() and @before is none }
 
 // In the middle of a gesture, this takes back just that gesture.
 pub fn Play.undo(edit self) {
@@ -204,8 +207,7 @@ pub fn Play.undo(edit self) {
 }
 
 pub fn Play.redo(edit self) {
-  @interrupt()
-  if @history.redo(edit @garden) { @garden.mark_all_changed() }
+  if @can_redo() and @history.redo(edit @garden) { @garden.mark_all_changed() }
 }
 
 pub fn Play.withdraw_hand(edit self) {

@@ -132,3 +132,26 @@ test "whatever the hand does, the grains add up and none is under a stone" (step
     }
   }
 }
+
+test "the rake is stuck only while the hand is pulling it at something" {
+  var play = with_two_stones()
+  expect drag(edit play, mason, point(200.0, 290.0), point(200.0, 290.0)) is none
+  play.press(Kit {}, point(60.0, 245.0))
+  play.move_to(Kit {}, point(260.0, 245.0))
+  expect play.is_stuck()
+  play.move_to(Kit {}, point(165.0, 245.0))
+  expect not play.is_stuck()
+  play.move_to(Kit {}, point(-60.0, 245.0))
+  expect not play.is_stuck()
+}
+
+test "redo waits until a gesture is over" {
+  var play = with_two_stones()
+  play.undo()
+  play.press(Kit {}, point(100.0, 400.0))
+  play.redo()
+  expect play.is_pressing() and centers(play).size == 1
+  expect play.release() is none
+  play.redo()
+  expect centers(play).size == 2
+}

@@ -98,6 +98,7 @@ fn Stroke.steer(edit self, garden: Garden, step: Point, course: Point, is_guided
 }
 
 fn Stroke.tow(edit self, edit garden: Garden) {
+  @is_stuck = false
   for _ in 0..hurry {
     rake = @rake else return
     if distance(rake.pose.center, @aim) <= leash { return }
