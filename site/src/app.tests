@@ -288,3 +288,10 @@ test "on a phone the tray is turned on its side, and the rake still goes where t
   darkest_far = List.filled_by(14, x => tab.color_at(canvas, 250.0 + F64(x), 220.0).g).min()
   expect (darkest_near else 255) < 140 and (darkest_far else 0) > 160
 }
+
+test "clicking and typing at random breaks nothing" {
+  set_time_limit(5m)
+  tab = arrive_at_opening().tab
+  tab.run_random_steps(25)
+  expect tab.count(css("canvas")) == 1
+}

@@ -51,14 +51,33 @@ pub type Row = Int where 0 <= it <= height
 
 pub const whole_tray = Area { left: 0, top: 0, right: width, bottom: height }
 
-// The cells of the tray that are within `margin` of the rectangle with corners `a` and `b`.
+// An area that holds every cell within `margin` of the rectangle with corners `a` and `b`.
 pub fn Area.spanning(a: Point, b: Point, margin: F64) -> Area {
-  Area {
-    left: (min(a.x, b.x) - margin).ceil().to_int_clamped(0, width),
-    top: (min(a.y, b.y) - margin).ceil().to_int_clamped(0, height),
-    right: ((max(a.x, b.x) + margin).floor() + 1.0).to_int_clamped(0, width),
-    bottom: ((max(a.y, b.y) + margin).floor() + 1.0).to_int_clamped(0, height),
+  claim every x in 0..width {
+    if min(a.x, b.x) - margin <= F64(x) <= max(a.x, b.x) + margin {
+      result.left <= x < result.right
+    }
   }
+
+  claim every y in 0..height {
+    if min(a.y, b.y) - margin <= F64(y) <= max(a.y, b.y) + margin {
+      result.top <= y < result.bottom
+    }
+  }
+
+  (left, right) = run_between(min(a.x, b.x) - margin, max(a.x, b.x) + margin, width)
+  (top, bottom) = run_between(min(a.y, b.y) - margin, max(a.y, b.y) + margin, height)
+  Area { left, top, right, bottom }
+}
+
+// The start and the end of a run of columns or rows that takes in all those from `low` to `high`.
+fn run_between(low: F64, high: F64, count: Column) -> (Int, Int) {
+  claim 0 <= result.0 <= count and 0 <= result.1 <= count
+  claim every n in 0..count {
+    if low <= F64(n) <= high { result.0 <= n < result.1 }
+  }
+
+  (low.to_int_clamped(0, count), high.to_int_clamped(-1, count - 1) + 1)
 }
 
 pub fn Area.around(center: Point, margin: F64) -> Area { Area.spanning(center, center, margin) }
@@ -76,7 +95,7 @@ pub fn Area.grown(self, margin: u8) -> Area {
   }
 }
 
-expect Area.around(point(10.0, 20.5), 2.0) == Area { left: 8, top: 19, right: 13, bottom: 23 }
+expect Area.around(point(10.0, 20.5), 2.0) == Area { left: 8, top: 18, right: 13, bottom: 23 }
 expect Area.around(point(0.0, 511.0), 3.0) == Area { left: 0, top: 508, right: 4, bottom: 512 }
 expect cell_nearest(point(-40.0, 1.6)) == cell_at(0, 2)
 expect middle_of(cell_at(5, 7)) == point(5.0, 7.0)

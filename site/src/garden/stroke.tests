@@ -86,6 +86,17 @@ test "a ring stays with its stone as it crosses straight furrows" {
   expect rake_along(edit garden, 5, shaky_circle(60.0)).all(it => it.guide == :stone(0))
 }
 
+test "between two guides, the rake takes the nearer and ignores the other" {
+  // The lanes beside these two strokes are at y = 250 and y = 264.
+  for (y, guide, lane) in [(254.0, Guide.furrow(0), 250.0), (260.0, Guide.furrow(1), 264.0)] {
+    var garden = Garden()
+    _ = rake_along(edit garden, 0, shaky_line(200.0, 0.0))
+    _ = rake_along(edit garden, 1, shaky_line(314.0, 0.0))
+    seen = rake_along(edit garden, 2, shaky_line(y, 0.0))
+    expect seen[..85].all(it => it.guide == guide and it.center.y.is_near(lane, 0.1))
+  }
+}
+
 test "the rake lets go when the hand clearly pulls away, and not before" {
   var garden = Garden()
   _ = rake_along(edit garden, 0, shaky_line(200.0, 0.0))
