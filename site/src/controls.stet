@@ -30,7 +30,7 @@ pub view Tools() {
   </div>
 }
 
-// Lucide has no rake, so the tools' icons are drawn here, to match one another.
+// These are drawn here so that they match one another, and the things in the tray.
 view ToolIcon(tool: Tool) {
   live outline = match tool {
     :rake => "M12 2v13M4 21v-6h16v6M8 15v6M12 15v6M16 15v6"
