@@ -51,8 +51,8 @@ not breaking the page, and nobody has listened to it.
 
 ## Where the brief was silent
 
-- "Nearest" is measured in whole cells, from the tip of the rake's lead to a guide's lane. A tie goes
-  to the guide that it already has.
+- "Nearest" is measured in whole cells, to a guide's lane from the point just ahead of the rake that
+  it's being drawn toward. A tie goes to the guide that it already has.
 - The rim is a guide too. A furrow that the hand is cutting across isn't one, and nor is one that has
   been raked out, smoothed or blown away.
 - Leaning in toward a stone or the rim doesn't count as pulling away until the hand is well inside it.

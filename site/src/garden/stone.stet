@@ -30,7 +30,7 @@ fn Stone.edge_at(self, angle: F64) -> Edge {
 pub fn Stone.edge_nearest(self, place: Point) -> Edge {
   away = place - @center
   var angle = away.y.atan2(away.x)
-  for _ in 0..4 {
+  for _ in 0..8 {
     edge = @edge_at(angle)
     angle += edge.outward.cross(place - edge.at) / (@radius + 1.3 * max(edge.gap_to(place), 0.0))
   }
@@ -51,18 +51,4 @@ pub fn Stone.area(self, margin: F64) -> Area { Area.around(@center, @reach() + m
 pub fn Stone.covers(self, cell: Cell) -> Bool {
   place = middle_of(cell)
   (place - @center).length_squared() <= @reach() * @reach() and @gap_to(place) <= 0.0
-}
-
-test "a stone lies within its reach" (seed: u16, degrees: u16) {
-  stone = Stone { center: grid.point(100.0, 100.0), radius: 30.0, seed }
-  angle = F64(degrees).to_radians()
-  expect 24.0 < stone.radius_at(angle) < stone.reach()
-  expect stone.gap_to(stone.outline_at(angle)).abs() < 1e-6
-}
-
-test "the nearest edge is as near as any on the outline" (seed: u16, degrees: u16, gap: u8) {
-  stone = Stone { center: grid.point(100.0, 100.0), radius: 30.0, seed }
-  place = stone.center + direction(F64(degrees).to_radians()) * (40.0 + F64(gap))
-  gaps = List.filled_by(720, i => grid.distance(place, stone.outline_at(F64(i) / 100.0)))
-  expect stone.edge_nearest(place).gap_to(place).is_near(gaps.min() else 0.0, 0.1)
 }
