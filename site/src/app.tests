@@ -115,6 +115,23 @@ test "a stone is set, circled, moved and put away" {
   expect visitor.sees_smooth_sand(150.0, 150.0)
 }
 
+test "a stone's long shadow comes and goes with it, and a right click sets no stone" {
+  set_time_limit(2m)
+  visitor = arrive()
+  visitor.tab.type("Light", "20")
+  visitor.tab.click("Stone")
+  visitor.tab.right_click(css("canvas"))
+  expect visitor.tab.name_of(css("canvas")) == "A tray of sand, with 0 stones and 0 fences"
+  wait(200ms)
+
+  // This is 100 cells from the stone, which is beyond the sand that it moves.
+  sunlit = visitor.brightness(187.0, 150.0)
+  visitor.drag([(100.0, 100.0)])
+  expect visitor.brightness(187.0, 150.0) < sunlit - 25
+  visitor.drag([(100.0, 100.0), (100.0, -10.0)])
+  expect visitor.brightness(187.0, 150.0) == sunlit
+}
+
 test "a stone can't be set against another, and the page says why" {
   set_time_limit(2m)
   visitor = arrive()

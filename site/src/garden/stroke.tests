@@ -76,6 +76,19 @@ test "a shaky hand makes an even ring round a stone, and then another round that
   }
 }
 
+test "a hand that leans in on a stone keeps the rake in its ring" {
+  var garden = garden_with([boulder])
+  seen = rake_along(edit garden, 0, shaky_circle(34.0))
+  expect seen.all(it => it.guide == :stone(0))
+}
+
+test "a shaky hand can go over a stroke again, in the same furrows" {
+  var garden = Garden()
+  _ = rake_along(edit garden, 0, shaky_line(200.0, 0.0))
+  seen = rake_along(edit garden, 1, shaky_line(204.0, 8.0))
+  expect seen[..85].all(it => it.center.y.is_near(200.0, 0.3))
+}
+
 test "a ring stays with its stone as it crosses straight furrows" {
   var garden = Garden()
   for row in 0..5 {

@@ -55,6 +55,7 @@ pub fn Painter.draw(edit self, tray: Tray, changes: [Area], scene: Scene, light:
 }
 
 fn Painter.draw_held(edit self, held: Held, light: Light) {
+  @pen.save()
   match held {
     :rake(head, pose, lift) => woodwork.draw_rake(@pen, light, head, pose, lift)
     :trowel(center, lift) => woodwork.draw_trowel(@pen, light, center, lift)
@@ -70,7 +71,7 @@ fn Painter.draw_held(edit self, held: Held, light: Light) {
     }
   }
 
-  @pen.global_alpha = 1.0
+  @pen.restore()
 }
 
 // A stone's picture is slow to make, so the ones that were drawn most lately are kept.
