@@ -120,16 +120,17 @@ test "a stone's long shadow comes and goes with it, and a right click sets no st
   visitor = arrive()
   visitor.tab.type("Light", "20")
   visitor.tab.click("Stone")
+  visitor.tab.click("Large")
   visitor.tab.right_click(css("canvas"))
   expect visitor.tab.name_of(css("canvas")) == "A tray of sand, with 0 stones and 0 fences"
   wait(200ms)
 
-  // This is 100 cells from the stone, which is beyond the sand that it moves.
-  sunlit = visitor.brightness(187.0, 150.0)
+  // This is 165 cells from the stone, which is beyond the sand that it moves.
+  sunlit = visitor.brightness(243.0, 182.0)
   visitor.drag([(100.0, 100.0)])
-  expect visitor.brightness(187.0, 150.0) < sunlit - 25
+  expect visitor.brightness(243.0, 182.0) < sunlit - 25
   visitor.drag([(100.0, 100.0), (100.0, -10.0)])
-  expect visitor.brightness(187.0, 150.0) == sunlit
+  expect visitor.brightness(243.0, 182.0) == sunlit
 }
 
 test "a stone can't be set against another, and the page says why" {
