@@ -68,6 +68,36 @@ test "with easing switched off, the rake follows only the hand" {
   expect visitor.sees_furrow(160.0, 185.0)
 }
 
+test "a row across a stone goes round it, and the page doesn't say that there's no room" {
+  set_time_limit(2m)
+  visitor = arrive_at_opening()
+  for button in ["Trowel", "Smooth the whole tray", "Rake"] { visitor.tab.click(button) }
+  visitor.press_at(100.0, 245.0)
+  for x in [236.0, 450.0] {
+    visitor.move_to(x, 245.0)
+    expect visitor.caption() == "Following your hand."
+  }
+
+  visitor.let_go()
+  for y in [225.0, 235.0, 245.0, 255.0, 265.0] { expect visitor.sees_furrow(410.0, y) }
+  expect List.filled_by(10, y => visitor.contrast(236.0, 165.0 + F64(y))).any(it => it > 45)
+}
+
+test "a gap that's too narrow stops the rake, and the page says so until it's backed out" {
+  set_time_limit(2m)
+  visitor = arrive()
+  visitor.tab.click("Stone")
+  for y in [250.0, 340.0] { visitor.drag([(400.0, y)]) }
+  for button in ["Rake", "7 teeth"] { visitor.tab.click(button) }
+  visitor.press_at(250.0, 295.0)
+  visitor.move_to(550.0, 295.0)
+  expect visitor.caption() == "There's no room for the rake there."
+  visitor.move_to(200.0, 295.0)
+  expect visitor.caption() != "There's no room for the rake there."
+  visitor.let_go()
+  expect visitor.sees_furrow(235.0, 295.0) and visitor.sees_smooth_sand(500.0, 295.0)
+}
+
 test "a second finger doesn't disturb the first one's stroke" {
   set_time_limit(2m)
   visitor = arrive()

@@ -1,0 +1,73 @@
+// Helpers for tests that watch a rake all along a stroke.
+import ./garden { Garden }
+import ./grid { Point, distance }
+import ./rake { Head, Pose }
+import ./stone { Stone }
+import ./stroke { Stroke }
+
+// A stroke whose hand is still down, and the rake's pose after each two cells that the hand went.
+pub data Track { stroke: Stroke, head: Head, hand: Point, poses: List<Pose>, was_stuck: Bool }
+
+pub fn garden_with(stones: [Stone]) -> Garden {
+  var garden = Garden()
+  for stone in stones { expect garden.set_stone(stone) is none }
+  garden
+}
+
+pub fn drag(edit garden: Garden, head: Head, path: [Point], is_guided: Bool = true) -> Track {
+  stroke = Stroke(garden.number_a_stroke(), head, path[0])
+  var track = Track { stroke, head, hand: path[0], poses: [], was_stuck: false }
+  for place in path[1..] { track.go_on(edit garden, place, is_guided) }
+  track
+}
+
+pub fn Track.go_on(edit self, edit garden: Garden, to: Point, is_guided: Bool = true) {
+  while distance(@hand, to) > 0.01 {
+    @hand += (to - @hand).normalize_or_zero() * min(distance(@hand, to), 2.0)
+    @stroke.pull(edit garden, @hand, is_guided)
+    @was_stuck = @was_stuck or @stroke.is_stuck
+    if @stroke.rake is some(rake) { @poses.push(rake.pose) }
+  }
+}
+
+pub fn Track.last(self) -> Pose { @poses.last() else panic("the rake never came down") }
+
+// The rake is by the hand with its handle the way that the hand went, and never lacked room.
+pub fn Track.arrives(self, way: Point) -> Bool {
+  distance(@last().center, @hand) <= 25.0 and @last().facing.dot(way) > 0.8 and not @was_stuck
+}
+
+// The head never goes back against `way` or jumps, and every tooth keeps going toward the handle.
+pub fn Track.is_one_sweep(self, way: Point) -> Bool {
+  for i in 1..@poses.size {
+    (from, to) = (@poses[i - 1], @poses[i])
+    step = to.center - from.center
+    if step.dot(way) < -0.5 or step.length() > 10.0 { return false }
+    for tooth in 0..@head.teeth {
+      travel = @head.tooth_at(to, tooth) - @head.tooth_at(from, tooth)
+      if travel.dot(to.facing) < -0.5 { return false }
+    }
+  }
+
+  true
+}
+
+// How far to the right of a place the rake passed, for someone who's facing along `way`.
+pub fn Track.offset_at(self, place: Point, way: Point) -> F64 {
+  abreast = @poses.min_by(pose => (pose.center - place).dot(way).abs()) else @last()
+  (abreast.center - place).dot(way.perpendicular())
+}
+
+// The least gap that there ever was between a tooth and a stone.
+pub fn Track.closest_tooth(self, garden: Garden) -> F64 {
+  var closest = 999.0
+  for pose in @poses {
+    for tooth in 0..@head.teeth {
+      for stone in garden.tray.stones {
+        closest = min(closest, stone.gap_to(@head.tooth_at(pose, tooth)))
+      }
+    }
+  }
+
+  closest
+}
