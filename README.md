@@ -22,6 +22,23 @@ It's written in Stet, whose pages are experimental, and has been tried only in C
     stet test           # needs Node 22.15 or later, and Chromium
     stet release        # writes the site to site/dist
 
+## What the rake goes round, and what stops it
+
+**It goes round a stone.** Draw the hand across one and on beyond it, and the rake sweeps round the
+side nearer the hand's line, and rejoins the hand. It needs room to swing, so it hangs back for a
+moment as the hand comes up to the stone, and it waits while the hand rests there. If a stone, a fence
+or the rim closes the nearer side, it takes the other. Stones that stand too close for it to pass
+between are gone round together.
+
+**These stop it,** and the page then says that there's no room. Drag back, and the rake comes out.
+
+- A gap that's too narrow, when the hand goes through the gap and not across a stone. The rake keeps
+  room to turn, so between two stones it needs about 30 cells with three teeth, 50 with five and 70
+  with seven. Between a stone and the rim it needs half that.
+- A stone with no room on either side, or a pocket of stones that it would have to back out of.
+- A fence across its way. It slides round one that it meets at a slant or near an end, but doesn't
+  look for a way round.
+
 ## The rules
 
 **The tray always holds exactly the same number of grains, and no sand is under a stone.** Both are
@@ -30,9 +47,12 @@ a stone" means the cells that `Stone.covers` names. That those match its outline
 
 **No tooth passes through a stone.** This is checked on every step, by a check that's proved
 (`garden/rake.stet`). A rake comes down, or takes a step, exactly when the rectangle that each tooth
-sweeps holds no cell of a stone. Only tested: where the teeth are on the head, that the rake finds its
-way round stones and fences, and that sand is plowed only where it has stepped. A rake that's lifted
-may be carried over anything.
+sweeps holds no cell of a stone. Only tested: where the teeth are on the head, and that sand is
+plowed only where it has stepped. A rake that's lifted may be carried over anything.
+
+**A rake that's pulled past a stone, with room on both sides, gets past it.** This is only tested, on
+drawn stones, directions, rakes and wavering hands (`garden/detour.tests`). So are the side that it
+takes, the smoothness of its sweep, and what stops it.
 
 **The rake follows only the nearest guide, and lets go when the hand clearly pulls away.** Each guide
 offers a lane, which is where the rake would run to make even ripples beside it. It's proved that, of
@@ -56,7 +76,8 @@ not breaking the page, and nobody has listened to it.
 - The rim is a guide too. A furrow that the hand is cutting across isn't one, and nor is one that has
   been raked out, smoothed or blown away.
 - Leaning in toward a stone or the rim doesn't count as pulling away until the hand is well inside it.
-- The rake keeps room to turn, so a wide one won't fit through a narrow gap. Fences stop it too.
+- The rake follows no guide while it's going round a stone that the hand has crossed.
+- A hand that turns back pushes the rake, handle last. The gardener lifts the rake over stones.
 - The tray takes nine stones and six fences, and twenty steps can be undone.
 - The wind blows along the tray: from the left, or from the top when a tall screen turns it.
 
@@ -66,7 +87,7 @@ It's all in site/src.
 
 | | |
 |-|-|
-| `garden/` | The sand and everything that acts on it, with no page. Start at `tray`, `plow` and `stroke` |
+| `garden/` | The sand and everything that acts on it, with no page. Start at `tray`, `plow` and `stroke`. `detour` goes round stones |
 | `play`, `scene` | Gestures and undo, and what there is to draw, also with no page |
 | `picture/` | The light, and the drawing on the canvas |
 | `state`, `keys`, `sound` | The page's vars |

@@ -133,12 +133,9 @@ pub fn Play.release(edit self) -> Refusal? {
   none
 }
 
-fn Play.finish(edit self, gesture: Gesture) -> Outcome {
-  match gesture {
-    :raking(stroke) if stroke.has_dug => {
-      stroke.finish(edit @garden)
-      :changed
-    }
+fn Play.finish(edit self, take gesture: Gesture) -> Outcome {
+  match take gesture {
+    :raking(stroke) => if stroke.finish(edit @garden) { :changed } else { :unchanged }
     :smoothing(_) | :watching(_) => :changed
     :carrying(stone, grip) if is_on_sand(stone.center - grip) =>
       outcome_of(@garden.set_stone(stone))

@@ -1,7 +1,9 @@
+import ./fence { Fence }
 import ./garden { Garden }
 import ./grid { Point, direction, distance, point }
 import ./rake { Head }
 import ./stone { Stone }
+import ./stroke { Stroke }
 import ./track { drag, garden_with }
 import ./tray { grain_total }
 
@@ -63,4 +65,78 @@ test "it gets past however the hand wavers" (
   var garden = crossing.garden()
   track = drag(edit garden, head, crossing.path(100, 8.0, 2.0 + F64(period) / 16.0), is_guided)
   expect track.arrives(crossing.way()) and track.closest_tooth(garden) > 2.0
+}
+
+const east = point(1.0, 0.0)
+
+fn stone_at(x: F64, y: F64) -> Stone { Stone { center: point(x, y), radius: 29.0, seed: 6 } }
+
+fn row(y: F64) -> List<Point> { [point(200.0, y), point(740.0, y)] }
+
+test "the rake takes the far side when a stone, a fence or the rim closes the near one" {
+  head = each(Head.all)
+  var fenced = garden_with([stone_at(400.0, 250.0)])
+  expect fenced.plant_fence(Fence { from: point(400.0, 205.0), to: point(400.0, 20.0) }) is none
+  for (start, y) in [
+    (garden_with([stone_at(400.0, 250.0), stone_at(400.0, 170.0)]), 250.0),
+    (fenced, 250.0),
+    (garden_with([stone_at(400.0, 41.0)]), 41.0),
+  ] {
+    var garden = copy start
+    track = drag(edit garden, head, row(y - 6.0), is_guided: false)
+    expect track.arrives(east) and track.offset_at(point(400.0, y), east) > 0.0
+  }
+}
+
+test "the rake sweeps past two stones in a row, however close they stand" {
+  (head, apart) = (each(Head.all), each(80.0, 110.0, 140.0, 170.0, 200.0))
+  for y in [235.0, 250.0, 265.0] {
+    var garden = garden_with([stone_at(350.0, 250.0), stone_at(350.0 + apart, 258.0)])
+    track = drag(edit garden, head, row(y))
+    expect track.arrives(east) and track.is_one_sweep(east)
+  }
+}
+
+test "a hand that goes through a gap takes the rake through only if it fits" {
+  (head, y) = (each(Head.all), each(290.0, 295.0, 300.0))
+  var garden = garden_with([stone_at(400.0, 245.0), stone_at(400.0, 345.0)])
+  track = drag(edit garden, head, row(y))
+  if head == :narrow {
+    expect track.arrives(east) and track.offset_at(point(400.0, 295.0), east).abs() < 10.0
+  } else {
+    expect track.stroke.is_stuck and track.last().center.x < 400.0
+  }
+}
+
+test "the rake stops in a pocket of stones, and doesn't back out or spin" {
+  var garden = garden_with([
+    Stone { center: point(370.0, 320.0), radius: 29.0, seed: 1 },
+    Stone { center: point(429.0, 153.0), radius: 42.0, seed: 2 },
+    Stone { center: point(501.0, 280.0), radius: 42.0, seed: 3 },
+  ])
+
+  track = drag(edit garden, :wide, row(250.0), is_guided: false)
+  expect track.stroke.is_stuck and track.poses.all(pose => pose.facing.x > 0.0)
+}
+
+test "a stroke that's lifted short of a stone rakes as far as it would with no detours" {
+  (head, start) = (each(Head.all), each(200.0, 290.0))
+  trays = [true, false].map(takes_detours => {
+    var garden = garden_with([stone_at(400.0, 250.0)])
+    var stroke = Stroke(0, head, point(start, 250.0), takes_detours)
+    stroke.pull(edit garden, point(358.0 - head.half_span(), 250.0))
+    expect stroke.finish(edit garden)
+    garden.tray
+  })
+
+  expect trays[0] == trays[1]
+}
+
+test "a hand that leans on a stone all the way round makes a ring, and never lacks room" {
+  (head, is_guided, lead_in) = (each(Head.all), each(true, false), each(0.0, 120.0))
+  stone = stone_at(400.0, 250.0)
+  var garden = garden_with([stone])
+  circle = List.filled_by(140, i => stone.center + direction(F64(i) / 20.0) * 33.0)
+  track = drag(edit garden, head, [circle[0] + point(lead_in, -lead_in / 4.0)] + circle, is_guided)
+  expect not track.was_stuck and distance(track.last().center, track.hand) < head.half_span() + 20.0
 }

@@ -29,13 +29,14 @@ pub fn rake_at_once(edit garden: Garden, take passes: List<Pass>) {
   while not gardener.is_done() { gardener.step(edit garden) }
 }
 
-// The gardener's hand is steady, so it needs no guides.
+// The gardener's hand is steady, so it needs no guides. Its passes end where a stone is in the way,
+// so it takes no detours.
 fn Gardener.step(edit self, edit garden: Garden) {
   place = @passes[0].path[@next_point]
   if edit @stroke is some(stroke) {
     stroke.pull(edit garden, place, is_guided: false)
   } else {
-    @stroke = Stroke(garden.number_a_stroke(), @passes[0].head, place)
+    @stroke = Stroke(garden.number_a_stroke(), @passes[0].head, place, takes_detours: false)
   }
 
   @next_point += 1

@@ -21,7 +21,7 @@ pub fn Stone.outline_at(self, angle: F64) -> Point {
   @center + direction(angle) * @radius_at(angle)
 }
 
-fn Stone.edge_at(self, angle: F64) -> Edge {
+pub fn Stone.edge_at(self, angle: F64) -> Edge {
   backward = @outline_at(angle - 0.01) - @outline_at(angle + 0.01)
   Edge { at: @outline_at(angle), outward: backward.perpendicular().normalize_or_zero() }
 }

@@ -1,7 +1,9 @@
 // One pull of the rake, from when the hand comes down until it lifts.
 //
 // The hand leads a point called the aim, which eases onto the lane of a guide, or back to the hand
-// when there's none. The rake's head trails after the aim.
+// when there's none. The rake's head trails after the aim, unless it's on a detour round a stone.
+import ./approach { Approach }
+import ./detour { Detour, detour_for }
 import ./furrows { mark_spacing }
 import ./garden { Garden }
 import ./grid { Point, distance }
@@ -13,30 +15,42 @@ import ./towing { leash }
 // The hand's course is the direction to it from a point that trails this far behind.
 const course_length = 12.0
 
+// The hand's line is found in the same way, over this longer stretch.
+const line_length = 60.0
+
 // For each cell that the hand moves, the aim closes this much of the gap to where it belongs.
 const easing = 0.07
 
 // The most steps that the head takes for each of the hand's, when it has fallen behind.
 const hurry = 12
 
+// On a detour it takes fewer, so that it's seen to sweep round and doesn't jump.
+const detour_hurry = 3
+
+// When the hand lifts, it takes enough to make up for having hung back.
+const last_hurry = 60
+
 pub type Stroke {
   number: Int,
   head: Head,
   hand: Point,
   trail: Point,
+  long_trail: Point,
   aim: Point,
+  takes_detours: Bool,
+  detour: Detour? = none,
   pub readonly lane: Lane? = none,
   // This is none until the hand has shown which way it's going.
   pub readonly rake: Rake? = none,
-  pub readonly has_dug: Bool = false,
+  has_dug: Bool = false,
   pub readonly is_stuck: Bool = false,
   // A rake can be pushed as well as pulled.
   is_pushed: Bool = false,
   unmarked_length: F64 = mark_spacing,
 }
 
-pub fn Stroke.new(number: Int, head: Head, hand: Point) -> Stroke {
-  Stroke { number, head, hand, trail: hand, aim: hand }
+pub fn Stroke.new(number: Int, head: Head, hand: Point, takes_detours: Bool = true) -> Stroke {
+  Stroke { number, head, hand, trail: hand, long_trail: hand, aim: hand, takes_detours }
 }
 
 pub fn Stroke.guide(self) -> Guide? { @lane?.guide }
@@ -47,21 +61,29 @@ pub fn Stroke.pull(edit self, edit garden: Garden, to: Point, is_guided: Bool = 
   while distance(@hand, to) >= 1.0 {
     step = (to - @hand).normalize_or_zero()
     @hand += step
-    course = (@hand - @trail).normalize_or_zero()
+    if distance(@long_trail, @hand) > line_length { @long_trail = @hand - @line() * line_length }
+    course = @course()
     if distance(@trail, @hand) > course_length {
       @trail = @hand - course * course_length
       if @rake is none { @come_down(garden, course, is_guided) }
     }
 
-    if @rake is not none {
-      @steer(garden, step, course, is_guided)
-      @tow(edit garden)
+    if @rake is some(rake) {
+      @look_ahead(garden, rake.pose)
+      is_going_round = @detour is some(detour) and detour.is_begun
+      @steer(garden, step, course, is_guided and not is_going_round)
+      @tow(edit garden, if is_going_round { detour_hurry } else { hurry })
     }
   }
 }
 
-pub fn Stroke.finish(self, edit garden: Garden) {
+// Returns whether the stroke has dug at all.
+pub fn Stroke.finish(take self, edit garden: Garden) -> ignorable Bool {
+  // The hand has stopped short of the stone, so the rake has no more reason to hang back.
+  if @detour.take() is some(detour) and not detour.is_begun { @tow(edit garden, last_hurry) }
+
   if @has_dug and @rake is some(rake) { garden.lift_teeth(@head, @turned_if_pushed(rake.pose)) }
+  @has_dug
 }
 
 // The rake comes down where the hand set out from, and is already in line if there's a guide there.
@@ -72,12 +94,41 @@ fn Stroke.come_down(edit self, garden: Garden, course: Point, is_guided: Bool) {
   @lane = if is_guided { lane_for(garden, outlook) } else { none }
   pose = match @lane {
     some(lane) => Pose { center: lane.line.foot_of(start), facing: lane.line.along(course) }
-    none => Pose { center: start, facing: towing.turned_aside(garden, @head, start, course) }
+    none => Pose { center: start, facing: @first_facing(garden, start, course) }
   }
 
   @aim = if @lane is none { @hand } else { pose.center }
   @rake = Rake.lower(@head, pose, garden.tray)
   @is_stuck = @rake is none
+}
+
+// Close in front of a stone, the rake comes down already turned to go round it.
+fn Stroke.first_facing(edit self, garden: Garden, start: Point, course: Point) -> Point {
+  pose = Pose { center: start, facing: course }
+  @look_ahead(garden, pose)
+  @detour.map(detour => detour.heading(@approach(pose)))
+    else towing.turned_aside(garden, @head, start, course)
+}
+
+fn Stroke.course(self) -> Point { (@hand - @trail).normalize_or_zero() }
+
+fn Stroke.line(self) -> Point { (@hand - @long_trail).normalize_or_zero() }
+
+fn Stroke.approach(self, pose: Pose) -> Approach {
+  Approach {
+    head: @head,
+    pose: @turned_if_pushed(pose),
+    hand: @hand,
+    course: @course(),
+    line: @line(),
+    held: @guide(),
+  }
+}
+
+fn Stroke.look_ahead(edit self, garden: Garden, pose: Pose) {
+  if @takes_detours {
+    @detour = detour_for(garden, @approach(pose), @detour.take())
+  }
 }
 
 fn lane_for(garden: Garden, outlook: Outlook) -> Lane? {
@@ -97,24 +148,32 @@ fn Stroke.steer(edit self, garden: Garden, step: Point, course: Point, is_guided
   }
 }
 
-fn Stroke.tow(edit self, edit garden: Garden) {
+fn Stroke.tow(edit self, edit garden: Garden, most_steps: Int) {
   @is_stuck = false
-  for _ in 0..hurry {
+  for _ in 0..most_steps {
     rake = @rake else return
-    if distance(rake.pose.center, @aim) <= leash { return }
-    @is_stuck = not @take_step(edit garden, rake)
+    aim = @next_aim(garden, rake.pose) else return
+    @is_stuck = not @take_step(edit garden, rake, aim)
     if @is_stuck { return }
   }
 }
 
+// The point to draw the head toward for its next step, or none if it should wait for the hand.
+fn Stroke.next_aim(self, garden: Garden, pose: Pose) -> Point? {
+  if @detour is some(detour) { return detour.next_aim(@approach(pose)) }
+  if distance(pose.center, @aim) <= leash { return none }
+  if @takes_detours and @approach(pose).should_wait(garden, @aim) { return none }
+  @aim
+}
+
 // Returns false if something is in the way.
-fn Stroke.take_step(edit self, edit garden: Garden, take rake: Rake) -> Bool {
+fn Stroke.take_step(edit self, edit garden: Garden, take rake: Rake, aim: Point) -> Bool {
   from = rake.pose
-  if @turned_if_pushed(from).facing.dot((@aim - from.center).normalize_or_zero()) < -0.6 {
+  if @turned_if_pushed(from).facing.dot((aim - from.center).normalize_or_zero()) < -0.6 {
     @is_pushed = not @is_pushed
   }
 
-  onward = towing.next_pose(garden, @head, @turned_if_pushed(from), @aim) else return false
+  onward = towing.next_pose(garden, @head, @turned_if_pushed(from), aim) else return false
   if not rake.move_to(@turned_if_pushed(onward), garden.tray) { return false }
   garden.drag_teeth(@head, from, rake.pose)
   @rake = rake

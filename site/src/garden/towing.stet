@@ -13,7 +13,7 @@ const spare_room = 4.5
 // It starts to turn aside when it's this far from running out of room.
 const warning = 18.0
 
-fn room_needed(head: Head) -> F64 { head.half_span() + spare_room }
+pub fn room_needed(head: Head) -> F64 { head.half_span() + spare_room }
 
 pub fn has_room(garden: Garden, head: Head, place: Point) -> Bool {
   room = room_needed(head)

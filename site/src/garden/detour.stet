@@ -1,0 +1,197 @@
+// The way round a stone that the hand is drawn across.
+//
+// A rake that's headed for a stone hangs back while it still has room to swing. When the hand
+// reaches the stone, the rake picks a side, and keeps to it until it's behind the hand again.
+import math { tau }
+import ./approach { Approach, meets }
+import ./edge { Edge }
+import ./garden { Garden }
+import ./grid { Point, direction, distance, is_on_sand }
+import ./rake { Head, Pose }
+import ./stone { Stone }
+import ./towing { leash, room_needed }
+
+// The rake doesn't turn back. It swerves by no more than the first of these, and heads no further
+// off the hand's line than the second to get round a neighboring stone. Both are in radians.
+const widest_swerve = 1.9
+const steepest_way_out = 1.4
+
+pub type Detour {
+  // The stone that's in the way, and then those that stand too close for the rake to pass between.
+  stones: List<Stone>,
+  // This leaves out the neighbors that the rake had already passed.
+  outline: List<Edge>,
+  // The hand's line when this was planned.
+  line: Point,
+  // This is 1 to pass on the right of the line, and -1 on the left.
+  side: F64,
+  // Until this is true the rake hangs back, and the side may change.
+  pub readonly is_begun: Bool = false,
+}
+
+// The detour, if any, for the hand's next cell. `last` is the one for the cell before.
+pub fn detour_for(garden: Garden, approach: Approach, take last: Detour?) -> Detour? {
+  if last is some(detour) and detour.is_begun {
+    if not detour.is_over(approach) { return detour.onward(garden, approach) else detour }
+
+    // A hand that has turned without leaving the stone is making a ring.
+    if detour.is_hand_at_a_stone(approach) { return none }
+  }
+
+  for index, stone in garden.tray.stones {
+    is_awaited = last is some(detour) and not detour.is_begun and detour.stones[0] == stone
+    if approach.is_in_the_way(stone, :stone(index), is_awaited) {
+      if plan(garden, approach, stone) is some(detour) { return detour }
+    }
+  }
+
+  none
+}
+
+// The way that the head should be going.
+pub fn Detour.heading(self, approach: Approach) -> Point {
+  approach.pose.facing.rotate(direction(@side * @swerve(approach)))
+}
+
+// The point to draw the head toward for its next step, or none if it should wait for the hand.
+pub fn Detour.next_aim(self, approach: Approach) -> Point? {
+  if not @is_begun or approach.lead() <= leash { return none }
+
+  // The first limit puts the head on its turning circle. Anything tighter leaves lumps, so the
+  // second only allows that for a swerve that has been left late.
+  swerve = @swerve(approach)
+  limit = max(leash / 2.0 / approach.turning_radius(), swerve.abs() - 0.6)
+  turn = direction(@side * swerve.clamp(-limit, limit))
+  approach.pose.center + approach.pose.facing.rotate(turn) * leash
+}
+
+// This is none if the hand is making for a gap that's too narrow, or the rake is already in one.
+fn plan(garden: Garden, approach: Approach, stone: Stone) -> Detour? {
+  stones = huddle_round(garden, stone, 2.0 * approach.berth())
+  outline = stones
+    .filter(it => it == stone or (it.center - approach.pose.center).dot(approach.line) > 0.0)
+    .flat_map(outline_of)
+  ways = [1.0, -1.0].map(side => Detour { stones, outline, line: approach.line, side })
+  best = try ways
+    .filter(way => not way.turns_back(approach))
+    .min_by(way => (not way.has_room(garden, approach.head), way.cost(approach)))
+
+  // Beside a narrow gap, only a hand that's on a stone is known not to be making for the gap.
+  is_on_a_stone = stones.any(it => it.gap_to(approach.hand) <= 0.0)
+  if is_on_a_stone { return Detour { ..best, is_begun: true } }
+  if ways.any(way => way.is_hands_side(approach) and way.has_room(garden, approach.head)) {
+    is_passing = (approach.hand - stone.center).dot(approach.line) > 0.0
+    return Detour { ..best, is_begun: approach.has_reached(stone) or is_passing }
+  }
+
+  if stones.any(it => meets(approach.hand, approach.line, it, 0.0)) { best } else { none }
+}
+
+fn outline_of(stone: Stone) -> List<Edge> {
+  List.filled_by(48, i => stone.edge_at(tau * F64(i) / 48.0))
+}
+
+// A stone, and all those that are linked to it by gaps of less than `narrowest`.
+fn huddle_round(garden: Garden, first: Stone, narrowest: F64) -> List<Stone> {
+  var stones: List<Stone> = [first], searched = 0
+  while searched < stones.size {
+    outline = outline_of(stones[searched])
+    neighbors = garden.tray.stones.filter(other => {
+      not stones.has(other) and outline.any(edge => other.gap_to(edge.at) < narrowest)
+    })
+
+    stones.append(neighbors)
+    searched += 1
+  }
+
+  stones
+}
+
+fn Detour.is_hand_at_a_stone(self, approach: Approach) -> Bool {
+  @stones.any(stone => approach.is_at(stone, approach.hand))
+}
+
+// A detour ends when the hand turns off its line, or has left the stones with the rake in tow.
+fn Detour.is_over(self, approach: Approach) -> Bool {
+  has_hand_turned = approach.line.dot(@line) < 0.5 or approach.course.dot(@line) < -0.2
+  if has_hand_turned { return true }
+  if @is_hand_at_a_stone(approach) { return false }
+
+  Pose { center, facing } = approach.pose
+  toward = approach.toward_hand()
+  has_rejoined = distance(center, approach.hand) < leash + 2.0 and facing.dot(approach.line) > 0.95
+  has_overshot = facing.dot(toward) < -0.6
+    and not @stones.any(stone => meets(center, toward, stone, approach.margin()))
+  has_rejoined or has_overshot or approach.lead() < 0.0
+}
+
+// The way round the next stone on the hand's line, if that comes before the rake has rejoined it.
+fn Detour.onward(self, garden: Garden, approach: Approach) -> Detour? {
+  next = try garden.tray.stones.first_where(stone => {
+    not @stones.has(stone)
+      and stone.gap_to(approach.hand) < approach.swinging_room() - leash
+      and meets(approach.hand, approach.line, stone, approach.margin())
+  })
+
+  Detour { ..try plan(garden, approach, next), is_begun: true }
+}
+
+fn Detour.outward(self) -> Point { @line.perpendicular() * @side }
+
+// Whether the hand's line is on this side of the middle of every stone.
+fn Detour.is_hands_side(self, approach: Approach) -> Bool {
+  @stones.all(stone => (approach.hand - stone.center).dot(@outward()) >= 0.0)
+}
+
+// Whether this side is behind the rake, or it would have to back out from among the neighbors.
+fn Detour.turns_back(self, approach: Approach) -> Bool {
+  on_line = Pose { ..approach.pose, facing: @line }
+  @swerve(approach) >= widest_swerve or @stones[1..].any(stone => {
+    room = stone.radius + approach.berth()
+    @bearing(on_line, stone.center) + clearance(on_line, stone.center, room) > steepest_way_out
+  })
+}
+
+// Whether this side is clear of the rim and the fences.
+fn Detour.has_room(self, garden: Garden, head: Head) -> Bool {
+  room = room_needed(head)
+  @outline.filter(edge => edge.outward.dot(@outward()) > 0.4).all(edge => {
+    place = edge.moved_out(room).at
+    is_on_sand(place) and garden.fences.all(fence => fence.distance_to(place) > room)
+  })
+}
+
+// How far the stones reach from the hand's line on this side. It costs more if the rake has come
+// too close to swing that way on its turning circle.
+fn Detour.cost(self, approach: Approach) -> F64 {
+  reaches = @stones.map(stone => (stone.center - approach.hand).dot(@outward()) + stone.radius)
+  radius = approach.turning_radius()
+  pivot = approach.pose.center + approach.pose.facing.perpendicular() * (@side * radius)
+  gaps = @outline.map(edge => distance(edge.at, pivot) - radius)
+  (reaches.max() else 0.0) + 4.0 * max(room_needed(approach.head) - (gaps.min() else 0.0), 0.0)
+}
+
+// How far the head has to turn out to this side, to clear the stones and make for the hand. It's
+// negative where the head can turn back in.
+fn Detour.swerve(self, approach: Approach) -> F64 {
+  // Making for a point just past the hand softens the last turn into line.
+  var widest = @bearing(approach.pose, approach.hand + approach.line * 5.0)
+  for edge in @outline {
+    bearing = @bearing(approach.pose, edge.at)
+    is_behind = bearing.abs() >= 2.0
+    if is_behind { continue }
+    widest = max(widest, bearing + clearance(approach.pose, edge.at, approach.berth()))
+  }
+
+  widest
+}
+
+fn Detour.bearing(self, pose: Pose, place: Point) -> F64 {
+  away = place - pose.center
+  @side * pose.facing.cross(away).atan2(pose.facing.dot(away))
+}
+
+// How far to one side of a place the head has to steer, to pass it by `room`.
+fn clearance(pose: Pose, place: Point, room: F64) -> F64 {
+  min(room / distance(place, pose.center), 1.0).asin()
+}
