@@ -140,3 +140,12 @@ test "a hand that leans on a stone all the way round makes a ring, and never lac
   track = drag(edit garden, head, [circle[0] + point(lead_in, -lead_in / 4.0)] + circle, is_guided)
   expect not track.was_stuck and distance(track.last().center, track.hand) < head.half_span() + 20.0
 }
+
+test "a hand that doubles back beside a stone doesn't leave the rake facing it" {
+  (head, gap) = (each(Head.all), each(-6.0, 0.0, 6.0))
+  var garden = garden_with([stone_at(400.0, 250.0)])
+  y = 280.0 + gap
+  path = [point(520.0, y), point(385.0, y), point(700.0, y)]
+  track = drag(edit garden, head, path, is_guided: false)
+  expect not track.was_stuck and distance(track.last().center, track.hand) <= 25.0
+}
