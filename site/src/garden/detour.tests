@@ -149,3 +149,17 @@ test "a hand that doubles back beside a stone doesn't leave the rake facing it" 
   track = drag(edit garden, head, path, is_guided: false)
   expect not track.was_stuck and distance(track.last().center, track.hand) <= 25.0
 }
+
+test "however the hand wanders about a lone stone, the rake has room and follows it away" (
+  crossing: Crossing,
+  head: Head,
+  is_guided: Bool,
+  places: [(Offset, Offset); 8],
+) {
+  var garden = crossing.garden()
+  wandering = places.map(((x, y)) => middle + point(F64(x), F64(y)))
+  (start, end) = (middle - crossing.way() * 120.0, middle + crossing.way() * 200.0)
+  track = drag(edit garden, head, [start] + wandering + [end], is_guided)
+  expect not track.was_stuck and distance(track.last().center, end) <= 25.0
+  expect track.closest_tooth(garden) > 2.0 and garden.tray.grains.sum() == grain_total
+}
