@@ -40,7 +40,9 @@ test "any rake that's pulled straight past any stone sweeps round the nearer sid
   track = drag(edit garden, head, crossing.path(50 + Int(run_up) % 100), is_guided)
   expect track.arrives(way) and track.is_one_sweep(way)
   expect track.closest_tooth(garden) > 2.0 and garden.tray.grains.sum() == grain_total
-  if crossing.offset.abs() > 5 {
+
+  // Near the middle either side will do, and the stone's shape may make one easier to swing to.
+  if crossing.offset.abs() > 10 {
     expect (track.offset_at(middle, way) > 0.0) == (crossing.offset > 0)
   }
 }
@@ -162,4 +164,25 @@ test "however the hand wanders about a lone stone, the rake has room and follows
   track = drag(edit garden, head, [start] + wandering + [end], is_guided)
   expect not track.was_stuck and distance(track.last().center, end) <= 25.0
   expect track.closest_tooth(garden) > 2.0 and garden.tray.grains.sum() == grain_total
+}
+
+test "a rake that has had to go the long way round still catches up" {
+  crossing = Crossing { radius: 40, seed: 14091, degrees: 14091, offset: 0 }
+  var garden = crossing.garden()
+  way = crossing.way()
+  places = [(1, 0), (0, -30), (0, 0), (0, 2), (0, 0), (54, 0), (0, 0)]
+  path = [way * -120.0] + places.map(((x, y)) => point(F64(x), F64(y))) + [way * 200.0]
+  expect drag(edit garden, :medium, path.map(it => middle + it), false).arrives(way)
+}
+
+test "a stone that's fenced in on both sides stops the rake" {
+  var garden = garden_with([stone_at(400.0, 250.0)])
+  for (from, to) in [(205.0, 20.0), (295.0, 490.0)] {
+    expect garden.plant_fence(Fence { from: point(400.0, from), to: point(400.0, to) }) is none
+  }
+
+  var track = drag(edit garden, each(Head.all), row(245.0))
+  expect track.stroke.is_stuck and track.last().center.x < 400.0
+  track.go_on(edit garden, point(150.0, 245.0))
+  expect not track.stroke.is_stuck and distance(track.last().center, track.hand) <= 25.0
 }

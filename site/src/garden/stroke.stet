@@ -24,7 +24,8 @@ const easing = 0.07
 // The most steps that the head takes for each of the hand's, when it has fallen behind.
 const hurry = 12
 
-// On a detour it takes fewer, so that it's seen to sweep round and doesn't jump.
+// On a detour it takes only this many, so that it's seen to sweep round and doesn't jump. It takes
+// more if it has been left far behind.
 const detour_hurry = 3
 
 // When the hand lifts, it takes enough to make up for having hung back.
@@ -72,7 +73,7 @@ pub fn Stroke.pull(edit self, edit garden: Garden, to: Point, is_guided: Bool = 
       @look_ahead(garden, rake.pose)
       is_going_round = @detour is some(detour) and detour.is_begun
       @steer(garden, step, course, is_guided and not is_going_round)
-      @tow(edit garden, if is_going_round { detour_hurry } else { hurry })
+      @tow(edit garden, if is_going_round { @detour_pace(rake.pose) } else { hurry })
     }
   }
 }
@@ -129,6 +130,10 @@ fn Stroke.look_ahead(edit self, garden: Garden, pose: Pose) {
   if @takes_detours {
     @detour = detour_for(garden, @approach(pose), @detour.take())
   }
+}
+
+fn Stroke.detour_pace(self, pose: Pose) -> Int {
+  (@approach(pose).lead() / leash).to_int_clamped(detour_hurry, hurry)
 }
 
 fn lane_for(garden: Garden, outlook: Outlook) -> Lane? {
