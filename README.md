@@ -32,10 +32,10 @@ between are gone round together.
 
 **These stop it,** and the page then says that there's no room. Drag back, and the rake comes out.
 
-- A gap that's too narrow, when the hand goes through the gap and not across a stone. The rake keeps
-  room to turn, so between two stones it needs about 30 cells with three teeth, 50 with five and 70
-  with seven. Between a stone and the rim it needs half that.
-- A stone with no room on either side, or a pocket of stones that it would have to back out of.
+- A gap that's too narrow, when the hand goes through the gap or only clips a stone beside it. The
+  rake keeps room to turn, so between two stones it needs about 30 cells with three teeth, 50 with
+  five and 70 with seven. Between a stone and the rim it needs half that.
+- Stones that fences or the rim close in on both sides, or a pocket that it would have to back out of.
 - A fence across its way. It slides round one that it meets at a slant or near an end, but doesn't
   look for a way round.
 
@@ -59,6 +59,7 @@ offers a lane, which is where the rake would run to make even ripples beside it.
 the lanes on offer, the one that's chosen is a nearest, that it's dropped once the hand is over 24
 cells from it, and that the rake is left free only if the hand is too far from a nearest lane
 (`garden/guides.stet`). Finding the lanes, measuring to them and steering along one are only tested.
+No lane is on offer while the rake is sweeping round a stone that the hand has crossed.
 
 **The breeze leaves sheltered sand alone.** It's proved that a gust changes no cell that a fence fully
 shelters, and that each move of sand between two cells leaves the slope between them no steeper
@@ -76,8 +77,9 @@ not breaking the page, and nobody has listened to it.
 - The rim is a guide too. A furrow that the hand is cutting across isn't one, and nor is one that has
   been raked out, smoothed or blown away.
 - Leaning in toward a stone or the rim doesn't count as pulling away until the hand is well inside it.
-- The rake follows no guide while it's going round a stone that the hand has crossed.
-- A hand that turns back pushes the rake, handle last. The gardener lifts the rake over stones.
+- A hand that turns back pushes the rake, handle last. That can also happen to a stroke that starts
+  close to a stone and sets off sideways, which is taken for the start of a ring.
+- The gardener lifts the rake over stones, and doesn't go round them.
 - The tray takes nine stones and six fences, and twenty steps can be undone.
 - The wind blows along the tray: from the left, or from the top when a tall screen turns it.
 
