@@ -1,11 +1,13 @@
 // A garden with a hand in it. This turns presses and movements into changes to the garden.
 import extra/undo
+import ./garden/breeze { is_sheltered }
 import ./garden/fence { Fence }
 import ./garden/garden { Garden, Refusal }
 import ./garden/gardener { Gardener }
-import ./garden/grid { Area, Point, distance, is_on_sand, point }
+import ./garden/grid { Area, Point, cell_count, distance, is_on_sand, point }
 import ./garden/guides { Guide }
 import ./garden/patterns
+import ./garden/slump { is_settled }
 import ./garden/stone { Stone }
 import ./garden/stroke { Stroke }
 import ./tools { Kit }
@@ -212,6 +214,15 @@ pub fn Play.withdraw_hand(edit self) {
 }
 
 pub fn Play.blow(edit self, seconds: F64) {
+  // The breeze can't touch the sand behind a fence, and it leaves settled sand settled.
+  claim every cell in 0..cell_count {
+    if is_sheltered(old @garden.fences, cell) {
+      @garden.tray.grains[cell] == old @garden.tray.grains[cell]
+    }
+  }
+
+  claim if is_settled(old @garden.tray) { is_settled(@garden.tray) }
+
   gone = (@breeze_seconds * gust_speed).to_int_clamped()
   @breeze_seconds += seconds
   @garden.blow((@breeze_seconds * gust_speed).to_int_clamped() - gone)
@@ -219,6 +230,11 @@ pub fn Play.blow(edit self, seconds: F64) {
 
 // Lets time pass, and returns where the sand has changed since the last frame.
 pub fn Play.advance(edit self, seconds: F64) -> List<Area> {
+  // Settled sand doesn't move by itself.
+  claim if is_settled(old @garden.tray) and not old @is_watching() {
+    identical(@garden.tray, old @garden.tray)
+  }
+
   if edit @gesture is :watching(gardener) {
     gardener.work(edit @garden, seconds)
     if gardener.is_done() { @interrupt() }

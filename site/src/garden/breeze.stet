@@ -1,6 +1,7 @@
 // The wind wears down ridges and fills in furrows, wherever no fence keeps it off.
 import ./fence { Exposure, Fence, exposure, full_exposure }
 import ./grid { Cell, cell_at, cell_count, height, middle_of, width }
+import ./slump { end_of_slide, starts_no_slide, steepest_side }
 import ./tray { Tray }
 
 // A gust moves this many hundredths of the difference between two cells. More goes with the wind
@@ -20,6 +21,9 @@ pub fn blow(edit tray: Tray, fences: [Fence], x: Int) -> Bool {
   claim every cell in 0..cell_count {
     if is_sheltered(fences, cell) { tray.grains[cell] == old tray.grains[cell] }
   }
+
+  // Nor does it leave any sand to slide there afterward.
+  claim starts_no_slide(old tray, tray)
 
   var has_moved = false
   for y in 0..height {
@@ -43,22 +47,33 @@ fn soften(edit tray: Tray, fences: [Fence], a: Cell, b: Cell, percent_from_a: In
     if is_sheltered(fences, cell) { tray.grains[cell] == old tray.grains[cell] }
   }
 
+  claim starts_no_slide(old tray, tray)
+
   // The wind never makes a slope steeper.
   claim (tray.grains[a] - tray.grains[b]).abs() <= (old tray.grains[a] - old tray.grains[b]).abs()
 
   drop = tray.grains[a] - tray.grains[b]
-  if drop.abs() < 2 { return false }
+  if drop.abs() < 2 or not tray.is_open(a) or not tray.is_open(b) { return false }
   wind = min(exposure(fences, middle_of(a)), exposure(fences, middle_of(b)))
-  moved = if drop > 0 {
-    tray.shift(a, b, carried(drop, percent_from_a, wind))
+  if drop > 0 {
+    carry(edit tray, fences, a, b, carried(drop, percent_from_a, wind))
   } else {
-    tray.shift(b, a, carried(-drop, other_percent, wind))
+    carry(edit tray, fences, b, a, carried(-drop, other_percent, wind))
   }
+}
 
-  moved > 0
+// A slide that was left for later could run in behind a fence. So the grains go at once from the
+// top of any that they'd start to its foot, and stay where they are if either end is sheltered.
+fn carry(edit tray: Tray, fences: [Fence], high: Cell, low: Cell, grains: Int) -> Bool {
+  if grains == 0 { return false }
+  top = end_of_slide(tray, high, -grains)
+  foot = end_of_slide(tray, low, grains)
+  if top != high and exposure(fences, middle_of(top)) == 0 { return false }
+  if foot != low and exposure(fences, middle_of(foot)) == 0 { return false }
+  tray.shift(top, foot, grains) > 0
 }
 
 // This rounds up, or a faint pattern would last for ever.
 fn carried(drop: Int, percent: Int, wind: Exposure) -> Int {
-  min((drop * percent * wind).ceil_div(100 * full_exposure), drop / 2)
+  min((drop * percent * wind).ceil_div(100 * full_exposure), min(drop / 2, steepest_side))
 }

@@ -28,3 +28,18 @@ test "a fence stops at the rim, and when its straw runs out" {
   expect Fence.between(point(50.0, 100.0), point(-90.0, 100.0)).to == point(2.0, 100.0)
   expect Fence.between(point(50.0, 100.0), point(700.0, 100.0)).to == point(290.0, 100.0)
 }
+
+test "all the sand that the page shades behind a fence is still" (
+  from: (u8, u8),
+  run: (u8, u8),
+  along: u8,
+  behind: u8,
+) {
+  start = point(F64(from.0), F64(from.1))
+  end = start + point(F64(run.0) - 128.0, F64(run.1) + 1.0)
+  share = (F64(along) + 0.5) / 256.0
+  for fence in [Fence { from: start, to: end }, Fence { from: end, to: start }] {
+    depth = fence.lee_at(share) * still_share * (F64(behind) + 0.5) / 256.0
+    expect fence.exposure_at(fence.from.mix(fence.to, share) + point(depth, 0.0)) == 0
+  }
+}

@@ -1,15 +1,15 @@
 // Everything in the garden. Each change notes where the sand now needs to settle, and to be
 // redrawn.
 import ./bedding
-import ./breeze
+import ./breeze { is_sheltered }
 import ./edge { Edge }
 import ./fence { Fence, shortest_fence }
 import ./furrows { Furrows }
-import ./grid { Area, Point, height, whole_tray, width }
+import ./grid { Area, Point, cell_count, height, whole_tray, width }
 import ./patches { Patches }
 import ./plow { lift_out, plow }
 import ./rake { Head, Pose }
-import ./slump { slump }
+import ./slump { is_settled, slump, starts_no_slide }
 import ./stone { Stone }
 import ./tray { Tray }
 import ./trowel
@@ -56,6 +56,8 @@ pub fn Garden.is_at_rest(self) -> Bool { @restless.is_empty() }
 
 // Lets steep sand slide for a moment.
 pub fn Garden.settle(edit self) {
+  claim if is_settled(old @tray) { identical(@tray, old @tray) }
+
   for area in @restless.drain() {
     if slump(edit @tray, area) { @disturb(area) }
   }
@@ -120,9 +122,16 @@ pub fn Garden.pull_up_fence(edit self, index: Int) { _ = @fences.remove(index) }
 
 // Moves the gust on by this many columns.
 pub fn Garden.blow(edit self, columns: Int) {
+  claim every cell in 0..cell_count {
+    if is_sheltered(@fences, cell) { @tray.grains[cell] == old @tray.grains[cell] }
+  }
+
+  claim starts_no_slide(old @tray, @tray) and identical(@fences, old @fences)
+
   for _ in 0..columns {
     if breeze.blow(edit @tray, @fences, @gust) {
-      @disturb(Area { left: @gust, top: 0, right: @gust + 1, bottom: height })
+      // A gust sets nothing sliding, so this only has to be redrawn.
+      @changed.mark(Area { left: @gust, top: 0, right: @gust + 1, bottom: height }.grown(1))
     }
 
     @gust = (@gust + 1) % width
