@@ -1,44 +1,79 @@
 // Decides which stone, furrow or side of the rim the rake lines itself up with.
 import ./edge { Edge }
+import ./grid { Point }
+import ./stone { Stone }
 
-// The rake takes up a guide when the hand comes this close to its lane, and keeps it until the hand
-// has strayed further than `letting_go`. The difference stops a shaky hand from losing it.
-pub const catching = 17
-pub const letting_go = 24
+// The rake takes up a guide when the hand comes closer than this to its lane, and keeps it until
+// the hand has strayed further than `letting_go`. The difference stops a shaky hand from losing it.
+const catching = 18.0
+const letting_go = 24.0
+
+// A furrow's mark speaks for this much of the furrow on each side of it.
+pub const mark_reach = 5.0
 
 pub type Guide = stone(Int) | furrow(stroke: Int) | rim
 
-// The line that the middle of the rake would follow to make even ripples beside a guide. `distance`
-// is how far the rake is from it, and `stray` is how far the hand is. Both are in whole cells.
-pub data Lane { guide: Guide, line: Edge, distance: Int, stray: Int }
+// A lane goes round a stone at a steady gap, or straight along the rim. Beside a furrow it's known
+// only for a short stretch, since the furrow may bend or end.
+pub type Shape = ring(Stone, gap: F64) | straight | stretch
 
-// Chooses the lane to follow for the next step. `held` is the guide that was followed for the last.
-pub fn choose(lanes: [Lane], held: Guide?) -> Lane? {
+// Where the middle of the rake would run, to make even ripples beside a guide. `line` touches it
+// beside the rake. A point that's up to `leeway` on its inner side counts as being on it.
+pub data Lane { guide: Guide, shape: Shape, line: Edge, leeway: F64 = 0.0 }
+
+// This is to the lane itself, and not to `line`, which soon parts from one that curves.
+pub fn Lane.distance_to(self, place: Point) -> F64 {
+  match @shape {
+    :ring(stone, gap) => @beyond_leeway(stone.edge_nearest(place).moved_out(gap).gap_to(place))
+    :straight => @beyond_leeway(@line.gap_to(place))
+    :stretch => {
+      aside = @beyond_leeway(@line.gap_to(place))
+      past_end = max((place - @line.at).cross(@line.outward).abs() - mark_reach, 0.0)
+      (aside * aside + past_end * past_end).sqrt()
+    }
+  }
+}
+
+fn Lane.beyond_leeway(self, gap: F64) -> F64 { max(gap, max(-gap - @leeway, 0.0)) }
+
+pub fn Lane.whole_cells_to(self, place: Point) -> Int { @distance_to(place).to_int_clamped() }
+
+pub spec fn is_nearest(lane: Lane, lanes: [Lane], aim: Point) -> Bool {
+  every other in lanes { lane.whole_cells_to(aim) <= other.whole_cells_to(aim) }
+}
+
+// Chooses the lane to follow for the next step. `aim` is the point that the rake is being drawn
+// toward, and `held` is the guide that was followed for the last step.
+pub fn choose(lanes: [Lane], aim: Point, hand: Point, held: Guide?) -> Lane? {
   // The rake follows only the nearest guide.
   claim if result is some(lane) {
-    any nearest in lanes { identical(lane, nearest) }
+    is_nearest(lane, lanes, aim) and any offered in lanes { identical(lane, offered) }
   }
 
-  claim if result is some(lane) {
-    every other in lanes { lane.distance <= other.distance }
+  // In a tie, it stays with the guide that it has.
+  claim if result is some(lane) and held != lane.guide {
+    every other in lanes {
+      held != other.guide or lane.whole_cells_to(aim) < other.whole_cells_to(aim)
+    }
   }
 
   // It's never held against a hand that has clearly pulled away, or snatched from one that's far
   // off.
   claim if result is some(lane) {
-    lane.stray <= if held == lane.guide { letting_go } else { catching }
+    lane.distance_to(hand) <= 24.0 and (held == lane.guide or lane.distance_to(hand) < 18.0)
   }
 
   // It's only left free if there's no guide, or if the hand is too far from a nearest one.
   claim if result is none and not lanes.is_empty() {
     any lane in lanes {
-      (every other in lanes { lane.distance <= other.distance })
-        and lane.stray > if held == lane.guide { letting_go } else { catching }
+      stray = lane.distance_to(hand)
+      is_nearest(lane, lanes, aim)
+        and not (if held == lane.guide { stray <= 24.0 } else { stray < 18.0 })
     }
   }
 
-  // In a tie, the rake stays with the guide that it has.
-  nearest = try lanes.min_by(lane => (lane.distance, held != lane.guide))
-  limit = if held == nearest.guide { letting_go } else { catching }
-  if nearest.stray <= limit { nearest } else { none }
+  nearest = try lanes.min_by(lane => (lane.whole_cells_to(aim), held != lane.guide))
+  stray = nearest.distance_to(hand)
+  is_close = if held == nearest.guide { stray <= letting_go } else { stray < catching }
+  if is_close { nearest } else { none }
 }

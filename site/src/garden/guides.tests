@@ -1,10 +1,16 @@
 import ./grid { point }
 
-fn lane(guide: Guide, distance: Int, stray: Int) -> Lane {
-  Lane { guide, line: Edge { at: point(0.0, 0.0), outward: point(0.0, 1.0) }, distance, stray }
+const aim = point(0.0, 0.0)
+const hand = point(100.0, 0.0)
+
+// A straight lane that's `distance` from the aim, and `stray` from the hand.
+fn lane(guide: Guide, distance: F64, stray: F64) -> Lane {
+  slant = (stray - distance) / 100.0
+  outward = point(slant, (1.0 - slant * slant).sqrt())
+  Lane { guide, shape: :straight, line: Edge { at: outward * -distance, outward } }
 }
 
-fn chosen(lanes: [Lane], held: Guide?) -> Guide? { choose(lanes, held)?.guide }
+fn chosen(lanes: [Lane], held: Guide?) -> Guide? { choose(lanes, aim, hand, held)?.guide }
 
 expect chosen([], none) is none
 
@@ -22,9 +28,24 @@ test "a guide is harder to catch than to keep" {
   expect chosen([lane(:rim, 17, 17)], none) == :rim
   expect chosen([lane(:rim, 18, 18)], none) is none
   expect chosen([lane(:rim, 0, 24)], :rim) == :rim
+  expect chosen([lane(:rim, 0, 24.1)], :rim) is none
   expect chosen([lane(:rim, 0, 25)], :rim) is none
 }
 
 test "pulling away from the nearest guide doesn't hand the rake to a further one" {
   expect chosen([lane(:rim, 0, 30), lane(:furrow(1), 30, 0)], :rim) is none
+}
+
+const level_line = Edge { at: point(100.0, 50.0), outward: point(0.0, 1.0) }
+
+test "a straight lane has no end, and its leeway is on the inner side" {
+  by_rim = Lane { guide: :rim, shape: :straight, line: level_line, leeway: 20.0 }
+  expect [57.0, 50.0, 30.0, 21.0].map(y => by_rim.distance_to(point(700.0, y)))
+    == [7.0, 0.0, 0.0, 9.0]
+}
+
+test "beyond the end of a furrow's stretch, the distance is to that end" {
+  by_furrow = Lane { guide: :furrow(0), shape: :stretch, line: level_line }
+  places = [point(105.0, 54.0), point(95.0, 46.0), point(108.0, 54.0), point(65.0, 50.0)]
+  expect places.map(place => by_furrow.distance_to(place)) == [4.0, 4.0, 5.0, 30.0]
 }

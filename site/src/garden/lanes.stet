@@ -3,7 +3,7 @@ import math { tau }
 import ./edge { Edge }
 import ./garden { Garden }
 import ./grid { Point, height, is_on_sand, point, width }
-import ./guides { Guide, Lane }
+import ./guides { Guide, Lane, mark_reach }
 import ./rake { Head, pitch }
 import ./towing
 
@@ -12,9 +12,6 @@ pub const standoff = 7.0
 
 // A lane that's further off than this is of no interest.
 const range = 40.0
-
-// A furrow's mark speaks for this much of the furrow on each side of it.
-const mark_reach = 5.0
 
 const rim = [
   Edge { at: point(0.0, 0.0), outward: point(0.0, 1.0) },
@@ -25,27 +22,37 @@ const rim = [
 
 // `aim` is the point that the rake is being drawn toward, and `course` is the way that the hand is
 // going.
-pub data Outlook { head: Head, aim: Point, hand: Point, course: Point, held: Guide? }
+pub data Outlook { head: Head, aim: Point, course: Point, held: Guide? }
 
 pub fn lanes_in_sight(garden: Garden, outlook: Outlook) -> List<Lane> {
   var lanes = List<Lane>()
+  half_span = outlook.head.half_span()
+
+  // The leeway is there because a hand that leans in toward a stone or the rim isn't pulling away.
+  (berth, leeway) = (half_span + standoff, half_span)
   for index, stone in garden.tray.stones {
-    lanes.push(outlook.lane_by_wall(:stone(index), stone.edge_nearest(outlook.aim)))
+    if grid.distance(stone.center, outlook.aim) > stone.reach() + berth + range { continue }
+    line = stone.edge_nearest(outlook.aim).moved_out(berth)
+    lanes.push(Lane { guide: :stone(index), shape: :ring(stone, berth), line, leeway })
   }
 
-  for side in rim { lanes.push(outlook.lane_by_wall(:rim, side)) }
+  for side in rim {
+    lanes.push(Lane { guide: :rim, shape: :straight, line: side.moved_out(berth), leeway })
+  }
 
   // The rake can run beside an earlier stroke, or go over it again in the same furrows.
-  half_span = outlook.head.half_span()
   for mark in garden.furrows.marks {
     if not outlook.is_abreast_of(mark.edge) { continue }
     for gap in [half_span + pitch, -half_span] {
-      lanes.push(outlook.lane(:furrow(mark.stroke), mark.edge.moved_out(gap), 0.0))
+      line = mark.edge.moved_out(gap)
+      lanes.push(Lane { guide: :furrow(mark.stroke), shape: :stretch, line })
     }
   }
 
   lanes.retain(lane => {
-    F64(lane.distance) < range and outlook.runs_along(lane) and outlook.fits_in(lane, garden)
+    outlook.runs_along(lane)
+      and lane.distance_to(outlook.aim) < range
+      and outlook.fits_in(lane, garden)
   })
 
   lanes
@@ -76,23 +83,6 @@ pub fn points_along(garden: Garden, head: Head, lane: Lane) -> List<Point> {
 fn is_beside(mark: Edge, lane: Lane) -> Bool {
   mark.outward.dot(lane.line.outward) > 0.3 and grid.distance(mark.at, lane.line.at) < 120.0
 }
-
-// A hand that leans in toward a stone or the rim isn't pulling away from it.
-fn Outlook.lane_by_wall(self, guide: Guide, wall: Edge) -> Lane {
-  @lane(guide, wall.moved_out(@head.half_span() + standoff), @head.half_span())
-}
-
-// A point that's up to `leeway` on the inner side of the line counts as being on it.
-fn Outlook.lane(self, guide: Guide, line: Edge, leeway: F64) -> Lane {
-  Lane {
-    guide,
-    line,
-    distance: cells_off(line.gap_to(@aim), leeway),
-    stray: cells_off(line.gap_to(@hand), leeway),
-  }
-}
-
-fn cells_off(gap: F64, leeway: F64) -> Int { max(gap, max(-gap - leeway, 0.0)).to_int_clamped() }
 
 // This is asked of every mark at every step, so it's written out to save making vectors.
 fn Outlook.is_abreast_of(self, mark: Edge) -> Bool {

@@ -41,6 +41,8 @@ pub type Stroke {
   takes_detours: Bool,
   detour: Detour? = none,
   pub readonly lane: Lane? = none,
+  // The guide that was followed for the last step.
+  held: Guide? = none,
   // This is none until the hand has shown which way it's going.
   pub readonly rake: Rake? = none,
   has_dug: Bool = false,
@@ -49,6 +51,8 @@ pub type Stroke {
   is_pushed: Bool = false,
   unmarked_length: F64 = mark_spacing,
 }
+  // The rake never has a lane that the hand has clearly pulled away from.
+  claim if @lane is some(lane) { lane.distance_to(@hand) <= 24.0 }
 
 pub fn Stroke.new(number: Int, head: Head, hand: Point, takes_detours: Bool = true) -> Stroke {
   Stroke { number, head, hand, trail: hand, long_trail: hand, aim: hand, takes_detours }
@@ -59,8 +63,11 @@ pub fn Stroke.guide(self) -> Guide? { @lane?.guide }
 // Moves the hand in a straight line, a cell at a time, so that a quick stroke comes out the same as
 // a slow one.
 pub fn Stroke.pull(edit self, edit garden: Garden, to: Point, is_guided: Bool = true) {
+  claim not distance(@hand, to) >= 1.0
+
   while distance(@hand, to) >= 1.0 {
     step = (to - @hand).normalize_or_zero()
+    @lane = none
     @hand += step
     if distance(@long_trail, @hand) > line_length { @long_trail = @hand - @line() * line_length }
     course = @course()
@@ -91,14 +98,15 @@ pub fn Stroke.finish(take self, edit garden: Garden) -> ignorable Bool {
 fn Stroke.come_down(edit self, garden: Garden, course: Point, is_guided: Bool) {
   @is_stuck = true
   start = towing.place_with_room(garden, @head, @trail) else return
-  outlook = Outlook { head: @head, aim: start, hand: start, course, held: none }
-  @lane = if is_guided { lane_for(garden, outlook) } else { none }
-  pose = match @lane {
+  outlook = Outlook { head: @head, aim: start, course, held: none }
+  first_lane = if is_guided { lane_for(garden, outlook, start) } else { none }
+  @held = first_lane?.guide
+  pose = match first_lane {
     some(lane) => Pose { center: lane.line.foot_of(start), facing: lane.line.along(course) }
     none => Pose { center: start, facing: @first_facing(garden, start, course) }
   }
 
-  @aim = if @lane is none { @hand } else { pose.center }
+  @aim = if first_lane is none { @hand } else { pose.center }
   @rake = Rake.lower(@head, pose, garden.tray)
   @is_stuck = @rake is none
 }
@@ -122,7 +130,7 @@ fn Stroke.approach(self, pose: Pose) -> Approach {
     hand: @hand,
     course: @course(),
     line: @line(),
-    held: @guide(),
+    held: @held,
   }
 }
 
@@ -136,13 +144,20 @@ fn Stroke.detour_pace(self, pose: Pose) -> Int {
   (@approach(pose).lead() / leash).to_int_clamped(detour_hurry, hurry)
 }
 
-fn lane_for(garden: Garden, outlook: Outlook) -> Lane? {
-  guides.choose(lanes_in_sight(garden, outlook), outlook.held)
+fn lane_for(garden: Garden, outlook: Outlook, hand: Point) -> Lane? {
+  guides.choose(lanes_in_sight(garden, outlook), outlook.aim, hand, outlook.held)
 }
 
 fn Stroke.steer(edit self, garden: Garden, step: Point, course: Point, is_guided: Bool) {
-  outlook = Outlook { head: @head, aim: @aim, hand: @hand, course, held: @guide() }
-  @lane = if is_guided { lane_for(garden, outlook) } else { none }
+  // The lane is chosen from all those in sight, by where the rake and the hand really are.
+  spec seen = Outlook { head: old @head, aim: old @aim, course, held: old @held }
+  claim if is_guided and lanes_in_sight(garden, seen) returns offered {
+    identical(@lane, guides.choose(offered, old @aim, @hand, old @held))
+  }
+
+  outlook = Outlook { head: @head, aim: @aim, course, held: @held }
+  @lane = if is_guided { lane_for(garden, outlook, @hand) } else { none }
+  @held = @guide()
   if @lane is some(lane) {
     // Along the lane, the aim keeps up with the hand. Across it, only the lane counts.
     along = lane.line.along(course)
