@@ -18,7 +18,11 @@ pub fn Approach.berth(self) -> F64 { @head.half_span() + standoff }
 pub fn Approach.turning_radius(self) -> F64 { max(@berth(), leash) }
 
 // How near to a stone the head can come, and still swing either way.
-pub fn Approach.swinging_room(self) -> F64 { @berth() + @turning_radius() }
+pub fn Approach.swinging_room(self) -> F64 {
+  claim 37.0 <= result <= 74.0
+
+  @berth() + @turning_radius()
+}
 
 // A hand that passes further than this from a stone needs no detour, since the rake glances off.
 pub fn Approach.margin(self) -> F64 { @berth() / 2.0 }
@@ -43,6 +47,8 @@ pub fn meets(from: Point, course: Point, stone: Stone, margin: F64) -> Bool {
 
 // `is_awaited` says that the rake is already hanging back from this stone.
 pub fn Approach.is_in_the_way(self, stone: Stone, guide: Guide, is_awaited: Bool) -> Bool {
+  claim if stone.gap_to(@pose.center) > @swinging_room() { not result }
+
   if stone.gap_to(@pose.center) > @swinging_room() { return false }
 
   // The wider margin stops a shaky hand from calling off the wait.

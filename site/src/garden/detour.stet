@@ -16,6 +16,10 @@ import ./towing { leash, room_needed }
 const widest_swerve = 1.9
 const steepest_way_out = 1.4
 
+// A hand that draws waves may never have the rake in line behind it. So a detour also ends when
+// both are this far from its stones.
+const longest_tail = 120.0
+
 pub type Detour {
   // The stone that's in the way, and then those that stand too close for the rake to pass between.
   stones: List<Stone>,
@@ -31,6 +35,11 @@ pub type Detour {
 
 // The detour, if any, for the hand's next cell. `last` is the one for the cell before.
 pub fn detour_for(garden: Garden, approach: Approach, take last: Detour?) -> Detour? {
+  // The rake is never kept from its guides by stones that it and the hand have left far behind.
+  claim if result is some(detour) {
+    any stone in detour.stones { not is_far_behind(stone, approach) }
+  }
+
   if last is some(detour) and detour.is_begun {
     if not detour.is_over(approach) { return detour.onward(garden, approach) else detour }
 
@@ -41,6 +50,7 @@ pub fn detour_for(garden: Garden, approach: Approach, take last: Detour?) -> Det
   for index, stone in garden.tray.stones {
     is_awaited = last is some(detour) and not detour.is_begun and detour.stones[0] == stone
     if approach.is_in_the_way(stone, :stone(index), is_awaited) {
+      prove not is_far_behind(stone, approach)
       if plan(garden, approach, stone) is some(detour) { return detour }
     }
   }
@@ -67,6 +77,10 @@ pub fn Detour.next_aim(self, approach: Approach) -> Point? {
 
 // This is none if the hand is making for a gap that's too narrow, or the rake is already in one.
 fn plan(garden: Garden, approach: Approach, stone: Stone) -> Detour? {
+  claim if result is some(detour) {
+    detour.stones.size > 0 and identical(detour.stones[0], stone)
+  }
+
   stones = huddle_round(garden, stone, 2.0 * approach.berth())
   outline = stones
     .filter(it => it == stone or (it.center - approach.pose.center).dot(approach.line) > 0.0)
@@ -93,6 +107,8 @@ fn outline_of(stone: Stone) -> List<Edge> {
 
 // A stone, and all those that are linked to it by gaps of less than `narrowest`.
 fn huddle_round(garden: Garden, first: Stone, narrowest: F64) -> List<Stone> {
+  claim result.size > 0 and identical(result[0], first)
+
   var stones: List<Stone> = [first], searched = 0
   while searched < stones.size {
     outline = outline_of(stones[searched])
@@ -111,10 +127,14 @@ fn Detour.is_hand_at_a_stone(self, approach: Approach) -> Bool {
   @stones.any(stone => approach.is_at(stone, approach.hand))
 }
 
+fn is_far_behind(stone: Stone, approach: Approach) -> Bool {
+  stone.gap_to(approach.hand) > longest_tail and stone.gap_to(approach.pose.center) > longest_tail
+}
+
 // A detour ends when the hand turns off its line, or has left the stones with the rake in tow.
 fn Detour.is_over(self, approach: Approach) -> Bool {
   has_hand_turned = approach.line.dot(@line) < 0.5 or approach.course.dot(@line) < -0.2
-  if has_hand_turned { return true }
+  if has_hand_turned or @stones.all(stone => is_far_behind(stone, approach)) { return true }
   if @is_hand_at_a_stone(approach) { return false }
 
   Pose { center, facing } = approach.pose
@@ -127,12 +147,17 @@ fn Detour.is_over(self, approach: Approach) -> Bool {
 
 // The way round the next stone on the hand's line, if that comes before the rake has rejoined it.
 fn Detour.onward(self, garden: Garden, approach: Approach) -> Detour? {
+  claim if result is some(detour) {
+    detour.stones.size > 0 and not is_far_behind(detour.stones[0], approach)
+  }
+
   next = try garden.tray.stones.first_where(stone => {
     not @stones.has(stone)
       and stone.gap_to(approach.hand) < approach.swinging_room() - leash
       and meets(approach.hand, approach.line, stone, approach.margin())
   })
 
+  prove not is_far_behind(next, approach)
   Detour { ..try plan(garden, approach, next), is_begun: true }
 }
 

@@ -38,7 +38,7 @@ test "any rake that's pulled straight past any stone sweeps round the nearer sid
   var garden = crossing.garden()
   way = crossing.way()
   track = drag(edit garden, head, crossing.path(50 + Int(run_up) % 100), is_guided)
-  expect track.arrives(way) and track.is_one_sweep(way)
+  expect track.arrives(way) and track.is_one_sweep(way) and not track.stroke.is_going_round()
   expect track.closest_tooth(garden) > 2.0 and garden.tray.grains.sum() == grain_total
 
   // Near the middle either side will do, and the stone's shape may make one easier to swing to.
@@ -163,6 +163,7 @@ test "however the hand wanders about a lone stone, the rake has room and follows
   (start, end) = (middle - crossing.way() * 120.0, middle + crossing.way() * 200.0)
   track = drag(edit garden, head, [start] + wandering + [end], is_guided)
   expect not track.was_stuck and distance(track.last().center, end) <= 25.0
+  expect not track.stroke.is_going_round()
   expect track.closest_tooth(garden) > 2.0 and garden.tray.grains.sum() == grain_total
 }
 
@@ -185,4 +186,50 @@ test "a stone that's fenced in on both sides stops the rake" {
   expect track.stroke.is_stuck and track.last().center.x < 400.0
   track.go_on(edit garden, point(150.0, 245.0))
   expect not track.stroke.is_stuck and distance(track.last().center, track.hand) <= 25.0
+  expect not track.stroke.is_going_round()
+}
+
+test "the rake follows no guide during a sweep, and takes up a furrow after it" (
+  head: Head,
+  offset: u8,
+  shake: u8,
+  period: u8,
+) {
+  var garden = garden_with([stone_at(200.0, 250.0)])
+  y = 230.0 + F64(offset % 41)
+  _ = drag(edit garden, head, [point(330.0, y + 8.0), point(600.0, y + 8.0)])
+
+  path = List.filled_by(151, i => {
+    point(80.0 + 2.0 * F64(i), y + F64(shake % 9) * (F64(i) / (2.0 + F64(period) / 16.0)).sin())
+  })
+
+  var track = drag(edit garden, head, path[..61])
+  expect track.stroke.is_going_round() and track.stroke.guide() is none
+
+  for place in path[61..] { track.go_on(edit garden, place) }
+  track.go_on(edit garden, point(520.0, y))
+  expect track.stroke.guide() == :furrow(1) and track.last().center.y.is_near(y + 8.0, 0.5)
+}
+
+// Draws waves across a stone and on across the tray, and returns how far past it the sweep lasted.
+fn sweep_length(head: Head, swell: F64, period: F64, phase: F64) -> F64 {
+  var garden = garden_with([stone_at(150.0, 250.0)])
+  var stroke = Stroke(0, head, point(20.0, 250.0)), length = 0.0
+  for x in 20..500 by 2 {
+    stroke.pull(edit garden, point(F64(x), 250.0 + swell * (F64(x) / period + phase).sin()))
+    if stroke.is_going_round() { length = F64(x) - 180.0 }
+  }
+
+  length
+}
+
+test "a sweep ends though the hand draws waves that the rake never lines up with" {
+  head = each(Head.all)
+  for phase in 0..12 {
+    expect 0.0 < sweep_length(head, 20.0, 15.0, F64(phase)) < 150.0
+  }
+}
+
+test "a sweep ends whatever waves the hand draws" (head: Head, swell: u8, period: u8, phase: u8) {
+  expect sweep_length(head, F64(swell % 31), 8.0 + F64(period % 32), F64(phase)) < 150.0
 }

@@ -60,6 +60,8 @@ pub fn Stroke.new(number: Int, head: Head, hand: Point, takes_detours: Bool = tr
 
 pub fn Stroke.guide(self) -> Guide? { @lane?.guide }
 
+pub fn Stroke.is_going_round(self) -> Bool { @detour is some(detour) and detour.is_begun }
+
 // Moves the hand in a straight line, a cell at a time, so that a quick stroke comes out the same as
 // a slow one.
 pub fn Stroke.pull(edit self, edit garden: Garden, to: Point, is_guided: Bool = true) {
@@ -78,9 +80,8 @@ pub fn Stroke.pull(edit self, edit garden: Garden, to: Point, is_guided: Bool = 
 
     if @rake is some(rake) {
       @look_ahead(garden, rake.pose)
-      is_going_round = @detour is some(detour) and detour.is_begun
-      @steer(garden, step, course, is_guided and not is_going_round)
-      @tow(edit garden, if is_going_round { @detour_pace(rake.pose) } else { hurry })
+      @steer(garden, step, course, is_guided)
+      @tow(edit garden, if @is_going_round() { @detour_pace(rake.pose) } else { hurry })
     }
   }
 }
@@ -149,14 +150,17 @@ fn lane_for(garden: Garden, outlook: Outlook, hand: Point) -> Lane? {
 }
 
 fn Stroke.steer(edit self, garden: Garden, step: Point, course: Point, is_guided: Bool) {
-  // The lane is chosen from all those in sight, by where the rake and the hand really are.
+  // Except on a detour, the lane is chosen from all those in sight, by where the aim and the hand
+  // really are.
   spec seen = Outlook { head: old @head, aim: old @aim, course, held: old @held }
-  claim if is_guided and lanes_in_sight(garden, seen) returns offered {
+  claim if is_guided
+      and not old @is_going_round()
+      and lanes_in_sight(garden, seen) returns offered {
     identical(@lane, guides.choose(offered, old @aim, @hand, old @held))
   }
 
   outlook = Outlook { head: @head, aim: @aim, course, held: @held }
-  @lane = if is_guided { lane_for(garden, outlook, @hand) } else { none }
+  @lane = if is_guided and not @is_going_round() { lane_for(garden, outlook, @hand) } else { none }
   @held = @guide()
   if @lane is some(lane) {
     // Along the lane, the aim keeps up with the hand. Across it, only the lane counts.
