@@ -8,7 +8,7 @@ import ./furrows { Furrows }
 import ./grid { Area, Point, cell_count, height, whole_tray, width }
 import ./patches { Patches }
 import ./plow { lift_out, plow }
-import ./rake { Head, Pose }
+import ./rake { Head, Pose, Rake, touches_no_stone }
 import ./slump { is_settled, slump, starts_no_slide }
 import ./stone { Stone }
 import ./tray { Tray }
@@ -151,12 +151,26 @@ pub fn Garden.number_a_stroke(edit self) -> Int {
   @strokes_made
 }
 
-pub fn Garden.drag_teeth(edit self, head: Head, from: Pose, to: Pose) {
-  @disturb(plow(edit @tray, head, from, to))
+// Takes a rake one step through the sand. Returns false if a stone is in the way of any tooth.
+pub fn Garden.drag_teeth(edit self, edit rake: Rake, to: Pose) -> Bool {
+  claim result == touches_no_stone(rake.head, old rake.pose, to, old @tray.stones)
+  claim if result { rake.head == old rake.head and identical(rake.pose, to) }
+  claim if not result { identical(rake, old rake) and identical(self, old self) }
+
+  // The sand is plowed along the very step that the rake takes.
+  claim result == (plow called)
+  claim before plow(_, head, start, end) {
+    head == old rake.head and identical(start, old rake.pose) and identical(end, to)
+  }
+
+  from = rake.pose
+  if not rake.move_to(to, @tray) { return false }
+  @disturb(plow(edit @tray, rake.head, from, to))
+  true
 }
 
-pub fn Garden.lift_teeth(edit self, head: Head, pose: Pose) {
-  @disturb(lift_out(edit @tray, head, pose))
+pub fn Garden.lift_teeth(edit self, rake: Rake, is_pushed: Bool) {
+  @disturb(lift_out(edit @tray, rake.head, rake.pose.turned_if(is_pushed)))
 }
 
 // Rubs the trowel along a line.

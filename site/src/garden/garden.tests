@@ -82,3 +82,16 @@ test "once the sand has settled, no slope is too steep" (head: Head, path: [(u8,
     }
   }
 }
+
+test "a step that a stone blocks plows nothing, and one that's clear does" {
+  var garden = Garden()
+  expect garden.set_stone(stone_at(300.0, 200.0)) is none
+  start = Pose { center: point(250.0, 200.0), facing: point(1.0, 0.0) }
+  var rake = Rake.lower(:medium, start, garden.tray) else panic("the sand is open")
+  before = copy garden.tray
+
+  expect not garden.drag_teeth(edit rake, Pose { ..start, center: point(350.0, 200.0) })
+  expect rake.pose == start and garden.tray == before
+  expect garden.drag_teeth(edit rake, Pose { ..start, center: point(251.0, 200.0) })
+  expect garden.tray.grains[cell_at(251, 200)] < before.grains[cell_at(251, 200)] - 60
+}

@@ -82,6 +82,10 @@ fn run_between(low: F64, high: F64, count: Column) -> (Int, Int) {
 
 pub fn Area.around(center: Point, margin: F64) -> Area { Area.spanning(center, center, margin) }
 
+pub fn Area.has(self, cell: Cell) -> Bool {
+  @left <= cell % width < @right and @top <= cell / width < @bottom
+}
+
 pub fn Area.overlaps(self, other: Area) -> Bool {
   @left < other.right and other.left < @right and @top < other.bottom and other.top < @bottom
 }

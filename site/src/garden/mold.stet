@@ -1,5 +1,5 @@
 // Gives a patch of sand a new shape, using only the grains that are already in it.
-import ./grid { Cell }
+import ./grid { Cell, cell_count }
 import ./tray { Grains, Tray, grain_total }
 
 // One cell of a shape. A patch seldom holds just the sand that its shape asks for, so each cell
@@ -8,6 +8,12 @@ pub data Spot { cell: Cell, wanted: F64, share: F64 }
 
 // The spots have to be different cells, and none can be under a stone.
 pub fn mold(edit tray: Tray, spots: [Spot]) {
+  claim every cell in 0..cell_count {
+    tray.grains[cell] == old tray.grains[cell] or any spot in spots { spot.cell == cell }
+  }
+
+  claim identical(tray.stones, old tray.stones)
+
   counts = fitted_counts(tray, spots)
   first = spots.first() else return
 

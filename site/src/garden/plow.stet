@@ -3,9 +3,9 @@
 import math { tau }
 import ./edge { Edge }
 import ./furrows { is_visible }
-import ./grid { Area, Cell, Point, cell_at }
+import ./grid { Area, Cell, Point, cell_at, cell_count }
 import ./mold { Spot, mold }
-import ./rake { Head, Pose, pitch }
+import ./rake { Head, Pose, pitch, touches_no_stone }
 import ./tray { Tray, level_depth }
 
 // How far a fresh ridge stands above the sand's level, and a furrow below it, in grains. That's
@@ -28,8 +28,26 @@ const leveling = 0.25
 // A cell near a tooth. `weight` falls from 1 to 0 at the edge of the rake's reach.
 data Nearby { cell: Cell, ahead: F64, aside: F64, weight: F64 }
 
+// The square of sand that a tooth can move. `forward` is -1 for one that's going backward, or
+// else 1.
+fn scoop(head: Head, pose: Pose, tooth: Int, forward: F64) -> Area {
+  lead = pose.facing * forward * ((heap_length - wake) / 2.0)
+  Area.around(head.tooth_at(pose, tooth) + lead, pitch)
+}
+
+spec fn is_by_a_tooth(head: Head, pose: Pose, cell: Cell) -> Bool {
+  any tooth in 0..head.teeth {
+    scoop(head, pose, tooth, 1.0).has(cell) or scoop(head, pose, tooth, -1.0).has(cell)
+  }
+}
+
 // Drags each tooth through the sand, for a step of about one cell. Returns the area that changed.
 pub fn plow(edit tray: Tray, head: Head, from: Pose, to: Pose) -> Area {
+  proved require touches_no_stone(head, from, to, tray.stones)
+  claim every cell in 0..cell_count {
+    tray.grains[cell] == old tray.grains[cell] or is_by_a_tooth(head, to, cell)
+  }
+
   for tooth in 0..head.teeth {
     // In a tight turn, the teeth on the inside go backward.
     travel = head.tooth_at(to, tooth) - head.tooth_at(from, tooth)
@@ -43,6 +61,10 @@ pub fn plow(edit tray: Tray, head: Head, from: Pose, to: Pose) -> Area {
 // A stroke that ends in open sand leaves its heap. One that has run into furrows which carry on its
 // own, as when a ring closes, is flicked up so that the heap doesn't dam them.
 pub fn lift_out(edit tray: Tray, head: Head, pose: Pose) -> Area {
+  claim every cell in 0..cell_count {
+    tray.grains[cell] == old tray.grains[cell] or is_by_a_tooth(head, pose, cell)
+  }
+
   if has_furrows_ahead(tray, head, pose) {
     for tooth in 0..head.teeth {
       mold(edit tray, flicked_shape(tray, cells_near(tray, head, pose, tooth, 1.0)))
@@ -76,11 +98,13 @@ fn reach_of(head: Head, pose: Pose) -> Area {
 }
 
 fn cells_near(tray: Tray, head: Head, pose: Pose, tooth: Int, forward: F64) -> List<Nearby> {
+  claim every near in result { scoop(head, pose, tooth, forward).has(near.cell) }
+
   tip = head.tooth_at(pose, tooth)
   (along, across) = (pose.facing * forward, pose.facing.perpendicular())
   leftmost = -pitch / 2.0 - if tooth == 0 { spill_width } else { 0.0 }
   rightmost = pitch / 2.0 + if tooth == head.teeth - 1 { spill_width } else { 0.0 }
-  area = Area.around(tip + along * ((heap_length - wake) / 2.0), pitch)
+  area = scoop(head, pose, tooth, forward)
 
   var cells = List<Nearby>()
   for y in area.top..area.bottom {

@@ -39,3 +39,23 @@ test "a new stroke wipes out the furrows that it crosses" {
   rake_line(edit tray, point(150.0, 50.0), point(0.0, 1.0))
   for y in 80..120 { expect rise(tray, 150, y) < -50 and rise(tray, 155, y) > 50 }
 }
+
+test "a step moves only the sand that's by a tooth, and returns an area that holds it" (
+  head: Head,
+  place: (u8, u8),
+  degrees: u16,
+  is_backward: Bool,
+) {
+  var tray = Tray()
+  facing = grid.direction(F64(degrees).to_radians())
+  to = Pose { center: point(F64(place.0), F64(place.1)) * 0.7, facing }
+  from = Pose { ..to, center: to.center - to.turned_if(is_backward).facing }
+  area = plow(edit tray, head, from, to)
+
+  teeth = List.filled_by(head.teeth, tooth => head.tooth_at(to, tooth))
+  expect tray.grains.any(count => count != level_depth)
+  for cell, count in tray.grains {
+    if count == level_depth { continue }
+    expect area.has(cell) and teeth.any(tip => grid.distance(tip, grid.middle_of(cell)) < 12.0)
+  }
+}

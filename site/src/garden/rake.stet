@@ -1,6 +1,6 @@
 // A rake whose teeth are in the sand. Other files propose where it should go, and it goes there
 // only if no tooth would touch a stone on the way.
-import ./grid { Area, Point, cell_at, cell_count }
+import ./grid { Area, Point, cell_at, height, width }
 import ./stone { Stone }
 import ./tray { Tray, is_under }
 
@@ -21,6 +21,10 @@ pub fn Head.half_span(self) -> F64 { F64(@teeth - 1) * pitch / 2.0 }
 // `facing` has a length of 1, and points along the handle.
 pub data Pose { center: Point, facing: Point }
 
+pub fn Pose.turned_if(self, is_turned: Bool) -> Pose {
+  if is_turned { Pose { ..self, facing: -@facing } } else { self }
+}
+
 pub fn Head.tooth_at(self, pose: Pose, tooth: Int) -> Point {
   pose.center + pose.facing.perpendicular() * (F64(tooth) * pitch - @half_span())
 }
@@ -30,7 +34,7 @@ pub fn Head.sweep(self, tooth: Int, from: Pose, to: Pose) -> Area {
   Area.spanning(@tooth_at(from, tooth), @tooth_at(to, tooth), tooth_radius)
 }
 
-spec fn touches_no_stone(head: Head, from: Pose, to: Pose, stones: [Stone]) -> Bool {
+pub spec fn touches_no_stone(head: Head, from: Pose, to: Pose, stones: [Stone]) -> Bool {
   every tooth in 0..head.teeth { has_no_stone(head.sweep(tooth, from, to), stones) }
 }
 
@@ -38,6 +42,26 @@ spec fn has_no_stone(area: Area, stones: [Stone]) -> Bool {
   every y in area.top..area.bottom {
     every x in area.left..area.right { not is_under(stones, cell_at(x, y)) }
   }
+}
+
+// What the check means, without its rectangles: no cell of a stone lies between where a tooth was
+// and where it goes, or within a cell and a half of that.
+pub proof fn stones_are_missed(
+  head: Head,
+  from: Pose,
+  to: Pose,
+  stones: [Stone],
+  tooth: Int,
+  x: Int,
+  y: Int,
+) {
+  require touches_no_stone(head, from, to, stones), 0 <= tooth < head.teeth
+  require 0 <= x < width, 0 <= y < height, is_under(stones, cell_at(x, y))
+
+  spec a = head.tooth_at(from, tooth)
+  spec b = head.tooth_at(to, tooth)
+  claim not (min(a.x, b.x) - 1.5 <= F64(x) <= max(a.x, b.x) + 1.5
+    and min(a.y, b.y) - 1.5 <= F64(y) <= max(a.y, b.y) + 1.5)
 }
 
 pub type Rake { pub readonly head: Head, pub readonly pose: Pose }

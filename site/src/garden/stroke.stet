@@ -9,7 +9,7 @@ import ./garden { Garden }
 import ./grid { Point, distance }
 import ./guides { Guide, Lane }
 import ./lanes { Outlook, lanes_in_sight }
-import ./rake { Head, Pose, Rake }
+import ./rake { Head, Pose, Rake, touches_no_stone }
 import ./towing { leash }
 
 // The hand's course is the direction to it from a point that trails this far behind.
@@ -91,12 +91,15 @@ pub fn Stroke.finish(take self, edit garden: Garden) -> ignorable Bool {
   // The hand has stopped short of the stone, so the rake has no more reason to hang back.
   if @detour.take() is some(detour) and not detour.is_begun { @tow(edit garden, last_hurry) }
 
-  if @has_dug and @rake is some(rake) { garden.lift_teeth(@head, @turned_if_pushed(rake.pose)) }
+  if @has_dug and @rake is some(rake) { garden.lift_teeth(rake, @is_pushed) }
   @has_dug
 }
 
 // The rake comes down where the hand set out from, and is already in line if there's a guide there.
 fn Stroke.come_down(edit self, garden: Garden, course: Point, is_guided: Bool) {
+  // Coming down again would be a way to jump a stone.
+  proved require @rake is none
+
   @is_stuck = true
   start = towing.place_with_room(garden, @head, @trail) else return
   outlook = Outlook { head: @head, aim: start, course, held: none }
@@ -192,14 +195,20 @@ fn Stroke.next_aim(self, garden: Garden, pose: Pose) -> Point? {
 
 // Returns false if something is in the way.
 fn Stroke.take_step(edit self, edit garden: Garden, take rake: Rake, aim: Point) -> Bool {
+  proved require identical(@rake, some(rake))
+  claim if not result { identical(@rake, old @rake) }
+  claim if result and old @rake is some(before) {
+    @rake is some(after)
+      and touches_no_stone(after.head, before.pose, after.pose, old garden.tray.stones)
+  }
+
   from = rake.pose
   if @turned_if_pushed(from).facing.dot((aim - from.center).normalize_or_zero()) < -0.6 {
     @is_pushed = not @is_pushed
   }
 
   onward = towing.next_pose(garden, @head, @turned_if_pushed(from), aim) else return false
-  if not rake.move_to(@turned_if_pushed(onward), garden.tray) { return false }
-  garden.drag_teeth(@head, from, rake.pose)
+  if not garden.drag_teeth(edit rake, @turned_if_pushed(onward)) { return false }
   @rake = rake
   @has_dug = true
 
@@ -213,6 +222,4 @@ fn Stroke.take_step(edit self, edit garden: Garden, take rake: Rake, aim: Point)
 }
 
 // Converts between a pose that faces along the handle and one that faces the way that it's going.
-fn Stroke.turned_if_pushed(self, pose: Pose) -> Pose {
-  if @is_pushed { Pose { ..pose, facing: -pose.facing } } else { pose }
-}
+fn Stroke.turned_if_pushed(self, pose: Pose) -> Pose { pose.turned_if(@is_pushed) }
