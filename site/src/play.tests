@@ -155,3 +155,16 @@ test "redo waits until a gesture is over" {
   play.redo()
   expect centers(play).size == 2
 }
+
+test "a full tray refuses a tenth stone, but lets one of its nine be moved" {
+  var play = Play(Garden(), 0)
+  for i in 1..=9 {
+    at = point(80.0 * F64(i), 100.0)
+    expect drag(edit play, mason, at, at) is none
+  }
+
+  expect drag(edit play, mason, point(400.0, 300.0), point(400.0, 300.0)) == :too_many_stones
+  expect drag(edit play, mason, point(400.0, 100.0), point(400.0, 300.0)) is none
+  play.start_over(true)
+  expect centers(play).size == 9 and centers(play).has(point(400.0, 300.0))
+}

@@ -19,11 +19,19 @@ pub fn are_crowded(a: Stone, b: Stone) -> Bool {
   distance(a.center, b.center) < a.reach() + b.reach() + least_gap
 }
 
+pub spec fn are_apart(stones: [Stone]) -> Bool {
+  every later in 0..stones.size {
+    every earlier in 0..later { not are_crowded(stones[later], stones[earlier]) }
+  }
+}
+
 // All the cells that change when this stone is set down or lifted.
 pub fn bank_area(stone: Stone) -> Area { stone.area(stone.radius * bank_width) }
 
 // The stone has to be `fitted`, and to meet no `objection`.
 pub fn set_down(edit tray: Tray, stone: Stone) {
+  claim identical(tray.stones, old tray.stones + [stone])
+
   spill = cell_nearest(stone.center + grid.point(stone.reach() + 2.0, 0.0))
   bank = spots_around(tray, stone, (cell, nearness) => Spot {
     cell,

@@ -37,6 +37,13 @@ pub type Garden {
   restless: Patches,
   changed: Patches,
 }
+  // The tray takes nine stones and six fences.
+  claim @tray.stones.size <= 9 and @fences.size <= 6
+  // No stone crowds another, or a fence.
+  claim bedding.are_apart(@tray.stones)
+  claim every fence in @fences {
+    every stone in @tray.stones { not fence.touches(stone) }
+  }
 
 pub fn Garden.new() -> Garden {
   Garden { tray: Tray(), furrows: Furrows(), restless: Patches(), changed: Patches() }
@@ -80,6 +87,13 @@ pub fn Garden.objection_to_stone(self, stone: Stone) -> Refusal? {
 
 // Returns the reason, if the stone can't go there.
 pub fn Garden.set_stone(edit self, wanted: Stone) -> Refusal? {
+  spec placed = bedding.fitted(wanted, wanted.center)
+  spec has_room = (every other in old @tray.stones { not bedding.are_crowded(placed, other) })
+    and every fence in old @fences { not fence.touches(placed) }
+  claim (result is none) == (old @tray.stones.size < 9 and has_room)
+  claim if result is none { identical(@tray.stones, old @tray.stones + [placed]) }
+  claim if result is not none { identical(self, old self) }
+
   stone = bedding.fitted(wanted, wanted.center)
   if @objection_to_stone(stone) is some(refusal) { return refusal }
 
@@ -88,6 +102,9 @@ pub fn Garden.set_stone(edit self, wanted: Stone) -> Refusal? {
 }
 
 fn Garden.bed(edit self, stone: Stone) {
+  proved require @objection_to_stone(stone) is none
+  claim identical(@tray.stones, old @tray.stones + [stone]) and identical(@fences, old @fences)
+
   bedding.set_down(edit @tray, stone)
   @disturb(bedding.bank_area(stone))
   @forget_faded_furrows()
@@ -109,6 +126,12 @@ pub fn Garden.objection_to_fence(self, fence: Fence) -> Refusal? {
 
 // Returns the reason, if the fence can't go there.
 pub fn Garden.plant_fence(edit self, fence: Fence) -> Refusal? {
+  spec has_room = every stone in old @tray.stones { not fence.touches(stone) }
+  claim (result is none)
+    == (old @fences.size < 6 and has_room and not fence.length() < shortest_fence)
+  claim if result is none { identical(@fences, old @fences + [fence]) }
+  claim if result is not none { identical(self, old self) }
+
   if @objection_to_fence(fence) is some(refusal) { return refusal }
   @fences.push(fence)
   none
@@ -183,8 +206,16 @@ pub fn Garden.smooth(edit self, from: Point, to: Point) {
 
 // The same stones and fences, in sand that has never been raked.
 pub fn Garden.leveled(self) -> Garden {
+  claim identical(result.tray.stones, @tray.stones) and identical(result.fences, @fences)
+
   var garden = Garden { ..Garden(), fences: @fences }
-  for stone in @tray.stones { garden.bed(stone) }
+  for done, stone in @tray.stones {
+    invariant identical(garden.tray.stones[..], @tray.stones[..done])
+    invariant identical(garden.fences, @fences)
+
+    garden.bed(stone)
+  }
+
   garden
 }
 
