@@ -1,8 +1,12 @@
 // What the sand does when a stone is pressed into it, or lifted out.
-import ./grid { Area, Point, cell_at, cell_nearest, distance, inside_rim, middle_of }
+import ./grid {
+  Area, Cell, Point, cell_at, cell_nearest, distance, height, inside_rim, middle_of, width,
+}
 import ./mold { Spot, mold }
 import ./stone { Stone }
 import ./tray { Tray, level_depth }
+
+part proofs/bedding
 
 // Stones stand this far apart and this far from the rim, so that their sand has somewhere to go.
 const least_gap = 6.0
@@ -10,8 +14,17 @@ const least_gap = 6.0
 // The sand that a stone pushes out lies in a low bank, which is this many radiuses wide.
 const bank_width = 1.5
 
+// This asks for a little less than `least_gap`, to allow for rounding.
+pub spec fn is_clear_of_rim(stone: Stone) -> Bool {
+  margin = stone.reach() + 5.0
+  margin <= stone.center.x <= F64(width - 1) - margin
+    and margin <= stone.center.y <= F64(height - 1) - margin
+}
+
 // The nearest place to `center` where a stone of this size is clear of the rim.
 pub fn fitted(stone: Stone, center: Point) -> Stone {
+  claim if center.is_finite() { is_clear_of_rim(result) }
+
   Stone { ..stone, center: inside_rim(center, stone.reach() + least_gap) }
 }
 
@@ -28,17 +41,32 @@ pub spec fn are_apart(stones: [Stone]) -> Bool {
 // All the cells that change when this stone is set down or lifted.
 pub fn bank_area(stone: Stone) -> Area { stone.area(stone.radius * bank_width) }
 
-// The stone has to be `fitted`, and to meet no `objection`.
+// The sand that a stone pushes out waits in this cell, until it's spread into a bank.
+fn spill_of(stone: Stone) -> Cell {
+  proved require is_clear_of_rim(stone)
+  spec offset = middle_of(result) - stone.center
+  claim 1.0 <= offset.x - stone.reach() <= 3.0 and offset.y.abs() <= 1.0
+
+  cell_nearest(stone.center + grid.point(stone.reach() + 2.0, 0.0))
+}
+
 pub fn set_down(edit tray: Tray, stone: Stone) {
+  proved require is_clear_of_rim(stone)
+  proved require every other in tray.stones {
+    is_clear_of_rim(other) and not are_crowded(stone, other)
+  }
+
   claim identical(tray.stones, old tray.stones + [stone])
 
-  spill = cell_nearest(stone.center + grid.point(stone.reach() + 2.0, 0.0))
   bank = spots_around(tray, stone, (cell, nearness) => Spot {
     cell,
     wanted: F64(tray.grains[cell]),
     share: nearness,
   })
 
+  spill = spill_of(stone)
+  proof spills_beyond_itself(stone)
+  prove every other in tray.stones { not other.covers(spill) } by { spills_short_of(stone, other) }
   tray.add_stone(stone, spill)
   mold(edit tray, bank.filter(spot => tray.is_open(spot.cell)))
 }
@@ -58,7 +86,7 @@ pub fn lift(edit tray: Tray, index: Int) -> Stone {
 
 // A spot for each open cell under a stone or its bank. Its nearness eases from 1 at the stone's
 // edge to 0 at the foot of the bank.
-fn spots_around(tray: Tray, stone: Stone, spot_for: fn(grid.Cell, F64) -> Spot) -> List<Spot> {
+fn spots_around(tray: Tray, stone: Stone, spot_for: fn(Cell, F64) -> Spot) -> List<Spot> {
   area = bank_area(stone)
   var spots = List<Spot>()
   for y in area.top..area.bottom {

@@ -21,3 +21,14 @@ test "a stone in a corner is moved clear of the rim" {
   set_down(edit tray, stone)
   expect tray.stones == [stone]
 }
+
+test "a stone that's set right beside another spreads all of its sand into its bank" {
+  radius = each(18.0, 29.0, 42.0)
+  var tray = Tray()
+  set_down(edit tray, boulder)
+  stone = Stone { center: point(257.9 - 1.2 * radius, 200.0), radius, seed: 2 }
+  expect not are_crowded(stone, boulder)
+  expect are_crowded(Stone { ..stone, center: stone.center + point(0.2, 0.0) }, boulder)
+  set_down(edit tray, stone)
+  expect tray.grains.all(count => count < 3 * level_depth)
+}

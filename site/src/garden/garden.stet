@@ -39,7 +39,8 @@ pub type Garden {
 }
   // The tray takes nine stones and six fences.
   claim @tray.stones.size <= 9 and @fences.size <= 6
-  // No stone crowds another, or a fence.
+  // No stone crowds the rim, another stone or a fence.
+  claim every stone in @tray.stones { bedding.is_clear_of_rim(stone) }
   claim bedding.are_apart(@tray.stones)
   claim every fence in @fences {
     every stone in @tray.stones { not fence.touches(stone) }
@@ -87,6 +88,7 @@ pub fn Garden.objection_to_stone(self, stone: Stone) -> Refusal? {
 
 // Returns the reason, if the stone can't go there.
 pub fn Garden.set_stone(edit self, wanted: Stone) -> Refusal? {
+  require wanted.center.is_finite()
   spec placed = bedding.fitted(wanted, wanted.center)
   spec has_room = (every other in old @tray.stones { not bedding.are_crowded(placed, other) })
     and every fence in old @fences { not fence.touches(placed) }
@@ -102,7 +104,7 @@ pub fn Garden.set_stone(edit self, wanted: Stone) -> Refusal? {
 }
 
 fn Garden.bed(edit self, stone: Stone) {
-  proved require @objection_to_stone(stone) is none
+  proved require bedding.is_clear_of_rim(stone) and @objection_to_stone(stone) is none
   claim identical(@tray.stones, old @tray.stones + [stone]) and identical(@fences, old @fences)
 
   bedding.set_down(edit @tray, stone)

@@ -28,9 +28,17 @@ pub fn middle_of(cell: Cell) -> Point { point(F64(cell % width), F64(cell / widt
 
 // For a point outside the tray, this is the nearest cell along the rim.
 pub fn cell_nearest(place: Point) -> Cell {
-  x = place.x.round().to_int_clamped(0, width - 1)
-  y = place.y.round().to_int_clamped(0, height - 1)
-  cell_at(x, y)
+  claim if 0.0 <= place.x <= F64(width - 1) { (middle_of(result).x - place.x).abs() <= 0.6 }
+  claim if 0.0 <= place.y <= F64(height - 1) { (middle_of(result).y - place.y).abs() <= 0.6 }
+
+  cell_at(rounded(place.x, width - 1), rounded(place.y, height - 1))
+}
+
+fn rounded(value: F64, last: Column) -> Int {
+  claim 0 <= result <= last
+  claim if 0.0 <= value <= F64(last) { (F64(result) - value).abs() <= 0.6 }
+
+  value.round().to_int_clamped(0, last)
 }
 
 // The nearest point that's at least `margin` inside the rim.

@@ -5,8 +5,11 @@ import ./grid { Area, Cell, Point, direction, middle_of }
 // No part of a stone is further from its center than this many times its radius.
 const longest_reach = 1.2
 
+// From the smallest stone that's on offer to the largest.
+pub type Radius = F64 where 18.0 <= it <= 42.0
+
 // The seed chooses the lumps, so that no two stones look alike.
-pub data Stone { center: Point, radius: F64, seed: u16 }
+pub data Stone { center: Point, radius: Radius, seed: u16 }
 
 // How far the edge is from the center in one direction. The lumps are small enough to leave the
 // stone convex, so that a rake can follow its edge all the way round.

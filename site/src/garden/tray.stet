@@ -72,6 +72,7 @@ pub fn Tray.shift(edit self, from: Cell, to: Cell, wanted: Grains) -> ignorable 
 // Adds a stone, and heaps all the sand that was in its way on the cell `spill`.
 pub fn Tray.add_stone(edit self, stone: Stone, spill: Cell) {
   require @is_open(spill) and not stone.covers(spill)
+  proved require @is_open(spill) and not stone.covers(spill)
   claim identical(@stones, old @stones + [stone])
 
   for cell in 0..cell_count {
