@@ -1,4 +1,5 @@
 import ./garden/grid { cell_at }
+import ./garden/slump { slump }
 import ./garden/tray { grain_total }
 import ./tools { Tool }
 
@@ -100,26 +101,29 @@ type Step =
 // This takes in a corner of the tray, and some of what lies outside it.
 fn place(x: u8, y: u8) -> Point { point(F64(x) - 20.0, F64(y) - 20.0) }
 
+fn take_step(edit play: Play, edit kit: Kit, step: Step) {
+  match step {
+    :press(tool, x, y) => {
+      _ = play.release()
+      kit.tool = tool
+      play.press(kit, place(x, y))
+    }
+    :move_to(x, y) => play.move_to(kit, place(x, y))
+    :release => _ = play.release()
+    :interrupt => play.interrupt()
+    :undo => play.undo()
+    :redo => play.redo()
+    :level => play.start_over(true)
+    :tend => play.call_gardener(3)
+    :blow => play.blow(0.5)
+  }
+}
+
 test "whatever the hand does, the grains add up and none is under a stone" (steps: [Step; 14]) {
   set_time_limit(2m)
   var play = Play(Garden(), 0), kit = Kit {}
   for step in steps {
-    match step {
-      :press(tool, x, y) => {
-        _ = play.release()
-        kit.tool = tool
-        play.press(kit, place(x, y))
-      }
-      :move_to(x, y) => play.move_to(kit, place(x, y))
-      :release => _ = play.release()
-      :interrupt => play.interrupt()
-      :undo => play.undo()
-      :redo => play.redo()
-      :level => play.start_over(true)
-      :tend => play.call_gardener(3)
-      :blow => play.blow(0.5)
-    }
-
+    take_step(edit play, edit kit, step)
     _ = play.advance(0.05)
   }
 
@@ -131,6 +135,49 @@ test "whatever the hand does, the grains add up and none is under a stone" (step
       expect tray.grains[grid.cell_nearest(just_inside)] == 0
     }
   }
+}
+
+// Copies the sand that a frame says has changed, as the painter would redraw it.
+fn redraw(edit play: Play, edit drawn: List<Int>) {
+  for area in play.advance(0.05) {
+    for y in area.top..area.bottom {
+      for x in area.left..area.right {
+        drawn[cell_at(x, y)] = play.garden.tray.grains[cell_at(x, y)]
+      }
+    }
+  }
+}
+
+test "whichever tool moves the sand, it's all redrawn, and comes to rest with no slope too steep" (
+  drags: [(Tool, u8, u8, u8, u8); 4],
+  between: Step,
+) {
+  set_time_limit(2m)
+  var play = Play(Garden(), 0), kit = Kit {}
+  var drawn = play.garden.tray.grains.map(count => Int(count))
+  for (tool, x, y, to_x, to_y) in drags {
+    for step in [Step.press(tool, x, y), :move_to(to_x, to_y), :release, between] {
+      take_step(edit play, edit kit, step)
+      redraw(edit play, edit drawn)
+    }
+  }
+
+  play.interrupt()
+  redraw(edit play, edit drawn)
+  while not play.garden.is_at_rest() { redraw(edit play, edit drawn) }
+  var tray = copy play.garden.tray
+  expect drawn == tray.grains.map(count => Int(count))
+  expect not slump(edit tray, grid.whole_tray)
+}
+
+test "twenty steps can be undone, and no more" {
+  var play = Play(Garden(), 0)
+  for x in 100..320 by 10 {
+    expect drag(edit play, mason, point(F64(x), 200.0), point(F64(x + 10), 200.0)) is none
+  }
+
+  for _ in 0..20 { play.undo() }
+  expect centers(play) == [point(120.0, 200.0)] and not play.can_undo()
 }
 
 test "the rake is stuck only while the hand is pulling it at something" {

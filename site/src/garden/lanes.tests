@@ -111,3 +111,13 @@ test "each side of the rim is a guide, whose first furrow is seven cells in" {
     expect track.stroke.guide() == :rim and distance(track.last().center, lane) < 2.0
   }
 }
+
+test "a hand that leans over the rim keeps its lane until it's 17 cells out" {
+  var garden = Garden()
+  head = each(Head.all)
+  start = point(100.0, head.half_span() + 7.0)
+  var track = drag(edit garden, head, [start, point(500.0, -16.0)])
+  expect track.stroke.guide() == :rim
+  track.go_on(edit garden, point(540.0, -18.0))
+  expect track.stroke.guide() is none
+}
