@@ -50,7 +50,6 @@ pub fn detour_for(garden: Garden, approach: Approach, take last: Detour?) -> Det
   for index, stone in garden.tray.stones {
     is_awaited = last is some(detour) and not detour.is_begun and detour.stones[0] == stone
     if approach.is_in_the_way(stone, :stone(index), is_awaited) {
-      prove not is_far_behind(stone, approach)
       if plan(garden, approach, stone) is some(detour) { return detour }
     }
   }

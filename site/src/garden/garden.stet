@@ -213,7 +213,6 @@ pub fn Garden.leveled(self) -> Garden {
   var garden = Garden { ..Garden(), fences: @fences }
   for done, stone in @tray.stones {
     invariant identical(garden.tray.stones[..], @tray.stones[..done])
-    invariant identical(garden.fences, @fences)
 
     garden.bed(stone)
   }

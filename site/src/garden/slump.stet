@@ -58,6 +58,9 @@ pub fn end_of_slide(tray: Tray, start: Cell, gain: Int) -> Cell {
 
   var cell = start
   while upset_neighbor(tray, cell, gain) is some(next) {
+    // A gain only ever goes downhill, and a loss uphill.
+    invariant if gain > 0 { tray.grains[cell] <= tray.grains[start] }
+    invariant if gain < 0 { tray.grains[cell] >= tray.grains[start] }
     decreases if gain > 0 { tray.grains[cell] } else { grain_total - tray.grains[cell] }
 
     cell = next
@@ -69,6 +72,10 @@ pub fn end_of_slide(tray: Tray, start: Cell, gain: Int) -> Cell {
 // A neighbor that would be left too far below a cell that gains, or too far above one that loses.
 fn upset_neighbor(tray: Tray, cell: Cell, gain: Int) -> Cell? {
   claim if result is none { can_bear(tray, cell, gain) }
+  claim if result is some(other) {
+    drop = tray.grains[cell] + gain - tray.grains[other]
+    if gain > 0 { drop > steepest_side } else { -drop > steepest_side }
+  }
 
   level = tray.grains[cell] + gain
   for offset in neighbor_offsets {

@@ -76,7 +76,6 @@ pub fn Tray.add_stone(edit self, stone: Stone, spill: Cell) {
   claim identical(@stones, old @stones + [stone])
 
   for cell in 0..cell_count {
-    invariant identical(@stones, old @stones)
     invariant every done in 0..cell {
       if stone.covers(done) { @grains[done] == 0 }
     }

@@ -23,11 +23,6 @@ proof fn spills_short_of(stone: Stone, other: Stone) {
 proof fn outside_circle(x: F64, y: F64, radius: F64) {
   require 20.0 <= radius <= 51.0, x.abs() <= 800.0, y.abs() <= 800.0
   claim if x.abs() > radius + 0.1 { x * x + y * y > radius * radius }
-
-  if x.abs() > radius + 0.1 {
-    prove (x.abs() - radius) * (x.abs() + radius) >= 3.0
-    prove x * x >= radius * radius + 2.0
-  }
 }
 
 // This is the triangle inequality. The spill is at (x, y) from the other stone, whose reach is `a`.
@@ -40,12 +35,4 @@ proof fn would_be_crowded(x: F64, y: F64, dx: F64, dy: F64, a: F64, b: F64) {
   claim (dx * dx + dy * dy).sqrt() < b + a + 6.0
 
   outside_circle(x, y, a)
-  outside_circle(y, x, a)
-  prove x.abs() <= a + 0.1
-  prove y.abs() <= a + 0.1
-  prove dx.abs() <= x.abs() + b + 3.2
-  prove dy.abs() <= y.abs() + 1.2
-  prove dx * dx <= x * x + 2.0 * (a + 0.1) * (b + 3.3) + (b + 3.3) * (b + 3.3)
-  prove dy * dy <= y * y + 2.6 * a + 2.0
-  prove dx * dx + dy * dy <= (a + b + 5.0) * (a + b + 5.0)
 }
