@@ -1,6 +1,7 @@
 // The wind wears down ridges and fills in furrows, wherever no fence keeps it off.
 import ./fence { Exposure, Fence, exposure, full_exposure }
-import ./grid { Cell, cell_at, cell_count, height, middle_of, width }
+import ./grid { Area, Cell, cell_at, cell_count, height, middle_of, width }
+import ./patches { Patches }
 import ./slump { end_of_slide, starts_no_slide, steepest_side }
 import ./tray { Tray }
 
@@ -13,8 +14,9 @@ pub spec fn is_sheltered(fences: [Fence], cell: Cell) -> Bool {
   fences.any(fence => fence.exposure_at(middle_of(cell)) == 0)
 }
 
-// A gust passes over one column of cells. Returns whether it moved any sand.
-pub fn blow(edit tray: Tray, fences: [Fence], x: Int) -> Bool {
+// A gust passes over one column of cells, and marks all that it changes. Returns whether it moved
+// any sand.
+pub fn blow(edit tray: Tray, edit changed: Patches, fences: [Fence], x: Int) -> ignorable Bool {
   require 0 <= x < width
 
   // Not one grain comes or goes behind a fence.
@@ -28,20 +30,32 @@ pub fn blow(edit tray: Tray, fences: [Fence], x: Int) -> Bool {
   var has_moved = false
   for y in 0..height {
     cell = cell_at(x, y)
-    if x + 1 < width and soften(edit tray, fences, cell, cell + 1, downwind_percent) {
+    if x + 1 < width and soften(edit tray, edit changed, fences, cell, cell + 1, downwind_percent) {
       has_moved = true
     }
 
-    if y + 1 < height and soften(edit tray, fences, cell, cell + width, other_percent) {
+    if y + 1 < height
+        and soften(edit tray, edit changed, fences, cell, cell + width, other_percent) {
       has_moved = true
     }
+  }
+
+  if has_moved {
+    changed.mark(Area { left: x, top: 0, right: x + 1, bottom: height }.grown(1))
   }
 
   has_moved
 }
 
 // Moves a little sand from the higher of two cells to the lower.
-fn soften(edit tray: Tray, fences: [Fence], a: Cell, b: Cell, percent_from_a: Int) -> Bool {
+fn soften(
+  edit tray: Tray,
+  edit changed: Patches,
+  fences: [Fence],
+  a: Cell,
+  b: Cell,
+  percent_from_a: Int,
+) -> Bool {
   require 0 <= percent_from_a <= 50
   claim every cell in 0..cell_count {
     if is_sheltered(fences, cell) { tray.grains[cell] == old tray.grains[cell] }
@@ -56,20 +70,31 @@ fn soften(edit tray: Tray, fences: [Fence], a: Cell, b: Cell, percent_from_a: In
   if drop.abs() < 2 or not tray.is_open(a) or not tray.is_open(b) { return false }
   wind = min(exposure(fences, middle_of(a)), exposure(fences, middle_of(b)))
   if drop > 0 {
-    carry(edit tray, fences, a, b, carried(drop, percent_from_a, wind))
+    carry(edit tray, edit changed, fences, a, b, carried(drop, percent_from_a, wind))
   } else {
-    carry(edit tray, fences, b, a, carried(-drop, other_percent, wind))
+    carry(edit tray, edit changed, fences, b, a, carried(-drop, other_percent, wind))
   }
 }
 
 // A slide that was left for later could run in behind a fence. So the grains go at once from the
 // top of any that they'd start to its foot, and stay where they are if either end is sheltered.
-fn carry(edit tray: Tray, fences: [Fence], high: Cell, low: Cell, grains: Int) -> Bool {
+fn carry(
+  edit tray: Tray,
+  edit changed: Patches,
+  fences: [Fence],
+  high: Cell,
+  low: Cell,
+  grains: Int,
+) -> Bool {
   if grains == 0 { return false }
   top = end_of_slide(tray, high, -grains)
   foot = end_of_slide(tray, low, grains)
   if top != high and exposure(fences, middle_of(top)) == 0 { return false }
   if foot != low and exposure(fences, middle_of(foot)) == 0 { return false }
+  if top != high or foot != low {
+    changed.mark(Area.spanning(middle_of(top), middle_of(foot), 1.0))
+  }
+
   tray.shift(top, foot, grains) > 0
 }
 

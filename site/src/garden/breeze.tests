@@ -60,7 +60,7 @@ test "whatever furrows run into a shelter, the breeze leaves it alone, and nothi
 }
 
 test "ridges that are as steep as sand can stand still wear down" {
-  var tray = Tray()
+  var tray = Tray(), changed = Patches()
   for y in 0..height by 8 {
     for x in 0..width {
       for (row, steps) in [(1, 1), (2, 2), (3, 1)] {
@@ -70,6 +70,21 @@ test "ridges that are as steep as sand can stand still wear down" {
   }
 
   expect not slump(edit tray, whole_tray)
-  for x in 0..20 { expect blow(edit tray, [], x) }
+  for x in 0..20 { expect blow(edit tray, edit changed, [], x) }
   expect tray.grains[cell_at(10, 82)] - tray.grains[cell_at(10, 86)] < 3 * steepest_side
+}
+
+test "all that a gust changes is redrawn, even at the far end of a slide" {
+  var garden = Garden()
+  _ = drag(edit garden, :wide, [point(60.0, 20.0), point(60.0, 90.0)], is_guided: false)
+  garden.settle_fully()
+  _ = garden.drain_changes()
+  for _ in 0..110 {
+    before = copy garden.tray
+    garden.blow(1)
+    areas = garden.drain_changes()
+    for cell in 0..100 * width {
+      expect garden.tray.grains[cell] == before.grains[cell] or areas.any(area => area.has(cell))
+    }
+  }
 }

@@ -154,11 +154,8 @@ pub fn Garden.blow(edit self, columns: Int) {
   claim starts_no_slide(old @tray, @tray) and identical(@fences, old @fences)
 
   for _ in 0..columns {
-    if breeze.blow(edit @tray, @fences, @gust) {
-      // A gust sets nothing sliding, so this only has to be redrawn.
-      @changed.mark(Area { left: @gust, top: 0, right: @gust + 1, bottom: height }.grown(1))
-    }
-
+    // A gust sets nothing sliding, so its sand only has to be redrawn.
+    breeze.blow(edit @tray, edit @changed, @fences, @gust)
     @gust = (@gust + 1) % width
     if @gust == 0 { @forget_faded_furrows() }
   }
