@@ -45,38 +45,60 @@ between are gone round together.
 proved of every tray that the program can make, whichever tool changes it (`garden/tray.stet`). "Under
 a stone" means the cells that `Stone.covers` names. That those match its outline is only tested.
 
+**The tray takes nine stones and six fences.** That's proved of every garden, as is that no stone
+crowds the rim, another stone or a fence (`garden/garden.stet`). It's proved that a stone or a fence is
+refused only if there are too many, if it would crowd something or if the fence is too short, and that
+a stone always has an open cell to spill its sand into (`garden/bedding.stet`). The gap between a fence
+and a stone is measured by code that's only tested. That a stone's radius is from 18 to 42, and its
+place a finite number, is checked at run time.
+
 **No tooth passes through a stone.** This is checked on every step, by a check that's proved
-(`garden/rake.stet`). A rake comes down, or takes a step, exactly when the rectangle that each tooth
-sweeps holds no cell of a stone. Only tested: where the teeth are on the head, and that sand is
-plowed only where it has stepped. A rake that's lifted may be carried over anything.
+(`garden/rake.stet`). A rake comes down, or takes the step that's proposed, exactly when the rectangle
+that each tooth sweeps holds no cell of a stone. It's proved that the rectangle takes in the tooth's
+whole path, that sand is plowed for just the steps that pass (`Garden.drag_teeth`), and that plowing or
+lifting the rake moves only the sand in a small square by each tooth (`garden/plow.stet`). Where the
+teeth are on the head is only tested. A rake that's lifted may be carried over anything.
 
 **A rake that's pulled past a stone, with room on both sides, gets past it.** This is only tested, on
 drawn stones, directions, rakes and wavering hands (`garden/detour.tests`). So are the side that it
 takes, the smoothness of its sweep, and what stops it.
 
 **The rake follows only the nearest guide, and lets go when the hand clearly pulls away.** Each guide
-offers a lane, which is where the rake would run to make even ripples beside it. It's proved that, of
-the lanes on offer, the one that's chosen is a nearest, that it's dropped once the hand is over 24
-cells from it, and that the rake is left free only if the hand is too far from a nearest lane
-(`garden/guides.stet`). Finding the lanes, measuring to them and steering along one are only tested.
-No lane is on offer while the rake is sweeping round a stone that the hand has crossed.
+offers a lane, which is where the rake would run to make even ripples beside it. These are proved:
 
-**The breeze leaves sheltered sand alone.** It's proved that a gust changes no cell that a fence fully
-shelters, and that each move of sand between two cells leaves the slope between them no steeper
-(`garden/breeze.stet`). The shape of the shelter, and that the pattern elsewhere fades, are only
-tested.
+- Of the lanes on offer, the one that's chosen is a nearest, and the rake is left free only if the hand
+  is too far from a nearest one (`garden/guides.stet`).
+- No stroke ever has a lane that its hand is over 24 cells from, and its hand keeps within a cell of
+  where it's pulled to (`garden/stroke.stet`).
+- A sweep round a stone ends, at the latest, when the rake and the hand are both over 120 cells from the
+  stones that it's going round (`garden/detour.stet`). Outside a sweep, a stroke that's steered with
+  easing on chooses from all the lanes on offer.
 
-Also only tested: the shape of the furrows, that settled sand has no slope that's too steep, the
+The proofs stop at `Lane.distance_to` and `Stone.gap_to`. That those give true distances is only tested,
+against slow searches of a stone's outline (`garden/lanes.tests`, `garden/stone.tests`). So are finding
+the lanes, steering along one at each step, that there's no guide during a sweep, and that one is taken
+up after it.
+
+**The breeze leaves sheltered sand alone.** It's proved that the breeze changes no cell that a fence
+fully shelters, that it makes no slope too steep to stand, and that sand with no such slope doesn't move
+by itself (`garden/breeze.stet`, `play.stet`). So nothing slides into a shelter after a gust, either.
+Sand that a tool has just left too steep still slumps, there as anywhere. The shape of the shelter, and
+that the pattern elsewhere fades, are only tested.
+
+Also only tested: the shape of the furrows, that sand comes to rest with no slope that's too steep, the
 gestures, undo and the drawing. Page tests read the canvas's pixels back. The sound is tested only for
-not breaking the page, and nobody has listened to it.
+not breaking the page, and nobody has listened to it. The proofs are about calls that return, and it
+isn't proved that the page never panics.
 
 ## Where the brief was silent
 
 - "Nearest" is measured in whole cells, to a guide's lane from the point just ahead of the rake that
-  it's being drawn toward. A tie goes to the guide that it already has.
+  it's being drawn toward. A tie goes to the guide that it already has. A new guide is taken up when
+  the hand is less than 18 cells from its lane. A furrow's lane is the ten cells of it beside the rake.
 - The rim is a guide too. A furrow that the hand is cutting across isn't one, and nor is one that has
   been raked out, smoothed or blown away.
-- Leaning in toward a stone or the rim doesn't count as pulling away until the hand is well inside it.
+- Leaning in toward a stone or the rim doesn't count as pulling away until the hand is 17 cells inside
+  it. Anywhere from the lane in to its first furrow counts as on the lane.
 - A hand that turns back pushes the rake, handle last. That can also happen to a stroke that starts
   close to a stone and sets off sideways, which is taken for the start of a ring.
 - The gardener lifts the rake over stones, and doesn't go round them.
