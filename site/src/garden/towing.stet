@@ -44,17 +44,12 @@ pub fn next_pose(garden: Garden, head: Head, pose: Pose, aim: Point) -> Pose? {
   sharpest = 1.0 / max(head.half_span(), leash)
   facing = pose.facing.rotate(direction((2.0 * error / leash).clamp(-sharpest, sharpest)))
   stride = (2.0 - 1.7 * error.abs()).clamp(0.0, 1.0)
-  wanted_center = pose.center + facing * stride
-  center = try place_with_room(garden, head, wanted_center)
+  center = try place_with_room(garden, head, pose.center + facing * stride)
   turned = Pose { ..pose, facing: facing.normalize_or_zero() }
   if (center - pose.center).dot(facing) >= 0.3 * stride - 1e-9 { return Pose { ..turned, center } }
 
-  // A head that's up against a stone can still finish its pivot, or it would never get away.
-  is_at_a_stone = garden.tray.stones.any(stone => {
-    stone.edge_nearest(wanted_center).gap_to(wanted_center) < room_needed(head)
-  })
-
-  if is_at_a_stone and error.abs() > 0.5 { turned } else { none }
+  // A head that's up against something can still finish its pivot, or it would never get away.
+  if error.abs() > 0.5 { turned } else { none }
 }
 
 // Bends a course, more and more as it nears an obstacle, until it runs along the obstacle's edge.
