@@ -121,3 +121,17 @@ test "a hand that leans over the rim keeps its lane until it's 17 cells out" {
   track.go_on(edit garden, point(540.0, -18.0))
   expect track.stroke.guide() is none
 }
+
+test "a rake that follows the rim into a corner isn't taken over by the side that it's heading for" {
+  var garden = Garden()
+  track = drag(edit garden, :medium, [point(740.0, 250.0), point(740.0, 511.0)])
+  expect distance(track.last().center, point(740.0, 491.0)) < 1.0
+}
+
+test "a rake that follows a stroke isn't held up where that stroke crossed itself" {
+  var garden = Garden()
+  corners = [(400.0, 60.0), (400.0, 440.0), (100.0, 440.0), (100.0, 250.0), (700.0, 250.0)]
+  _ = drag(edit garden, :medium, corners.map(((x, y)) => point(x, y)))
+  track = drag(edit garden, :medium, [point(200.0, 200.0), point(370.0, 200.0)])
+  expect distance(track.last().center, point(350.0, 200.0)) < 1.0
+}
