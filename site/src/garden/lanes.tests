@@ -135,3 +135,51 @@ test "a rake that follows a stroke isn't held up where that stroke crossed itsel
   track = drag(edit garden, :medium, [point(200.0, 200.0), point(370.0, 200.0)])
   expect distance(track.last().center, point(350.0, 200.0)) < 1.0
 }
+
+// Pulls a steady hand along a lane. The rake should stay in it, and 20 cells behind the hand.
+fn expect_steady(edit garden: Garden, head: Head, from: Point, to: Point) {
+  way = (to - from).normalize_or_zero()
+  var track = drag(edit garden, head, [from, from + way * 40.0])
+  while distance(track.hand, to) > 4.0 {
+    track.go_on(edit garden, track.hand + way * 4.0)
+    expect distance(track.last().center, track.hand - way * 20.0) < 2.5
+  }
+}
+
+test "a steady hand keeps the rake in line along any side of the rim, right into either corner" {
+  head = each(Head.all)
+  gap = 7.0 + head.half_span()
+  for (a, b) in [
+    (point(0.0, gap), point(767.0, gap)),
+    (point(0.0, 511.0 - gap), point(767.0, 511.0 - gap)),
+    (point(gap, 0.0), point(gap, 511.0)),
+    (point(767.0 - gap, 0.0), point(767.0 - gap, 511.0)),
+  ] {
+    for corner in [a, b] {
+      var garden = Garden()
+      expect_steady(edit garden, head, a.mix(b, 0.5), corner)
+    }
+  }
+}
+
+test "a steady hand keeps the rake beside a furrow, at whatever angle its own stroke crosses it" (
+  head: Head,
+  slant: u8,
+  is_above: Bool,
+  is_westward: Bool,
+) {
+  // The stroke comes down through the middle at 30 to 150 degrees, and loops back across itself.
+  (middle, down) = (point(400.0, 200.0), direction(F64(30 + slant % 121).to_radians()))
+  foot = middle + down * 200.0
+  loop_back = [point(foot.x, 470.0), point(50.0, 470.0), point(50.0, 200.0), point(740.0, 200.0)]
+  var garden = Garden()
+  _ = drag(edit garden, head, [middle - down * 170.0, foot] + loop_back, is_guided: false)
+
+  y = 200.0 + F64(10 * head.teeth) * if is_above { -1.0 } else { 1.0 }
+  (west, east) = (point(170.0, y), point(630.0, y))
+  if is_westward {
+    expect_steady(edit garden, head, east, west)
+  } else {
+    expect_steady(edit garden, head, west, east)
+  }
+}
