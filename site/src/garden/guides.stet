@@ -11,6 +11,10 @@ const letting_go = 24.0
 // A furrow's mark speaks for this much of the furrow on each side of it.
 pub const mark_reach = 5.0
 
+// A course that's at a wider angle to a lane than this sine, about 22 degrees, is cutting across
+// it.
+pub const widest_sine = 0.38
+
 pub type Guide = stone(Int) | furrow(stroke: Int) | rim
 
 // A lane goes round a stone at a steady gap, or straight along the rim. Beside a furrow it's known
@@ -38,29 +42,36 @@ fn Lane.beyond_leeway(self, gap: F64) -> F64 { max(gap, max(-gap - @leeway, 0.0)
 
 pub fn Lane.whole_cells_to(self, place: Point) -> Int { @distance_to(place).to_int_clamped() }
 
+// Whether this is more of the lane that was followed for the last step. Having the same guide isn't
+// enough, since a guide's lanes cross at a corner of the rim, and where a stroke crossed itself.
+pub fn Lane.carries_on(self, held: Lane?) -> Bool {
+  last = held else return false
+  @guide == last.guide and @line.outward.cross(last.line.outward).abs() <= widest_sine
+}
+
 pub spec fn is_nearest(lane: Lane, lanes: [Lane], aim: Point) -> Bool {
   every other in lanes { lane.whole_cells_to(aim) <= other.whole_cells_to(aim) }
 }
 
 // Chooses the lane to follow for the next step. `aim` is the point that the rake is being drawn
-// toward, and `held` is the guide that was followed for the last step.
-pub fn choose(lanes: [Lane], aim: Point, hand: Point, held: Guide?) -> Lane? {
+// toward, and `held` is the lane that was followed for the last step.
+pub fn choose(lanes: [Lane], aim: Point, hand: Point, held: Lane?) -> Lane? {
   // The rake follows only the nearest guide.
   claim if result is some(lane) {
     is_nearest(lane, lanes, aim) and any offered in lanes { identical(lane, offered) }
   }
 
-  // In a tie, it stays with the guide that it has.
-  claim if result is some(lane) and held != lane.guide {
+  // In a tie, it stays with the lane that it has.
+  claim if result is some(lane) and not lane.carries_on(held) {
     every other in lanes {
-      held != other.guide or lane.whole_cells_to(aim) < other.whole_cells_to(aim)
+      not other.carries_on(held) or lane.whole_cells_to(aim) < other.whole_cells_to(aim)
     }
   }
 
   // It's never held against a hand that has clearly pulled away, or snatched from one that's far
   // off.
   claim if result is some(lane) {
-    lane.distance_to(hand) <= 24.0 and (held == lane.guide or lane.distance_to(hand) < 18.0)
+    lane.distance_to(hand) <= 24.0 and (lane.carries_on(held) or lane.distance_to(hand) < 18.0)
   }
 
   // It's only left free if there's no guide, or if the hand is too far from a nearest one.
@@ -68,12 +79,12 @@ pub fn choose(lanes: [Lane], aim: Point, hand: Point, held: Guide?) -> Lane? {
     any lane in lanes {
       stray = lane.distance_to(hand)
       is_nearest(lane, lanes, aim)
-        and not (if held == lane.guide { stray <= 24.0 } else { stray < 18.0 })
+        and not (if lane.carries_on(held) { stray <= 24.0 } else { stray < 18.0 })
     }
   }
 
-  nearest = try lanes.min_by(lane => (lane.whole_cells_to(aim), held != lane.guide))
+  nearest = try lanes.min_by(lane => (lane.whole_cells_to(aim), not lane.carries_on(held)))
   stray = nearest.distance_to(hand)
-  is_close = if held == nearest.guide { stray <= letting_go } else { stray < catching }
+  is_close = if nearest.carries_on(held) { stray <= letting_go } else { stray < catching }
   if is_close { nearest } else { none }
 }

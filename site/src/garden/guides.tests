@@ -10,7 +10,10 @@ fn lane(guide: Guide, distance: F64, stray: F64) -> Lane {
   Lane { guide, shape: :straight, line: Edge { at: outward * -distance, outward } }
 }
 
-fn chosen(lanes: [Lane], held: Guide?) -> Guide? { choose(lanes, aim, hand, held)?.guide }
+// The lane that's held is the first that its guide offers.
+fn chosen(lanes: [Lane], held: Guide?) -> Guide? {
+  choose(lanes, aim, hand, lanes.first_where(it => held == it.guide))?.guide
+}
 
 expect chosen([], none) is none
 
@@ -22,6 +25,12 @@ test "a tie goes to the guide that's held" {
   lanes = [lane(:stone(0), 0, 3), lane(:furrow(2), 0, 3)]
   expect chosen(lanes, :furrow(2)) == :furrow(2)
   expect chosen(lanes, :stone(0)) == :stone(0)
+}
+
+test "a tie between two lanes of one guide goes to the one that carries on" {
+  level = lane(:rim, 0, 0)
+  upright = Lane { ..level, line: Edge { at: aim, outward: point(1.0, 0.0) } }
+  for held in [level, upright] { expect choose([level, upright], aim, aim, held) == held }
 }
 
 test "a guide is harder to catch than to keep" {

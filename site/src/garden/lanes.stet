@@ -3,7 +3,7 @@ import math { tau }
 import ./edge { Edge }
 import ./garden { Garden }
 import ./grid { Point, height, is_on_sand, point, width }
-import ./guides { Guide, Lane, mark_reach }
+import ./guides { Lane, mark_reach, widest_sine }
 import ./rake { Head, pitch }
 import ./towing
 
@@ -22,7 +22,7 @@ const rim = [
 
 // `aim` is the point that the rake is being drawn toward, and `course` is the way that the hand is
 // going.
-pub data Outlook { head: Head, aim: Point, course: Point, held: Guide? }
+pub data Outlook { head: Head, aim: Point, course: Point, held: Lane? }
 
 pub fn lanes_in_sight(garden: Garden, outlook: Outlook) -> List<Lane> {
   var lanes = List<Lane>()
@@ -94,8 +94,8 @@ fn Outlook.is_abreast_of(self, mark: Edge) -> Bool {
 // What the hand is cutting across is no guide. A stone catches the rake from a wider angle, since
 // it's hard to meet a curve squarely.
 fn Outlook.runs_along(self, lane: Lane) -> Bool {
-  widest_sine = if lane.guide is :stone(_) { 0.7 } else { 0.38 }
-  @held == lane.guide or lane.line.outward.dot(@course).abs() <= widest_sine
+  widest = if lane.guide is :stone(_) { 0.7 } else { widest_sine }
+  lane.carries_on(@held) or lane.line.outward.dot(@course).abs() <= widest
 }
 
 // Nor is a lane that's blocked, or that's off the sand.

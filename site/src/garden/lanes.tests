@@ -1,6 +1,6 @@
 // Checks the lanes against distances that are found slowly, from the guides themselves.
 import ./grid { direction, distance }
-import ./guides { choose }
+import ./guides { Guide, choose }
 import ./stone { Stone }
 import ./stroke { Stroke }
 import ./track { drag, garden_with }

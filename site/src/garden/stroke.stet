@@ -41,8 +41,8 @@ pub type Stroke {
   takes_detours: Bool,
   detour: Detour? = none,
   pub readonly lane: Lane? = none,
-  // The guide that was followed for the last step.
-  held: Guide? = none,
+  // The lane that was followed for the last step.
+  held: Lane? = none,
   // This is none until the hand has shown which way it's going.
   pub readonly rake: Rake? = none,
   has_dug: Bool = false,
@@ -104,7 +104,7 @@ fn Stroke.come_down(edit self, garden: Garden, course: Point, is_guided: Bool) {
   start = towing.place_with_room(garden, @head, @trail) else return
   outlook = Outlook { head: @head, aim: start, course, held: none }
   first_lane = if is_guided { lane_for(garden, outlook, start) } else { none }
-  @held = first_lane?.guide
+  @held = first_lane
   pose = match first_lane {
     some(lane) => Pose { center: lane.line.foot_of(start), facing: lane.line.along(course) }
     none => Pose { center: start, facing: @first_facing(garden, start, course) }
@@ -134,7 +134,7 @@ fn Stroke.approach(self, pose: Pose) -> Approach {
     hand: @hand,
     course: @course(),
     line: @line(),
-    held: @held,
+    held: @held?.guide,
   }
 }
 
@@ -164,7 +164,7 @@ fn Stroke.steer(edit self, garden: Garden, step: Point, course: Point, is_guided
 
   outlook = Outlook { head: @head, aim: @aim, course, held: @held }
   @lane = if is_guided and not @is_going_round() { lane_for(garden, outlook, @hand) } else { none }
-  @held = @guide()
+  @held = @lane
   if @lane is some(lane) {
     // Along the lane, the aim keeps up with the hand. Across it, only the lane counts.
     along = lane.line.along(course)
