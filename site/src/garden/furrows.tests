@@ -1,5 +1,6 @@
+import ./fence { Fence }
 import ./garden { Garden }
-import ./grid { cell_at, point }
+import ./grid { cell_at, direction, point }
 import ./track { drag }
 
 test "the middle of a stroke still guides the rake when its edges have been smoothed away" {
@@ -11,4 +12,88 @@ test "the middle of a stroke still guides the rake when its edges have been smoo
 
   track = drag(edit garden, :medium, [point(200.0, 255.0), point(400.0, 255.0)])
   expect track.stroke.guide() == :furrow(1) and track.last().center.y.is_near(250.0, 0.3)
+}
+
+// How far the lower and the higher of its two ridges stand above a row, in the middle of the tray.
+fn ridges_beside(garden: Garden, y: Int) -> (Int, Int) {
+  floor = garden.tray.grains[cell_at(300, y)]
+  (above, below) =
+    (garden.tray.grains[cell_at(300, y - 5)], garden.tray.grains[cell_at(300, y + 5)])
+  (min(above, below) - floor, max(above, below) - floor)
+}
+
+// The rows of the furrows that are plain to see, of a stroke along y = 200.
+fn deep_furrows(garden: Garden) -> List<Int> {
+  List.filled_by(7, i => 170 + 10 * i).filter(y => ridges_beside(garden, y).0 >= 60)
+}
+
+// Draws a rake roughly beside a furrow, on the side that's -1 for above or 1 for below. Returns the
+// row that it lined up with.
+fn row_followed(take garden: Garden, head: Head, row: Int, side: Int) -> F64 {
+  reach = side * 5 * (head.teeth + 1)
+  y = F64(row + reach + 7 * side)
+  track = drag(edit garden, head, [point(280.0, y), point(320.0, y)])
+  expect track.stroke.guide() == :furrow(1)
+  track.last().center.y - F64(reach)
+}
+
+test "whatever the trowel leaves of a stroke guides the rake, on both sides" (
+  first: Head,
+  second: Head,
+  above: u8,
+  below: u8,
+) {
+  var garden = Garden()
+  _ = drag(edit garden, first, [point(200.0, 200.0), point(400.0, 200.0)])
+  for y in [135.0 + F64(above % 45), 265.0 - F64(below % 45)] {
+    garden.smooth(point(240.0, y), point(360.0, y))
+  }
+
+  garden.settle_fully()
+  garden.forget_faded_furrows()
+  deep = deep_furrows(garden)
+  if deep.size < 2 { return }
+  for (side, last) in [(-1, deep[0]), (1, deep[deep.size - 1])] {
+    followed = row_followed(garden, second, last, side)
+
+    // There may be a fainter furrow or two beyond the last deep one. One that's on the very edge of
+    // being too faint guides the rake only in places, so the rake may be between rows.
+    rows = [last, last + 10 * side, last + 20 * side]
+    if rows.any(row => 20 <= ridges_beside(garden, row).1 <= 28) {
+      expect followed.is_near(F64(rows[1]), 10.3)
+    } else {
+      expect rows.any(row => followed.is_near(F64(row), 0.3) and ridges_beside(garden, row).1 > 28)
+    }
+  }
+}
+
+test "so does the strip that a short fence saves from the breeze" {
+  set_time_limit(2m)
+  var garden = Garden()
+  _ = drag(edit garden, :wide, [point(200.0, 200.0), point(400.0, 200.0)])
+  expect garden.plant_fence(Fence { from: point(262.0, 178.0), to: point(262.0, 222.0) }) is none
+  garden.settle_fully()
+  garden.blow(30 * grid.width)
+  garden.pull_up_fence(0)
+  expect deep_furrows(garden) == [190, 200, 210]
+
+  // The strip tapers, from five furrows to three.
+  head = each(Head.all)
+  expect 179.7 < row_followed(garden, head, 190, -1) < 190.3
+  expect 209.7 < row_followed(garden, head, 210, 1) < 220.3
+}
+
+test "furrows that run across what's left of a stroke aren't taken for it" (slant: u8) {
+  var garden = Garden()
+  _ = drag(edit garden, :wide, [point(100.0, 200.0), point(500.0, 200.0)])
+
+  // This comes from above at 45 to 135 degrees, and stops short of the stroke's last furrow.
+  (end, down) = (point(300.0, 195.0), direction(F64(45 + slant % 91).to_radians()))
+  _ = drag(edit garden, :medium, [end - down * 120.0, end + down * 20.0], is_guided: false)
+  for _ in 0..2 { garden.smooth(point(100.0, 245.0), point(500.0, 245.0)) }
+  garden.forget_faded_furrows()
+  for mark in garden.furrows.marks.filter(it => it.stroke == 1) {
+    offset = mark.edge.at - end
+    expect offset.dot(down) > -3.0 or offset.cross(down).abs() > 20.0
+  }
 }
