@@ -11,7 +11,8 @@ pub const mark_spacing = 3.0
 const faintest = 24
 
 // A place in the outermost furrow of a stroke, which faces away from the stroke's other furrows.
-pub data Mark { edge: Edge, stroke: Int }
+// There are `further_in` of those.
+pub data Mark { edge: Edge, stroke: Int, further_in: Int }
 
 pub type Furrows { pub readonly marks: List<Mark> = [] }
 
@@ -31,13 +32,30 @@ pub fn Furrows.record(edit self, stroke: Int, head: Head, pose: Pose) {
     @marks.push(Mark {
       edge: Edge { at: pose.center + outward * head.half_span(), outward },
       stroke,
+      further_in: head.teeth - 1,
     })
   }
 }
 
 // Forgets the furrows that can't be seen any more, whatever it was that filled them in.
 pub fn Furrows.forget_faded(edit self, tray: Tray) {
-  @marks.retain(mark => is_visible(mark.edge, tray))
+  @marks = @marks.filter_map(mark => mark.outermost_left(tray))
+}
+
+// Where a stroke's last furrow has gone, the mark moves in to the first that's still there.
+fn Mark.outermost_left(self, tray: Tray) -> Mark? {
+  if is_visible(@edge, tray) { return self }
+  for lost in 1..=@further_in {
+    edge = @edge.moved_out(-pitch * F64(lost))
+
+    // A later stroke may have crossed here, and its furrows would pass at a single place.
+    along = edge.outward.perpendicular()
+    if [-4.0, 0.0, 4.0].all(step => is_visible(Edge { ..edge, at: edge.at + along * step }, tray)) {
+      return Mark { ..self, edge, further_in: @further_in - lost }
+    }
+  }
+
+  none
 }
 
 pub fn is_visible(furrow: Edge, tray: Tray) -> Bool {
