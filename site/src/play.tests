@@ -215,3 +215,10 @@ test "a full tray refuses a tenth stone, but lets one of its nine be moved" {
   play.start_over(true)
   expect centers(play).size == 9 and centers(play).has(point(400.0, 300.0))
 }
+
+test "one undo brings the garden back, however many times the tray was cleared" {
+  var play = with_two_stones()
+  for _ in 0..21 { play.start_over(false) }
+  play.undo()
+  expect centers(play).size == 2
+}
