@@ -222,3 +222,32 @@ test "one undo brings the garden back, however many times the tray was cleared" 
   play.undo()
   expect centers(play).size == 2
 }
+
+fn steps_to_undo(take play: Play) -> Int {
+  var count = 0
+  while play.can_undo() {
+    play.undo()
+    count += 1
+  }
+
+  count
+}
+
+test "whatever leaves the garden as it was costs no step to undo, and none to redo" (
+  step: Step,
+  keeps_things: Bool,
+) {
+  var play = Play(Garden(), 0), kit = Kit {}
+  expect drag(edit play, mason, point(500.0, 400.0), point(500.0, 400.0)) is none
+  play.start_over(keeps_things)
+  expect drag(edit play, mason, point(650.0, 200.0), point(650.0, 200.0)) is none
+  play.undo()
+
+  before = copy play
+  if step is :undo | :redo { return }
+  take_step(edit play, edit kit, step)
+  _ = play.release()
+  if play.garden.tray == before.garden.tray and play.garden.fences == before.garden.fences {
+    expect play.can_redo() and steps_to_undo(play) == steps_to_undo(before)
+  }
+}
