@@ -124,7 +124,7 @@ pub fn Play.release(edit self) -> Refusal? {
     :unchanged => {}
     :changed => {
       @garden.forget_faded_furrows()
-      @history.record(before)
+      @record_step(before)
     }
     :refused(refusal) => {
       @show(before)
@@ -133,6 +133,11 @@ pub fn Play.release(edit self) -> Refusal? {
   }
 
   none
+}
+
+// A step that changed nothing would push out an older one, and throw away what could be redone.
+fn Play.record_step(edit self, take before: Garden) {
+  if before.fences != @garden.fences or before.tray != @garden.tray { @history.record(before) }
 }
 
 fn Play.finish(edit self, take gesture: Gesture) -> Outcome {
@@ -178,8 +183,9 @@ fn Play.show(edit self, take garden: Garden) {
 // Puts another garden in place of this one, as a step that can be undone.
 pub fn Play.start_over(edit self, keeps_things: Bool) {
   @interrupt()
-  @history.record(@garden)
+  before = copy @garden
   @show(if keeps_things { @garden.leveled() } else { Garden() })
+  @record_step(before)
 }
 
 // Has the gardener rake the whole tray. Any press stops that.
