@@ -90,7 +90,7 @@ test "furrows that run across what's left of a stroke aren't taken for it" (slan
   // This comes from above at 45 to 135 degrees, and stops short of the stroke's last furrow.
   (end, down) = (point(300.0, 195.0), direction(F64(45 + slant % 91).to_radians()))
   _ = drag(edit garden, :medium, [end - down * 120.0, end + down * 20.0], is_guided: false)
-  for _ in 0..2 { garden.smooth(point(100.0, 245.0), point(500.0, 245.0)) }
+  for _ in 0..2 { garden.smooth(point(100.0, 230.0), point(500.0, 230.0)) }
   garden.forget_faded_furrows()
   for mark in garden.furrows.marks.filter(it => it.stroke == 1) {
     offset = mark.edge.at - end
