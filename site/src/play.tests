@@ -251,3 +251,14 @@ test "whatever leaves the garden as it was costs no step to undo, and none to re
     expect play.can_redo() and steps_to_undo(play) == steps_to_undo(before)
   }
 }
+
+test "a click on a fence pulls up that fence, and not a newer one beside it" {
+  var play = Play(Garden(), 0)
+  fencer = Kit { tool: :fence }
+  for x in [100.0, 108.0] {
+    expect drag(edit play, fencer, point(x, 90.0), point(x, 190.0)) is none
+  }
+
+  expect drag(edit play, fencer, point(100.0, 140.0), point(100.0, 140.0)) is none
+  expect play.garden.fences.map(fence => fence.from.x) == [108.0]
+}
