@@ -140,6 +140,14 @@ pub fn Garden.plant_fence(edit self, fence: Fence) -> Refusal? {
 }
 
 pub fn Garden.fence_at(self, place: Point) -> Int? {
+  // A click finds a fence exactly when one is within ten cells, and never passes over a nearer one.
+  claim (result is none) == every fence in @fences { not fence.distance_to(place) < 10.0 }
+  claim if result is some(index) {
+    0 <= index < @fences.size and every other in @fences {
+      not other.distance_to(place) < @fences[index].distance_to(place)
+    }
+  }
+
   @fences.find_last_where(fence => fence.distance_to(place) < 10.0)
 }
 
