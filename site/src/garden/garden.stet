@@ -148,7 +148,23 @@ pub fn Garden.fence_at(self, place: Point) -> Int? {
     }
   }
 
-  @fences.find_last_where(fence => fence.distance_to(place) < 10.0)
+  var nearest: Int? = none, least = 10.0
+  for index, fence in @fences {
+    invariant every done in 0..index { not @fences[done].distance_to(place) < least }
+    invariant if nearest is some(found) {
+      0 <= found < index and least == @fences[found].distance_to(place) and least < 10.0
+    } else {
+      least == 10.0
+    }
+
+    gap = fence.distance_to(place)
+    if gap < least {
+      nearest = index
+      least = gap
+    }
+  }
+
+  nearest
 }
 
 pub fn Garden.pull_up_fence(edit self, index: Int) { _ = @fences.remove(index) }
