@@ -261,6 +261,23 @@ test "the keyboard alone can rake, set a stone and undo" {
   expect visitor.sees_smooth_sand(430.0, 256.0) and tab.is_checked("Breeze")
 }
 
+test "someone at the keyboard can see where a fence would start" {
+  set_time_limit(2m)
+  visitor = arrive()
+  bare = visitor.brightness(384.0, 256.0)
+
+  // The hand starts in the middle of the tray, and these arrows bring it back there.
+  visitor.tab.press_in(css("canvas"), "f")
+  for arrow in ["left", "right"] {
+    visitor.tab.key_down(arrow)
+    wait(500ms)
+    visitor.tab.key_up(arrow)
+  }
+
+  wait(200ms)
+  expect (visitor.brightness(384.0, 256.0) - bare).abs() > 30
+}
+
 test "a stone goes back if Escape, another tool or a cancelled touch interrupts its move" {
   set_time_limit(2m)
   visitor = arrive()
