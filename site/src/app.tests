@@ -278,6 +278,28 @@ test "someone at the keyboard can see where a fence would start" {
   expect (visitor.brightness(384.0, 256.0) - bare).abs() > 30
 }
 
+test "the keyboard's hand is marked with every tool, up or down, on sand, a stone or the rim" {
+  set_time_limit(5m)
+  visitor = arrive()
+  tab = visitor.tab
+  tab.click("Stone")
+  visitor.drag([(300.0, 300.0)])
+  for tool in ["r", "s", "f", "t"] {
+    for (x, y) in [(500.0, 200.0), (300.0, 300.0), (500.0, -10.0)] {
+      // The keys take the hand over from where the mouse left it.
+      visitor.move_to(x, y)
+      tab.press_in(css("canvas"), tool)
+      wait(100ms)
+      expect not visitor.sees_hand(x, y)
+      for key in ["space", "escape"] {
+        tab.press(key)
+        wait(100ms)
+        expect visitor.sees_hand(x, y)
+      }
+    }
+  }
+}
+
 test "a stone goes back if Escape, another tool or a cancelled touch interrupts its move" {
   set_time_limit(2m)
   visitor = arrive()

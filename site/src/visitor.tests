@@ -57,3 +57,8 @@ pub fn Visitor.sees_furrow(self, x: F64, y: F64) -> Bool { @contrast(x, y) > 45 
 pub fn Visitor.sees_smooth_sand(self, x: F64, y: F64) -> Bool {
   @contrast(x, y).abs() < 15 and @contrast(x, y + 2.5).abs() < 15 and @brightness(x, y) > 170
 }
+
+// The keyboard's hand is a white dot in a dark ring.
+pub fn Visitor.sees_hand(self, x: F64, y: F64) -> Bool {
+  @brightness(x, y) > 245 and @brightness(x + 4.0, y) < 100
+}
