@@ -13,6 +13,8 @@ pub data Scene {
   fences: List<Fence>,
   shows_shelter: Bool,
   held: Held?,
+  // Where to mark the hand, if it has no cursor to show it.
+  hand: Point?,
   // These mark the guide that the rake is following.
   glints: List<Glint>,
   // How long the breeze has been blowing, if it's to be seen.
@@ -31,12 +33,13 @@ pub type Held =
 
 const hover_height = 6.0
 
-pub fn Scene.of(play: Play, kit: Kit, shows_wind: Bool) -> Scene {
+pub fn Scene.of(play: Play, kit: Kit, shows_wind: Bool, shows_hand: Bool = false) -> Scene {
   Scene {
     stones: play.garden.tray.stones,
     fences: play.garden.fences,
     shows_shelter: kit.tool == :fence,
     held: held_in(play, kit),
+    hand: if shows_hand { play.hand } else { none },
     glints: glints_in(play) else [],
     wind: if shows_wind { play.breeze_seconds } else { none },
   }

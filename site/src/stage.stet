@@ -57,7 +57,7 @@ fn play_frame(edit painter: Painter, seconds: F64) {
   keys.move_hand(painter.layout(), seconds)
   changes = state.advance(seconds)
   shows_wind = state.is_breezy and not Window.matches_media("(prefers-reduced-motion: reduce)")
-  scene = Scene.of(state.play, state.kit, shows_wind)
+  scene = Scene.of(state.play, state.kit, shows_wind, shows_hand: state.holder == :keys)
   painter.draw(state.play.garden.tray, changes, scene, light_at(state.hour))
   wind = if state.is_breezy { state.play.breeze_seconds } else { none }
   sound.follow(scene.contact(), wind, seconds)

@@ -15,8 +15,8 @@ pub var hour: Hour = 17.5
 pub var is_breezy = false
 pub var shows_help = false
 
-// What began the latest press. Until that's over, nothing else moves the hand.
-var presser: Input = :keys
+// What last pressed or moved the hand. While it's pressing, nothing else moves the hand.
+pub var holder: Input = :keys
 
 pub fn choose_tool(tool: Tool) {
   if @play.is_pressing() { @play.interrupt() }
@@ -38,17 +38,19 @@ pub fn show_help(is_shown: Bool) {
   @shows_help = is_shown
 }
 
-fn is_pressing_with(input: Input) -> Bool { @play.is_pressing() and @presser == input }
+fn is_pressing_with(input: Input) -> Bool { @play.is_pressing() and @holder == input }
 
 // A second finger is ignored, but a pointer can take over from the keys.
 pub fn press(input: Input, place: Point) {
-  if @play.is_pressing() and @presser != input and @presser != :keys { return }
-  @presser = input
+  if @play.is_pressing() and @holder != input and @holder != :keys { return }
+  @holder = input
   @play.press(@kit, place)
 }
 
 pub fn move_to(input: Input, place: Point) {
-  if not @play.is_pressing() or @presser == input { @play.move_to(@kit, place) }
+  if @play.is_pressing() and @holder != input { return }
+  @holder = input
+  @play.move_to(@kit, place)
 }
 
 pub fn release(input: Input) {

@@ -1,7 +1,7 @@
 // Puts the whole picture together.
 import browser
 import ../garden/garden { most_stones }
-import ../garden/grid { Area, whole_tray }
+import ../garden/grid { Area, Point, whole_tray }
 import ../garden/stone { Stone }
 import ../garden/tray { Tray }
 import ../scene { Glint, Held, Scene }
@@ -52,6 +52,7 @@ pub fn Painter.draw(edit self, tray: Tray, changes: [Area], scene: Scene, light:
   for glint in scene.glints { draw_glint(@pen, glint) }
   if scene.held is some(held) { @draw_held(held, light) }
   if scene.wind is some(seconds) { wind.draw_wind(@pen, light, scene.fences, seconds) }
+  if scene.hand is some(hand) { draw_hand(@pen, hand) }
 }
 
 fn Painter.draw_held(edit self, held: Held, light: Light) {
@@ -89,6 +90,12 @@ fn Painter.draw_stone(edit self, stone: Stone, light: Light) {
 fn draw_glint(pen: Pen, glint: Glint) {
   disc(pen, glint.at, 2.2, "rgb(30 85 95 / {0.45 * glint.brightness})")
   disc(pen, glint.at, 1.2, "rgb(225 255 250 / {glint.brightness})")
+}
+
+// This stands out on sand, stone and wood, in any light.
+fn draw_hand(pen: Pen, at: Point) {
+  disc(pen, at, 5.5, "rgb(25 27 25)")
+  disc(pen, at, 2.8, "white")
 }
 
 // This undoes `Layout.place_at`.
