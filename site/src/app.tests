@@ -300,6 +300,14 @@ test "the keyboard's hand is marked with every tool, up or down, on sand, a ston
   }
 }
 
+test "an arrow that's tapped between two frames still moves the hand" {
+  set_time_limit(2m)
+  visitor = arrive()
+  for _ in 0..10 { visitor.tab.press_in(css("canvas"), "right") }
+  wait(500ms)
+  expect visitor.sees_hand(414.0, 256.0)
+}
+
 test "a stone goes back if Escape, another tool or a cancelled touch interrupts its move" {
   set_time_limit(2m)
   visitor = arrive()
