@@ -308,6 +308,28 @@ test "an arrow that's tapped between two frames still moves the hand" {
   expect visitor.sees_hand(414.0, 256.0)
 }
 
+test "each arrow moves the hand three cells at once, and on for as long as it's down" {
+  set_time_limit(2m)
+  visitor = arrive()
+  visitor.tab.focus(css("canvas"))
+  var x = 384.0, y = 256.0
+  for frames in [0, 1, 3] {
+    for (arrow, right, down) in [
+      ("right", 1.0, 0.0), ("down", 0.0, 1.0), ("left", -1.0, 0.0), ("up", 0.0, -1.0),
+    ] {
+      visitor.tab.key_down(arrow)
+      wait(100ms * frames)
+      visitor.tab.key_up(arrow)
+      wait(300ms)
+
+      // A frame takes a tenth of a second here, in which the hand goes 14 cells.
+      x += right * F64(3 + 14 * frames)
+      y += down * F64(3 + 14 * frames)
+      expect visitor.sees_hand(x, y)
+    }
+  }
+}
+
 test "a stone goes back if Escape, another tool or a cancelled touch interrupts its move" {
   set_time_limit(2m)
   visitor = arrive()
