@@ -8,6 +8,9 @@ import ./tools { Tool }
 // In cells a second.
 const hand_speed = 140.0
 
+// However quick a tap is, it moves the hand this many cells.
+const nudge = 3.0
+
 // The hand can go this far over the rim, so that it can put a stone away.
 const overhang = 12.0
 
@@ -27,6 +30,9 @@ pub const commands: List<Command<Shortcut>> = [
 var listener = shortcuts.Listener()
 var held_arrows = Set<Text>()
 
+// The arrows that have gone down since the last frame. They count for the next, even if they're up.
+var tapped_arrows = Set<Text>()
+
 pub fn run_shortcut(event: KeyEvent) {
   match @listener.press(event, commands) else return {
     :tool(tool) => state.choose_tool(tool)
@@ -40,7 +46,10 @@ pub fn run_shortcut(event: KeyEvent) {
 // This hears the keys while the tray has the focus.
 pub fn press_on_tray(event: KeyEvent) {
   match event.key {
-    "ArrowUp" | "ArrowDown" | "ArrowLeft" | "ArrowRight" => @held_arrows.add(event.key)
+    "ArrowUp" | "ArrowDown" | "ArrowLeft" | "ArrowRight" => {
+      if not event.repeat { @tapped_arrows.add(event.key) }
+      @held_arrows.add(event.key)
+    }
     " " | "Enter" if event.repeat => {}
     " " | "Enter" if state.play.is_pressing() => state.release(:keys)
     " " | "Enter" => state.press(:keys, hand())
@@ -56,19 +65,24 @@ pub fn lift(event: KeyEvent) { @held_arrows.swap_remove(event.key) }
 // A key that's let go while something else has the focus is never reported.
 pub fn leave_tray() {
   @held_arrows.clear()
+  @tapped_arrows.clear()
   state.cancel(:keys)
   state.withdraw_hand()
 }
 
 pub fn move_hand(layout: Layout, seconds: F64) {
-  if @held_arrows.is_empty() { return }
+  if @held_arrows.is_empty() and @tapped_arrows.is_empty() { return }
   (right, down) = (axis("ArrowLeft", "ArrowRight"), axis("ArrowUp", "ArrowDown"))
+  stride = max(hand_speed * seconds, if @tapped_arrows.is_empty() { 0.0 } else { nudge })
+  @tapped_arrows.clear()
   course = (layout.place_at(right, down) - layout.place_at(0.0, 0.0)).normalize_or_zero()
-  state.move_to(:keys, inside_rim(hand() + course * (hand_speed * seconds), -overhang))
+  state.move_to(:keys, inside_rim(hand() + course * stride, -overhang))
 }
 
 fn hand() -> Point { state.play.hand else point(F64(width / 2), F64(height / 2)) }
 
 fn axis(backward: Str, forward: Str) -> F64 {
-  F64(Int(@held_arrows.has(forward)) - Int(@held_arrows.has(backward)))
+  F64(Int(is_down(forward)) - Int(is_down(backward)))
 }
+
+fn is_down(arrow: Str) -> Bool { @held_arrows.has(arrow) or @tapped_arrows.has(arrow) }
