@@ -241,6 +241,14 @@ test "a stroke, and clearing the tray, can be undone and redone" {
   }
 }
 
+test "the browser asks before a reload throws a raked garden away" {
+  set_time_limit(2m)
+  visitor = arrive_at_opening()
+  visitor.drag([(100.0, 60.0), (220.0, 60.0)])
+  visitor.tab.reload()
+  expect visitor.tab.browser_messages() == ["Leave site?"]
+}
+
 test "the keyboard alone can rake, set a stone and undo" {
   set_time_limit(2m)
   visitor = arrive()
