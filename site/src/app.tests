@@ -249,6 +249,23 @@ test "the browser asks before a reload throws a raked garden away" {
   expect visitor.tab.browser_messages() == ["Leave site?"]
 }
 
+test "the browser asks before leaving exactly when there's work to lose, even if it's undone" {
+  set_time_limit(5m)
+  (tool, length, afterward, asks) = each(
+    ("Rake", 0.0, "Breeze", false),
+    ("Stone", 0.0, "Rake", true),
+    ("Fence", 80.0, "Rake", true),
+    ("Trowel", 80.0, "Undo", true),
+  )
+
+  visitor = arrive_at_opening()
+  visitor.tab.click(tool)
+  visitor.drag([(400.0, 440.0), (400.0 + length, 440.0)])
+  visitor.tab.click(afterward)
+  visitor.tab.reload()
+  expect visitor.tab.browser_messages().has("Leave site?") == asks
+}
+
 test "the keyboard alone can rake, set a stone and undo" {
   set_time_limit(2m)
   visitor = arrive()
