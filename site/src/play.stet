@@ -201,6 +201,11 @@ pub fn Play.can_undo(self) -> Bool {
 
 pub fn Play.can_redo(self) -> Bool { @history.can_redo() and @before is none }
 
+// Whether the person has made anything, or is making it. What's been undone counts too.
+pub fn Play.has_work(self) -> Bool {
+  @history.can_undo() or @history.can_redo() or @before is not none
+}
+
 // In the middle of a gesture, this takes back just that gesture.
 pub fn Play.undo(edit self) {
   if @before.take() is some(before) {

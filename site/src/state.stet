@@ -1,4 +1,5 @@
 // What the page knows, and the ways to change it.
+import router
 import widgets/toasts
 import ./garden/garden { Refusal, most_fences, most_stones }
 import ./garden/grid { Area, Point }
@@ -89,6 +90,12 @@ pub fn toggle_gardener() {
 pub fn advance(seconds: F64) -> List<Area> {
   if @is_breezy { @play.blow(seconds) }
   @play.advance(seconds)
+}
+
+task ask_before_losing_work {
+  run while @play.has_work()
+
+  await router.ask_before_leaving("Leave your garden? It isn't kept.")
 }
 
 // A button that's let go in another window is never reported.
