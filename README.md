@@ -13,7 +13,8 @@ shaky hand makes even ripples.
 
 There's also a slider for the light, a gardener who will rake the tray for you, sound, undo, and a
 button that saves a picture. It works with a mouse, a finger or the keyboard, and `?` lists the keys.
-The garden isn't kept when you leave.
+A dot marks the hand while the keys have it. The garden isn't kept when you leave, so the browser asks
+first if you've changed it.
 
 It's written in Stet, whose pages are experimental, and has been tried only in Chromium.
 
@@ -39,6 +40,8 @@ between are gone round together.
 - A fence across its way. It slides round one that it meets at a slant or near an end, but doesn't
   look for a way round.
 
+Once it has met the rim or a fence, it follows a hand that moves along it (`garden/towing.tests`).
+
 ## The rules
 
 **The tray always holds exactly the same number of grains, and no sand is under a stone.** Both are
@@ -48,9 +51,10 @@ a stone" means the cells that `Stone.covers` names. That those match its outline
 **The tray takes nine stones and six fences.** That's proved of every garden, as is that no stone
 crowds the rim, another stone or a fence (`garden/garden.stet`). It's proved that a stone or a fence is
 refused only if there are too many, if it would crowd something or if the fence is too short, and that
-a stone always has an open cell to spill its sand into (`garden/bedding.stet`). The gap between a fence
-and a stone is measured by code that's only tested. That a stone's radius is from 18 to 42, and its
-place a finite number, is checked at run time.
+a stone always has an open cell to spill its sand into (`garden/bedding.stet`). It's proved too that
+`Garden.fence_at`, which finds the fence for a click, takes the nearest within ten cells. Distances to a
+fence, from a click or a stone, are measured by code that's only tested. That a stone's radius is from 18
+to 42, and its place a finite number, is checked at run time.
 
 **No tooth passes through a stone.** This is checked on every step, by a check that's proved
 (`garden/rake.stet`). A rake comes down, or takes the step that's proposed, exactly when the rectangle
@@ -74,10 +78,12 @@ offers a lane, which is where the rake would run to make even ripples beside it.
   stones that it's going round (`garden/detour.stet`). Outside a sweep, a stroke that's steered with
   easing on chooses from all the lanes on offer.
 
-The proofs stop at `Lane.distance_to` and `Stone.gap_to`. That those give true distances is only tested,
-against slow searches of a stone's outline (`garden/lanes.tests`, `garden/stone.tests`). So are finding
-the lanes, steering along one at each step, that there's no guide during a sweep, and that one is taken
-up after it.
+The proofs stop at `Lane.distance_to`, `Lane.carries_on` and `Stone.gap_to`. That the first gives true
+distances is only tested, against slow searches of a stone's outline (`garden/lanes.tests`,
+`garden/stone.tests`). The 120 cells are by `Stone.gap_to`, which measures along the line from a stone's
+center, and so can be a little over the true distance. Also only tested: finding the lanes, that a
+crossing lane doesn't take the rake over, steering along a lane at each step, that there's no guide
+during a sweep, and that one is taken up after it.
 
 **The breeze leaves sheltered sand alone.** It's proved that the breeze changes no cell that a fence
 fully shelters, that it makes no slope too steep to stand, and that sand with no such slope doesn't move
@@ -93,16 +99,21 @@ isn't proved that the page never panics.
 ## Where the brief was silent
 
 - "Nearest" is measured in whole cells, to a guide's lane from the point just ahead of the rake that
-  it's being drawn toward. A tie goes to the guide that it already has. A new guide is taken up when
-  the hand is less than 18 cells from its lane. A furrow's lane is the ten cells of it beside the rake.
-- The rim is a guide too. A furrow that the hand is cutting across isn't one, and nor is one that has
-  been raked out, smoothed or blown away.
+  it's being drawn toward. A tie goes to the lane that it already has. A new lane is taken up when
+  the hand is less than 18 cells from it. A furrow's lane is the ten cells of it beside the rake.
+- The rim is a guide too. A furrow or a side of the rim that the hand is cutting across isn't one, even
+  at a corner, or where the stroke that's being followed crossed itself.
+- A stroke guides by its outermost furrows. Where one has been smoothed or blown away, the next one in
+  takes over. Where it has been raked out, the newer stroke guides on that side instead.
 - Leaning in toward a stone or the rim doesn't count as pulling away until the hand is 17 cells inside
   it. Anywhere from the lane in to its first furrow counts as on the lane.
 - A hand that turns back pushes the rake, handle last. That can also happen to a stroke that starts
   close to a stone and sets off sideways, which is taken for the start of a ring.
 - The gardener lifts the rake over stones, and doesn't go round them.
-- The tray takes nine stones and six fences, and twenty steps can be undone.
+- The tray takes nine stones and six fences, and twenty steps can be undone. What changes nothing isn't
+  a step. Undo in the middle of a gesture, or while the gardener works, cancels it, and it can't be redone.
+- The breeze isn't a step to undo. Undo, or a stone or fence that's refused or called off, also takes
+  back what the breeze has done since that gesture began.
 - The wind blows along the tray: from the left, or from the top when a tall screen turns it.
 
 ## The code
