@@ -111,7 +111,8 @@ isn't proved that the page never panics.
   close to a stone and sets off sideways, which is taken for the start of a ring.
 - The gardener lifts the rake over stones, and doesn't go round them.
 - The tray takes nine stones and six fences, and twenty steps can be undone. What changes nothing isn't
-  a step. Undo in the middle of a gesture, or while the gardener works, cancels it, and it can't be redone.
+  a step. Undo in the middle of a gesture, or while the gardener works, cancels it, and it can't
+  be redone.
 - The breeze isn't a step to undo. Undo, or a stone or fence that's refused or called off, also takes
   back what the breeze has done since that gesture began.
 - The wind blows along the tray: from the left, or from the top when a tall screen turns it.

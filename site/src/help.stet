@@ -15,7 +15,10 @@ pub view Help() {
       "Nothing is kept when you leave, so save a picture of any garden that you like."
     </p>
     <h3>"With the keyboard"</h3>
-    <p>"Tab to the tray. The arrow keys move your hand, which a dot marks, and Space puts it down or lifts it."</p>
+    <p>
+      "Tab to the tray. The arrow keys move your hand, which a dot marks. "
+      "Space puts it down or lifts it."
+    </p>
     <shortcuts.Sheet commands={keys.commands}/>
     <footer>
       <button class="primary" on.click={state.show_help(false)}>"Back to the sand"</button>

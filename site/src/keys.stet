@@ -81,8 +81,6 @@ pub fn move_hand(layout: Layout, seconds: F64) {
 
 fn hand() -> Point { state.play.hand else point(F64(width / 2), F64(height / 2)) }
 
-fn axis(backward: Str, forward: Str) -> F64 {
-  F64(Int(is_down(forward)) - Int(is_down(backward)))
-}
+fn axis(backward: Str, forward: Str) -> F64 { F64(Int(is_down(forward)) - Int(is_down(backward))) }
 
 fn is_down(arrow: Str) -> Bool { @held_arrows.has(arrow) or @tapped_arrows.has(arrow) }

@@ -11,8 +11,7 @@ const letting_go = 24.0
 // A furrow's mark speaks for this much of the furrow on each side of it.
 pub const mark_reach = 5.0
 
-// A course that's at a wider angle to a lane than this sine, about 22 degrees, is cutting across
-// it.
+// The sine of about 22 degrees. What meets a lane at a wider angle is cutting across it.
 pub const widest_sine = 0.38
 
 pub type Guide = stone(Int) | furrow(stroke: Int) | rim
