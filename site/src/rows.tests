@@ -1,0 +1,47 @@
+// Helpers for tests that rake and rub straight rows, with five teeth.
+import ./garden/grid { Point, point }
+import ./garden/guides { Guide }
+import ./play { Play }
+import ./tools { Kit }
+
+pub fn drag(edit play: Play, kit: Kit, from: Point, to: Point) {
+  play.press(kit, from)
+  play.move_to(kit, to)
+  expect play.release() is none
+  come_to_rest(edit play)
+}
+
+pub fn come_to_rest(edit play: Play) {
+  while not play.garden.is_at_rest() { _ = play.advance(0.02) }
+}
+
+pub fn rake_row(edit play: Play, y: F64) {
+  drag(edit play, Kit { is_guided: false }, point(100.0, y), point(670.0, y))
+}
+
+pub fn rub(edit play: Play, y: F64) {
+  drag(edit play, Kit { tool: :trowel }, point(70.0, y), point(700.0, y))
+}
+
+// Where the middle of the rake's head was, and what it was following.
+pub data Seen { center: Point, guide: Guide? }
+
+// The hand wavers six cells to each side. This returns what was seen from x = 250 to 580.
+pub fn shaky_row(take play: Play, y: F64) -> List<Seen> {
+  var seen = List<Seen>()
+  play.press(Kit {}, point(150.0, y))
+  for x in 152..=620 by 2 {
+    play.move_to(Kit {}, point(F64(x), y + 6.0 * (F64(x - 150) / 18.0).sin()))
+    if play.gesture is :raking(stroke) and stroke.rake is some(rake) {
+      seen.push(Seen { center: rake.pose.center, guide: play.guide() })
+    }
+  }
+
+  seen.retain(it => 250.0 <= it.center.x <= 580.0)
+  expect seen.size > 150
+  seen
+}
+
+pub fn runs_true(play: Play, y: F64) -> Bool {
+  shaky_row(play, y).all(seen => seen.guide is some(:furrow(_)) and seen.center.y.is_near(y, 1.0))
+}
