@@ -103,8 +103,11 @@ isn't proved that the page never panics.
   the hand is less than 18 cells from it. A furrow's lane is the ten cells of it beside the rake.
 - The rim is a guide too. A furrow or a side of the rim that the hand is cutting across isn't one, even
   at a corner, or where the stroke that's being followed crossed itself.
-- A stroke guides by its outermost furrows. Where one has been smoothed or blown away, the next one in
-  takes over. Where it has been raked out, the newer stroke guides on that side instead.
+- A stroke guides by the outermost of its furrows that can be seen, on both sides, and on both sides of
+  any gap in it. So where one has been smoothed, blown away or raked out, the next one in takes over.
+  But for as long as a newer stroke lies along it there, the newer one guides on that side instead.
+- A furrow can be seen if one wall stands 24 grains above its floor, and the other 10. Beside one
+  that's only just that deep, the rake may wobble between two rows.
 - Leaning in toward a stone or the rim doesn't count as pulling away until the hand is 17 cells inside
   it. Anywhere from the lane in to its first furrow counts as on the lane.
 - A hand that turns back pushes the rake, handle last. That can also happen to a stroke that starts

@@ -437,3 +437,14 @@ test "clicking and typing at random breaks nothing" {
   tab.run_random_steps(25)
   expect tab.count(css("canvas")) == 1
 }
+
+test "once a slip is rubbed out, the page says that the rake is following what's left of the row" {
+  set_time_limit(2m)
+  visitor = arrive()
+  visitor.tab.click("Ease into line")
+  for y in [200.0, 240.0] { visitor.drag([(100.0, y), (670.0, y)]) }
+  visitor.tab.click("Trowel")
+  for y in [236.0, 260.0] { visitor.drag([(70.0, y), (700.0, y)]) }
+  for button in ["Rake", "Ease into line"] { visitor.tab.click(button) }
+  visitor.expect_true_row(240.0)
+}

@@ -122,10 +122,7 @@ pub fn Play.release(edit self) -> Refusal? {
   before = try @before.take()
   match outcome {
     :unchanged => {}
-    :changed => {
-      @garden.forget_faded_furrows()
-      @record_step(before)
-    }
+    :changed => @record_step(before)
     :refused(refusal) => {
       @show(before)
       return refusal

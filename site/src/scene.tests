@@ -1,5 +1,6 @@
 import ./garden/garden { Garden }
 import ./garden/grid { point }
+import ./rows { rake_row, rub }
 
 fn pull(edit play: Play, from: Point, to: Point) -> List<Point> {
   play.press(Kit {}, from)
@@ -24,4 +25,12 @@ test "the glints lie along the guide that's being followed, and nowhere else" {
   by_stone = pull(edit play, point(380.0, 345.0), point(420.0, 345.0))
   expect by_stone.size > 20
   expect by_stone.all(at => play.garden.tray.stones[0].gap_to(at).is_near(3.5, 0.5))
+}
+
+test "beside what's left of a row, the glints lie along its last furrow" {
+  var play = Play(Garden(), 0)
+  for y in [200.0, 240.0] { rake_row(edit play, y) }
+  for y in [236.0, 260.0] { rub(edit play, y) }
+  glints = pull(edit play, point(200.0, 243.0), point(300.0, 243.0))
+  expect glints.size > 20 and glints.all(at => at.y.is_near(210.0, 0.1))
 }

@@ -62,3 +62,15 @@ pub fn Visitor.sees_smooth_sand(self, x: F64, y: F64) -> Bool {
 pub fn Visitor.sees_hand(self, x: F64, y: F64) -> Bool {
   @brightness(x, y) > 245 and @brightness(x + 4.0, y) < 100
 }
+
+// Rakes a row with a hand that wavers six cells to each side, and expects it to come out straight.
+pub fn Visitor.expect_true_row(self, y: F64) {
+  @press_at(150.0, y)
+  for step in 1..=16 {
+    @move_to(140.0 + 30.0 * F64(step), y + [6.0, 0.0, -6.0, 0.0][step % 4])
+    if step > 3 { expect @caption() == "Following a furrow." }
+  }
+
+  @let_go()
+  for x in 250..=580 by 30 { expect @sees_furrow(F64(x), y + 20.0) }
+}

@@ -1,65 +1,167 @@
-// Remembers where earlier strokes ran, so that the rake can line up with them.
+// Remembers where each tooth has run, so that the rake can line up with the furrows that are left.
+// Whether a furrow can still be seen isn't remembered, but read from the sand when it's asked.
 import ./edge { Edge }
-import ./grid { Point, cell_nearest }
+import ./grid { Area, Point, cell_nearest, distance, height, width }
+import ./guides { mark_reach, widest_sine }
 import ./rake { Head, Pose, pitch }
 import ./tray { Tray }
 
-// A stroke leaves a pair of marks each time that it has gone this far.
+// A stroke leaves a mark each time that its outermost tooth has gone this far.
 pub const mark_spacing = 3.0
 
 // A furrow that's shallower than this many grains is too faint to follow.
 const faintest = 24
 
-// A place in the outermost furrow of a stroke, which faces away from the stroke's other furrows.
-// There are `further_in` of those.
-pub data Mark { edge: Edge, stroke: Int, further_in: Int }
+// Its other wall may be as low as this, as when the trowel has taken the ridge from that side. With
+// less, there's only a ridge with level sand beside it.
+const lowest_wall = 10
 
-pub type Furrows { pub readonly marks: List<Mark> = [] }
+// A furrow that's further off than this has no lane that's in range of any rake.
+const sight = 80.0
 
-pub fn Furrows.new() -> Furrows { Furrows {} }
+const widest_half_span = Head.wide.half_span()
 
-// Marks the two sides of a stroke, and forgets the furrows that it's about to plow through. The
-// pose has to face the way that the rake is going.
-pub fn Furrows.record(edit self, stroke: Int, head: Head, pose: Pose) {
-  across = pose.facing.perpendicular()
-  @marks.retain(mark => {
-    offset = mark.edge.at - pose.center
-    is_in_front = 0.5 < offset.dot(pose.facing) < 3.0 * mark_spacing
-    not (is_in_front and offset.dot(across).abs() < head.half_span() + 0.6 * pitch)
+const square_side = 32
+const columns = width / square_side
+
+// A place where the head of a rake has been. `teeth` has those whose furrows haven't been raked
+// out.
+pub data Mark { stroke: Int, head: Head, pose: Pose, teeth: List<Int> }
+
+// A furrow that's the last to be seen on one side of its stroke, or of a gap in it. Its edge faces
+// that way. It's cut if the stroke once had another beyond it.
+pub data Side { stroke: Int, edge: Edge, is_cut: Bool }
+
+// Each mark is filed under the square that its middle is in, so that a tray that has been raked all
+// over is no slower to search than the part of it that's near the rake.
+pub type Furrows { squares: List<List<Mark>> }
+
+pub fn Furrows.new() -> Furrows {
+  Furrows { squares: List.filled(columns * height / square_side, List<Mark>()) }
+}
+
+pub fn Furrows.marks(self) -> List<Mark> { @squares.flat_map(square => square) }
+
+// Every other mark that a stroke has left in sight of a place.
+pub fn Furrows.some_marks_near(self, stroke: Int, place: Point) -> List<Mark> {
+  squares_near(place, sight + widest_half_span).flat_map(square => {
+    @squares[square].filter(mark => mark.stroke == stroke).chunks(2).map(pair => pair[0])
   })
+}
 
-  for outward in [across, -across] {
-    @marks.push(Mark {
-      edge: Edge { at: pose.center + outward * head.half_span(), outward },
-      stroke,
-      further_in: head.teeth - 1,
-    })
+// Marks a stroke's furrows at `to`, and forgets those that it has plowed through since it was at
+// `from`. Both poses have to face the way that the rake was going.
+pub fn Furrows.record(edit self, stroke: Int, head: Head, from: Pose, to: Pose) {
+  for square in squares_near(to.center, head.half_span() + widest_half_span + pitch) {
+    for edit mark in @squares[square] { mark.rake_out(head, from, to) }
+    @squares[square].retain(mark => not mark.teeth.is_empty())
   }
+
+  @add(Mark { stroke, head, pose: to, teeth: List.filled_by(head.teeth, tooth => tooth) })
 }
 
-// Forgets the furrows that can't be seen any more, whatever it was that filled them in.
-pub fn Furrows.forget_faded(edit self, tray: Tray) {
-  @marks = @marks.filter_map(mark => mark.outermost_left(tray))
+fn Mark.rake_out(edit self, head: Head, from: Pose, to: Pose) {
+  // Most marks are too far ahead or behind for any of their teeth to have been reached.
+  if ahead_of(to, @pose.center).abs() > @head.half_span() + pitch { return }
+
+  // This spares the stroke's own mark at `from`, and goes a cell further so as to leave no gap.
+  @teeth = @teeth.filter(tooth => {
+    place = @head.tooth_at(@pose, tooth)
+    is_passed = ahead_of(from, place) > 0.5 and -2.0 * mark_spacing < ahead_of(to, place) < 1.5
+    not (is_passed and (place - to.center).cross(to.facing).abs() < head.half_span() + 0.6 * pitch)
+  })
 }
 
-// Where a stroke's last furrow has gone, the mark moves in to the first that's still there.
-fn Mark.outermost_left(self, tray: Tray) -> Mark? {
-  if is_visible(@edge, tray) { return self }
-  for lost in 1..=@further_in {
-    edge = @edge.moved_out(-pitch * F64(lost))
+// This is asked of many marks at every step, so it's written out to save making vectors.
+fn ahead_of(pose: Pose, place: Point) -> F64 {
+  (place.x - pose.center.x) * pose.facing.x + (place.y - pose.center.y) * pose.facing.y
+}
 
-    // A later stroke may have crossed here, and its furrows would pass at a single place.
-    along = edge.outward.perpendicular()
-    if [-4.0, 0.0, 4.0].all(step => is_visible(Edge { ..edge, at: edge.at + along * step }, tray)) {
-      return Mark { ..self, edge, further_in: @further_in - lost }
+// The sides of furrows that can guide a rake at `place`.
+pub fn Furrows.sides_abreast(self, tray: Tray, place: Point) -> List<Side> {
+  var sides = List<Side>()
+  for square in squares_near(place, sight + widest_half_span) {
+    for mark in @squares[square] {
+      if mark.is_abreast_of(place) { sides.append(mark.sides(tray)) }
     }
   }
 
-  none
+  sides.filter(side => not (side.is_cut and sides.any(other => other.lies_over(side))))
 }
 
-pub fn is_visible(furrow: Edge, tray: Tray) -> Bool {
-  floor = cell_nearest(furrow.at)
-  ridge = cell_nearest(furrow.moved_out(-pitch / 2.0).at)
-  tray.is_open(floor) and tray.grains[ridge] - tray.grains[floor] >= faintest
+fn Mark.is_abreast_of(self, place: Point) -> Bool {
+  ahead_of(@pose, place).abs() <= mark_reach
+    and distance(@pose.center, place) < sight + @head.half_span()
+}
+
+// Whether this furrow runs about where the next one of an older stroke used to, so that the older
+// one has no room to guide on that side.
+fn Side.lies_over(self, older: Side) -> Bool {
+  @stroke >= older.stroke
+    and @edge.outward.dot(older.edge.outward) < 0.0
+    and @edge.outward.cross(older.edge.outward).abs() <= widest_sine
+    and 0.5 * pitch < @edge.gap_to(older.edge.at) < 1.85 * pitch
+}
+
+pub fn Mark.sides(self, tray: Tray) -> List<Side> {
+  var sides = List<Side>(), was_shown = false
+  for tooth in 0..=@head.teeth {
+    is_shown = @shows(tooth, tray)
+    if is_shown and not was_shown { sides.push(@side(tooth, -1)) }
+    if was_shown and not is_shown { sides.push(@side(tooth - 1, 1)) }
+    was_shown = is_shown
+  }
+
+  sides
+}
+
+// `toward` is 1 for the side that faces the next tooth, and -1 for the other.
+fn Mark.side(self, tooth: Int, toward: Int) -> Side {
+  outward = @pose.facing.perpendicular() * F64(toward)
+  Side {
+    stroke: @stroke,
+    edge: Edge { at: @head.tooth_at(@pose, tooth), outward },
+    is_cut: 0 <= tooth + toward < @head.teeth,
+  }
+}
+
+fn Mark.shows(self, tooth: Int, tray: Tray) -> Bool {
+  @teeth.has(tooth) and is_visible(@side(tooth, 1).edge, tray)
+}
+
+// This looks in several places, since a stroke that ran close by may have squeezed the furrow.
+fn is_visible(furrow: Edge, tray: Tray) -> Bool {
+  middle = sand_at(furrow, 0.0, tray)
+  floor = min(middle, min(sand_at(furrow, -1.0, tray), sand_at(furrow, 1.0, tray)))
+  inner = max(sand_at(furrow, -3.0, tray), sand_at(furrow, -pitch / 2.0, tray)) - floor
+  outer = max(sand_at(furrow, 3.0, tray), sand_at(furrow, pitch / 2.0, tray)) - floor
+  tray.is_open(cell_nearest(furrow.at))
+    and max(inner, outer) >= faintest
+    and min(inner, outer) >= lowest_wall
+}
+
+pub fn has_inner_wall(furrow: Edge, tray: Tray) -> Bool {
+  tray.is_open(cell_nearest(furrow.at))
+    and sand_at(furrow, -pitch / 2.0, tray) - sand_at(furrow, 0.0, tray) >= faintest
+}
+
+fn sand_at(edge: Edge, gap: F64, tray: Tray) -> Int {
+  tray.grains[cell_nearest(edge.moved_out(gap).at)]
+}
+
+fn squares_near(place: Point, range: F64) -> List<Int> {
+  area = Area.around(place, range)
+  var squares = List<Int>()
+  for row in area.top / square_side..area.bottom.ceil_div(square_side) {
+    for column in area.left / square_side..area.right.ceil_div(square_side) {
+      squares.push(row * columns + column)
+    }
+  }
+
+  squares
+}
+
+fn Furrows.add(edit self, take mark: Mark) {
+  cell = cell_nearest(mark.pose.center)
+  @squares[cell / width / square_side * columns + cell % width / square_side].push(mark)
 }

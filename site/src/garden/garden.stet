@@ -109,13 +109,11 @@ fn Garden.bed(edit self, stone: Stone) {
 
   bedding.set_down(edit @tray, stone)
   @disturb(bedding.bank_area(stone))
-  @forget_faded_furrows()
 }
 
 pub fn Garden.lift_stone(edit self, index: Int) -> Stone {
   stone = bedding.lift(edit @tray, index)
   @disturb(bedding.bank_area(stone))
-  @forget_faded_furrows()
   stone
 }
 
@@ -181,7 +179,6 @@ pub fn Garden.blow(edit self, columns: Int) {
     // A gust sets nothing sliding, so its sand only has to be redrawn.
     breeze.blow(edit @tray, edit @changed, @fences, @gust)
     @gust = (@gust + 1) % width
-    if @gust == 0 { @forget_faded_furrows() }
   }
 }
 
@@ -241,8 +238,6 @@ pub fn Garden.leveled(self) -> Garden {
   garden
 }
 
-pub fn Garden.record_furrows(edit self, stroke: Int, head: Head, pose: Pose) {
-  @furrows.record(stroke, head, pose)
+pub fn Garden.record_furrows(edit self, stroke: Int, head: Head, from: Pose, to: Pose) {
+  @furrows.record(stroke, head, from, to)
 }
-
-pub fn Garden.forget_faded_furrows(edit self) { @furrows.forget_faded(@tray) }

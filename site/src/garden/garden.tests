@@ -1,5 +1,6 @@
 import ./grid { cell_at, point }
 import ./stroke { Stroke }
+import ./track { sides_in }
 import ./tray { grain_total }
 
 fn stone_at(x: F64, y: F64) -> Stone { Stone { center: point(x, y), radius: 30.0, seed: 4 } }
@@ -57,8 +58,8 @@ test "the breeze slowly wears away the furrows, except behind a fence" {
   expect relief(garden, 340) == sheltered
 
   // Only the sheltered furrows are left to guide the rake.
-  expect not garden.furrows.marks.is_empty()
-  expect garden.furrows.marks.all(mark => 295.0 < mark.edge.at.x < 475.0)
+  expect not sides_in(garden).is_empty()
+  expect sides_in(garden).all(side => 295.0 < side.edge.at.x < 475.0)
   expect garden.tray.grains.sum() == grain_total
 }
 

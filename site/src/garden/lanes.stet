@@ -1,9 +1,10 @@
 // Finds the lanes that a rake could follow from where it is.
 import math { tau }
 import ./edge { Edge }
+import ./furrows { Side }
 import ./garden { Garden }
 import ./grid { Point, height, is_on_sand, point, width }
-import ./guides { Lane, mark_reach, widest_sine }
+import ./guides { Lane, widest_sine }
 import ./rake { Head, pitch }
 import ./towing
 
@@ -40,13 +41,8 @@ pub fn lanes_in_sight(garden: Garden, outlook: Outlook) -> List<Lane> {
     lanes.push(Lane { guide: :rim, shape: :straight, line: side.moved_out(berth), leeway })
   }
 
-  // The rake can run beside an earlier stroke, or go over it again in the same furrows.
-  for mark in garden.furrows.marks {
-    if not outlook.is_abreast_of(mark.edge) { continue }
-    for gap in [half_span + pitch, -half_span] {
-      line = mark.edge.moved_out(gap)
-      lanes.push(Lane { guide: :furrow(mark.stroke), shape: :stretch, line })
-    }
+  for side in garden.furrows.sides_abreast(garden.tray, outlook.aim) {
+    lanes.extend(lanes_by(side, outlook.head))
   }
 
   lanes.retain(lane => {
@@ -58,6 +54,13 @@ pub fn lanes_in_sight(garden: Garden, outlook: Outlook) -> List<Lane> {
   lanes
 }
 
+// The rake can run beside an earlier stroke, or go over it again in the same furrows.
+fn lanes_by(side: Side, head: Head) -> List<Lane> {
+  [head.half_span() + pitch, -head.half_span()].map(gap => {
+    Lane { guide: :furrow(side.stroke), shape: :stretch, line: side.edge.moved_out(gap) }
+  })
+}
+
 // Points along the guide itself, near where the rake is in its lane, to show what it's following.
 pub fn points_along(garden: Garden, head: Head, lane: Lane) -> List<Point> {
   match lane.guide {
@@ -66,9 +69,8 @@ pub fn points_along(garden: Garden, head: Head, lane: Lane) -> List<Point> {
       stone.edge_nearest(stone.outline_at(tau * F64(i) / 36.0)).moved_out(3.5).at
     })
     :furrow(stroke) => {
-      marks =
-        garden.furrows.marks.filter(mark => mark.stroke == stroke and is_beside(mark.edge, lane))
-      marks.chunks(2).map(pair => pair[0].edge.at)
+      marks = garden.furrows.some_marks_near(stroke, lane.line.at)
+      marks.filter_map(mark => side_toward(lane, mark.sides(garden.tray), head))
     }
     :rim => {
       wall = lane.line.moved_out(2.5 - head.half_span() - standoff)
@@ -79,16 +81,14 @@ pub fn points_along(garden: Garden, head: Head, lane: Lane) -> List<Point> {
   }
 }
 
-// Whether a mark is on the same side of its stroke as the one that gave the lane.
-fn is_beside(mark: Edge, lane: Lane) -> Bool {
-  mark.outward.dot(lane.line.outward) > 0.3 and grid.distance(mark.at, lane.line.at) < 120.0
-}
-
-// This is asked of every mark at every step, so it's written out to save making vectors.
-fn Outlook.is_abreast_of(self, mark: Edge) -> Bool {
-  (dx, dy) = (@aim.x - mark.at.x, @aim.y - mark.at.y)
-  (dx * mark.outward.y - dy * mark.outward.x).abs() <= mark_reach
-    and dx * dx + dy * dy < 80.0 * 80.0
+// Of a mark's sides, this finds the one that's most like the side that gave the lane.
+fn side_toward(lane: Lane, sides: [Side], head: Head) -> Point? {
+  nearest = try sides
+    .filter(side => side.edge.outward.dot(lane.line.outward) > 0.3)
+    .min_by(
+      side => lanes_by(side, head).map(other => lane.whole_cells_to(other.line.at)).min() else 0
+    )
+  nearest.edge.at
 }
 
 // What the hand is cutting across is no guide. A stone catches the rake from a wider angle, since

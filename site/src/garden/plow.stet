@@ -2,7 +2,7 @@
 // and shoves a small heap along in front.
 import math { tau }
 import ./edge { Edge }
-import ./furrows { is_visible }
+import ./furrows { has_inner_wall }
 import ./grid { Area, Cell, Point, cell_at, cell_count }
 import ./mold { Spot, mold }
 import ./rake { Head, Pose, pitch, touches_no_stone }
@@ -87,7 +87,9 @@ fn has_furrows_ahead(tray: Tray, head: Head, pose: Pose) -> Bool {
   var joined = 0
   for tooth in 0..head.teeth {
     ahead = head.tooth_at(pose, tooth) + pose.facing * (heap_length + 2.0)
-    if is_visible(Edge { at: ahead, outward: pose.facing.perpendicular() }, tray) { joined += 1 }
+    if has_inner_wall(Edge { at: ahead, outward: pose.facing.perpendicular() }, tray) {
+      joined += 1
+    }
   }
 
   joined >= head.teeth - 1

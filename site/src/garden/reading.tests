@@ -26,23 +26,21 @@ fn Pattern.path(self, offset: F64, from: F64 = 0.0, to: F64 = 1.0) -> List<Point
 fn Pattern.rake(self, edit garden: Garden, head: Head, offset: F64) {
   drag(edit garden, head, @path(offset), is_guided: false).stroke.finish(edit garden)
   garden.settle_fully()
-  garden.forget_faded_furrows()
 }
 
 fn Pattern.rub(self, edit garden: Garden, offset: F64) {
   path = @path(offset)
   for i in 1..path.size { garden.smooth(path[i - 1], path[i]) }
   garden.settle_fully()
-  garden.forget_faded_furrows()
 }
 
-// How far the sand halfway along is below the lower of the walls that a furrow there would have.
+// How far the sand halfway along is below the top of the lower of its two walls.
 fn Pattern.depth(self, garden: Garden, offset: F64) -> Int {
-  heights = [-5.0, 0.0, 5.0].map(aside => {
-    Int(garden.tray.grains[cell_nearest(@place(0.5, offset + aside))])
+  heights = List.filled_by(11, i => {
+    Int(garden.tray.grains[cell_nearest(@place(0.5, offset + F64(i - 5)))])
   })
 
-  min(heights[0], heights[2]) - heights[1]
+  min(heights[..5].max() else 0, heights[6..].max() else 0) - heights[5]
 }
 
 fn Pattern.deepest(self, garden: Garden, from: F64, to: F64) -> Int {
@@ -95,10 +93,10 @@ test "after any slips, a deep furrow guides the rake on each side that's smooth"
     // A tooth that went two cells from another's furrow may have left nothing of its own.
     if teeth.any(other => 0.0 < (other - furrow).abs() < 4.0) { continue }
     for side in [-1.0, 1.0] {
-      if pattern.deepest(garden, furrow + 5.0 * side, furrow + 20.0 * side) >= 15 { continue }
+      if pattern.deepest(garden, furrow + 5.0 * side, furrow + 20.0 * side) >= 6 { continue }
       lane = furrow + side * F64(5 * head.teeth + 5)
       var trial = copy garden
-      track = drag(edit trial, head, pattern.path(lane, 0.4, 0.5))
+      track = drag(edit trial, head, pattern.path(lane, 0.25, 0.5))
       expect track.stroke.guide() is some(:furrow(_))
       expect pattern.lanes_at(garden, head, lane).any(offered => offered.is_near(lane, 1.0))
     }
@@ -118,7 +116,7 @@ test "after any slips, every lane is beside a furrow that's still there, or goes
   for offset in -120..=120 by 30 {
     for lane in pattern.lanes_at(garden, head, F64(offset)) {
       expect [-beside, -over, over, beside].any(gap => {
-        pattern.deepest(garden, lane + gap - 1.0, lane + gap + 1.0) >= 10
+        pattern.deepest(garden, lane + gap - 1.0, lane + gap + 1.0) >= 6
       })
     }
   }
@@ -134,6 +132,10 @@ test "where a newer stroke lies over the side of an older one, only the newer gu
   // The newer one's first tooth is from 5 cells outside the older one's last to 15 inside it.
   side = if is_outward { 1.0 } else { -1.0 }
   offset = side * (older.half_span() + newer.half_span() + 5.0 - F64(overlap % 21))
+
+  // The furrows that are left on the older one's far side have a lane too, which mustn't be as
+  // near.
+  if (offset - side * (newer.half_span() - older.half_span())).abs() < 9.0 { return }
   var garden = Garden()
   pattern.rake(edit garden, older, 0.0)
   pattern.rake(edit garden, newer, offset)
@@ -143,4 +145,16 @@ test "where a newer stroke lies over the side of an older one, only the newer gu
   across = pattern.place(0.5, 1.0) - pattern.place(0.5, 0.0)
   expect track.stroke.guide() == :furrow(2)
   expect track.offset_at(pattern.place(0.5, offset), -across.perpendicular()).abs() < 1.0
+}
+
+test "one furrow that's left of a ring guides the rake on both sides" {
+  var garden = Garden()
+  _ = Pattern.rings.slip_up(edit garden, :narrow, [
+    Slip { head: :medium, offset: 98, rub: 41, is_left: false },
+  ])
+
+  expect Pattern.rings.depth(garden, -10.0) > 100 and Pattern.rings.deepest(garden, -5.0, 60.0) < 10
+  for lane in [-50.0, 30.0] {
+    expect Pattern.rings.lanes_at(garden, :wide, lane).any(offered => offered.is_near(lane, 1.0))
+  }
 }

@@ -49,7 +49,7 @@ pub type Stroke {
   pub readonly is_stuck: Bool = false,
   // A rake can be pushed as well as pulled.
   is_pushed: Bool = false,
-  unmarked_length: F64 = mark_spacing,
+  last_marked: Pose? = none,
 }
   // The rake never has a lane that the hand has clearly pulled away from.
   claim if @lane is some(lane) { lane.distance_to(@hand) <= 24.0 }
@@ -211,14 +211,19 @@ fn Stroke.take_step(edit self, edit garden: Garden, take rake: Rake, aim: Point)
   if not garden.drag_teeth(edit rake, @turned_if_pushed(onward)) { return false }
   @rake = rake
   @has_dug = true
+  @mark_furrows(edit garden, @turned_if_pushed(from), onward)
+  true
+}
 
-  @unmarked_length += distance(from.center, onward.center)
-  if @unmarked_length >= mark_spacing {
-    @unmarked_length = 0.0
-    garden.record_furrows(@number, @head, onward)
+fn Stroke.mark_furrows(edit self, edit garden: Garden, from: Pose, to: Pose) {
+  if @last_marked is some(last) {
+    // In a turn, the outermost tooth goes further than the middle of the head.
+    swing = distance(last.facing, to.facing) * @head.half_span()
+    if distance(last.center, to.center) + swing < mark_spacing { return }
   }
 
-  true
+  garden.record_furrows(@number, @head, @last_marked else from, to)
+  @last_marked = to
 }
 
 // Converts between a pose that faces along the handle and one that faces the way that it's going.

@@ -1,6 +1,7 @@
 import ./fence { Fence }
 import ./grid { cell_at, direction, point }
 import ./stone { Stone }
+import ./track { sides_in }
 import ./tray { grain_total, level_depth }
 
 const boulder = Stone { center: point(400.0, 250.0), radius: 30.0, seed: 3 }
@@ -124,7 +125,7 @@ test "a furrow that has been raked out is no longer a guide" {
   var garden = Garden()
   _ = rake_along(edit garden, 0, shaky_line(200.0, 0.0))
   _ = rake_along(edit garden, 1, [point(300.0, 100.0), point(300.0, 320.0)])
-  expect not garden.furrows.marks.any(mark => mark.stroke == 0 and 276.0 < mark.edge.at.x < 324.0)
+  expect not sides_in(garden).any(side => side.stroke == 0 and 276.0 < side.edge.at.x < 324.0)
 }
 
 test "a rake that's pulled straight at a stone goes round it" {

@@ -1,4 +1,5 @@
 // Helpers for tests that watch a rake all along a stroke.
+import ./furrows { Side }
 import ./garden { Garden }
 import ./grid { Point, distance }
 import ./rake { Head, Pose }
@@ -12,6 +13,11 @@ pub fn garden_with(stones: [Stone]) -> Garden {
   var garden = Garden()
   for stone in stones { expect garden.set_stone(stone) is none }
   garden
+}
+
+// All the furrows that could guide a rake.
+pub fn sides_in(garden: Garden) -> List<Side> {
+  garden.furrows.marks().flat_map(mark => mark.sides(garden.tray))
 }
 
 pub fn drag(edit garden: Garden, head: Head, path: [Point], is_guided: Bool = true) -> Track {
