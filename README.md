@@ -13,8 +13,8 @@ shaky hand makes even ripples.
 
 There's also a slider for the light, a gardener who will rake the tray for you, sound, undo, and a
 button that saves a picture. It works with a mouse, a finger or the keyboard, and `?` lists the keys.
-A dot marks the hand while the keys have it. The garden isn't kept when you leave, so the browser asks
-first if you've changed it.
+A dot marks the hand while the keys have it. The garden is kept in your browser, and is there when you
+come back.
 
 It's written in Stet, whose pages are experimental, and has been tried only in Chromium.
 
@@ -41,6 +41,24 @@ between are gone round together.
   look for a way round.
 
 Once it has met the rim or a fence, it follows a hand that moves along it (`garden/towing.tests`).
+
+## What's kept
+
+- Opening the page again in the same browser shows the sand, the stones, the fences and the light as they
+  were left, and the furrows guide as they did. Sand that was still sliding comes to rest. Undo and Redo
+  start empty, and Breeze and Sound start off. Nothing weathers while the page is closed, and nothing
+  leaves the device. Someone with no kept garden gets the opening.
+- Each finished change is kept at once, and the breeze's work every five seconds. Moving the light is a
+  change. The gardener's work is finished when it ends or is stopped.
+- A gesture that's half done isn't kept, and nor is what the breeze has done since it began.
+- The browser asks before leaving only while a change of yours isn't yet kept, or is half done. Weathering
+  never makes it ask.
+- If the browser won't keep the garden, the page says so, and tries again at the next change. It doesn't
+  say so again unless a try has worked in between. The garden that was kept before stays whole.
+- A kept garden that can't be read, or that breaks a rule of the tray, isn't shown or patched up. The page
+  says so, and gives the opening. What was stored is left alone until the next change replaces it.
+- Two tabs each go on with their own garden, and the one that changed last is kept. A breeze that's
+  moving sand counts as changing it. A tab that has only been looked at overwrites nothing.
 
 ## The rules
 
