@@ -1,6 +1,6 @@
 // A little straw fence, and the calm behind it. The wind always blows toward greater x.
 import ./edge { Edge }
-import ./grid { Point, distance, inside_rim }
+import ./grid { Point, distance, inside_rim, is_on_sand }
 import ./stone { Stone }
 
 pub const shortest_fence = 16.0
@@ -23,6 +23,12 @@ pub fn Fence.between(start: Point, end: Point) -> Fence {
   from = inside_rim(start, 2.0)
   run = inside_rim(end, 2.0) - from
   Fence { from, to: from + run.normalize_or_zero() * min(run.length(), longest_fence) }
+}
+
+// Whether a hand could have drawn this fence. The longest may be a hair over, from rounding.
+pub fn Fence.could_be_planted(self) -> Bool {
+  [@from, @to].all(end => end.is_finite() and is_on_sand(end))
+    and shortest_fence <= @length() <= longest_fence + 0.001
 }
 
 pub fn Fence.length(self) -> F64 { distance(@from, @to) }

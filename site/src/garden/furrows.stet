@@ -40,6 +40,24 @@ pub fn Furrows.new() -> Furrows {
   Furrows { squares: List.filled(columns * height / square_side, List<Mark>()) }
 }
 
+// This is none if a rake couldn't have left one of the marks.
+pub fn Furrows.of(marks: [Mark]) -> Furrows? {
+  var furrows = Furrows()
+  for mark in marks {
+    if not mark.could_be_left() { return none }
+    furrows.add(mark)
+  }
+
+  furrows
+}
+
+fn Mark.could_be_left(self) -> Bool {
+  u32.of(@stroke) is not none
+    and @pose.center.is_finite()
+    and @pose.facing.length() < 1.001
+    and @teeth.all(tooth => 0 <= tooth < @head.teeth)
+}
+
 pub fn Furrows.marks(self) -> List<Mark> { @squares.flat_map(square => square) }
 
 // Every other mark that a stroke has left in sight of a place.

@@ -4,14 +4,14 @@ import ./bedding
 import ./breeze { is_sheltered }
 import ./edge { Edge }
 import ./fence { Fence, shortest_fence }
-import ./furrows { Furrows }
+import ./furrows { Furrows, Mark }
 import ./grid { Area, Point, cell_count, height, whole_tray, width }
 import ./patches { Patches }
 import ./plow { lift_out, plow }
 import ./rake { Head, Pose, Rake, touches_no_stone }
 import ./slump { is_settled, slump, starts_no_slide }
 import ./stone { Stone }
-import ./tray { Tray }
+import ./tray { Grains, Tray }
 import ./trowel
 
 pub const most_stones = 9
@@ -48,6 +48,35 @@ pub type Garden {
 
 pub fn Garden.new() -> Garden {
   Garden { tray: Tray(), furrows: Furrows(), restless: Patches(), changed: Patches() }
+}
+
+// A garden with just these things in it, or none if they break any of its rules.
+pub fn Garden.of(grains: [Grains], stones: [Stone], fences: [Fence], marks: [Mark]) -> Garden? {
+  // Nothing is patched up.
+  claim if result is some(garden) {
+    garden.tray.grains[..] == grains
+      and identical(garden.tray.stones[..], stones)
+      and identical(garden.fences[..], fences)
+  }
+
+  if stones.size > most_stones or fences.size > most_fences { return none }
+  if not bedding.could_be_set(stones) or not fences.all(fence => fence.could_be_planted()) {
+    return none
+  }
+
+  if fences.any(fence => stones.any(stone => fence.touches(stone))) { return none }
+  var garden = Garden {
+    tray: try Tray.of(grains, stones),
+    furrows: try Furrows.of(marks),
+    fences,
+    strokes_made: marks.map(mark => mark.stroke).max() else 0,
+    restless: Patches(),
+    changed: Patches(),
+  }
+
+  // Some of the sand may have been sliding.
+  garden.disturb(whole_tray)
+  garden
 }
 
 // The margin takes in the neighbors of the cells that changed, whose slopes have changed too.

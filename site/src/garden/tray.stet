@@ -1,5 +1,5 @@
-// The sand and the stones. Other files can read a tray, but can change it only by the three methods
-// here, so the rules on its type hold whatever the rake, the wind or the page may do.
+// The sand and the stones. Other files can read a tray, but can make or change one only by the
+// methods here, so the rules on its type hold whatever the rake, the wind or the page may do.
 import ./grid { Area, Cell, cell_at, cell_count }
 import ./stone { Stone }
 
@@ -42,6 +42,25 @@ pub fn Tray.new() -> Tray {
     stones: [],
     is_covered: List.filled(cell_count, false),
   }
+}
+
+// A tray with just this sand and these stones, or none if they break its rules.
+pub fn Tray.of(grains: [Grains], stones: [Stone]) -> Tray? {
+  spec is_lawful = grains.size == cell_count
+    and grains.sum() == grain_total
+    and every cell in 0..cell_count {
+      if is_under(stones, cell) { grains[cell] == 0 }
+    }
+  claim (result is not none) == is_lawful
+  claim if result is some(tray) { tray.grains[..] == grains and identical(tray.stones[..], stones) }
+
+  if grains.size != cell_count or grains.sum(count => Int(count)) != grain_total { return none }
+  is_covered = cover_of(stones)
+  for cell in 0..cell_count {
+    if is_covered[cell] and grains[cell] != 0 { return none }
+  }
+
+  Tray { grains, stones, is_covered }
 }
 
 // Whether sand can lie in this cell.

@@ -1,0 +1,158 @@
+import ./garden/grid { cell_at, point }
+import ./garden/rake { Pose }
+import ./garden/slump { slump }
+import ./opening { opening_play }
+import ./play { Play }
+import ./rows { come_to_rest, drag, rake_row, rub, runs_true }
+import ./tools { Kit, StoneSize, Tool }
+
+pub fn pack(parts: [Part]) -> List<u8> {
+  var packer = Packer()
+  for part in parts { packer.add(part) }
+  packer.finish()
+}
+
+fn brought_back(garden: Garden) -> Garden {
+  kept = unpack(pack(parts_of(garden, 20.0))) else panic("the garden was refused")
+  expect kept.hour == 20.0
+  expect kept.garden.tray == garden.tray and kept.garden.fences == garden.fences
+  expect kept.garden.furrows == garden.furrows
+  kept.garden
+}
+
+// There's a large stone at (400, 420), a fence, and a row at 200.
+fn small_garden() -> Garden {
+  var play = Play(Garden(), 0)
+  at = point(400.0, 420.0)
+  drag(edit play, Kit { tool: :stone, stone_size: :large }, at, at)
+  drag(edit play, Kit { tool: :fence }, point(100.0, 350.0), point(100.0, 450.0))
+  rake_row(edit play, 200.0)
+  play.garden
+}
+
+test "a garden comes back with every grain where it was, and stays so, and its furrows guide" {
+  garden = small_garden()
+  var play = Play(brought_back(garden), 0)
+  come_to_rest(edit play)
+  expect play.garden.tray == garden.tray and play.garden.tray.grains.sum() == 86_507_520
+  expect runs_true(play, 250.0)
+}
+
+test "a stroke that's made after a garden comes back is newer than all that were kept" {
+  var play = Play(Garden(), 0)
+  for y in [200.0, 240.0] { rake_row(edit play, y) }
+  for y in [236.0, 260.0] { rub(edit play, y) }
+  var garden = brought_back(play.garden)
+  expect runs_true(Play(garden, 0), 240.0) and garden.number_a_stroke() == 3
+}
+
+test "sand that was still sliding when it was kept comes to rest" {
+  var garden = brought_back(opening_play(0).garden)
+  var before = copy garden.tray
+  expect slump(edit before, grid.whole_tray)
+  garden.settle_fully()
+  var after = copy garden.tray
+  expect not slump(edit after, grid.whole_tray)
+}
+
+// The places go a little beyond the rim on every side.
+data Drag { tool: Tool, size: StoneSize, from: (u8, u8), to: (u8, u8) }
+
+test "whatever the tools make comes back just as it was" (drags: [Drag; 6]) {
+  set_time_limit(2m)
+  var play = Play(Garden(), 0)
+  for it in drags {
+    kit = Kit { tool: it.tool, stone_size: it.size }
+    ends = [it.from, it.to].map(((x, y)) => point(3.1 * F64(x) - 9.0, 2.1 * F64(y) - 9.0))
+    play.press(kit, ends[0])
+    play.move_to(kit, ends[1])
+    _ = play.release()
+  }
+
+  _ = brought_back(play.garden)
+}
+
+test "a full tray comes back, with nine stones at the rim and the six longest fences" {
+  set_time_limit(2m)
+  var play = Play(Garden(), 0)
+  for i in 0..9 {
+    at = point(767.0 * F64(i % 5) / 4.0, 511.0 * F64(i / 5))
+    drag(edit play, Kit { tool: :stone, stone_size: :large }, at, at)
+  }
+
+  for i in 0..6 {
+    y = 140.0 + 41.3 * F64(i)
+    drag(edit play, Kit { tool: :fence }, point(-5.0, y), point(700.0, y + 17.0))
+  }
+
+  play.call_gardener(3)
+  while play.is_watching() { _ = play.advance(1.0) }
+  expect play.garden.tray.stones.size == 9 and play.garden.fences.size == 6
+  _ = brought_back(play.garden)
+}
+
+test "bytes that are cut short, added to or changed anywhere aren't read" (place: u32, flip: u8) {
+  set_time_limit(2m)
+  var packed = pack(parts_of(Garden(), 12.0))
+  at = Int(place) % packed.size
+  expect unpack(packed[..at]) is none and unpack(packed[..packed.size - 1 - at]) is none
+  expect unpack(packed + [flip]) is none
+  packed[at] ^= max(flip, 1)
+  expect unpack(packed) is none
+}
+
+// These are ways to break a rule that leave the checksum right.
+pub type Flaw =
+  | extra_grain
+  | lost_grain
+  | grain_under_stone
+  | extra_cell
+  | stone_at_rim
+  | stone_nowhere
+  | stone_on_stone
+  | fence_through_stone
+  | seven_fences
+  | fence_too_short
+  | fence_too_long
+  | fence_off_sand
+  | mark_nowhere
+  | second_setting
+
+// The garden has to have its first stone at (400, 420), and a fence.
+pub fn spoiled(garden: Garden, flaw: Flaw?) -> List<u8> {
+  var grains = copy garden.tray.grains, stones = copy garden.tray.stones
+  var fences = copy garden.fences, rest: List<Part> = [:marks(garden.furrows.marks())]
+  match flaw {
+    none => {}
+    some(:extra_grain) => grains[0] += 1
+    some(:lost_grain) => grains[0] -= 1
+    some(:grain_under_stone) => {
+      grains[0] -= 1
+      grains[cell_at(400, 420)] += 1
+    }
+    some(:extra_cell) => grains.push(0)
+    some(:stone_at_rim) => stones[0].center = point(-100.0, 420.0)
+    some(:stone_nowhere) => stones[0].center.x = F64.nan()
+    some(:stone_on_stone) => stones.push(copy stones[0])
+    some(:fence_through_stone) =>
+      fences[0] = Fence.between(point(300.0, 420.0), point(500.0, 420.0))
+    some(:seven_fences) => fences = List.filled(7, copy fences[0])
+    some(:fence_too_short) => fences[0].to = fences[0].from + point(0.0, 15.0)
+    some(:fence_too_long) => fences[0].to = fences[0].from - point(0.0, 241.0)
+    some(:fence_off_sand) => fences[0].to.x = -1.0
+    some(:mark_nowhere) => {
+      pose = Pose { center: point(F64.nan(), 0.0), facing: point(1.0, 0.0) }
+      rest.push(:marks([Mark { stroke: 1, head: :medium, pose, teeth: [0] }]))
+    }
+    some(:second_setting) => rest.push(:setting(stones, fences, 12.0))
+  }
+
+  pack([Part.setting(stones, fences, 20.0), :sand(grains)] + rest)
+}
+
+test "a garden that breaks a rule isn't read, even if its checksum is right" {
+  set_time_limit(2m)
+  garden = small_garden()
+  expect unpack(spoiled(garden, none)) is not none
+  expect Flaw.all.filter(flaw => unpack(spoiled(garden, flaw)) is not none) == []
+}
