@@ -10,6 +10,7 @@ import ./garden/patterns
 import ./garden/slump { is_settled }
 import ./garden/stone { Stone }
 import ./garden/stroke { Stroke }
+import ./ledger { Edition }
 import ./tools { Kit }
 
 // A hand that has moved less than this since it pressed has only clicked.
@@ -42,6 +43,8 @@ pub type Play {
   pub readonly course: Point = point(1.0, 0.0),
   pub readonly gesture: Gesture = :idle,
   pub readonly breeze_seconds: F64 = 0.0,
+  // How many changes the person has finished. Undoing one is another.
+  changes: Int = 0,
   // The garden as it was when the gesture began.
   before: Garden? = none,
   history: undo.History<Garden> = undo.History<Garden>.new(max_steps: undo_steps),
@@ -134,7 +137,9 @@ pub fn Play.release(edit self) -> Refusal? {
 
 // A step that changed nothing would push out an older one, and throw away what could be redone.
 fn Play.record_step(edit self, take before: Garden) {
-  if before.fences != @garden.fences or before.tray != @garden.tray { @history.record(before) }
+  if before.fences == @garden.fences and before.tray == @garden.tray { return }
+  @history.record(before)
+  @changes += 1
 }
 
 fn Play.finish(edit self, take gesture: Gesture) -> Outcome {
@@ -198,6 +203,27 @@ pub fn Play.can_undo(self) -> Bool {
 
 pub fn Play.can_redo(self) -> Bool { @history.can_redo() and @before is none }
 
+// The garden without the gesture that's half done, if there is one.
+pub fn Play.finished_garden(self) -> read Garden {
+  if @before is some(before) { before } else { @garden }
+}
+
+pub fn Play.edition(self) -> Edition {
+  garden = @finished_garden()
+  Edition { changes: @changes, gusts: garden.gusts, slides: garden.slides }
+}
+
+// Whether leaving now would lose something that the person has begun.
+pub fn Play.is_midway(self) -> Bool {
+  match @gesture {
+    :idle | :gripping(_, _) => false
+    :raking(stroke) => stroke.has_dug
+    :fencing(from, to) => from != to
+    :carrying(_, _) | :smoothing(_) => true
+    :watching(_) => @before is not none
+  }
+}
+
 // Whether the person has made anything, or is making it. What's been undone counts too.
 pub fn Play.has_work(self) -> Bool {
   @history.can_undo() or @history.can_redo() or @before is not none
@@ -210,11 +236,15 @@ pub fn Play.undo(edit self) {
     @show(before)
   } else if @history.undo(edit @garden) {
     @garden.mark_all_changed()
+    @changes += 1
   }
 }
 
 pub fn Play.redo(edit self) {
-  if @can_redo() and @history.redo(edit @garden) { @garden.mark_all_changed() }
+  if @can_redo() and @history.redo(edit @garden) {
+    @garden.mark_all_changed()
+    @changes += 1
+  }
 }
 
 pub fn Play.withdraw_hand(edit self) {

@@ -262,3 +262,51 @@ test "a click on a fence pulls up that fence, and not a newer one beside it" {
   expect drag(edit play, fencer, point(100.0, 140.0), point(100.0, 140.0)) is none
   expect play.garden.fences.map(fence => fence.from.x) == [108.0]
 }
+
+test "the garden that's to be kept never changes without its edition changing" (steps: [Step; 12]) {
+  set_time_limit(2m)
+  var play = Play(Garden(), 0), kit = Kit {}
+  for step in steps {
+    before = copy play
+    take_step(edit play, edit kit, step)
+    _ = play.advance(0.05)
+    if play.edition() != before.edition() { continue }
+    expect play.finished_garden().tray == before.finished_garden().tray
+    expect play.finished_garden().fences == before.finished_garden().fences
+  }
+}
+
+test "a stone that's being carried is kept where it stood, whatever the breeze does meanwhile" {
+  var play = with_two_stones()
+  (tray, edition) = (copy play.garden.tray, play.edition())
+  play.press(mason, point(200.0, 200.0))
+  expect not play.is_midway()
+  play.move_to(mason, point(380.0, 200.0))
+  play.blow(2.0)
+  expect play.is_midway() and centers(play).size == 1
+  expect play.finished_garden().tray == tray and play.edition() == edition
+
+  // A refusal isn't a change.
+  expect play.release() == :stone_in_the_way
+  expect play.edition() == edition and not play.is_midway()
+}
+
+test "undo, redo, smoothing, clearing and the gardener's work are each a change" {
+  var play = with_two_stones(), counts = List<Int>()
+  expect drag(edit play, Kit {}, point(100.0, 400.0), point(300.0, 400.0)) is none
+  var kit = Kit {}
+  for step in [Step.undo, :redo, :redo, :level, :blow, :tend, :interrupt] {
+    take_step(edit play, edit kit, step)
+    _ = play.advance(0.5)
+    counts.push(play.edition().changes)
+  }
+
+  for _ in 0..2 { play.start_over(false) }
+  expect counts == [4, 5, 5, 6, 6, 6, 7] and play.edition().changes == 8
+}
+
+test "a breeze over level sand changes nothing that needs keeping" {
+  var play = Play(Garden(), 0)
+  play.blow(3.0)
+  expect play.edition() == Edition {}
+}

@@ -32,6 +32,9 @@ pub type Garden {
   // The column that the breeze will reach next. Gust after gust crosses the tray.
   gust: Int = 0,
   strokes_made: Int = 0,
+  // How many times the breeze has moved sand, and how many times sand has slid.
+  pub readonly gusts: Int = 0,
+  pub readonly slides: Int = 0,
   // Where the sand may be too steep, and where it has changed since `drain_changes` was last
   // called.
   restless: Patches,
@@ -96,7 +99,9 @@ pub fn Garden.settle(edit self) {
   claim if is_settled(old @tray) { identical(@tray, old @tray) }
 
   for area in @restless.drain() {
-    if slump(edit @tray, area) { @disturb(area) }
+    if not slump(edit @tray, area) { continue }
+    @disturb(area)
+    @slides += 1
   }
 }
 
@@ -206,7 +211,7 @@ pub fn Garden.blow(edit self, columns: Int) {
 
   for _ in 0..columns {
     // A gust sets nothing sliding, so its sand only has to be redrawn.
-    breeze.blow(edit @tray, edit @changed, @fences, @gust)
+    if breeze.blow(edit @tray, edit @changed, @fences, @gust) { @gusts += 1 }
     @gust = (@gust + 1) % width
   }
 }

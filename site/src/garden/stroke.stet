@@ -45,7 +45,7 @@ pub type Stroke {
   held: Lane? = none,
   // This is none until the hand has shown which way it's going.
   pub readonly rake: Rake? = none,
-  has_dug: Bool = false,
+  pub readonly has_dug: Bool = false,
   pub readonly is_stuck: Bool = false,
   // A rake can be pushed as well as pulled.
   is_pushed: Bool = false,
