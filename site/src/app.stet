@@ -3,6 +3,7 @@ import widgets/tooltips
 import ./controls
 import ./garden/tray { grain_total }
 import ./help { Help }
+import ./keeper
 import ./keys
 import ./stage { Stage }
 import ./state
@@ -17,6 +18,10 @@ live caption = match state.play.guide() {
 }
 
 view Page() {
+  if state.is_open { <Room/> }
+}
+
+view Room() {
   <div class="room dark" on.keydown={keys.run_shortcut(event)}>
     <header><h1>"A Rake for " <em>"Quiet Sand"</em></h1></header>
     <main>

@@ -241,27 +241,31 @@ test "a stroke, and clearing the tray, can be undone and redone" {
   }
 }
 
-test "the browser asks before a reload throws a raked garden away" {
+test "the browser asks before a reload throws a half-raked stroke away" {
   set_time_limit(2m)
   visitor = arrive_at_opening()
-  visitor.drag([(100.0, 60.0), (220.0, 60.0)])
+  visitor.press_at(100.0, 60.0)
+  visitor.move_to(220.0, 60.0)
   visitor.tab.reload()
   expect visitor.tab.browser_messages() == ["Leave site?"]
 }
 
-test "the browser asks before leaving exactly when there's work to lose, even if it's undone" {
+test "the browser asks before leaving exactly when a change isn't kept, even if it's an undo" {
   set_time_limit(5m)
-  (tool, length, afterward, asks) = each(
-    ("Rake", 0.0, "Breeze", false),
-    ("Stone", 0.0, "Rake", true),
-    ("Fence", 80.0, "Rake", true),
-    ("Trowel", 80.0, "Undo", true),
+  (tool, length, afterward, is_full, asks) = each(
+    ("Rake", 0.0, "Breeze", true, false),
+    ("Stone", 0.0, "Rake", true, true),
+    ("Fence", 80.0, "Rake", true, true),
+    ("Trowel", 80.0, "Undo", true, true),
+    ("Trowel", 80.0, "Undo", false, false),
   )
 
   visitor = arrive_at_opening()
+  visitor.tab.set_storage_full(is_full)
   visitor.tab.click(tool)
   visitor.drag([(400.0, 440.0), (400.0 + length, 440.0)])
   visitor.tab.click(afterward)
+  wait(2s)
   visitor.tab.reload()
   expect visitor.tab.browser_messages().has("Leave site?") == asks
 }

@@ -224,11 +224,6 @@ pub fn Play.is_midway(self) -> Bool {
   }
 }
 
-// Whether the person has made anything, or is making it. What's been undone counts too.
-pub fn Play.has_work(self) -> Bool {
-  @history.can_undo() or @history.can_redo() or @before is not none
-}
-
 // In the middle of a gesture, this takes back just that gesture.
 pub fn Play.undo(edit self) {
   if @before.take() is some(before) {

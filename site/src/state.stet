@@ -1,16 +1,21 @@
 // What the page knows, and the ways to change it.
-import router
 import widgets/toasts
-import ./garden/garden { Refusal, most_fences, most_stones }
+import ./garden/garden { Garden, Refusal, most_fences, most_stones }
 import ./garden/grid { Area, Point }
 import ./garden/rake { Head }
+import ./keepsake { Keepsake }
+import ./ledger { Edition }
 import ./opening { opening_play }
 import ./picture/light { Hour }
+import ./play { Play }
 import ./tools { Kit, StoneSize, Tool }
 
 pub type Input = pointer(id: Int) | keys
 
-pub var play = opening_play(u16.wrap(Random.below(65536)))
+// Nothing is shown until it's known whether a garden has been kept.
+pub var is_open = false
+
+pub var play = Play(Garden(), 0)
 pub var kit = Kit {}
 pub var hour: Hour = 17.5
 pub var is_breezy = false
@@ -18,6 +23,23 @@ pub var shows_help = false
 
 // What last pressed or moved the hand. While it's pressing, nothing else moves the hand.
 pub var holder: Input = :keys
+
+var light_changes = 0
+
+pub live edition = Edition { ..@play.edition(), changes: @play.edition().changes + @light_changes }
+
+pub fn open_afresh() {
+  @play = opening_play(first_seed())
+  @is_open = true
+}
+
+pub fn open_with(keepsake: Keepsake) {
+  @play = Play(keepsake.garden, first_seed())
+  @hour = keepsake.hour
+  @is_open = true
+}
+
+fn first_seed() -> u16 { u16.wrap(Random.below(65536)) }
 
 pub fn choose_tool(tool: Tool) {
   if @play.is_pressing() { @play.interrupt() }
@@ -30,7 +52,10 @@ pub fn choose_head(head: Head) { @kit.head = head }
 
 pub fn set_guided(is_guided: Bool) { @kit.is_guided = is_guided }
 
-pub fn set_hour(hour: Hour) { @hour = hour }
+pub fn set_hour(hour: Hour) {
+  if hour != @hour { @light_changes += 1 }
+  @hour = hour
+}
 
 pub fn set_breezy(is_breezy: Bool) { @is_breezy = is_breezy }
 
@@ -90,12 +115,6 @@ pub fn toggle_gardener() {
 pub fn advance(seconds: F64) -> List<Area> {
   if @is_breezy { @play.blow(seconds) }
   @play.advance(seconds)
-}
-
-task ask_before_losing_work {
-  run while @play.has_work()
-
-  await router.ask_before_leaving("Leave your garden? It isn't kept.")
 }
 
 // A button that's let go in another window is never reported.

@@ -17,6 +17,12 @@ pub fn arrive_at_opening() -> Visitor {
   Visitor { tab, pixels_per_cell: tab.bounding_box(css("canvas")).width / 812.0 }
 }
 
+pub fn Visitor.reload(self) {
+  @tab.reload()
+  @tab.set_frame_rate(10)
+  wait(200ms)
+}
+
 // The sand begins inside a frame that's 22 cells wide.
 pub fn Visitor.pixel(self, cells: F64) -> F64 { (cells + 22.5) * @pixels_per_cell }
 

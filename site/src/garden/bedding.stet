@@ -40,7 +40,9 @@ pub spec fn are_apart(stones: [Stone]) -> Bool {
 
 // Whether these stones could have been set where they are, one after another.
 pub fn could_be_set(stones: [Stone]) -> Bool {
-  claim if result { are_apart(stones) and every stone in stones { is_clear_of_rim(stone) } }
+  claim if result {
+    are_apart(stones) and every stone in stones { is_clear_of_rim(stone) }
+  }
 
   for index, stone in stones {
     if not stone.center.is_finite() or fitted(stone, stone.center) != stone { return false }

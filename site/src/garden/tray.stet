@@ -51,8 +51,11 @@ pub fn Tray.of(grains: [Grains], stones: [Stone]) -> Tray? {
     and every cell in 0..cell_count {
       if is_under(stones, cell) { grains[cell] == 0 }
     }
+
   claim (result is not none) == is_lawful
-  claim if result is some(tray) { tray.grains[..] == grains and identical(tray.stones[..], stones) }
+  claim if result is some(tray) {
+    tray.grains[..] == grains and identical(tray.stones[..], stones)
+  }
 
   if grains.size != cell_count or grains.sum(count => Int(count)) != grain_total { return none }
   is_covered = cover_of(stones)

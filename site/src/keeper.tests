@@ -1,0 +1,137 @@
+import test_tabs { css, wait }
+import ./garden/garden { Garden }
+import ./visitor { Visitor, arrive, arrive_at_opening }
+
+with test_tabs
+
+fn stored(visitor: Visitor) -> List<u8> {
+  (visitor.tab.stored_file("garden") else panic("nothing is kept")).body
+}
+
+fn kept(visitor: Visitor) -> Keepsake { unpack(stored(visitor)) else panic("it can't be read") }
+
+fn rake_row(visitor: Visitor, y: F64) { visitor.drag([(100.0, y), (670.0, y)]) }
+
+fn rows_seen(visitor: Visitor) -> List<F64> {
+  [100.0, 200.0, 300.0].filter(y => visitor.sees_furrow(250.0, y))
+}
+
+fn contents(visitor: Visitor) -> Text { visitor.tab.name_of(css("canvas")) }
+
+// There's a large stone at (400, 420), a fence, and a row at 200, at dusk.
+fn garden_at_dusk() -> Visitor {
+  visitor = arrive()
+  for button in ["Stone", "Large"] { visitor.tab.click(button) }
+  visitor.drag([(400.0, 420.0)])
+  visitor.tab.click("Fence")
+  visitor.drag([(100.0, 350.0), (100.0, 450.0)])
+  visitor.tab.click("Rake")
+  rake_row(visitor, 200.0)
+  visitor.tab.type("Light", "20")
+  wait(5s)
+  visitor
+}
+
+// These are on the stone and its shadow, the fence, and the row.
+fn glance(visitor: Visitor) -> List<Int> {
+  List.filled_by(36, i => {
+    (x, y) = [(360.0, 410.0), (94.0, 400.0), (300.0, 190.0)][i / 12]
+    visitor.brightness(x + F64(i % 12) * [11.0, 1.0, 1.0][i / 12], y + F64(i % 12))
+  })
+}
+
+test "a reload shows the garden as it was left, with nothing to undo, and its furrows guide" {
+  set_time_limit(3m)
+  visitor = garden_at_dusk()
+  (tab, look, left) = (visitor.tab, glance(visitor), kept(visitor).garden)
+  visitor.reload()
+  wait(1s)
+  expect tab.browser_messages() == [] and glance(visitor) == look
+  expect contents(visitor) == "A tray of sand, with 1 stone and 1 fence"
+  expect tab.texts(css("output")) == ["Dusk"]
+    and tab.is_disabled("Undo")
+    and tab.is_disabled("Redo")
+
+  // Moving the light has the page write out the sand that it now holds.
+  tab.type("Light", "17.5")
+  wait(2s)
+  again = kept(visitor)
+  expect again.hour == 17.5
+    and again.garden.tray == left.tray
+    and again.garden.fences == left.fences
+  expect again.garden.tray.grains.sum() == 86_507_520
+  visitor.expect_true_row(250.0)
+}
+
+test "an undo is kept, and a stone that's being carried is back where it stood" {
+  set_time_limit(3m)
+  visitor = arrive()
+  tab = visitor.tab
+  tab.click("Stone")
+  visitor.drag([(400.0, 420.0)])
+  tab.click("Rake")
+  for y in [100.0, 200.0] { rake_row(visitor, y) }
+  tab.click("Undo")
+  wait(2s)
+  for button in ["Stone", "Sound", "Breeze"] { tab.click(button) }
+  visitor.press_at(400.0, 420.0)
+  visitor.move_to(600.0, 420.0)
+  wait(15s)
+  visitor.reload()
+  expect rows_seen(visitor) == [100.0] and visitor.sees_smooth_sand(250.0, 200.0)
+  expect visitor.brightness(400.0, 420.0) < 160 and visitor.sees_smooth_sand(600.0, 420.0)
+  expect not tab.is_checked("Breeze") and not tab.is_checked("Sound")
+}
+
+test "redo, smoothing, the gardener's work and clearing are each kept within two seconds" {
+  set_time_limit(3m)
+  visitor = arrive()
+  tab = visitor.tab
+  rake_row(visitor, 100.0)
+  tab.click("Trowel")
+  for (buttons, is_level) in [
+    ("Undo", true),
+    ("Redo", false),
+    ("Smooth the whole tray", true),
+    ("Rake it for me,Stop raking", false),
+    ("Clear the tray", true),
+  ] {
+    for button in buttons.split(',') {
+      tab.click(button)
+      wait(2s)
+    }
+
+    expect (kept(visitor).garden.tray == Garden().tray) == is_level
+  }
+}
+
+test "the breeze's work is kept at least every ten seconds, and never makes the browser ask" {
+  set_time_limit(3m)
+  visitor = arrive()
+  rake_row(visitor, 100.0)
+  wait(2s)
+  var last = stored(visitor)
+  visitor.tab.click("Breeze")
+  for _ in 0..2 {
+    wait(10s)
+    expect stored(visitor) != last
+    last = stored(visitor)
+  }
+
+  visitor.reload()
+  expect visitor.tab.browser_messages() == []
+
+  // Nothing weathers now, and a tab that's only looked at writes nothing.
+  wait(11s)
+  expect stored(visitor) == last
+}
+
+test "someone who has only looked at the opening gets it again, and is told nothing" {
+  set_time_limit(2m)
+  visitor = arrive_at_opening()
+  wait(11s)
+  expect visitor.tab.stored_file("garden") is none
+  visitor.reload()
+  expect contents(visitor) == "A tray of sand, with 3 stones and 1 fence"
+  expect not visitor.tab.has_text(css("body"), "kept garden")
+}
