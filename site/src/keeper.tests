@@ -1,5 +1,6 @@
 import test_tabs { css, wait }
 import ./garden/garden { Garden }
+import ./spoiling { spoiled }
 import ./visitor { Visitor, arrive, arrive_at_opening }
 
 with test_tabs
@@ -134,4 +135,131 @@ test "someone who has only looked at the opening gets it again, and is told noth
   visitor.reload()
   expect contents(visitor) == "A tray of sand, with 3 stones and 1 fence"
   expect not visitor.tab.has_text(css("body"), "kept garden")
+}
+
+const unreadable = "Your kept garden couldn't be read, so here's a new one."
+const not_kept = "This browser can't keep your garden just now. Save a picture if you like it."
+
+test "a kept garden that's spoiled gives the opening, and the page says so and can be raked" {
+  set_time_limit(5m)
+  visitor = garden_at_dusk()
+  (whole, garden) = (stored(visitor), kept(visitor).garden)
+  for packed in [
+    whole[..whole.size / 2].list(),
+    spoiled(garden, :extra_grain),
+    spoiled(garden, :grain_under_stone),
+  ] {
+    visitor.tab.store_file("garden", packed)
+    visitor.reload()
+    expect visitor.tab.is_visible(unreadable) and visitor.tab.texts(css("output")) == ["Afternoon"]
+    expect contents(visitor) == "A tray of sand, with 3 stones and 1 fence"
+    wait(4s)
+    expect stored(visitor) == packed
+
+    visitor.drag([(100.0, 27.0), (300.0, 27.0)])
+    wait(2s)
+    expect visitor.sees_furrow(200.0, 37.0) and kept(visitor).garden.tray.stones.size == 3
+  }
+}
+
+test "with storage full, the page says so once and the browser asks, and the old garden stays" {
+  set_time_limit(3m)
+  visitor = arrive()
+  rake_row(visitor, 100.0)
+  wait(2s)
+  visitor.tab.set_storage_full(true)
+  for y in [200.0, 300.0] {
+    rake_row(visitor, y)
+    wait(2s)
+    expect visitor.tab.screen().split_text(not_kept).list().size == 2
+  }
+
+  expect rows_seen(visitor) == [100.0, 200.0, 300.0]
+  visitor.reload()
+  expect visitor.tab.browser_messages() == ["Leave site?"] and rows_seen(visitor) == [100.0]
+}
+
+test "once there's room again, the next change keeps the whole garden" {
+  set_time_limit(3m)
+  visitor = arrive()
+  visitor.tab.set_storage_full(true)
+  rake_row(visitor, 100.0)
+  wait(2s)
+  visitor.tab.set_storage_full(false)
+  rake_row(visitor, 200.0)
+  wait(2s)
+  visitor.reload()
+  expect visitor.tab.browser_messages() == [] and rows_seen(visitor) == [100.0, 200.0]
+}
+
+test "two tabs each go on with their own garden, and the one that changed last is kept" {
+  set_time_limit(3m)
+  first = arrive()
+  wait(2s)
+  second = arrive_at_opening()
+  rake_row(first, 100.0)
+  wait(2s)
+  rake_row(second, 300.0)
+  wait(2s)
+  expect rows_seen(first) == [100.0] and rows_seen(second) == [300.0]
+  second.tab.close()
+  first.tab.close()
+  third = arrive_at_opening()
+  wait(200ms)
+  expect rows_seen(third) == [300.0]
+}
+
+test "if two tabs finish a stroke at about the same moment, one's garden is kept whole" {
+  set_time_limit(3m)
+
+  // After a tenth of a second, the first one's sand is still sliding.
+  gap = each(0ms, 100ms)
+  first = arrive()
+  wait(2s)
+  second = arrive_at_opening()
+  for (visitor, y) in [(first, 100.0), (second, 300.0)] {
+    visitor.press_at(100.0, y)
+    visitor.move_to(670.0, y)
+  }
+
+  first.tab.pointer_up()
+  wait(gap)
+  second.tab.pointer_up()
+  wait(4s)
+  first.reload()
+  expect rows_seen(first) == [300.0] or (gap == 0ms and rows_seen(first) == [100.0])
+}
+
+test "weathering that's waiting in one tab doesn't overwrite a later change in another" {
+  set_time_limit(3m)
+  first = arrive()
+  rake_row(first, 100.0)
+  wait(6s)
+  second = arrive_at_opening()
+
+  // The first gust is kept at once, and the ones after it have to wait.
+  before = stored(first)
+  first.tab.click("Breeze")
+  wait(700ms)
+  first.tab.hide()
+  expect stored(first) != before
+  second.tab.click("Clear the tray")
+  wait(11s)
+  expect kept(second).garden.tray == Garden().tray
+}
+
+test "a tab that's looked at, and refuses a stone, overwrites nothing" {
+  set_time_limit(3m)
+  first = garden_at_dusk()
+  second = arrive_at_opening()
+  rake_row(first, 100.0)
+  wait(4s)
+  last = stored(first)
+  second.tab.click("Stone")
+  second.drag([(400.0, 360.0)])
+  expect second.tab.is_visible("That's too close to a stone.")
+  second.tab.hide()
+  wait(11s)
+  second.tab.close()
+  expect stored(first) == last
 }
