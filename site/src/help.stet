@@ -11,8 +11,13 @@ pub view Help() {
       "and a row of dots shows which that is. To get free, pull clearly away."
     </p>
     <p>
-      "The breeze wears the pattern down in a minute or so, except behind a fence. "
-      "Nothing is kept when you leave, so save a picture of any garden that you like."
+      "Furrows that you can see guide the rake from either side, so if a stroke slips, "
+      "rub it out with the trowel and try again."
+    </p>
+    <p>"The breeze wears the pattern down in a minute or so, except behind a fence."</p>
+    <p>
+      "Your garden is kept in this browser as you go, and will be here at your next break. "
+      "It never leaves your device. With two tabs open, the one that changed last is kept."
     </p>
     <h3>"With the keyboard"</h3>
     <p>
