@@ -122,8 +122,34 @@ fn Side.lies_over(self, older: Side) -> Bool {
 }
 
 pub fn Mark.sides(self, tray: Tray) -> List<Side> {
+  // A furrow that can be seen has a side wherever its neighbor can't, whatever became of that.
+  claim every tooth in 0..@head.teeth {
+    every toward in [-1, 1] {
+      if @shows(tooth, tray) and not @shows(tooth + toward, tray) {
+        any side in result { identical(side, @side(tooth, toward)) }
+      }
+    }
+  }
+
+  // One that's gone has none.
+  claim every side in result { @has_furrow_at(side, tray) }
+
   var sides = List<Side>(), was_shown = false
   for tooth in 0..=@head.teeth {
+    invariant was_shown == @shows(tooth - 1, tray)
+    invariant every side in sides { @has_furrow_at(side, tray) }
+    invariant every done in 0..tooth {
+      if @shows(done, tray) and not @shows(done - 1, tray) {
+        any side in sides { identical(side, @side(done, -1)) }
+      }
+    }
+
+    invariant every done in 0..tooth - 1 {
+      if @shows(done, tray) and not @shows(done + 1, tray) {
+        any side in sides { identical(side, @side(done, 1)) }
+      }
+    }
+
     is_shown = @shows(tooth, tray)
     if is_shown and not was_shown { sides.push(@side(tooth, -1)) }
     if was_shown and not is_shown { sides.push(@side(tooth - 1, 1)) }
@@ -131,6 +157,12 @@ pub fn Mark.sides(self, tray: Tray) -> List<Side> {
   }
 
   sides
+}
+
+spec fn Mark.has_furrow_at(self, side: Side, tray: Tray) -> Bool {
+  any tooth in 0..@head.teeth {
+    @shows(tooth, tray) and identical(side.edge.at, @head.tooth_at(@pose, tooth))
+  }
 }
 
 // `toward` is 1 for the side that faces the next tooth, and -1 for the other.
@@ -144,7 +176,7 @@ fn Mark.side(self, tooth: Int, toward: Int) -> Side {
 }
 
 fn Mark.shows(self, tooth: Int, tray: Tray) -> Bool {
-  @teeth.has(tooth) and is_visible(@side(tooth, 1).edge, tray)
+  0 <= tooth < @head.teeth and @teeth.has(tooth) and is_visible(@side(tooth, 1).edge, tray)
 }
 
 // This looks in several places, since a stroke that ran close by may have squeezed the furrow.
