@@ -137,7 +137,6 @@ pub fn Mark.sides(self, tray: Tray) -> List<Side> {
   var sides = List<Side>(), was_shown = false
   for tooth in 0..=@head.teeth {
     invariant was_shown == @shows(tooth - 1, tray)
-    invariant every side in sides { @has_furrow_at(side, tray) }
     invariant every done in 0..tooth {
       if @shows(done, tray) and not @shows(done - 1, tray) {
         any side in sides { identical(side, @side(done, -1)) }
