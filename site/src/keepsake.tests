@@ -101,3 +101,23 @@ test "a garden that breaks a rule isn't read, even if its checksum is right" {
   expect unpack(spoiled(garden, none)) is not none
   expect Flaw.all.filter(flaw => unpack(spoiled(garden, flaw)) is not none) == []
 }
+
+test "damage that has been given a fresh checksum causes no panic, and loses no grain" (
+  place: u8,
+  is_in_marks: Bool,
+  byte: u8,
+) {
+  set_time_limit(2m)
+  var play = Play(Garden(), 0)
+  drag(edit play, Kit { tool: :fence }, point(100.0, 350.0), point(100.0, 450.0))
+  drag(edit play, Kit {}, point(100.0, 200.0), point(140.0, 200.0))
+  var packed = pack(parts_of(play.garden, 12.0))
+  packed.truncate(packed.size - 4)
+  packed[if is_in_marks { packed.size - 1 - place } else { Int(place % 90) }] = byte
+  packed.put_le32(crc.crc32(0, packed))
+
+  kept = unpack(packed) else return
+  play = Play(kept.garden, 0)
+  drag(edit play, Kit {}, point(90.0, 250.0), point(150.0, 250.0))
+  expect play.garden.tray.grains.sum() == 86_507_520
+}

@@ -189,6 +189,7 @@ fn is_visible(furrow: Edge, tray: Tray) -> Bool {
     and min(inner, outer) >= lowest_wall
 }
 
+// Whether there's a furrow's wall on the inner side of an edge, whatever is on the other.
 pub fn has_inner_wall(furrow: Edge, tray: Tray) -> Bool {
   tray.is_open(cell_nearest(furrow.at))
     and sand_at(furrow, -pitch / 2.0, tray) - sand_at(furrow, 0.0, tray) >= faintest
