@@ -56,15 +56,17 @@ Once it has met the rim or a fence, it follows a hand that moves along it (`gard
 - If the browser won't keep the garden, the page says so, and tries again at the next change. It doesn't
   say so again unless a try has worked in between. The garden that was kept before stays whole.
 - A kept garden that can't be read, or that breaks a rule of the tray, isn't shown or patched up. The page
-  says so, and gives the opening. What was stored is left alone until the next change replaces it.
+  says so, and gives the opening. It does the same if the browser won't let it look, or hasn't answered
+  in ten seconds. What was stored is left alone until the next change replaces it.
 - Two tabs each go on with their own garden, and the one that changed last is kept. A breeze that's
   moving sand counts as changing it. A tab that has only been looked at overwrites nothing.
 
 ## The rules
 
 **The tray always holds exactly the same number of grains, and no sand is under a stone.** Both are
-proved of every tray that the program can make, whichever tool changes it (`garden/tray.stet`). "Under
-a stone" means the cells that `Stone.covers` names. That those match its outline is only tested.
+proved of every tray that the program can make, whichever tool changes it and whatever the browser has
+stored (`garden/tray.stet`). "Under a stone" means the cells that `Stone.covers` names. That those match
+its outline is only tested.
 
 **The tray takes nine stones and six fences.** That's proved of every garden, as is that no stone
 crowds the rim, another stone or a fence (`garden/garden.stet`). It's proved that a stone or a fence is
@@ -102,6 +104,25 @@ distances is only tested, against slow searches of a stone's outline (`garden/la
 center, and so can be a little over the true distance. Also only tested: finding the lanes, that a
 crossing lane doesn't take the rake over, steering along a lane at each step, that there's no guide
 during a sweep, and that one is taken up after it.
+
+**A furrow that can be plainly seen guides the rake from either side, and one that's gone doesn't.** This
+is tested, on drawn rows and rings with slips and rubs, against what's read from the sand alone
+(`garden/reading.tests`). So is that a newer stroke guides where it lies over an older one. One step is
+proved: at each place where a stroke is remembered, a furrow that passes the test for being seen is put
+forward on each side where its neighbor doesn't pass, and no other furrow is (`Mark.sides`). That test,
+remembering the strokes and finding the ones near the rake are only tested.
+
+**A garden comes back just as it was kept, or not at all.** It's proved that a garden that's read has
+exactly the grains, stones and fences that were unpacked, and keeps the rules of the tray above
+(`Garden.of`). That packing and unpacking lose nothing, that the checksum notices damage, that the
+furrows come back, and that no garden that the tools make is refused are only tested (`keepsake.tests`).
+
+It's also proved, of the counts that decide when to keep, that a change of yours is always due, that it
+counts as kept only once the browser says so, that failures in a row are told once, and that nothing is
+due in a tab that hasn't been changed or blown on since another kept its garden (`ledger.stet`). The
+counting, the timing, asking before leaving and the browser's storage are only tested (`keeper.tests`).
+That keeping doesn't make a stroke stutter was measured by hand: on a tray that's scribbled all over, it
+takes about 60 ms, in pieces of under 10 ms.
 
 **The breeze leaves sheltered sand alone.** It's proved that the breeze changes no cell that a fence
 fully shelters, that it makes no slope too steep to stand, and that sand with no such slope doesn't move
@@ -146,9 +167,12 @@ It's all in site/src.
 |-|-|
 | `garden/` | The sand and everything that acts on it, with no page. Start at `tray`, `plow` and `stroke`. `detour` goes round stones |
 | `play`, `scene` | Gestures and undo, and what there is to draw, also with no page |
+| `keepsake`, `ledger` | A garden as bytes, and when to keep it, also with no page |
 | `picture/` | The light, and the drawing on the canvas |
-| `state`, `keys`, `sound` | The page's vars |
+| `state`, `keys`, `sound`, `keeper` | The page's vars. `keeper` reads and writes the browser's storage |
 | `app`, `stage`, `controls`, `help` | Its views |
 
 The page uses Stet's look, icons, dialog, toasts, tooltips, shortcuts and extra/undo. The four tools'
-icons are drawn by hand, so that they match one another and the things in the tray.
+icons are drawn by hand, so that they match one another and the things in the tray. The garden is kept
+as one file in `Storage`, and not in a `storage.slot` or `storage.records`, which would write it as JSON
+all at once, and make it the same in every tab. saved/ records that file's layout.
