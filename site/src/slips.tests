@@ -1,7 +1,9 @@
 // Strokes that slip over earlier ones, and are rubbed out again.
 import ./garden/garden { Garden }
+import ./garden/grid { point }
 import ./play { Play }
-import ./rows { rake_row, rub, runs_true, shaky_row }
+import ./rows { drag, rake_row, rub, runs_true, shaky_row }
+import ./tools { Kit }
 
 fn after(rows: [F64], rubs: [F64]) -> Play {
   var play = Play(Garden(), 0)
@@ -23,4 +25,12 @@ test "a slip that's left guides the rake, and rows that are all rubbed out don't
   expect runs_true(after([200.0, 240.0], []), 290.0)
   smoothed = after([200.0, 240.0], [180.0, 205.0, 230.0, 255.0])
   expect shaky_row(smoothed, 240.0).all(seen => seen.guide is none)
+}
+
+test "a row guides the rake again once a slip that ran into it at a slant is rubbed out" {
+  from = each(point(100.0, 280.0), point(380.0, 300.0), point(670.0, 262.0))
+  var play = after([200.0], [])
+  drag(edit play, Kit { is_guided: false }, from, point(500.0, 240.0))
+  for y in [236.0, 266.0, 296.0, 326.0] { rub(edit play, y) }
+  expect runs_true(play, 240.0)
 }
