@@ -23,20 +23,38 @@ It's written in Stet, whose pages are experimental, and has been tried only in C
     stet test           # needs Node 22.15 or later, and Chromium
     stet release        # writes the site to site/dist
 
+## Islands
+
+Stones that stand together are one island, and the ripples run round all of them. Its shore is the line
+that a string would take, pulled tight round its stones.
+
+- Two stones are in one island if the gap between them is under 30 cells for three teeth, 50 for five or
+  70 for seven. Any stone or island that's inside a shore, or that close to it, joins too. Fences and the
+  rim join nothing. Islands follow from the stones as they stand, and not from the order of setting them.
+- An island guides the rake as a lone stone does, in place of its stones, and the dots mark its shore.
+- The shore is a wall to a rake that's outside it. A rake that comes down inside is guided and stopped by
+  the stones singly, until it has come out.
+- While you carry a stone that would be part of an island, dots show the shore that it would make for the
+  rake that you last chose. There are none where it would be refused, or in a saved picture.
+- The gardener goes by the five-tooth islands, and puts no tooth inside a shore. It rings each with five
+  furrows, and three more if it has a medium or large stone.
+
 ## What the rake goes round, and what stops it
 
 **It goes round a stone.** Draw the hand across one and on beyond it, and the rake sweeps round the
 side nearer the hand's line, and rejoins the hand. It needs room to swing, so it hangs back for a
 moment as the hand comes up to the stone, and it waits while the hand rests there. If a stone, a fence
-or the rim closes the nearer side, it takes the other. Stones that stand too close for it to pass
-between are gone round together.
+or the rim closes the nearer side, it takes the other.
+
+**It goes round an island** in the same way, whether the hand crosses a stone or goes through a gap.
 
 **These stop it,** and the page then says that there's no room. Drag back, and the rake comes out.
 
-- A gap that's too narrow, when the hand goes through the gap or only clips a stone beside it. The
-  rake keeps room to turn, so between two stones it needs about 30 cells with three teeth, 50 with
-  five and 70 with seven. Between a stone and the rim it needs half that.
-- Stones that fences or the rim close in on both sides, or a pocket that it would have to back out of.
+- A stone or an island that fences or the rim close in on both sides. The rake keeps room to turn, so
+  beside a fence it needs about 30 cells with three teeth, 50 with five and 70 with seven. Beside the rim
+  it needs half that.
+- For a rake that came down inside a shore, a gap that's too narrow, when the hand goes through the gap
+  or only clips a stone beside it, or a pocket that it would have to back out of.
 - A fence across its way. It slides round one that it meets at a slant or near an end, but doesn't
   look for a way round.
 
