@@ -1,0 +1,50 @@
+// The groups of stones that the tests of islands use. `seed` chooses their shapes.
+import ./bedding
+import ./grid { point }
+import ./stone { Stone }
+import ./string { Drawn }
+
+pub const small = 18.0
+pub const medium = 29.0
+pub const large = 42.0
+
+// Each is an x, a y and a radius.
+pub fn stones_at(places: [(F64, F64, F64)], seed: u16) -> List<Stone> {
+  List.filled_by(places.size, i => {
+    (x, y, radius) = places[i]
+    Stone { center: point(x, y), radius, seed: seed +% u16(i) *% (1 +% seed) }
+  })
+}
+
+pub fn pair(seed: u16) -> List<Stone> {
+  stones_at([(340.0, 256.0, large), (430.0, 256.0, small)], seed)
+}
+
+pub fn horseshoe(seed: u16) -> List<Stone> {
+  centers = [(290.0, 240.0), (350.0, 310.0), (440.0, 310.0), (500.0, 240.0)]
+  stones_at(centers.map(((x, y)) => (x, y, medium)), seed)
+}
+
+// The horseshoe, with a small stone that's near its shore but not near any of its stones.
+pub fn horseshoe_and_pebble(seed: u16) -> List<Stone> {
+  horseshoe(seed) + stones_at([(395.0, 170.0, small)], seed *% 7)
+}
+
+pub fn small_twins(left: F64, right: F64, seed: u16) -> List<Stone> {
+  stones_at([(left, 256.0, small), (right, 256.0, small)], seed)
+}
+
+// The one in the middle comes last.
+pub fn three_in_a_row(seed: u16) -> List<Stone> {
+  stones_at([300.0, 480.0, 390.0].map(x => (x, 256.0, medium)), seed)
+}
+
+// Those of the drawn stones that there would be room to set.
+pub fn scattered(drawn: [Drawn]) -> List<Stone> {
+  var stones = List<Stone>()
+  for it in drawn {
+    if bedding.could_be_set(stones + [it.stone()]) { stones.push(it.stone()) }
+  }
+
+  stones
+}
