@@ -10,6 +10,7 @@ import ./garden/patterns
 import ./garden/slump { is_settled }
 import ./garden/stone { Stone }
 import ./garden/stroke { Stroke }
+import ./garden/terrain { Terrain }
 import ./ledger { Edition }
 import ./tools { Kit }
 
@@ -81,7 +82,7 @@ pub fn Play.press(edit self, kit: Kit, place: Point) {
   @hand = place
   @before = @garden
   @gesture = match kit.tool {
-    :rake => :raking(Stroke(@garden.number_a_stroke(), kit.head, place))
+    :rake => :raking(Stroke(@garden.number_a_stroke(), kit.head, Terrain.of(@garden), place))
     :stone => @reach_for_stone(kit, place)
     :fence => :fencing(place, place)
     :trowel => :smoothing(place)

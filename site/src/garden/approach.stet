@@ -1,10 +1,10 @@
 // How a rake and its hand stand to a stone, and whether the stone is in their way.
-import ./garden { Garden }
 import ./grid { Point }
 import ./guides { Guide }
 import ./lanes { standoff }
 import ./rake { Head, Pose }
 import ./stone { Stone }
+import ./terrain { Terrain }
 import ./towing { leash, room_needed }
 
 // `pose` faces the way that the rake is going, and `course` is the way that the hand is. `line` is
@@ -69,10 +69,10 @@ pub fn Approach.is_in_the_way(self, stone: Stone, guide: Guide, is_awaited: Bool
 
 // Whether a rake that's on no detour should wait, and not turn or push toward `aim`. It should if
 // `aim` is at a stone, and the rake is ahead of it or all but straight out from it.
-pub fn Approach.should_wait(self, garden: Garden, aim: Point) -> Bool {
+pub fn Approach.should_wait(self, terrain: Terrain, aim: Point) -> Bool {
   toward = (aim - @pose.center).normalize_or_zero()
   is_ahead = toward.dot(@pose.facing) < 0.0 and @course.dot(@pose.facing) > 0.0
-  garden.tray.stones.any(stone => {
+  terrain.stones.any(stone => {
     @is_at(stone, aim)
       and stone.gap_to(@pose.center) <= @swinging_room()
       and (is_ahead or stone.edge_nearest(@pose.center).outward.dot(toward) < -0.988)

@@ -5,10 +5,10 @@
 import math { tau }
 import ./approach { Approach, meets }
 import ./edge { Edge }
-import ./garden { Garden }
 import ./grid { Point, direction, distance, is_on_sand }
 import ./rake { Head, Pose }
 import ./stone { Stone }
+import ./terrain { Terrain }
 import ./towing { leash, room_needed }
 
 // The rake doesn't turn back. It swerves by no more than the first of these, and heads no further
@@ -34,23 +34,23 @@ pub type Detour {
 }
 
 // The detour, if any, for the hand's next cell. `last` is the one for the cell before.
-pub fn detour_for(garden: Garden, approach: Approach, take last: Detour?) -> Detour? {
+pub fn detour_for(terrain: Terrain, approach: Approach, take last: Detour?) -> Detour? {
   // The rake is never kept from its guides by stones that it and the hand have left far behind.
   claim if result is some(detour) {
     any stone in detour.stones { not is_far_behind(stone, approach) }
   }
 
   if last is some(detour) and detour.is_begun {
-    if not detour.is_over(approach) { return detour.onward(garden, approach) else detour }
+    if not detour.is_over(approach) { return detour.onward(terrain, approach) else detour }
 
     // A hand that has turned without leaving the stone is making a ring.
     if detour.is_hand_at_a_stone(approach) { return none }
   }
 
-  for index, stone in garden.tray.stones {
+  for index, stone in terrain.stones {
     is_awaited = last is some(detour) and not detour.is_begun and detour.stones[0] == stone
     if approach.is_in_the_way(stone, :stone(index), is_awaited) {
-      if plan(garden, approach, stone) is some(detour) { return detour }
+      if plan(terrain, approach, stone) is some(detour) { return detour }
     }
   }
 
@@ -75,24 +75,24 @@ pub fn Detour.next_aim(self, approach: Approach) -> Point? {
 }
 
 // This is none if the hand is making for a gap that's too narrow, or the rake is already in one.
-fn plan(garden: Garden, approach: Approach, stone: Stone) -> Detour? {
+fn plan(terrain: Terrain, approach: Approach, stone: Stone) -> Detour? {
   claim if result is some(detour) {
     detour.stones.size > 0 and identical(detour.stones[0], stone)
   }
 
-  stones = huddle_round(garden, stone, 2.0 * approach.berth())
+  stones = huddle_round(terrain, stone, 2.0 * approach.berth())
   outline = stones
     .filter(it => it == stone or (it.center - approach.pose.center).dot(approach.line) > 0.0)
     .flat_map(outline_of)
   ways = [1.0, -1.0].map(side => Detour { stones, outline, line: approach.line, side })
   best = try ways
     .filter(way => not way.turns_back(approach))
-    .min_by(way => (not way.has_room(garden, approach.head), way.cost(approach)))
+    .min_by(way => (not way.has_room(terrain, approach.head), way.cost(approach)))
 
   // Beside a narrow gap, only a hand that's on a stone is known not to be making for the gap.
   is_on_a_stone = stones.any(it => it.gap_to(approach.hand) <= 0.0)
   if is_on_a_stone { return Detour { ..best, is_begun: true } }
-  if ways.any(way => way.is_hands_side(approach) and way.has_room(garden, approach.head)) {
+  if ways.any(way => way.is_hands_side(approach) and way.has_room(terrain, approach.head)) {
     is_passing = (approach.hand - stone.center).dot(approach.line) > 0.0
     return Detour { ..best, is_begun: approach.has_reached(stone) or is_passing }
   }
@@ -105,13 +105,13 @@ fn outline_of(stone: Stone) -> List<Edge> {
 }
 
 // A stone, and all those that are linked to it by gaps of less than `narrowest`.
-fn huddle_round(garden: Garden, first: Stone, narrowest: F64) -> List<Stone> {
+fn huddle_round(terrain: Terrain, first: Stone, narrowest: F64) -> List<Stone> {
   claim result.size > 0 and identical(result[0], first)
 
   var stones: List<Stone> = [first], searched = 0
   while searched < stones.size {
     outline = outline_of(stones[searched])
-    neighbors = garden.tray.stones.filter(other => {
+    neighbors = terrain.stones.filter(other => {
       not stones.has(other) and outline.any(edge => other.gap_to(edge.at) < narrowest)
     })
 
@@ -145,19 +145,19 @@ fn Detour.is_over(self, approach: Approach) -> Bool {
 }
 
 // The way round the next stone on the hand's line, if that comes before the rake has rejoined it.
-fn Detour.onward(self, garden: Garden, approach: Approach) -> Detour? {
+fn Detour.onward(self, terrain: Terrain, approach: Approach) -> Detour? {
   claim if result is some(detour) {
     detour.stones.size > 0 and not is_far_behind(detour.stones[0], approach)
   }
 
-  next = try garden.tray.stones.first_where(stone => {
+  next = try terrain.stones.first_where(stone => {
     not @stones.has(stone)
       and stone.gap_to(approach.hand) < approach.swinging_room() - leash
       and meets(approach.hand, approach.line, stone, approach.margin())
   })
 
   prove not is_far_behind(next, approach)
-  Detour { ..try plan(garden, approach, next), is_begun: true }
+  Detour { ..try plan(terrain, approach, next), is_begun: true }
 }
 
 fn Detour.outward(self) -> Point { @line.perpendicular() * @side }
@@ -177,11 +177,11 @@ fn Detour.turns_back(self, approach: Approach) -> Bool {
 }
 
 // Whether this side is clear of the rim and the fences.
-fn Detour.has_room(self, garden: Garden, head: Head) -> Bool {
+fn Detour.has_room(self, terrain: Terrain, head: Head) -> Bool {
   room = room_needed(head)
   @outline.filter(edge => edge.outward.dot(@outward()) > 0.4).all(edge => {
     place = edge.moved_out(room).at
-    is_on_sand(place) and garden.fences.all(fence => fence.distance_to(place) > room)
+    is_on_sand(place) and terrain.fences.all(fence => fence.distance_to(place) > room)
   })
 }
 

@@ -2,7 +2,6 @@
 // redrawn.
 import ./bedding
 import ./breeze { is_sheltered }
-import ./edge { Edge }
 import ./fence { Fence, shortest_fence }
 import ./furrows { Furrows, Mark }
 import ./grid { Area, Point, cell_count, height, whole_tray, width }
@@ -214,12 +213,6 @@ pub fn Garden.blow(edit self, columns: Int) {
     if breeze.blow(edit @tray, edit @changed, @fences, @gust) { @gusts += 1 }
     @gust = (@gust + 1) % width
   }
-}
-
-// The nearest edge of each thing that the rake has to go round, if it may be within `range`.
-pub fn Garden.obstacles_near(self, place: Point, range: F64) -> List<Edge> {
-  stones = @tray.stones.filter(stone => grid.distance(stone.center, place) < stone.reach() + range)
-  @fences.map(fence => fence.edge_nearest(place)) + stones.map(stone => stone.edge_nearest(place))
 }
 
 // Gives a new stroke the number by which its furrows will be known.

@@ -2,6 +2,7 @@
 import ./garden { Garden }
 import ./patterns { Pass, spacing }
 import ./stroke { Stroke }
+import ./terrain { Terrain }
 
 // `speed` is in cells a second, and `owed` is the distance that's due but not yet raked.
 pub type Gardener {
@@ -36,7 +37,9 @@ fn Gardener.step(edit self, edit garden: Garden) {
   if edit @stroke is some(stroke) {
     stroke.pull(edit garden, place, is_guided: false)
   } else {
-    @stroke = Stroke(garden.number_a_stroke(), @passes[0].head, place, takes_detours: false)
+    terrain = Terrain.of(garden)
+    @stroke =
+      Stroke(garden.number_a_stroke(), @passes[0].head, terrain, place, takes_detours: false)
   }
 
   @next_point += 1

@@ -6,6 +6,7 @@ import ./garden { Garden }
 import ./grid { Point, height, is_on_sand, point, width }
 import ./guides { Lane, widest_sine }
 import ./rake { Head, pitch }
+import ./terrain { Terrain }
 import ./towing
 
 // The first furrow runs this far from a stone or the rim.
@@ -25,13 +26,13 @@ const rim = [
 // going.
 pub data Outlook { head: Head, aim: Point, course: Point, held: Lane? }
 
-pub fn lanes_in_sight(garden: Garden, outlook: Outlook) -> List<Lane> {
+pub fn lanes_in_sight(garden: Garden, terrain: Terrain, outlook: Outlook) -> List<Lane> {
   var lanes = List<Lane>()
   half_span = outlook.head.half_span()
 
   // The leeway is there because a hand that leans in toward a stone or the rim isn't pulling away.
   (berth, leeway) = (half_span + standoff, half_span)
-  for index, stone in garden.tray.stones {
+  for index, stone in terrain.stones {
     if grid.distance(stone.center, outlook.aim) > stone.reach() + berth + range { continue }
     line = stone.edge_nearest(outlook.aim).moved_out(berth)
     lanes.push(Lane { guide: :stone(index), shape: :ring(stone, berth), line, leeway })
@@ -48,7 +49,7 @@ pub fn lanes_in_sight(garden: Garden, outlook: Outlook) -> List<Lane> {
   lanes.retain(lane => {
     outlook.runs_along(lane)
       and lane.distance_to(outlook.aim) < range
-      and outlook.fits_in(lane, garden)
+      and outlook.fits_in(lane, terrain)
   })
 
   lanes
@@ -99,7 +100,7 @@ fn Outlook.runs_along(self, lane: Lane) -> Bool {
 }
 
 // Nor is a lane that's blocked, or that's off the sand.
-fn Outlook.fits_in(self, lane: Lane, garden: Garden) -> Bool {
+fn Outlook.fits_in(self, lane: Lane, terrain: Terrain) -> Bool {
   place = lane.line.foot_of(@aim)
-  is_on_sand(place) and towing.has_room(garden, @head, place)
+  is_on_sand(place) and towing.has_room(terrain, @head, place)
 }

@@ -3,6 +3,7 @@ import ./grid { direction, distance }
 import ./guides { Guide, choose }
 import ./stone { Stone }
 import ./stroke { Stroke }
+import ./terrain { Terrain }
 import ./track { drag, garden_with }
 
 // How far a place is from the lane of a stone or the rim, if it's `gap` from that guide.
@@ -18,7 +19,7 @@ fn off_ring(head: Head, stone: Stone, place: Point) -> F64 {
 
 // The furthest that the hand ever is from a stone's lane while the rake has it.
 fn furthest_stray(edit garden: Garden, head: Head, path: [Point]) -> F64 {
-  var stroke = Stroke(0, head, path[0]), hand = path[0], furthest = 0.0
+  var stroke = Stroke(0, head, Terrain.of(garden), path[0]), hand = path[0], furthest = 0.0
   for to in path[1..] {
     // A stroke's hand goes in whole steps, so this one does too.
     while distance(hand, to) >= 1.5 {
@@ -87,7 +88,13 @@ test "between two stones and the rim, the lane that's chosen is truly the neares
       entry => entry,
     )
     least = distances.values().min() else panic("there are three")
-    offered = lanes_in_sight(garden, Outlook { head, aim, course: point(1.0, 0.0), held: none })
+    offered = lanes_in_sight(garden, Terrain.of(garden), Outlook {
+      head,
+      aim,
+      course: point(1.0, 0.0),
+      held: none,
+    })
+
     if choose(offered, aim, aim, none) is some(lane) {
       expect distances.get(lane.guide) is some(found) and found < min(least + 1.0, 18.1)
       seen.add(lane.guide)

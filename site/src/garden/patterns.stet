@@ -7,6 +7,7 @@ import ./grid { Point, direction, distance, height, is_on_sand, point, width }
 import ./lanes { standoff }
 import ./rake { Head, pitch }
 import ./stone { Stone }
+import ./terrain { Terrain }
 import ./towing { has_room, leash }
 
 // The path of the hand for one stroke. Its points are about `spacing` apart.
@@ -73,9 +74,10 @@ fn circuit(start: Point, gap: F64, edge_nearest: fn(Point) -> Edge) -> List<Poin
 
 // Breaks a path wherever the rake would have to be lifted, over something in its way.
 fn passes_along(garden: Garden, head: Head, path: [Point]) -> List<Pass> {
+  terrain = Terrain.of(garden)
   var passes = List<Pass>(), start = 0
   for i, place in path {
-    if i + overrun < path.size and is_on_sand(place) and has_room(garden, head, place) { continue }
+    if i + overrun < path.size and is_on_sand(place) and has_room(terrain, head, place) { continue }
     if i - start > overrun {
       passes.push(Pass { head, path: path[start..min(i + overrun, path.size)] })
     }

@@ -4,6 +4,7 @@ import ./garden { Garden }
 import ./grid { Point, cell_nearest, direction, point }
 import ./lanes { Outlook, lanes_in_sight }
 import ./rake { Head }
+import ./terrain { Terrain }
 import ./track { drag }
 
 // The strokes of a test all run side by side, each at some offset from a first one.
@@ -51,7 +52,12 @@ fn Pattern.deepest(self, garden: Garden, from: F64, to: F64) -> Int {
 fn Pattern.lanes_at(self, garden: Garden, head: Head, offset: F64) -> List<F64> {
   aim = @place(0.5, offset)
   across = @place(0.5, offset + 1.0) - aim
-  lanes_in_sight(garden, Outlook { head, aim, course: across.perpendicular(), held: none })
+  lanes_in_sight(garden, Terrain.of(garden), Outlook {
+    head,
+    aim,
+    course: across.perpendicular(),
+    held: none,
+  })
     .filter(lane => lane.guide is :furrow(_))
     .map(lane => offset + (lane.line.foot_of(aim) - aim).dot(across))
 }

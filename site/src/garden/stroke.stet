@@ -10,6 +10,7 @@ import ./grid { Point, distance }
 import ./guides { Guide, Lane }
 import ./lanes { Outlook, lanes_in_sight }
 import ./rake { Head, Pose, Rake, touches_no_stone }
+import ./terrain { Terrain }
 import ./towing { leash }
 
 // The hand's course is the direction to it from a point that trails this far behind.
@@ -34,6 +35,7 @@ const last_hurry = 60
 pub type Stroke {
   number: Int,
   head: Head,
+  terrain: Terrain,
   hand: Point,
   trail: Point,
   long_trail: Point,
@@ -54,8 +56,14 @@ pub type Stroke {
   // The rake never has a lane that the hand has clearly pulled away from.
   claim if @lane is some(lane) { lane.distance_to(@hand) <= 24.0 }
 
-pub fn Stroke.new(number: Int, head: Head, hand: Point, takes_detours: Bool = true) -> Stroke {
-  Stroke { number, head, hand, trail: hand, long_trail: hand, aim: hand, takes_detours }
+pub fn Stroke.new(
+  number: Int,
+  head: Head,
+  take terrain: Terrain,
+  hand: Point,
+  takes_detours: Bool = true,
+) -> Stroke {
+  Stroke { number, head, terrain, hand, trail: hand, long_trail: hand, aim: hand, takes_detours }
 }
 
 pub fn Stroke.guide(self) -> Guide? { @lane?.guide }
@@ -79,7 +87,7 @@ pub fn Stroke.pull(edit self, edit garden: Garden, to: Point, is_guided: Bool = 
     }
 
     if @rake is some(rake) {
-      @look_ahead(garden, rake.pose)
+      @look_ahead(rake.pose)
       @steer(garden, step, course, is_guided)
       @tow(edit garden, if @is_going_round() { @detour_pace(rake.pose) } else { hurry })
     }
@@ -101,13 +109,13 @@ fn Stroke.come_down(edit self, garden: Garden, course: Point, is_guided: Bool) {
   proved require @rake is none
 
   @is_stuck = true
-  start = towing.place_with_room(garden, @head, @trail) else return
+  start = towing.place_with_room(@terrain, @head, @trail) else return
   outlook = Outlook { head: @head, aim: start, course, held: none }
-  first_lane = if is_guided { lane_for(garden, outlook, start) } else { none }
+  first_lane = if is_guided { lane_for(garden, @terrain, outlook, start) } else { none }
   @held = first_lane
   pose = match first_lane {
     some(lane) => Pose { center: lane.line.foot_of(start), facing: lane.line.along(course) }
-    none => Pose { center: start, facing: @first_facing(garden, start, course) }
+    none => Pose { center: start, facing: @first_facing(start, course) }
   }
 
   @aim = if first_lane is none { @hand } else { pose.center }
@@ -116,11 +124,11 @@ fn Stroke.come_down(edit self, garden: Garden, course: Point, is_guided: Bool) {
 }
 
 // Close in front of a stone, the rake comes down already turned to go round it.
-fn Stroke.first_facing(edit self, garden: Garden, start: Point, course: Point) -> Point {
+fn Stroke.first_facing(edit self, start: Point, course: Point) -> Point {
   pose = Pose { center: start, facing: course }
-  @look_ahead(garden, pose)
+  @look_ahead(pose)
   @detour.map(detour => detour.heading(@approach(pose)))
-    else towing.turned_aside(garden, @head, start, course)
+    else towing.turned_aside(@terrain, @head, start, course)
 }
 
 fn Stroke.course(self) -> Point { (@hand - @trail).normalize_or_zero() }
@@ -138,9 +146,9 @@ fn Stroke.approach(self, pose: Pose) -> Approach {
   }
 }
 
-fn Stroke.look_ahead(edit self, garden: Garden, pose: Pose) {
+fn Stroke.look_ahead(edit self, pose: Pose) {
   if @takes_detours {
-    @detour = detour_for(garden, @approach(pose), @detour.take())
+    @detour = detour_for(@terrain, @approach(pose), @detour.take())
   }
 }
 
@@ -148,8 +156,8 @@ fn Stroke.detour_pace(self, pose: Pose) -> Int {
   (@approach(pose).lead() / leash).to_int_clamped(detour_hurry, hurry)
 }
 
-fn lane_for(garden: Garden, outlook: Outlook, hand: Point) -> Lane? {
-  guides.choose(lanes_in_sight(garden, outlook), outlook.aim, hand, outlook.held)
+fn lane_for(garden: Garden, terrain: Terrain, outlook: Outlook, hand: Point) -> Lane? {
+  guides.choose(lanes_in_sight(garden, terrain, outlook), outlook.aim, hand, outlook.held)
 }
 
 fn Stroke.steer(edit self, garden: Garden, step: Point, course: Point, is_guided: Bool) {
@@ -158,12 +166,17 @@ fn Stroke.steer(edit self, garden: Garden, step: Point, course: Point, is_guided
   spec seen = Outlook { head: old @head, aim: old @aim, course, held: old @held }
   claim if is_guided
       and not old @is_going_round()
-      and lanes_in_sight(garden, seen) returns offered {
+      and lanes_in_sight(garden, old @terrain, seen) returns offered {
     identical(@lane, guides.choose(offered, old @aim, @hand, old @held))
   }
 
   outlook = Outlook { head: @head, aim: @aim, course, held: @held }
-  @lane = if is_guided and not @is_going_round() { lane_for(garden, outlook, @hand) } else { none }
+  @lane = if is_guided and not @is_going_round() {
+    lane_for(garden, @terrain, outlook, @hand)
+  } else {
+    none
+  }
+
   @held = @lane
   if @lane is some(lane) {
     // Along the lane, the aim keeps up with the hand. Across it, only the lane counts.
@@ -179,17 +192,17 @@ fn Stroke.tow(edit self, edit garden: Garden, most_steps: Int) {
   @is_stuck = false
   for _ in 0..most_steps {
     rake = @rake else return
-    aim = @next_aim(garden, rake.pose) else return
+    aim = @next_aim(rake.pose) else return
     @is_stuck = not @take_step(edit garden, rake, aim)
     if @is_stuck { return }
   }
 }
 
 // The point to draw the head toward for its next step, or none if it should wait for the hand.
-fn Stroke.next_aim(self, garden: Garden, pose: Pose) -> Point? {
+fn Stroke.next_aim(self, pose: Pose) -> Point? {
   if @detour is some(detour) { return detour.next_aim(@approach(pose)) }
   if distance(pose.center, @aim) <= leash { return none }
-  if @takes_detours and @approach(pose).should_wait(garden, @aim) { return none }
+  if @takes_detours and @approach(pose).should_wait(@terrain, @aim) { return none }
   @aim
 }
 
@@ -207,7 +220,7 @@ fn Stroke.take_step(edit self, edit garden: Garden, take rake: Rake, aim: Point)
     @is_pushed = not @is_pushed
   }
 
-  onward = towing.next_pose(garden, @head, @turned_if_pushed(from), aim) else return false
+  onward = towing.next_pose(@terrain, @head, @turned_if_pushed(from), aim) else return false
   if not garden.drag_teeth(edit rake, @turned_if_pushed(onward)) { return false }
   @rake = rake
   @has_dug = true

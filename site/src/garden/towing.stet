@@ -1,8 +1,8 @@
 // How a rake trails after the point that it's being drawn toward, and finds its way round things.
 // This only proposes each pose. `Rake.move_to` has the last word.
-import ./garden { Garden }
 import ./grid { Point, direction, inside_rim }
 import ./rake { Head, Pose }
+import ./terrain { Terrain }
 
 // The head trails this far behind, which smooths out the tremor of a hand.
 pub const leash = 20.0
@@ -15,27 +15,27 @@ const warning = 18.0
 
 pub fn room_needed(head: Head) -> F64 { head.half_span() + spare_room }
 
-pub fn has_room(garden: Garden, head: Head, place: Point) -> Bool {
+pub fn has_room(terrain: Terrain, head: Head, place: Point) -> Bool {
   room = room_needed(head)
-  garden.obstacles_near(place, room).all(edge => edge.gap_to(place) > room - 0.5)
+  terrain.obstacles_near(place, room).all(edge => edge.gap_to(place) > room - 0.5)
 }
 
 // The nearest place where the head has room, if there's one close by.
-pub fn place_with_room(garden: Garden, head: Head, wanted: Point) -> Point? {
+pub fn place_with_room(terrain: Terrain, head: Head, wanted: Point) -> Point? {
   room = room_needed(head)
   var place = inside_rim(wanted)
-  for edge in garden.obstacles_near(place, room) {
+  for edge in terrain.obstacles_near(place, room) {
     place = inside_rim(place + edge.outward * max(room - edge.gap_to(place), 0.0))
   }
 
-  if has_room(garden, head, place) { place } else { none }
+  if has_room(terrain, head, place) { place } else { none }
 }
 
 // The pose after a step of up to one cell toward `aim`, or none if the rake can get no nearer. Both
 // poses face the way that the rake is going.
-pub fn next_pose(garden: Garden, head: Head, pose: Pose, aim: Point) -> Pose? {
+pub fn next_pose(terrain: Terrain, head: Head, pose: Pose, aim: Point) -> Pose? {
   toward = (aim - pose.center).normalize_or_zero()
-  wanted = turned_aside(garden, head, pose.center, toward)
+  wanted = turned_aside(terrain, head, pose.center, toward)
   if wanted.dot(toward) < 0.15 { return none }
 
   // This turn puts the head on a circle through `aim`, so it follows a curve without cutting
@@ -44,7 +44,7 @@ pub fn next_pose(garden: Garden, head: Head, pose: Pose, aim: Point) -> Pose? {
   sharpest = 1.0 / max(head.half_span(), leash)
   facing = pose.facing.rotate(direction((2.0 * error / leash).clamp(-sharpest, sharpest)))
   stride = (2.0 - 1.7 * error.abs()).clamp(0.0, 1.0)
-  center = try place_with_room(garden, head, pose.center + facing * stride)
+  center = try place_with_room(terrain, head, pose.center + facing * stride)
   turned = Pose { ..pose, facing: facing.normalize_or_zero() }
   if (center - pose.center).dot(facing) >= 0.3 * stride - 1e-9 { return Pose { ..turned, center } }
 
@@ -53,9 +53,9 @@ pub fn next_pose(garden: Garden, head: Head, pose: Pose, aim: Point) -> Pose? {
 }
 
 // Bends a course, more and more as it nears an obstacle, until it runs along the obstacle's edge.
-pub fn turned_aside(garden: Garden, head: Head, place: Point, toward: Point) -> Point {
+pub fn turned_aside(terrain: Terrain, head: Head, place: Point, toward: Point) -> Point {
   var course = toward
-  for edge in garden.obstacles_near(place, room_needed(head) + warning) {
+  for edge in terrain.obstacles_near(place, room_needed(head) + warning) {
     steepest = ((edge.gap_to(place) - room_needed(head)) / warning).clamp(0.0, 1.0).sqrt()
     if -course.dot(edge.outward) > steepest {
       course = edge.along(course) * (1.0 - steepest * steepest).sqrt() - edge.outward * steepest

@@ -1,6 +1,7 @@
 import ./fence { Fence }
 import ./grid { distance, is_on_sand, point }
 import ./track { drag }
+import ./garden { Garden }
 
 test "a rake that has been pulled up to the rim follows the hand along it" {
   (head, is_guided) = (each(Head.all), each(true, false))
