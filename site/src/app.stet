@@ -11,6 +11,7 @@ import ./state
 live caption = match state.play.guide() {
   _ if state.play.is_stuck() => "There's no room for the rake there."
   some(:stone(_)) => "Following a stone."
+  some(:island(_)) => "Following an island."
   some(:furrow(_)) => "Following a furrow."
   some(:rim) => "Following the rim."
   none if state.play.gesture is :raking(_) => "Following your hand."

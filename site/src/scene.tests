@@ -1,5 +1,8 @@
 import ./garden/garden { Garden }
 import ./garden/grid { point }
+import ./garden/groups { pair }
+import ./garden/string { Taut }
+import ./garden/track { garden_with }
 import ./rows { rake_row, rub }
 
 fn pull(edit play: Play, from: Point, to: Point) -> List<Point> {
@@ -33,4 +36,12 @@ test "beside what's left of a row, the glints lie along its last furrow" {
   for y in [236.0, 260.0] { rub(edit play, y) }
   glints = pull(edit play, point(200.0, 243.0), point(300.0, 243.0))
   expect glints.size > 20 and glints.all(at => at.y.is_near(210.0, 0.1))
+}
+
+test "beside an island, the glints lie along its shore, and cross the gap between its stones" {
+  var play = Play(garden_with(pair(0)), 0)
+  glints = pull(edit play, point(360.0, 190.0), point(410.0, 200.0))
+  string = Taut.round(pair(0))
+  expect glints.size > 40 and glints.all(at => string.gap_to(at).is_near(3.5, 0.3))
+  expect glints.any(at => pair(0).all(stone => stone.gap_to(at) > 10.0))
 }

@@ -57,7 +57,7 @@ pub fn Approach.is_in_the_way(self, stone: Stone, guide: Guide, is_awaited: Bool
   if not meets(@pose.center, toward, stone, @margin()) { return false }
 
   // A ring round one stone may point at another for a while, and still clear it.
-  is_ringing_another = @held is some(:stone(_)) and @held != guide and not @has_reached(stone)
+  is_ringing_another = @held is some(:stone(_) | :island(_)) and @held != guide and not @has_reached(stone)
   is_head_on = [@pose.facing, @line].all(course => meets(@pose.center, course, stone, @margin()))
 
   // A hand that has only been leaning on the stone may go on across it.

@@ -126,7 +126,7 @@ test "a stroke that's lifted short of a stone rakes as far as it would with no d
   (head, start) = (each(Head.all), each(200.0, 290.0))
   trays = [true, false].map(takes_detours => {
     var garden = garden_with([stone_at(400.0, 250.0)])
-    var stroke = Stroke(0, head, Terrain.of(garden), point(start, 250.0), takes_detours)
+    var stroke = Stroke(0, head, Terrain.of(garden, head), point(start, 250.0), takes_detours)
     stroke.pull(edit garden, point(358.0 - head.half_span(), 250.0))
     expect stroke.finish(edit garden)
     garden.tray
@@ -215,7 +215,7 @@ test "the rake follows no guide during a sweep, and takes up a furrow after it" 
 // Draws waves across a stone and on across the tray, and returns how far past it the sweep lasted.
 fn sweep_length(head: Head, swell: F64, period: F64, phase: F64) -> F64 {
   var garden = garden_with([stone_at(150.0, 250.0)])
-  var stroke = Stroke(0, head, Terrain.of(garden), point(20.0, 250.0)), length = 0.0
+  var stroke = Stroke(0, head, Terrain.of(garden, head), point(20.0, 250.0)), length = 0.0
   for x in 20..500 by 2 {
     stroke.pull(edit garden, point(F64(x), 250.0 + swell * (F64(x) / period + phase).sin()))
     if stroke.is_going_round() { length = F64(x) - 180.0 }

@@ -41,7 +41,7 @@ fn relief(garden: Garden, x: Int) -> Int {
 
 test "the breeze slowly wears away the furrows, except behind a fence" {
   var garden = Garden()
-  var stroke = Stroke(0, :medium, Terrain.of(garden), point(100.0, 250.0))
+  var stroke = Stroke(0, :medium, Terrain.of(garden, :medium), point(100.0, 250.0))
   stroke.pull(edit garden, point(600.0, 250.0))
   garden.settle_fully()
   expect garden.plant_fence(upright_fence(300.0, 190.0, 310.0)) is none
@@ -71,7 +71,7 @@ fn is_too_steep(tray: Tray, a: Int, b: Int, limit: Int) -> Bool {
 test "once the sand has settled, no slope is too steep" (head: Head, path: [(u8, u8); 3]) {
   var garden = Garden()
   expect garden.set_stone(stone_at(120.0, 120.0)) is none
-  var stroke = Stroke(0, head, Terrain.of(garden), point(10.0, 10.0))
+  var stroke = Stroke(0, head, Terrain.of(garden, head), point(10.0, 10.0))
   for (x, y) in path { stroke.pull(edit garden, point(F64(x), F64(y))) }
   garden.settle_fully()
   for y in 0..320 {

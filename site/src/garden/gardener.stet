@@ -37,7 +37,7 @@ fn Gardener.step(edit self, edit garden: Garden) {
   if edit @stroke is some(stroke) {
     stroke.pull(edit garden, place, is_guided: false)
   } else {
-    terrain = Terrain.of(garden)
+    terrain = Terrain.of(garden, :medium)
     @stroke =
       Stroke(garden.number_a_stroke(), @passes[0].head, terrain, place, takes_detours: false)
   }

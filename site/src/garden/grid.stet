@@ -18,6 +18,9 @@ pub fn direction(angle: F64) -> Point { point(angle.cos(), angle.sin()) }
 
 pub fn distance(from: Point, to: Point) -> F64 { (to - from).length() }
 
+// The turn from one direction to another, in radians. It's positive if it's clockwise.
+pub fn angle_between(from: Point, to: Point) -> F64 { from.cross(to).atan2(from.dot(to)) }
+
 pub fn cell_at(x: Int, y: Int) -> Cell {
   require 0 <= x < width, 0 <= y < height
 

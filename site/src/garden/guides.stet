@@ -1,6 +1,7 @@
-// Decides which stone, furrow or side of the rim the rake lines itself up with.
+// Decides which stone, island, furrow or side of the rim the rake lines itself up with.
 import ./edge { Edge }
 import ./grid { Point }
+import ./shore { Shore }
 import ./stone { Stone }
 
 // The rake takes up a guide when the hand comes closer than this to its lane, and keeps it until
@@ -14,11 +15,11 @@ pub const mark_reach = 5.0
 // The sine of about 22 degrees. What meets a lane at a wider angle is cutting across it.
 pub const widest_sine = 0.38
 
-pub type Guide = stone(Int) | furrow(stroke: Int) | rim
+pub type Guide = stone(Int) | island(Int) | furrow(stroke: Int) | rim
 
-// A lane goes round a stone at a steady gap, or straight along the rim. Beside a furrow it's known
-// only for a short stretch, since the furrow may bend or end.
-pub type Shape = ring(Stone, gap: F64) | straight | stretch
+// A lane goes round a stone or a shore at a steady gap, or straight along the rim. Beside a furrow
+// it's known only for a short stretch, since the furrow may bend or end.
+pub type Shape = ring(Stone, gap: F64) | coast(Shore, gap: F64) | straight | stretch
 
 // Where the middle of the rake would run, to make even ripples beside a guide. `line` touches it
 // beside the rake. A point that's up to `leeway` on its inner side counts as being on it.
@@ -28,6 +29,7 @@ pub data Lane { guide: Guide, shape: Shape, line: Edge, leeway: F64 = 0.0 }
 pub fn Lane.distance_to(self, place: Point) -> F64 {
   match @shape {
     :ring(stone, gap) => @beyond_leeway(stone.edge_nearest(place).moved_out(gap).gap_to(place))
+    :coast(shore, gap) => @beyond_leeway(shore.gap_to(place) - gap)
     :straight => @beyond_leeway(@line.gap_to(place))
     :stretch => {
       aside = @beyond_leeway(@line.gap_to(place))

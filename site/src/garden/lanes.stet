@@ -3,13 +3,14 @@ import math { tau }
 import ./edge { Edge }
 import ./furrows { Side }
 import ./garden { Garden }
-import ./grid { Point, height, is_on_sand, point, width }
+import ./grid { Point, angle_between, direction, height, is_on_sand, point, width }
 import ./guides { Lane, widest_sine }
-import ./rake { Head, pitch }
+import ./rake { Head, Pose, pitch }
+import ./shore { Shore }
 import ./terrain { Terrain }
-import ./towing
+import ./towing { leash }
 
-// The first furrow runs this far from a stone or the rim.
+// The first furrow runs this far from a stone, a shore or the rim.
 pub const standoff = 7.0
 
 // A lane that's further off than this is of no interest.
@@ -30,12 +31,18 @@ pub fn lanes_in_sight(garden: Garden, terrain: Terrain, outlook: Outlook) -> Lis
   var lanes = List<Lane>()
   half_span = outlook.head.half_span()
 
-  // The leeway is there because a hand that leans in toward a stone or the rim isn't pulling away.
+  // The leeway is there because a hand that leans in toward one of these isn't pulling away.
   (berth, leeway) = (half_span + standoff, half_span)
   for index, stone in terrain.stones {
     if grid.distance(stone.center, outlook.aim) > stone.reach() + berth + range { continue }
+    if not terrain.stands_alone(stone) { continue }
     line = stone.edge_nearest(outlook.aim).moved_out(berth)
     lanes.push(Lane { guide: :stone(index), shape: :ring(stone, berth), line, leeway })
+  }
+
+  for index, island in terrain.islands {
+    line = island.shore.edge_nearest(outlook.aim).moved_out(berth)
+    lanes.push(Lane { guide: :island(index), shape: :coast(island.shore, berth), line, leeway })
   }
 
   for side in rim {
@@ -62,13 +69,30 @@ fn lanes_by(side: Side, head: Head) -> List<Lane> {
   })
 }
 
+// The point to draw a rake toward, when its aim is on a lane. A rake steers for a point that's well
+// ahead of it, which is right for a steady curve. But a shore is straight between its stones, and
+// the rake would start each turn too soon, so this puts off the turning that isn't due yet.
+pub fn corrected_aim(lane: Lane, pose: Pose, aim: Point) -> Point {
+  :coast(shore, _) = lane.shape else return aim
+  along = shore.edge_nearest(pose.center).along(pose.facing) * (leash / 2.0)
+  due = bend(shore, pose.center - along * 0.5, pose.center + along * 0.5)
+  early = bend(shore, pose.center, pose.center + along) - due
+  pose.center + (aim - pose.center).rotate(direction(-early))
+}
+
+// The angle that a shore turns through, between the parts of it that face two places.
+fn bend(shore: Shore, from: Point, to: Point) -> F64 {
+  angle_between(shore.edge_nearest(from).outward, shore.edge_nearest(to).outward)
+}
+
 // Points along the guide itself, near where the rake is in its lane, to show what it's following.
-pub fn points_along(garden: Garden, head: Head, lane: Lane) -> List<Point> {
+pub fn points_along(garden: Garden, terrain: Terrain, head: Head, lane: Lane) -> List<Point> {
   match lane.guide {
     :stone(index) => List.filled_by(36, i => {
       stone = garden.tray.stones[index]
       stone.edge_nearest(stone.outline_at(tau * F64(i) / 36.0)).moved_out(3.5).at
     })
+    :island(index) => points_round(terrain.islands[index].shore)
     :furrow(stroke) => {
       marks = garden.furrows.some_marks_near(stroke, lane.line.at)
       marks.filter_map(mark => side_toward(lane, mark.sides(garden.tray), head))
@@ -82,6 +106,10 @@ pub fn points_along(garden: Garden, head: Head, lane: Lane) -> List<Point> {
   }
 }
 
+pub fn points_round(shore: Shore) -> List<Point> {
+  shore.outline(7.0).map(edge => edge.moved_out(3.5).at)
+}
+
 // Of a mark's sides, this finds the one that's most like the side that gave the lane.
 fn side_toward(lane: Lane, sides: [Side], head: Head) -> Point? {
   nearest = try sides
@@ -92,10 +120,10 @@ fn side_toward(lane: Lane, sides: [Side], head: Head) -> Point? {
   nearest.edge.at
 }
 
-// What the hand is cutting across is no guide. A stone catches the rake from a wider angle, since
-// it's hard to meet a curve squarely.
+// What the hand is cutting across is no guide. A stone or an island catches the rake from a wider
+// angle, since it's hard to meet a curve squarely.
 fn Outlook.runs_along(self, lane: Lane) -> Bool {
-  widest = if lane.guide is :stone(_) { 0.7 } else { widest_sine }
+  widest = if lane.guide is :stone(_) | :island(_) { 0.7 } else { widest_sine }
   lane.carries_on(@held) or lane.line.outward.dot(@course).abs() <= widest
 }
 

@@ -19,7 +19,7 @@ fn off_ring(head: Head, stone: Stone, place: Point) -> F64 {
 
 // The furthest that the hand ever is from a stone's lane while the rake has it.
 fn furthest_stray(edit garden: Garden, head: Head, path: [Point]) -> F64 {
-  var stroke = Stroke(0, head, Terrain.of(garden), path[0]), hand = path[0], furthest = 0.0
+  var stroke = Stroke(0, head, Terrain.of(garden, head), path[0]), hand = path[0], furthest = 0.0
   for to in path[1..] {
     // A stroke's hand goes in whole steps, so this one does too.
     while distance(hand, to) >= 1.5 {
@@ -88,7 +88,7 @@ test "between two stones and the rim, the lane that's chosen is truly the neares
       entry => entry,
     )
     least = distances.values().min() else panic("there are three")
-    offered = lanes_in_sight(garden, Terrain.of(garden), Outlook {
+    offered = lanes_in_sight(garden, Terrain.of(garden, head), Outlook {
       head,
       aim,
       course: point(1.0, 0.0),

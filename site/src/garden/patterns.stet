@@ -74,7 +74,7 @@ fn circuit(start: Point, gap: F64, edge_nearest: fn(Point) -> Edge) -> List<Poin
 
 // Breaks a path wherever the rake would have to be lifted, over something in its way.
 fn passes_along(garden: Garden, head: Head, path: [Point]) -> List<Pass> {
-  terrain = Terrain.of(garden)
+  terrain = Terrain.of(garden, :medium)
   var passes = List<Pass>(), start = 0
   for i, place in path {
     if i + overrun < path.size and is_on_sand(place) and has_room(terrain, head, place) { continue }

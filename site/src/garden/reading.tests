@@ -52,7 +52,7 @@ fn Pattern.deepest(self, garden: Garden, from: F64, to: F64) -> Int {
 fn Pattern.lanes_at(self, garden: Garden, head: Head, offset: F64) -> List<F64> {
   aim = @place(0.5, offset)
   across = @place(0.5, offset + 1.0) - aim
-  lanes_in_sight(garden, Terrain.of(garden), Outlook {
+  lanes_in_sight(garden, Terrain.of(garden, head), Outlook {
     head,
     aim,
     course: across.perpendicular(),

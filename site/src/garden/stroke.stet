@@ -35,7 +35,7 @@ const last_hurry = 60
 pub type Stroke {
   number: Int,
   head: Head,
-  terrain: Terrain,
+  pub readonly terrain: Terrain,
   hand: Point,
   trail: Point,
   long_trail: Point,
@@ -110,6 +110,7 @@ fn Stroke.come_down(edit self, garden: Garden, course: Point, is_guided: Bool) {
 
   @is_stuck = true
   start = towing.place_with_room(@terrain, @head, @trail) else return
+  @terrain = @terrain.entered_at(start)
   outlook = Outlook { head: @head, aim: start, course, held: none }
   first_lane = if is_guided { lane_for(garden, @terrain, outlook, start) } else { none }
   @held = first_lane
@@ -195,7 +196,14 @@ fn Stroke.tow(edit self, edit garden: Garden, most_steps: Int) {
     aim = @next_aim(rake.pose) else return
     @is_stuck = not @take_step(edit garden, rake, aim)
     if @is_stuck { return }
+    @note_coming_out()
   }
+}
+
+// A rake has come out of an island once it has room to turn outside the shore.
+fn Stroke.note_coming_out(edit self) {
+  (some(island), some(rake)) = (@terrain.harbor, @rake) else return
+  if island.shore.gap_to(rake.pose.center) > towing.room_needed(@head) { @terrain.close_harbor() }
 }
 
 // The point to draw the head toward for its next step, or none if it should wait for the hand.
@@ -203,7 +211,7 @@ fn Stroke.next_aim(self, pose: Pose) -> Point? {
   if @detour is some(detour) { return detour.next_aim(@approach(pose)) }
   if distance(pose.center, @aim) <= leash { return none }
   if @takes_detours and @approach(pose).should_wait(@terrain, @aim) { return none }
-  @aim
+  if @lane is some(lane) { lanes.corrected_aim(lane, @turned_if_pushed(pose), @aim) } else { @aim }
 }
 
 // Returns false if something is in the way.

@@ -17,7 +17,7 @@ fn garden_with(stones: [Stone]) -> Garden {
 data Snapshot { center: Point, guide: Guide? }
 
 fn rake_along(edit garden: Garden, number: Int, path: [Point]) -> List<Snapshot> {
-  var stroke = Stroke(number, :medium, Terrain.of(garden), path[0])
+  var stroke = Stroke(number, :medium, Terrain.of(garden, :medium), path[0])
   var seen = List<Snapshot>()
   for hand in path {
     stroke.pull(edit garden, hand)
@@ -148,7 +148,7 @@ test "a rake goes round a fence, and not through it" {
 
 test "a rake sticks in a gap that's too narrow, and can be pushed back out" {
   var garden = garden_with([boulder, Stone { ..boulder, center: point(400.0, 340.0) }])
-  var stroke = Stroke(0, :wide, Terrain.of(garden), point(250.0, 295.0))
+  var stroke = Stroke(0, :wide, Terrain.of(garden, :wide), point(250.0, 295.0))
   stroke.pull(edit garden, point(550.0, 295.0))
   expect stroke.is_stuck and (stroke.rake?.pose.center.x else 999.0) < 400.0
   stroke.pull(edit garden, point(200.0, 295.0))
@@ -162,7 +162,7 @@ test "however the hand moves, no tooth is near a stone and no grain is lost" (
 ) {
   var garden = garden_with([boulder, Stone { center: point(330.0, 310.0), radius: 18.0, seed: 8 }])
   var stroke =
-    Stroke(0, head, Terrain.of(garden), point(270.0 + F64(start.0), 130.0 + F64(start.1)))
+    Stroke(0, head, Terrain.of(garden, head), point(270.0 + F64(start.0), 130.0 + F64(start.1)))
   for (x, y) in path {
     to = point(270.0 + F64(x), 130.0 + F64(y))
     while distance(stroke.hand, to) >= 2.0 {

@@ -1,14 +1,43 @@
-// What a rake has to go round. None of it can change while a stroke lasts.
+// What a rake has to go round. None of it can move while a stroke lasts.
 import ./edge { Edge }
 import ./fence { Fence }
 import ./garden { Garden }
 import ./grid { Point, distance }
+import ./islands { Island, islands_among }
+import ./rake { Head }
 import ./stone { Stone }
 
-pub type Terrain { pub readonly stones: List<Stone>, pub readonly fences: List<Fence> }
+pub type Terrain {
+  pub readonly stones: List<Stone>,
+  pub readonly fences: List<Fence>,
+  // Each of these takes the place of its stones.
+  pub readonly islands: List<Island>,
+  // The island that the rake came down in, and hasn't yet left. Its stones count singly.
+  pub readonly harbor: Island? = none,
+}
 
-pub fn Terrain.of(garden: Garden) -> Terrain {
-  Terrain { stones: garden.tray.stones, fences: garden.fences }
+// The islands are those that `head` makes.
+pub fn Terrain.of(garden: Garden, head: Head) -> Terrain {
+  stones = garden.tray.stones
+  Terrain { stones, fences: garden.fences, islands: islands_among(stones, head) }
+}
+
+pub fn Terrain.stands_alone(self, stone: Stone) -> Bool {
+  not @islands.any(island => island.stones.has(stone))
+}
+
+// The terrain for a rake that comes down at `place`.
+pub fn Terrain.entered_at(take self, place: Point) -> Terrain {
+  @close_harbor()
+  if @islands.find_where(island => island.shore.gap_to(place) < 0.0) is some(index) {
+    @harbor = @islands.remove(index)
+  }
+
+  self
+}
+
+pub fn Terrain.close_harbor(edit self) {
+  if @harbor.take() is some(island) { @islands.push(island) }
 }
 
 // The nearest edge of each thing that the rake has to go round, if it may be within `range`.

@@ -22,7 +22,7 @@ pub fn sides_in(garden: Garden) -> List<Side> {
 }
 
 pub fn drag(edit garden: Garden, head: Head, path: [Point], is_guided: Bool = true) -> Track {
-  stroke = Stroke(garden.number_a_stroke(), head, Terrain.of(garden), path[0])
+  stroke = Stroke(garden.number_a_stroke(), head, Terrain.of(garden, head), path[0])
   var track = Track { stroke, head, hand: path[0], poses: [], was_stuck: false }
   for place in path[1..] { track.go_on(edit garden, place, is_guided) }
   track
