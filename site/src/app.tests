@@ -87,7 +87,9 @@ test "a gap that's too narrow stops the rake, and the page says so until it's ba
   set_time_limit(2m)
   visitor = arrive()
   visitor.tab.click("Stone")
-  for y in [250.0, 340.0] { visitor.drag([(400.0, y)]) }
+  visitor.drag([(400.0, 250.0)])
+  visitor.tab.click("Fence")
+  visitor.drag([(400.0, 315.0), (400.0, 500.0)])
   for button in ["Rake", "7 teeth"] { visitor.tab.click(button) }
   visitor.press_at(250.0, 295.0)
   visitor.move_to(550.0, 295.0)

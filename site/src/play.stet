@@ -82,7 +82,8 @@ pub fn Play.press(edit self, kit: Kit, place: Point) {
   @hand = place
   @before = @garden
   @gesture = match kit.tool {
-    :rake => :raking(Stroke(@garden.number_a_stroke(), kit.head, Terrain.of(@garden, kit.head), place))
+    :rake =>
+      :raking(Stroke(@garden.number_a_stroke(), kit.head, Terrain.of(@garden, kit.head), place))
     :stone => @reach_for_stone(kit, place)
     :fence => :fencing(place, place)
     :trowel => :smoothing(place)

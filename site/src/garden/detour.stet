@@ -3,22 +3,17 @@
 // A rake that's headed for a stone hangs back while it still has room to swing. When the hand
 // reaches the stone, the rake picks a side, and keeps to it until it's behind the hand again.
 import math { tau }
-import ./approach { Approach, meets }
+import ./approach { Approach, clearance, longest_tail, meets, widest_swerve }
 import ./edge { Edge }
-import ./grid { Point, direction, distance, is_on_sand }
+import ./grid { Point, angle_between, direction }
 import ./rake { Head, Pose }
 import ./stone { Stone }
 import ./terrain { Terrain }
 import ./towing { leash, room_needed }
 
-// The rake doesn't turn back. It swerves by no more than the first of these, and heads no further
-// off the hand's line than the second to get round a neighboring stone. Both are in radians.
-const widest_swerve = 1.9
+// The rake heads no further off the hand's line than this to get round a neighboring stone. It's in
+// radians.
 const steepest_way_out = 1.4
-
-// A hand that draws waves may never have the rake in line behind it. So a detour also ends when
-// both are this far from its stones.
-const longest_tail = 120.0
 
 pub type Detour {
   // The stone that's in the way, and then those that stand too close for the rake to pass between.
@@ -48,6 +43,7 @@ pub fn detour_for(terrain: Terrain, approach: Approach, take last: Detour?) -> D
   }
 
   for index, stone in terrain.stones {
+    if not terrain.stands_alone(stone) { continue }
     is_awaited = last is some(detour) and not detour.is_begun and detour.stones[0] == stone
     if approach.is_in_the_way(stone, :stone(index), is_awaited) {
       if plan(terrain, approach, stone) is some(detour) { return detour }
@@ -65,13 +61,7 @@ pub fn Detour.heading(self, approach: Approach) -> Point {
 // The point to draw the head toward for its next step, or none if it should wait for the hand.
 pub fn Detour.next_aim(self, approach: Approach) -> Point? {
   if not @is_begun or approach.lead() <= leash { return none }
-
-  // The first limit puts the head on its turning circle. Anything tighter leaves lumps, so the
-  // second only allows that for a swerve that has been left late.
-  swerve = @swerve(approach)
-  limit = max(leash / 2.0 / approach.turning_radius(), swerve.abs() - 0.6)
-  turn = direction(@side * swerve.clamp(-limit, limit))
-  approach.pose.center + approach.pose.facing.rotate(turn) * leash
+  approach.aim_to_turn(@side * @swerve(approach))
 }
 
 // This is none if the hand is making for a gap that's too narrow, or the rake is already in one.
@@ -112,7 +102,9 @@ fn huddle_round(terrain: Terrain, first: Stone, narrowest: F64) -> List<Stone> {
   while searched < stones.size {
     outline = outline_of(stones[searched])
     neighbors = terrain.stones.filter(other => {
-      not stones.has(other) and outline.any(edge => other.gap_to(edge.at) < narrowest)
+      not stones.has(other)
+        and terrain.stands_alone(other)
+        and outline.any(edge => other.gap_to(edge.at) < narrowest)
     })
 
     stones.append(neighbors)
@@ -132,16 +124,17 @@ fn is_far_behind(stone: Stone, approach: Approach) -> Bool {
 
 // A detour ends when the hand turns off its line, or has left the stones with the rake in tow.
 fn Detour.is_over(self, approach: Approach) -> Bool {
-  has_hand_turned = approach.line.dot(@line) < 0.5 or approach.course.dot(@line) < -0.2
-  if has_hand_turned or @stones.all(stone => is_far_behind(stone, approach)) { return true }
+  if approach.has_turned_from(@line) or @stones.all(stone => is_far_behind(stone, approach)) {
+    return true
+  }
+
   if @is_hand_at_a_stone(approach) { return false }
 
   Pose { center, facing } = approach.pose
   toward = approach.toward_hand()
-  has_rejoined = distance(center, approach.hand) < leash + 2.0 and facing.dot(approach.line) > 0.95
   has_overshot = facing.dot(toward) < -0.6
     and not @stones.any(stone => meets(center, toward, stone, approach.margin()))
-  has_rejoined or has_overshot or approach.lead() < 0.0
+  approach.has_rejoined() or has_overshot or approach.lead() < 0.0
 }
 
 // The way round the next stone on the hand's line, if that comes before the rake has rejoined it.
@@ -152,6 +145,7 @@ fn Detour.onward(self, terrain: Terrain, approach: Approach) -> Detour? {
 
   next = try terrain.stones.first_where(stone => {
     not @stones.has(stone)
+      and terrain.stands_alone(stone)
       and stone.gap_to(approach.hand) < approach.swinging_room() - leash
       and meets(approach.hand, approach.line, stone, approach.margin())
   })
@@ -178,28 +172,22 @@ fn Detour.turns_back(self, approach: Approach) -> Bool {
 
 // Whether this side is clear of the rim and the fences.
 fn Detour.has_room(self, terrain: Terrain, head: Head) -> Bool {
-  room = room_needed(head)
-  @outline.filter(edge => edge.outward.dot(@outward()) > 0.4).all(edge => {
-    place = edge.moved_out(room).at
-    is_on_sand(place) and terrain.fences.all(fence => fence.distance_to(place) > room)
-  })
+  @outline
+    .filter(edge => edge.outward.dot(@outward()) > 0.4)
+    .all(edge => terrain.has_room_beside(edge, room_needed(head)))
 }
 
 // How far the stones reach from the hand's line on this side. It costs more if the rake has come
 // too close to swing that way on its turning circle.
 fn Detour.cost(self, approach: Approach) -> F64 {
   reaches = @stones.map(stone => (stone.center - approach.hand).dot(@outward()) + stone.radius)
-  radius = approach.turning_radius()
-  pivot = approach.pose.center + approach.pose.facing.perpendicular() * (@side * radius)
-  gaps = @outline.map(edge => distance(edge.at, pivot) - radius)
-  (reaches.max() else 0.0) + 4.0 * max(room_needed(approach.head) - (gaps.min() else 0.0), 0.0)
+  (reaches.max() else 0.0) + approach.cost_to_swing(@side, @outline)
 }
 
 // How far the head has to turn out to this side, to clear the stones and make for the hand. It's
 // negative where the head can turn back in.
 fn Detour.swerve(self, approach: Approach) -> F64 {
-  // Making for a point just past the hand softens the last turn into line.
-  var widest = @bearing(approach.pose, approach.hand + approach.line * 5.0)
+  var widest = @bearing(approach.pose, approach.just_past_hand())
   for edge in @outline {
     bearing = @bearing(approach.pose, edge.at)
     is_behind = bearing.abs() >= 2.0
@@ -211,11 +199,5 @@ fn Detour.swerve(self, approach: Approach) -> F64 {
 }
 
 fn Detour.bearing(self, pose: Pose, place: Point) -> F64 {
-  away = place - pose.center
-  @side * pose.facing.cross(away).atan2(pose.facing.dot(away))
-}
-
-// How far to one side of a place the head has to steer, to pass it by `room`.
-fn clearance(pose: Pose, place: Point, room: F64) -> F64 {
-  min(room / distance(place, pose.center), 1.0).asin()
+  @side * angle_between(pose.facing, place - pose.center)
 }

@@ -1,6 +1,7 @@
 import ./fence { Fence }
 import ./garden { Garden }
 import ./grid { Point, direction, distance, point }
+import ./groups { arms_of_a_bay }
 import ./rake { Head }
 import ./stone { Stone }
 import ./stroke { Stroke }
@@ -100,9 +101,9 @@ test "the rake sweeps past two stones in a row, however close they stand" {
   }
 }
 
-test "a hand that goes through a gap takes the rake through only if it fits" {
+test "in a bay, a hand that goes through a gap takes the rake through only if it fits" {
   (head, y) = (each(Head.all), each(290.0, 295.0, 300.0))
-  var garden = garden_with([stone_at(400.0, 245.0), stone_at(400.0, 345.0)])
+  var garden = garden_with([stone_at(400.0, 245.0), stone_at(400.0, 345.0)] + arms_of_a_bay())
   track = drag(edit garden, head, row(y))
   if head == :narrow {
     expect track.arrives(east) and track.offset_at(point(400.0, 295.0), east).abs() < 10.0
@@ -111,11 +112,15 @@ test "a hand that goes through a gap takes the rake through only if it fits" {
   }
 }
 
-test "the rake stops in a pocket of stones, and doesn't back out or spin" {
+test "in a bay, the rake stops in a pocket of stones, and doesn't back out or spin" {
   var garden = garden_with([
     Stone { center: point(370.0, 320.0), radius: 29.0, seed: 1 },
     Stone { center: point(429.0, 153.0), radius: 42.0, seed: 2 },
     Stone { center: point(501.0, 280.0), radius: 42.0, seed: 3 },
+    stone_at(310.0, 110.0),
+    stone_at(200.0, 110.0),
+    stone_at(280.0, 390.0),
+    stone_at(170.0, 390.0),
   ])
 
   track = drag(edit garden, :wide, row(250.0), is_guided: false)

@@ -14,7 +14,8 @@ pub data Hand { degrees: u16, is_clockwise: Bool, phase: u8, period: u8 }
 // A hand that wavers any faster than this is cutting across a furrow, and can't take it up.
 pub fn Hand.gentle(self) -> Hand { Hand { ..self, period: 5 + @period % 7 } }
 
-// A point for each two cells of a loop that goes a little more than once round, `gap` from the shore.
+// A point for each two cells of a loop that goes a little more than once round, `gap` from the
+// shore.
 pub fn Hand.loop_round(self, stones: [Stone], gap: F64, waver: F64 = 7.0) -> List<Point> {
   shore = Shore.round(stones)
   var line = shore.edge_nearest(stones[0].center + direction(F64(@degrees).to_radians()) * 999.0)

@@ -85,6 +85,13 @@ fn Shore.has_corner_within(self, other: Shore, gap: F64) -> Bool {
   @spans.any(span => other.gap_to(span.edge.at) < gap)
 }
 
+pub fn Shore.corners(self) -> List<Point> { @spans.map(span => span.edge.at) }
+
+// How far the shore reaches beyond a place, in one direction.
+pub fn Shore.reach(self, from: Point, way: Point) -> F64 {
+  @spans.map(span => (span.edge.at - from).dot(way)).max() else panic("a shore has spans")
+}
+
 // Evenly spaced places all the way round, clockwise, and no more than `spacing` apart.
 pub fn Shore.outline(self, spacing: F64) -> List<Edge> {
   length = @spans.map(span => span.length).sum()

@@ -1,15 +1,15 @@
 // One pull of the rake, from when the hand comes down until it lifts.
 //
 // The hand leads a point called the aim, which eases onto the lane of a guide, or back to the hand
-// when there's none. The rake's head trails after the aim, unless it's on a detour round a stone.
+// when there's none. The rake's head trails after the aim, unless it's sweeping round something.
 import ./approach { Approach }
-import ./detour { Detour, detour_for }
 import ./furrows { mark_spacing }
 import ./garden { Garden }
 import ./grid { Point, distance }
 import ./guides { Guide, Lane }
 import ./lanes { Outlook, lanes_in_sight }
 import ./rake { Head, Pose, Rake, touches_no_stone }
+import ./sweep { Sweep, sweep_for }
 import ./terrain { Terrain }
 import ./towing { leash }
 
@@ -41,7 +41,7 @@ pub type Stroke {
   long_trail: Point,
   aim: Point,
   takes_detours: Bool,
-  detour: Detour? = none,
+  sweep: Sweep? = none,
   pub readonly lane: Lane? = none,
   // The lane that was followed for the last step.
   held: Lane? = none,
@@ -68,7 +68,7 @@ pub fn Stroke.new(
 
 pub fn Stroke.guide(self) -> Guide? { @lane?.guide }
 
-pub fn Stroke.is_going_round(self) -> Bool { @detour is some(detour) and detour.is_begun }
+pub fn Stroke.is_going_round(self) -> Bool { @sweep is some(sweep) and sweep.is_begun() }
 
 // Moves the hand in a straight line, a cell at a time, so that a quick stroke comes out the same as
 // a slow one.
@@ -89,7 +89,7 @@ pub fn Stroke.pull(edit self, edit garden: Garden, to: Point, is_guided: Bool = 
     if @rake is some(rake) {
       @look_ahead(rake.pose)
       @steer(garden, step, course, is_guided)
-      @tow(edit garden, if @is_going_round() { @detour_pace(rake.pose) } else { hurry })
+      @tow(edit garden, @pace(rake.pose))
     }
   }
 }
@@ -97,7 +97,7 @@ pub fn Stroke.pull(edit self, edit garden: Garden, to: Point, is_guided: Bool = 
 // Returns whether the stroke has dug at all.
 pub fn Stroke.finish(take self, edit garden: Garden) -> ignorable Bool {
   // The hand has stopped short of the stone, so the rake has no more reason to hang back.
-  if @detour.take() is some(detour) and not detour.is_begun { @tow(edit garden, last_hurry) }
+  if @sweep.take() is some(sweep) and not sweep.is_begun() { @tow(edit garden, last_hurry) }
 
   if @has_dug and @rake is some(rake) { garden.lift_teeth(rake, @is_pushed) }
   @has_dug
@@ -109,7 +109,7 @@ fn Stroke.come_down(edit self, garden: Garden, course: Point, is_guided: Bool) {
   proved require @rake is none
 
   @is_stuck = true
-  start = towing.place_with_room(@terrain, @head, @trail) else return
+  start = towing.place_to_come_down(@terrain, @head, @trail) else return
   @terrain = @terrain.entered_at(start)
   outlook = Outlook { head: @head, aim: start, course, held: none }
   first_lane = if is_guided { lane_for(garden, @terrain, outlook, start) } else { none }
@@ -128,7 +128,7 @@ fn Stroke.come_down(edit self, garden: Garden, course: Point, is_guided: Bool) {
 fn Stroke.first_facing(edit self, start: Point, course: Point) -> Point {
   pose = Pose { center: start, facing: course }
   @look_ahead(pose)
-  @detour.map(detour => detour.heading(@approach(pose)))
+  @sweep.map(sweep => sweep.heading(@approach(pose)))
     else towing.turned_aside(@terrain, @head, start, course)
 }
 
@@ -148,13 +148,15 @@ fn Stroke.approach(self, pose: Pose) -> Approach {
 }
 
 fn Stroke.look_ahead(edit self, pose: Pose) {
-  if @takes_detours {
-    @detour = detour_for(@terrain, @approach(pose), @detour.take())
-  }
+  if @takes_detours { @sweep = sweep_for(@terrain, @approach(pose), @sweep.take()) }
 }
 
-fn Stroke.detour_pace(self, pose: Pose) -> Int {
-  (@approach(pose).lead() / leash).to_int_clamped(detour_hurry, hurry)
+fn Stroke.pace(self, pose: Pose) -> Int {
+  if @sweep is some(sweep) and sweep.is_begun() {
+    return (sweep.lag(@approach(pose)) / leash).to_int_clamped(detour_hurry, hurry)
+  }
+
+  hurry
 }
 
 fn lane_for(garden: Garden, terrain: Terrain, outlook: Outlook, hand: Point) -> Lane? {
@@ -203,15 +205,20 @@ fn Stroke.tow(edit self, edit garden: Garden, most_steps: Int) {
 // A rake has come out of an island once it has room to turn outside the shore.
 fn Stroke.note_coming_out(edit self) {
   (some(island), some(rake)) = (@terrain.harbor, @rake) else return
-  if island.shore.gap_to(rake.pose.center) > towing.room_needed(@head) { @terrain.close_harbor() }
+  if island.shore.gap_to(rake.pose.center) <= towing.room_needed(@head) { return }
+  @terrain.close_harbor()
+
+  // A way round its stones might lead back inside.
+  @sweep = none
 }
 
 // The point to draw the head toward for its next step, or none if it should wait for the hand.
 fn Stroke.next_aim(self, pose: Pose) -> Point? {
-  if @detour is some(detour) { return detour.next_aim(@approach(pose)) }
+  if @sweep is some(sweep) { return sweep.next_aim(@approach(pose)) }
   if distance(pose.center, @aim) <= leash { return none }
-  if @takes_detours and @approach(pose).should_wait(@terrain, @aim) { return none }
-  if @lane is some(lane) { lanes.corrected_aim(lane, @turned_if_pushed(pose), @aim) } else { @aim }
+  aim = @lane.map(lane => lanes.corrected_aim(lane, @turned_if_pushed(pose), @aim)) else @aim
+  if @takes_detours and @approach(pose).should_wait(@terrain, aim) { return none }
+  aim
 }
 
 // Returns false if something is in the way.

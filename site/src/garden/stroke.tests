@@ -1,5 +1,6 @@
 import ./fence { Fence }
 import ./grid { cell_at, direction, point }
+import ./groups { arms_of_a_bay }
 import ./stone { Stone }
 import ./terrain { Terrain }
 import ./track { sides_in }
@@ -146,8 +147,9 @@ test "a rake goes round a fence, and not through it" {
     and seen[seen.size - 1].center.x > 470.0
 }
 
-test "a rake sticks in a gap that's too narrow, and can be pushed back out" {
-  var garden = garden_with([boulder, Stone { ..boulder, center: point(400.0, 340.0) }])
+test "in a bay, a rake sticks in a gap that's too narrow, and can be pushed back out" {
+  var garden =
+    garden_with([boulder, Stone { ..boulder, center: point(400.0, 340.0) }] + arms_of_a_bay())
   var stroke = Stroke(0, :wide, Terrain.of(garden, :wide), point(250.0, 295.0))
   stroke.pull(edit garden, point(550.0, 295.0))
   expect stroke.is_stuck and (stroke.rake?.pose.center.x else 999.0) < 400.0

@@ -2,7 +2,7 @@
 import ./edge { Edge }
 import ./fence { Fence }
 import ./garden { Garden }
-import ./grid { Point, distance }
+import ./grid { Point, distance, is_on_sand }
 import ./islands { Island, islands_among }
 import ./rake { Head }
 import ./stone { Stone }
@@ -42,6 +42,18 @@ pub fn Terrain.close_harbor(edit self) {
 
 // The nearest edge of each thing that the rake has to go round, if it may be within `range`.
 pub fn Terrain.obstacles_near(self, place: Point, range: F64) -> List<Edge> {
-  stones = @stones.filter(stone => distance(stone.center, place) < stone.reach() + range)
-  @fences.map(fence => fence.edge_nearest(place)) + stones.map(stone => stone.edge_nearest(place))
+  stones = @stones.filter(stone => {
+    distance(stone.center, place) < stone.reach() + range and @stands_alone(stone)
+  })
+
+  @fences.map(fence => fence.edge_nearest(place))
+    + stones.map(stone => stone.edge_nearest(place))
+    + @islands.map(island => island.shore.edge_nearest(place))
+}
+
+// Whether a head that needs `room` on each side could pass an edge, clear of the rim and the
+// fences.
+pub fn Terrain.has_room_beside(self, edge: Edge, room: F64) -> Bool {
+  place = edge.moved_out(room).at
+  is_on_sand(place) and @fences.all(fence => fence.distance_to(place) > room)
 }

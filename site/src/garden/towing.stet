@@ -13,6 +13,9 @@ const spare_room = 4.5
 // It starts to turn aside when it's this far from running out of room.
 const warning = 18.0
 
+// A hand that's deeper than this inside a shore has let go of its lane.
+pub const deepest_lean = 17.0
+
 pub fn room_needed(head: Head) -> F64 { head.half_span() + spare_room }
 
 pub fn has_room(terrain: Terrain, head: Head, place: Point) -> Bool {
@@ -29,6 +32,21 @@ pub fn place_with_room(terrain: Terrain, head: Head, wanted: Point) -> Point? {
   }
 
   if has_room(terrain, head, place) { place } else { none }
+}
+
+// Where a rake comes down for a hand at `wanted`, if there's room close by. Only stones and fences
+// are in the way of one that ends up inside a shore.
+pub fn place_to_come_down(terrain: Terrain, head: Head, wanted: Point) -> Point? {
+  entered = terrain.entered_at(wanted)
+  island = entered.harbor else return place_with_room(terrain, head, wanted)
+  match place_with_room(entered, head, wanted) {
+    some(place) if island.shore.gap_to(place) < 0.0 => place
+    some(place) => place_with_room(terrain, head, place)
+
+    // A hand that has no room inside may only be leaning in.
+    none if island.shore.gap_to(wanted) > -deepest_lean => place_with_room(terrain, head, wanted)
+    none => none
+  }
 }
 
 // The pose after a step of up to one cell toward `aim`, or none if the rake can get no nearer. Both

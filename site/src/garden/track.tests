@@ -3,6 +3,7 @@ import ./furrows { Side }
 import ./garden { Garden }
 import ./grid { Point, distance }
 import ./rake { Head, Pose }
+import ./shore { Shore }
 import ./stone { Stone }
 import ./stroke { Stroke }
 import ./terrain { Terrain }
@@ -63,6 +64,12 @@ pub fn Track.is_one_sweep(self, way: Point) -> Bool {
 pub fn Track.offset_at(self, place: Point, way: Point) -> F64 {
   abreast = @poses.min_by(pose => (pose.center - place).dot(way).abs()) else @last()
   (abreast.center - place).dot(way.perpendicular())
+}
+
+// Whether every tooth kept outside the shore round some stones.
+pub fn Track.keeps_outside(self, stones: [Stone]) -> Bool {
+  shore = Shore.round(stones)
+  @poses.all(pose => shore.gap_to(pose.center) > @head.half_span() + 2.0)
 }
 
 // The least gap that there ever was between a tooth and a stone.

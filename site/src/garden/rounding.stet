@@ -1,0 +1,238 @@
+// The way round an island that the hand is drawn across.
+//
+// It starts as a detour round a stone does. But an island can be as long as the tray, so the rake
+// may have to go far to one side, or on ahead of the hand, before it can come back to it.
+import ./approach { Approach, clearance, longest_tail, widest_swerve }
+import ./edge { Edge }
+import ./grid { Point, angle_between, direction, distance }
+import ./guides { Guide }
+import ./shore { Shore }
+import ./terrain { Terrain }
+import ./towing { deepest_lean, leash, room_needed }
+
+// A hand that's this near the far shore is leaning on that side, so the rake belongs there.
+const shallows = 9.0
+
+// While the hand is crossing, the rake goes no more than this far aside for each cell that it
+// gains. So a hand that only touches a long shore doesn't send the rake off to the end of it.
+const widest_tack = 3.0
+
+// The two ways round are compared at places that are this far apart.
+const survey_spacing = 5.0
+
+// The side may change for as long as the rake is hanging back.
+type Stage = hanging_back | crossing(from: Point) | catching_up
+
+pub type Rounding {
+  pub readonly shore: Shore,
+  // The hand's line when this was planned.
+  line: Point,
+  // This is 1 to go round counterclockwise, which passes on the right, and -1 for the other way.
+  side: F64,
+  stage: Stage,
+}
+
+// The rounding, if any, for the hand's next cell. `last` is the one for the cell before, and
+// `is_sweeping` says that the rake was then going round anything at all.
+pub fn rounding_for(
+  terrain: Terrain,
+  approach: Approach,
+  last: Rounding?,
+  is_sweeping: Bool,
+) -> Rounding? {
+  going_on: Rounding? = match last {
+    some(rounding) if rounding.is_begun() and not rounding.is_over(approach) =>
+      rounding.moved_on(approach)
+    else => none
+  }
+
+  if going_on is some(rounding) and not rounding.is_round(approach) { return rounding }
+
+  for index, island in terrain.islands {
+    if going_on?.shore == island.shore { continue }
+
+    // A rake that's coming round something else may be facing any way.
+    is_awaited = if last?.shore == island.shore { not is_sweeping } else { is_sweeping }
+    if first_stage(approach, island.shore, :island(index), is_awaited) is some(stage) {
+      return plan(terrain, approach, island.shore, stage)
+    }
+  }
+
+  going_on
+}
+
+pub fn Rounding.is_begun(self) -> Bool { @stage != :hanging_back }
+
+// Whether the island is no longer between the rake and the hand.
+pub fn Rounding.is_round(self, approach: Approach) -> Bool {
+  if @stage != :catching_up { return false }
+  bearing = @bearing(approach, meeting_place(approach))
+  bearing > clearing_angle(@shore, approach, @side)
+    or -bearing > clearing_angle(@shore, approach, -@side)
+}
+
+// How far a place is from straight in, toward the side that the rake is going to.
+fn Rounding.bearing(self, approach: Approach, place: Point) -> F64 {
+  @side * angle_between(inward(@shore, approach.pose.center), place - approach.pose.center)
+}
+
+// The way that the head should be going.
+pub fn Rounding.heading(self, approach: Approach) -> Point {
+  if @is_round(approach) {
+    return (meeting_place(approach) - approach.pose.center).normalize_or_zero()
+  }
+
+  turn = @side * clearing_angle(@shore, approach, @side)
+  inward(@shore, approach.pose.center).rotate(direction(turn))
+}
+
+// The point to draw the head toward for its next step, or none if it should wait for the hand.
+pub fn Rounding.next_aim(self, approach: Approach) -> Point? {
+  is_due = match @stage {
+    :hanging_back => false
+    :crossing(from) => {
+      aside = (approach.pose.center - from).dot(@line.perpendicular()) * @side
+      gained = (approach.hand - from).dot(@line)
+      approach.lead() > leash and aside < approach.berth() + widest_tack * gained
+    }
+    :catching_up => approach.lead() > leash or is_left_behind(approach)
+  }
+
+  if is_due { approach.aim_to_turn(@turn(approach)) } else { none }
+}
+
+fn Rounding.turn(self, approach: Approach) -> F64 {
+  angle_between(approach.pose.facing, @heading(approach))
+}
+
+// This is none if the island isn't in the way. `is_awaited` says that the rake is already hanging
+// back from it, or that only where the hand is counts.
+fn first_stage(approach: Approach, shore: Shore, guide: Guide, is_awaited: Bool) -> Stage? {
+  if shore.gap_to(approach.pose.center) > approach.swinging_room() { return none }
+
+  // A hand may come out on the far side after wandering about inside, or after meeting the shore at
+  // a slant. One that's leaning in can get well ahead of the rake at a tight end, and not be
+  // across.
+  hand_gap = shore.gap_to(approach.hand)
+  least_opposition = if approach.held == guide { 0.5 } else { -0.2 }
+  if hand_gap > -shallows and opposition(shore, approach) > least_opposition { return :catching_up }
+
+  has_reached = hand_gap < approach.margin()
+  is_in_the_way = if is_awaited {
+    // The wider margin stops a shaky hand from calling off the wait.
+    runs_into(shore, approach, approach.toward_hand(), 1.5)
+  } else {
+    [approach.toward_hand(), approach.pose.facing, approach.line].all(
+      course => runs_into(shore, approach, course, 1.0)
+    ) and (has_reached or not approach.is_ringing_other_than(guide))
+  }
+
+  if not is_in_the_way { return none }
+  if has_reached or is_leaving(shore, approach) { :crossing(approach.hand) } else { :hanging_back }
+}
+
+// Whether a straight path from the rake would meet a shore too squarely to glance off.
+fn runs_into(shore: Shore, approach: Approach, course: Point, leniency: F64) -> Bool {
+  center = approach.pose.center
+  course.dot(inward(shore, center)) > 0.6 / leniency and [1.0, -1.0].all(side => {
+    shore.reach(center, course.perpendicular() * side) > -approach.margin() * leniency
+  })
+}
+
+// It takes the side that's less hemmed in by fences and the rim, or else the nearer.
+fn plan(terrain: Terrain, approach: Approach, shore: Shore, stage: Stage) -> Rounding {
+  outline = shore.outline(survey_spacing)
+  ways = [1.0, -1.0].map(side => Rounding { shore, line: approach.line, side, stage })
+  ways.min_by(way => {
+    route = way.route(outline, approach)
+    pinches = route.count(edge => not terrain.has_room_beside(edge, room_needed(approach.head)))
+    (pinches, way.cost(route, approach))
+  }) else panic("there are two ways")
+}
+
+// The part of the outline that the rake would pass, on its way to where the hand comes out.
+fn Rounding.route(self, outline: [Edge], approach: Approach) -> List<Edge> {
+  start = outline.find_min_by(edge => distance(edge.at, approach.pose.center))
+  end = outline.find_min_by(edge => {
+    away = edge.at - approach.hand
+    if @stage == :catching_up { return (false, away.length()) }
+    (edge.outward.dot(@line) < 0.0, away.cross(@line).abs())
+  })
+
+  (some(first), some(last)) = (start, end) else panic("an outline has edges")
+  step = if @side > 0.0 { -1 } else { 1 }
+  List.filled_by(((last - first) * step).floor_mod(outline.size) + 1, i => {
+    outline[(first + i * step).floor_mod(outline.size)]
+  })
+}
+
+// As at a lone stone, the rake doesn't turn back while the hand goes on, and takes the side that's
+// nearer the hand's line. But a hand that's already across is caught by the shorter way.
+fn Rounding.cost(self, route: [Edge], approach: Approach) -> (Bool, F64) {
+  turns_back = @turn(approach).abs() >= widest_swerve and approach.pose.facing.dot(@line) > 0.5
+  if @stage == :catching_up { return (turns_back, F64(route.size) * survey_spacing) }
+  reach = @shore.reach(approach.hand, @line.perpendicular() * @side)
+  (turns_back, reach + approach.cost_to_swing(@side, route))
+}
+
+fn Rounding.moved_on(self, approach: Approach) -> Rounding {
+  is_across = @shore.gap_to(approach.hand) > 0.0 and is_leaving(@shore, approach)
+  if is_across { Rounding { ..self, stage: :catching_up } } else { self }
+}
+
+// It ends when the hand turns off its line, or has left the island with the rake in tow.
+fn Rounding.is_over(self, approach: Approach) -> Bool {
+  if approach.has_turned_from(@line) or is_far_behind(@shore, approach) { return true }
+  if @stage != :catching_up { return false }
+
+  // A rake that has passed the hand would have to go all the way round again.
+  has_passed = opposition(@shore, approach) < 0.0
+    and @bearing(approach, approach.hand) < 0.0
+    and not @is_round(approach)
+  hand_gap = @shore.gap_to(approach.hand)
+  has_passed
+    or hand_gap < -deepest_lean
+    or (approach.has_rejoined() and hand_gap > room_needed(approach.head))
+}
+
+pub fn is_far_behind(shore: Shore, approach: Approach) -> Bool {
+  shore.gap_to(approach.hand) > longest_tail and shore.gap_to(approach.pose.center) > longest_tail
+}
+
+// A rake that's further off than this makes for the hand, even if it isn't behind it.
+fn longest_wait(approach: Approach) -> F64 { approach.swinging_room() + leash }
+
+fn is_left_behind(approach: Approach) -> Bool {
+  distance(approach.pose.center, meeting_place(approach)) > longest_wait(approach)
+}
+
+// A rake that has got ahead of the hand makes for where it's going to pass. Coming back to the hand
+// itself would leave it facing the wrong way.
+fn meeting_place(approach: Approach) -> Point {
+  ahead = (-approach.lead()).clamp(0.0, longest_wait(approach))
+  approach.just_past_hand() + approach.line * ahead
+}
+
+fn is_leaving(shore: Shore, approach: Approach) -> Bool {
+  inward(shore, approach.hand).dot(approach.line) < 0.0
+}
+
+// This is -1 if the rake and the hand are on the same side of the island, and 1 on opposite sides.
+fn opposition(shore: Shore, approach: Approach) -> F64 {
+  -inward(shore, approach.pose.center).dot(inward(shore, approach.hand))
+}
+
+fn inward(shore: Shore, place: Point) -> Point { -shore.edge_nearest(place).outward }
+
+// How far to one side of straight in the head has to steer, to pass all of the shore at its berth.
+// Since it's measured from there, no part of even the longest island is behind it.
+fn clearing_angle(shore: Shore, approach: Approach, side: F64) -> F64 {
+  (center, straight_in) = (approach.pose.center, inward(shore, approach.pose.center))
+  var widest = 0.0
+  for corner in shore.corners() {
+    bearing = side * angle_between(straight_in, corner - center)
+    widest = max(widest, bearing + clearance(approach.pose, corner, approach.berth()))
+  }
+
+  widest
+}

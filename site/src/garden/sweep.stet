@@ -1,0 +1,56 @@
+// The way round whatever the hand is drawn across, whether that's a stone or an island.
+import ./approach { Approach }
+import ./detour { Detour, detour_for }
+import ./grid { Point, distance }
+import ./rounding { Rounding, rounding_for }
+import ./terrain { Terrain }
+
+pub type Sweep = round_stones(Detour) | round_island(Rounding)
+
+// The sweep, if any, for the hand's next cell. `last` is the one for the cell before.
+pub fn sweep_for(terrain: Terrain, approach: Approach, take last: Sweep?) -> Sweep? {
+  is_sweeping = last is some(sweep) and sweep.is_begun()
+  (last_detour, last_rounding): (Detour?, Rounding?) = match take last {
+    some(:round_stones(detour)) => (detour, none)
+    some(:round_island(rounding)) => (none, rounding)
+    none => (none, none)
+  }
+
+  // A stone can take over from an island only once the rake is round that.
+  next = rounding_for(terrain, approach, last_rounding, is_sweeping)
+  if next is some(rounding) and not rounding.is_round(approach) { return :round_island(rounding) }
+  if detour_for(terrain, approach, last_detour) is some(detour) { return :round_stones(detour) }
+  if approach.should_wait(terrain, approach.hand) { none } else { next.map(Sweep.round_island) }
+}
+
+// Until this is true, the rake hangs back.
+pub fn Sweep.is_begun(self) -> Bool {
+  match self {
+    :round_stones(detour) => detour.is_begun
+    :round_island(rounding) => rounding.is_begun()
+  }
+}
+
+// The way that the head should be going.
+pub fn Sweep.heading(self, approach: Approach) -> Point {
+  match self {
+    :round_stones(detour) => detour.heading(approach)
+    :round_island(rounding) => rounding.heading(approach)
+  }
+}
+
+// The point to draw the head toward for its next step, or none if it should wait for the hand.
+pub fn Sweep.next_aim(self, approach: Approach) -> Point? {
+  match self {
+    :round_stones(detour) => detour.next_aim(approach)
+    :round_island(rounding) => rounding.next_aim(approach)
+  }
+}
+
+// How far the rake has been left behind. Round an island, most of that may be to one side.
+pub fn Sweep.lag(self, approach: Approach) -> F64 {
+  match self {
+    :round_stones(_) => approach.lead()
+    :round_island(_) => distance(approach.pose.center, approach.hand)
+  }
+}
