@@ -4,7 +4,7 @@ import ./garden/fence { Fence }
 import ./garden/garden { Garden }
 import ./garden/gardener { Gardener, rake_at_once }
 import ./garden/grid { point }
-import ./garden/patterns { ring, wave }
+import ./garden/patterns { ring, terrain_in, wave }
 import ./garden/stone { Stone }
 import ./play { Play }
 
@@ -18,10 +18,11 @@ const windbreak = Fence { from: point(62.0, 372.0), to: point(84.0, 478.0) }
 pub fn opening_play(seed: u16) -> Play {
   var garden = Garden()
   for stone in [large, medium, small] { _ = garden.set_stone(stone) }
-  for row in 6..=10 { rake_at_once(edit garden, wave(garden, row, 7)) }
-  rake_at_once(edit garden, ring(garden, large, :medium, outside: 5) + ring(garden, large, :medium))
+  terrain = terrain_in(garden)
+  for row in 6..=10 { rake_at_once(edit garden, wave(terrain, row, 7)) }
+  rake_at_once(edit garden, ring(terrain, large, :medium, outside: 5) + ring(terrain, large, :medium))
   _ = garden.plant_fence(windbreak)
 
-  gardener = Gardener(ring(garden, medium, :medium), 190.0)
+  gardener = Gardener(ring(terrain_in(garden), medium, :medium), 190.0)
   Play.tended_by(gardener, garden, seed)
 }

@@ -1,8 +1,7 @@
 // An unseen hand that rakes a list of passes, with the same rake as anyone else.
 import ./garden { Garden }
-import ./patterns { Pass, spacing }
+import ./patterns { Pass, spacing, terrain_in }
 import ./stroke { Stroke }
-import ./terrain { Terrain }
 
 // `speed` is in cells a second, and `owed` is the distance that's due but not yet raked.
 pub type Gardener {
@@ -37,7 +36,7 @@ fn Gardener.step(edit self, edit garden: Garden) {
   if edit @stroke is some(stroke) {
     stroke.pull(edit garden, place, is_guided: false)
   } else {
-    terrain = Terrain.of(garden, :medium)
+    terrain = terrain_in(garden)
     @stroke =
       Stroke(garden.number_a_stroke(), @passes[0].head, terrain, place, takes_detours: false)
   }

@@ -1,6 +1,11 @@
 import ./fence { Fence }
 import ./grid { cell_at, point }
+import ./groups { horseshoe, pair, scattered, small_twins }
+import ./islands { islands_among }
+import ./shore { Shore }
 import ./stone { Stone }
+import ./string { Drawn }
+import ./track { garden_with }
 import ./tray { grain_total }
 
 test "the whole pattern leaves no bare sand, and rings the stone" {
@@ -42,4 +47,68 @@ test "a pattern can be planned round any stone and fence, and it stays short" (
   (from, to) = (point(F64(ends[0].0), F64(ends[0].1)), point(F64(ends[1].0), F64(ends[1].1)))
   _ = garden.plant_fence(Fence.between(from, to))
   expect patterns.whole_pattern(garden, 0).all(pass => pass.path.size < 450)
+}
+
+// Has the gardener make these passes, and expects each of its teeth to stay outside every shore.
+fn watch(edit garden: Garden, passes: List<Pass>) {
+  islands = islands_among(garden.tray.stones, :medium)
+  var gardener = Gardener(passes, 0.0)
+  while not gardener.is_done() {
+    gardener.step(edit garden)
+    rake = gardener.stroke?.rake else continue
+    for tooth in 0..rake.head.teeth {
+      expect islands.all(island => island.shore.gap_to(rake.head.tooth_at(rake.pose, tooth)) > 2.0)
+    }
+  }
+
+  garden.settle_fully()
+}
+
+// How many furrows go all the way round a shore, counting out from the one that's 7 cells off.
+fn unbroken_rings(garden: Garden, shore: Shore) -> Int {
+  // These face every way from round the corners, as well as from along the straight parts.
+  edges = shore.outline(2.0) + List.filled_by(
+    360,
+    i => shore.edge_nearest(point(384.0, 256.0) + grid.direction(F64(i).to_radians()) * 200.0),
+  )
+  var rings = 0
+  while edges.all(edge => {
+    floor = grid.cell_nearest(edge.moved_out(7.0 + 10.0 * F64(rings)).at)
+    ridge = grid.cell_nearest(edge.moved_out(12.0 + 10.0 * F64(rings)).at)
+    garden.tray.grains[ridge] - garden.tray.grains[floor] > 60
+  }) {
+    rings += 1
+  }
+
+  rings
+}
+
+test "an island gets eight unbroken rings, or five if all its stones are small" {
+  set_time_limit(2m)
+  seed: u16 = each(0, 1, 2)
+  for (stones, rings) in [
+    (pair(seed), 8),
+    (horseshoe(seed), 8),
+    (small_twins(346.0, 422.0, seed), 5),
+  ] {
+    var garden = garden_with(stones)
+    watch(edit garden, patterns.whole_pattern(garden, 3 * seed))
+    expect unbroken_rings(garden, Shore.round(stones)) == rings
+    expect garden.tray.grains.sum() == 86_507_520
+  }
+}
+
+test "the gardener puts no tooth inside a shore, whatever stones and fence there are" (
+  drawn: [Drawn; 9],
+  ends: [(u8, u8); 2],
+  variation: u8,
+) {
+  set_time_limit(2m)
+  var garden = garden_with(scattered(drawn))
+  [from, to] = ends.map(((x, y)) => point(3.0 * F64(x), 2.0 * F64(y))) else return
+  _ = garden.plant_fence(Fence.between(from, to))
+
+  // A third of the passes is enough for one run.
+  passes = patterns.whole_pattern(garden, variation % 20)
+  watch(edit garden, passes.chunks(3).filter_map(three => three.get(variation % 3)))
 }

@@ -69,11 +69,10 @@ fn lanes_by(side: Side, head: Head) -> List<Lane> {
   })
 }
 
-// The point to draw a rake toward, when its aim is on a lane. A rake steers for a point that's well
+// The point to draw a rake toward, when it's following a shore. A rake steers for a point that's well
 // ahead of it, which is right for a steady curve. But a shore is straight between its stones, and
 // the rake would start each turn too soon, so this puts off the turning that isn't due yet.
-pub fn corrected_aim(lane: Lane, pose: Pose, aim: Point) -> Point {
-  :coast(shore, _) = lane.shape else return aim
+pub fn aim_along(shore: Shore, pose: Pose, aim: Point) -> Point {
   along = shore.edge_nearest(pose.center).along(pose.facing) * (leash / 2.0)
   due = bend(shore, pose.center - along * 0.5, pose.center + along * 0.5)
   early = bend(shore, pose.center, pose.center + along) - due

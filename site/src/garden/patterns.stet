@@ -1,11 +1,12 @@
-// Plans the strokes of a classic pattern: waves across the tray, and then rings round each fence
-// and stone.
+// Plans the strokes of a classic pattern: waves across the tray, and then rings round each
+// fence, lone stone and island.
 import ./edge { Edge }
 import ./fence { Fence }
 import ./garden { Garden }
 import ./grid { Point, direction, distance, height, is_on_sand, point, width }
-import ./lanes { standoff }
-import ./rake { Head, pitch }
+import ./lanes { aim_along, standoff }
+import ./rake { Head, Pose, pitch }
+import ./shore { Shore }
 import ./stone { Stone }
 import ./terrain { Terrain }
 import ./towing { has_room, leash }
@@ -15,27 +16,39 @@ pub data Pass { head: Head, path: List<Point> }
 
 pub const spacing = 2.0
 
+// The gardener goes by the islands that five teeth make, whichever rake it has in hand.
+pub fn terrain_in(garden: Garden) -> Terrain { Terrain.of(garden, :medium) }
+
 // The hand has to go this many points past where the rake is to stop.
 const overrun = (leash / spacing).to_int_clamped()
 
 // Each `variation` gives different waves.
 pub fn whole_pattern(garden: Garden, variation: Int) -> List<Pass> {
+  terrain = terrain_in(garden)
   var passes = List<Pass>()
-  for row in 0..height / 50 + 2 { passes.append(wave(garden, row, variation)) }
+  for row in 0..height / 50 + 2 { passes.append(wave(terrain, row, variation)) }
 
-  for straw in garden.fences { passes.append(ring_round_fence(garden, straw)) }
+  for straw in garden.fences { passes.append(ring_round_fence(terrain, straw)) }
 
   // The inner rings come last, so that they're whole where two stones' rings meet.
-  for stone in garden.tray.stones {
-    if stone.radius > 25.0 { passes.append(ring(garden, stone, :narrow, outside: 5)) }
+  lone_stones = terrain.stones.filter(stone => terrain.stands_alone(stone))
+  for stone in lone_stones.filter(has_outer_ring) {
+    passes.append(ring(terrain, stone, :narrow, outside: 5))
   }
 
-  for stone in garden.tray.stones { passes.append(ring(garden, stone, :medium)) }
+  for island in terrain.islands.filter(it => it.stones.any(has_outer_ring)) {
+    passes.append(ring_round_shore(terrain, island.shore, :narrow, outside: 5))
+  }
+
+  for stone in lone_stones { passes.append(ring(terrain, stone, :medium)) }
+  for island in terrain.islands { passes.append(ring_round_shore(terrain, island.shore, :medium)) }
   passes
 }
 
+fn has_outer_ring(stone: Stone) -> Bool { stone.radius > 25.0 }
+
 // One band of five furrows, from rim to rim. Every other row goes back the other way.
-pub fn wave(garden: Garden, row: Int, variation: Int) -> List<Pass> {
+pub fn wave(terrain: Terrain, row: Int, variation: Int) -> List<Pass> {
   length = 62.0 + F64(variation % 5) * 14.0
   swell = 0.19 * length * F64(variation % 4) / 3.0
   var path = List.filled_by(width / 2 + 2 * overrun, i => {
@@ -44,21 +57,36 @@ pub fn wave(garden: Garden, row: Int, variation: Int) -> List<Pass> {
   })
 
   if row % 2 == 1 { path.reverse() }
-  passes_along(garden, :medium, path)
+  passes_along(terrain, :medium, path)
 }
 
 // A band round a stone, with room left inside it for `outside` furrows.
-pub fn ring(garden: Garden, stone: Stone, head: Head, outside: Int = 0) -> List<Pass> {
+pub fn ring(terrain: Terrain, stone: Stone, head: Head, outside: Int = 0) -> List<Pass> {
   gap = standoff + F64(outside) * pitch + head.half_span()
 
   // It starts on the side that's usually in the stone's shadow.
   start = stone.center + direction(0.5) * (stone.radius + gap)
-  passes_along(garden, head, circuit(start, gap, place => stone.edge_nearest(place)))
+  passes_along(terrain, head, circuit(start, gap, place => stone.edge_nearest(place)))
 }
 
-fn ring_round_fence(garden: Garden, straw: Fence) -> List<Pass> {
+fn ring_round_shore(terrain: Terrain, shore: Shore, head: Head, outside: Int = 0) -> List<Pass> {
+  gap = standoff + F64(outside) * pitch + head.half_span()
+  start = shore.edge_nearest(direction(0.5) * 1e6).moved_out(gap).at
+  lane = circuit(start, gap, place => shore.edge_nearest(place))
+
+  // The hand allows for the shore's bends, as the rake itself does when it's guided.
+  path = List.filled_by(lane.size, i => {
+    if i < overrun { return lane[i] }
+    center = lane[i - overrun]
+    aim_along(shore, Pose { center, facing: (lane[i] - center).normalize_or_zero() }, lane[i])
+  })
+
+  passes_along(terrain, head, path)
+}
+
+fn ring_round_fence(terrain: Terrain, straw: Fence) -> List<Pass> {
   gap = standoff + Head.medium.half_span()
-  passes_along(garden, :medium, circuit(straw.from, gap, place => straw.edge_nearest(place)))
+  passes_along(terrain, :medium, circuit(straw.from, gap, place => straw.edge_nearest(place)))
 }
 
 // Walks once round something at a steady distance, and on past the start so that the ring closes.
@@ -73,8 +101,7 @@ fn circuit(start: Point, gap: F64, edge_nearest: fn(Point) -> Edge) -> List<Poin
 }
 
 // Breaks a path wherever the rake would have to be lifted, over something in its way.
-fn passes_along(garden: Garden, head: Head, path: [Point]) -> List<Pass> {
-  terrain = Terrain.of(garden, :medium)
+fn passes_along(terrain: Terrain, head: Head, path: [Point]) -> List<Pass> {
   var passes = List<Pass>(), start = 0
   for i, place in path {
     if i + overrun < path.size and is_on_sand(place) and has_room(terrain, head, place) { continue }

@@ -216,7 +216,11 @@ fn Stroke.note_coming_out(edit self) {
 fn Stroke.next_aim(self, pose: Pose) -> Point? {
   if @sweep is some(sweep) { return sweep.next_aim(@approach(pose)) }
   if distance(pose.center, @aim) <= leash { return none }
-  aim = @lane.map(lane => lanes.corrected_aim(lane, @turned_if_pushed(pose), @aim)) else @aim
+  aim = match @lane?.shape {
+    some(:coast(shore, _)) => lanes.aim_along(shore, @turned_if_pushed(pose), @aim)
+    else => @aim
+  }
+
   if @takes_detours and @approach(pose).should_wait(@terrain, aim) { return none }
   aim
 }
