@@ -384,6 +384,7 @@ test "the help opens from its button or its key, and closes again" {
   tab = arrive_at_opening().tab
   tab.click("Help")
   expect tab.is_visible("How to rake") and tab.has_text(css("dialog"), "kept in this browser")
+  expect tab.has_text(css("dialog"), "are one island")
   tab.click("Back to the sand")
   expect not tab.is_visible("How to rake")
   tab.press("?")

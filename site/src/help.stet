@@ -7,8 +7,13 @@ pub view Help() {
   <dialog.Dialog class="help dark" aria-label="How to rake" on.close={state.show_help(false)}>
     <h2>"How to rake"</h2>
     <p>
-      "Drag slowly alongside a stone, a furrow or the rim. The rake eases into line with the nearest, "
+      "Drag slowly alongside a stone, an island, a furrow or the rim. The rake eases into line with the nearest, "
       "and a row of dots shows which that is. To get free, pull clearly away."
+    </p>
+    <p>
+      "Stones that stand too close for your rake to pass between are one island, and it goes round them all. "
+      "As you carry a stone, dots show the shore that it would make. "
+      "To rake inside a shore, put the rake down there."
     </p>
     <p>
       "Furrows that you can see guide the rake from either side, so if a stroke slips, "

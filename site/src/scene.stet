@@ -2,6 +2,7 @@
 import ./garden/bedding
 import ./garden/fence { Fence }
 import ./garden/grid { Point, distance, is_on_sand }
+import ./garden/islands { islands_among }
 import ./garden/lanes
 import ./garden/rake { Head, Pose }
 import ./garden/stone { Stone }
@@ -17,6 +18,8 @@ pub data Scene {
   hand: Point?,
   // These mark the guide that the rake is following.
   glints: List<Glint>,
+  // These mark the shore that the stone in the hand would make.
+  shore: List<Glint>,
   // How long the breeze has been blowing, if it's to be seen.
   wind: F64?,
 }
@@ -41,6 +44,7 @@ pub fn Scene.of(play: Play, kit: Kit, shows_wind: Bool, shows_hand: Bool = false
     held: held_in(play, kit),
     hand: if shows_hand { play.hand } else { none },
     glints: glints_in(play) else [],
+    shore: shore_in(play, kit) else [],
     wind: if shows_wind { play.breeze_seconds } else { none },
   }
 }
@@ -63,6 +67,14 @@ fn glints_in(play: Play) -> List<Glint>? {
     at,
     brightness: (1.5 - distance(at, rake.pose.center) / 90.0).clamp(0.0, 1.0),
   })
+}
+
+fn shore_in(play: Play, kit: Kit) -> List<Glint>? {
+  if play.gesture is not :carrying(_, _) { return none }
+  some(:stone(stone, false)) = held_in(play, kit) else return none
+  islands = islands_among(play.garden.tray.stones + [stone], kit.head)
+  island = try islands.first_where(it => it.stones.has(stone))
+  lanes.points_round(island.shore).map(at => Glint { at, brightness: 1.0 })
 }
 
 fn held_in(play: Play, kit: Kit) -> Held? {

@@ -1,6 +1,7 @@
+import ./garden/fence { Fence }
 import ./garden/garden { Garden }
 import ./garden/grid { point }
-import ./garden/groups { pair }
+import ./garden/groups { pair, small_twins }
 import ./garden/string { Taut }
 import ./garden/track { garden_with }
 import ./rows { rake_row, rub }
@@ -44,4 +45,50 @@ test "beside an island, the glints lie along its shore, and cross the gap betwee
   string = Taut.round(pair(0))
   expect glints.size > 40 and glints.all(at => string.gap_to(at).is_near(3.5, 0.3))
   expect glints.any(at => pair(0).all(stone => stone.gap_to(at) > 10.0))
+}
+
+const mason = Kit { tool: :stone, stone_size: :small }
+
+fn shore_at(edit play: Play, kit: Kit, x: F64, y: F64 = 256.0) -> List<Point> {
+  play.move_to(kit, point(x, y))
+  Scene.of(play, kit, false).shore.map(glint => glint.at)
+}
+
+test "dots go round the island that a carried stone would make, and only then" (seed: u16) {
+  large = pair(seed)[0]
+  var play = Play(garden_with([large]), seed)
+  expect shore_at(edit play, mason, 430.0).is_empty()
+  carried = play.next_stone(mason, point(430.0, 256.0))
+  play.press(mason, point(600.0, 256.0))
+  expect shore_at(edit play, mason, 520.0).is_empty()
+
+  dots = shore_at(edit play, mason, 430.0)
+  string = Taut.round([large, carried])
+  expect dots.size > 45 and dots.all(at => string.gap_to(at).is_near(3.5, 0.3))
+  expect dots.any(at => at.x < 310.0) and dots.any(at => at.x > 445.0)
+
+  // It's too close here.
+  expect shore_at(edit play, mason, 405.0).is_empty()
+  expect not shore_at(edit play, mason, 430.0).is_empty() and play.release() is none
+  expect shore_at(edit play, mason, 430.0).is_empty()
+}
+
+test "the dots are for the rake that was last chosen, and a stone that's moved leaves its old place" {
+  var play = Play(garden_with(small_twins(346.0, 422.0, 0) + small_twins(100.0, 160.0, 0)), 0)
+  play.press(mason, point(422.0, 256.0))
+  for (head, furthest) in [(Head.narrow, 410.0), (Head.medium, 430.0), (Head.wide, 450.0)] {
+    kit = Kit { ..mason, head }
+    dots = shore_at(edit play, kit, furthest - 5.0)
+    expect not dots.is_empty() and dots.all(at => at.x > 320.0)
+    expect shore_at(edit play, kit, furthest + 10.0).is_empty()
+  }
+}
+
+test "there are no dots for a stone that's on a fence, or off the sand" {
+  var garden = garden_with([Stone { center: point(340.0, 60.0), radius: 42.0, seed: 0 }])
+  expect garden.plant_fence(Fence { from: point(430.0, 100.0), to: point(430.0, 200.0) }) is none
+  var play = Play(garden, 0)
+  play.press(mason, point(600.0, 60.0))
+  expect [10.0, -5.0, 90.0].map(y => shore_at(edit play, mason, 425.0, y).is_empty())
+    == [false, true, true]
 }

@@ -57,7 +57,8 @@ fn play_frame(edit painter: Painter, seconds: F64) {
   keys.move_hand(painter.layout(), seconds)
   changes = state.advance(seconds)
   shows_wind = state.is_breezy and not Window.matches_media("(prefers-reduced-motion: reduce)")
-  scene = Scene.of(state.play, state.kit, shows_wind, shows_hand: state.holder == :keys)
+  var scene = Scene.of(state.play, state.kit, shows_wind, shows_hand: state.holder == :keys)
+  if save_picture.running { scene.shore.clear() }
   painter.draw(state.play.garden.tray, changes, scene, light_at(state.hour))
   wind = if state.is_breezy { state.play.breeze_seconds } else { none }
   sound.follow(scene.contact(), wind, seconds)
@@ -65,6 +66,9 @@ fn play_frame(edit painter: Painter, seconds: F64) {
 
 pub action save_picture() {
   skip if running
+
+  // A stone may be in the hand, so this lets a whole frame be drawn without the dots of its shore.
+  for _ in 0..2 { _ = await Window.next_frame() }
 
   picture = await document.element("canvas#tray").blob("image/png") else {
     toasts.show("This browser wouldn't make the picture.", kind: :error)

@@ -51,6 +51,7 @@ pub fn Painter.draw(edit self, tray: Tray, changes: [Area], scene: Scene, light:
   for stone in scene.stones { @draw_stone(stone, light) }
   for glint in scene.glints { draw_glint(@pen, glint) }
   if scene.held is some(held) { @draw_held(held, light) }
+  for glint in scene.shore { draw_glint(@pen, glint) }
   if scene.wind is some(seconds) { wind.draw_wind(@pen, light, scene.fences, seconds) }
   if scene.hand is some(hand) { draw_hand(@pen, hand) }
 }
