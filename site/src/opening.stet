@@ -20,7 +20,10 @@ pub fn opening_play(seed: u16) -> Play {
   for stone in [large, medium, small] { _ = garden.set_stone(stone) }
   terrain = terrain_in(garden)
   for row in 6..=10 { rake_at_once(edit garden, wave(terrain, row, 7)) }
-  rake_at_once(edit garden, ring(terrain, large, :medium, outside: 5) + ring(terrain, large, :medium))
+  rake_at_once(
+    edit garden,
+    ring(terrain, large, :medium, outside: 5) + ring(terrain, large, :medium),
+  )
   _ = garden.plant_fence(windbreak)
 
   gardener = Gardener(ring(terrain_in(garden), medium, :medium), 190.0)

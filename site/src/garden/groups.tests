@@ -51,6 +51,8 @@ pub fn scattered(drawn: [Drawn]) -> List<Stone> {
 
 // Two arms that reach west from the stones at x = 400, to make a bay that a rake can come down in.
 pub fn arms_of_a_bay() -> List<Stone> {
-  centers = [(330.0, 180.0), (245.0, 160.0), (160.0, 160.0), (330.0, 410.0), (245.0, 430.0), (160.0, 430.0)]
+  centers = [
+    (330.0, 180.0), (245.0, 160.0), (160.0, 160.0), (330.0, 410.0), (245.0, 430.0), (160.0, 430.0),
+  ]
   stones_at(centers.map(((x, y)) => (x, y, medium)), 0)
 }

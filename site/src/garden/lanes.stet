@@ -69,9 +69,9 @@ fn lanes_by(side: Side, head: Head) -> List<Lane> {
   })
 }
 
-// The point to draw a rake toward, when it's following a shore. A rake steers for a point that's well
-// ahead of it, which is right for a steady curve. But a shore is straight between its stones, and
-// the rake would start each turn too soon, so this puts off the turning that isn't due yet.
+// The point to draw a rake toward, when it's following a shore. A rake steers for a point that's
+// well ahead of it, which is right for a steady curve. But a shore is straight between its stones,
+// and the rake would start each turn too soon, so this puts off the turning that isn't due yet.
 pub fn aim_along(shore: Shore, pose: Pose, aim: Point) -> Point {
   along = shore.edge_nearest(pose.center).along(pose.facing) * (leash / 2.0)
   due = bend(shore, pose.center - along * 0.5, pose.center + along * 0.5)

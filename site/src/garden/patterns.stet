@@ -41,7 +41,10 @@ pub fn whole_pattern(garden: Garden, variation: Int) -> List<Pass> {
   }
 
   for stone in lone_stones { passes.append(ring(terrain, stone, :medium)) }
-  for island in terrain.islands { passes.append(ring_round_shore(terrain, island.shore, :medium)) }
+  for island in terrain.islands {
+    passes.append(ring_round_shore(terrain, island.shore, :medium))
+  }
+
   passes
 }
 

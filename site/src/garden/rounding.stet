@@ -40,6 +40,9 @@ pub fn rounding_for(
   last: Rounding?,
   is_sweeping: Bool,
 ) -> Rounding? {
+  // The rake is never kept from its guides by an island that it and the hand have left far behind.
+  claim if result is some(rounding) { not is_far_behind(rounding.shore, approach) }
+
   going_on: Rounding? = match last {
     some(rounding) if rounding.is_begun() and not rounding.is_over(approach) =>
       rounding.moved_on(approach)
@@ -195,7 +198,7 @@ fn Rounding.is_over(self, approach: Approach) -> Bool {
     or (approach.has_rejoined() and hand_gap > room_needed(approach.head))
 }
 
-pub fn is_far_behind(shore: Shore, approach: Approach) -> Bool {
+fn is_far_behind(shore: Shore, approach: Approach) -> Bool {
   shore.gap_to(approach.hand) > longest_tail and shore.gap_to(approach.pose.center) > longest_tail
 }
 

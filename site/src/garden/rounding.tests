@@ -1,5 +1,4 @@
 import ./fence { Fence }
-import ./garden { Garden }
 import ./grid { point }
 import ./groups { horseshoe, pair, scattered, small }
 import ./islands { islands_among }

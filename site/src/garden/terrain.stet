@@ -42,6 +42,10 @@ pub fn Terrain.close_harbor(edit self) {
 
 // The nearest edge of each thing that the rake has to go round, if it may be within `range`.
 pub fn Terrain.obstacles_near(self, place: Point, range: F64) -> List<Edge> {
+  claim every island in @islands {
+    any edge in result { identical(edge.gap_to(place), island.shore.gap_to(place)) }
+  }
+
   stones = @stones.filter(stone => {
     distance(stone.center, place) < stone.reach() + range and @stands_alone(stone)
   })

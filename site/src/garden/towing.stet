@@ -18,13 +18,23 @@ pub const deepest_lean = 17.0
 
 pub fn room_needed(head: Head) -> F64 { head.half_span() + spare_room }
 
+// However the head is turned there, its last tooth is over three cells outside every shore.
+spec fn keeps_offshore(terrain: Terrain, head: Head, place: Point) -> Bool {
+  every island in terrain.islands { island.shore.gap_to(place) > head.half_span() + 3.0 }
+}
+
 pub fn has_room(terrain: Terrain, head: Head, place: Point) -> Bool {
+  claim if result { keeps_offshore(terrain, head, place) }
+
   room = room_needed(head)
+  prove room - 0.5 >= head.half_span() + 3.0
   terrain.obstacles_near(place, room).all(edge => edge.gap_to(place) > room - 0.5)
 }
 
 // The nearest place where the head has room, if there's one close by.
 pub fn place_with_room(terrain: Terrain, head: Head, wanted: Point) -> Point? {
+  claim if result is some(place) { keeps_offshore(terrain, head, place) }
+
   room = room_needed(head)
   var place = inside_rim(wanted)
   for edge in terrain.obstacles_near(place, room) {
@@ -52,6 +62,11 @@ pub fn place_to_come_down(terrain: Terrain, head: Head, wanted: Point) -> Point?
 // The pose after a step of up to one cell toward `aim`, or none if the rake can get no nearer. Both
 // poses face the way that the rake is going.
 pub fn next_pose(terrain: Terrain, head: Head, pose: Pose, aim: Point) -> Pose? {
+  // The head never moves to where a tooth could be inside a shore.
+  claim if result is some(next) and not identical(next.center, pose.center) {
+    keeps_offshore(terrain, head, next.center)
+  }
+
   toward = (aim - pose.center).normalize_or_zero()
   wanted = turned_aside(terrain, head, pose.center, toward)
   if wanted.dot(toward) < 0.15 { return none }
