@@ -1,8 +1,8 @@
 # A Rake for Quiet Sand
 
 A tray of sand for a short break. Each tooth of the rake pushes sand aside into ridges, which slump
-when they're too steep. Beside a stone, a furrow or the rim, the rake eases into line, so even a
-shaky hand makes even ripples.
+when they're too steep. Beside a stone, an island, a furrow or the rim, the rake eases into line, so
+even a shaky hand makes even ripples.
 
 - **Rake:** drag through the sand. A row of dots marks the guide that the rake is following. Pull
   clearly away to get free, or switch off "Ease into line".
@@ -33,7 +33,7 @@ that a string would take, pulled tight round its stones.
   rim join nothing. Islands follow from the stones as they stand, and not from the order of setting them.
 - An island guides the rake as a lone stone does, in place of its stones, and the dots mark its shore.
 - The shore is a wall to a rake that's outside it. A rake that comes down inside is guided and stopped by
-  the stones singly, until it has come out.
+  the stones singly, until it has come out far enough to turn outside the shore.
 - While you carry a stone that would be part of an island, dots show the shore that it would make for the
   rake that you last chose. There are none where it would be refused, or in a saved picture.
 - The gardener goes by the five-tooth islands, and puts no tooth inside a shore. It rings each with five
@@ -46,7 +46,10 @@ side nearer the hand's line, and rejoins the hand. It needs room to swing, so it
 moment as the hand comes up to the stone, and it waits while the hand rests there. If a stone, a fence
 or the rim closes the nearer side, it takes the other.
 
-**It goes round an island** in the same way, whether the hand crosses a stone or goes through a gap.
+**It goes round an island** in the same way, whether the hand crosses a stone or goes through a gap. Round
+a long one it has further to go than the hand, so it hurries, and may finish well after the hand has
+crossed. It moves only while the hand does. If the hand wanders about inside and comes out somewhere
+else, the rake takes the shorter way to it.
 
 **These stop it,** and the page then says that there's no room. Drag back, and the rake comes out.
 
@@ -105,6 +108,19 @@ teeth are on the head is only tested. A rake that's lifted may be carried over a
 drawn stones, directions, rakes and wavering hands (`garden/detour.tests`). So are the side that it
 takes, the smoothness of its sweep, and what stops it.
 
+**Every stone stands alone or is in exactly one island, whatever order the stones were set in.** It's
+proved that gathering puts each stone in exactly one group, that it stops only when no two groups'
+shores are within the rake's gap, and that any order of the same stones, each in a place of its own, gives
+the very same islands (`garden/islands.stet`). The proofs stop at `Shore`. That a shore is the tight
+string, that gaps are measured to within a cell, and that nothing joins that shouldn't are only tested,
+against a slow model (`garden/shore.tests`, `garden/islands.tests`).
+
+**No tooth goes inside a shore from outside.** This is checked on every step. It's proved that a step
+never moves the head to where a tooth could be within three cells of a shore that's a wall to it, as
+`Shore.gap_to` measures that (`garden/towing.stet`). Where a rake comes down, and which shores are walls
+to it, are only tested. So are getting round an island (`garden/rounding.tests`), the evenness of its
+rings (`garden/terrain.tests`), the gardener's rings and the dots.
+
 **The rake follows only the nearest guide, and lets go when the hand clearly pulls away.** Each guide
 offers a lane, which is where the rake would run to make even ripples beside it. These are proved:
 
@@ -112,16 +128,16 @@ offers a lane, which is where the rake would run to make even ripples beside it.
   is too far from a nearest one (`garden/guides.stet`).
 - No stroke ever has a lane that its hand is over 24 cells from, and its hand keeps within a cell of
   where it's pulled to (`garden/stroke.stet`).
-- A sweep round a stone ends, at the latest, when the rake and the hand are both over 120 cells from the
-  stones that it's going round (`garden/detour.stet`). Outside a sweep, a stroke that's steered with
-  easing on chooses from all the lanes on offer.
+- A sweep ends, at the latest, when the rake and the hand are both over 120 cells from the stones or the
+  shore that it's going round (`garden/detour.stet`, `garden/rounding.stet`). Outside a sweep, a stroke
+  that's steered with easing on chooses from all the lanes on offer.
 
-The proofs stop at `Lane.distance_to`, `Lane.carries_on` and `Stone.gap_to`. That the first gives true
-distances is only tested, against slow searches of a stone's outline (`garden/lanes.tests`,
-`garden/stone.tests`). The 120 cells are by `Stone.gap_to`, which measures along the line from a stone's
-center, and so can be a little over the true distance. Also only tested: finding the lanes, that a
-crossing lane doesn't take the rake over, steering along a lane at each step, that there's no guide
-during a sweep, and that one is taken up after it.
+The proofs stop at `Lane.distance_to`, `Lane.carries_on`, `Stone.gap_to` and `Shore.gap_to`. That the
+first gives true distances is only tested, against slow searches of an outline (`garden/lanes.tests`,
+`garden/stone.tests`, `garden/terrain.tests`). From a stone, the 120 cells are by `Stone.gap_to`, which
+measures along the line from a stone's center, and so can be a little over the true distance. Also only
+tested: finding the lanes, that a crossing lane doesn't take the rake over, steering along a lane at each
+step, that there's no guide during a sweep, and that one is taken up after it.
 
 **A furrow that can be plainly seen guides the rake from either side, and one that's gone doesn't.** This
 is tested, on drawn rows and rings with slips and rubs, against what's read from the sand alone
@@ -165,11 +181,13 @@ isn't proved that the page never panics.
   But for as long as a newer stroke lies along it there, the newer one guides on that side instead.
 - A furrow can be seen if one wall stands 24 grains above its floor, and the other 10. Beside one
   that's only just that deep, the rake may wobble between two rows.
-- Leaning in toward a stone or the rim doesn't count as pulling away until the hand is 17 cells inside
+- Leaning in toward a stone, a shore or the rim doesn't count as pulling away until the hand is 17 cells inside
   it. Anywhere from the lane in to its first furrow counts as on the lane.
 - A hand that turns back pushes the rake, handle last. That can also happen to a stroke that starts
   close to a stone and sets off sideways, which is taken for the start of a ring.
-- The gardener lifts the rake over stones, and doesn't go round them.
+- A hand that comes down less than 17 cells inside a shore, where the rake has no room, counts as leaning
+  in, and the rake comes down outside. Any deeper, and there's no room until the hand moves on.
+- The gardener lifts the rake over stones and islands, and doesn't go round them.
 - The tray takes nine stones and six fences, and twenty steps can be undone. What changes nothing isn't
   a step. Undo in the middle of a gesture, or while the gardener works, cancels it, and it can't
   be redone.
@@ -183,7 +201,7 @@ It's all in site/src.
 
 | | |
 |-|-|
-| `garden/` | The sand and everything that acts on it, with no page. Start at `tray`, `plow` and `stroke`. `detour` goes round stones |
+| `garden/` | The sand and everything that acts on it, with no page. Start at `tray`, `plow` and `stroke`. `detour` goes round stones, and `rounding` round `islands` |
 | `play`, `scene` | Gestures and undo, and what there is to draw, also with no page |
 | `keepsake`, `ledger` | A garden as bytes, and when to keep it, also with no page |
 | `picture/` | The light, and the drawing on the canvas |
