@@ -182,7 +182,7 @@ test "twenty steps can be undone, and no more" {
 
 test "the rake is stuck only while the hand is pulling it at something" {
   var play = with_two_stones()
-  expect drag(edit play, mason, point(200.0, 290.0), point(200.0, 290.0)) is none
+  expect drag(edit play, Kit { tool: :fence }, point(200.0, 262.0), point(200.0, 480.0)) is none
   play.press(Kit {}, point(60.0, 245.0))
   play.move_to(Kit {}, point(260.0, 245.0))
   expect play.is_stuck()
