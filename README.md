@@ -5,7 +5,8 @@ when they're too steep. Beside a stone, an island, a furrow or the rim, the rake
 even a shaky hand makes even ripples.
 
 - **Rake:** drag through the sand. A row of dots marks the guide that the rake is following. Pull
-  clearly away to get free, or switch off "Ease into line".
+  clearly away to get free, or switch off "Ease into line". The keys 3, 5 and 7 choose that many teeth,
+  even in the middle of a stroke.
 - **Stone:** press to set one. Drag one to move it, or off the sand to put it away.
 - **Fence:** drag a line to plant one, and click it to pull it up. The breeze can't touch the sand
   behind it.
@@ -22,6 +23,22 @@ It's written in Stet, whose pages are experimental, and has been tried only in C
     stet prove          # proves the claims
     stet test           # needs Node 22.15 or later, and Chromium
     stet release        # writes the site to site/dist
+
+## Changing the rake's width
+
+- Between strokes, the keys 3, 5 and 7 do what the widths' buttons do. With another tool in hand, or while
+  the gardener works, they only choose the width for later. Choosing isn't a step to undo.
+- In the middle of a stroke, the rake that's in the sand changes too, and the stroke is still one step to
+  undo. The head keeps its middle and its direction. A tooth that goes ends its furrow just as it would if
+  the whole rake were lifted there.
+- From there on the stroke has the new width's lanes and islands. Each stretch of it guides by its own
+  furrows.
+- **A wider rake waits for room.** Too near a stone, a fence or one of its own shores, the rake carries on
+  with the teeth that it has, and is drawn with those. Beside a guide, or on its way round something, it
+  eases out to where the wider one would run. The teeth come as soon as there's room to turn with them.
+  A narrower rake never waits.
+- A rake that's inside a shore of its new width counts as having come down there. One that hadn't yet come
+  out of a bay still hasn't, unless it now has room to turn outside.
 
 ## Islands
 
