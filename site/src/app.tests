@@ -385,6 +385,10 @@ test "the help opens from its button or its key, and closes again" {
   tab.click("Help")
   expect tab.is_visible("How to rake") and tab.has_text(css("dialog"), "kept in this browser")
   expect tab.has_text(css("dialog"), "are one island")
+  for (label, key) in [("Three teeth", "3"), ("Five teeth", "5"), ("Seven teeth", "7")] {
+    expect tab.is_visible(label) and tab.texts(css("dialog kbd")).has(key)
+  }
+
   tab.click("Back to the sand")
   expect not tab.is_visible("How to rake")
   tab.press("?")

@@ -1,6 +1,7 @@
 // The keyboard: shortcuts, and a hand that the arrow keys move.
 import widgets/shortcuts { Command }
 import ./garden/grid { Point, height, inside_rim, point, width }
+import ./garden/rake { Head }
 import ./picture/layout { Layout }
 import ./state
 import ./tools { Tool }
@@ -14,13 +15,16 @@ const nudge = 3.0
 // The hand can go this far over the rim, so that it can put a stone away.
 const overhang = 12.0
 
-type Shortcut = tool(Tool) | breeze | undo | redo | help
+type Shortcut = tool(Tool) | head(Head) | breeze | undo | redo | help
 
 pub const commands: List<Command<Shortcut>> = [
   Command { id: :tool(:rake), label: "Rake", keys: "r" },
   Command { id: :tool(:stone), label: "Stone", keys: "s" },
   Command { id: :tool(:fence), label: "Fence", keys: "f" },
   Command { id: :tool(:trowel), label: "Trowel", keys: "t" },
+  Command { id: :head(:narrow), label: "Three teeth", keys: "3" },
+  Command { id: :head(:medium), label: "Five teeth", keys: "5" },
+  Command { id: :head(:wide), label: "Seven teeth", keys: "7" },
   Command { id: :breeze, label: "Breeze", keys: "b" },
   Command { id: :undo, label: "Undo", keys: "mod+z" },
   Command { id: :redo, label: "Redo", keys: "mod+shift+z" },
@@ -36,6 +40,7 @@ var tapped_arrows = Set<Text>()
 pub fn run_shortcut(event: KeyEvent) {
   match @listener.press(event, commands) else return {
     :tool(tool) => state.choose_tool(tool)
+    :head(head) => state.choose_head(head)
     :breeze => state.set_breezy(not state.is_breezy)
     :undo => state.undo()
     :redo => state.redo()

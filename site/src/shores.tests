@@ -111,3 +111,21 @@ test "a picture that's saved while a stone is carried is the same with a shore a
 
   expect pictures[0] == pictures[1]
 }
+
+test "a width's key changes the dots for a carried stone, and leaves the stone in the hand" {
+  set_time_limit(3m)
+  visitor = arrive()
+  visitor.tab.press("3")
+  set_stones(visitor, "Large", [(340.0, 256.0)])
+  visitor.tab.click("Small")
+  visitor.press_at(600.0, 256.0)
+  visitor.move_to(450.0, 256.0)
+  wait(200ms)
+  expect not sees_dots(visitor)
+  visitor.tab.press("7")
+  wait(200ms)
+  expect sees_dots(visitor) and visitor.tab.attribute("Stone", "aria-pressed") == "true"
+  expect visitor.tab.name_of(css("canvas")) == "A tray of sand, with 1 stone and 0 fences"
+  visitor.let_go()
+  expect visitor.tab.name_of(css("canvas")) == "A tray of sand, with 2 stones and 0 fences"
+}
