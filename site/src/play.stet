@@ -7,6 +7,7 @@ import ./garden/gardener { Gardener }
 import ./garden/grid { Area, Point, cell_count, distance, is_on_sand, point }
 import ./garden/guides { Guide }
 import ./garden/patterns
+import ./garden/rake { Head }
 import ./garden/slump { is_settled }
 import ./garden/stone { Stone }
 import ./garden/stroke { Stroke }
@@ -119,6 +120,11 @@ pub fn Play.move_to(edit self, kit: Kit, place: Point) {
     }
     :idle | :gripping(_, _) | :watching(_) => {}
   }
+}
+
+// Only a stroke of the person's own takes the new head. The gardener keeps to its rakes.
+pub fn Play.choose_head(edit self, head: Head) {
+  if edit @gesture is :raking(stroke) { stroke.choose_head(edit @garden, head) }
 }
 
 // Finishes the gesture. If that can't be done, the garden goes back to how it was.

@@ -48,7 +48,10 @@ pub fn choose_tool(tool: Tool) {
 
 pub fn choose_stone_size(size: StoneSize) { @kit.stone_size = size }
 
-pub fn choose_head(head: Head) { @kit.head = head }
+pub fn choose_head(head: Head) {
+  @kit.head = head
+  @play.choose_head(head)
+}
 
 pub fn set_guided(is_guided: Bool) { @kit.is_guided = is_guided }
 

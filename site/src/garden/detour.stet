@@ -17,7 +17,7 @@ const steepest_way_out = 1.4
 
 pub type Detour {
   // The stone that's in the way, and then those that stand too close for the rake to pass between.
-  stones: List<Stone>,
+  pub readonly stones: List<Stone>,
   // This leaves out the neighbors that the rake had already passed.
   outline: List<Edge>,
   // The hand's line when this was planned.

@@ -239,8 +239,9 @@ pub fn Garden.drag_teeth(edit self, edit rake: Rake, to: Pose) -> Bool {
   true
 }
 
-pub fn Garden.lift_teeth(edit self, rake: Rake, is_pushed: Bool) {
-  @disturb(lift_out(edit @tray, rake.head, rake.pose.turned_if(is_pushed)))
+// Lifts all but `staying` teeth in the middle of the head.
+pub fn Garden.lift_teeth(edit self, rake: Rake, is_pushed: Bool, staying: Int = 0) {
+  @disturb(lift_out(edit @tray, rake.head, rake.pose.turned_if(is_pushed), staying))
 }
 
 // Rubs the trowel along a line.

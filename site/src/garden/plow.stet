@@ -59,14 +59,16 @@ pub fn plow(edit tray: Tray, head: Head, from: Pose, to: Pose) -> Area {
 }
 
 // A stroke that ends in open sand leaves its heap. One that has run into furrows which carry on its
-// own, as when a ring closes, is flicked up so that the heap doesn't dam them.
-pub fn lift_out(edit tray: Tray, head: Head, pose: Pose) -> Area {
+// own, as when a ring closes, is flicked up so that the heap doesn't dam them. `staying`
+// is how many teeth in the middle of the head stay in the sand.
+pub fn lift_out(edit tray: Tray, head: Head, pose: Pose, staying: Int = 0) -> Area {
   claim every cell in 0..cell_count {
     tray.grains[cell] == old tray.grains[cell] or is_by_a_tooth(head, pose, cell)
   }
 
   if has_furrows_ahead(tray, head, pose) {
     for tooth in 0..head.teeth {
+      if (2 * tooth + 1 - head.teeth).abs() < staying { continue }
       mold(edit tray, flicked_shape(tray, cells_near(tray, head, pose, tooth, 1.0)))
     }
   }

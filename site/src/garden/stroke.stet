@@ -32,10 +32,15 @@ const detour_hurry = 3
 // When the hand lifts, it takes enough to make up for having hung back.
 const last_hurry = 60
 
+// A head that's to take the place of the one in the sand, and the terrain for its width.
+data Refit { head: Head, terrain: Terrain }
+
 pub type Stroke {
   number: Int,
   head: Head,
   pub readonly terrain: Terrain,
+  // A wider head waits here until there's room for it.
+  awaited: Refit? = none,
   hand: Point,
   trail: Point,
   long_trail: Point,
@@ -70,6 +75,22 @@ pub fn Stroke.guide(self) -> Guide? { @lane?.guide }
 
 pub fn Stroke.is_going_round(self) -> Bool { @sweep is some(sweep) and sweep.is_begun() }
 
+// The head that the rake has, or will have as soon as there's room.
+pub fn Stroke.chosen_head(self) -> Head { @awaited?.head else @head }
+
+// Goes on with another head, from where the rake is.
+pub fn Stroke.choose_head(edit self, edit garden: Garden, head: Head) {
+  if head == @chosen_head() { return }
+  @awaited = if head == @head { none } else { Refit { head, terrain: Terrain.of(garden, head) } }
+  @lane = none
+  @refit(edit garden)
+
+  // The guide goes on showing while the hand rests.
+  if @rake is not none and @held is not none {
+    @lane = lane_for(garden, @terrain, @outlook(@course()), @hand)
+  }
+}
+
 // Moves the hand in a straight line, a cell at a time, so that a quick stroke comes out the same as
 // a slow one.
 pub fn Stroke.pull(edit self, edit garden: Garden, to: Point, is_guided: Bool = true) {
@@ -86,6 +107,7 @@ pub fn Stroke.pull(edit self, edit garden: Garden, to: Point, is_guided: Bool = 
       if @rake is none { @come_down(garden, course, is_guided) }
     }
 
+    @refit(edit garden)
     if @rake is some(rake) {
       @look_ahead(rake.pose)
       @steer(garden, step, course, is_guided)
@@ -124,6 +146,26 @@ fn Stroke.come_down(edit self, garden: Garden, course: Point, is_guided: Bool) {
   @is_stuck = @rake is none
 }
 
+// Puts on the head that's awaited, if there's room for it.
+fn Stroke.refit(edit self, edit garden: Garden) {
+  Refit { head, terrain } = @awaited else return
+  place = @rake?.pose.center else @trail
+  entered = terrain.taken_over_at(place, towing.room_needed(head), @terrain)
+  if @rake is some(rake) {
+    if not towing.has_room(entered, head, place) { return }
+    refitted = Rake.lower(head, rake.pose, garden.tray) else return
+    if @has_dug { garden.lift_teeth(rake, @is_pushed, staying: head.teeth) }
+    @rake = refitted
+    @is_stuck = false
+  }
+
+  if edit @held is some(held) { held.guide = entered.heir_to(held.guide, @terrain, place) }
+  if @sweep is some(sweep) and not sweep.belongs_in(entered) { @sweep = none }
+  @head = head
+  @terrain = entered
+  @awaited = none
+}
+
 // Close in front of a stone, the rake comes down already turned to go round it.
 fn Stroke.first_facing(edit self, start: Point, course: Point) -> Point {
   pose = Pose { center: start, facing: course }
@@ -145,6 +187,10 @@ fn Stroke.approach(self, pose: Pose) -> Approach {
     line: @line(),
     held: @held?.guide,
   }
+}
+
+fn Stroke.outlook(self, course: Point) -> Outlook {
+  Outlook { head: @head, aim: @aim, course, held: @held }
 }
 
 fn Stroke.look_ahead(edit self, pose: Pose) {
@@ -173,9 +219,8 @@ fn Stroke.steer(edit self, garden: Garden, step: Point, course: Point, is_guided
     identical(@lane, guides.choose(offered, old @aim, @hand, old @held))
   }
 
-  outlook = Outlook { head: @head, aim: @aim, course, held: @held }
   @lane = if is_guided and not @is_going_round() {
-    lane_for(garden, @terrain, outlook, @hand)
+    lane_for(garden, @terrain, @outlook(course), @hand)
   } else {
     none
   }

@@ -31,6 +31,14 @@ pub fn Sweep.is_begun(self) -> Bool {
   }
 }
 
+// Whether what it goes round is there in a terrain, as it may not be for a rake of another width.
+pub fn Sweep.belongs_in(self, terrain: Terrain) -> Bool {
+  match self {
+    :round_stones(detour) => detour.stones.all(stone => terrain.stands_alone(stone))
+    :round_island(rounding) => terrain.islands.any(island => island.shore == rounding.shore)
+  }
+}
+
 // The way that the head should be going.
 pub fn Sweep.heading(self, approach: Approach) -> Point {
   match self {

@@ -3,6 +3,7 @@ import ./edge { Edge }
 import ./fence { Fence }
 import ./garden { Garden }
 import ./grid { Point, distance, is_on_sand }
+import ./guides { Guide }
 import ./islands { Island, islands_among }
 import ./rake { Head }
 import ./stone { Stone }
@@ -34,6 +35,33 @@ pub fn Terrain.entered_at(take self, place: Point) -> Terrain {
   }
 
   self
+}
+
+// The terrain for a rake that takes over at `place` from one of another width, and needs `room` to
+// turn. It hasn't come out of the harbor that the other was in, unless it has that room outside.
+pub fn Terrain.taken_over_at(take self, place: Point, room: F64, earlier: Terrain) -> Terrain {
+  @close_harbor()
+  found = @islands.find_where(island => {
+    was_harbor = earlier.harbor is some(harbor) and island.stones.any(it => harbor.stones.has(it))
+    island.shore.gap_to(place) < if was_harbor { room } else { 0.0 }
+  })
+
+  if found is some(index) { @harbor = @islands.remove(index) }
+  self
+}
+
+// The stone or island that takes the place of a guide in `earlier`, for a rake at `place`.
+pub fn Terrain.heir_to(self, guide: Guide, earlier: Terrain, place: Point) -> Guide {
+  stone = match guide {
+    :stone(index) => earlier.stones[index]
+    :island(index) =>
+      earlier.islands[index].stones.min_by(it => it.gap_to(place))
+        else panic("an island has stones")
+    :furrow(_) | :rim => return guide
+  }
+
+  if @islands.find_where(island => island.stones.has(stone)) is some(index) { return :island(index) }
+  :stone(@stones.find(stone) else panic("no stone moves while a stroke lasts"))
 }
 
 pub fn Terrain.close_harbor(edit self) {
