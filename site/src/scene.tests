@@ -92,3 +92,22 @@ test "there are no dots for a stone that's on a fence, or off the sand" {
   expect [10.0, -5.0, 90.0].map(y => shore_at(edit play, mason, 425.0, y).is_empty())
     == [false, true, true]
 }
+
+test "the glints stay on the guide as the width changes, and the rake shown is the one that's down" {
+  // Beside this fence, seven teeth have no room and no lane.
+  var garden = Garden()
+  expect garden.plant_fence(Fence { from: point(350.0, 45.0), to: point(500.0, 45.0) }) is none
+  var play = Play(garden, 0)
+  play.press(Kit { head: :narrow }, point(100.0, 17.0))
+  for (x, chosen, shown) in [
+    (200.0, Head.medium, Head.medium),
+    (210.0, :narrow, :narrow),
+    (420.0, :wide, :narrow),
+  ] {
+    play.move_to(Kit {}, point(x, 17.0))
+    play.choose_head(chosen)
+    scene = Scene.of(play, Kit { head: chosen }, false)
+    expect scene.held is some(:rake(head, _, _)) and head == shown
+    expect scene.glints.size > 20 and scene.glints.all(glint => glint.at.y.is_near(2.5, 0.01))
+  }
+}

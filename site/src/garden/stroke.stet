@@ -48,6 +48,8 @@ pub type Stroke {
   takes_detours: Bool,
   sweep: Sweep? = none,
   pub readonly lane: Lane? = none,
+  // The head that the lane was found for.
+  pub readonly lane_head: Head,
   // The lane that was followed for the last step.
   held: Lane? = none,
   // This is none until the hand has shown which way it's going.
@@ -68,7 +70,17 @@ pub fn Stroke.new(
   hand: Point,
   takes_detours: Bool = true,
 ) -> Stroke {
-  Stroke { number, head, terrain, hand, trail: hand, long_trail: hand, aim: hand, takes_detours }
+  Stroke {
+    number,
+    head,
+    lane_head: head,
+    terrain,
+    hand,
+    trail: hand,
+    long_trail: hand,
+    aim: hand,
+    takes_detours,
+  }
 }
 
 pub fn Stroke.guide(self) -> Guide? { @lane?.guide }
@@ -76,7 +88,7 @@ pub fn Stroke.guide(self) -> Guide? { @lane?.guide }
 pub fn Stroke.is_going_round(self) -> Bool { @sweep is some(sweep) and sweep.is_begun() }
 
 // The head that the rake has, or will have as soon as there's room.
-pub fn Stroke.chosen_head(self) -> Head { @awaited?.head else @head }
+fn Stroke.chosen_head(self) -> Head { @awaited?.head else @head }
 
 // Goes on with another head, from where the rake is.
 pub fn Stroke.choose_head(edit self, edit garden: Garden, head: Head) {
@@ -86,9 +98,7 @@ pub fn Stroke.choose_head(edit self, edit garden: Garden, head: Head) {
   @refit(edit garden)
 
   // The guide goes on showing while the hand rests.
-  if @rake is not none and @held is not none {
-    @lane = lane_for(garden, @terrain, @outlook(@course()), @hand)
-  }
+  if @rake is not none and @held is not none { @find_lane(garden, @course()) }
 }
 
 // Moves the hand in a straight line, a cell at a time, so that a quick stroke comes out the same as
@@ -148,22 +158,34 @@ fn Stroke.come_down(edit self, garden: Garden, course: Point, is_guided: Bool) {
 
 // Puts on the head that's awaited, if there's room for it.
 fn Stroke.refit(edit self, edit garden: Garden) {
-  Refit { head, terrain } = @awaited else return
-  place = @rake?.pose.center else @trail
-  entered = terrain.taken_over_at(place, towing.room_needed(head), @terrain)
+  next = @awaited else return
+  var terrain = next.terrain
   if @rake is some(rake) {
-    if not towing.has_room(entered, head, place) { return }
-    refitted = Rake.lower(head, rake.pose, garden.tray) else return
-    if @has_dug { garden.lift_teeth(rake, @is_pushed, staying: head.teeth) }
-    @rake = refitted
+    place = rake.pose.center
+    terrain = terrain.taken_over_at(place, towing.room_needed(next.head), @terrain)
+    if not towing.has_room(terrain, next.head, place) { return }
+    @rake = Rake.lower(next.head, rake.pose, garden.tray) else return
+    if @has_dug {
+      garden.lift_teeth(rake, @is_pushed, staying: next.head.teeth)
+    }
+
+    if edit @held is some(held) { held.guide = terrain.heir_to(held.guide, @terrain, place) }
     @is_stuck = false
   }
 
-  if edit @held is some(held) { held.guide = entered.heir_to(held.guide, @terrain, place) }
-  if @sweep is some(sweep) and not sweep.belongs_in(entered) { @sweep = none }
-  @head = head
-  @terrain = entered
+  if not @can_keep_sweep(next.head, terrain) { @sweep = none }
+  @head = next.head
+  @terrain = terrain
   @awaited = none
+}
+
+// A narrower rake may no longer have an island to go round. But if it has already swung out, it
+// goes on round, since it would otherwise dart in at the hand and end up handle last.
+fn Stroke.can_keep_sweep(self, head: Head, terrain: Terrain) -> Bool {
+  (some(sweep), some(rake)) = (@sweep, @rake) else return false
+  approach = @approach(rake.pose)
+  has_swung_out = approach.pose.facing.dot(approach.toward_hand()) < 0.8
+  sweep.belongs_in(terrain) or (head.teeth < @head.teeth and has_swung_out)
 }
 
 // Close in front of a stone, the rake comes down already turned to go round it.
@@ -189,10 +211,6 @@ fn Stroke.approach(self, pose: Pose) -> Approach {
   }
 }
 
-fn Stroke.outlook(self, course: Point) -> Outlook {
-  Outlook { head: @head, aim: @aim, course, held: @held }
-}
-
 fn Stroke.look_ahead(edit self, pose: Pose) {
   if @takes_detours { @sweep = sweep_for(@terrain, @approach(pose), @sweep.take()) }
 }
@@ -209,22 +227,30 @@ fn lane_for(garden: Garden, terrain: Terrain, outlook: Outlook, hand: Point) -> 
   guides.choose(lanes_in_sight(garden, terrain, outlook), outlook.aim, hand, outlook.held)
 }
 
+// A rake that's waiting to widen takes a lane of the wider one's, which leads it out to where
+// there's room. If there's none, it keeps to its own.
+fn Stroke.find_lane(edit self, garden: Garden, course: Point) {
+  outlook = Outlook { head: @chosen_head(), aim: @aim, course, held: @held }
+  @lane_head = outlook.head
+  @lane = lane_for(garden, @terrain, outlook, @hand)
+  if @lane is none and @awaited is not none {
+    @lane_head = @head
+    @lane = lane_for(garden, @terrain, Outlook { ..outlook, head: @head }, @hand)
+  }
+}
+
 fn Stroke.steer(edit self, garden: Garden, step: Point, course: Point, is_guided: Bool) {
   // Except on a detour, the lane is chosen from all those in sight, by where the aim and the hand
-  // really are.
-  spec seen = Outlook { head: old @head, aim: old @aim, course, held: old @held }
-  claim if is_guided
-      and not old @is_going_round()
-      and lanes_in_sight(garden, old @terrain, seen) returns offered {
-    identical(@lane, guides.choose(offered, old @aim, @hand, old @held))
+  // really are. They're for the head that's in the sand, or for one that's awaited.
+  claim if is_guided and not old @is_going_round() {
+    seen = Outlook { head: @lane_head, aim: old @aim, course, held: old @held }
+    (@lane_head == old @head or @lane_head == old @awaited?.head)
+      and if lanes_in_sight(garden, old @terrain, seen) returns offered {
+        identical(@lane, guides.choose(offered, old @aim, @hand, old @held))
+      }
   }
 
-  @lane = if is_guided and not @is_going_round() {
-    lane_for(garden, @terrain, @outlook(course), @hand)
-  } else {
-    none
-  }
-
+  if is_guided and not @is_going_round() { @find_lane(garden, course) } else { @lane = none }
   @held = @lane
   if @lane is some(lane) {
     // Along the lane, the aim keeps up with the hand. Across it, only the lane counts.
@@ -259,7 +285,12 @@ fn Stroke.note_coming_out(edit self) {
 
 // The point to draw the head toward for its next step, or none if it should wait for the hand.
 fn Stroke.next_aim(self, pose: Pose) -> Point? {
-  if @sweep is some(sweep) { return sweep.next_aim(@approach(pose)) }
+  if @sweep is some(sweep) {
+    // A rake that's waiting to widen gives the wider one's berth, if that would go round this too.
+    head = if @awaited is some(next) and sweep.belongs_in(next.terrain) { next.head } else { @head }
+    return sweep.next_aim(Approach { ..@approach(pose), head })
+  }
+
   if distance(pose.center, @aim) <= leash { return none }
   aim = match @lane?.shape {
     some(:coast(shore, _)) => lanes.aim_along(shore, @turned_if_pushed(pose), @aim)

@@ -54,13 +54,15 @@ pub fn Terrain.taken_over_at(take self, place: Point, room: F64, earlier: Terrai
 pub fn Terrain.heir_to(self, guide: Guide, earlier: Terrain, place: Point) -> Guide {
   stone = match guide {
     :stone(index) => earlier.stones[index]
-    :island(index) =>
-      earlier.islands[index].stones.min_by(it => it.gap_to(place))
-        else panic("an island has stones")
+    :island(index) => earlier.islands[index].stones.min_by(it => it.gap_to(place))
+      else panic("an island has stones")
     :furrow(_) | :rim => return guide
   }
 
-  if @islands.find_where(island => island.stones.has(stone)) is some(index) { return :island(index) }
+  if @islands.find_where(island => island.stones.has(stone)) is some(index) {
+    return :island(index)
+  }
+
   :stone(@stones.find(stone) else panic("no stone moves while a stroke lasts"))
 }
 
