@@ -35,8 +35,8 @@ It's written in Stet, whose pages are experimental, and has been tried only in C
   furrows.
 - **A wider rake waits for room.** Too near a stone, a fence or one of its own shores, the rake carries on
   with the teeth that it has, and is drawn with those. The rest come as soon as there's room to turn with
-  them. Meanwhile it eases out to the wider one's lane, or keeps to its own if that has none. It swings
-  wider round anything that the wider one would go round too. A narrower rake never waits.
+  them. Meanwhile it eases out to the wider one's lane, or keeps to its own if that has none. On its way
+  round something, it swings wider if the wider one could go that way too. A narrower rake never waits.
 - A rake that's inside a shore of its new width counts as having come down there, so a narrow gap may stop
   it. One that hadn't yet come out of a bay still hasn't, unless it now has room to turn outside.
 - If fewer teeth break up an island that the rake has already swung out to go round, it goes on round.

@@ -171,7 +171,7 @@ fn Detour.turns_back(self, approach: Approach) -> Bool {
 }
 
 // Whether this side is clear of the rim and the fences.
-fn Detour.has_room(self, terrain: Terrain, head: Head) -> Bool {
+pub fn Detour.has_room(self, terrain: Terrain, head: Head) -> Bool {
   @outline
     .filter(edge => edge.outward.dot(@outward()) > 0.4)
     .all(edge => terrain.has_room_beside(edge, room_needed(head)))

@@ -250,6 +250,20 @@ test "waiting to widen doesn't stop a rake in a gap that its own teeth pass" {
   }
 }
 
+test "waiting to widen doesn't run a rake into a fence that its own teeth pass" {
+  (stones, post, tip, hand) = each(
+    (pair(59023)[..1], point(342.0, 163.0), point(368.0, 83.0), point(320.0, 242.0)),
+    (pair(27361)[..2], point(313.0, 175.0), point(273.0, 95.0), point(300.0, 233.0)),
+  )
+
+  var garden = garden_with(stones)
+  expect garden.plant_fence(Fence { from: post, to: tip }) is none
+  var track = drag(edit garden, :narrow, [point(150.0, hand.y), hand])
+  choose(edit track, edit garden, :wide)
+  go_on(edit track, edit garden, point(620.0, hand.y))
+  expect track.arrives(east) and rake_of(track).head == :wide
+}
+
 test "on its way round a stone or an island, a rake swings wider, and widens before it's past" {
   (stones, is_guided) = (each([boulder], pair(0)), each(true, false))
   var garden = garden_with(stones)

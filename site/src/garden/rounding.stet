@@ -74,6 +74,12 @@ pub fn Rounding.is_round(self, approach: Approach) -> Bool {
     or -bearing > clearing_angle(@shore, approach, -@side)
 }
 
+// Whether the rest of the way is clear of the rim and the fences.
+pub fn Rounding.has_room(self, terrain: Terrain, approach: Approach) -> Bool {
+  @route(@shore.outline(survey_spacing), approach)
+    .all(edge => terrain.has_room_beside(edge, room_needed(approach.head)))
+}
+
 // How far a place is from straight in, toward the side that the rake is going to.
 fn Rounding.bearing(self, approach: Approach, place: Point) -> F64 {
   @side * angle_between(inward(@shore, approach.pose.center), place - approach.pose.center)

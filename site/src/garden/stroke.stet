@@ -285,12 +285,7 @@ fn Stroke.note_coming_out(edit self) {
 
 // The point to draw the head toward for its next step, or none if it should wait for the hand.
 fn Stroke.next_aim(self, pose: Pose) -> Point? {
-  if @sweep is some(sweep) {
-    // A rake that's waiting to widen gives the wider one's berth, if that would go round this too.
-    head = if @awaited is some(next) and sweep.belongs_in(next.terrain) { next.head } else { @head }
-    return sweep.next_aim(Approach { ..@approach(pose), head })
-  }
-
+  if @sweep is some(sweep) { return sweep.next_aim(@approach_on(sweep, pose)) }
   if distance(pose.center, @aim) <= leash { return none }
   aim = match @lane?.shape {
     some(:coast(shore, _)) => lanes.aim_along(shore, @turned_if_pushed(pose), @aim)
@@ -299,6 +294,14 @@ fn Stroke.next_aim(self, pose: Pose) -> Point? {
 
   if @takes_detours and @approach(pose).should_wait(@terrain, aim) { return none }
   aim
+}
+
+// A rake that's waiting to widen gives the wider one's berth, if that could go the same way.
+fn Stroke.approach_on(self, sweep: Sweep, pose: Pose) -> Approach {
+  approach = @approach(pose)
+  Refit { head, terrain } = @awaited else return approach
+  wider = Approach { ..approach, head }
+  if sweep.belongs_in(terrain) and sweep.has_room(terrain, wider) { wider } else { approach }
 }
 
 // Returns false if something is in the way.

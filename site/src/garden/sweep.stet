@@ -39,6 +39,14 @@ pub fn Sweep.belongs_in(self, terrain: Terrain) -> Bool {
   }
 }
 
+// Whether the side that it takes is clear of the rim and the fences.
+pub fn Sweep.has_room(self, terrain: Terrain, approach: Approach) -> Bool {
+  match self {
+    :round_stones(detour) => detour.has_room(terrain, approach.head)
+    :round_island(rounding) => rounding.has_room(terrain, approach)
+  }
+}
+
 // The way that the head should be going.
 pub fn Sweep.heading(self, approach: Approach) -> Point {
   match self {
