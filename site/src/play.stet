@@ -124,6 +124,10 @@ pub fn Play.move_to(edit self, kit: Kit, place: Point) {
 
 // Only a stroke of the person's own takes the new head. The gardener keeps to its rakes.
 pub fn Play.choose_head(edit self, head: Head) {
+  // Choosing a width is no step to undo, and doesn't end the stroke or move the start of its step.
+  claim identical(@history, old @history) and identical(@before, old @before)
+  claim if old @gesture is :raking(_) { @gesture is :raking(_) } else { identical(self, old self) }
+
   if edit @gesture is :raking(stroke) { stroke.choose_head(edit @garden, head) }
 }
 

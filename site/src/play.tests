@@ -90,6 +90,7 @@ test "smoothing the whole tray keeps its stones and fences" {
 type Step =
   | press(Tool, u8, u8)
   | move_to(u8, u8)
+  | choose(Head)
   | release
   | interrupt
   | undo
@@ -109,6 +110,10 @@ fn take_step(edit play: Play, edit kit: Kit, step: Step) {
       play.press(kit, place(x, y))
     }
     :move_to(x, y) => play.move_to(kit, place(x, y))
+    :choose(head) => {
+      kit.head = head
+      play.choose_head(head)
+    }
     :release => _ = play.release()
     :interrupt => play.interrupt()
     :undo => play.undo()

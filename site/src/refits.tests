@@ -1,11 +1,11 @@
 // Strokes whose width changes on the way, in open sand.
 import ./garden/garden { Garden }
-import ./garden/grid { Point, cell_at, point }
+import ./garden/grid { cell_at, point }
 import ./garden/rake { Head, Pose }
-import ./garden/tray { Tray, grain_total, level_depth }
+import ./garden/tray { Tray, level_depth }
 import ./keepsake { Packer, parts_of, unpack }
 import ./play { Play }
-import ./rows { come_to_rest, drag, rake_row }
+import ./rows { come_to_rest, drag }
 import ./scene { Scene }
 import ./tools { Kit }
 
@@ -61,6 +61,13 @@ test "a stroke goes from five furrows to three and then seven, and loses no grai
   expect furrows_at(play, 580) == seven
   for x in 110..=630 { expect three.all(y => furrows_at(play, x).has(y)) }
   expect play.garden.tray.grains.sum() == 86_507_520
+}
+
+test "a stroke is one step to undo, however often its width changes" (heads: [Head; 12]) {
+  var play = after_row(List.filled_by(12, i => (heads[i], 140.0 + 7.0 * F64(i))))
+  expect play.garden.tray != Tray() and play.edition().changes == 1
+  play.undo()
+  expect play.garden.tray == Tray() and not play.can_undo()
 }
 
 test "the rake that's shown changes at once, and keeps its middle and its direction" {

@@ -62,6 +62,8 @@ pub type Stroke {
 }
   // The rake never has a lane that the hand has clearly pulled away from.
   claim if @lane is some(lane) { lane.distance_to(@hand) <= 24.0 }
+  // The rake that's shown and rakes is the one that's steered clear of shores.
+  claim if @rake is some(rake) { rake.head == @head }
 
 pub fn Stroke.new(
   number: Int,
@@ -92,6 +94,16 @@ fn Stroke.chosen_head(self) -> Head { @awaited?.head else @head }
 
 // Goes on with another head, from where the rake is.
 pub fn Stroke.choose_head(edit self, edit garden: Garden, head: Head) {
+  claim @chosen_head() == head and @number == old @number
+
+  // The width that it already has changes nothing.
+  claim if head == old @chosen_head() {
+    identical(self, old self) and identical(garden, old garden)
+  }
+
+  // The head keeps its middle and its direction.
+  claim identical(@rake?.pose, old @rake?.pose)
+
   if head == @chosen_head() { return }
   @awaited = if head == @head { none } else { Refit { head, terrain: Terrain.of(garden, head) } }
   @lane = none
@@ -158,22 +170,36 @@ fn Stroke.come_down(edit self, garden: Garden, course: Point, is_guided: Bool) {
 
 // Puts on the head that's awaited, if there's room for it.
 fn Stroke.refit(edit self, edit garden: Garden) {
+  claim @chosen_head() == old @chosen_head() and identical(@rake?.pose, old @rake?.pose)
+
+  // No new tooth comes down on a stone, or inside a shore that's a wall to the new head.
+  claim if @head != old @head and @rake is some(rake) {
+    touches_no_stone(rake.head, rake.pose, rake.pose, old garden.tray.stones)
+      and towing.keeps_offshore(@terrain, rake.head, rake.pose.center)
+  }
+
+  // For as long as it waits, nothing changes.
+  claim if @awaited is not none { identical(self, old self) and identical(garden, old garden) }
+
   next = @awaited else return
   var terrain = next.terrain
   if @rake is some(rake) {
     place = rake.pose.center
     terrain = terrain.taken_over_at(place, towing.room_needed(next.head), @terrain)
     if not towing.has_room(terrain, next.head, place) { return }
-    @rake = Rake.lower(next.head, rake.pose, garden.tray) else return
-    if @has_dug {
-      garden.lift_teeth(rake, @is_pushed, staying: next.head.teeth)
+    refitted = Rake.lower(next.head, rake.pose, garden.tray) else return
+    if @sweep is some(sweep) and not @can_carry_on(sweep, rake.pose, next.head, terrain) {
+      @sweep = none
     }
 
+    if @has_dug { garden.lift_teeth(rake, @is_pushed, staying: next.head.teeth) }
     if edit @held is some(held) { held.guide = terrain.heir_to(held.guide, @terrain, place) }
+    @rake = refitted
     @is_stuck = false
+  } else {
+    @sweep = none
   }
 
-  if not @can_keep_sweep(next.head, terrain) { @sweep = none }
   @head = next.head
   @terrain = terrain
   @awaited = none
@@ -181,9 +207,8 @@ fn Stroke.refit(edit self, edit garden: Garden) {
 
 // A narrower rake may no longer have an island to go round. But if it has already swung out, it
 // goes on round, since it would otherwise dart in at the hand and end up handle last.
-fn Stroke.can_keep_sweep(self, head: Head, terrain: Terrain) -> Bool {
-  (some(sweep), some(rake)) = (@sweep, @rake) else return false
-  approach = @approach(rake.pose)
+fn Stroke.can_carry_on(self, sweep: Sweep, pose: Pose, head: Head, terrain: Terrain) -> Bool {
+  approach = @approach(pose)
   has_swung_out = approach.pose.facing.dot(approach.toward_hand()) < 0.8
   sweep.belongs_in(terrain) or (head.teeth < @head.teeth and has_swung_out)
 }

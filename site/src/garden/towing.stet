@@ -19,7 +19,7 @@ pub const deepest_lean = 17.0
 pub fn room_needed(head: Head) -> F64 { head.half_span() + spare_room }
 
 // However the head is turned there, its last tooth is over three cells outside every shore.
-spec fn keeps_offshore(terrain: Terrain, head: Head, place: Point) -> Bool {
+pub spec fn keeps_offshore(terrain: Terrain, head: Head, place: Point) -> Bool {
   every island in terrain.islands { island.shore.gap_to(place) > head.half_span() + 3.0 }
 }
 
