@@ -116,10 +116,10 @@ aside footer { display: grid; gap: 0.8rem; margin-top: auto; }
 
 /* Help */
 
-dialog.help { width: min(30rem, 100vw - 2rem); }
+dialog.help { width: min(38rem, 100vw - 2rem); }
 dialog.help h2 { font: italic 1.6rem var(--font-heading); }
 dialog.help p { color: var(--foreground); }
-dialog.help dl { columns: 2; column-gap: 2rem; display: block; }
+dialog.help dl { columns: 3 8rem; column-gap: 2rem; display: block; }
 
 /* On a tall screen, the tray fills most of the window and the panel goes below it. */
 

@@ -29,6 +29,10 @@ pub view Help() {
       "Tab to the tray. The arrow keys move your hand, which a dot marks. "
       "Space puts it down or lifts it."
     </p>
+    <p>
+      "The keys 3, 5 and 7 choose that many teeth, even in the middle of a stroke. "
+      "A wider rake waits until there's room for it."
+    </p>
     <shortcuts.Sheet commands={keys.commands}/>
     <footer>
       <button class="primary" on.click={state.show_help(false)}>"Back to the sand"</button>
