@@ -33,10 +33,11 @@ It's written in Stet, whose pages are experimental, and has been tried only in C
   the whole rake were lifted there.
 - From there on the stroke has the new width's lanes and islands. Each stretch of it guides by its own
   furrows.
-- **A wider rake waits for room.** Too near a stone, a fence or one of its own shores, the rake carries on
-  with the teeth that it has, and is drawn with those. The rest come as soon as there's room to turn with
-  them. Meanwhile it eases out to the wider one's lane, or keeps to its own if that has none. On its way
-  round something, it swings wider if the wider one could go that way too. A narrower rake never waits.
+- **A wider rake waits for room.** Too near a stone, a fence or one of its own shores, the rake carries
+  on with the teeth that it has, and is drawn with those. The rest come as soon as there's room to turn
+  with them. Meanwhile it eases out to the wider one's lane, or keeps to its own if that has none. On
+  its way round something, it swings wider if the wider one could go that way too. A narrower rake never
+  waits.
 - A rake that's inside a shore of its new width counts as having come down there, so a narrow gap may stop
   it. One that hadn't yet come out of a bay still hasn't, unless it now has room to turn outside.
 - If fewer teeth break up an island that the rake has already swung out to go round, it goes on round.
@@ -122,6 +123,14 @@ whole path, that sand is plowed for just the steps that pass (`Garden.drag_teeth
 lifting the rake moves only the sand in a small square by each tooth (`garden/plow.stet`). Where the
 teeth are on the head is only tested. A rake that's lifted may be carried over anything.
 
+**A change of width keeps the head where it is, and puts no tooth on a stone or inside a shore that's a
+wall to it.** That's proved, of the check that's made at each change (`garden/stroke.stet`). So is that the
+width already chosen changes nothing, and that choosing neither ends a stroke, nor adds a step to undo, nor
+touches any other gesture (`play.stet`). Only tested: the keys, that the teeth do come once there's room,
+which shores are then walls, easing into the new lane, the ends of the furrows, and that each stretch
+guides by its own (`widths.tests`, `refits.tests`, `garden/refitting.tests`). That strokes of one width come
+out as they did before the keys was checked by hand, on 300 random ones among stones.
+
 **A rake that's pulled past a stone, with room on both sides, gets past it.** This is only tested, on
 drawn stones, directions, rakes and wavering hands (`garden/detour.tests`). So are the side that it
 takes, the smoothness of its sweep, and what stops it.
@@ -148,7 +157,8 @@ offers a lane, which is where the rake would run to make even ripples beside it.
   where it's pulled to (`garden/stroke.stet`).
 - A sweep ends, at the latest, when the rake and the hand are both over 120 cells from the stones or the
   shore that it's going round (`garden/detour.stet`, `garden/rounding.stet`). Outside a sweep, a stroke
-  that's steered with easing on chooses from all the lanes on offer.
+  that's steered with easing on chooses from all the lanes on offer to its rake, or to a wider one
+  that's waiting for room.
 
 The proofs stop at `Lane.distance_to`, `Lane.carries_on`, `Stone.gap_to` and `Shore.gap_to`. That the
 first gives true distances is only tested, against slow searches of an outline (`garden/lanes.tests`,
@@ -205,6 +215,7 @@ isn't proved that the page never panics.
   close to a stone and sets off sideways, which is taken for the start of a ring.
 - A hand that comes down less than 17 cells inside a shore, where the rake has no room, counts as leaning
   in, and the rake comes down outside. Any deeper, and there's no room until the hand moves on.
+- A width's button that's pressed in the middle of a stroke, as by a second finger, does what its key does.
 - The gardener lifts the rake over stones and islands, and doesn't go round them.
 - The tray takes nine stones and six fences, and twenty steps can be undone. What changes nothing isn't
   a step. Undo in the middle of a gesture, or while the gardener works, cancels it, and it can't
