@@ -192,7 +192,10 @@ fn Stroke.refit(edit self, edit garden: Garden) {
       @sweep = none
     }
 
-    if @has_dug { garden.lift_teeth(rake, @is_pushed, staying: next.head.teeth) }
+    if @has_dug {
+      garden.lift_teeth(rake, @is_pushed, staying: next.head.teeth)
+    }
+
     if edit @held is some(held) { held.guide = terrain.heir_to(held.guide, @terrain, place) }
     @rake = refitted
     @is_stuck = false
