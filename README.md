@@ -103,99 +103,115 @@ Once it has met the rim or a fence, it follows a hand that moves along it (`gard
 
 ## The rules
 
+Each rule says which part of it is proved, and which is only tested. Three gaps are common to them all:
+
+- **Shapes and distances are only tested.** The proofs take the program's word for which cells a stone
+  covers, where the teeth are on the head, where a shore or a fence's shelter runs, and how far it is to
+  a stone, a fence, a shore or a lane.
+- **The page is only tested.** That includes the keys, the buttons, the gestures, undo and the drawing,
+  for which tests read the canvas's pixels back. The sound is tested only for not breaking the page, and
+  nobody has listened to it.
+- **It isn't proved that the page never panics or hangs.**
+
+REVIEWS.md lists the bugs that are known.
+
 **The tray always holds exactly the same number of grains, and no sand is under a stone.** Both are
-proved of every tray that the program can make, whichever tool changes it and whatever the browser has
-stored (`garden/tray.stet`). "Under a stone" means the cells that `Stone.covers` names. That those match
-its outline is only tested.
+proved of every tray, whichever tool changes it and whatever the browser has stored (`garden/tray.stet`).
 
-**The tray takes nine stones and six fences.** That's proved of every garden, as is that no stone
-crowds the rim, another stone or a fence (`garden/garden.stet`). It's proved that a stone or a fence is
-refused only if there are too many, if it would crowd something or if the fence is too short, and that
-a stone always has an open cell to spill its sand into (`garden/bedding.stet`). It's proved too that
-`Garden.fence_at`, which finds the fence for a click, takes the nearest within ten cells. Distances to a
-fence, from a click or a stone, are measured by code that's only tested. That a stone's radius is from 18
-to 42, and its place a finite number, is checked at run time.
+**The tray takes nine stones and six fences.** That's proved of every garden, as is that no stone crowds
+the rim, another stone or a fence (`garden/garden.stet`). These are proved too:
 
-**No tooth passes through a stone.** This is checked on every step, by a check that's proved
-(`garden/rake.stet`). A rake comes down, or takes the step that's proposed, exactly when the rectangle
-that each tooth sweeps holds no cell of a stone. It's proved that the rectangle takes in the tooth's
-whole path, that sand is plowed for just the steps that pass (`Garden.drag_teeth`), and that plowing or
-lifting the rake moves only the sand in a small square by each tooth (`garden/plow.stet`). Where the
-teeth are on the head is only tested. A rake that's lifted may be carried over anything.
+- A stone or a fence is refused only if there are too many, if it would crowd something, or if the fence
+  is too short.
+- A stone always has somewhere to spill its sand (`garden/bedding.stet`).
+- The fence that's found for a click is the nearest one within ten cells.
+
+That a stone's size is allowed, and its place a finite number, is checked at run time.
+
+**No tooth passes through a stone.** This is checked when the rake comes down and on every step, and the
+check is proved to cover each tooth's whole path (`garden/rake.stet`). It's proved too that only a step
+that passes the check plows the sand, and that a tooth moves only the sand close by it
+(`garden/plow.stet`). A rake that's lifted may be carried over anything.
 
 **A change of width keeps the head where it is, and puts no tooth on a stone or inside a shore that's a
-wall to it.** That's proved, of the check that's made at each change (`garden/stroke.stet`). So is that the
-width already chosen changes nothing, and that choosing neither ends a stroke, nor adds a step to undo, nor
-touches any other gesture (`play.stet`). Only tested: the keys, that the teeth do come once there's room,
-which shores are then walls, easing into the new lane, the ends of the furrows, and that each stretch
-guides by its own (`widths.tests`, `refits.tests`, `garden/refitting.tests`). That strokes of one width come
-out as they did before the keys was checked by hand, on 300 random ones among stones.
+wall to it.**
+
+- Proved: that rule, by a check at each change (`garden/stroke.stet`). Also, choosing the width that you
+  have changes nothing, and the change itself ends no gesture and adds no step to undo (`play.stet`).
+  But clicking a width's button does end a stroke that the keyboard is making.
+- Only tested: that the new teeth come once there's room, which shores are then walls, easing into the
+  new lane, the ends of the furrows, and that each stretch guides by its own (`widths.tests`,
+  `refits.tests`, `garden/refitting.tests`).
+- Checked by hand: 300 random strokes of one width came out as they did before there were keys for it.
 
 **A rake that's pulled past a stone, with room on both sides, gets past it.** This is only tested, on
-drawn stones, directions, rakes and wavering hands (`garden/detour.tests`). So are the side that it
-takes, the smoothness of its sweep, and what stops it.
+random stones, directions, rakes and wavering hands (`garden/detour.tests`). So are the side that it
+takes, the smoothness of its sweep, and what stops it. A stone that's close to the rim can jam it.
 
-**Every stone stands alone or is in exactly one island, whatever order the stones were set in.** It's
-proved that gathering puts each stone in exactly one group, that it stops only when no two groups'
-shores are within the rake's gap, and that any order of the same stones, each in a place of its own, gives
-the very same islands (`garden/islands.stet`). The proofs stop at `Shore`. That a shore is the tight
-string, that gaps are measured to within a cell, and that nothing joins that shouldn't are only tested,
-against a slow model (`garden/shore.tests`, `garden/islands.tests`).
+**Every stone stands alone or is in exactly one island, whatever order the stones were set in.**
 
-**No tooth goes inside a shore from outside.** This is checked on every step. It's proved that a step
-never moves the head to where a tooth could be within three cells of a shore that's a wall to it, as
-`Shore.gap_to` measures that (`garden/towing.stet`). Where a rake comes down, and which shores are walls
-to it, are only tested. So are getting round an island (`garden/rounding.tests`), the evenness of its
-rings (`garden/terrain.tests`), the gardener's rings and the dots.
+- Proved: no stone is in two islands, and any order of the same stones gives the same islands. The step
+  that gathers stones into groups loses none, and goes on until no two groups are within the gap that
+  it's given (`garden/islands.stet`).
+- Only tested, against a slow model: that the islands are the right ones, so that stones join when
+  they're too close for your rake, and not otherwise (`garden/islands.tests`).
+
+**No tooth goes inside a shore from outside.** This is checked on every step.
+
+- Proved: the place that's picked for the head's next step leaves every tooth over three cells outside
+  each shore that's a wall to it (`garden/towing.stet`).
+- Only tested: that the rake moves by those steps alone, where it comes down, and which shores are walls
+  to it. So are getting round an island (`garden/rounding.tests`), the evenness of its rings
+  (`garden/terrain.tests`), the gardener's rings and the dots.
 
 **The rake follows only the nearest guide, and lets go when the hand clearly pulls away.** Each guide
 offers a lane, which is where the rake would run to make even ripples beside it. These are proved:
 
-- Of the lanes on offer, the one that's chosen is a nearest, and the rake is left free only if the hand
-  is too far from a nearest one (`garden/guides.stet`).
-- No stroke ever has a lane that its hand is over 24 cells from, and its hand keeps within a cell of
-  where it's pulled to (`garden/stroke.stet`).
-- A sweep ends, at the latest, when the rake and the hand are both over 120 cells from the stones or the
-  shore that it's going round (`garden/detour.stet`, `garden/rounding.stet`). Outside a sweep, a stroke
-  that's steered with easing on chooses from all the lanes on offer to its rake, or to a wider one
-  that's waiting for room.
+- Of the lanes on offer, the nearest is chosen. None is chosen only if the hand is too far from that one
+  (`garden/guides.stet`).
+- With easing on, that choice is made from all the lanes on offer to the rake, or to a wider one that's
+  waiting for room. The exception is a sweep round a stone or an island.
+- A stroke never keeps a lane that the hand is over 24 cells from (`garden/stroke.stet`). A hand that
+  leans in toward a stone, a shore or the rim may go further, as the next section says.
+- No sweep is planned or carried on once the rake and the hand are both over 120 cells from what it
+  goes round (`garden/detour.stet`, `garden/rounding.stet`).
 
-The proofs stop at `Lane.distance_to`, `Lane.carries_on`, `Stone.gap_to` and `Shore.gap_to`. That the
-first gives true distances is only tested, against slow searches of an outline (`garden/lanes.tests`,
-`garden/stone.tests`, `garden/terrain.tests`). From a stone, the 120 cells are by `Stone.gap_to`, which
-measures along the line from a stone's center, and so can be a little over the true distance. Also only
-tested: finding the lanes, that a crossing lane doesn't take the rake over, steering along a lane at each
-step, that there's no guide during a sweep, and that one is taken up after it.
+Only tested: finding the lanes, that the rake really runs along the chosen one, and that a crossing lane
+doesn't take it over. So is that it has no guide during a sweep, and takes one up afterward.
 
-**A furrow that can be plainly seen guides the rake from either side, and one that's gone doesn't.** This
-is tested, on drawn rows and rings with slips and rubs, against what's read from the sand alone
-(`garden/reading.tests`). So is that a newer stroke guides where it lies over an older one. One step is
-proved: at each place where a stroke is remembered, a furrow that passes the test for being seen is put
-forward on each side where its neighbor doesn't pass, and no other furrow is (`Mark.sides`). That test,
-remembering the strokes and finding the ones near the rake are only tested.
+**A furrow that can be plainly seen guides the rake from either side, and one that's gone doesn't.**
 
-**A garden comes back just as it was kept, or not at all.** It's proved that a garden that's read has
-exactly the grains, stones and fences that were unpacked, and keeps the rules of the tray above
-(`Garden.of`). That packing and unpacking lose nothing, that the checksum notices damage, that the
-furrows come back, and that no garden that the tools make is refused are only tested (`keepsake.tests`).
+- Proved, for one place along a stroke: a furrow that counts as seen is put forward as a guide on each
+  side where its neighbor doesn't, and one that doesn't count as seen never is (`garden/furrows.stet`).
+- Only tested, on random rows and rings with slips and rubs: what counts as seen, remembering the strokes,
+  finding those near the rake, and that a newer stroke guides where it lies over an older one
+  (`garden/reading.tests`).
 
-It's also proved, of the counts that decide when to keep, that a change of yours is always due, that it
-counts as kept only once the browser says so, that failures in a row are told once, and that nothing is
-due in a tab that hasn't been changed or blown on since another kept its garden (`ledger.stet`). The
-counting, the timing, asking before leaving and the browser's storage are only tested (`keeper.tests`).
-That keeping doesn't make a stroke stutter was measured by hand: on a tray that's scribbled all over, it
-takes about 60 ms, in pieces of under 10 ms.
+**A garden comes back just as it was kept, or not at all.**
+
+- Proved: a garden that's shown has exactly the grains, stones and fences that were unpacked, and keeps
+  the first two rules above (`garden/garden.stet`).
+- Only tested: that packing and unpacking lose nothing, that damage is noticed, that the furrows guide
+  again, and that no garden that the tools make is refused (`keepsake.tests`).
+
+**Each change of yours is kept, and a tab that's only looked at overwrites nothing.**
+
+- Proved, of the rule for when to keep: a change of yours is always due, and counts as kept only once the
+  browser says so. Failures in a row are told once. Nothing is due in a tab that hasn't been changed or
+  blown on since another kept its garden (`ledger.stet`).
+- Only tested: noticing each change, the timing, asking before leaving, and the browser's storage
+  (`keeper.tests`).
+- Measured by hand: keeping a tray that's scribbled all over takes about 60 ms, in pieces of under 10 ms,
+  so it doesn't make a stroke stutter.
 
 **The breeze leaves sheltered sand alone.** It's proved that the breeze changes no cell that a fence
 fully shelters, that it makes no slope too steep to stand, and that sand with no such slope doesn't move
-by itself (`garden/breeze.stet`, `play.stet`). So nothing slides into a shelter after a gust, either.
-Sand that a tool has just left too steep still slumps, there as anywhere. The shape of the shelter, and
-that the pattern elsewhere fades, are only tested.
+by itself (`garden/breeze.stet`, `play.stet`). So a gust sets nothing sliding into a shelter, either.
+Sand that a tool has just left too steep still slumps, there as anywhere. That the pattern elsewhere
+fades is only tested.
 
-Also only tested: the shape of the furrows, that sand comes to rest with no slope that's too steep, the
-gestures, undo and the drawing. Page tests read the canvas's pixels back. The sound is tested only for
-not breaking the page, and nobody has listened to it. The proofs are about calls that return, and it
-isn't proved that the page never panics.
+**Each tooth leaves a furrow between two ridges, which slump until none is too steep.** This is only
+tested.
 
 ## Where the brief was silent
 
