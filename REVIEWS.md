@@ -72,3 +72,98 @@ These keep to README.md, but could hurt someone. Each was tried.
   on its nearer side. The rake got past every time.
 
 Not tried: other browsers, a real touch screen, and listening to the sound.
+
+## 2027-01-09, a second review, of b1cd74b
+
+The code is the same as above, so that review's bugs still stand. This one looked at fences, islands by
+the rim, the breeze with Undo, the canvas, the sound and small screens.
+
+### Bugs
+
+Each was seen in the built page, in Chromium. They're worst first.
+
+**1. After the browser resets its graphics, the garden vanishes, and a saved picture is empty.**
+
+- Input: open the page with the 2D canvas accelerated, and let the opening's ring finish. Reset the
+  graphics, as a fault in a driver would. (This used `--use-gl=angle --use-angle=swiftshader
+  --enable-unsafe-swiftshader --ignore-gpu-blocklist --enable-gpu-rasterization`, and DevTools'
+  `Browser.crashGpuProcess`.) The canvas gets `contextlost`, and then `contextrestored`.
+- Right: the garden is drawn again, since the browser has given the canvas back and the page still has
+  the garden.
+- Seen: the whole tray is gone, and stays gone. "Save a picture" downloads a wholly transparent PNG, with
+  no warning. Hovering brings back only the frame and the fence, and the rake smears across the hole. A
+  stroke brings back the sand, without its specks, but the stones stay invisible until the light is moved.
+  The garden itself isn't lost.
+
+**2. The rake jams on the end of a fence, with open sand all round.**
+
+- Input: clear the tray, and plant a fence from (300, 200) to (400, 200). With seven teeth, pull from
+  (100, 200) to (660, 200).
+- Right: the rake slides past, as it does at y = 197, or with three teeth. README.md says that a fence
+  stops it when it's "across its way", and that it "slides round one that it meets at a slant or near an
+  end".
+- Seen: it stops in front of the end for the rest of the stroke, and the page says "There's no room for
+  the rake there." So it does at y = 198 and 202, and with five teeth at y = 200.
+- With the fence from (300, 200) to (300, 400), seven teeth jam at y = 198, where the hand misses the
+  fence altogether. Three and five teeth stop at y = 202, which is two cells from its end.
+- A shaky hand doesn't avoid it. Below the page level, with a waver of three cells and a line within three
+  of the first fence's, seven teeth jammed on 34 of 70 strokes, and five teeth on 13.
+
+**3. An island by the rim jams the rake too.** This is like the first review's bug 1, which has only lone
+stones, so check a cure for that against this.
+
+- Input: in the opening garden, drag the large stone off the sand, the small one from (590, 112) to
+  (460, 80), and the medium one from (560, 332) to (380, 50). Smooth the whole tray. With five teeth and
+  "Ease into line" on, pull from (100, 15) to (700, 15).
+- Right: the rake sweeps round below the island. README.md says that an island stops it when it's closed
+  in "on both sides". It does get past at y = 10 and y = 24.
+- Seen: at y = 14, 15 and 16, it turns up into the gap by the rim and wedges there, with its head over the
+  frame. Below the page level, 18 of 1,104 rows past a pair of stones near the rim were stopped, and every
+  width was among them.
+
+**4. With the breeze on, a press that changes nothing is a step, and throws away Redo.**
+
+- Input: clear the tray, and rake from (100, 100) to (700, 100) and from (100, 200) to (700, 200). Undo
+  once. Switch on Breeze, and click the trowel on the level sand at (400, 420), for about a tenth of a
+  second.
+- Right: Redo still brings back the second row, as it does without the click, or without the breeze.
+  README.md says "What changes nothing isn't a step", and "The breeze isn't a step to undo."
+- Seen: Redo is disabled, so the second row is gone for good, and there's one more step to undo.
+
+**5. On a small screen, the help opens at its end.**
+
+- Input: on a phone's screen of 390 by 664, press Help.
+- Right: it opens at "How to rake".
+- Seen: it opens scrolled right down, by 488 pixels, and shows mostly the keyboard's keys. The title and
+  all four paragraphs on raking, islands, furrows and the breeze are out of sight above. A laptop's window
+  of 1366 by 650 opens it 87 pixels down.
+
+### For the owner to decide
+
+- **The Back button can bring back an older garden, which then replaces the newer one.** Set a stone, and
+  go to another page. Open the garden in a new tab, and set two more. Go Back in the first tab, and it
+  shows one stone. One stroke there loses the other two. It's the rule for two tabs, but the person had
+  left the first.
+- **A fence is hard to pull up with a finger.** On that phone's screen, a tap misses if it's six pixels
+  off the fence or slides by three, and the page says "Drag a line to plant a fence." (The touches were
+  emulated.)
+- **With the fence tool chosen, a saved picture has the shelters' blue shading** and dashed outlines.
+- **Nudging a stone wipes out its inner rings,** even if it's put back in the same place. Undo restores
+  them.
+- **Dragging straight back doesn't always free the rake,** once it has slid in behind a fence. Below the
+  page level, that left it where it was in 7 of 775 jams. Circling the hand got it moving each time.
+
+### Tried, with nothing else found
+
+- In the built page: the gardener with nine large stones and four fences, and again once the stones were
+  taken away. Twenty-five strokes gave twenty steps to undo, in 88 MB. Smoothing the whole tray twice was
+  one step, and Ctrl+Z did nothing behind the help.
+- A fast scribble with nine stones, six fences and the breeze ran at about 30 frames a second, with no
+  frame over 0.1 s.
+- The sound was measured at its output. It's there for a moving rake and the breeze, and silent at rest or
+  when it's switched off.
+- Below the page level: furrows at three angles guided from both sides until the breeze had all but
+  flattened them. Rows beside gentle waves kept within two cells of their spacing. After 600 random
+  strokes in one tray, no floor was bare, and the remembered furrows had levelled off at about 4,000 marks.
+
+Not tried: other browsers, a real touch screen, a real graphics card, and listening to the sound.
