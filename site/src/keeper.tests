@@ -263,3 +263,38 @@ test "a tab that's looked at, and refuses a stone, overwrites nothing" {
   second.tab.close()
   expect stored(first) == last
 }
+
+// What a new tab opens with: its stones and fences, and its light.
+fn found_by_a_new_tab() -> (Text, Text) {
+  visitor = arrive_at_opening()
+  wait(200ms)
+  found = (contents(visitor), visitor.tab.value("Light"))
+  visitor.tab.close()
+  found
+}
+
+test "an old tab's breeze and light leave a newer garden alone, until a stone is set there" {
+  set_time_limit(5m)
+  first = arrive()
+  first.drag([(100.0, 100.0), (700.0, 100.0)])
+  first.tab.click("Breeze")
+  wait(1s)
+  first.tab.hide()
+
+  second = arrive_at_opening()
+  second.tab.click("Stone")
+  for x in [200.0, 500.0] { second.drag([(x, 300.0)]) }
+  wait(2s)
+  second.tab.close()
+
+  first.tab.show()
+  wait(20s)
+  first.tab.type("Light", "20")
+  wait(2s)
+  expect found_by_a_new_tab() == ("A tray of sand, with 2 stones and 0 fences", "17.5")
+
+  first.tab.click("Stone")
+  first.drag([(400.0, 400.0)])
+  wait(2s)
+  expect found_by_a_new_tab() == ("A tray of sand, with 1 stone and 0 fences", "20")
+}
