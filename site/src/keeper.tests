@@ -1,5 +1,7 @@
 import test_tabs { css, wait }
 import ./garden/garden { Garden }
+import ./garden/grid { point }
+import ./garden/stone { Stone }
 import ./spoiling { spoiled }
 import ./visitor { Visitor, arrive, arrive_at_opening }
 
@@ -297,4 +299,120 @@ test "an old tab's breeze and light leave a newer garden alone, until a stone is
   first.drag([(400.0, 400.0)])
   wait(2s)
   expect found_by_a_new_tab() == ("A tray of sand, with 1 stone and 0 fences", "20")
+}
+
+// A tab with a row at 100, a step to undo and one to redo, and its breeze on.
+fn breezy_tab() -> Visitor {
+  visitor = arrive()
+  for y in [100.0, 200.0] { rake_row(visitor, y) }
+  for button in ["Undo", "Breeze"] { visitor.tab.click(button) }
+  wait(1s)
+  visitor
+}
+
+fn garden_with_a_stone() -> List<u8> {
+  var garden = Garden(), packer = Packer()
+  expect garden.set_stone(Stone { center: point(200.0, 300.0), radius: 29.0, seed: 1 }) is none
+  for part in parts_of(garden, 9.0) { packer.add(part) }
+  packer.finish()
+}
+
+// What someone might do in a tab, and whether it changes the sand, the stones or the fences.
+table Deed         | is_a_change: Bool {
+  nothing          | false
+  move_the_light   | false
+  smooth_flat_sand | false
+  call_off_a_row   | false
+  miss_with_fence  | false
+  rake             | true
+  smooth_a_row     | true
+  plant_a_fence    | true
+  undo             | true
+  redo             | true
+  call_gardener    | true
+}
+
+fn carry_out(visitor: Visitor, deed: Deed) {
+  tab = visitor.tab
+  match deed {
+    :nothing => {}
+    :move_the_light => tab.type("Light", "12")
+    :smooth_flat_sand | :smooth_a_row => {
+      tab.click("Trowel")
+      visitor.press_at(400.0, if deed == :smooth_a_row { 100.0 } else { 420.0 })
+      wait(1s)
+      visitor.let_go()
+    }
+    :call_off_a_row => {
+      visitor.press_at(100.0, 300.0)
+      visitor.move_to(300.0, 300.0)
+      tab.press("ctrl+z")
+      visitor.let_go()
+    }
+    :miss_with_fence | :plant_a_fence => {
+      tab.click("Fence")
+      visitor.drag([(300.0, 300.0), (300.0, if deed == :plant_a_fence { 400.0 } else { 305.0 })])
+    }
+    :rake => rake_row(visitor, 300.0)
+    :undo => tab.click("Undo")
+    :redo => tab.click("Redo")
+    :call_gardener => {
+      tab.click("Rake it for me")
+      wait(1s)
+      tab.click("Stop raking")
+    }
+  }
+}
+
+test "a newer garden is replaced only by a change to the sand, the stones or the fences" {
+  set_time_limit(5m)
+  deed = each(Deed.all)
+  (visitor, newer) = (breezy_tab(), garden_with_a_stone())
+  visitor.tab.store_file("garden", newer)
+  wait(500ms)
+  carry_out(visitor, deed)
+  wait(6s)
+  expect (stored(visitor) != newer) == deed.is_a_change
+
+  // After a change, the light is kept again. Before one, it's nothing to lose.
+  visitor.tab.type("Light", "20")
+  if deed.is_a_change { wait(1s) }
+  visitor.reload()
+  expect visitor.tab.browser_messages() == []
+  expect kept(visitor).hour == if deed.is_a_change { 20.0 } else { 9.0 }
+}
+
+test "the light in one tab doesn't replace a stone that another sets at about the same moment" {
+  set_time_limit(5m)
+  head_start = each(-8ms, -1ms, 0ms, 1ms, 8ms)
+  first = arrive()
+  wait(2s)
+  second = arrive_at_opening()
+  second.tab.click("Stone")
+  second.press_at(200.0, 300.0)
+  if head_start < 0ms {
+    second.tab.pointer_up()
+    wait(0ms - head_start)
+    first.tab.type("Light", "20")
+  } else {
+    first.tab.type("Light", "20")
+    wait(head_start)
+    second.tab.pointer_up()
+  }
+
+  wait(3s)
+  expect kept(first).garden.tray.stones.size == 1
+}
+
+// A page that comes back by the Back button is told that its file may have changed, though it
+// hasn't.
+test "a false alarm of another tab doesn't stop the light from being kept" {
+  set_time_limit(2m)
+  visitor = arrive()
+  wait(1s)
+  visitor.tab.store_file("garden", stored(visitor))
+  wait(1s)
+  visitor.tab.type("Light", "20")
+  wait(1s)
+  expect kept(visitor).hour == 20.0
 }

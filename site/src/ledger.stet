@@ -58,9 +58,9 @@ pub fn Ledger.hear_answer(edit self, is_kept: Bool) -> Bool {
 
 // Another tab has kept its garden, which changed later than any weathering that's waiting here.
 pub fn Ledger.give_way(edit self, now: Edition) {
-  // Only a change of the person's own is still due, whatever slides afterward.
-  claim every slides: Int {
-    @is_due(Edition { ..now, slides }, true) == (now.changes != old @offered.changes)
+  // Only a change of the person's own is still due, whatever else happens to the garden afterward.
+  claim every later: Edition {
+    @is_due(later, true) == (later.changes != old @offered.changes)
   }
 
   @offered.gusts = now.gusts
