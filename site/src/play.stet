@@ -32,7 +32,7 @@ pub type Gesture =
   | gripping(index: Int, at: Point)
   | carrying(stone: Stone, grip: Point)
   | fencing(from: Point, to: Point)
-  | smoothing(last: Point)
+  | smoothing(last: Point, has_moved_sand: Bool)
   | watching(Gardener)
 
 type Outcome = unchanged | changed | refused(Refusal)
@@ -87,7 +87,7 @@ pub fn Play.press(edit self, kit: Kit, place: Point) {
       :raking(Stroke(@garden.number_a_stroke(), kit.head, Terrain.of(@garden, kit.head), place))
     :stone => @reach_for_stone(kit, place)
     :fence => :fencing(place, place)
-    :trowel => :smoothing(place)
+    :trowel => :smoothing(place, false)
   }
 
   @move_to(kit, place)
@@ -114,8 +114,8 @@ pub fn Play.move_to(edit self, kit: Kit, place: Point) {
     }
     :carrying(stone, grip) => stone.center = place + grip
     :fencing(_, to) => to = place
-    :smoothing(last) => {
-      @garden.smooth(last, place)
+    :smoothing(last, has_moved_sand) => {
+      if @garden.smooth(last, place) { has_moved_sand = true }
       last = place
     }
     :idle | :gripping(_, _) | :watching(_) => {}
@@ -157,7 +157,7 @@ fn Play.record_step(edit self, take before: Garden) {
 fn Play.finish(edit self, take gesture: Gesture) -> Outcome {
   match take gesture {
     :raking(stroke) => if stroke.finish(edit @garden) { :changed } else { :unchanged }
-    :smoothing(_) | :watching(_) => :changed
+    :smoothing(_, true) | :watching(_) => :changed
     :carrying(stone, grip) if is_on_sand(stone.center - grip) =>
       outcome_of(@garden.set_stone(stone))
 
@@ -231,7 +231,7 @@ pub fn Play.is_midway(self) -> Bool {
     :idle | :gripping(_, _) => false
     :raking(stroke) => stroke.has_dug
     :fencing(from, to) => from != to
-    :carrying(_, _) | :smoothing(_) => true
+    :carrying(_, _) | :smoothing(_, _) => true
     :watching(_) => @before is not none
   }
 }

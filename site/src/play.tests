@@ -315,3 +315,17 @@ test "a breeze over level sand changes nothing that needs keeping" {
   play.blow(3.0)
   expect play.edition() == Edition {}
 }
+
+test "what the breeze does during a press that changes nothing is no change of the person's" {
+  var play = Play(Garden(), 0)
+  for y in [100.0, 200.0] {
+    expect drag(edit play, Kit {}, point(100.0, y), point(700.0, y)) is none
+  }
+
+  play.undo()
+  (tray, changes) = (copy play.garden.tray, play.edition().changes)
+  play.press(Kit { tool: each(Tool.rake, :trowel) }, point(400.0, 420.0))
+  play.blow(1.0)
+  expect play.release() is none and play.garden.tray != tray
+  expect play.edition().changes == changes and play.can_redo()
+}

@@ -94,7 +94,7 @@ fn held_in(play: Play, kit: Kit) -> Held? {
       fence = Fence.between(from, to)
       :fence(fence, play.garden.objection_to_fence(fence) is not none)
     }
-    :smoothing(_) => :trowel(hand, 0.0)
+    :smoothing(_, _) => :trowel(hand, 0.0)
     else => hovering(play, kit, hand)
   }
 }

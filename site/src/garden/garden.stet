@@ -244,12 +244,17 @@ pub fn Garden.lift_teeth(edit self, rake: Rake, is_pushed: Bool, staying: Int = 
   @disturb(lift_out(edit @tray, rake.head, rake.pose.turned_if(is_pushed), staying))
 }
 
-// Rubs the trowel along a line.
-pub fn Garden.smooth(edit self, from: Point, to: Point) {
+// Rubs the trowel along a line. Returns whether that moved any sand.
+pub fn Garden.smooth(edit self, from: Point, to: Point) -> ignorable Bool {
+  var has_moved_sand = false
   presses = (grid.distance(from, to) / 4.0).ceil().to_int_clamped(1, 1000)
   for press in 1..=presses {
-    @disturb(trowel.smooth(edit @tray, from.mix(to, F64(press) / F64(presses))))
+    area = trowel.smooth(edit @tray, from.mix(to, F64(press) / F64(presses))) else continue
+    @disturb(area)
+    has_moved_sand = true
   }
+
+  has_moved_sand
 }
 
 // The same stones and fences, in sand that has never been raked.

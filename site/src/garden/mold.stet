@@ -6,8 +6,9 @@ import ./tray { Grains, Tray, grain_total }
 // takes some of what's over, or goes without some of what's lacking, in proportion to its `share`.
 pub data Spot { cell: Cell, wanted: F64, share: F64 }
 
-// The spots have to be different cells, and none can be under a stone.
-pub fn mold(edit tray: Tray, spots: [Spot]) {
+// The spots have to be different cells, and none can be under a stone. Returns false if the sand
+// had that shape already.
+pub fn mold(edit tray: Tray, spots: [Spot]) -> ignorable Bool {
   claim every cell in 0..cell_count {
     tray.grains[cell] == old tray.grains[cell] or any spot in spots { spot.cell == cell }
   }
@@ -15,7 +16,8 @@ pub fn mold(edit tray: Tray, spots: [Spot]) {
   claim identical(tray.stones, old tray.stones)
 
   counts = fitted_counts(tray, spots)
-  first = spots.first() else return
+  if spots.map(spot => tray.grains[spot.cell]) == counts { return false }
+  first = spots[0]
 
   // Loose grains wait in the first cell, on their way from the high places to the low ones.
   for i, spot in spots {
@@ -25,6 +27,8 @@ pub fn mold(edit tray: Tray, spots: [Spot]) {
   for i, spot in spots {
     tray.shift(first.cell, spot.cell, max(counts[i] - tray.grains[spot.cell], 0))
   }
+
+  true
 }
 
 // How many grains each spot should end up with.

@@ -5,8 +5,8 @@ import ./tray { Tray, level_depth }
 
 pub const trowel_radius = 30.0
 
-// Presses the trowel down once. Returns the area that changed.
-pub fn smooth(edit tray: Tray, center: Point) -> Area {
+// Presses the trowel down once. Returns the area that changed, if any did.
+pub fn smooth(edit tray: Tray, center: Point) -> Area? {
   area = Area.around(center, trowel_radius)
   var spots = List<Spot>()
   for y in area.top..area.bottom {
@@ -22,6 +22,5 @@ pub fn smooth(edit tray: Tray, center: Point) -> Area {
     }
   }
 
-  mold(edit tray, spots)
-  area
+  if mold(edit tray, spots) { area } else { none }
 }
