@@ -1,9 +1,10 @@
 // Keeps the garden in the browser, and brings it back at the next visit.
+import browser
 import router
 import storage
 import widgets/toasts
-import ./keepsake { Keepsake, Packer, parts_of, unpack }
-import ./ledger { Ledger }
+import ./keepsake { Keepsake, Packer, parts_of, seal_size, unpack }
+import ./ledger { Edition, Ledger }
 import ./state
 
 // The garden is one file, which a browser replaces whole or not at all.
@@ -24,7 +25,15 @@ type Found = nothing | garden(Keepsake) | unreadable
 
 var ledger = Ledger()
 
-live other_tabs = storage.watch(file_key, on.outside_change: @ledger.give_way(state.edition))
+// The end of the file as this tab last saw it, which tells one garden from another. It's empty if
+// there was no file, and none if the browser wouldn't say.
+var seal: List<u8>? = none
+
+// The browser says only that the file may have changed, as it does to any page that comes back by
+// the Back button.
+var has_news = false
+
+live other_tabs = storage.watch(file_key, on.outside_change: @has_news = true)
 
 task open_garden {
   found = await race(
@@ -46,35 +55,62 @@ task open_garden {
 }
 
 fn find_garden() -> Found {
+  stored = await Storage.get_file(file_key)
+  if stored is :missing {
+    @seal = []
+    return :nothing
+  }
+
+  :found(file) = stored else return :unreadable
+  packed = await Files.read_bytes(file) else return :unreadable
+  @seal = seal_of(packed)
+  unpack(packed).map(Found.garden) else :unreadable
+}
+
+fn seal_of(packed: [u8]) -> List<u8> { packed[max(packed.size - seal_size, 0)..].list() }
+
+fn find_seal() -> List<u8>? {
   match await Storage.get_file(file_key) {
-    :missing => :nothing
-    :failed(_) => :unreadable
+    :missing => []
+    :failed(_) => none
     :found(file) => {
-      packed = await Files.read_bytes(file) else return :unreadable
-      unpack(packed).map(Found.garden) else :unreadable
+      size = Files.size(file)
+      await Files.read_bytes(Files.slice(file, max(size - seal_size, 0), size))
     }
   }
 }
 
-task keep_up {
-  loop {
-    await until @ledger.is_due(state.edition, state.play.finished_garden().is_at_rest())
-    @ledger.offer(state.edition)
-    is_kept = await keep_garden()
-    if @ledger.hear_answer(is_kept) {
-      toasts.show(
-        "This browser can't keep your garden just now. Save a picture if you like it.",
-        kind: :warning,
-        duration: notice_time,
-      )
-    }
+// Gives way if another tab has kept its garden since this one last looked.
+fn look_for_a_newer_garden() {
+  had_news = replace(edit @has_news, false)
+  found = await find_seal()
+  is_newer = match (found, @seal) {
+    (some(stored), some(known)) => not stored.is_empty() and stored != known
+    else => had_news
+  }
 
+  if is_newer { @ledger.give_way() }
+  if found is not none { @seal = found }
+}
+
+live is_due = @ledger.is_due(state.edition, state.play.finished_garden().is_at_rest())
+
+task keep_up {
+  run while state.is_open
+
+  loop {
+    await until @has_news or @is_due
+    if @has_news { await look_for_a_newer_garden() }
+    if not @is_due { continue }
+    edition = state.edition
+    packed = await pack_garden()
+    await take_turn(edition, packed)
     await sleep(rest_between_keeps)
   }
 }
 
-// Returns whether the garden, as it was when this was called, is now on disk.
-fn keep_garden() -> Bool {
+// Packs the garden as it was when this was called.
+fn pack_garden() -> List<u8> {
   parts = parts_of(state.play.finished_garden(), state.hour)
   var packer = Packer()
   for part in parts {
@@ -83,8 +119,31 @@ fn keep_garden() -> Bool {
     packer.add(part)
   }
 
-  file = Files.from_bytes(file_key, "application/octet-stream", packer.finish())
-  await Storage.set_file(file_key, file)
+  packer.finish()
+}
+
+// Tabs take turns, so that no other can write between this one's look and its write. A browser that
+// has no locks for this site, as over plain HTTP, may still keep its garden.
+fn take_turn(edition: Edition, packed: [u8]) {
+  if not window.is_secure_context { return await keep(edition, packed) }
+  _ = await navigator.locks.request(file_key, _ => await keep(edition, packed)) catch _ {
+    await keep(edition, packed)
+  }
+}
+
+fn keep(edition: Edition, packed: [u8]) {
+  await look_for_a_newer_garden()
+  if not @ledger.offer(edition) { return }
+  file = Files.from_bytes(file_key, "application/octet-stream", packed)
+  is_kept = await Storage.set_file(file_key, file)
+  if is_kept { @seal = seal_of(packed) }
+  if @ledger.hear_answer(is_kept) {
+    toasts.show(
+      "This browser can't keep your garden just now. Save a picture if you like it.",
+      kind: :warning,
+      duration: notice_time,
+    )
+  }
 }
 
 task pace_the_breeze {

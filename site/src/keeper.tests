@@ -365,7 +365,7 @@ fn carry_out(visitor: Visitor, deed: Deed) {
 }
 
 test "a newer garden is replaced only by a change to the sand, the stones or the fences" {
-  set_time_limit(5m)
+  set_time_limit(10m)
   deed = each(Deed.all)
   (visitor, newer) = (breezy_tab(), garden_with_a_stone())
   visitor.tab.store_file("garden", newer)

@@ -9,7 +9,7 @@ test "a change is kept at once, and again without asking when its sand has come 
   var ledger = Ledger()
   raked = Edition { changes: 1 }
   expect ledger.is_due(raked, false)
-  ledger.offer(raked)
+  expect ledger.offer(raked)
   expect ledger.has_unkept_change(raked) and not ledger.hear_answer(true)
 
   slid = Edition { changes: 1, slides: 9 }
@@ -19,7 +19,7 @@ test "a change is kept at once, and again without asking when its sand has come 
 
 test "a change that's made while the browser is answering isn't taken for kept" {
   var ledger = Ledger()
-  ledger.offer(Edition { changes: 1 })
+  expect ledger.offer(Edition { changes: 1 })
   _ = ledger.hear_answer(true)
   expect ledger.has_unkept_change(Edition { changes: 2 })
   expect ledger.is_due(Edition { changes: 2 }, false)
@@ -31,8 +31,20 @@ test "weathering waits for its turn, is nothing to lose, and gives way to anothe
   expect not ledger.is_due(blown, true) and not ledger.has_unkept_change(blown)
   ledger.give_breeze_a_turn()
   expect ledger.is_due(blown, true)
-  ledger.give_way(blown)
-  expect not ledger.is_due(blown, true) and ledger.is_due(Edition { gusts: 6 }, true)
+  ledger.give_way()
+  expect not ledger.is_due(blown, true) and not ledger.is_due(Edition { gusts: 6 }, true)
+}
+
+test "the light is kept and asked about, except from another tab's keeping until the next change" {
+  var ledger = Ledger()
+  lit = Edition { lights: 1 }
+  expect ledger.is_due(lit, false) and ledger.has_unkept_change(lit)
+  ledger.give_way()
+  expect not ledger.offer(lit) and not ledger.has_unkept_change(lit)
+
+  expect ledger.offer(Edition { changes: 1, lights: 1 }) and not ledger.hear_answer(true)
+  relit = Edition { changes: 1, lights: 2 }
+  expect ledger.is_due(relit, false) and ledger.has_unkept_change(relit)
 }
 
 test "a failure is told once, and tried again only at the next change" {
@@ -40,7 +52,7 @@ test "a failure is told once, and tried again only at the next change" {
   for index, is_kept in [false, false, true, false] {
     now = Edition { changes: index + 1 }
     expect ledger.is_due(now, true)
-    ledger.offer(now)
+    expect ledger.offer(now)
     told.push(ledger.hear_answer(is_kept))
     expect ledger.has_unkept_change(now) != is_kept
     expect ledger.is_due(Edition { ..now, slides: 1 }, true) == is_kept

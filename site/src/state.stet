@@ -26,7 +26,7 @@ pub var holder: Input = :keys
 
 var light_changes = 0
 
-pub live edition = Edition { ..@play.edition(), changes: @play.edition().changes + @light_changes }
+pub live edition = Edition { ..@play.edition(), lights: @light_changes }
 
 pub fn open_afresh() {
   @play = opening_play(first_seed())
