@@ -1,4 +1,4 @@
-import test_tabs { becomes_true, css, wait }
+import test_tabs { BrowserTab, becomes_true, css, wait }
 import ./visitor { arrive, arrive_at_opening }
 
 with test_tabs
@@ -458,4 +458,18 @@ test "once a slip is rubbed out, the page says that the rake is following what's
   for y in [236.0, 260.0] { visitor.drag([(70.0, y), (700.0, y)]) }
   for button in ["Rake", "Ease into line"] { visitor.tab.click(button) }
   visitor.expect_true_row(240.0)
+}
+
+fn is_in_view(tab: BrowserTab, target: Str) -> Bool {
+  (box, dialog) = (tab.bounding_box(target), tab.bounding_box(css("dialog")))
+  dialog.y <= box.y and box.y + box.height <= dialog.y + dialog.height
+}
+
+test "on a phone, the help opens at its top" {
+  set_time_limit(2m)
+  tab = arrive_at_opening().tab
+  tab.resize(390, 664)
+  tab.click("Help")
+  wait(500ms)
+  expect is_in_view(tab, css("dialog h2")) and is_in_view(tab, css("dialog p:first-of-type"))
 }
