@@ -473,3 +473,19 @@ test "on a phone, the help opens at its top" {
   wait(500ms)
   expect is_in_view(tab, css("dialog h2")) and is_in_view(tab, css("dialog p:first-of-type"))
 }
+
+test "the help opens at its top every time, on any screen, and the keys scroll and close it" {
+  set_time_limit(5m)
+  (width, height) = each((390, 664), (1366, 650), (664, 340), (320, 480), (1600, 1000))
+  tab = arrive_at_opening().tab
+  tab.resize(width, height)
+  for (is_by_key, closing_keys) in [(false, "tab enter"), (true, "escape"), (false, "escape")] {
+    if is_by_key { tab.press("?") } else { tab.click("Help") }
+    wait(500ms)
+    expect is_in_view(tab, css("dialog h2")) and is_in_view(tab, css("dialog p:first-of-type"))
+    tab.press("end")
+    expect becomes_true(5s, () => is_in_view(tab, "Back to the sand"))
+    for key in closing_keys.split(' ') { tab.press(key) }
+    expect not tab.is_visible("How to rake")
+  }
+}
