@@ -117,7 +117,7 @@ aside footer { display: grid; gap: 0.8rem; margin-top: auto; }
 /* Help */
 
 dialog.help { width: min(38rem, 100vw - 2rem); }
-dialog.help h2 { font: italic 1.6rem var(--font-heading); }
+dialog.help h2 { font: italic 1.6rem var(--font-heading); outline: none; }
 dialog.help p { color: var(--foreground); }
 dialog.help dl { columns: 3 8rem; column-gap: 2rem; display: block; }
 

@@ -5,7 +5,8 @@ import ./state
 
 pub view Help() {
   <dialog.Dialog class="help dark" aria-label="How to rake" on.close={state.show_help(false)}>
-    <h2>"How to rake"</h2>
+    // Otherwise the button at the end would get the focus, and be scrolled into view.
+    <h2 tabindex="-1" autofocus>"How to rake"</h2>
     <p>
       "Drag slowly alongside a stone, an island, a furrow or the rim. The rake eases into line with the nearest, "
       "and a row of dots shows which that is. To get free, pull clearly away."
