@@ -68,9 +68,7 @@ pub view Actions() {
     if state.play.is_watching() { "Stop raking" } else { "Rake it for me" }
   </button>
   <div class="actions">
-    <IconButton label="Undo" disabled={not state.play.can_undo()} on.click={state.undo()}>
-      <Icon name={icons.undo_2}/>
-    </IconButton>
+    <UndoButton/>
     <IconButton label="Redo" disabled={not state.play.can_redo()} on.click={state.redo()}>
       <Icon name={icons.redo_2}/>
     </IconButton>
@@ -84,6 +82,26 @@ pub view Actions() {
       <Icon name={icons.circle_question_mark}/>
     </IconButton>
   </div>
+}
+
+// In the middle of a gesture, this only cancels it. The tray keeps the focus, since losing that
+// would end the keyboard's gesture before the click came.
+view UndoButton() {
+  // A second finger's tap may or may not be sent as a click too.
+  var was_second_finger = false
+
+  <IconButton
+    label="Undo"
+    disabled={not state.play.can_undo()}
+    on.mousedown={if state.play.is_pressing() { event.prevent_default() }}
+    on.pointerup={
+      @was_second_finger = state.is_held_by_another(:pointer(event.id))
+      if @was_second_finger { state.undo() }
+    }
+    on.click={if not @was_second_finger or event.click_count == 0 { state.undo() }}
+  >
+    <Icon name={icons.undo_2}/>
+  </IconButton>
 }
 
 view Switch(label: Str, is_on: Bool, on.flip: Bool) {

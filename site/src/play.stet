@@ -209,9 +209,7 @@ pub fn Play.call_gardener(edit self, variation: Int) {
   @gesture = :watching(Gardener(patterns.whole_pattern(@garden, variation), gardener_speed))
 }
 
-pub fn Play.can_undo(self) -> Bool {
-  @history.can_undo() or (@is_watching() and @before is not none)
-}
+pub fn Play.can_undo(self) -> Bool { @history.can_undo() or @before is not none }
 
 pub fn Play.can_redo(self) -> Bool { @history.can_redo() and @before is none }
 

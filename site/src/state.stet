@@ -69,9 +69,14 @@ pub fn show_help(is_shown: Bool) {
 
 fn is_pressing_with(input: Input) -> Bool { @play.is_pressing() and @holder == input }
 
+// Whether some pointer other than this input is pressing.
+pub fn is_held_by_another(input: Input) -> Bool {
+  @play.is_pressing() and @holder != input and @holder != :keys
+}
+
 // A second finger is ignored, but a pointer can take over from the keys.
 pub fn press(input: Input, place: Point) {
-  if @play.is_pressing() and @holder != input and @holder != :keys { return }
+  if is_held_by_another(input) { return }
   @holder = input
   @play.press(@kit, place)
 }
