@@ -45,6 +45,11 @@ pub fn Track.arrives(self, way: Point) -> Bool {
   distance(@last().center, @hand) <= 25.0 and @last().facing.dot(way) > 0.8 and not @was_stuck
 }
 
+// The same for a hand by the rim, whose lane may hold the rake to one side of it.
+pub fn Track.arrives_beside(self, way: Point) -> Bool {
+  distance(@last().center, @hand) <= 45.0 and @last().facing.dot(way) > 0.8 and not @was_stuck
+}
+
 // The head never goes back against `way` or jumps, and every tooth keeps going toward the handle.
 pub fn Track.is_one_sweep(self, way: Point) -> Bool {
   for i in 1..@poses.size {
