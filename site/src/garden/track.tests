@@ -29,6 +29,15 @@ pub fn drag(edit garden: Garden, head: Head, path: [Point], is_guided: Bool = tr
   track
 }
 
+// The path of a hand that strays by up to `waver` cells to each side of a line.
+pub fn wavering(from: Point, to: Point, waver: F64, period: u8) -> List<Point> {
+  (way, steps) = ((to - from).normalize_or_zero(), (distance(from, to) / 2.0).to_int_clamped())
+  List.filled_by(steps + 1, i => {
+    aside = waver * (F64(i) / (2.0 + F64(period) / 16.0)).sin()
+    from + way * F64(2 * i) + way.perpendicular() * aside
+  })
+}
+
 pub fn Track.go_on(edit self, edit garden: Garden, to: Point, is_guided: Bool = true) {
   while distance(@hand, to) > 0.01 {
     @hand += (to - @hand).normalize_or_zero() * min(distance(@hand, to), 2.0)
