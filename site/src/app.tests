@@ -83,13 +83,13 @@ test "a row across a stone goes round it, and the page doesn't say that there's 
   expect List.filled_by(10, y => visitor.contrast(236.0, 165.0 + F64(y))).any(it => it > 45)
 }
 
-test "a gap that's too narrow stops the rake, and the page says so until it's backed out" {
+test "a stone that's fenced in stops the rake, and the page says so until it's backed out" {
   set_time_limit(2m)
   visitor = arrive()
   visitor.tab.click("Stone")
   visitor.drag([(400.0, 250.0)])
   visitor.tab.click("Fence")
-  visitor.drag([(400.0, 315.0), (400.0, 500.0)])
+  for (from, to) in [(315.0, 500.0), (205.0, 10.0)] { visitor.drag([(400.0, from), (400.0, to)]) }
   for button in ["Rake", "7 teeth"] { visitor.tab.click(button) }
   visitor.press_at(250.0, 295.0)
   visitor.move_to(550.0, 295.0)

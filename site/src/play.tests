@@ -187,7 +187,10 @@ test "twenty steps can be undone, and no more" {
 
 test "the rake is stuck only while the hand is pulling it at something" {
   var play = with_two_stones()
-  expect drag(edit play, Kit { tool: :fence }, point(200.0, 262.0), point(200.0, 480.0)) is none
+  for (from, to) in [(262.0, 480.0), (155.0, 10.0)] {
+    expect drag(edit play, Kit { tool: :fence }, point(200.0, from), point(200.0, to)) is none
+  }
+
   play.press(Kit {}, point(60.0, 245.0))
   play.move_to(Kit {}, point(260.0, 245.0))
   expect play.is_stuck()

@@ -198,7 +198,10 @@ test "a rake that changes width in a bay, or on its way out, rakes out and can't
 
 test "a rake that's stuck in a gap gets through with fewer teeth" {
   var garden = garden_with([boulder])
-  expect garden.plant_fence(Fence { from: point(400.0, 330.0), to: point(400.0, 500.0) }) is none
+  for (from, to) in [(330.0, 500.0), (210.0, 10.0)] {
+    expect garden.plant_fence(Fence { from: point(400.0, from), to: point(400.0, to) }) is none
+  }
+
   var track = drag(edit garden, :wide, [point(250.0, 306.0), point(460.0, 306.0)])
   expect track.stroke.is_stuck
   choose(edit track, edit garden, :narrow)

@@ -1,11 +1,13 @@
 // The way round an island that the hand is drawn across.
 //
 // It starts as a detour round a stone does. But an island can be as long as the tray, so the rake
-// may have to go far to one side, or on ahead of the hand, before it can come back to it.
+// may have to go far to one side, or on ahead of the hand, before it can come back to it. It
+// goes round a lone stone in this way too, if the rim or a fence closes the hand's side of it.
 import ./approach { Approach, clearance, longest_tail, widest_swerve }
 import ./edge { Edge }
 import ./grid { Point, angle_between, direction, distance }
 import ./guides { Guide }
+import ./pinch { pinch_beside }
 import ./shore { Shore }
 import ./terrain { Terrain }
 import ./towing { deepest_lean, leash, room_needed }
@@ -30,6 +32,8 @@ pub type Rounding {
   // This is 1 to go round counterclockwise, which passes on the right, and -1 for the other way.
   side: F64,
   stage: Stage,
+  // Where the hand's side is too narrow. Until the rake is past there, only its own side will do.
+  pinch: Point? = none,
 }
 
 // The rounding, if any, for the hand's next cell. `last` is the one for the cell before, and
@@ -49,7 +53,14 @@ pub fn rounding_for(
     else => none
   }
 
-  if going_on is some(rounding) and not rounding.is_round(approach) { return rounding }
+  // A gap may turn out to be too narrow after the rake has set out for it.
+  pinched = plan_past_pinch(terrain, approach)
+  if going_on is some(rounding) and not rounding.is_round(approach) {
+    is_wrong_way = pinched is some(it) and it.shore == rounding.shore and it.side != rounding.side
+    return if is_wrong_way { pinched } else { rounding }
+  }
+
+  if pinched is some(next) and next.shore != going_on?.shore { return next }
 
   for index, island in terrain.islands {
     if going_on?.shore == island.shore { continue }
@@ -71,7 +82,7 @@ pub fn Rounding.is_round(self, approach: Approach) -> Bool {
   if @stage != :catching_up { return false }
   bearing = @bearing(approach, meeting_place(approach))
   bearing > clearing_angle(@shore, approach, @side)
-    or -bearing > clearing_angle(@shore, approach, -@side)
+    or (@pinch is none and -bearing > clearing_angle(@shore, approach, -@side))
 }
 
 // Whether the rest of the way is clear of the rim and the fences.
@@ -159,6 +170,29 @@ fn plan(terrain: Terrain, approach: Approach, shore: Shore, stage: Stage) -> Rou
   }) else panic("there are two ways")
 }
 
+// The way round the open side, if the rim or a fence closes the side that the hand is on.
+fn plan_past_pinch(terrain: Terrain, approach: Approach) -> Rounding? {
+  claim if result is some(rounding) { not is_far_behind(rounding.shore, approach) }
+
+  for shore in terrain.shores() {
+    if shore.gap_to(approach.pose.center) > approach.swinging_room() { continue }
+    outline = shore.outline(survey_spacing)
+
+    // A hand that has only just turned into the gap has yet to bring its line round.
+    for line in [approach.line, approach.course] {
+      pinch = pinch_beside(outline, terrain, Approach { ..approach, line }) else continue
+      if line != approach.line and (not pinch.is_entered or line.dot(approach.line) > 0.98) {
+        continue
+      }
+
+      stage: Stage = if pinch.is_entered { :crossing(approach.hand) } else { :hanging_back }
+      return Rounding { shore, line, side: pinch.open_side, stage, pinch: pinch.wall }
+    }
+  }
+
+  none
+}
+
 // The part of the outline that the rake would pass, on its way to where the hand comes out.
 fn Rounding.route(self, outline: [Edge], approach: Approach) -> List<Edge> {
   start = outline.find_min_by(edge => distance(edge.at, approach.pose.center))
@@ -186,7 +220,14 @@ fn Rounding.cost(self, route: [Edge], approach: Approach) -> (Bool, F64) {
 
 fn Rounding.moved_on(self, approach: Approach) -> Rounding {
   is_across = @shore.gap_to(approach.hand) > 0.0 and is_leaving(@shore, approach)
-  if is_across { Rounding { ..self, stage: :catching_up } } else { self }
+  wall = @pinch else return if is_across { Rounding { ..self, stage: :catching_up } } else { self }
+
+  // A hand in the gap isn't across until it's past all of the shore. Any sooner, and the rake would
+  // hurry round to meet it there.
+  if @shore.reach(approach.hand, @line) > 0.0 { return self }
+  from_wall = approach.pose.center - wall
+  is_past = from_wall.dot(@line) > 0.0 and from_wall.length() > approach.berth()
+  Rounding { ..self, stage: :catching_up, pinch: if is_past { none } else { wall } }
 }
 
 // It ends when the hand turns off its line, or has left the island with the rake in tow.
@@ -195,7 +236,8 @@ fn Rounding.is_over(self, approach: Approach) -> Bool {
   if @stage != :catching_up { return false }
 
   // A rake that has passed the hand would have to go all the way round again.
-  has_passed = opposition(@shore, approach) < 0.0
+  has_passed = @pinch is none
+    and opposition(@shore, approach) < 0.0
     and @bearing(approach, approach.hand) < 0.0
     and not @is_round(approach)
   hand_gap = @shore.gap_to(approach.hand)

@@ -341,10 +341,10 @@ fn Stroke.take_step(edit self, edit garden: Garden, take rake: Rake, aim: Point)
       and touches_no_stone(after.head, before.pose, after.pose, old garden.tray.stones)
   }
 
+  // Only the hand turns the rake back. A sweep that has to double back pivots it, handle first.
   from = rake.pose
-  if @turned_if_pushed(from).facing.dot((aim - from.center).normalize_or_zero()) < -0.6 {
-    @is_pushed = not @is_pushed
-  }
+  is_behind = @turned_if_pushed(from).facing.dot((aim - from.center).normalize_or_zero()) < -0.6
+  if is_behind and not @is_going_round() { @is_pushed = not @is_pushed }
 
   onward = towing.next_pose(@terrain, @head, @turned_if_pushed(from), aim) else return false
   if not garden.drag_teeth(edit rake, @turned_if_pushed(onward)) { return false }

@@ -35,7 +35,7 @@ pub fn Sweep.is_begun(self) -> Bool {
 pub fn Sweep.belongs_in(self, terrain: Terrain) -> Bool {
   match self {
     :round_stones(detour) => detour.stones.all(stone => terrain.stands_alone(stone))
-    :round_island(rounding) => terrain.islands.any(island => island.shore == rounding.shore)
+    :round_island(rounding) => terrain.shores().has(rounding.shore)
   }
 }
 

@@ -2,10 +2,11 @@
 import ./edge { Edge }
 import ./fence { Fence }
 import ./garden { Garden }
-import ./grid { Point, distance, is_on_sand }
+import ./grid { Point, distance, inside_rim, is_on_sand }
 import ./guides { Guide }
 import ./islands { Island, islands_among }
 import ./rake { Head }
+import ./shore { Shore }
 import ./stone { Stone }
 
 pub type Terrain {
@@ -15,13 +16,22 @@ pub type Terrain {
   pub readonly islands: List<Island>,
   // The island that the rake came down in, and hasn't yet left. Its stones count singly.
   pub readonly harbor: Island? = none,
+  // The shore that each stone outside any island has to itself.
+  lone_shores: List<Shore>,
 }
 
 // The islands are those that `head` makes.
 pub fn Terrain.of(garden: Garden, head: Head) -> Terrain {
   stones = garden.tray.stones
-  Terrain { stones, fences: garden.fences, islands: islands_among(stones, head) }
+  islands = islands_among(stones, head)
+  lone_shores = stones
+    .filter(stone => not islands.any(island => island.stones.has(stone)))
+    .map(stone => Shore.round([stone]))
+  Terrain { stones, fences: garden.fences, islands, lone_shores }
 }
+
+// The outlines of all the islands and lone stones. The harbor and its stones aren't among them.
+pub fn Terrain.shores(self) -> List<Shore> { @islands.map(island => island.shore) + @lone_shores }
 
 pub fn Terrain.stands_alone(self, stone: Stone) -> Bool {
   not @islands.any(island => island.stones.has(stone))
@@ -88,6 +98,12 @@ pub fn Terrain.obstacles_near(self, place: Point, range: F64) -> List<Edge> {
 // Whether a head that needs `room` on each side could pass an edge, clear of the rim and the
 // fences.
 pub fn Terrain.has_room_beside(self, edge: Edge, room: F64) -> Bool {
+  @wall_beside(edge, room) is none
+}
+
+// The place on the rim or a fence that would keep such a head from passing, if there is one.
+pub fn Terrain.wall_beside(self, edge: Edge, room: F64) -> Point? {
   place = edge.moved_out(room).at
-  is_on_sand(place) and @fences.all(fence => fence.distance_to(place) > room)
+  if not is_on_sand(place) { return inside_rim(place) }
+  @fences.map(fence => fence.edge_nearest(place).at).first_where(at => distance(at, place) <= room)
 }
