@@ -1,7 +1,8 @@
 import ./fence { Fence }
 import ./garden { Garden }
-import ./grid { point }
+import ./grid { direction, point }
 import ./rake { Head }
+import ./stone { Stone }
 import ./track { Track, drag, wavering }
 
 const east = point(1.0, 0.0)
@@ -37,4 +38,84 @@ test "a row that misses a fence or crosses it near the end gets past, and one fu
     expect track.arrives(east) and track.is_one_sweep(east)
     expect track.offset_at(fence.from, east) < 0.0
   }
+}
+
+const middle = point(384.0, 256.0)
+
+test "any rake slides past any fence that the hand misses, or crosses within five cells of an end" (
+  head: Head,
+  is_guided: Bool,
+  degrees: u16,
+  slant: u16,
+  length: u8,
+  miss: u8,
+) {
+  set_time_limit(3m)
+  way = direction(F64(degrees).to_radians())
+  run = way.rotate(direction(F64(slant).to_radians()))
+  fence = Fence { from: middle, to: middle + run * (17.0 + F64(length % 120)) }
+  var garden = fenced([fence])
+
+  // The hand goes through a place on the fence's line, from 5 cells in to 30 beyond the end.
+  through = middle + run * (5.0 - F64(miss % 36))
+  track = drag(edit garden, head, [through - way * 210.0, through + way * 220.0], is_guided)
+  expect track.arrives_beside(way) and keeps_off(track, fence)
+}
+
+test "any rake slides past a fence that a wavering hand runs along" (
+  head: Head,
+  is_guided: Bool,
+  degrees: u16,
+  length: u8,
+  offset: i8,
+  period: u8,
+) {
+  set_time_limit(3m)
+  way = direction(F64(degrees).to_radians())
+  start = middle - way * 100.0
+  fence = Fence { from: start, to: start + way * (17.0 + F64(length % 180)) }
+  var garden = fenced([fence])
+  from = middle - way * 210.0 + way.perpendicular() * (F64(offset) / 16.0)
+  track = drag(edit garden, head, wavering(from, from + way * 430.0, 3.0, period), is_guided)
+  expect track.arrives_beside(way) and keeps_off(track, fence)
+}
+
+test "the rake follows a hand that goes round the end of a fence and turns in behind it" {
+  (head, miss, y) = (each(Head.all), each(-4.0, 2.0, 12.0), each(60.0, 300.0, 420.0))
+  fence = Fence { from: point(384.0, 200.0), to: point(384.0, 400.0) }
+  var garden = fenced([fence])
+  (turn, end) = (point(384.0, 200.0 - miss), point(520.0, y))
+  track = drag(edit garden, head, [point(200.0, 290.0), turn, end])
+  expect track.arrives((end - turn).normalize_or_zero()) and keeps_off(track, fence)
+}
+
+test "along a fence, the rake takes the far side if the rim or another fence closes the near one" {
+  (head, top) = (each(Head.all), each(0.0, 200.0))
+  fences = [top + 10.0, top].map(y => Fence { from: point(300.0, y), to: point(420.0, y) })
+  var garden = fenced(if top == 0.0 { fences[..1] } else { fences[..] })
+  track = drag(edit garden, head, [point(100.0, top + 7.0), point(660.0, top + 7.0)])
+  expect track.arrives_beside(east) and track.offset_at(fences[0].from, east) > 0.0
+}
+
+test "the rake runs along two fences that are end to end" {
+  (head, gap) = (each(Head.all), each(0.0, 20.0, 60.0, 120.0))
+  fences =
+    [200.0, 300.0 + gap].map(x => Fence { from: point(x, 200.0), to: point(x + 100.0, 200.0) })
+  var garden = fenced(fences)
+  track = drag(edit garden, head, [point(60.0, 200.0), point(700.0, 200.0)])
+  expect track.arrives(east) and fences.all(fence => keeps_off(track, fence))
+}
+
+test "a stroke that keeps well away from the fences and the stones is as it would be without them" (
+  head: Head,
+  is_guided: Bool,
+  places: [(u8, u8); 4],
+) {
+  set_time_limit(2m)
+  var furnished = fenced([Fence { from: point(380.0, 100.0), to: point(500.0, 100.0) }])
+  expect furnished.set_stone(Stone { center: point(440.0, 20.0), radius: 29.0, seed: 1 }) is none
+  var bare = Garden()
+  path = places.map(((x, y)) => point(F64(x), F64(y)))
+  expect drag(edit furnished, head, path, is_guided).poses
+    == drag(edit bare, head, path, is_guided).poses
 }
