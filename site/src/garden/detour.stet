@@ -58,6 +58,11 @@ pub fn Detour.heading(self, approach: Approach) -> Point {
   approach.pose.facing.rotate(direction(@side * @swerve(approach)))
 }
 
+// Whether the stones are no longer between the rake and the hand.
+pub fn Detour.is_round(self, approach: Approach) -> Bool {
+  @is_begun and @swerve(approach) <= @bearing(approach.pose, approach.just_past_hand())
+}
+
 // The point to draw the head toward for its next step, or none if it should wait for the hand.
 pub fn Detour.next_aim(self, approach: Approach) -> Point? {
   if not @is_begun or approach.lead() <= leash { return none }
