@@ -17,18 +17,23 @@ pub view Help() {
       "To rake inside a shore, put the rake down there."
     </p>
     <p>
+      "The rake finds its own way round a stone or an island that has room on one side, "
+      "and past the end of a fence. A fence right across its way stops it."
+    </p>
+    <p>
       "Furrows that you can see guide the rake from either side, so if a stroke slips, "
       "rub it out with the trowel and try again."
     </p>
     <p>"The breeze wears the pattern down in a minute or so, except behind a fence."</p>
     <p>
       "Your garden is kept in this browser as you go, and will be here at your next break. "
-      "It never leaves your device. With two tabs open, the one that changed last is kept."
+      "It never leaves your device. With two tabs open, the one whose sand, stones or fences "
+      "you changed last is kept. The other's breeze and light never replace it."
     </p>
     <h3>"With the keyboard"</h3>
     <p>
       "Tab to the tray. The arrow keys move your hand, which a dot marks. "
-      "Space puts it down or lifts it."
+      "Space puts it down or lifts it. Escape closes this help."
     </p>
     <p>
       "The keys 3, 5 and 7 choose that many teeth, even in the middle of a stroke. "
