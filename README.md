@@ -15,7 +15,7 @@ even a shaky hand makes even ripples.
 There's also a slider for the light, a gardener who will rake the tray for you, sound, undo, and a
 button that saves a picture. It works with a mouse, a finger or the keyboard, and `?` lists the keys.
 A dot marks the hand while the keys have it. The garden is kept in your browser, and is there when you
-come back.
+come back. The help opens at its top. The arrow keys scroll it, and Escape closes it.
 
 It's written in Stet, whose pages are experimental, and has been tried only in Chromium.
 
@@ -70,15 +70,24 @@ a long one it has further to go than the hand, so it hurries, and may finish wel
 crossed. It moves only while the hand does. If the hand wanders about inside and comes out somewhere
 else, the rake takes the shorter way to it.
 
-**These stop it,** and the page then says that there's no room. Drag back, and the rake comes out.
+**It keeps out of a gap that's too narrow.** If the hand goes between a stone or an island and the rim or
+a fence, where the rake can't, the rake sweeps round the open side and rejoins the hand, handle first. If
+the hand turns into the gap only at the last moment, the rake may touch it, and then swings back out.
+
+**It slides past the end of a fence** that the hand misses, runs along, or crosses within five cells of
+that end, if there's room beside it. It hangs back until the hand gets there, as it does at a stone, and
+follows a hand that then turns in behind the fence. Along a fence, it takes the nearer side that has room.
+
+**These stop it,** and the page then says that there's no room. Drag back, and the rake comes out. Once
+it has slid in behind a fence, that may not be enough, and the hand has to circle.
 
 - A stone or an island that fences or the rim close in on both sides. The rake keeps room to turn, so
   beside a fence it needs about 30 cells with three teeth, 50 with five and 70 with seven. Beside the rim
   it needs half that.
 - For a rake that came down inside a shore, a gap that's too narrow, when the hand goes through the gap
   or only clips a stone beside it, or a pocket that it would have to back out of.
-- A fence across its way. It slides round one that it meets at a slant or near an end, but doesn't
-  look for a way round.
+- A fence that the hand crosses further in, or whose end has no room beside it. The rake slides along one
+  that it meets at a slant, but doesn't look for a way round.
 
 Once it has met the rim or a fence, it follows a hand that moves along it (`garden/towing.tests`).
 
@@ -89,7 +98,7 @@ Once it has met the rim or a fence, it follows a hand that moves along it (`gard
   start empty, and Breeze and Sound start off. Nothing weathers while the page is closed, and nothing
   leaves the device. Someone with no kept garden gets the opening.
 - Each finished change is kept at once, and the breeze's work every five seconds. Moving the light is a
-  change. The gardener's work is finished when it ends or is stopped.
+  change, except in an old tab. The gardener's work is finished when it ends or is stopped.
 - A gesture that's half done isn't kept, and nor is what the breeze has done since it began.
 - The browser asks before leaving only while a change of yours isn't yet kept, or is half done. Weathering
   never makes it ask.
@@ -98,8 +107,13 @@ Once it has met the rim or a fence, it follows a hand that moves along it (`gard
 - A kept garden that can't be read, or that breaks a rule of the tray, isn't shown or patched up. The page
   says so, and gives the opening. It does the same if the browser won't let it look, or hasn't answered
   in ten seconds. What was stored is left alone until the next change replaces it.
-- Two tabs each go on with their own garden, and the one that changed last is kept. A breeze that's
-  moving sand counts as changing it. A tab that has only been looked at overwrites nothing.
+- Two tabs each go on with their own garden. Once another tab has kept its garden, this one is an *old
+  tab*. Its garden is kept again only after you change its sand, stones or fences yourself, which includes
+  Undo, Redo and the gardener. Until then its breeze and its light keep nothing, and don't make the browser
+  ask before leaving. A tab that has only been looked at overwrites nothing.
+- A page that the Back button brings back is the tab as you left it, and may be an old one.
+- Tabs take turns to write. A browser allows that only over HTTPS or on localhost. Elsewhere, the breeze or
+  the light can still replace a garden that was kept within a few milliseconds of it.
 
 ## The rules
 
@@ -113,7 +127,8 @@ Each rule says which part of it is proved, and which is only tested. Three gaps 
   nobody has listened to it.
 - **It isn't proved that the page never panics or hangs.**
 
-REVIEWS.md lists the bugs that are known.
+REVIEWS.md lists the bugs that are known. One is that the tray goes blank if the browser resets its
+graphics, and a saved picture is then empty. The garden isn't lost, and a reload shows it again.
 
 **The tray always holds exactly the same number of grains, and no sand is under a stone.** Both are
 proved of every tray, whichever tool changes it and whatever the browser has stored (`garden/tray.stet`).
@@ -144,9 +159,14 @@ wall to it.**
   `refits.tests`, `garden/refitting.tests`).
 - Checked by hand: 300 random strokes of one width came out as they did before there were keys for it.
 
-**A rake that's pulled past a stone, with room on both sides, gets past it.** This is only tested, on
-random stones, directions, rakes and wavering hands (`garden/detour.tests`). So are the side that it
-takes, the smoothness of its sweep, and what stops it. A stone that's close to the rim can jam it.
+**A rake that has room on one side of a stone or an island gets past it.** This is only tested, on
+random stones, directions, rakes and wavering hands, in open sand (`garden/detour.tests`) and beside the
+rim and fences (`garden/pinch.tests`). So are the side that it takes, the smoothness of its sweep, and
+what stops it. A rake that came down inside a shore is the exception, as the list above says.
+
+**A rake slides past the end of a fence, and no tooth goes through one.** This is only tested, on random
+fences, directions and rakes (`garden/skirting.tests`). A hand that wavers along two fences that stand
+nearly end to end can still draw the rake into the gap between them, as it did in 3 of 600 tries.
 
 **Every stone stands alone or is in exactly one island, whatever order the stones were set in.**
 
@@ -170,11 +190,11 @@ offers a lane, which is where the rake would run to make even ripples beside it.
 - Of the lanes on offer, the nearest is chosen. None is chosen only if the hand is too far from that one
   (`garden/guides.stet`).
 - With easing on, that choice is made from all the lanes on offer to the rake, or to a wider one that's
-  waiting for room. The exception is a sweep round a stone or an island.
+  waiting for room. The exception is a sweep round a stone, an island or a fence.
 - A stroke never keeps a lane that the hand is over 24 cells from (`garden/stroke.stet`). A hand that
   leans in toward a stone, a shore or the rim may go further, as the next section says.
 - No sweep is planned or carried on once the rake and the hand are both over 120 cells from what it
-  goes round (`garden/detour.stet`, `garden/rounding.stet`).
+  goes round (`garden/detour.stet`, `garden/rounding.stet`, `garden/skirting.stet`).
 
 Only tested: finding the lanes, that the rake really runs along the chosen one, and that a crossing lane
 doesn't take it over. So is that it has no guide during a sweep, and takes one up afterward.
@@ -194,13 +214,16 @@ doesn't take it over. So is that it has no guide during a sweep, and takes one u
 - Only tested: that packing and unpacking lose nothing, that damage is noticed, that the furrows guide
   again, and that no garden that the tools make is refused (`keepsake.tests`).
 
-**Each change of yours is kept, and a tab that's only looked at overwrites nothing.**
+**Each change of yours is kept, and an old tab's breeze and light never replace a newer garden.**
 
-- Proved, of the rule for when to keep: a change of yours is always due, and counts as kept only once the
-  browser says so. Failures in a row are told once. Nothing is due in a tab that hasn't been changed or
-  blown on since another kept its garden (`ledger.stet`).
-- Only tested: noticing each change, the timing, asking before leaving, and the browser's storage
-  (`keeper.tests`).
+- Proved, of the rule for when to keep: a change to the sand, the stones or the fences is always due, and
+  counts as kept only once the browser says so. Failures in a row are told once. Once a tab is known to be
+  old, nothing else is due or counts as unkept, until such a change has been offered to the browser.
+  Otherwise the light is always due, and the breeze's work in its turn. Nothing is due in a tab that has
+  only been looked at (`ledger.stet`).
+- Only tested: noticing each change, noticing that another tab has kept its garden, taking turns, the
+  timing, asking before leaving, and the browser's storage (`keeper.tests`).
+- Checked by hand: a tab that was frozen, or brought back by the Back button, still notices.
 - Measured by hand: keeping a tray that's scribbled all over takes about 60 ms, in pieces of under 10 ms,
   so it doesn't make a stroke stutter.
 
@@ -231,11 +254,12 @@ tested.
   close to a stone and sets off sideways, which is taken for the start of a ring.
 - A hand that comes down less than 17 cells inside a shore, where the rake has no room, counts as leaning
   in, and the rake comes down outside. Any deeper, and there's no room until the hand moves on.
-- A width's button that's pressed in the middle of a stroke, as by a second finger, does what its key does.
+- Only the keys change the width in the middle of a stroke. Clicking a width's button ends a stroke that the
+  keyboard is making, and a second finger's tap on one does nothing.
 - The gardener lifts the rake over stones and islands, and doesn't go round them.
 - The tray takes nine stones and six fences, and twenty steps can be undone. What changes nothing isn't
-  a step. Undo in the middle of a gesture, or while the gardener works, cancels it, and it can't
-  be redone.
+  a step. Undo in the middle of a gesture, or while the gardener works, only cancels it, and it can't
+  be redone. That goes for the button, even under a second finger, as it does for Ctrl+Z.
 - The breeze isn't a step to undo. Undo, or a stone or fence that's refused or called off, also takes
   back what the breeze has done since that gesture began.
 - The wind blows along the tray: from the left, or from the top when a tall screen turns it.
@@ -246,7 +270,7 @@ It's all in site/src.
 
 | | |
 |-|-|
-| `garden/` | The sand and everything that acts on it, with no page. Start at `tray`, `plow` and `stroke`. `detour` goes round stones, and `rounding` round `islands` |
+| `garden/` | The sand and everything that acts on it, with no page. Start at `tray`, `plow` and `stroke`. `detour` goes round stones, `rounding` round `islands` and away from a `pinch`, and `skirting` round fences |
 | `play`, `scene` | Gestures and undo, and what there is to draw, also with no page |
 | `keepsake`, `ledger` | A garden as bytes, and when to keep it, also with no page |
 | `picture/` | The light, and the drawing on the canvas |

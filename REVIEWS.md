@@ -1,5 +1,9 @@
 # Reviews
 
+Two of these bugs are still open: the first review's third, on the widths' buttons, and the second review's
+first, on a graphics reset. The rest have been fixed. Of the points for the owner, an old tab's breeze and
+light no longer replace a newer garden, and the others stand.
+
 ## 2027-01-09, of f4fc536
 
 Places are in cells, from the sand's top left.
