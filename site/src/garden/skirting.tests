@@ -53,12 +53,14 @@ test "any rake slides past any fence that the hand misses, or crosses within fiv
   set_time_limit(3m)
   way = direction(F64(degrees).to_radians())
   run = way.rotate(direction(F64(slant).to_radians()))
-  fence = Fence { from: middle, to: middle + run * (17.0 + F64(length % 120)) }
+  half = run * (17.0 + F64(length % 120)) / 2.0
+  fence = Fence { from: middle - half, to: middle + half }
   var garden = fenced([fence])
 
   // The hand goes through a place on the fence's line, from 5 cells in to 30 beyond the end.
-  through = middle + run * (5.0 - F64(miss % 36))
-  track = drag(edit garden, head, [through - way * 210.0, through + way * 220.0], is_guided)
+  through = fence.from + run * (5.0 - F64(miss % 36))
+  abreast = through - way * (through - middle).dot(way)
+  track = drag(edit garden, head, [abreast - way * 210.0, abreast + way * 220.0], is_guided)
   expect track.arrives_beside(way) and keeps_off(track, fence)
 }
 
