@@ -1,5 +1,5 @@
 import test_tabs { BrowserTab, becomes_true, css, wait }
-import ./visitor { arrive, arrive_at_opening }
+import ./test_helpers/visitor { arrive, arrive_at_opening }
 
 with test_tabs
 

@@ -1,6 +1,6 @@
 import test_tabs { css, wait }
-import ./visitor { Visitor, arrive }
 import ./tools { Tool }
+import ./test_helpers/visitor { Visitor, arrive }
 
 with test_tabs
 

@@ -2,9 +2,9 @@
 import ./garden/garden { Garden }
 import ./garden/grid { cell_nearest, point }
 import ./garden/rake { Head }
-import ./garden/track { drag }
 import ./garden/tray { grain_total }
 import ./opening { opening_play }
+import ./test_helpers/track { drag }
 
 const east = point(1.0, 0.0)
 

@@ -2,8 +2,8 @@ import test_tabs { css, wait }
 import ./garden/garden { Garden }
 import ./garden/grid { point }
 import ./garden/stone { Stone }
-import ./spoiling { spoiled }
-import ./visitor { Visitor, arrive, arrive_at_opening }
+import ./test_helpers/packing { spoiled }
+import ./test_helpers/visitor { Visitor, arrive, arrive_at_opening }
 
 with test_tabs
 

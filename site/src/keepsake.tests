@@ -2,9 +2,9 @@ import ./garden/grid { point }
 import ./garden/slump { slump }
 import ./opening { opening_play }
 import ./play { Play }
-import ./rows { come_to_rest, drag, rake_row, rub, runs_true }
-import ./spoiling { Flaw, pack, spoiled }
 import ./tools { Kit, StoneSize, Tool }
+import ./test_helpers/gestures { come_to_rest, drag, rake_row, rub, runs_true }
+import ./test_helpers/packing { Flaw, pack, spoiled }
 
 fn brought_back(garden: Garden) -> Garden {
   kept = unpack(pack(parts_of(garden, 20.0))) else panic("the garden was refused")

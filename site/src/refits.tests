@@ -5,9 +5,9 @@ import ./garden/rake { Head, Pose }
 import ./garden/tray { Tray, level_depth }
 import ./keepsake { Packer, parts_of, unpack }
 import ./play { Play }
-import ./rows { come_to_rest, drag }
 import ./scene { Scene }
 import ./tools { Kit }
+import ./test_helpers/gestures { come_to_rest, drag }
 
 // Pulls the rake along a row from x = 100. Each leg has a head, and the x that it's pulled to.
 fn pull_row(edit play: Play, y: F64, legs: [(Head, F64)]) {

@@ -1,10 +1,10 @@
 import ./garden/fence { Fence }
 import ./garden/garden { Garden }
 import ./garden/grid { point }
-import ./garden/groups { pair, small_twins }
-import ./garden/string { Taut }
-import ./garden/track { garden_with }
-import ./rows { rake_row, rub }
+import ./test_helpers/gestures { rake_row, rub }
+import ./test_helpers/stone_groups { pair, small_twins }
+import ./test_helpers/taut_string { Taut }
+import ./test_helpers/track { garden_with }
 
 fn pull(edit play: Play, from: Point, to: Point) -> List<Point> {
   play.press(Kit {}, from)

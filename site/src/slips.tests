@@ -2,8 +2,8 @@
 import ./garden/garden { Garden }
 import ./garden/grid { point }
 import ./play { Play }
-import ./rows { drag, rake_row, rub, runs_true, shaky_row }
 import ./tools { Kit }
+import ./test_helpers/gestures { drag, rake_row, rub, runs_true, shaky_row }
 
 fn after(rows: [F64], rubs: [F64]) -> Play {
   var play = Play(Garden(), 0)

@@ -1,5 +1,5 @@
 import test_tabs
-import ./visitor { Visitor, arrive }
+import ./test_helpers/visitor { Visitor, arrive }
 
 with test_tabs
 

@@ -5,7 +5,7 @@ import ./patterns
 import ./rake { Head }
 import ./slump { slump }
 import ./stone { Stone }
-import ./track { drag, garden_with }
+import ../test_helpers/track { drag, garden_with }
 
 // How many cells differ from `before`, of those that get this much of the wind.
 fn changes(garden: Garden, before: Tray, wind: Exposure) -> Int {

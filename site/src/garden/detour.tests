@@ -1,13 +1,13 @@
 import ./fence { Fence }
 import ./garden { Garden }
 import ./grid { Point, direction, distance, point }
-import ./groups { arms_of_a_bay }
 import ./rake { Head }
 import ./stone { Stone }
 import ./stroke { Stroke }
 import ./terrain { Terrain }
-import ./track { drag, garden_with }
 import ./tray { grain_total }
+import ../test_helpers/stone_groups { arms_of_a_bay }
+import ../test_helpers/track { drag, garden_with }
 
 type Radius = Int where 18 <= it <= 42
 type Offset = Int where -60 <= it <= 60

@@ -2,7 +2,7 @@ import ./fence { Fence }
 import ./garden { Garden }
 import ./grid { cell_at, direction, point }
 import ./stone { Stone }
-import ./track { drag, garden_with, sides_in }
+import ../test_helpers/track { drag, garden_with, sides_in }
 
 test "the middle of a stroke still guides the rake when its edges have been smoothed away" {
   var garden = Garden()

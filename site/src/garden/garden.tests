@@ -1,8 +1,8 @@
 import ./grid { cell_at, point }
 import ./stroke { Stroke }
 import ./terrain { Terrain }
-import ./track { sides_in }
 import ./tray { grain_total }
+import ../test_helpers/track { sides_in }
 
 fn stone_at(x: F64, y: F64) -> Stone { Stone { center: point(x, y), radius: 30.0, seed: 4 } }
 

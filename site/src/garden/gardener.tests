@@ -1,12 +1,11 @@
 import ./fence { Fence }
 import ./grid { cell_at, point }
-import ./groups { horseshoe, pair, scattered, small_twins }
 import ./islands { islands_among }
 import ./shore { Shore }
 import ./stone { Stone }
-import ./string { Drawn }
-import ./track { garden_with }
 import ./tray { grain_total }
+import ../test_helpers/stone_groups { Drawn, horseshoe, pair, scattered, small_twins }
+import ../test_helpers/track { garden_with }
 
 test "the whole pattern leaves no bare sand, and rings the stone" {
   variation = each(0, 3, 7)

@@ -1,8 +1,8 @@
 import random
-import ./groups {
-  horseshoe_and_pebble, pair, scattered, small, small_twins, stones_at, three_in_a_row,
+import ../test_helpers/stone_groups {
+  Drawn, horseshoe_and_pebble, pair, scattered, small, small_twins, stones_at, three_in_a_row,
 }
-import ./string { Drawn, Taut }
+import ../test_helpers/taut_string { Taut }
 
 fn sizes(stones: [Stone], head: Head) -> List<Int> {
   islands_among(stones, head).map(island => island.stones.size)

@@ -4,7 +4,7 @@ import ./guides { Guide, choose }
 import ./stone { Stone }
 import ./stroke { Stroke }
 import ./terrain { Terrain }
-import ./track { drag, garden_with }
+import ../test_helpers/track { drag, garden_with }
 
 // How far a place is from the lane of a stone or the rim, if it's `gap` from that guide.
 fn off_lane(head: Head, gap: F64) -> F64 {

@@ -1,9 +1,9 @@
 import ./fence { Fence }
 import ./grid { Point, direction, point }
-import ./groups { large, medium, small, stones_at }
 import ./rake { Head }
 import ./stone { Stone }
-import ./track { drag, garden_with, wavering }
+import ../test_helpers/stone_groups { large, medium, small, stones_at }
+import ../test_helpers/track { drag, garden_with, wavering }
 
 const east = point(1.0, 0.0)
 

@@ -5,7 +5,7 @@ import ./grid { Point, cell_nearest, direction, point }
 import ./lanes { Outlook, lanes_in_sight }
 import ./rake { Head }
 import ./terrain { Terrain }
-import ./track { drag }
+import ../test_helpers/track { drag }
 
 // The strokes of a test all run side by side, each at some offset from a first one.
 type Pattern = rows | slanting_rows | rings

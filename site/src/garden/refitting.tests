@@ -2,16 +2,17 @@
 import ./fence { Fence }
 import ./garden { Garden }
 import ./grid { Point, distance, point }
-import ./groups { horseshoe, large, pair, scattered, small, small_twins, stones_at }
 import ./guides { Guide }
 import ./islands { islands_among }
-import ./loops { Hand }
 import ./rake { Head, Rake }
 import ./shore { Shore }
 import ./stone { Stone }
-import ./string { Drawn }
-import ./track { Track, drag, garden_with }
 import ./tray { grain_total }
+import ../test_helpers/loops { Hand }
+import ../test_helpers/stone_groups {
+  Drawn, horseshoe, large, pair, scattered, small, small_twins, stones_at,
+}
+import ../test_helpers/track { Track, drag, garden_with }
 
 const east = point(1.0, 0.0)
 const south = point(0.0, 1.0)

@@ -1,13 +1,12 @@
 import ./fence { Fence }
 import ./grid { point }
-import ./groups { horseshoe, pair, scattered, small }
 import ./islands { islands_among }
-import ./loops { Hand }
 import ./rake { Head }
 import ./stone { Stone }
-import ./string { Drawn }
-import ./track { drag, garden_with }
 import ./tray { grain_total }
+import ../test_helpers/loops { Hand }
+import ../test_helpers/stone_groups { Drawn, horseshoe, pair, scattered, small }
+import ../test_helpers/track { drag, garden_with }
 
 const east = point(1.0, 0.0)
 const south = point(0.0, 1.0)

@@ -1,5 +1,6 @@
 import ./grid { point }
-import ./string { Drawn, Taut }
+import ../test_helpers/stone_groups { Drawn }
+import ../test_helpers/taut_string { Taut }
 
 test "the gap to a shore is the gap to a string round its stones" (
   drawn: [Drawn; 4],

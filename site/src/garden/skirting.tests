@@ -3,7 +3,7 @@ import ./garden { Garden }
 import ./grid { direction, point }
 import ./rake { Head }
 import ./stone { Stone }
-import ./track { Track, drag, wavering }
+import ../test_helpers/track { Track, drag, wavering }
 
 const east = point(1.0, 0.0)
 

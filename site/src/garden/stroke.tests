@@ -1,10 +1,10 @@
 import ./fence { Fence }
 import ./grid { cell_at, direction, point }
-import ./groups { arms_of_a_bay }
 import ./stone { Stone }
 import ./terrain { Terrain }
-import ./track { sides_in }
 import ./tray { grain_total, level_depth }
+import ../test_helpers/stone_groups { arms_of_a_bay }
+import ../test_helpers/track { sides_in }
 
 const boulder = Stone { center: point(400.0, 250.0), radius: 30.0, seed: 3 }
 

@@ -1,11 +1,13 @@
 // How islands guide a rake.
 import ./grid { point }
-import ./groups { horseshoe, horseshoe_and_pebble, large, pair, small_twins, three_in_a_row }
 import ./guides { Guide }
-import ./loops { Hand, rake_round, runs_true }
 import ./shore { Shore }
-import ./string { Taut }
-import ./track { drag, garden_with }
+import ../test_helpers/loops { Hand, rake_round, runs_true }
+import ../test_helpers/stone_groups {
+  horseshoe, horseshoe_and_pebble, large, pair, small_twins, three_in_a_row,
+}
+import ../test_helpers/taut_string { Taut }
+import ../test_helpers/track { drag, garden_with }
 
 fn expect_true_ring(edit garden: Garden, head: Head, stones: [Stone], hand: Hand) {
   gap = 7.0 + head.half_span()

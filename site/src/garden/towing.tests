@@ -1,7 +1,7 @@
 import ./fence { Fence }
 import ./garden { Garden }
 import ./grid { distance, is_on_sand, point }
-import ./track { drag }
+import ../test_helpers/track { drag }
 
 test "a rake that has been pulled up to the rim follows the hand along it" {
   (head, is_guided) = (each(Head.all), each(true, false))

@@ -1,8 +1,8 @@
 // A slow model of a string that's pulled tight round stones, which shares no code with `shore`.
 // Everything is measured by how far the stones reach in each direction.
 import math { tau }
-import ./grid { Point, direction }
-import ./stone { Stone }
+import ../garden/grid { Point, direction }
+import ../garden/stone { Stone }
 
 pub data Taut { points: List<Point> }
 
@@ -37,11 +37,3 @@ pub fn Taut.gap_between(self, other: Taut) -> F64 {
 }
 
 pub fn Taut.gap_to(self, place: Point) -> F64 { @gap_between(Taut { points: [place] }) }
-
-// A stone of any size and shape, somewhere in the middle of the tray.
-pub data Drawn { x: u8, y: u8, size: u8, seed: u16 }
-
-pub fn Drawn.stone(self) -> Stone {
-  center = grid.point(160.0 + 1.75 * F64(@x), 130.0 + F64(@y))
-  Stone { center, radius: [18.0, 29.0, 42.0][@size % 3], seed: @seed }
-}

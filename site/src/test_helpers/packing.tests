@@ -1,10 +1,10 @@
 // Helpers for tests that pack a garden, or spoil it first.
-import ./garden/fence { Fence }
-import ./garden/furrows { Mark }
-import ./garden/garden { Garden }
-import ./garden/grid { cell_at, point }
-import ./garden/rake { Pose }
-import ./keepsake { Packer, Part }
+import ../garden/fence { Fence }
+import ../garden/furrows { Mark }
+import ../garden/garden { Garden }
+import ../garden/grid { cell_at, point }
+import ../garden/rake { Pose }
+import ../keepsake { Packer, Part }
 
 pub fn pack(parts: [Part]) -> List<u8> {
   var packer = Packer()

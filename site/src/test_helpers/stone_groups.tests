@@ -1,8 +1,7 @@
-// The groups of stones that the tests of islands use. `seed` chooses their shapes.
-import ./bedding
-import ./grid { point }
-import ./stone { Stone }
-import ./string { Drawn }
+// Groups of stones for tests to set. `seed` chooses their shapes.
+import ../garden/bedding
+import ../garden/grid { point }
+import ../garden/stone { Stone }
 
 pub const small = 18.0
 pub const medium = 29.0
@@ -37,6 +36,14 @@ pub fn small_twins(left: F64, right: F64, seed: u16) -> List<Stone> {
 // The one in the middle comes last.
 pub fn three_in_a_row(seed: u16) -> List<Stone> {
   stones_at([300.0, 480.0, 390.0].map(x => (x, 256.0, medium)), seed)
+}
+
+// A stone of any size and shape, somewhere in the middle of the tray.
+pub data Drawn { x: u8, y: u8, size: u8, seed: u16 }
+
+pub fn Drawn.stone(self) -> Stone {
+  center = point(160.0 + 1.75 * F64(@x), 130.0 + F64(@y))
+  Stone { center, radius: [small, medium, large][@size % 3], seed: @seed }
 }
 
 // Those of the drawn stones that there would be room to set.

@@ -1,12 +1,12 @@
 // Helpers for tests that watch a rake all along a stroke.
-import ./furrows { Side }
-import ./garden { Garden }
-import ./grid { Point, distance }
-import ./rake { Head, Pose }
-import ./shore { Shore }
-import ./stone { Stone }
-import ./stroke { Stroke }
-import ./terrain { Terrain }
+import ../garden/furrows { Side }
+import ../garden/garden { Garden }
+import ../garden/grid { Point, distance }
+import ../garden/rake { Head, Pose }
+import ../garden/shore { Shore }
+import ../garden/stone { Stone }
+import ../garden/stroke { Stroke }
+import ../garden/terrain { Terrain }
 
 // A stroke whose hand is still down, and the rake's pose after each two cells that the hand went.
 pub data Track { stroke: Stroke, head: Head, hand: Point, poses: List<Pose>, was_stuck: Bool }

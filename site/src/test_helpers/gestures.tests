@@ -1,8 +1,8 @@
 // Helpers for tests that rake and rub straight rows, with five teeth.
-import ./garden/grid { Point, point }
-import ./garden/guides { Guide }
-import ./play { Play }
-import ./tools { Kit }
+import ../garden/grid { Point, point }
+import ../garden/guides { Guide }
+import ../play { Play }
+import ../tools { Kit }
 
 pub fn drag(edit play: Play, kit: Kit, from: Point, to: Point) {
   play.press(kit, from)

@@ -1,12 +1,12 @@
 // Helpers for tests that draw a loop round some stones.
-import ./garden { Garden }
-import ./grid { Point, direction, distance }
-import ./guides { Guide }
-import ./rake { Head }
-import ./shore { Shore }
-import ./stone { Stone }
-import ./stroke { Stroke }
-import ./terrain { Terrain }
+import ../garden/garden { Garden }
+import ../garden/grid { Point, direction, distance }
+import ../garden/guides { Guide }
+import ../garden/rake { Head }
+import ../garden/shore { Shore }
+import ../garden/stone { Stone }
+import ../garden/stroke { Stroke }
+import ../garden/terrain { Terrain }
 
 // Where a loop starts and which way it goes, and how the hand wavers.
 pub data Hand { degrees: u16, is_clockwise: Bool, phase: u8, period: u8 }
