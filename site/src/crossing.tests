@@ -4,9 +4,8 @@ import ./garden/grid { cell_nearest, point }
 import ./garden/rake { Head }
 import ./garden/tray { grain_total }
 import ./opening { opening_play }
+import ./test_helpers/paths { east, south }
 import ./test_helpers/track { drag }
-
-const east = point(1.0, 0.0)
 
 fn smoothed_opening() -> Garden { opening_play(0).garden.leveled() }
 
@@ -68,7 +67,7 @@ test "a wavering hand gets the rake round the large stone" {
   period = each(3.0, 5.0, 12.0)
   var garden = smoothed_opening()
   path = List.filled_by(171, i => point(236.0 + 8.0 * (F64(i) / period).sin(), 90.0 + 2.0 * F64(i)))
-  expect drag(edit garden, :medium, path).arrives(point(0.0, 1.0))
+  expect drag(edit garden, :medium, path).arrives(south)
 }
 
 test "rows get past the stones through sand that's already raked" {

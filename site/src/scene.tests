@@ -1,10 +1,9 @@
-import ./garden/fence { Fence }
 import ./garden/garden { Garden }
 import ./garden/grid { point }
+import ./test_helpers/gardens { garden_with, level_fence, upright_fence }
 import ./test_helpers/gestures { rake_row, rub }
 import ./test_helpers/stone_groups { pair, small_twins }
 import ./test_helpers/taut_string { Taut }
-import ./test_helpers/track { garden_with }
 
 fn pull(edit play: Play, from: Point, to: Point) -> List<Point> {
   play.press(Kit {}, from)
@@ -85,9 +84,8 @@ test "the dots are for the rake that was last chosen, and a stone that's moved l
 }
 
 test "there are no dots for a stone that's on a fence, or off the sand" {
-  var garden = garden_with([Stone { center: point(340.0, 60.0), radius: 42.0, seed: 0 }])
-  expect garden.plant_fence(Fence { from: point(430.0, 100.0), to: point(430.0, 200.0) }) is none
-  var play = Play(garden, 0)
+  stone = Stone { center: point(340.0, 60.0), radius: 42.0, seed: 0 }
+  var play = Play(garden_with([stone], [upright_fence(430.0, 100.0, 200.0)]), 0)
   play.press(mason, point(600.0, 60.0))
   expect [10.0, -5.0, 90.0].map(y => shore_at(edit play, mason, 425.0, y).is_empty())
     == [false, true, true]
@@ -95,9 +93,7 @@ test "there are no dots for a stone that's on a fence, or off the sand" {
 
 test "the glints stay on the guide as the width changes, and the rake shown is the one that's down" {
   // Beside this fence, seven teeth have no room and no lane.
-  var garden = Garden()
-  expect garden.plant_fence(Fence { from: point(350.0, 45.0), to: point(500.0, 45.0) }) is none
-  var play = Play(garden, 0)
+  var play = Play(garden_with(fences: [level_fence(45.0, 350.0, 500.0)]), 0)
   play.press(Kit { head: :narrow }, point(100.0, 17.0))
   for (x, chosen, shown) in [
     (200.0, Head.medium, Head.medium),

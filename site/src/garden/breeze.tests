@@ -5,7 +5,8 @@ import ./patterns
 import ./rake { Head }
 import ./slump { slump }
 import ./stone { Stone }
-import ../test_helpers/track { drag, garden_with }
+import ../test_helpers/gardens { garden_with, plant }
+import ../test_helpers/track { drag }
 
 // How many cells differ from `before`, of those that get this much of the wind.
 fn changes(garden: Garden, before: Tray, wind: Exposure) -> Int {
@@ -31,7 +32,7 @@ test "twenty seconds of breeze on the gardener's pattern change no cell behind a
   var garden = Garden()
   rake_at_once(edit garden, patterns.whole_pattern(garden, 7))
   garden.settle_fully()
-  expect garden.plant_fence(Fence { from: point(380.0, 100.0), to: point(390.0, 260.0) }) is none
+  plant(edit garden, Fence { from: point(380.0, 100.0), to: point(390.0, 260.0) })
   before = copy garden.tray
 
   weather(edit garden, 10)
@@ -50,7 +51,7 @@ test "whatever furrows run into a shelter, the breeze leaves it alone, and nothi
   _ = drag(edit garden, head, [point(10.0, 60.0), point(250.0, 60.0)] + wandering)
   garden.settle_fully()
   fence = Fence { from: point(60.0, 20.0), to: point(F64(slant) / 2.0, 220.0) }
-  expect garden.plant_fence(fence) is none
+  plant(edit garden, fence)
   before = copy garden.tray
 
   weather(edit garden, 2)

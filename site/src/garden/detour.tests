@@ -1,4 +1,3 @@
-import ./fence { Fence }
 import ./garden { Garden }
 import ./grid { Point, direction, distance, point }
 import ./rake { Head }
@@ -6,16 +5,16 @@ import ./stone { Stone }
 import ./stroke { Stroke }
 import ./terrain { Terrain }
 import ./tray { grain_total }
+import ../test_helpers/gardens { garden_with, upright_fence }
+import ../test_helpers/paths { east, middle }
 import ../test_helpers/stone_groups { arms_of_a_bay }
-import ../test_helpers/track { drag, garden_with }
+import ../test_helpers/track { drag }
 
 type Radius = Int where 18 <= it <= 42
 type Offset = Int where -60 <= it <= 60
 
 // A line that runs across a stone or close by it, with open sand all round.
 data Crossing { radius: Radius, seed: u16, degrees: u16, offset: Offset }
-
-const middle = point(384.0, 256.0)
 
 fn Crossing.garden(self) -> Garden {
   garden_with([Stone { center: middle, radius: F64(@radius), seed: @seed }])
@@ -71,16 +70,13 @@ test "it gets past however the hand wavers" (
   expect track.arrives(crossing.way()) and track.closest_tooth(garden) > 2.0
 }
 
-const east = point(1.0, 0.0)
-
 fn stone_at(x: F64, y: F64) -> Stone { Stone { center: point(x, y), radius: 29.0, seed: 6 } }
 
 fn row(y: F64) -> List<Point> { [point(200.0, y), point(740.0, y)] }
 
 test "the rake takes the far side when a stone, a fence or the rim closes the near one" {
   head = each(Head.all)
-  var fenced = garden_with([stone_at(400.0, 250.0)])
-  expect fenced.plant_fence(Fence { from: point(400.0, 205.0), to: point(400.0, 20.0) }) is none
+  var fenced = garden_with([stone_at(400.0, 250.0)], fences: [upright_fence(400.0, 205.0, 20.0)])
   for (start, y) in [
     (garden_with([stone_at(400.0, 250.0), stone_at(400.0, 170.0)]), 250.0),
     (fenced, 250.0),
@@ -183,11 +179,8 @@ test "a rake that has had to go the long way round still catches up" {
 }
 
 test "a stone that's fenced in on both sides stops the rake" {
-  var garden = garden_with([stone_at(400.0, 250.0)])
-  for (from, to) in [(205.0, 20.0), (295.0, 490.0)] {
-    expect garden.plant_fence(Fence { from: point(400.0, from), to: point(400.0, to) }) is none
-  }
-
+  fences = [upright_fence(400.0, 205.0, 20.0), upright_fence(400.0, 295.0, 490.0)]
+  var garden = garden_with([stone_at(400.0, 250.0)], fences)
   var track = drag(edit garden, each(Head.all), row(245.0))
   expect track.stroke.is_stuck and track.last().center.x < 400.0
   track.go_on(edit garden, point(150.0, 245.0))

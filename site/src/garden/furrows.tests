@@ -1,8 +1,8 @@
-import ./fence { Fence }
 import ./garden { Garden }
 import ./grid { cell_at, direction, point }
 import ./stone { Stone }
-import ../test_helpers/track { drag, garden_with, sides_in }
+import ../test_helpers/gardens { garden_with, plant, sides_in, upright_fence }
+import ../test_helpers/track { drag }
 
 test "the middle of a stroke still guides the rake when its edges have been smoothed away" {
   var garden = Garden()
@@ -78,7 +78,7 @@ test "so does the strip that a short fence saves from the breeze" {
   set_time_limit(2m)
   var garden = Garden()
   _ = drag(edit garden, :wide, [point(200.0, 200.0), point(400.0, 200.0)])
-  expect garden.plant_fence(Fence { from: point(262.0, 178.0), to: point(262.0, 222.0) }) is none
+  plant(edit garden, upright_fence(262.0, 178.0, 222.0))
   garden.settle_fully()
   garden.blow(30 * grid.width)
   garden.pull_up_fence(0)

@@ -2,13 +2,9 @@ import ./grid { cell_at, point }
 import ./stroke { Stroke }
 import ./terrain { Terrain }
 import ./tray { grain_total }
-import ../test_helpers/track { sides_in }
+import ../test_helpers/gardens { sides_in, upright_fence }
 
 fn stone_at(x: F64, y: F64) -> Stone { Stone { center: point(x, y), radius: 30.0, seed: 4 } }
-
-fn upright_fence(x: F64, top: F64, bottom: F64) -> Fence {
-  Fence { from: point(x, top), to: point(x, bottom) }
-}
 
 test "a stone can't go on another, and a tenth can't go anywhere" {
   var garden = Garden()

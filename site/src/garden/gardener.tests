@@ -4,14 +4,13 @@ import ./islands { islands_among }
 import ./shore { Shore }
 import ./stone { Stone }
 import ./tray { grain_total }
+import ../test_helpers/gardens { garden_with }
 import ../test_helpers/stone_groups { Drawn, horseshoe, pair, scattered, small_twins }
-import ../test_helpers/track { garden_with }
 
 test "the whole pattern leaves no bare sand, and rings the stone" {
   variation = each(0, 3, 7)
-  var garden = Garden()
   stone = Stone { center: point(300.0, 250.0), radius: 29.0, seed: 5 }
-  expect garden.set_stone(stone) is none
+  var garden = garden_with([stone])
   rake_at_once(edit garden, patterns.whole_pattern(garden, variation))
   garden.settle_fully()
 
@@ -40,9 +39,8 @@ test "a pattern can be planned round any stone and fence, and it stays short" (
   radius: u8,
   ends: [(u8, u8); 2],
 ) {
-  var garden = Garden()
   stone = Stone { center: point(300.0, 300.0), radius: 18.0 + F64(radius % 25), seed }
-  expect garden.set_stone(stone) is none
+  var garden = garden_with([stone])
   (from, to) = (point(F64(ends[0].0), F64(ends[0].1)), point(F64(ends[1].0), F64(ends[1].1)))
   _ = garden.plant_fence(Fence.between(from, to))
   expect patterns.whole_pattern(garden, 0).all(pass => pass.path.size < 450)

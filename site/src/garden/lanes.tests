@@ -4,7 +4,8 @@ import ./guides { Guide, choose }
 import ./stone { Stone }
 import ./stroke { Stroke }
 import ./terrain { Terrain }
-import ../test_helpers/track { drag, garden_with }
+import ../test_helpers/gardens { garden_with }
+import ../test_helpers/track { drag }
 
 // How far a place is from the lane of a stone or the rim, if it's `gap` from that guide.
 fn off_lane(head: Head, gap: F64) -> F64 {
@@ -176,11 +177,11 @@ test "a steady hand keeps the rake beside a furrow, at whatever angle its own st
   is_westward: Bool,
 ) {
   // The stroke comes down through the middle at 30 to 150 degrees, and loops back across itself.
-  (middle, down) = (point(400.0, 200.0), direction(F64(30 + slant % 121).to_radians()))
-  foot = middle + down * 200.0
+  (crossing, down) = (point(400.0, 200.0), direction(F64(30 + slant % 121).to_radians()))
+  foot = crossing + down * 200.0
   loop_back = [point(foot.x, 470.0), point(50.0, 470.0), point(50.0, 200.0), point(740.0, 200.0)]
   var garden = Garden()
-  _ = drag(edit garden, head, [middle - down * 170.0, foot] + loop_back, is_guided: false)
+  _ = drag(edit garden, head, [crossing - down * 170.0, foot] + loop_back, is_guided: false)
 
   y = 200.0 + F64(10 * head.teeth) * if is_above { -1.0 } else { 1.0 }
   (west, east) = (point(170.0, y), point(630.0, y))

@@ -2,10 +2,10 @@ import ./fence { Fence }
 import ./grid { Point, direction, point }
 import ./rake { Head }
 import ./stone { Stone }
+import ../test_helpers/gardens { garden_with, plant }
+import ../test_helpers/paths { east, middle }
 import ../test_helpers/stone_groups { large, medium, small, stones_at }
-import ../test_helpers/track { drag, garden_with, wavering }
-
-const east = point(1.0, 0.0)
+import ../test_helpers/track { drag, wavering }
 
 test "a row along the rim goes below a large stone that's against it, and back into line" {
   (head, y, seed) = (each(Head.all), each(5.0, 11.0, 16.0), each(u16(13), 14, 15, 16))
@@ -81,13 +81,13 @@ test "a hand that goes between a fence and a stone or an island gets the rake pa
   slant: u8,
 ) {
   set_time_limit(3m)
-  (middle, way) = (point(384.0, 256.0), direction(F64(degrees).to_radians()))
+  way = direction(F64(degrees).to_radians())
   aside = if is_on_the_left { -way.perpendicular() } else { way.perpendicular() }
   var garden = garden_with(group.stones(middle, -aside))
   reach = 1.2 * group.radius() + 4.0 + F64(gap % 60)
   run = way * (F64(slant) / 82.0).cos() + aside * (F64(slant) / 82.0).sin()
   straw = Fence { from: middle + aside * reach, to: middle + aside * reach + run * 100.0 }
-  expect garden.plant_fence(straw) is none
+  plant(edit garden, straw)
 
   from = middle - way * 200.0 + aside * (reach * F64(share) / 256.0)
   track = drag(edit garden, head, [from, from + way * 440.0], is_guided)

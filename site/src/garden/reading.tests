@@ -5,6 +5,7 @@ import ./grid { Point, cell_nearest, direction, point }
 import ./lanes { Outlook, lanes_in_sight }
 import ./rake { Head }
 import ./terrain { Terrain }
+import ../test_helpers/paths { middle }
 import ../test_helpers/track { drag }
 
 // The strokes of a test all run side by side, each at some offset from a first one.
@@ -12,7 +13,6 @@ type Pattern = rows | slanting_rows | rings
 
 // `share` is how far along a stroke the place is, from 0 to 1.
 fn Pattern.place(self, share: F64, offset: F64) -> Point {
-  middle = point(384.0, 256.0)
   match self {
     :rows => middle + point(240.0 * share - 120.0, offset)
     :slanting_rows => middle + point(240.0 * share - 120.0, offset).rotate(direction(2.2))

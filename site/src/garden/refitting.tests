@@ -8,14 +8,14 @@ import ./rake { Head, Rake }
 import ./shore { Shore }
 import ./stone { Stone }
 import ./tray { grain_total }
+import ../test_helpers/gardens { garden_with, level_fence, plant, upright_fence }
 import ../test_helpers/loops { Hand }
+import ../test_helpers/paths { east, south }
 import ../test_helpers/stone_groups {
   Drawn, horseshoe, large, pair, scattered, small, small_twins, stones_at,
 }
-import ../test_helpers/track { Track, drag, garden_with }
+import ../test_helpers/track { Track, drag }
 
-const east = point(1.0, 0.0)
-const south = point(0.0, 1.0)
 const boulder = Stone { center: point(400.0, 256.0), radius: 29.0, seed: 3 }
 
 // Only three teeth can pass between these.
@@ -115,8 +115,7 @@ test "in a gap that's too narrow for more teeth, the rake goes on through, and t
 }
 
 test "beside a fence, a wider rake waits until it's past the end" {
-  var garden = Garden()
-  expect garden.plant_fence(Fence { from: point(200.0, 230.0), to: point(400.0, 230.0) }) is none
+  var garden = garden_with(fences: [level_fence(230.0, 200.0, 400.0)])
   var track = drag(edit garden, :medium, [point(100.0, 256.0), point(300.0, 256.0)])
   choose(edit track, edit garden, :wide)
   go_on(edit track, edit garden, point(430.0, 256.0))
@@ -128,7 +127,7 @@ test "beside a fence, a wider rake waits until it's past the end" {
 test "a rake that's waiting between a row and a fence keeps to its own lane, and then to the new" {
   var garden = Garden()
   drag(edit garden, :medium, [point(60.0, 200.0), point(740.0, 200.0)]).stroke.finish(edit garden)
-  expect garden.plant_fence(Fence { from: point(200.0, 262.0), to: point(420.0, 262.0) }) is none
+  plant(edit garden, level_fence(262.0, 200.0, 420.0))
   var track = drag(edit garden, :narrow, [point(100.0, 240.0), point(260.0, 240.0)])
   choose(edit track, edit garden, :wide)
   for x in 262..=660 by 2 {
@@ -198,11 +197,8 @@ test "a rake that changes width in a bay, or on its way out, rakes out and can't
 }
 
 test "a rake that's stuck in a gap gets through with fewer teeth" {
-  var garden = garden_with([boulder])
-  for (from, to) in [(330.0, 500.0), (210.0, 10.0)] {
-    expect garden.plant_fence(Fence { from: point(400.0, from), to: point(400.0, to) }) is none
-  }
-
+  fences = [upright_fence(400.0, 330.0, 500.0), upright_fence(400.0, 210.0, 10.0)]
+  var garden = garden_with([boulder], fences)
   var track = drag(edit garden, :wide, [point(250.0, 306.0), point(460.0, 306.0)])
   expect track.stroke.is_stuck
   choose(edit track, edit garden, :narrow)
@@ -260,8 +256,7 @@ test "waiting to widen doesn't run a rake into a fence that its own teeth pass" 
     (pair(27361)[..2], point(313.0, 175.0), point(273.0, 95.0), point(300.0, 233.0)),
   )
 
-  var garden = garden_with(stones)
-  expect garden.plant_fence(Fence { from: post, to: tip }) is none
+  var garden = garden_with(stones, fences: [Fence { from: post, to: tip }])
   var track = drag(edit garden, :narrow, [point(150.0, hand.y), hand])
   choose(edit track, edit garden, :wide)
   go_on(edit track, edit garden, point(620.0, hand.y))

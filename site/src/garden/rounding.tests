@@ -1,16 +1,13 @@
-import ./fence { Fence }
 import ./grid { point }
 import ./islands { islands_among }
 import ./rake { Head }
 import ./stone { Stone }
 import ./tray { grain_total }
+import ../test_helpers/gardens { garden_with, level_fence, upright_fence }
 import ../test_helpers/loops { Hand }
+import ../test_helpers/paths { east, middle, south }
 import ../test_helpers/stone_groups { Drawn, horseshoe, pair, scattered, small }
-import ../test_helpers/track { drag, garden_with }
-
-const east = point(1.0, 0.0)
-const south = point(0.0, 1.0)
-const middle = point(384.0, 256.0)
+import ../test_helpers/track { drag }
 
 test "a rake that's pulled through the pair's gap, or along the pair, sweeps round it" (
   seed: u16,
@@ -158,25 +155,20 @@ test "a hand that leans on an island all the way round makes a ring" (
   expect track.stroke.guide() == if is_guided { some(Guide.island(0)) } else { none }
 }
 
-fn fence(from: (F64, F64), to: (F64, F64)) -> Fence {
-  Fence { from: point(from.0, from.1), to: point(to.0, to.1) }
-}
-
 test "the rake takes the far side when a fence or the rim closes the near one" {
   (head, is_guided) = (each(Head.all), each(true, false))
   upright = wall(4, south)
   for (stones, fences, y) in [
-    (upright, [fence((384.0, 150.0), (384.0, 20.0))], 220.0),
-    (upright, [fence((355.0, 181.0), (200.0, 181.0))], 236.0),
-    (upright, [fence((413.0, 181.0), (570.0, 181.0))], 236.0),
+    (upright, [upright_fence(384.0, 150.0, 20.0)], 220.0),
+    (upright, [level_fence(181.0, 355.0, 200.0)], 236.0),
+    (upright, [level_fence(181.0, 413.0, 570.0)], 236.0),
     (
       upright.map(it => Stone { ..it, center: it.center - south * 153.0 }),
-      [fence((700.0, 400.0), (700.0, 450.0))],
+      [upright_fence(700.0, 400.0, 450.0)],
       70.0,
     ),
   ] {
-    var garden = garden_with(stones)
-    for straw in fences { expect garden.plant_fence(straw) is none }
+    var garden = garden_with(stones, fences)
     track = drag(edit garden, head, [point(200.0, y), point(620.0, y)], is_guided)
     expect track.arrives(east) and track.offset_at(point(384.0, y), east) > 0.0
   }
@@ -185,11 +177,9 @@ test "the rake takes the far side when a fence or the rim closes the near one" {
 test "an island that's closed in on both sides stops the rake, until it's dragged back" {
   (head, is_guided, count) = (each(Head.all), each(true, false), each(2, 5, 9))
   stones = wall(count, south)
-  var garden = garden_with(stones)
-  for (from, to) in [(stones[0].center.y - 26.0, 2.0), (stones[count - 1].center.y + 26.0, 509.0)] {
-    expect garden.plant_fence(fence((384.0, from), (384.0, to))) is none
-  }
-
+  above = upright_fence(384.0, stones[0].center.y - 26.0, 2.0)
+  below = upright_fence(384.0, stones[count - 1].center.y + 26.0, 509.0)
+  var garden = garden_with(stones, [above, below])
   var track = drag(edit garden, head, [point(200.0, 245.0), point(600.0, 245.0)], is_guided)
   expect track.stroke.is_stuck and track.last().center.x < 384.0
   track.go_on(edit garden, point(150.0, 245.0), is_guided)

@@ -3,16 +3,10 @@ import ./grid { cell_at, direction, point }
 import ./stone { Stone }
 import ./terrain { Terrain }
 import ./tray { grain_total, level_depth }
+import ../test_helpers/gardens { garden_with, plant, sides_in }
 import ../test_helpers/stone_groups { arms_of_a_bay }
-import ../test_helpers/track { sides_in }
 
 const boulder = Stone { center: point(400.0, 250.0), radius: 30.0, seed: 3 }
-
-fn garden_with(stones: [Stone]) -> Garden {
-  var garden = Garden()
-  for stone in stones { expect garden.set_stone(stone) is none }
-  garden
-}
 
 // Where the rake was, and what it followed, when the hand reached a point of its path.
 data Snapshot { center: Point, guide: Guide? }
@@ -139,9 +133,8 @@ test "a rake that's pulled straight at a stone goes round it" {
 }
 
 test "a rake goes round a fence, and not through it" {
-  var garden = Garden()
   straw = Fence { from: point(300.0, 230.0), to: point(330.0, 270.0) }
-  expect garden.plant_fence(straw) is none
+  var garden = garden_with(fences: [straw])
   seen = rake_along(edit garden, 0, shaky_line(255.0, 0.0))
   expect seen.all(it => straw.distance_to(it.center) > 23.0)
     and seen[seen.size - 1].center.x > 470.0

@@ -2,12 +2,13 @@
 import ./grid { point }
 import ./guides { Guide }
 import ./shore { Shore }
+import ../test_helpers/gardens { garden_with }
 import ../test_helpers/loops { Hand, rake_round, runs_true }
 import ../test_helpers/stone_groups {
   horseshoe, horseshoe_and_pebble, large, pair, small_twins, three_in_a_row,
 }
 import ../test_helpers/taut_string { Taut }
-import ../test_helpers/track { drag, garden_with }
+import ../test_helpers/track { drag }
 
 fn expect_true_ring(edit garden: Garden, head: Head, stones: [Stone], hand: Hand) {
   gap = 7.0 + head.half_span()

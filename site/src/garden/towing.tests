@@ -1,6 +1,8 @@
 import ./fence { Fence }
 import ./garden { Garden }
 import ./grid { distance, is_on_sand, point }
+import ../test_helpers/gardens { garden_with, upright_fence }
+import ../test_helpers/paths { middle }
 import ../test_helpers/track { drag }
 
 test "a rake that has been pulled up to the rim follows the hand along it" {
@@ -12,8 +14,7 @@ test "a rake that has been pulled up to the rim follows the hand along it" {
 }
 
 test "a rake that a fence has stopped follows the hand along it" {
-  var garden = Garden()
-  expect garden.plant_fence(Fence { from: point(400.0, 130.0), to: point(400.0, 370.0) }) is none
+  var garden = garden_with(fences: [upright_fence(400.0, 130.0, 370.0)])
   path = [point(200.0, 200.0), point(410.0, 200.0), point(370.0, 260.0), point(370.0, 440.0)]
   track = drag(edit garden, each(Head.all), path)
   expect not track.stroke.is_stuck and distance(track.last().center, track.hand) < 25.0
@@ -53,11 +54,10 @@ test "however the rake has run into a fence, it follows a hand that leaves by th
   gap: u8,
   is_leftward: Bool,
 ) {
-  var garden = Garden()
-  (middle, out) = (point(384.0, 256.0), direction(F64(degrees).to_radians()))
+  out = direction(F64(degrees).to_radians())
   along = if is_leftward { -out.perpendicular() } else { out.perpendicular() }
   fence = Fence { from: middle - along * 120.0, to: middle + along * 120.0 }
-  expect garden.plant_fence(fence) is none
+  var garden = garden_with(fences: [fence])
 
   near_side = middle + out * (room_needed(head) + F64(gap % 30))
   start = middle + out * 100.0 + along * (F64(slant) / 4.0)

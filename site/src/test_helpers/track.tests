@@ -1,5 +1,4 @@
 // Helpers for tests that watch a rake all along a stroke.
-import ../garden/furrows { Side }
 import ../garden/garden { Garden }
 import ../garden/grid { Point, distance }
 import ../garden/rake { Head, Pose }
@@ -10,17 +9,6 @@ import ../garden/terrain { Terrain }
 
 // A stroke whose hand is still down, and the rake's pose after each two cells that the hand went.
 pub data Track { stroke: Stroke, head: Head, hand: Point, poses: List<Pose>, was_stuck: Bool }
-
-pub fn garden_with(stones: [Stone]) -> Garden {
-  var garden = Garden()
-  for stone in stones { expect garden.set_stone(stone) is none }
-  garden
-}
-
-// All the furrows that could guide a rake.
-pub fn sides_in(garden: Garden) -> List<Side> {
-  garden.furrows.marks().flat_map(mark => mark.sides(garden.tray))
-}
 
 pub fn drag(edit garden: Garden, head: Head, path: [Point], is_guided: Bool = true) -> Track {
   stroke = Stroke(garden.number_a_stroke(), head, Terrain.of(garden, head), path[0])
