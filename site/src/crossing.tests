@@ -4,7 +4,7 @@ import ./garden/grid { cell_nearest, point }
 import ./garden/rake { Head }
 import ./garden/tray { grain_total }
 import ./opening { opening_play }
-import ./test_helpers/paths { east, south }
+import ./test_helpers/paths { Waver, east, south }
 import ./test_helpers/track { drag }
 
 fn smoothed_opening() -> Garden { opening_play(0).garden.leveled() }
@@ -16,7 +16,7 @@ test "a row across the large stone leaves five unbroken furrows round it, and no
   expect track.arrives(east) and track.is_one_sweep(east)
 
   garden.settle_fully()
-  for pose in track.poses.filter(it => 110.0 < it.center.x < 420.0) {
+  for pose in track.poses().filter(it => 110.0 < it.center.x < 420.0) {
     for tooth in 0..5 {
       floor = cell_nearest(Head.medium.tooth_at(pose, tooth))
       expect garden.tray.grains[floor] < before.grains[floor] - 30
@@ -66,7 +66,7 @@ test "the rake waits while the hand rests on a stone, and then goes on" {
 test "a wavering hand gets the rake round the large stone" {
   period = each(3.0, 5.0, 12.0)
   var garden = smoothed_opening()
-  path = List.filled_by(171, i => point(236.0 + 8.0 * (F64(i) / period).sin(), 90.0 + 2.0 * F64(i)))
+  path = Waver { cells: -8.0, period }.along(point(236.0, 90.0), point(236.0, 430.0))
   expect drag(edit garden, :medium, path).arrives(south)
 }
 

@@ -6,9 +6,9 @@ import ./stroke { Stroke }
 import ./terrain { Terrain }
 import ./tray { grain_total }
 import ../test_helpers/gardens { garden_with, upright_fence }
-import ../test_helpers/paths { east, middle }
+import ../test_helpers/paths { Waver, east, middle, steady }
 import ../test_helpers/stone_groups { arms_of_a_bay }
-import ../test_helpers/track { drag }
+import ../test_helpers/track { Track, drag }
 
 type Radius = Int where 18 <= it <= 42
 type Offset = Int where -60 <= it <= 60
@@ -22,12 +22,10 @@ fn Crossing.garden(self) -> Garden {
 
 fn Crossing.way(self) -> Point { direction(F64(@degrees).to_radians()) }
 
-// The hand starts `run_up` cells before the stone, and ends 120 beyond it.
-fn Crossing.path(self, run_up: Int, shake: F64 = 0.0, period: F64 = 1.0) -> List<Point> {
-  List.filled_by((run_up + 2 * @radius + 120) / 2, i => {
-    aside = F64(@offset) + shake * (F64(@seed) + F64(i) / period).sin()
-    middle + @way() * F64(2 * i - run_up - @radius) + @way().perpendicular() * aside
-  })
+// The hand starts `run_up` cells before the stone, and ends 118 beyond it.
+fn Crossing.path(self, run_up: Int, waver: Waver = steady) -> List<Point> {
+  abreast = middle + @way().perpendicular() * F64(@offset)
+  waver.along(abreast - @way() * F64(run_up + @radius), abreast + @way() * F64(@radius + 118))
 }
 
 test "any rake that's pulled straight past any stone sweeps round the nearer side" (
@@ -66,7 +64,8 @@ test "it gets past however the hand wavers" (
   period: u8,
 ) {
   var garden = crossing.garden()
-  track = drag(edit garden, head, crossing.path(100, 8.0, 2.0 + F64(period) / 16.0), is_guided)
+  waver = Waver.drawn(8.0, period, phase: F64(crossing.seed))
+  track = drag(edit garden, head, crossing.path(100, waver), is_guided)
   expect track.arrives(crossing.way()) and track.closest_tooth(garden) > 2.0
 }
 
@@ -120,7 +119,7 @@ test "in a bay, the rake stops in a pocket of stones, and doesn't back out or sp
   ])
 
   track = drag(edit garden, :wide, row(250.0), is_guided: false)
-  expect track.stroke.is_stuck and track.poses.all(pose => pose.facing.x > 0.0)
+  expect track.stroke.is_stuck and track.poses().all(pose => pose.facing.x > 0.0)
 }
 
 test "a stroke that's lifted short of a stone rakes as far as it would with no detours" {
@@ -140,7 +139,7 @@ test "a hand that leans on a stone all the way round makes a ring, and never lac
   (head, is_guided, lead_in) = (each(Head.all), each(true, false), each(0.0, 120.0))
   stone = stone_at(400.0, 250.0)
   var garden = garden_with([stone])
-  circle = List.filled_by(140, i => stone.center + direction(F64(i) / 20.0) * 33.0)
+  circle = steady.round(stone.center, 33.0)
   track = drag(edit garden, head, [circle[0] + point(lead_in, -lead_in / 4.0)] + circle, is_guided)
   expect not track.was_stuck and distance(track.last().center, track.hand) < head.half_span() + 20.0
 }
@@ -198,10 +197,7 @@ test "the rake follows no guide during a sweep, and takes up a furrow after it" 
   y = 230.0 + F64(offset % 41)
   _ = drag(edit garden, head, [point(330.0, y + 8.0), point(600.0, y + 8.0)])
 
-  path = List.filled_by(151, i => {
-    point(80.0 + 2.0 * F64(i), y + F64(shake % 9) * (F64(i) / (2.0 + F64(period) / 16.0)).sin())
-  })
-
+  path = Waver.drawn(F64(shake % 9), period).along(point(80.0, y), point(380.0, y))
   var track = drag(edit garden, head, path[..61])
   expect track.stroke.is_going_round() and track.stroke.guide() is none
 
@@ -213,10 +209,11 @@ test "the rake follows no guide during a sweep, and takes up a furrow after it" 
 // Draws waves across a stone and on across the tray, and returns how far past it the sweep lasted.
 fn sweep_length(head: Head, swell: F64, period: F64, phase: F64) -> F64 {
   var garden = garden_with([stone_at(150.0, 250.0)])
-  var stroke = Stroke(0, head, Terrain.of(garden, head), point(20.0, 250.0)), length = 0.0
-  for x in 20..500 by 2 {
-    stroke.pull(edit garden, point(F64(x), 250.0 + swell * (F64(x) / period + phase).sin()))
-    if stroke.is_going_round() { length = F64(x) - 180.0 }
+  waves = Waver { cells: swell, period: period / 2.0, phase: phase + 20.0 / period }
+  var track = Track(edit garden, head, point(20.0, 250.0)), length = 0.0
+  for place in waves.along(track.hand, point(498.0, 250.0)) {
+    track.jump_to(edit garden, place)
+    if track.stroke.is_going_round() { length = place.x - 180.0 }
   }
 
   length

@@ -2,6 +2,7 @@ import ./garden { Garden }
 import ./grid { cell_at, direction, point }
 import ./stone { Stone }
 import ../test_helpers/gardens { garden_with, plant, sides_in, upright_fence }
+import ../test_helpers/paths { Waver, steady }
 import ../test_helpers/track { drag }
 
 test "the middle of a stroke still guides the rake when its edges have been smoothed away" {
@@ -140,7 +141,7 @@ test "a ring round a stone guides a shaky hand all the way round, once a slip is
 
   // The last furrow that's left is 37 cells from the stone.
   lane = 47.0 + head.half_span()
-  path = round(stone, lane, shake: 5.0)
+  path = round(stone, lane, Waver { cells: 5.0, period: 6.0 })
   var track = drag(edit garden, head, path[..10])
   for place in path[10..110] {
     track.go_on(edit garden, place)
@@ -151,10 +152,8 @@ test "a ring round a stone guides a shaky hand all the way round, once a slip is
 }
 
 // Goes a little more than once round a stone.
-fn round(stone: Stone, gap: F64, shake: F64 = 0.0) -> List<Point> {
-  List.filled_by(150, i => {
-    stone.edge_at(F64(i) / 20.0).moved_out(gap + shake * (F64(i) / 6.0).sin()).at
-  })
+fn round(stone: Stone, gap: F64, waver: Waver = steady) -> List<Point> {
+  List.filled_by(150, i => stone.edge_at(F64(i) / 20.0).moved_out(gap + waver.at(i)).at)
 }
 
 test "raking the same sand again and again piles up no marks" {

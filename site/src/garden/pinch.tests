@@ -3,9 +3,9 @@ import ./grid { Point, direction, point }
 import ./rake { Head }
 import ./stone { Stone }
 import ../test_helpers/gardens { garden_with, plant }
-import ../test_helpers/paths { east, middle }
+import ../test_helpers/paths { Waver, east, middle }
 import ../test_helpers/stone_groups { large, medium, small, stones_at }
-import ../test_helpers/track { drag, wavering }
+import ../test_helpers/track { drag }
 
 test "a row along the rim goes below a large stone that's against it, and back into line" {
   (head, y, seed) = (each(Head.all), each(5.0, 11.0, 16.0), each(u16(13), 14, 15, 16))
@@ -14,7 +14,7 @@ test "a row along the rim goes below a large stone that's against it, and back i
   expect track.arrives_beside(east) and track.closest_tooth(garden) > 2.0
   if head == :wide {
     expect track.offset_at(garden.tray.stones[0].center, east) > 0.0
-    expect track.poses.all(pose => pose.center.x < 580.0 or pose.center.y.is_near(37.0, 2.0))
+    expect track.poses().all(pose => pose.center.x < 580.0 or pose.center.y.is_near(37.0, 2.0))
   }
 }
 
@@ -65,8 +65,8 @@ test "any row along any side of the rim gets past a stone or an island there" (
   center = start + way * 220.0 + inward * (1.2 * group.radius() + 6.0 + F64(gap % 50))
   var garden = garden_with(group.stones(center, inward))
   from = start + way * 15.0 + inward * F64(depth % 70)
-  track =
-    drag(edit garden, head, wavering(from, from + way * 490.0, F64(waver % 4), period), is_guided)
+  path = Waver.drawn(F64(waver % 4), period).along(from, from + way * 490.0)
+  track = drag(edit garden, head, path, is_guided)
   expect track.arrives_beside(way) and track.keeps_outside(garden.tray.stones)
 }
 
@@ -92,7 +92,7 @@ test "a hand that goes between a fence and a stone or an island gets the rake pa
   from = middle - way * 200.0 + aside * (reach * F64(share) / 256.0)
   track = drag(edit garden, head, [from, from + way * 440.0], is_guided)
   expect track.arrives_beside(way) and track.keeps_outside(garden.tray.stones)
-  expect track.poses.all(pose => straw.distance_to(pose.center) > head.half_span() + 2.0)
+  expect track.poses().all(pose => straw.distance_to(pose.center) > head.half_span() + 2.0)
 }
 
 test "a rake that has gone into the gap by the rim comes back out, and round, handle first" {

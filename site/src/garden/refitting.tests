@@ -9,8 +9,7 @@ import ./shore { Shore }
 import ./stone { Stone }
 import ./tray { grain_total }
 import ../test_helpers/gardens { garden_with, level_fence, plant, upright_fence }
-import ../test_helpers/loops { Hand }
-import ../test_helpers/paths { east, south }
+import ../test_helpers/paths { Circuit, Waver, east, south }
 import ../test_helpers/stone_groups {
   Drawn, horseshoe, large, pair, scattered, small, small_twins, stones_at,
 }
@@ -53,7 +52,7 @@ fn go_on(edit track: Track, edit garden: Garden, to: Point, is_guided: Bool = tr
 
 test "in a ring, the rake keeps its guide, and eases into the ring for its new width" (
   seed: u16,
-  hand: Hand,
+  circuit: Circuit,
   first: Head,
   second: Head,
   is_island: Bool,
@@ -63,7 +62,7 @@ test "in a ring, the rake keeps its guide, and eases into the ring for its new w
   // These two are an island for every rake.
   stones = stones_at([(340.0, 256.0, large), (419.0, 256.0, small)], seed)[..1 + Int(is_island)]
   var garden = garden_with(stones)
-  path = hand.gentle().loop_round(stones, first.half_span() + 7.0, waver: 2.0)
+  path = circuit.gentle().round(stones, first.half_span() + 7.0, waver: 2.0)
   var track = drag(edit garden, first, path[..40])
   choose(edit track, edit garden, second)
   expect track.stroke.guide() is not none
@@ -81,8 +80,8 @@ test "in a ring, the rake keeps its guide, and eases into the ring for its new w
 test "the guide passes from an island to its stone and back, though the lane moves 20 cells" {
   twins = small_twins(343.0, 425.0, 0)
   var garden = garden_with(twins)
-  hand = Hand { degrees: 0, is_clockwise: true, phase: 0, period: 0 }
-  var track = drag(edit garden, :wide, hand.loop_round(twins, 37.0, waver: 0.0)[..20])
+  circuit = Circuit { degrees: 0, is_clockwise: true, phase: 0, period: 0 }
+  var track = drag(edit garden, :wide, circuit.round(twins, 37.0, waver: 0.0)[..20])
   for (head, guide) in [(Head.narrow, Guide.stone(1)), (:wide, :island(0))] {
     choose(edit track, edit garden, head)
     expect track.stroke.guide() == guide
@@ -130,8 +129,9 @@ test "a rake that's waiting between a row and a fence keeps to its own lane, and
   plant(edit garden, level_fence(262.0, 200.0, 420.0))
   var track = drag(edit garden, :narrow, [point(100.0, 240.0), point(260.0, 240.0)])
   choose(edit track, edit garden, :wide)
+  waver = Waver { cells: 4.0, period: 9.0 }
   for x in 262..=660 by 2 {
-    go_on(edit track, edit garden, point(F64(x), 243.0 + 4.0 * (F64(x) / 18.0).sin()))
+    go_on(edit track, edit garden, point(F64(x), 243.0 + waver.at(x / 2)))
     expect track.stroke.guide() == :furrow(1)
     if x <= 420 {
       expect rake_of(track).head == :narrow and track.last().center.y.is_near(240.0, 0.5)
@@ -153,7 +153,7 @@ test "a width that's chosen before the rake is down rakes as if it had been chos
   var track = drag(edit garden, first, path[..2])
   choose(edit track, edit garden, second)
   go_on(edit track, edit garden, path[2])
-  expect track.poses == drag(edit plain, second, path).poses and garden.tray == plain.tray
+  expect track.poses() == drag(edit plain, second, path).poses() and garden.tray == plain.tray
 }
 
 test "a wider rake that's called off while it waits never comes, and has changed nothing" {
@@ -162,7 +162,7 @@ test "a wider rake that's called off while it waits never comes, and has changed
   var track = drag(edit garden, :narrow, path[..2])
   for head in [Head.wide, :narrow] { choose(edit track, edit garden, head) }
   go_on(edit track, edit garden, path[2])
-  expect track.poses == drag(edit plain, :narrow, path).poses and garden.tray == plain.tray
+  expect track.poses() == drag(edit plain, :narrow, path).poses() and garden.tray == plain.tray
 }
 
 test "the islands are those of the new width" (seed: u16, is_guided: Bool) {
@@ -190,7 +190,7 @@ test "a rake that changes width in a bay, or on its way out, rakes out and can't
   go_on(edit track, edit garden, point(395.0, 80.0), is_guided)
   expect track.arrives(-south) and rake_of(track).head == :wide
 
-  track.poses.clear()
+  track.forget()
   track.head = :wide
   go_on(edit track, edit garden, point(395.0, 500.0), is_guided)
   expect not track.was_stuck and track.keeps_outside(horseshoe(seed))
@@ -203,7 +203,7 @@ test "a rake that's stuck in a gap gets through with fewer teeth" {
   expect track.stroke.is_stuck
   choose(edit track, edit garden, :narrow)
   expect not track.stroke.is_stuck
-  track.was_stuck = false
+  track.forget()
   go_on(edit track, edit garden, point(600.0, 306.0))
   expect track.arrives(east)
 }

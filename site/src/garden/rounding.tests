@@ -4,8 +4,7 @@ import ./rake { Head }
 import ./stone { Stone }
 import ./tray { grain_total }
 import ../test_helpers/gardens { garden_with, level_fence, upright_fence }
-import ../test_helpers/loops { Hand }
-import ../test_helpers/paths { east, middle, south }
+import ../test_helpers/paths { Circuit, Waver, east, middle, south }
 import ../test_helpers/stone_groups { Drawn, horseshoe, pair, scattered, small }
 import ../test_helpers/track { drag }
 
@@ -61,11 +60,9 @@ fn Crossing.stones(self) -> List<Stone> {
 
 fn Crossing.way(self) -> Point { direction(F64(@slope) / 400.0) }
 
-fn Crossing.path(self, shake: F64, period: F64 = 1.0) -> List<Point> {
-  List.filled_by(330, i => {
-    aside = F64(@offset) / 2.0 + shake * (F64(i) / period).sin()
-    middle + @way() * F64(2 * i - 310) + @way().perpendicular() * aside
-  })
+fn Crossing.path(self, waver: Waver) -> List<Point> {
+  abreast = middle + @way().perpendicular() * (F64(@offset) / 2.0)
+  waver.along(abreast - @way() * 310.0, abreast + @way() * 348.0)
 }
 
 test "any rake that's pulled across any island gets past it, and keeps outside the shore" (
@@ -77,7 +74,7 @@ test "any rake that's pulled across any island gets past it, and keeps outside t
 ) {
   set_time_limit(2m)
   var garden = garden_with(crossing.stones())
-  path = crossing.path(F64(shake % 9), 2.0 + F64(period) / 16.0)
+  path = crossing.path(Waver.drawn(F64(shake % 9), period))
   track = drag(edit garden, head, path, is_guided)
   expect track.arrives(crossing.way()) and track.keeps_outside(crossing.stones())
 }
@@ -143,13 +140,13 @@ test "a hand that sets out just inside the shore, where there's no room, gets th
 
 test "a hand that leans on an island all the way round makes a ring" (
   seed: u16,
-  hand: Hand,
+  circuit: Circuit,
   is_guided: Bool,
 ) {
   set_time_limit(2m)
   stones = pair(seed)
   var garden = garden_with(stones)
-  track = drag(edit garden, :medium, hand.gentle().loop_round(stones, 3.0, waver: 3.0), is_guided)
+  track = drag(edit garden, :medium, circuit.gentle().round(stones, 3.0, waver: 3.0), is_guided)
   expect not track.was_stuck and track.keeps_outside(stones)
   expect distance(track.last().center, track.hand) < 45.0
   expect track.stroke.guide() == if is_guided { some(Guide.island(0)) } else { none }
@@ -193,10 +190,10 @@ test "a rake that comes down in a bay rakes out across the shore, and can't go b
 ) {
   var garden = garden_with(horseshoe(seed))
   var track = drag(edit garden, :medium, [point(395.0, 245.0), point(395.0, 80.0)], is_guided)
-  expect track.poses[0].center.y > 235.0 and track.arrives(-south)
-  expect track.poses.all(pose => pose.center.x.is_near(395.0, 0.01))
+  expect track.seen[0].pose.center.y > 235.0 and track.arrives(-south)
+  expect track.poses().all(pose => pose.center.x.is_near(395.0, 0.01))
 
-  track.poses.clear()
+  track.forget()
   track.go_on(edit garden, point(395.0, 500.0), is_guided)
   expect not track.was_stuck and distance(track.last().center, track.hand) <= 25.0
   expect track.keeps_outside(horseshoe(seed))

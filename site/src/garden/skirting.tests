@@ -4,11 +4,11 @@ import ./grid { direction, point }
 import ./rake { Head }
 import ./stone { Stone }
 import ../test_helpers/gardens { garden_with, level_fence, upright_fence }
-import ../test_helpers/paths { east, middle }
-import ../test_helpers/track { Track, drag, wavering }
+import ../test_helpers/paths { Waver, east, middle }
+import ../test_helpers/track { Track, drag }
 
 fn keeps_off(track: Track, fence: Fence) -> Bool {
-  track.poses.all(pose => fence.distance_to(pose.center) > track.head.half_span() + 2.0)
+  track.poses().all(pose => fence.distance_to(pose.center) > track.head.half_span() + 2.0)
 }
 
 test "a row along the line of a fence slides past it, even if the hand wavers" {
@@ -16,7 +16,7 @@ test "a row along the line of a fence slides past it, even if the hand wavers" {
   (head, y, waver) = (each(Head.all), F64(each(195..=205)), each(0.0, 3.0))
   fence = level_fence(200.0, 300.0, 400.0)
   var garden = garden_with(fences: [fence])
-  track = drag(edit garden, head, wavering(point(100.0, y), point(660.0, y), waver, 60))
+  track = drag(edit garden, head, Waver.drawn(waver, 60).along(point(100.0, y), point(660.0, y)))
   expect track.arrives(east) and keeps_off(track, fence)
 }
 
@@ -70,7 +70,8 @@ test "any rake slides past a fence that a wavering hand runs along" (
   fence = Fence { from: start, to: start + way * (17.0 + F64(length % 180)) }
   var garden = garden_with(fences: [fence])
   from = middle - way * 210.0 + way.perpendicular() * (F64(offset) / 16.0)
-  track = drag(edit garden, head, wavering(from, from + way * 430.0, 3.0, period), is_guided)
+  path = Waver.drawn(3.0, period).along(from, from + way * 430.0)
+  track = drag(edit garden, head, path, is_guided)
   expect track.arrives_beside(way) and keeps_off(track, fence)
 }
 
@@ -109,6 +110,6 @@ test "a stroke that keeps well away from the fences and the stones is as it woul
   expect furnished.set_stone(Stone { center: point(440.0, 20.0), radius: 29.0, seed: 1 }) is none
   var bare = Garden()
   path = places.map(((x, y)) => point(F64(x), F64(y)))
-  expect drag(edit furnished, head, path, is_guided).poses
-    == drag(edit bare, head, path, is_guided).poses
+  expect drag(edit furnished, head, path, is_guided).poses()
+    == drag(edit bare, head, path, is_guided).poses()
 }

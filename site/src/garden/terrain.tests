@@ -3,33 +3,57 @@ import ./grid { point }
 import ./guides { Guide }
 import ./shore { Shore }
 import ../test_helpers/gardens { garden_with }
-import ../test_helpers/loops { Hand, rake_round, runs_true }
+import ../test_helpers/paths { Circuit }
 import ../test_helpers/stone_groups {
   horseshoe, horseshoe_and_pebble, large, pair, small_twins, three_in_a_row,
 }
 import ../test_helpers/taut_string { Taut }
-import ../test_helpers/track { drag }
+import ../test_helpers/track { Seen, Track, drag }
 
-fn expect_true_ring(edit garden: Garden, head: Head, stones: [Stone], hand: Hand) {
+// Rakes along a path, and returns what was seen after the hand's first 80 cells.
+fn rake_round(edit garden: Garden, head: Head, path: [Point]) -> List<Seen> {
+  var track = Track(edit garden, head, path[0]), gone = 0.0
+  for place in path[1..] {
+    gone += distance(track.hand, place)
+    track.jump_to(edit garden, place)
+    if gone <= 80.0 { track.forget() } else { expect track.stroke.rake is not none }
+  }
+
+  expect not track.was_stuck
+  track.stroke.finish(edit garden)
+  garden.settle_fully()
+  track.seen
+}
+
+// Whether the middle of the head kept `gap` from the shore round some stones.
+fn runs_true(seen: [Seen], stones: [Stone], gap: F64) -> Bool {
+  shore = Shore.round(stones)
+  seen.size > 40 and seen.all(it => shore.gap_to(it.pose.center).is_near(gap, 1.5))
+}
+
+fn expect_true_ring(edit garden: Garden, head: Head, stones: [Stone], circuit: Circuit) {
   gap = 7.0 + head.half_span()
-  seen = rake_round(edit garden, head, stones, hand.loop_round(stones, gap))
-  expect runs_true(seen, gap) and seen.all(it => it.guide == :island(0))
+  seen = rake_round(edit garden, head, circuit.round(stones, gap))
+  expect runs_true(seen, stones, gap) and seen.all(it => it.guide == :island(0))
 }
 
 test "a loop round the pair runs true, and so does another round that" (
   seed: u16,
-  first: Hand,
-  second: Hand,
+  first: Circuit,
+  second: Circuit,
 ) {
   set_time_limit(2m)
   stones = pair(seed)
   var garden = garden_with(stones)
   expect_true_ring(edit garden, :medium, stones, first)
-  seen = rake_round(edit garden, :medium, stones, second.gentle().loop_round(stones, 77.0))
-  expect runs_true(seen, 77.0) and seen.all(it => it.guide is some(:furrow(_)))
+  seen = rake_round(edit garden, :medium, second.gentle().round(stones, 77.0))
+  expect runs_true(seen, stones, 77.0) and seen.all(it => it.guide is some(:furrow(_)))
 }
 
-test "a loop round the pair runs true across rows that were raked before" (seed: u16, hand: Hand) {
+test "a loop round the pair runs true across rows that were raked before" (
+  seed: u16,
+  circuit: Circuit,
+) {
   set_time_limit(2m)
   var garden = Garden()
   for y in 106..=406 by 50 {
@@ -40,12 +64,11 @@ test "a loop round the pair runs true across rows that were raked before" (seed:
   garden.settle_fully()
 
   // A hand that set out nearer a row's lane would rightly be given to the row.
-  path = Hand { ..hand, phase: 0 }.loop_round(pair(seed), 27.0)
-  seen = rake_round(edit garden, :medium, pair(seed), path)
-  expect runs_true(seen, 27.0)
+  path = Circuit { ..circuit, phase: 0 }.round(pair(seed), 27.0)
+  expect runs_true(rake_round(edit garden, :medium, path), pair(seed), 27.0)
 }
 
-test "stones that a rake can pass between guide it singly" (seed: u16, hand: Hand) {
+test "stones that a rake can pass between guide it singly" (seed: u16, circuit: Circuit) {
   set_time_limit(2m)
   for (head, stones) in [
     (Head.narrow, small_twins(346.0, 422.0, seed)),
@@ -55,13 +78,17 @@ test "stones that a rake can pass between guide it singly" (seed: u16, hand: Han
     gap = 7.0 + head.half_span()
 
     // It sets out from the far side, since between the two it could as well be ringing the other.
-    path = Hand { ..hand, degrees: 90 + hand.degrees % 180 }.loop_round(stones[..1], gap)
-    seen = rake_round(edit garden, head, stones[..1], path)
-    expect runs_true(seen, gap) and seen.all(it => it.guide == :stone(0))
+    path = Circuit { ..circuit, degrees: 90 + circuit.degrees % 180 }.round(stones[..1], gap)
+    seen = rake_round(edit garden, head, path)
+    expect runs_true(seen, stones[..1], gap) and seen.all(it => it.guide == :stone(0))
   }
 }
 
-test "a loop runs true round islands of two to five stones" (seed: u16, hand: Hand, which: u8) {
+test "a loop runs true round islands of two to five stones" (
+  seed: u16,
+  circuit: Circuit,
+  which: u8,
+) {
   set_time_limit(2m)
   (head, stones) = [
     (Head.medium, small_twins(346.0, 422.0, seed)),
@@ -71,7 +98,7 @@ test "a loop runs true round islands of two to five stones" (seed: u16, hand: Ha
     (Head.medium, horseshoe_and_pebble(seed)),
   ][which % 5]
   var garden = garden_with(stones)
-  expect_true_ring(edit garden, head, stones, hand)
+  expect_true_ring(edit garden, head, stones, circuit)
 }
 
 // Their shore is straight along the top, and a hand can be well inside it.
@@ -126,10 +153,10 @@ test "a nearer furrow, stone or side of the rim wins over an island" {
   }
 }
 
-test "a hand that pulls straight away from half a loop gets free" (seed: u16, hand: Hand) {
+test "a hand that pulls straight away from half a loop gets free" (seed: u16, circuit: Circuit) {
   stones = pair(seed)
   var garden = garden_with(stones)
-  path = hand.loop_round(stones, 27.0)
+  path = circuit.round(stones, 27.0)
   var track = drag(edit garden, :medium, path[..path.size / 2])
   expect track.stroke.guide() == :island(0)
   track.go_on(edit garden, Shore.round(stones).edge_nearest(track.hand).moved_out(80.0).at)

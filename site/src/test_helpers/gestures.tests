@@ -1,8 +1,9 @@
 // Helpers for tests that rake and rub straight rows, with five teeth.
 import ../garden/grid { Point, point }
-import ../garden/guides { Guide }
 import ../play { Play }
 import ../tools { Kit }
+import ./paths { Waver }
+import ./track { Seen }
 
 pub fn drag(edit play: Play, kit: Kit, from: Point, to: Point) {
   play.press(kit, from)
@@ -23,25 +24,20 @@ pub fn rub(edit play: Play, y: F64) {
   drag(edit play, Kit { tool: :trowel }, point(70.0, y), point(700.0, y))
 }
 
-// Where the middle of the rake's head was, and what it was following.
-pub data Seen { center: Point, guide: Guide? }
-
 // The hand wavers six cells to each side. This returns what was seen from x = 250 to 580.
 pub fn shaky_row(take play: Play, y: F64) -> List<Seen> {
   var seen = List<Seen>()
   play.press(Kit {}, point(150.0, y))
-  for x in 152..=620 by 2 {
-    play.move_to(Kit {}, point(F64(x), y + 6.0 * (F64(x - 150) / 18.0).sin()))
-    if play.gesture is :raking(stroke) and stroke.rake is some(rake) {
-      seen.push(Seen { center: rake.pose.center, guide: play.guide() })
-    }
+  for place in Waver { cells: 6.0, period: 9.0 }.along(point(150.0, y), point(620.0, y)) {
+    play.move_to(Kit {}, place)
+    if play.gesture is :raking(stroke) and Seen.of(stroke) is some(it) { seen.push(it) }
   }
 
-  seen.retain(it => 250.0 <= it.center.x <= 580.0)
+  seen.retain(it => 250.0 <= it.pose.center.x <= 580.0)
   expect seen.size > 150
   seen
 }
 
 pub fn runs_true(play: Play, y: F64) -> Bool {
-  shaky_row(play, y).all(seen => seen.guide is some(:furrow(_)) and seen.center.y.is_near(y, 1.0))
+  shaky_row(play, y).all(it => it.guide is some(:furrow(_)) and it.pose.center.y.is_near(y, 1.0))
 }
