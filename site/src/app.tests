@@ -1,5 +1,5 @@
 import test_tabs { BrowserTab, becomes_true, css, wait }
-import ./test_helpers/visitor { arrive, arrive_at_opening }
+import ./test_helpers/visitor { arrive, arrive_at_opening, no_room }
 
 with test_tabs
 
@@ -7,13 +7,13 @@ test "the page opens on a garden that's partly raked, with nothing to undo" {
   set_time_limit(2m)
   visitor = arrive_at_opening()
   wait(3s)
-  expect visitor.tab.name_of(css("canvas")) == "A tray of sand, with 3 stones and 1 fence"
+  expect visitor.contents() == "A tray of sand, with 3 stones and 1 fence"
   expect visitor.tab.is_disabled("Undo") and visitor.tab.is_visible("Rake it for me")
 
   // That is 220 grains in each of 768 by 512 cells.
   expect visitor.tab.is_visible("86,507,520 grains, always")
   expect visitor.sees_smooth_sand(400.0, 80.0)
-  expect List.filled_by(10, y => visitor.contrast(400.0, 440.0 + F64(y))).any(it => it > 45)
+  expect visitor.sees_furrow_below(400.0, 440.0)
 }
 
 test "the gardener stops at a press, and its work can be undone" {
@@ -24,7 +24,7 @@ test "the gardener stops at a press, and its work can be undone" {
   expect visitor.tab.is_visible("Stop raking")
   visitor.drag([(400.0, 400.0)])
   expect visitor.tab.is_visible("Rake it for me")
-  expect List.filled_by(10, y => visitor.contrast(600.0, 35.0 + F64(y))).any(it => it > 45)
+  expect visitor.sees_furrow_below(600.0, 35.0)
   visitor.tab.click("Undo")
   wait(200ms)
   expect visitor.sees_smooth_sand(600.0, 40.0)
@@ -80,7 +80,7 @@ test "a row across a stone goes round it, and the page doesn't say that there's 
 
   visitor.let_go()
   for y in [225.0, 235.0, 245.0, 255.0, 265.0] { expect visitor.sees_furrow(410.0, y) }
-  expect List.filled_by(10, y => visitor.contrast(236.0, 165.0 + F64(y))).any(it => it > 45)
+  expect visitor.sees_furrow_below(236.0, 165.0)
 }
 
 test "a stone that's fenced in stops the rake, and the page says so until it's backed out" {
@@ -88,14 +88,14 @@ test "a stone that's fenced in stops the rake, and the page says so until it's b
   visitor = arrive()
   visitor.tab.click("Stone")
   visitor.drag([(400.0, 250.0)])
-  visitor.tab.click("Fence")
-  for (from, to) in [(315.0, 500.0), (205.0, 10.0)] { visitor.drag([(400.0, from), (400.0, to)]) }
+  visitor.plant_fence((400.0, 315.0), (400.0, 500.0))
+  visitor.plant_fence((400.0, 205.0), (400.0, 10.0))
   for button in ["Rake", "7 teeth"] { visitor.tab.click(button) }
   visitor.press_at(250.0, 295.0)
   visitor.move_to(550.0, 295.0)
-  expect visitor.caption() == "There's no room for the rake there."
+  expect visitor.caption() == no_room
   visitor.move_to(200.0, 295.0)
-  expect visitor.caption() != "There's no room for the rake there."
+  expect visitor.caption() != no_room
   visitor.let_go()
   expect visitor.sees_furrow(235.0, 295.0) and visitor.sees_smooth_sand(500.0, 295.0)
 }
@@ -130,7 +130,7 @@ test "a stone is set, circled, moved and put away" {
   visitor = arrive()
   visitor.tab.click("Stone")
   visitor.drag([(300.0, 300.0)])
-  expect visitor.tab.name_of(css("canvas")) == "A tray of sand, with 1 stone and 0 fences"
+  expect visitor.contents() == "A tray of sand, with 1 stone and 0 fences"
   expect visitor.brightness(300.0, 300.0) < 160
 
   visitor.tab.click("Rake")
@@ -143,7 +143,7 @@ test "a stone is set, circled, moved and put away" {
   visitor.drag([(300.0, 300.0), (150.0, 150.0)])
   expect visitor.brightness(150.0, 150.0) < 160 and visitor.sees_smooth_sand(300.0, 300.0)
   visitor.drag([(150.0, 150.0), (150.0, -10.0)])
-  expect visitor.tab.name_of(css("canvas")) == "A tray of sand, with 0 stones and 0 fences"
+  expect visitor.contents() == "A tray of sand, with 0 stones and 0 fences"
   expect visitor.sees_smooth_sand(150.0, 150.0)
 }
 
@@ -154,7 +154,7 @@ test "a stone's long shadow comes and goes with it, and a right click sets no st
   visitor.tab.click("Stone")
   visitor.tab.click("Large")
   visitor.tab.right_click(css("canvas"))
-  expect visitor.tab.name_of(css("canvas")) == "A tray of sand, with 0 stones and 0 fences"
+  expect visitor.contents() == "A tray of sand, with 0 stones and 0 fences"
   wait(200ms)
 
   // This is 165 cells from the stone, which is beyond the sand that it moves.
@@ -172,15 +172,14 @@ test "a stone can't be set against another, and the page says why" {
   visitor.drag([(300.0, 300.0)])
   visitor.drag([(350.0, 300.0)])
   expect visitor.tab.is_visible("That's too close to a stone.")
-  expect visitor.tab.name_of(css("canvas")) == "A tray of sand, with 1 stone and 0 fences"
+  expect visitor.contents() == "A tray of sand, with 1 stone and 0 fences"
 }
 
 test "the breeze softens the furrows, but not behind a fence, and stops when it's switched off" {
   set_time_limit(2m)
   visitor = arrive()
   visitor.drag([(100.0, 250.0), (420.0, 250.0)])
-  visitor.tab.click("Fence")
-  visitor.drag([(280.0, 180.0), (280.0, 320.0)])
+  visitor.plant_fence((280.0, 180.0), (280.0, 320.0))
   visitor.tab.click("Rake")
   wait(200ms)
   (exposed, sheltered) = (visitor.contrast(200.0, 250.0), visitor.contrast(350.0, 250.0))
@@ -203,10 +202,10 @@ test "a drag plants a fence, and a click pulls it up" {
   visitor.drag([(280.0, 200.0)])
   expect visitor.tab.is_visible("Drag a line to plant a fence.")
   visitor.drag([(280.0, 180.0), (280.0, 320.0)])
-  expect visitor.tab.name_of(css("canvas")) == "A tray of sand, with 0 stones and 1 fence"
+  expect visitor.contents() == "A tray of sand, with 0 stones and 1 fence"
   expect visitor.brightness(280.0, 240.0) < 150
   visitor.drag([(283.0, 200.0)])
-  expect visitor.tab.name_of(css("canvas")) == "A tray of sand, with 0 stones and 0 fences"
+  expect visitor.contents() == "A tray of sand, with 0 stones and 0 fences"
   expect visitor.sees_smooth_sand(280.0, 240.0)
 }
 
@@ -286,7 +285,7 @@ test "the keyboard alone can rake, set a stone and undo" {
   // The hand starts in the middle of the tray.
   expect visitor.sees_furrow(430.0, 256.0)
   for key in ["s", "space", "space"] { tab.press(key) }
-  expect tab.name_of(css("canvas")) == "A tray of sand, with 1 stone and 0 fences"
+  expect visitor.contents() == "A tray of sand, with 1 stone and 0 fences"
   for key in ["ctrl+z", "ctrl+z", "b"] { tab.press(key) }
   wait(200ms)
   expect visitor.sees_smooth_sand(430.0, 256.0) and tab.is_checked("Breeze")
@@ -453,7 +452,7 @@ test "once a slip is rubbed out, the page says that the rake is following what's
   set_time_limit(2m)
   visitor = arrive()
   visitor.tab.click("Ease into line")
-  for y in [200.0, 240.0] { visitor.drag([(100.0, y), (670.0, y)]) }
+  for y in [200.0, 240.0] { visitor.rake_row(y) }
   visitor.tab.click("Trowel")
   for y in [236.0, 260.0] { visitor.drag([(70.0, y), (700.0, y)]) }
   for button in ["Rake", "Ease into line"] { visitor.tab.click(button) }

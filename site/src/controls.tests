@@ -4,8 +4,6 @@ import ./test_helpers/visitor { Visitor, arrive }
 
 with test_tabs
 
-fn contents(visitor: Visitor) -> Text { visitor.tab.name_of(css("canvas")) }
-
 test "while the keyboard carries a stone, the Undo button takes back that stone alone" {
   set_time_limit(2m)
   visitor = arrive()
@@ -14,10 +12,10 @@ test "while the keyboard carries a stone, the Undo button takes back that stone 
   visitor.move_to(500.0, 300.0)
   visitor.tab.press_in(css("canvas"), "space")
   visitor.tab.click("Undo")
-  expect contents(visitor) == "A tray of sand, with 1 stone and 0 fences"
+  expect visitor.contents() == "A tray of sand, with 1 stone and 0 fences"
   expect visitor.tab.is_disabled("Redo")
   visitor.tab.click("Undo")
-  expect contents(visitor) == "A tray of sand, with 0 stones and 0 fences"
+  expect visitor.contents() == "A tray of sand, with 0 stones and 0 fences"
 }
 
 // What makes the gesture, and what then presses Undo.
@@ -67,12 +65,12 @@ test "in any gesture, the Undo button cancels it, and leaves the steps to undo a
       expect tab.is_focused(canvas)
     }
 
-    expect contents(visitor) == "A tray of sand, with 1 stone and 0 fences"
+    expect visitor.contents() == "A tray of sand, with 1 stone and 0 fences"
     expect tab.is_enabled("Undo") == has_earlier_step and tab.is_enabled("Redo")
   }
 
   tab.click("Redo")
-  expect contents(visitor) == "A tray of sand, with 2 stones and 0 fences"
+  expect visitor.contents() == "A tray of sand, with 2 stones and 0 fences"
   wait(200ms)
   expect visitor.sees_smooth_sand(430.0, 400.0)
 }

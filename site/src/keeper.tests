@@ -2,7 +2,8 @@ import test_tabs { css, wait }
 import ./garden/garden { Garden }
 import ./garden/grid { point }
 import ./garden/stone { Stone }
-import ./test_helpers/packing { spoiled }
+import ./test_helpers/gardens { garden_with }
+import ./test_helpers/packing { pack, spoiled }
 import ./test_helpers/visitor { Visitor, arrive, arrive_at_opening }
 
 with test_tabs
@@ -13,23 +14,17 @@ fn stored(visitor: Visitor) -> List<u8> {
 
 fn kept(visitor: Visitor) -> Keepsake { unpack(stored(visitor)) else panic("it can't be read") }
 
-fn rake_row(visitor: Visitor, y: F64) { visitor.drag([(100.0, y), (670.0, y)]) }
-
 fn rows_seen(visitor: Visitor) -> List<F64> {
   [100.0, 200.0, 300.0].filter(y => visitor.sees_furrow(250.0, y))
 }
 
-fn contents(visitor: Visitor) -> Text { visitor.tab.name_of(css("canvas")) }
-
 // There's a large stone at (400, 420), a fence, and a row at 200, at dusk.
 fn garden_at_dusk() -> Visitor {
   visitor = arrive()
-  for button in ["Stone", "Large"] { visitor.tab.click(button) }
-  visitor.drag([(400.0, 420.0)])
-  visitor.tab.click("Fence")
-  visitor.drag([(100.0, 350.0), (100.0, 450.0)])
+  visitor.set_stones("Large", [(400.0, 420.0)])
+  visitor.plant_fence((100.0, 350.0), (100.0, 450.0))
   visitor.tab.click("Rake")
-  rake_row(visitor, 200.0)
+  visitor.rake_row(200.0)
   visitor.tab.type("Light", "20")
   wait(5s)
   visitor
@@ -50,7 +45,7 @@ test "a reload shows the garden as it was left, with nothing to undo, and its fu
   visitor.reload()
   wait(1s)
   expect tab.browser_messages() == [] and glance(visitor) == look
-  expect contents(visitor) == "A tray of sand, with 1 stone and 1 fence"
+  expect visitor.contents() == "A tray of sand, with 1 stone and 1 fence"
   expect tab.texts(css("output")) == ["Dusk"]
     and tab.is_disabled("Undo")
     and tab.is_disabled("Redo")
@@ -73,7 +68,7 @@ test "an undo is kept, and a stone that's being carried is back where it stood" 
   tab.click("Stone")
   visitor.drag([(400.0, 420.0)])
   tab.click("Rake")
-  for y in [100.0, 200.0] { rake_row(visitor, y) }
+  for y in [100.0, 200.0] { visitor.rake_row(y) }
   tab.click("Undo")
   wait(2s)
   for button in ["Stone", "Sound", "Breeze"] { tab.click(button) }
@@ -90,7 +85,7 @@ test "redo, smoothing, the gardener's work and clearing are each kept within two
   set_time_limit(3m)
   visitor = arrive()
   tab = visitor.tab
-  rake_row(visitor, 100.0)
+  visitor.rake_row(100.0)
   tab.click("Trowel")
   for (buttons, is_level) in [
     ("Undo", true),
@@ -111,7 +106,7 @@ test "redo, smoothing, the gardener's work and clearing are each kept within two
 test "the breeze's work is kept at least every ten seconds, and never makes the browser ask" {
   set_time_limit(3m)
   visitor = arrive()
-  rake_row(visitor, 100.0)
+  visitor.rake_row(100.0)
   wait(2s)
   var last = stored(visitor)
   visitor.tab.click("Breeze")
@@ -135,7 +130,7 @@ test "someone who has only looked at the opening gets it again, and is told noth
   wait(11s)
   expect visitor.tab.stored_file("garden") is none
   visitor.reload()
-  expect contents(visitor) == "A tray of sand, with 3 stones and 1 fence"
+  expect visitor.contents() == "A tray of sand, with 3 stones and 1 fence"
   expect not visitor.tab.has_text(css("body"), "kept garden")
 }
 
@@ -154,7 +149,7 @@ test "a kept garden that's spoiled gives the opening, and the page says so and c
     visitor.tab.store_file("garden", packed)
     visitor.reload()
     expect visitor.tab.is_visible(unreadable) and visitor.tab.texts(css("output")) == ["Afternoon"]
-    expect contents(visitor) == "A tray of sand, with 3 stones and 1 fence"
+    expect visitor.contents() == "A tray of sand, with 3 stones and 1 fence"
     wait(4s)
     expect stored(visitor) == packed
 
@@ -167,11 +162,11 @@ test "a kept garden that's spoiled gives the opening, and the page says so and c
 test "with storage full, the page says so once and the browser asks, and the old garden stays" {
   set_time_limit(3m)
   visitor = arrive()
-  rake_row(visitor, 100.0)
+  visitor.rake_row(100.0)
   wait(2s)
   visitor.tab.set_storage_full(true)
   for y in [200.0, 300.0] {
-    rake_row(visitor, y)
+    visitor.rake_row(y)
     wait(2s)
     expect visitor.tab.screen().split_text(not_kept).list().size == 2
   }
@@ -185,10 +180,10 @@ test "once there's room again, the next change keeps the whole garden" {
   set_time_limit(3m)
   visitor = arrive()
   visitor.tab.set_storage_full(true)
-  rake_row(visitor, 100.0)
+  visitor.rake_row(100.0)
   wait(2s)
   visitor.tab.set_storage_full(false)
-  rake_row(visitor, 200.0)
+  visitor.rake_row(200.0)
   wait(2s)
   visitor.reload()
   expect visitor.tab.browser_messages() == [] and rows_seen(visitor) == [100.0, 200.0]
@@ -199,9 +194,9 @@ test "two tabs each go on with their own garden, and the one that changed last i
   first = arrive()
   wait(2s)
   second = arrive_at_opening()
-  rake_row(first, 100.0)
+  first.rake_row(100.0)
   wait(2s)
-  rake_row(second, 300.0)
+  second.rake_row(300.0)
   wait(2s)
   expect rows_seen(first) == [100.0] and rows_seen(second) == [300.0]
   second.tab.close()
@@ -235,7 +230,7 @@ test "if two tabs finish a stroke at about the same moment, one's garden is kept
 test "weathering that's waiting in one tab doesn't overwrite a later change in another" {
   set_time_limit(3m)
   first = arrive()
-  rake_row(first, 100.0)
+  first.rake_row(100.0)
   wait(6s)
   second = arrive_at_opening()
 
@@ -254,7 +249,7 @@ test "a tab that's looked at, and refuses a stone, overwrites nothing" {
   set_time_limit(3m)
   first = garden_at_dusk()
   second = arrive_at_opening()
-  rake_row(first, 100.0)
+  first.rake_row(100.0)
   wait(4s)
   last = stored(first)
   second.tab.click("Stone")
@@ -270,7 +265,7 @@ test "a tab that's looked at, and refuses a stone, overwrites nothing" {
 fn found_by_a_new_tab() -> (Text, Text) {
   visitor = arrive_at_opening()
   wait(200ms)
-  found = (contents(visitor), visitor.tab.value("Light"))
+  found = (visitor.contents(), visitor.tab.value("Light"))
   visitor.tab.close()
   found
 }
@@ -304,17 +299,14 @@ test "an old tab's breeze and light leave a newer garden alone, until a stone is
 // A tab with a row at 100, a step to undo and one to redo, and its breeze on.
 fn breezy_tab() -> Visitor {
   visitor = arrive()
-  for y in [100.0, 200.0] { rake_row(visitor, y) }
+  for y in [100.0, 200.0] { visitor.rake_row(y) }
   for button in ["Undo", "Breeze"] { visitor.tab.click(button) }
   wait(1s)
   visitor
 }
 
 fn garden_with_a_stone() -> List<u8> {
-  var garden = Garden(), packer = Packer()
-  expect garden.set_stone(Stone { center: point(200.0, 300.0), radius: 29.0, seed: 1 }) is none
-  for part in parts_of(garden, 9.0) { packer.add(part) }
-  packer.finish()
+  pack(garden_with([Stone { center: point(200.0, 300.0), radius: 29.0, seed: 1 }]), 9.0)
 }
 
 // What someone might do in a tab, and whether it changes the sand, the stones or the fences.
@@ -353,7 +345,7 @@ fn carry_out(visitor: Visitor, deed: Deed) {
       tab.click("Fence")
       visitor.drag([(300.0, 300.0), (300.0, if deed == :plant_a_fence { 400.0 } else { 305.0 })])
     }
-    :rake => rake_row(visitor, 300.0)
+    :rake => visitor.rake_row(300.0)
     :undo => tab.click("Undo")
     :redo => tab.click("Redo")
     :call_gardener => {

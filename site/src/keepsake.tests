@@ -3,11 +3,11 @@ import ./garden/slump { slump }
 import ./opening { opening_play }
 import ./play { Play }
 import ./tools { Kit, StoneSize, Tool }
-import ./test_helpers/gestures { come_to_rest, drag, rake_row, rub, runs_true }
+import ./test_helpers/gestures { come_to_rest, drag_and_settle, rake_row, rub, runs_true }
 import ./test_helpers/packing { Flaw, pack, spoiled }
 
 fn brought_back(garden: Garden) -> Garden {
-  kept = unpack(pack(parts_of(garden, 20.0))) else panic("the garden was refused")
+  kept = unpack(pack(garden, 20.0)) else panic("the garden was refused")
   expect kept.hour == 20.0
   expect kept.garden.tray == garden.tray and kept.garden.fences == garden.fences
   expect kept.garden.furrows == garden.furrows
@@ -18,8 +18,8 @@ fn brought_back(garden: Garden) -> Garden {
 fn small_garden() -> Garden {
   var play = Play(Garden(), 0)
   at = point(400.0, 420.0)
-  drag(edit play, Kit { tool: :stone, stone_size: :large }, at, at)
-  drag(edit play, Kit { tool: :fence }, point(100.0, 350.0), point(100.0, 450.0))
+  drag_and_settle(edit play, Kit { tool: :stone, stone_size: :large }, at, at)
+  drag_and_settle(edit play, Kit { tool: :fence }, point(100.0, 350.0), point(100.0, 450.0))
   rake_row(edit play, 200.0)
   play.garden
 }
@@ -71,12 +71,12 @@ test "a full tray comes back, with nine stones at the rim and the six longest fe
   var play = Play(Garden(), 0)
   for i in 0..9 {
     at = point(767.0 * F64(i % 5) / 4.0, 511.0 * F64(i / 5))
-    drag(edit play, Kit { tool: :stone, stone_size: :large }, at, at)
+    drag_and_settle(edit play, Kit { tool: :stone, stone_size: :large }, at, at)
   }
 
   for i in 0..6 {
     y = 140.0 + 41.3 * F64(i)
-    drag(edit play, Kit { tool: :fence }, point(-5.0, y), point(700.0, y + 17.0))
+    drag_and_settle(edit play, Kit { tool: :fence }, point(-5.0, y), point(700.0, y + 17.0))
   }
 
   play.call_gardener(3)
@@ -87,7 +87,7 @@ test "a full tray comes back, with nine stones at the rim and the six longest fe
 
 test "bytes that are cut short, added to or changed anywhere aren't read" (place: u32, flip: u8) {
   set_time_limit(2m)
-  var packed = pack(parts_of(Garden(), 12.0))
+  var packed = pack(Garden(), 12.0)
   at = Int(place) % packed.size
   expect unpack(packed[..at]) is none and unpack(packed[..packed.size - 1 - at]) is none
   expect unpack(packed + [flip]) is none
@@ -109,15 +109,15 @@ test "damage that has been given a fresh checksum causes no panic, and loses no 
 ) {
   set_time_limit(2m)
   var play = Play(Garden(), 0)
-  drag(edit play, Kit { tool: :fence }, point(100.0, 350.0), point(100.0, 450.0))
-  drag(edit play, Kit {}, point(100.0, 200.0), point(140.0, 200.0))
-  var packed = pack(parts_of(play.garden, 12.0))
+  drag_and_settle(edit play, Kit { tool: :fence }, point(100.0, 350.0), point(100.0, 450.0))
+  drag_and_settle(edit play, Kit {}, point(100.0, 200.0), point(140.0, 200.0))
+  var packed = pack(play.garden, 12.0)
   packed.truncate(packed.size - 4)
   packed[if is_in_marks { packed.size - 1 - place } else { Int(place % 90) }] = byte
   packed.put_le32(crc.crc32(0, packed))
 
   kept = unpack(packed) else return
   play = Play(kept.garden, 0)
-  drag(edit play, Kit {}, point(90.0, 250.0), point(150.0, 250.0))
+  drag_and_settle(edit play, Kit {}, point(90.0, 250.0), point(150.0, 250.0))
   expect play.garden.tray.grains.sum() == 86_507_520
 }

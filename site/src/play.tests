@@ -2,14 +2,9 @@ import ./garden/grid { cell_at }
 import ./garden/slump { slump }
 import ./garden/tray { grain_total }
 import ./tools { Tool }
+import ./test_helpers/gestures { drag }
 
 const mason = Kit { tool: :stone }
-
-fn drag(edit play: Play, kit: Kit, from: Point, to: Point) -> Refusal? {
-  play.press(kit, from)
-  play.move_to(kit, to)
-  play.release()
-}
 
 // There are stones at (200, 200) and (400, 200).
 fn with_two_stones() -> Play {

@@ -3,11 +3,12 @@ import ./garden/garden { Garden }
 import ./garden/grid { cell_at, point }
 import ./garden/rake { Head, Pose }
 import ./garden/tray { Tray, level_depth }
-import ./keepsake { Packer, parts_of, unpack }
+import ./keepsake { unpack }
 import ./play { Play }
 import ./scene { Scene }
 import ./tools { Kit }
-import ./test_helpers/gestures { come_to_rest, drag }
+import ./test_helpers/gestures { come_to_rest, drag_and_settle }
+import ./test_helpers/packing { pack }
 
 // Pulls the rake along a row from x = 100. Each leg has a head, and the x that it's pulled to.
 fn pull_row(edit play: Play, y: F64, legs: [(Head, F64)]) {
@@ -89,7 +90,7 @@ test "a tooth that goes leaves the sand as a lifted one does, and those that sta
   (has_row, is_pushed) = (each(false, true), each(false, true))
   var play = Play(Garden(), 0)
   if has_row {
-    drag(edit play, Kit { head: :wide }, point(100.0, 256.0), point(660.0, 256.0))
+    drag_and_settle(edit play, Kit { head: :wide }, point(100.0, 256.0), point(660.0, 256.0))
   }
 
   pull_row(edit play, 256.0, [(:wide, 400.0), (:wide, if is_pushed { 300.0 } else { 410.0 })])
@@ -112,7 +113,7 @@ test "beside a row, the rake keeps its guide and eases into line for its new wid
   (first, second) = (each(Head.all), each(Head.all))
   (y, lane) = (225.0 + 5.0 * F64(first.teeth), 225.0 + 5.0 * F64(second.teeth))
   var play = Play(Garden(), 0)
-  drag(edit play, Kit {}, point(100.0, 200.0), point(700.0, 200.0))
+  drag_and_settle(edit play, Kit {}, point(100.0, 200.0), point(700.0, 200.0))
   pull_row(edit play, y, [(first, 300.0), (second, 300.0)])
   for x in 300..=620 {
     before = rake_in(play).1.center
@@ -124,9 +125,7 @@ test "beside a row, the rake keeps its guide and eases into line for its new wid
 }
 
 fn reloaded(play: Play) -> Play {
-  var packer = Packer()
-  for part in parts_of(play.garden, 12.0) { packer.add(part) }
-  Play(unpack(packer.finish())?.garden else panic("the garden wasn't kept"), 0)
+  Play(unpack(pack(play.garden, 12.0))?.garden else panic("the garden wasn't kept"), 0)
 }
 
 test "each stretch of a stroke guides by its own furrows, also after a reload" {

@@ -4,11 +4,6 @@ import ./test_helpers/visitor { Visitor, arrive }
 
 with test_tabs
 
-fn set_stones(visitor: Visitor, size: Str, places: [(F64, F64)]) {
-  for button in ["Stone", size] { visitor.tab.click(button) }
-  for place in places { visitor.drag([place]) }
-}
-
 // What the page says at the end of a short stroke, which is then taken back.
 fn caption_along(visitor: Visitor, from: (F64, F64), to: (F64, F64)) -> Text {
   visitor.tab.click("Rake")
@@ -23,7 +18,7 @@ fn caption_along(visitor: Visitor, from: (F64, F64), to: (F64, F64)) -> Text {
 test "an island follows from the stones as they stand, after Undo, Redo and a reload too" {
   set_time_limit(3m)
   visitor = arrive()
-  set_stones(visitor, "Medium", [(300.0, 256.0), (480.0, 256.0), (390.0, 256.0)])
+  visitor.set_stones("Medium", [(300.0, 256.0), (480.0, 256.0), (390.0, 256.0)])
   from = (275.0, 200.0)
   to = (310.0, 200.0)
   expect caption_along(visitor, from, to) == "Following an island."
@@ -45,7 +40,7 @@ test "an island follows from the stones as they stand, after Undo, Redo and a re
 test "the rake that's chosen decides what's an island, and goes round it with no complaint" {
   set_time_limit(3m)
   visitor = arrive()
-  set_stones(visitor, "Small", [(346.0, 256.0), (422.0, 256.0)])
+  visitor.set_stones("Small", [(346.0, 256.0), (422.0, 256.0)])
   for (teeth, guide) in [("3 teeth", "a stone"), ("5 teeth", "an island")] {
     for button in ["Rake", teeth] { visitor.tab.click(button) }
     expect caption_along(visitor, (325.0, 216.0), (350.0, 216.0)) == "Following {guide}."
@@ -80,7 +75,7 @@ fn saved_picture(visitor: Visitor) -> List<u8> {
 test "dots show the shore that a carried stone would make" {
   set_time_limit(3m)
   visitor = arrive()
-  set_stones(visitor, "Large", [(340.0, 256.0)])
+  visitor.set_stones("Large", [(340.0, 256.0)])
   visitor.tab.click("Small")
   visitor.press_at(520.0, 256.0)
   wait(200ms)
@@ -93,8 +88,8 @@ test "dots show the shore that a carried stone would make" {
 test "a picture that's saved while a stone is carried is the same with a shore as without" {
   set_time_limit(3m)
   visitor = arrive()
-  set_stones(visitor, "Large", [(340.0, 256.0)])
-  set_stones(visitor, "Small", [(600.0, 256.0)])
+  visitor.set_stones("Large", [(340.0, 256.0)])
+  visitor.set_stones("Small", [(600.0, 256.0)])
   var pictures = List<List<u8>>()
   wait(10s)
   for (teeth, is_island) in [("3 teeth", false), ("7 teeth", true)] {
@@ -116,7 +111,7 @@ test "a width's key changes the dots for a carried stone, and leaves the stone i
   set_time_limit(3m)
   visitor = arrive()
   visitor.tab.press("3")
-  set_stones(visitor, "Large", [(340.0, 256.0)])
+  visitor.set_stones("Large", [(340.0, 256.0)])
   visitor.tab.click("Small")
   visitor.press_at(600.0, 256.0)
   visitor.move_to(450.0, 256.0)
@@ -125,7 +120,7 @@ test "a width's key changes the dots for a carried stone, and leaves the stone i
   visitor.tab.press("7")
   wait(200ms)
   expect sees_dots(visitor) and visitor.tab.attribute("Stone", "aria-pressed") == "true"
-  expect visitor.tab.name_of(css("canvas")) == "A tray of sand, with 1 stone and 0 fences"
+  expect visitor.contents() == "A tray of sand, with 1 stone and 0 fences"
   visitor.let_go()
-  expect visitor.tab.name_of(css("canvas")) == "A tray of sand, with 2 stones and 0 fences"
+  expect visitor.contents() == "A tray of sand, with 2 stones and 0 fences"
 }

@@ -3,7 +3,7 @@ import ./garden/garden { Garden }
 import ./garden/grid { point }
 import ./play { Play }
 import ./tools { Kit }
-import ./test_helpers/gestures { drag, rake_row, rub, runs_true, shaky_row }
+import ./test_helpers/gestures { drag_and_settle, rake_row, rub, runs_true, shaky_row }
 
 fn after(rows: [F64], rubs: [F64]) -> Play {
   var play = Play(Garden(), 0)
@@ -30,7 +30,7 @@ test "a slip that's left guides the rake, and rows that are all rubbed out don't
 test "a row guides the rake again once a slip that ran into it at a slant is rubbed out" {
   from = each(point(100.0, 280.0), point(380.0, 300.0), point(670.0, 262.0))
   var play = after([200.0], [])
-  drag(edit play, Kit { is_guided: false }, from, point(500.0, 240.0))
+  drag_and_settle(edit play, Kit { is_guided: false }, from, point(500.0, 240.0))
   for y in [236.0, 266.0, 296.0, 326.0] { rub(edit play, y) }
   expect runs_true(play, 240.0)
 }

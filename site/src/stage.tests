@@ -1,9 +1,7 @@
 import test_tabs
-import ./test_helpers/visitor { Visitor, arrive }
+import ./test_helpers/visitor { Visitor, arrive, no_room }
 
 with test_tabs
-
-const no_room = "There's no room for the rake there."
 
 // Pulls a row, and returns whether the page ever said that there's no room.
 fn lacks_room(visitor: Visitor, y: F64) -> Bool {
@@ -21,19 +19,17 @@ fn lacks_room(visitor: Visitor, y: F64) -> Bool {
 test "a row along the rim goes below a stone there, and the page never says that there's no room" {
   set_time_limit(3m)
   visitor = arrive()
-  for button in ["Stone", "Large"] { visitor.tab.click(button) }
-  visitor.drag([(300.0, 20.0)])
+  visitor.set_stones("Large", [(300.0, 20.0)])
   for button in ["Rake", "7 teeth"] { visitor.tab.click(button) }
   expect not lacks_room(visitor, 16.0)
-  expect List.filled_by(10, y => visitor.contrast(300.0, 130.0 + F64(y))).any(it => it > 45)
+  expect visitor.sees_furrow_below(300.0, 130.0)
   for y in [17.0, 37.0, 67.0] { expect visitor.sees_furrow(600.0, y) }
 }
 
 test "a row gets past the end of a fence, and the page says that there's no room only further in" {
   set_time_limit(3m)
   visitor = arrive()
-  visitor.tab.click("Fence")
-  visitor.drag([(300.0, 200.0), (300.0, 400.0)])
+  visitor.plant_fence((300.0, 200.0), (300.0, 400.0))
   for button in ["Rake", "7 teeth"] { visitor.tab.click(button) }
   expect not lacks_room(visitor, 204.0) and visitor.sees_furrow(600.0, 204.0)
   expect lacks_room(visitor, 300.0) and visitor.sees_smooth_sand(600.0, 300.0)

@@ -90,9 +90,7 @@ test "while the gardener works, a width's key only chooses for later" {
 
   // Three teeth would leave smooth sand between its rows.
   wait(200ms)
-  for top in 380..480 by 10 {
-    expect List.filled_by(10, y => visitor.contrast(400.0, F64(top + y))).any(it => it > 45)
-  }
+  for top in 380..480 by 10 { expect visitor.sees_furrow_below(400.0, F64(top)) }
 
   visitor.tab.click("Clear the tray")
   visitor.drag([(100.0, 256.0), (300.0, 256.0)])

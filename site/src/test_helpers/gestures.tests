@@ -1,14 +1,20 @@
-// Helpers for tests that rake and rub straight rows, with five teeth.
+// Whole gestures, for tests that have a `Play` and no page. The rows are raked with five teeth.
+import ../garden/garden { Refusal }
 import ../garden/grid { Point, point }
 import ../play { Play }
 import ../tools { Kit }
 import ./paths { Waver }
 import ./track { Seen }
 
-pub fn drag(edit play: Play, kit: Kit, from: Point, to: Point) {
+pub fn drag(edit play: Play, kit: Kit, from: Point, to: Point) -> Refusal? {
   play.press(kit, from)
   play.move_to(kit, to)
-  expect play.release() is none
+  play.release()
+}
+
+// The gesture mustn't be refused.
+pub fn drag_and_settle(edit play: Play, kit: Kit, from: Point, to: Point) {
+  expect drag(edit play, kit, from, to) is none
   come_to_rest(edit play)
 }
 
@@ -17,11 +23,11 @@ pub fn come_to_rest(edit play: Play) {
 }
 
 pub fn rake_row(edit play: Play, y: F64) {
-  drag(edit play, Kit { is_guided: false }, point(100.0, y), point(670.0, y))
+  drag_and_settle(edit play, Kit { is_guided: false }, point(100.0, y), point(670.0, y))
 }
 
 pub fn rub(edit play: Play, y: F64) {
-  drag(edit play, Kit { tool: :trowel }, point(70.0, y), point(700.0, y))
+  drag_and_settle(edit play, Kit { tool: :trowel }, point(70.0, y), point(700.0, y))
 }
 
 // The hand wavers six cells to each side. This returns what was seen from x = 250 to 580.

@@ -4,9 +4,12 @@ import ../garden/furrows { Mark }
 import ../garden/garden { Garden }
 import ../garden/grid { cell_at, point }
 import ../garden/rake { Pose }
-import ../keepsake { Packer, Part }
+import ../keepsake { Packer, Part, parts_of }
+import ../picture/light { Hour }
 
-pub fn pack(parts: [Part]) -> List<u8> {
+pub fn pack(garden: Garden, hour: Hour) -> List<u8> { pack_parts(parts_of(garden, hour)) }
+
+fn pack_parts(parts: [Part]) -> List<u8> {
   var packer = Packer()
   for part in parts { packer.add(part) }
   packer.finish()
@@ -58,5 +61,5 @@ pub fn spoiled(garden: Garden, flaw: Flaw?) -> List<u8> {
     some(:second_setting) => rest.push(:setting(stones, fences, 12.0))
   }
 
-  pack([Part.setting(stones, fences, 20.0), :sand(grains)] + rest)
+  pack_parts([Part.setting(stones, fences, 20.0), :sand(grains)] + rest)
 }

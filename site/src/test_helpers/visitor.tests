@@ -46,6 +46,25 @@ pub fn Visitor.drag(self, path: [(F64, F64)]) {
   @let_go()
 }
 
+pub fn Visitor.rake_row(self, y: F64) { @drag([(100.0, y), (670.0, y)]) }
+
+// This leaves the stone tool in hand.
+pub fn Visitor.set_stones(self, size: Str, places: [(F64, F64)]) {
+  for button in ["Stone", size] { @tab.click(button) }
+  for place in places { @drag([place]) }
+}
+
+// This leaves the fence tool in hand.
+pub fn Visitor.plant_fence(self, from: (F64, F64), to: (F64, F64)) {
+  @tab.click("Fence")
+  @drag([from, to])
+}
+
+// The tray's name, which counts its stones and fences.
+pub fn Visitor.contents(self) -> Text { @tab.name_of(css("canvas")) }
+
+pub const no_room = "There's no room for the rake there."
+
 pub fn Visitor.caption(self) -> Text { @tab.texts(css(".caption")).join("") }
 
 pub fn Visitor.brightness(self, x: F64, y: F64) -> Int {
@@ -59,6 +78,11 @@ pub fn Visitor.contrast(self, x: F64, y: F64) -> Int {
 }
 
 pub fn Visitor.sees_furrow(self, x: F64, y: F64) -> Bool { @contrast(x, y) > 45 }
+
+// Whether a level furrow runs anywhere in the ten rows from `top` down.
+pub fn Visitor.sees_furrow_below(self, x: F64, top: F64) -> Bool {
+  List.filled_by(10, y => top + F64(y)).any(y => @sees_furrow(x, y))
+}
 
 pub fn Visitor.sees_smooth_sand(self, x: F64, y: F64) -> Bool {
   @contrast(x, y).abs() < 15 and @contrast(x, y + 2.5).abs() < 15 and @brightness(x, y) > 170
