@@ -155,8 +155,8 @@ wall to it.**
   have changes nothing, and the change itself ends no gesture and adds no step to undo (`play.stet`).
   But clicking a width's button does end a stroke that the keyboard is making.
 - Only tested: that the new teeth come once there's room, which shores are then walls, easing into the
-  new lane, the ends of the furrows, and that each stretch guides by its own (`widths.tests`,
-  `refits.tests`, `garden/refitting.tests`).
+  new lane, the ends of the furrows, and that each stretch guides by its own (`page_tests/width_keys.tests`,
+  `width_in_open_sand.tests`, `garden/width_among_obstacles.tests`).
 - Checked by hand: 300 random strokes of one width came out as they did before there were keys for it.
 
 **A rake that has room on one side of a stone or an island gets past it.** This is only tested, on
@@ -182,7 +182,7 @@ nearly end to end can still draw the rake into the gap between them, as it did i
   each shore that's a wall to it (`garden/towing.stet`).
 - Only tested: that the rake moves by those steps alone, where it comes down, and which shores are walls
   to it. So are getting round an island (`garden/rounding.tests`), the evenness of its rings
-  (`garden/terrain.tests`), the gardener's rings and the dots.
+  (`garden/islands_as_guides.tests`), the gardener's rings and the dots.
 
 **The rake follows only the nearest guide, and lets go when the hand clearly pulls away.** Each guide
 offers a lane, which is where the rake would run to make even ripples beside it. These are proved:
@@ -205,7 +205,7 @@ doesn't take it over. So is that it has no guide during a sweep, and takes one u
   side where its neighbor doesn't, and one that doesn't count as seen never is (`garden/furrows.stet`).
 - Only tested, on random rows and rings with slips and rubs: what counts as seen, remembering the strokes,
   finding those near the rake, and that a newer stroke guides where it lies over an older one
-  (`garden/reading.tests`).
+  (`garden/furrows_as_seen.tests`).
 
 **A garden comes back just as it was kept, or not at all.**
 
@@ -222,7 +222,7 @@ doesn't take it over. So is that it has no guide during a sweep, and takes one u
   Otherwise the light is always due, and the breeze's work in its turn. Nothing is due in a tab that has
   only been looked at (`ledger.stet`).
 - Only tested: noticing each change, noticing that another tab has kept its garden, taking turns, the
-  timing, asking before leaving, and the browser's storage (`keeper.tests`).
+  timing, asking before leaving, and the browser's storage (`page_tests/keeping.tests`).
 - Checked by hand: a tab that was frozen, or brought back by the Back button, still notices.
 - Measured by hand: keeping a tray that's scribbled all over takes about 60 ms, in pieces of under 10 ms,
   so it doesn't make a stroke stutter.

@@ -1,6 +1,6 @@
 // Islands, as someone at the page meets them.
 import test_tabs { becomes_true, css, wait }
-import ./test_helpers/visitor { Visitor, arrive }
+import ../test_helpers/visitor { Visitor, arrive }
 
 with test_tabs
 

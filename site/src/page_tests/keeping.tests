@@ -1,10 +1,12 @@
+// Keeping the garden in the browser, from one visit to the next.
 import test_tabs { css, wait }
-import ./garden/garden { Garden }
-import ./garden/grid { point }
-import ./garden/stone { Stone }
-import ./test_helpers/gardens { garden_with }
-import ./test_helpers/packing { pack, spoiled }
-import ./test_helpers/visitor { Visitor, arrive, arrive_at_opening }
+import ../garden/garden { Garden }
+import ../garden/grid { point }
+import ../garden/stone { Stone }
+import ../keepsake { Keepsake, unpack }
+import ../test_helpers/gardens { garden_with }
+import ../test_helpers/packing { pack, spoiled }
+import ../test_helpers/visitor { Visitor, arrive, arrive_at_opening }
 
 with test_tabs
 

@@ -1,6 +1,7 @@
+// Undo and Redo, by their buttons and their keys.
 import test_tabs { css, wait }
-import ./tools { Tool }
-import ./test_helpers/visitor { Visitor, arrive }
+import ../tools { Tool }
+import ../test_helpers/visitor { Visitor, arrive }
 
 with test_tabs
 

@@ -1,5 +1,6 @@
+// Going round stones and fences, and being stopped by them, as someone at the page meets it.
 import test_tabs
-import ./test_helpers/visitor { Visitor, arrive, no_room }
+import ../test_helpers/visitor { Visitor, arrive, no_room }
 
 with test_tabs
 

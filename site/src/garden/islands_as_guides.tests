@@ -1,7 +1,10 @@
 // How islands guide a rake.
-import ./grid { point }
+import ./garden { Garden }
+import ./grid { Point, distance, point }
 import ./guides { Guide }
+import ./rake { Head }
 import ./shore { Shore }
+import ./stone { Stone }
 import ../test_helpers/gardens { garden_with }
 import ../test_helpers/paths { Circuit }
 import ../test_helpers/stone_groups {
