@@ -222,7 +222,7 @@ doesn't take it over. So is that it has no guide during a sweep, and takes one u
   Otherwise the light is always due, and the breeze's work in its turn. Nothing is due in a tab that has
   only been looked at (`ledger.stet`).
 - Only tested: noticing each change, noticing that another tab has kept its garden, taking turns, the
-  timing, asking before leaving, and the browser's storage (`page_tests/keeping.tests`).
+  timing, asking before leaving, and the browser's storage (`page_tests/keeping.tests`, `page_tests/two_tabs.tests`).
 - Checked by hand: a tab that was frozen, or brought back by the Back button, still notices.
 - Measured by hand: keeping a tray that's scribbled all over takes about 60 ms, in pieces of under 10 ms,
   so it doesn't make a stroke stutter.

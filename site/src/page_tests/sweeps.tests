@@ -1,6 +1,6 @@
 // Going round stones and fences, and being stopped by them, as someone at the page meets it.
 import test_tabs
-import ../test_helpers/visitor { Visitor, arrive, no_room }
+import ../test_helpers/visitor { Visitor, arrive, arrive_at_opening, no_room }
 
 with test_tabs
 
@@ -34,4 +34,36 @@ test "a row gets past the end of a fence, and the page says that there's no room
   for button in ["Rake", "7 teeth"] { visitor.tab.click(button) }
   expect not lacks_room(visitor, 204.0) and visitor.sees_furrow(600.0, 204.0)
   expect lacks_room(visitor, 300.0) and visitor.sees_smooth_sand(600.0, 300.0)
+}
+
+test "a row across a stone goes round it, and the page doesn't say that there's no room" {
+  set_time_limit(2m)
+  visitor = arrive_at_opening()
+  for button in ["Trowel", "Smooth the whole tray", "Rake"] { visitor.tab.click(button) }
+  visitor.press_at(100.0, 245.0)
+  for x in [236.0, 450.0] {
+    visitor.move_to(x, 245.0)
+    expect visitor.caption() == "Following your hand."
+  }
+
+  visitor.let_go()
+  for y in [225.0, 235.0, 245.0, 255.0, 265.0] { expect visitor.sees_furrow(410.0, y) }
+  expect visitor.sees_furrow_below(236.0, 165.0)
+}
+
+test "a stone that's fenced in stops the rake, and the page says so until it's backed out" {
+  set_time_limit(2m)
+  visitor = arrive()
+  visitor.tab.click("Stone")
+  visitor.drag([(400.0, 250.0)])
+  visitor.plant_fence((400.0, 315.0), (400.0, 500.0))
+  visitor.plant_fence((400.0, 205.0), (400.0, 10.0))
+  for button in ["Rake", "7 teeth"] { visitor.tab.click(button) }
+  visitor.press_at(250.0, 295.0)
+  visitor.move_to(550.0, 295.0)
+  expect visitor.caption() == no_room
+  visitor.move_to(200.0, 295.0)
+  expect visitor.caption() != no_room
+  visitor.let_go()
+  expect visitor.sees_furrow(235.0, 295.0) and visitor.sees_smooth_sand(500.0, 295.0)
 }

@@ -1,7 +1,7 @@
 // Undo and Redo, by their buttons and their keys.
 import test_tabs { css, wait }
 import ../tools { Tool }
-import ../test_helpers/visitor { Visitor, arrive }
+import ../test_helpers/visitor { arrive }
 
 with test_tabs
 
@@ -74,4 +74,17 @@ test "in any gesture, the Undo button cancels it, and leaves the steps to undo a
   expect visitor.contents() == "A tray of sand, with 2 stones and 0 fences"
   wait(200ms)
   expect visitor.sees_smooth_sand(430.0, 400.0)
+}
+
+test "a stroke, and clearing the tray, can be undone and redone" {
+  set_time_limit(2m)
+  visitor = arrive()
+  visitor.drag([(100.0, 100.0), (220.0, 100.0)])
+  for (button, has_furrow) in [
+    ("Undo", false), ("Redo", true), ("Clear the tray", false), ("Undo", true),
+  ] {
+    visitor.tab.click(button)
+    wait(200ms)
+    expect visitor.sees_furrow(150.0, 100.0) == has_furrow
+  }
 }
