@@ -303,3 +303,14 @@ test "however the hand and the width change, no tooth touches anything and no gr
 
   expect garden.tray.grains.sum() == grain_total
 }
+
+test "a rake that changes width on its way along a fence has its new teeth before the end" {
+  (first, second) = each((Head.wide, Head.narrow), (Head.narrow, Head.wide))
+  var garden = garden_with(fences: [level_fence(200.0, 300.0, 400.0)])
+  var track = drag(edit garden, first, [point(100.0, 202.0), point(350.0, 202.0)])
+  choose(edit track, edit garden, second)
+  while track.last().center.x < 390.0 { go_on(edit track, edit garden, track.hand + east * 2.0) }
+  expect rake_of(track).head == second
+  go_on(edit track, edit garden, point(660.0, 202.0))
+  expect track.arrives(east) and track.offset_at(point(350.0, 200.0), east) > 0.0
+}

@@ -1,6 +1,6 @@
 // Opening the help, scrolling it and closing it.
 import test_tabs { BrowserTab, becomes_true, css, wait }
-import ../test_helpers/visitor { arrive_at_opening }
+import ../test_helpers/visitor { arrive, arrive_at_opening }
 
 with test_tabs
 
@@ -47,5 +47,24 @@ test "the help opens at its top every time, on any screen, and the keys scroll a
     expect becomes_true(5s, () => is_in_view(tab, "Back to the sand"))
     for key in closing_keys.split(' ') { tab.press(key) }
     expect not tab.is_visible("How to rake")
+  }
+}
+
+test "opening the help ends a stroke, which is then a step to undo" {
+  set_time_limit(2m)
+  visitor = arrive()
+  visitor.press_at(100.0, 256.0)
+  visitor.move_to(400.0, 256.0)
+  visitor.tab.press("?")
+  expect visitor.tab.is_visible("How to rake")
+  visitor.tab.press("escape")
+  visitor.move_to(600.0, 256.0)
+  visitor.let_go()
+  expect visitor.sees_furrow(250.0, 256.0) and visitor.sees_smooth_sand(500.0, 256.0)
+
+  for (key, has_furrow) in [("ctrl+z", false), ("ctrl+shift+z", true)] {
+    visitor.tab.press(key)
+    wait(200ms)
+    expect visitor.sees_furrow(250.0, 256.0) == has_furrow
   }
 }

@@ -92,3 +92,23 @@ test "each arrow moves the hand three cells at once, and on for as long as it's 
     }
   }
 }
+
+test "the keyboard's hand stops just beyond the rim, where it can put a stone away" {
+  set_time_limit(2m)
+  visitor = arrive()
+  tab = visitor.tab
+  visitor.set_stones("Medium", [(200.0, 100.0)])
+  visitor.move_to(200.0, 100.0)
+  tab.press_in(css("canvas"), "enter")
+  tab.key_down("up")
+  wait(2s)
+  tab.key_up("up")
+  expect visitor.sees_hand(200.0, -12.0)
+  tab.press("enter")
+  expect visitor.contents() == "A tray of sand, with 0 stones and 0 fences"
+
+  tab.press("ctrl+z")
+  wait(200ms)
+  expect visitor.contents() == "A tray of sand, with 1 stone and 0 fences"
+  expect visitor.brightness(200.0, 100.0) < 160
+}

@@ -15,6 +15,22 @@ test "the light follows its slider" {
   expect visitor.brightness(400.0, 300.0) < by_day - 70
 }
 
+test "the light is named for the nearest time of day, or the earlier of two" {
+  set_time_limit(2m)
+  tab = arrive_at_opening().tab
+  for (hour, name) in [
+    ("6", "Dawn"),
+    ("7.5", "Dawn"),
+    ("7.75", "Morning"),
+    ("11", "Noon"),
+    ("15", "Noon"),
+    ("15.25", "Afternoon"),
+  ] {
+    tab.type("Light", hour)
+    expect tab.texts(css("output")) == [name]
+  }
+}
+
 test "a saved picture is a PNG as large as the tray" {
   set_time_limit(2m)
   tab = arrive_at_opening().tab

@@ -100,3 +100,14 @@ test "the gardener stops at a press, and its work can be undone" {
   wait(200ms)
   expect visitor.sees_smooth_sand(600.0, 40.0)
 }
+
+test "near the rim, the rake follows it, and the page says so" {
+  set_time_limit(2m)
+  visitor = arrive()
+  visitor.press_at(100.0, 35.0)
+  visitor.move_to(600.0, 35.0)
+  expect visitor.caption() == "Following the rim."
+  visitor.let_go()
+  for y in [17.0, 27.0, 37.0, 47.0] { expect visitor.sees_furrow(400.0, y) }
+  expect visitor.sees_smooth_sand(400.0, 62.0)
+}

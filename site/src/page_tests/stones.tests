@@ -71,3 +71,25 @@ test "a stone goes back if Escape, another tool or a cancelled touch interrupts 
     expect visitor.brightness(300.0, 300.0) < 160 and visitor.sees_smooth_sand(100.0, 100.0)
   }
 }
+
+test "a stone can't be set against a fence, and the page says why" {
+  set_time_limit(2m)
+  visitor = arrive()
+  visitor.plant_fence((300.0, 200.0), (300.0, 400.0))
+  visitor.set_stones("Medium", [(320.0, 300.0)])
+  expect visitor.tab.is_visible("That's too close to a fence.")
+  expect visitor.contents() == "A tray of sand, with 0 stones and 1 fence"
+}
+
+test "a tenth stone and a seventh fence are refused, and neither is a step to undo" {
+  set_time_limit(3m)
+  visitor = arrive()
+  visitor.set_stones("Medium", List.filled_by(9, i => (80.0 * F64(i + 1), 100.0)))
+  visitor.drag([(400.0, 300.0)])
+  expect visitor.tab.is_visible("The tray has room for 9 stones. Drag one off the sand first.")
+
+  for x in 100..=700 by 100 { visitor.plant_fence((F64(x), 250.0), (F64(x), 400.0)) }
+  expect visitor.tab.is_visible("There's straw for 6 fences. Click one to pull it up.")
+  visitor.tab.click("Undo")
+  expect visitor.contents() == "A tray of sand, with 9 stones and 5 fences"
+}

@@ -4,11 +4,17 @@ import ../test_helpers/visitor { Visitor, arrive, arrive_at_opening, no_room }
 
 with test_tabs
 
-// Pulls a row, and returns whether the page ever said that there's no room.
-fn lacks_room(visitor: Visitor, y: F64) -> Bool {
+// Pulls a row, and returns whether the page ever said that there's no room. A key, if there is one,
+// is pressed at x = 350.
+fn lacks_room(visitor: Visitor, y: F64, key: Str? = none) -> Bool {
   var has_said_so = false
   visitor.press_at(100.0, y)
   for x in 120..=660 by 20 {
+    if x == 360 and key is some(name) {
+      visitor.move_to(350.0, y)
+      visitor.tab.press(name)
+    }
+
     visitor.move_to(F64(x), y)
     if visitor.caption() == no_room { has_said_so = true }
   }
@@ -66,4 +72,26 @@ test "a stone that's fenced in stops the rake, and the page says so until it's b
   expect visitor.caption() != no_room
   visitor.let_go()
   expect visitor.sees_furrow(235.0, 295.0) and visitor.sees_smooth_sand(500.0, 295.0)
+}
+
+test "a row gets past a stone and then a fence's end, and the page never says that there's no room" {
+  set_time_limit(3m)
+  visitor = arrive()
+  visitor.set_stones("Medium", [(300.0, 190.0)])
+  visitor.plant_fence((480.0, 200.0), (480.0, 400.0))
+  visitor.tab.click("Rake")
+  expect not lacks_room(visitor, 202.0) and visitor.sees_furrow(620.0, 202.0)
+  expect visitor.sees_furrow_below(300.0, 255.0) and visitor.sees_furrow_below(480.0, 145.0)
+}
+
+test "a row along a fence gets past, whether a key narrows the rake there or widens it" {
+  set_time_limit(3m)
+  visitor = arrive()
+  visitor.plant_fence((300.0, 200.0), (400.0, 200.0))
+  for (first, second) in [("7", "3"), ("3", "7")] {
+    for button in ["Rake", "{first} teeth"] { visitor.tab.click(button) }
+    expect not lacks_room(visitor, 202.0, second) and visitor.sees_furrow(600.0, 202.0)
+    expect visitor.sees_furrow(600.0, 232.0) == (second == "7")
+    visitor.tab.click("Undo")
+  }
 }
