@@ -1,5 +1,6 @@
 // How a rake and its hand stand to a stone or an island, and whether a stone is in their way.
 import ./edge { Edge }
+import ./flank { Flank }
 import ./grid { Point, direction, distance }
 import ./guides { Guide }
 import ./lanes { standoff }
@@ -71,11 +72,11 @@ pub fn Approach.aim_to_turn(self, angle: F64) -> Point {
   @pose.center + @pose.facing.rotate(direction(angle.clamp(-limit, limit))) * leash
 }
 
-// This is 0 unless the rake has come too close to an outline to swing to `side` on its turning
+// This is 0 unless the rake has come too close to an outline to swing to `flank` on its turning
 // circle.
-pub fn Approach.cost_to_swing(self, side: F64, outline: [Edge]) -> F64 {
+pub fn Approach.cost_to_swing(self, flank: Flank, outline: [Edge]) -> F64 {
   radius = @turning_radius()
-  pivot = @pose.center + @pose.facing.perpendicular() * (side * radius)
+  pivot = @pose.center + @pose.facing.perpendicular() * (flank.sign * radius)
   gaps = outline.map(edge => distance(edge.at, pivot) - radius)
   4.0 * max(room_needed(@head) - (gaps.min() else 0.0), 0.0)
 }

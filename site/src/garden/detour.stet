@@ -5,6 +5,7 @@
 import math { tau }
 import ./approach { Approach, clearance, longest_tail, meets, widest_swerve }
 import ./edge { Edge }
+import ./flank { Flank }
 import ./grid { Point, angle_between, direction }
 import ./rake { Head, Pose }
 import ./stone { Stone }
@@ -22,9 +23,8 @@ pub type Detour {
   outline: List<Edge>,
   // The hand's line when this was planned.
   line: Point,
-  // This is 1 to pass on the right of the line, and -1 on the left.
-  side: F64,
-  // Until this is true the rake hangs back, and the side may change.
+  flank: Flank,
+  // Until this is true the rake hangs back, and the flank may change.
   pub readonly is_begun: Bool = false,
 }
 
@@ -55,7 +55,7 @@ pub fn detour_for(terrain: Terrain, approach: Approach, take last: Detour?) -> D
 
 // The way that the head should be going.
 pub fn Detour.heading(self, approach: Approach) -> Point {
-  approach.pose.facing.rotate(direction(@side * @swerve(approach)))
+  approach.pose.facing.rotate(direction(@flank.sign * @swerve(approach)))
 }
 
 // Whether the stones are no longer between the rake and the hand.
@@ -66,7 +66,7 @@ pub fn Detour.is_round(self, approach: Approach) -> Bool {
 // The point to draw the head toward for its next step, or none if it should wait for the hand.
 pub fn Detour.next_aim(self, approach: Approach) -> Point? {
   if not @is_begun or approach.lead() <= leash { return none }
-  approach.aim_to_turn(@side * @swerve(approach))
+  approach.aim_to_turn(@flank.sign * @swerve(approach))
 }
 
 // This is none if the hand is making for a gap that's too narrow, or the rake is already in one.
@@ -79,7 +79,7 @@ fn plan(terrain: Terrain, approach: Approach, stone: Stone) -> Detour? {
   outline = stones
     .filter(it => it == stone or (it.center - approach.pose.center).dot(approach.line) > 0.0)
     .flat_map(outline_of)
-  ways = [1.0, -1.0].map(side => Detour { stones, outline, line: approach.line, side })
+  ways = Flank.all.map(flank => Detour { stones, outline, line: approach.line, flank })
   best = try ways
     .filter(way => not way.turns_back(approach))
     .min_by(way => (not way.has_room(terrain, approach.head), way.cost(approach)))
@@ -159,7 +159,7 @@ fn Detour.onward(self, terrain: Terrain, approach: Approach) -> Detour? {
   Detour { ..try plan(terrain, approach, next), is_begun: true }
 }
 
-fn Detour.outward(self) -> Point { @line.perpendicular() * @side }
+fn Detour.outward(self) -> Point { @flank.outward(@line) }
 
 // Whether the hand's line is on this side of the middle of every stone.
 fn Detour.is_hands_side(self, approach: Approach) -> Bool {
@@ -177,16 +177,14 @@ fn Detour.turns_back(self, approach: Approach) -> Bool {
 
 // Whether this side is clear of the rim and the fences.
 pub fn Detour.has_room(self, terrain: Terrain, head: Head) -> Bool {
-  @outline
-    .filter(edge => edge.outward.dot(@outward()) > 0.4)
-    .all(edge => terrain.has_room_beside(edge, room_needed(head)))
+  @flank.edges_of(@outline, @line).all(edge => terrain.has_room_beside(edge, room_needed(head)))
 }
 
 // How far the stones reach from the hand's line on this side. It costs more if the rake has come
 // too close to swing that way on its turning circle.
 fn Detour.cost(self, approach: Approach) -> F64 {
   reaches = @stones.map(stone => (stone.center - approach.hand).dot(@outward()) + stone.radius)
-  (reaches.max() else 0.0) + approach.cost_to_swing(@side, @outline)
+  (reaches.max() else 0.0) + approach.cost_to_swing(@flank, @outline)
 }
 
 // How far the head has to turn out to this side, to clear the stones and make for the hand. It's
@@ -204,5 +202,5 @@ fn Detour.swerve(self, approach: Approach) -> F64 {
 }
 
 fn Detour.bearing(self, pose: Pose, place: Point) -> F64 {
-  @side * angle_between(pose.facing, place - pose.center)
+  @flank.sign * angle_between(pose.facing, place - pose.center)
 }

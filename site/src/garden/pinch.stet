@@ -2,16 +2,13 @@
 // too narrow for the rake.
 import ./approach { Approach }
 import ./edge { Edge }
+import ./flank { Flank }
 import ./grid { Point, distance, inside_rim }
 import ./terrain { Terrain }
-import ./towing { room_needed }
-
-// A gap that's only just wide enough may still stop the head, so it needs this much more.
-const spare = 1.0
+import ./towing { ample_room, room_needed }
 
 pub data Pinch {
-  // This is 1 if the room is on the right of the hand's line, and -1 if it's on the left.
-  open_side: F64,
+  open_flank: Flank,
   // The place on the rim or the fence where the gap is tightest.
   wall: Point,
   // Until this is true, the hand may yet stop short of the gap.
@@ -23,12 +20,12 @@ data Narrows { edge: Edge, wall: Point }
 
 // This is none unless the rake is about to run into the gap, and the other side has room.
 pub fn pinch_beside(outline: [Edge], terrain: Terrain, approach: Approach) -> Pinch? {
-  [right, left] = [1.0, -1.0].map(side => narrows_on(side, outline, terrain, approach))
-    else panic("there are two sides")
+  right = narrows_on(:right, outline, terrain, approach)
+  left = narrows_on(:left, outline, terrain, approach)
   if right.is_empty() == left.is_empty() { return none }
-  (open_side, narrows) = if right.is_empty() { (1.0, left) } else { (-1.0, right) }
+  (open_flank, narrows) = if right.is_empty() { (Flank.right, left) } else { (Flank.left, right) }
   tightest = try narrows.min_by(it => distance(it.edge.at, it.wall))
-  if not tightest.is_ahead(outline, approach, -open_side) { return none }
+  if not tightest.is_ahead(outline, approach, open_flank.other()) { return none }
 
   // The rake has to swing before it comes to the gap's mouth, or is turned aside toward it.
   (center, room) = (approach.pose.center, room_needed(approach.head))
@@ -38,22 +35,26 @@ pub fn pinch_beside(outline: [Edge], terrain: Terrain, approach: Approach) -> Pi
 
   is_entered = approach.lead() > min(to_mouth, approach.swinging_room())
     or is_within(outline, approach.hand, approach.margin())
-  Pinch { open_side, wall: tightest.wall, is_entered }
+  Pinch { open_flank, wall: tightest.wall, is_entered }
 }
 
-fn narrows_on(side: F64, outline: [Edge], terrain: Terrain, approach: Approach) -> List<Narrows> {
-  room = room_needed(approach.head) + spare
-  outline
-    .filter(edge => edge.outward.dot(approach.line.perpendicular()) * side > 0.4)
+fn narrows_on(
+  flank: Flank,
+  outline: [Edge],
+  terrain: Terrain,
+  approach: Approach,
+) -> List<Narrows> {
+  room = ample_room(approach.head)
+  flank.edges_of(outline, approach.line)
     .filter_map(edge => Narrows { edge, wall: try terrain.wall_beside(edge, room) })
 }
 
-// Whether the rake is being drawn toward these narrows, which are on `side` of the outline. It
+// Whether the rake is being drawn toward these narrows, which are on `flank` of the outline. It
 // isn't if it will pass on the open side anyway, or behind the wall.
-fn Narrows.is_ahead(self, outline: [Edge], approach: Approach, side: F64) -> Bool {
+fn Narrows.is_ahead(self, outline: [Edge], approach: Approach, flank: Flank) -> Bool {
   // A hand that leans over the rim is still in the gap.
   (center, hand) = (approach.pose.center, inside_rim(approach.hand))
-  (outward, slack) = (approach.line.perpendicular() * side, approach.margin() / 2.0)
+  (outward, slack) = (flank.outward(approach.line), approach.margin() / 2.0)
   is_on_this_side =
     @edge.gap_to(center) > 0.0 or outline.any(edge => (hand - edge.at).dot(outward) > 0.0)
   is_on_this_side

@@ -5,6 +5,7 @@
 // goes round a lone stone in this way too, if the rim or a fence closes the hand's side of it.
 import ./approach { Approach, clearance, longest_tail, widest_swerve }
 import ./edge { Edge }
+import ./flank { Flank }
 import ./grid { Point, angle_between, direction, distance }
 import ./guides { Guide }
 import ./pinch { pinch_beside }
@@ -22,15 +23,14 @@ const widest_tack = 3.0
 // The two ways round are compared at places that are this far apart.
 const survey_spacing = 5.0
 
-// The side may change for as long as the rake is hanging back.
+// The flank may change for as long as the rake is hanging back.
 type Stage = hanging_back | crossing(from: Point) | catching_up
 
 pub type Rounding {
   pub readonly shore: Shore,
   // The hand's line when this was planned.
   line: Point,
-  // This is 1 to go round counterclockwise, which passes on the right, and -1 for the other way.
-  side: F64,
+  flank: Flank,
   stage: Stage,
   // Where the hand's side is too narrow. Until the rake is past there, only its own side will do.
   pinch: Point? = none,
@@ -56,7 +56,7 @@ pub fn rounding_for(
   // A gap may turn out to be too narrow after the rake has set out for it.
   pinched = plan_past_pinch(terrain, approach)
   if going_on is some(rounding) and not rounding.is_round(approach) {
-    is_wrong_way = pinched is some(it) and it.shore == rounding.shore and it.side != rounding.side
+    is_wrong_way = pinched is some(it) and it.shore == rounding.shore and it.flank != rounding.flank
     return if is_wrong_way { pinched } else { rounding }
   }
 
@@ -81,8 +81,8 @@ pub fn Rounding.is_begun(self) -> Bool { @stage != :hanging_back }
 pub fn Rounding.is_round(self, approach: Approach) -> Bool {
   if @stage != :catching_up { return false }
   bearing = @bearing(approach, meeting_place(approach))
-  bearing > clearing_angle(@shore, approach, @side)
-    or (@pinch is none and -bearing > clearing_angle(@shore, approach, -@side))
+  bearing > clearing_angle(@shore, approach, @flank)
+    or (@pinch is none and -bearing > clearing_angle(@shore, approach, @flank.other()))
 }
 
 // Whether the rest of the way is clear of the rim and the fences.
@@ -93,7 +93,7 @@ pub fn Rounding.has_room(self, terrain: Terrain, approach: Approach) -> Bool {
 
 // How far a place is from straight in, toward the side that the rake is going to.
 fn Rounding.bearing(self, approach: Approach, place: Point) -> F64 {
-  @side * angle_between(inward(@shore, approach.pose.center), place - approach.pose.center)
+  @flank.sign * angle_between(inward(@shore, approach.pose.center), place - approach.pose.center)
 }
 
 // The way that the head should be going.
@@ -102,7 +102,7 @@ pub fn Rounding.heading(self, approach: Approach) -> Point {
     return (meeting_place(approach) - approach.pose.center).normalize_or_zero()
   }
 
-  turn = @side * clearing_angle(@shore, approach, @side)
+  turn = @flank.sign * clearing_angle(@shore, approach, @flank)
   inward(@shore, approach.pose.center).rotate(direction(turn))
 }
 
@@ -111,7 +111,7 @@ pub fn Rounding.next_aim(self, approach: Approach) -> Point? {
   is_due = match @stage {
     :hanging_back => false
     :crossing(from) => {
-      aside = (approach.pose.center - from).dot(@line.perpendicular()) * @side
+      aside = (approach.pose.center - from).dot(@flank.outward(@line))
       gained = (approach.hand - from).dot(@line)
       approach.lead() > leash and aside < approach.berth() + widest_tack * gained
     }
@@ -154,15 +154,15 @@ fn first_stage(approach: Approach, shore: Shore, guide: Guide, is_awaited: Bool)
 // Whether a straight path from the rake would meet a shore too squarely to glance off.
 fn runs_into(shore: Shore, approach: Approach, course: Point, leniency: F64) -> Bool {
   center = approach.pose.center
-  course.dot(inward(shore, center)) > 0.6 / leniency and [1.0, -1.0].all(side => {
-    shore.reach(center, course.perpendicular() * side) > -approach.margin() * leniency
+  course.dot(inward(shore, center)) > 0.6 / leniency and Flank.all.all(flank => {
+    shore.reach(center, flank.outward(course)) > -approach.margin() * leniency
   })
 }
 
 // It takes the side that's less hemmed in by fences and the rim, or else the nearer.
 fn plan(terrain: Terrain, approach: Approach, shore: Shore, stage: Stage) -> Rounding {
   outline = shore.outline(survey_spacing)
-  ways = [1.0, -1.0].map(side => Rounding { shore, line: approach.line, side, stage })
+  ways = Flank.all.map(flank => Rounding { shore, line: approach.line, flank, stage })
   ways.min_by(way => {
     route = way.route(outline, approach)
     pinches = route.count(edge => not terrain.has_room_beside(edge, room_needed(approach.head)))
@@ -186,7 +186,7 @@ fn plan_past_pinch(terrain: Terrain, approach: Approach) -> Rounding? {
       }
 
       stage: Stage = if pinch.is_entered { :crossing(approach.hand) } else { :hanging_back }
-      return Rounding { shore, line, side: pinch.open_side, stage, pinch: pinch.wall }
+      return Rounding { shore, line, flank: pinch.open_flank, stage, pinch: pinch.wall }
     }
   }
 
@@ -203,7 +203,7 @@ fn Rounding.route(self, outline: [Edge], approach: Approach) -> List<Edge> {
   })
 
   (some(first), some(last)) = (start, end) else panic("an outline has edges")
-  step = if @side > 0.0 { -1 } else { 1 }
+  step = if @flank == :right { -1 } else { 1 }
   List.filled_by(((last - first) * step).floor_mod(outline.size) + 1, i => {
     outline[(first + i * step).floor_mod(outline.size)]
   })
@@ -214,8 +214,8 @@ fn Rounding.route(self, outline: [Edge], approach: Approach) -> List<Edge> {
 fn Rounding.cost(self, route: [Edge], approach: Approach) -> (Bool, F64) {
   turns_back = @turn(approach).abs() >= widest_swerve and approach.pose.facing.dot(@line) > 0.5
   if @stage == :catching_up { return (turns_back, F64(route.size) * survey_spacing) }
-  reach = @shore.reach(approach.hand, @line.perpendicular() * @side)
-  (turns_back, reach + approach.cost_to_swing(@side, route))
+  reach = @shore.reach(approach.hand, @flank.outward(@line))
+  (turns_back, reach + approach.cost_to_swing(@flank, route))
 }
 
 fn Rounding.moved_on(self, approach: Approach) -> Rounding {
@@ -277,11 +277,11 @@ fn inward(shore: Shore, place: Point) -> Point { -shore.edge_nearest(place).outw
 
 // How far to one side of straight in the head has to steer, to pass all of the shore at its berth.
 // Since it's measured from there, no part of even the longest island is behind it.
-fn clearing_angle(shore: Shore, approach: Approach, side: F64) -> F64 {
+fn clearing_angle(shore: Shore, approach: Approach, flank: Flank) -> F64 {
   (center, straight_in) = (approach.pose.center, inward(shore, approach.pose.center))
   var widest = 0.0
   for corner in shore.corners() {
-    bearing = side * angle_between(straight_in, corner - center)
+    bearing = flank.sign * angle_between(straight_in, corner - center)
     widest = max(widest, bearing + clearance(approach.pose, corner, approach.berth()))
   }
 

@@ -6,21 +6,21 @@ import math { tau }
 import ./approach { Approach, clearance, longest_tail }
 import ./edge { Edge }
 import ./fence { Fence }
+import ./flank { Flank }
 import ./grid { Point, angle_between, direction, distance, is_on_sand }
 import ./rake { Pose }
 import ./terrain { Terrain }
-import ./towing { leash, room_needed }
+import ./towing { ample_room, leash, room_needed }
 
 // A hand may cut this much off the end of a fence. That's five cells, and three for its waver.
 const deepest_cut = 8.0
 
 pub type Skirting {
   pub readonly fence: Fence,
-  // This is 1 to pass on the right, and -1 on the left.
-  side: F64,
-  // Whether that side had room when this was planned.
+  flank: Flank,
+  // Whether that flank had room when this was planned.
   pub readonly is_clear: Bool = false,
-  // Until this is true the rake hangs back, and the side may change.
+  // Until this is true the rake hangs back, and the flank may change.
   pub readonly is_begun: Bool = false,
 }
 
@@ -49,7 +49,7 @@ pub fn skirting_for(terrain: Terrain, approach: Approach, last: Skirting?) -> Sk
 // Whether the fence is no longer between the rake and the hand.
 pub fn Skirting.is_round(self, approach: Approach) -> Bool {
   bearing = angle_between(@inward(approach), approach.just_past_hand() - approach.pose.center)
-  [1.0, -1.0].any(side => side * bearing > @clearing_angle(approach, side))
+  Flank.all.any(flank => flank.sign * bearing > @clearing_angle(approach, flank))
 }
 
 // The way that the head should be going.
@@ -58,7 +58,7 @@ pub fn Skirting.heading(self, approach: Approach) -> Point {
     return (approach.just_past_hand() - approach.pose.center).normalize_or_zero()
   }
 
-  @inward(approach).rotate(direction(@side * @clearing_angle(approach, @side)))
+  @inward(approach).rotate(direction(@flank.sign * @clearing_angle(approach, @flank)))
 }
 
 // The point to draw the head toward for its next step, or none if it should wait for the hand.
@@ -70,9 +70,8 @@ pub fn Skirting.next_aim(self, approach: Approach) -> Point? {
 
 // Whether this side is clear of the rim, the stones and the other fences.
 pub fn Skirting.has_room(self, terrain: Terrain, approach: Approach) -> Bool {
-  outline_of(@fence)
-    .filter(edge => edge.outward.dot(approach.line.perpendicular()) * @side > 0.4)
-    .map(edge => edge.moved_out(room_needed(approach.head) + 1.0).at)
+  @flank.edges_of(outline_of(@fence), approach.line)
+    .map(edge => edge.moved_out(ample_room(approach.head)).at)
     .all(place => is_on_sand(place) and towing.has_room(terrain, approach.head, place))
 }
 
@@ -92,8 +91,8 @@ fn plan(terrain: Terrain, approach: Approach, fence: Fence, line: Point) -> Skir
   claim if result is some(skirting) { identical(skirting.fence, fence) }
 
   (Pose { center, facing }, hand) = (approach.pose, approach.hand)
-  ways = [1.0, -1.0]
-    .map(side => Skirting { fence, side })
+  ways = Flank.all
+    .map(flank => Skirting { fence, flank })
     .filter(way => not way.is_round(approach) and not way.turns_back(approach, line))
     .filter(way => way.reach(hand, line) <= furthest_aside(approach))
   if ways.all(way => way.reach(hand, line) > deepest_cut) { return none }
@@ -121,7 +120,7 @@ fn Skirting.turns_back(self, approach: Approach, line: Point) -> Bool {
 
 // How far the fence reaches to this side of a line.
 fn Skirting.reach(self, from: Point, line: Point) -> F64 {
-  outward = line.perpendicular() * @side
+  outward = @flank.outward(line)
   max((@fence.from - from).dot(outward), (@fence.to - from).dot(outward))
 }
 
@@ -131,7 +130,7 @@ fn Skirting.gives_way_to(self, next: Skirting, approach: Approach) -> Bool {
   if @is_round(approach) { return true }
   if next.fence == @fence { return next.is_clear }
   ends = [@fence, next.fence].map(it => max(it.from.dot(approach.line), it.to.dot(approach.line)))
-  next.side == @side
+  next.flank == @flank
     and ends[1] > ends[0]
     and next.fence.distance_to(approach.pose.center) < approach.berth() + approach.margin()
 }
@@ -161,11 +160,11 @@ fn Skirting.inward(self, approach: Approach) -> Point {
 }
 
 // How far to one side of straight in the head has to steer, to pass all of the fence at its berth.
-fn Skirting.clearing_angle(self, approach: Approach, side: F64) -> F64 {
+fn Skirting.clearing_angle(self, approach: Approach, flank: Flank) -> F64 {
   (center, straight_in) = (approach.pose.center, @inward(approach))
   var widest = 0.0
   for place in [@fence.from, @fence.to, @fence.edge_nearest(center).at] {
-    bearing = side * angle_between(straight_in, place - center)
+    bearing = flank.sign * angle_between(straight_in, place - center)
     widest = max(widest, bearing + clearance(approach.pose, place, approach.berth()))
   }
 

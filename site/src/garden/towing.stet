@@ -18,6 +18,10 @@ pub const deepest_lean = 17.0
 
 pub fn room_needed(head: Head) -> F64 { head.half_span() + spare_room }
 
+// A gap that's only just wide enough may still stop the head, so a sure way through needs a cell
+// more.
+pub fn ample_room(head: Head) -> F64 { room_needed(head) + 1.0 }
+
 // However the head is turned there, its last tooth is over three cells outside every shore.
 pub spec fn keeps_offshore(terrain: Terrain, head: Head, place: Point) -> Bool {
   every island in terrain.islands { island.shore.gap_to(place) > head.half_span() + 3.0 }
