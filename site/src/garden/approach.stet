@@ -1,7 +1,7 @@
 // How a rake and its hand stand to a stone or an island, and whether a stone is in their way.
 import ./edge { Edge }
 import ./flank { Flank }
-import ./grid { Point, direction, distance }
+import ./grid { Point, angle_between, direction, distance }
 import ./guides { Guide }
 import ./lanes { standoff }
 import ./rake { Head, Pose }
@@ -33,6 +33,9 @@ pub fn Approach.swinging_room(self) -> F64 {
   @berth() + @turning_radius()
 }
 
+// A rake that's further than this from the hand makes for it, even if it isn't behind it.
+pub fn Approach.longest_wait(self) -> F64 { @swinging_room() + leash }
+
 // A hand that passes further than this from a stone needs no detour, since the rake glances off.
 pub fn Approach.margin(self) -> F64 { @berth() / 2.0 }
 
@@ -63,6 +66,8 @@ pub fn Approach.has_rejoined(self) -> Bool {
 pub fn Approach.is_ringing_other_than(self, guide: Guide) -> Bool {
   @held is some(:stone(_) | :island(_)) and @held != guide
 }
+
+pub fn Approach.turn_to(self, heading: Point) -> F64 { angle_between(@pose.facing, heading) }
 
 // The point to draw the head toward, when it has to turn by `angle`.
 pub fn Approach.aim_to_turn(self, angle: F64) -> Point {

@@ -6,6 +6,8 @@ pub data Edge { at: Point, outward: Point }
 // How far a point is beyond the edge. It's negative on the inner side.
 pub fn Edge.gap_to(self, place: Point) -> F64 { (place - @at).dot(@outward) }
 
+pub fn Edge.inward(self) -> Point { -@outward }
+
 // The parallel edge that's `gap` further out.
 pub fn Edge.moved_out(self, gap: F64) -> Edge { Edge { ..self, at: @at + @outward * gap } }
 

@@ -3,10 +3,11 @@
 // It starts as a detour round a stone does. But an island can be as long as the tray, so the rake
 // may have to go far to one side, or on ahead of the hand, before it can come back to it. It
 // goes round a lone stone in this way too, if the rim or a fence closes the hand's side of it.
-import ./approach { Approach, clearance, longest_tail, widest_swerve }
+import ./approach { Approach, longest_tail, widest_swerve }
+import ./bypass { Bypass }
 import ./edge { Edge }
 import ./flank { Flank }
-import ./grid { Point, angle_between, direction, distance }
+import ./grid { Point, distance }
 import ./guides { Guide }
 import ./pinch { pinch_beside }
 import ./shore { Shore }
@@ -80,9 +81,8 @@ pub fn Rounding.is_begun(self) -> Bool { @stage != :hanging_back }
 // Whether the island is no longer between the rake and the hand.
 pub fn Rounding.is_round(self, approach: Approach) -> Bool {
   if @stage != :catching_up { return false }
-  bearing = @bearing(approach, meeting_place(approach))
-  bearing > clearing_angle(@shore, approach, @flank)
-    or (@pinch is none and -bearing > clearing_angle(@shore, approach, @flank.other()))
+  bypass = @bypass(approach)
+  if @pinch is none { bypass.is_clear_on_either_flank() } else { bypass.is_clear_on_own_flank() }
 }
 
 // Whether the rest of the way is clear of the rim and the fences.
@@ -91,19 +91,20 @@ pub fn Rounding.has_room(self, terrain: Terrain, approach: Approach) -> Bool {
     .all(edge => terrain.has_room_beside(edge, room_needed(approach.head)))
 }
 
-// How far a place is from straight in, toward the side that the rake is going to.
-fn Rounding.bearing(self, approach: Approach, place: Point) -> F64 {
-  @flank.sign * angle_between(inward(@shore, approach.pose.center), place - approach.pose.center)
-}
-
 // The way that the head should be going.
 pub fn Rounding.heading(self, approach: Approach) -> Point {
-  if @is_round(approach) {
-    return (meeting_place(approach) - approach.pose.center).normalize_or_zero()
-  }
+  @bypass(approach).heading(@is_round(approach))
+}
 
-  turn = @flank.sign * clearing_angle(@shore, approach, @flank)
-  inward(@shore, approach.pose.center).rotate(direction(turn))
+fn Rounding.bypass(self, approach: Approach) -> Bypass {
+  inward = @shore.edge_nearest(approach.pose.center).inward()
+  Bypass {
+    approach,
+    inward,
+    corners: @shore.corners(),
+    flank: @flank,
+    goal: meeting_place(approach),
+  }
 }
 
 // The point to draw the head toward for its next step, or none if it should wait for the hand.
@@ -118,11 +119,7 @@ pub fn Rounding.next_aim(self, approach: Approach) -> Point? {
     :catching_up => approach.lead() > leash or is_left_behind(approach)
   }
 
-  if is_due { approach.aim_to_turn(@turn(approach)) } else { none }
-}
-
-fn Rounding.turn(self, approach: Approach) -> F64 {
-  angle_between(approach.pose.facing, @heading(approach))
+  if is_due { approach.aim_to_turn(approach.turn_to(@heading(approach))) } else { none }
 }
 
 // This is none if the island isn't in the way. `is_awaited` says that the rake is already hanging
@@ -154,7 +151,7 @@ fn first_stage(approach: Approach, shore: Shore, guide: Guide, is_awaited: Bool)
 // Whether a straight path from the rake would meet a shore too squarely to glance off.
 fn runs_into(shore: Shore, approach: Approach, course: Point, leniency: F64) -> Bool {
   center = approach.pose.center
-  course.dot(inward(shore, center)) > 0.6 / leniency and Flank.all.all(flank => {
+  course.dot(shore.edge_nearest(center).inward()) > 0.6 / leniency and Flank.all.all(flank => {
     shore.reach(center, flank.outward(course)) > -approach.margin() * leniency
   })
 }
@@ -212,7 +209,8 @@ fn Rounding.route(self, outline: [Edge], approach: Approach) -> List<Edge> {
 // As at a lone stone, the rake doesn't turn back while the hand goes on, and takes the side that's
 // nearer the hand's line. But a hand that's already across is caught by the shorter way.
 fn Rounding.cost(self, route: [Edge], approach: Approach) -> (Bool, F64) {
-  turns_back = @turn(approach).abs() >= widest_swerve and approach.pose.facing.dot(@line) > 0.5
+  turns_back = approach.turn_to(@heading(approach)).abs() >= widest_swerve
+    and approach.pose.facing.dot(@line) > 0.5
   if @stage == :catching_up { return (turns_back, F64(route.size) * survey_spacing) }
   reach = @shore.reach(approach.hand, @flank.outward(@line))
   (turns_back, reach + approach.cost_to_swing(@flank, route))
@@ -238,7 +236,7 @@ fn Rounding.is_over(self, approach: Approach) -> Bool {
   // A rake that has passed the hand would have to go all the way round again.
   has_passed = @pinch is none
     and opposition(@shore, approach) < 0.0
-    and @bearing(approach, approach.hand) < 0.0
+    and @bypass(approach).bearing(@flank, approach.hand) < 0.0
     and not @is_round(approach)
   hand_gap = @shore.gap_to(approach.hand)
   has_passed
@@ -250,40 +248,22 @@ fn is_far_behind(shore: Shore, approach: Approach) -> Bool {
   shore.gap_to(approach.hand) > longest_tail and shore.gap_to(approach.pose.center) > longest_tail
 }
 
-// A rake that's further off than this makes for the hand, even if it isn't behind it.
-fn longest_wait(approach: Approach) -> F64 { approach.swinging_room() + leash }
-
 fn is_left_behind(approach: Approach) -> Bool {
-  distance(approach.pose.center, meeting_place(approach)) > longest_wait(approach)
+  distance(approach.pose.center, meeting_place(approach)) > approach.longest_wait()
 }
 
 // A rake that has got ahead of the hand makes for where it's going to pass. Coming back to the hand
 // itself would leave it facing the wrong way.
 fn meeting_place(approach: Approach) -> Point {
-  ahead = (-approach.lead()).clamp(0.0, longest_wait(approach))
+  ahead = (-approach.lead()).clamp(0.0, approach.longest_wait())
   approach.just_past_hand() + approach.line * ahead
 }
 
 fn is_leaving(shore: Shore, approach: Approach) -> Bool {
-  inward(shore, approach.hand).dot(approach.line) < 0.0
+  shore.edge_nearest(approach.hand).outward.dot(approach.line) > 0.0
 }
 
 // This is -1 if the rake and the hand are on the same side of the island, and 1 on opposite sides.
 fn opposition(shore: Shore, approach: Approach) -> F64 {
-  -inward(shore, approach.pose.center).dot(inward(shore, approach.hand))
-}
-
-fn inward(shore: Shore, place: Point) -> Point { -shore.edge_nearest(place).outward }
-
-// How far to one side of straight in the head has to steer, to pass all of the shore at its berth.
-// Since it's measured from there, no part of even the longest island is behind it.
-fn clearing_angle(shore: Shore, approach: Approach, flank: Flank) -> F64 {
-  (center, straight_in) = (approach.pose.center, inward(shore, approach.pose.center))
-  var widest = 0.0
-  for corner in shore.corners() {
-    bearing = flank.sign * angle_between(straight_in, corner - center)
-    widest = max(widest, bearing + clearance(approach.pose, corner, approach.berth()))
-  }
-
-  widest
+  shore.edge_nearest(approach.pose.center).inward().dot(shore.edge_nearest(approach.hand).outward)
 }

@@ -1,4 +1,4 @@
-import ./grid { point }
+import ./grid { direction, point }
 import ./islands { islands_among }
 import ./rake { Head }
 import ./stone { Stone }

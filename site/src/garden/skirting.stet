@@ -3,11 +3,12 @@
 // As at a stone, the rake hangs back until the hand gets there. It then keeps to its side until the
 // fence is no longer between them, even if the hand has turned in behind the fence.
 import math { tau }
-import ./approach { Approach, clearance, longest_tail }
+import ./approach { Approach, longest_tail }
+import ./bypass { Bypass }
 import ./edge { Edge }
 import ./fence { Fence }
 import ./flank { Flank }
-import ./grid { Point, angle_between, direction, distance, is_on_sand }
+import ./grid { Point, direction, distance, is_on_sand }
 import ./rake { Pose }
 import ./terrain { Terrain }
 import ./towing { ample_room, leash, room_needed }
@@ -48,24 +49,32 @@ pub fn skirting_for(terrain: Terrain, approach: Approach, last: Skirting?) -> Sk
 
 // Whether the fence is no longer between the rake and the hand.
 pub fn Skirting.is_round(self, approach: Approach) -> Bool {
-  bearing = angle_between(@inward(approach), approach.just_past_hand() - approach.pose.center)
-  Flank.all.any(flank => flank.sign * bearing > @clearing_angle(approach, flank))
+  @bypass(approach).is_clear_on_either_flank()
 }
 
 // The way that the head should be going.
 pub fn Skirting.heading(self, approach: Approach) -> Point {
-  if @is_round(approach) {
-    return (approach.just_past_hand() - approach.pose.center).normalize_or_zero()
-  }
+  bypass = @bypass(approach)
+  bypass.heading(bypass.is_clear_on_either_flank())
+}
 
-  @inward(approach).rotate(direction(@flank.sign * @clearing_angle(approach, @flank)))
+fn Skirting.bypass(self, approach: Approach) -> Bypass {
+  near = @fence.edge_nearest(approach.pose.center)
+  corners: List<Point> = [@fence.from, @fence.to, near.at]
+  Bypass {
+    approach,
+    inward: near.inward(),
+    corners,
+    flank: @flank,
+    goal: approach.just_past_hand(),
+  }
 }
 
 // The point to draw the head toward for its next step, or none if it should wait for the hand.
 pub fn Skirting.next_aim(self, approach: Approach) -> Point? {
-  is_left_behind = distance(approach.pose.center, approach.hand) > approach.swinging_room() + leash
+  is_left_behind = distance(approach.pose.center, approach.hand) > approach.longest_wait()
   if not @is_begun or (approach.lead() <= leash and not is_left_behind) { return none }
-  approach.aim_to_turn(angle_between(approach.pose.facing, @heading(approach)))
+  approach.aim_to_turn(approach.turn_to(@heading(approach)))
 }
 
 // Whether this side is clear of the rim, the stones and the other fences.
@@ -153,20 +162,4 @@ fn Skirting.is_over(self, approach: Approach) -> Bool {
 
 fn is_far_behind(fence: Fence, approach: Approach) -> Bool {
   fence.distance_to(approach.pose.center) > longest_tail
-}
-
-fn Skirting.inward(self, approach: Approach) -> Point {
-  -@fence.edge_nearest(approach.pose.center).outward
-}
-
-// How far to one side of straight in the head has to steer, to pass all of the fence at its berth.
-fn Skirting.clearing_angle(self, approach: Approach, flank: Flank) -> F64 {
-  (center, straight_in) = (approach.pose.center, @inward(approach))
-  var widest = 0.0
-  for place in [@fence.from, @fence.to, @fence.edge_nearest(center).at] {
-    bearing = flank.sign * angle_between(straight_in, place - center)
-    widest = max(widest, bearing + clearance(approach.pose, place, approach.berth()))
-  }
-
-  widest
 }
