@@ -6,7 +6,7 @@ import math { tau }
 import ./approach { Approach, clearance, longest_tail, meets, widest_swerve }
 import ./edge { Edge }
 import ./flank { Flank }
-import ./grid { Point, angle_between, direction }
+import ./grid { Point, angle_between }
 import ./rake { Head, Pose }
 import ./stone { Stone }
 import ./terrain { Terrain }
@@ -53,21 +53,16 @@ pub fn detour_for(terrain: Terrain, approach: Approach, take last: Detour?) -> D
   none
 }
 
-// The way that the head should be going.
-pub fn Detour.heading(self, approach: Approach) -> Point {
-  approach.pose.facing.rotate(direction(@flank.sign * @swerve(approach)))
-}
+// The angle that the head should turn by.
+pub fn Detour.turn(self, approach: Approach) -> F64 { @flank.sign * @swerve(approach) }
 
 // Whether the stones are no longer between the rake and the hand.
 pub fn Detour.is_round(self, approach: Approach) -> Bool {
   @is_begun and @swerve(approach) <= @bearing(approach.pose, approach.just_past_hand())
 }
 
-// The point to draw the head toward for its next step, or none if it should wait for the hand.
-pub fn Detour.next_aim(self, approach: Approach) -> Point? {
-  if not @is_begun or approach.lead() <= leash { return none }
-  approach.aim_to_turn(@flank.sign * @swerve(approach))
-}
+// Whether the head should take a step now, and not wait for the hand.
+pub fn Detour.is_due(self, approach: Approach) -> Bool { @is_begun and approach.lead() > leash }
 
 // This is none if the hand is making for a gap that's too narrow, or the rake is already in one.
 fn plan(terrain: Terrain, approach: Approach, stone: Stone) -> Detour? {

@@ -1,15 +1,13 @@
-// The way round an island that the hand is drawn across.
+// The way round a shore, which is usually that of an island that the hand is drawn across.
 //
 // It starts as a detour round a stone does. But an island can be as long as the tray, so the rake
-// may have to go far to one side, or on ahead of the hand, before it can come back to it. It
-// goes round a lone stone in this way too, if the rim or a fence closes the hand's side of it.
+// may have to go far to one side, or on ahead of the hand, before it can come back to it.
 import ./approach { Approach, longest_tail, widest_swerve }
 import ./bypass { Bypass }
 import ./edge { Edge }
 import ./flank { Flank }
 import ./grid { Point, distance }
 import ./guides { Guide }
-import ./pinch { pinch_beside }
 import ./shore { Shore }
 import ./terrain { Terrain }
 import ./towing { deepest_lean, leash, room_needed }
@@ -21,68 +19,45 @@ const shallows = 9.0
 // gains. So a hand that only touches a long shore doesn't send the rake off to the end of it.
 const widest_tack = 3.0
 
-// The two ways round are compared at places that are this far apart.
-const survey_spacing = 5.0
+// The room beside a shore is measured at places that are this far apart.
+pub const survey_spacing = 5.0
 
 // The flank may change for as long as the rake is hanging back.
-type Stage = hanging_back | crossing(from: Point) | catching_up
+pub type Stage = hanging_back | crossing(from: Point) | catching_up
 
-pub type Rounding {
-  pub readonly shore: Shore,
-  // The hand's line when this was planned.
-  line: Point,
-  flank: Flank,
-  stage: Stage,
-  // Where the hand's side is too narrow. Until the rake is past there, only its own side will do.
-  pinch: Point? = none,
-}
+// `line` is the hand's line when this was planned.
+pub data Rounding { shore: Shore, line: Point, flank: Flank, stage: Stage }
 
-// The rounding, if any, for the hand's next cell. `last` is the one for the cell before, and
-// `is_sweeping` says that the rake was then going round anything at all.
+// The way round an island that has come into the rake's way, other than the one that it's
+// `leaving`. `last` is the shore of the sweep for the cell before, and `is_sweeping` says that the
+// rake was then going round anything at all.
 pub fn rounding_for(
   terrain: Terrain,
   approach: Approach,
-  last: Rounding?,
+  leaving: Shore?,
+  last: Shore?,
   is_sweeping: Bool,
 ) -> Rounding? {
-  // The rake is never kept from its guides by an island that it and the hand have left far behind.
   claim if result is some(rounding) { not is_far_behind(rounding.shore, approach) }
 
-  going_on: Rounding? = match last {
-    some(rounding) if rounding.is_begun() and not rounding.is_over(approach) =>
-      rounding.moved_on(approach)
-    else => none
-  }
-
-  // A gap may turn out to be too narrow after the rake has set out for it.
-  pinched = plan_past_pinch(terrain, approach)
-  if going_on is some(rounding) and not rounding.is_round(approach) {
-    is_wrong_way = pinched is some(it) and it.shore == rounding.shore and it.flank != rounding.flank
-    return if is_wrong_way { pinched } else { rounding }
-  }
-
-  if pinched is some(next) and next.shore != going_on?.shore { return next }
-
   for index, island in terrain.islands {
-    if going_on?.shore == island.shore { continue }
+    if leaving == island.shore { continue }
 
     // A rake that's coming round something else may be facing any way.
-    is_awaited = if last?.shore == island.shore { not is_sweeping } else { is_sweeping }
+    is_awaited = if last == island.shore { not is_sweeping } else { is_sweeping }
     if first_stage(approach, island.shore, :island(index), is_awaited) is some(stage) {
       return plan(terrain, approach, island.shore, stage)
     }
   }
 
-  going_on
+  none
 }
 
 pub fn Rounding.is_begun(self) -> Bool { @stage != :hanging_back }
 
-// Whether the island is no longer between the rake and the hand.
+// Whether the shore is no longer between the rake and the hand.
 pub fn Rounding.is_round(self, approach: Approach) -> Bool {
-  if @stage != :catching_up { return false }
-  bypass = @bypass(approach)
-  if @pinch is none { bypass.is_clear_on_either_flank() } else { bypass.is_clear_on_own_flank() }
+  @stage == :catching_up and @bypass(approach).is_clear_on_either_flank()
 }
 
 // Whether the rest of the way is clear of the rim and the fences.
@@ -96,7 +71,7 @@ pub fn Rounding.heading(self, approach: Approach) -> Point {
   @bypass(approach).heading(@is_round(approach))
 }
 
-fn Rounding.bypass(self, approach: Approach) -> Bypass {
+pub fn Rounding.bypass(self, approach: Approach) -> Bypass {
   inward = @shore.edge_nearest(approach.pose.center).inward()
   Bypass {
     approach,
@@ -107,9 +82,9 @@ fn Rounding.bypass(self, approach: Approach) -> Bypass {
   }
 }
 
-// The point to draw the head toward for its next step, or none if it should wait for the hand.
-pub fn Rounding.next_aim(self, approach: Approach) -> Point? {
-  is_due = match @stage {
+// Whether the head should take a step now, and not wait for the hand.
+pub fn Rounding.is_due(self, approach: Approach) -> Bool {
+  match @stage {
     :hanging_back => false
     :crossing(from) => {
       aside = (approach.pose.center - from).dot(@flank.outward(@line))
@@ -118,8 +93,6 @@ pub fn Rounding.next_aim(self, approach: Approach) -> Point? {
     }
     :catching_up => approach.lead() > leash or is_left_behind(approach)
   }
-
-  if is_due { approach.aim_to_turn(approach.turn_to(@heading(approach))) } else { none }
 }
 
 // This is none if the island isn't in the way. `is_awaited` says that the rake is already hanging
@@ -167,29 +140,6 @@ fn plan(terrain: Terrain, approach: Approach, shore: Shore, stage: Stage) -> Rou
   }) else panic("there are two ways")
 }
 
-// The way round the open side, if the rim or a fence closes the side that the hand is on.
-fn plan_past_pinch(terrain: Terrain, approach: Approach) -> Rounding? {
-  claim if result is some(rounding) { not is_far_behind(rounding.shore, approach) }
-
-  for shore in terrain.shores() {
-    if shore.gap_to(approach.pose.center) > approach.swinging_room() { continue }
-    outline = shore.outline(survey_spacing)
-
-    // A hand that has only just turned into the gap has yet to bring its line round.
-    for line in [approach.line, approach.course] {
-      pinch = pinch_beside(outline, terrain, Approach { ..approach, line }) else continue
-      if line != approach.line and (not pinch.is_entered or line.dot(approach.line) > 0.98) {
-        continue
-      }
-
-      stage: Stage = if pinch.is_entered { :crossing(approach.hand) } else { :hanging_back }
-      return Rounding { shore, line, flank: pinch.open_flank, stage, pinch: pinch.wall }
-    }
-  }
-
-  none
-}
-
 // The part of the outline that the rake would pass, on its way to where the hand comes out.
 fn Rounding.route(self, outline: [Edge], approach: Approach) -> List<Edge> {
   start = outline.find_min_by(edge => distance(edge.at, approach.pose.center))
@@ -216,35 +166,32 @@ fn Rounding.cost(self, route: [Edge], approach: Approach) -> (Bool, F64) {
   (turns_back, reach + approach.cost_to_swing(@flank, route))
 }
 
-fn Rounding.moved_on(self, approach: Approach) -> Rounding {
+// The rake starts to catch up once the hand has come out on the far side.
+pub fn Rounding.moved_on(self, approach: Approach) -> Rounding {
   is_across = @shore.gap_to(approach.hand) > 0.0 and is_leaving(@shore, approach)
-  wall = @pinch else return if is_across { Rounding { ..self, stage: :catching_up } } else { self }
-
-  // A hand in the gap isn't across until it's past all of the shore. Any sooner, and the rake would
-  // hurry round to meet it there.
-  if @shore.reach(approach.hand, @line) > 0.0 { return self }
-  from_wall = approach.pose.center - wall
-  is_past = from_wall.dot(@line) > 0.0 and from_wall.length() > approach.berth()
-  Rounding { ..self, stage: :catching_up, pinch: if is_past { none } else { wall } }
+  if is_across { Rounding { ..self, stage: :catching_up } } else { self }
 }
 
-// It ends when the hand turns off its line, or has left the island with the rake in tow.
-fn Rounding.is_over(self, approach: Approach) -> Bool {
+pub fn Rounding.is_over(self, approach: Approach) -> Bool {
+  @is_ended_by_hand(approach) or @has_passed_hand(approach)
+}
+
+// The hand has turned off its line, gone back inside the shore, or left it with the rake in tow.
+pub fn Rounding.is_ended_by_hand(self, approach: Approach) -> Bool {
   if approach.has_turned_from(@line) or is_far_behind(@shore, approach) { return true }
   if @stage != :catching_up { return false }
-
-  // A rake that has passed the hand would have to go all the way round again.
-  has_passed = @pinch is none
-    and opposition(@shore, approach) < 0.0
-    and @bypass(approach).bearing(@flank, approach.hand) < 0.0
-    and not @is_round(approach)
   hand_gap = @shore.gap_to(approach.hand)
-  has_passed
-    or hand_gap < -deepest_lean
-    or (approach.has_rejoined() and hand_gap > room_needed(approach.head))
+  hand_gap < -deepest_lean or (approach.has_rejoined() and hand_gap > room_needed(approach.head))
 }
 
-fn is_far_behind(shore: Shore, approach: Approach) -> Bool {
+// A rake that has passed the hand would have to go all the way round again.
+fn Rounding.has_passed_hand(self, approach: Approach) -> Bool {
+  if @stage != :catching_up or not opposition(@shore, approach) < 0.0 { return false }
+  bypass = @bypass(approach)
+  bypass.bearing(@flank, approach.hand) < 0.0 and not bypass.is_clear_on_either_flank()
+}
+
+pub fn is_far_behind(shore: Shore, approach: Approach) -> Bool {
   shore.gap_to(approach.hand) > longest_tail and shore.gap_to(approach.pose.center) > longest_tail
 }
 

@@ -70,11 +70,10 @@ fn Skirting.bypass(self, approach: Approach) -> Bypass {
   }
 }
 
-// The point to draw the head toward for its next step, or none if it should wait for the hand.
-pub fn Skirting.next_aim(self, approach: Approach) -> Point? {
+// Whether the head should take a step now, and not wait for the hand.
+pub fn Skirting.is_due(self, approach: Approach) -> Bool {
   is_left_behind = distance(approach.pose.center, approach.hand) > approach.longest_wait()
-  if not @is_begun or (approach.lead() <= leash and not is_left_behind) { return none }
-  approach.aim_to_turn(approach.turn_to(@heading(approach)))
+  @is_begun and (approach.lead() > leash or is_left_behind)
 }
 
 // Whether this side is clear of the rim, the stones and the other fences.
