@@ -9,7 +9,8 @@ import ./grid { Point, distance }
 import ./guides { Guide, Lane }
 import ./lanes { Outlook, lanes_in_sight }
 import ./rake { Head, Pose, Rake, touches_no_stone }
-import ./sweep { Sweep, sweep_for }
+import ./ranking { sweep_for }
+import ./sweep { Sweep }
 import ./terrain { Terrain }
 import ./towing { leash }
 

@@ -1,12 +1,12 @@
-// The way round whatever the hand is drawn across, whether that's a stone, an island or the end of
-// a fence.
+// A way round whatever is between the rake and the hand, whether that's a stone, an island, a pinch
+// or the end of a fence. `ranking` chooses which one the rake is on.
 import ./approach { Approach }
-import ./detour { Detour, detour_for }
-import ./dodge { Dodge, dodge_for }
+import ./detour { Detour }
+import ./dodge { Dodge }
 import ./grid { Point, direction, distance }
-import ./rounding { Rounding, is_far_behind, rounding_for }
+import ./rounding { Rounding }
 import ./shore { Shore }
-import ./skirting { Skirting, skirting_for }
+import ./skirting { Skirting }
 import ./terrain { Terrain }
 
 pub type Sweep =
@@ -14,67 +14,6 @@ pub type Sweep =
   | round_shore(Rounding)
   | away_from_pinch(Dodge)
   | round_fence(Skirting)
-
-// The sweep, if any, for the hand's next cell. `last` is the one for the cell before.
-pub fn sweep_for(terrain: Terrain, approach: Approach, take last: Sweep?) -> Sweep? {
-  (last_detour, last_skirting): (Detour?, Skirting?) = match last {
-    some(:round_stones(detour)) => (detour, none)
-    some(:round_fence(skirting)) => (none, skirting)
-    else => (none, none)
-  }
-
-  // A rake that has set out on a clear way round a fence keeps to it.
-  by_fence = skirting_for(terrain, approach, last_skirting)
-  is_fence_ahead = by_fence is some(skirting) and not skirting.is_round(approach)
-  if is_fence_ahead and by_fence == last_skirting and by_fence is some(skirting) {
-    if skirting.is_begun and skirting.is_clear { return :round_fence(skirting) }
-  }
-
-  // Otherwise one thing can take over from another only once the rake is round that.
-  next = by_shore(terrain, approach, last)
-  if next is some(sweep) and not sweep.is_round(approach) { return sweep }
-  if detour_for(terrain, approach, last_detour) is some(detour) {
-    if not (is_fence_ahead and detour.is_round(approach)) { return :round_stones(detour) }
-  }
-
-  if by_fence is some(skirting) { return :round_fence(skirting) }
-  if approach.should_wait(terrain, approach.hand) { none } else { next }
-}
-
-// The sweep along a shore, if any, which is a rounding or a dodge.
-fn by_shore(terrain: Terrain, approach: Approach, last: Sweep?) -> Sweep? {
-  // The rake is never kept from its guides by a shore that it and the hand have left far behind.
-  claim if result?.shore() is some(shore) { not is_far_behind(shore, approach) }
-
-  going_on = carried_on(approach, last)
-  found = dodge_for(terrain, approach)
-  if going_on is some(sweep) and not sweep.is_round(approach) {
-    if found is some(dodge) and sweep.rounding() is some(rounding) and dodge.overrules(rounding) {
-      return :away_from_pinch(dodge)
-    }
-
-    return sweep
-  }
-
-  leaving = going_on?.shore()
-  if found is some(dodge) and dodge.rounding.shore != leaving { return :away_from_pinch(dodge) }
-  is_sweeping = last is some(sweep) and sweep.is_begun()
-  next = rounding_for(terrain, approach, leaving, last?.shore(), is_sweeping) else return going_on
-  :round_shore(next)
-}
-
-// This is none unless the last sweep was along a shore, and has begun and isn't over.
-fn carried_on(approach: Approach, last: Sweep?) -> Sweep? {
-  match try last {
-    :round_shore(rounding) if rounding.is_begun() and not rounding.is_over(approach) =>
-      :round_shore(rounding.moved_on(approach))
-    :away_from_pinch(dodge) if dodge.rounding.is_begun() and not dodge.is_over(approach) => {
-      next = dodge.moved_on(approach)
-      if next.is_past(approach) { :round_shore(next.rounding) } else { :away_from_pinch(next) }
-    }
-    else => none
-  }
-}
 
 // The rounding that it follows, if it's along a shore.
 pub fn Sweep.rounding(self) -> Rounding? {
