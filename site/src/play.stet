@@ -227,7 +227,7 @@ pub fn Play.edition(self) -> Edition {
 pub fn Play.is_midway(self) -> Bool {
   match @gesture {
     :idle | :gripping(_, _) => false
-    :raking(stroke) => stroke.has_dug
+    :raking(stroke) => stroke.has_dug()
     :fencing(from, to) => from != to
     :carrying(_, _) | :smoothing(_, _) => true
     :watching(_) => @before is not none

@@ -61,7 +61,7 @@ pub fn Scene.contact(self) -> Point? {
 // They fade with distance from the rake.
 fn glints_in(play: Play) -> List<Glint>? {
   :raking(stroke) = play.gesture else return none
-  rake = try stroke.rake
+  rake = try stroke.rake()
   points = lanes.points_along(play.garden, stroke.terrain, stroke.lane_head, try stroke.lane)
   points.map(at => Glint {
     at,
@@ -79,12 +79,12 @@ fn shore_in(play: Play, kit: Kit) -> List<Glint>? {
 
 fn held_in(play: Play, kit: Kit) -> Held? {
   if play.gesture is :watching(gardener) {
-    return gardener.stroke?.rake.map(rake => Held.rake(rake.head, rake.pose, 0.0))
+    return gardener.stroke?.rake().map(rake => Held.rake(rake.head, rake.pose, 0.0))
   }
 
   hand = try play.hand
   match play.gesture {
-    :raking(stroke) if stroke.rake is some(rake) => :rake(rake.head, rake.pose, 0.0)
+    :raking(stroke) if stroke.rake() is some(rake) => :rake(rake.head, rake.pose, 0.0)
     :carrying(stone, _) if is_on_sand(hand) => {
       fitted = bedding.fitted(stone, stone.center)
       :stone(fitted, play.garden.objection_to_stone(fitted) is not none)

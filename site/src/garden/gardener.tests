@@ -52,7 +52,7 @@ fn watch(edit garden: Garden, passes: List<Pass>) {
   var gardener = Gardener(passes, 0.0)
   while not gardener.is_done() {
     gardener.step(edit garden)
-    rake = gardener.stroke?.rake else continue
+    rake = gardener.stroke?.rake() else continue
     for tooth in 0..rake.head.teeth {
       expect islands.all(island => island.shore.gap_to(rake.head.tooth_at(rake.pose, tooth)) > 2.0)
     }

@@ -19,7 +19,7 @@ fn rake_round(edit garden: Garden, head: Head, path: [Point]) -> List<Seen> {
   for place in path[1..] {
     gone += distance(track.hand, place)
     track.jump_to(edit garden, place)
-    if gone <= 80.0 { track.forget() } else { expect track.stroke.rake is not none }
+    if gone <= 80.0 { track.forget() } else { expect track.stroke.rake() is not none }
   }
 
   expect not track.was_stuck

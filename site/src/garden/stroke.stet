@@ -3,22 +3,17 @@
 // The hand leads a point called the aim, which eases onto the lane of a guide, or back to the hand
 // when there's none. The rake's head trails after the aim, unless it's sweeping round something.
 import ./approach { Approach }
-import ./furrows { mark_spacing }
 import ./garden { Garden }
 import ./grid { Point, distance }
 import ./guides { Guide, Lane }
+import ./hand { Hand }
 import ./lanes { Outlook, lanes_in_sight }
 import ./rake { Head, Pose, Rake, touches_no_stone }
 import ./ranking { sweep_for }
 import ./sweep { Sweep }
 import ./terrain { Terrain }
+import ./towed_rake { TowedRake }
 import ./towing { leash }
-
-// The hand's course is the direction to it from a point that trails this far behind.
-const course_length = 12.0
-
-// The hand's line is found in the same way, over this longer stretch.
-const line_length = 60.0
 
 // For each cell that the hand moves, the aim closes this much of the gap to where it belongs.
 const easing = 0.07
@@ -42,9 +37,7 @@ pub type Stroke {
   pub readonly terrain: Terrain,
   // A wider head waits here until there's room for it.
   awaited: Refit? = none,
-  hand: Point,
-  trail: Point,
-  long_trail: Point,
+  hand: Hand,
   aim: Point,
   takes_detours: Bool,
   sweep: Sweep? = none,
@@ -54,17 +47,13 @@ pub type Stroke {
   // The lane that was followed for the last step.
   held: Lane? = none,
   // This is none until the hand has shown which way it's going.
-  pub readonly rake: Rake? = none,
-  pub readonly has_dug: Bool = false,
+  towed: TowedRake? = none,
   pub readonly is_stuck: Bool = false,
-  // A rake can be pushed as well as pulled.
-  is_pushed: Bool = false,
-  last_marked: Pose? = none,
 }
   // The rake never has a lane that the hand has clearly pulled away from.
-  claim if @lane is some(lane) { lane.distance_to(@hand) <= 24.0 }
+  claim if @lane is some(lane) { lane.distance_to(@hand.at) <= 24.0 }
   // The rake that's shown and rakes is the one that's steered clear of shores.
-  claim if @rake is some(rake) { rake.head == @head }
+  claim if @towed is some(towed) { towed.rake.head == @head }
 
 pub fn Stroke.new(
   number: Int,
@@ -73,18 +62,12 @@ pub fn Stroke.new(
   hand: Point,
   takes_detours: Bool = true,
 ) -> Stroke {
-  Stroke {
-    number,
-    head,
-    lane_head: head,
-    terrain,
-    hand,
-    trail: hand,
-    long_trail: hand,
-    aim: hand,
-    takes_detours,
-  }
+  Stroke { number, head, lane_head: head, terrain, hand: Hand(hand), aim: hand, takes_detours }
 }
+
+pub fn Stroke.rake(self) -> Rake? { @towed?.rake }
+
+pub fn Stroke.has_dug(self) -> Bool { @towed is some(towed) and towed.has_dug() }
 
 pub fn Stroke.guide(self) -> Guide? { @lane?.guide }
 
@@ -103,7 +86,7 @@ pub fn Stroke.choose_head(edit self, edit garden: Garden, head: Head) {
   }
 
   // The head keeps its middle and its direction.
-  claim identical(@rake?.pose, old @rake?.pose)
+  claim identical(@rake()?.pose, old @rake()?.pose)
 
   if head == @chosen_head() { return }
   @awaited = if head == @head { none } else { Refit { head, terrain: Terrain.of(garden, head) } }
@@ -111,31 +94,23 @@ pub fn Stroke.choose_head(edit self, edit garden: Garden, head: Head) {
   @refit(edit garden)
 
   // The guide goes on showing while the hand rests.
-  if @rake is not none and @held is not none { @find_lane(garden, @course()) }
+  if @towed is not none and @held is not none { @find_lane(garden, @hand.course()) }
 }
 
 // Moves the hand in a straight line, a cell at a time, so that a quick stroke comes out the same as
 // a slow one.
 pub fn Stroke.pull(edit self, edit garden: Garden, to: Point, is_guided: Bool = true) {
-  claim not distance(@hand, to) >= 1.0
+  claim not distance(@hand.at, to) >= 1.0
 
-  while distance(@hand, to) >= 1.0 {
-    step = (to - @hand).normalize_or_zero()
+  while distance(@hand.at, to) >= 1.0 {
     @lane = none
-    @hand += step
-    if distance(@long_trail, @hand) > line_length { @long_trail = @hand - @line() * line_length }
-    course = @course()
-    if distance(@trail, @hand) > course_length {
-      @trail = @hand - course * course_length
-      if @rake is none { @come_down(garden, course, is_guided) }
-    }
-
+    stride = @hand.stride_toward(to)
+    if stride.is_under_way and @towed is none { @come_down(garden, stride.course, is_guided) }
     @refit(edit garden)
-    if @rake is some(rake) {
-      @look_ahead(rake.pose)
-      @steer(garden, step, course, is_guided)
-      @tow(edit garden, @pace(rake.pose))
-    }
+    pose = @towed?.going() else continue
+    @look_ahead(pose)
+    @steer(garden, stride.step, stride.course, is_guided)
+    @tow(edit garden, @pace(pose))
   }
 }
 
@@ -144,17 +119,17 @@ pub fn Stroke.finish(take self, edit garden: Garden) -> ignorable Bool {
   // The hand has stopped short of the stone, so the rake has no more reason to hang back.
   if @sweep.take() is some(sweep) and not sweep.is_begun() { @tow(edit garden, last_hurry) }
 
-  if @has_dug and @rake is some(rake) { garden.lift_teeth(rake, @is_pushed) }
-  @has_dug
+  if @towed is some(towed) { towed.lift(edit garden) }
+  @has_dug()
 }
 
 // The rake comes down where the hand set out from, and is already in line if there's a guide there.
 fn Stroke.come_down(edit self, garden: Garden, course: Point, is_guided: Bool) {
   // Coming down again would be a way to jump a stone.
-  proved require @rake is none
+  proved require @towed is none
 
   @is_stuck = true
-  start = towing.place_to_come_down(@terrain, @head, @trail) else return
+  start = towing.place_to_come_down(@terrain, @head, @hand.trail) else return
   @terrain = @terrain.entered_at(start)
   outlook = Outlook { head: @head, aim: start, course, held: none }
   first_lane = if is_guided { lane_for(garden, @terrain, outlook, start) } else { none }
@@ -164,17 +139,17 @@ fn Stroke.come_down(edit self, garden: Garden, course: Point, is_guided: Bool) {
     none => Pose { center: start, facing: @first_facing(start, course) }
   }
 
-  @aim = if first_lane is none { @hand } else { pose.center }
-  @rake = Rake.lower(@head, pose, garden.tray)
-  @is_stuck = @rake is none
+  @aim = if first_lane is none { @hand.at } else { pose.center }
+  @towed = Rake.lower(@head, pose, garden.tray).map(TowedRake.new)
+  @is_stuck = @towed is none
 }
 
 // Puts on the head that's awaited, if there's room for it.
 fn Stroke.refit(edit self, edit garden: Garden) {
-  claim @chosen_head() == old @chosen_head() and identical(@rake?.pose, old @rake?.pose)
+  claim @chosen_head() == old @chosen_head() and identical(@rake()?.pose, old @rake()?.pose)
 
   // No new tooth comes down on a stone, or inside a shore that's a wall to the new head.
-  claim if @head != old @head and @rake is some(rake) {
+  claim if @head != old @head and @rake() is some(rake) {
     touches_no_stone(rake.head, rake.pose, rake.pose, old garden.tray.stones)
       and towing.keeps_offshore(@terrain, rake.head, rake.pose.center)
   }
@@ -184,21 +159,16 @@ fn Stroke.refit(edit self, edit garden: Garden) {
 
   next = @awaited else return
   var terrain = next.terrain
-  if @rake is some(rake) {
-    place = rake.pose.center
+  if edit @towed is some(towed) {
+    (pose, place) = (towed.going(), towed.rake.pose.center)
     terrain = terrain.taken_over_at(place, towing.room_needed(next.head), @terrain)
     if not towing.has_room(terrain, next.head, place) { return }
-    refitted = Rake.lower(next.head, rake.pose, garden.tray) else return
-    if @sweep is some(sweep) and not @can_carry_on(sweep, rake.pose, next.head, terrain) {
+    if not towed.change_head(edit garden, next.head) { return }
+    if @sweep is some(sweep) and not @can_carry_on(sweep, pose, next.head, terrain) {
       @sweep = none
     }
 
-    if @has_dug {
-      garden.lift_teeth(rake, @is_pushed, staying: next.head.teeth)
-    }
-
     if edit @held is some(held) { held.guide = terrain.heir_to(held.guide, @terrain, place) }
-    @rake = refitted
     @is_stuck = false
   } else {
     @sweep = none
@@ -225,17 +195,14 @@ fn Stroke.first_facing(edit self, start: Point, course: Point) -> Point {
     else towing.turned_aside(@terrain, @head, start, course)
 }
 
-fn Stroke.course(self) -> Point { (@hand - @trail).normalize_or_zero() }
-
-fn Stroke.line(self) -> Point { (@hand - @long_trail).normalize_or_zero() }
-
+// Here and below, a pose faces the way that the rake is going.
 fn Stroke.approach(self, pose: Pose) -> Approach {
   Approach {
     head: @head,
-    pose: @turned_if_pushed(pose),
-    hand: @hand,
-    course: @course(),
-    line: @line(),
+    pose,
+    hand: @hand.at,
+    course: @hand.course(),
+    line: @hand.line(),
     held: @held?.guide,
   }
 }
@@ -261,10 +228,10 @@ fn lane_for(garden: Garden, terrain: Terrain, outlook: Outlook, hand: Point) -> 
 fn Stroke.find_lane(edit self, garden: Garden, course: Point) {
   outlook = Outlook { head: @chosen_head(), aim: @aim, course, held: @held }
   @lane_head = outlook.head
-  @lane = lane_for(garden, @terrain, outlook, @hand)
+  @lane = lane_for(garden, @terrain, outlook, @hand.at)
   if @lane is none and @awaited is not none {
     @lane_head = @head
-    @lane = lane_for(garden, @terrain, Outlook { ..outlook, head: @head }, @hand)
+    @lane = lane_for(garden, @terrain, Outlook { ..outlook, head: @head }, @hand.at)
   }
 }
 
@@ -275,7 +242,7 @@ fn Stroke.steer(edit self, garden: Garden, step: Point, course: Point, is_guided
     seen = Outlook { head: @lane_head, aim: old @aim, course, held: old @held }
     (@lane_head == old @head or @lane_head == old @awaited?.head)
       and if lanes_in_sight(garden, old @terrain, seen) returns offered {
-        identical(@lane, guides.choose(offered, old @aim, @hand, old @held))
+        identical(@lane, guides.choose(offered, old @aim, @hand.at, old @held))
       }
   }
 
@@ -284,19 +251,22 @@ fn Stroke.steer(edit self, garden: Garden, step: Point, course: Point, is_guided
   if @lane is some(lane) {
     // Along the lane, the aim keeps up with the hand. Across it, only the lane counts.
     along = lane.line.along(course)
-    @aim += along * (@hand - @aim).dot(along).clamp(-2.0, 2.0)
+    @aim += along * (@hand.at - @aim).dot(along).clamp(-2.0, 2.0)
     @aim = @aim.mix(lane.line.foot_of(@aim), easing)
   } else {
-    @aim = (@aim + step).mix(@hand, easing)
+    @aim = (@aim + step).mix(@hand.at, easing)
   }
 }
 
 fn Stroke.tow(edit self, edit garden: Garden, most_steps: Int) {
   @is_stuck = false
   for _ in 0..most_steps {
-    rake = @rake else return
-    aim = @next_aim(rake.pose) else return
-    @is_stuck = not @take_step(edit garden, rake, aim)
+    aim = @next_aim(@towed?.going() else return) else return
+
+    // Only the hand turns the rake back. A sweep that has to double back pivots it.
+    pivots = @is_going_round()
+    edit towed = @towed else return
+    @is_stuck = not towed.step_toward(edit garden, @terrain, aim, pivots, @number)
     if @is_stuck { return }
     @note_coming_out()
   }
@@ -304,7 +274,7 @@ fn Stroke.tow(edit self, edit garden: Garden, most_steps: Int) {
 
 // A rake has come out of an island once it has room to turn outside the shore.
 fn Stroke.note_coming_out(edit self) {
-  (some(island), some(rake)) = (@terrain.harbor, @rake) else return
+  (some(island), some(rake)) = (@terrain.harbor, @rake()) else return
   if island.shore.gap_to(rake.pose.center) <= towing.room_needed(@head) { return }
   @terrain.close_harbor()
 
@@ -317,7 +287,7 @@ fn Stroke.next_aim(self, pose: Pose) -> Point? {
   if @sweep is some(sweep) { return sweep.next_aim(@approach_on(sweep, pose)) }
   if distance(pose.center, @aim) <= leash { return none }
   aim = match @lane?.shape {
-    some(:coast(shore, _)) => lanes.aim_along(shore, @turned_if_pushed(pose), @aim)
+    some(:coast(shore, _)) => lanes.aim_along(shore, pose, @aim)
     else => @aim
   }
 
@@ -332,39 +302,3 @@ fn Stroke.approach_on(self, sweep: Sweep, pose: Pose) -> Approach {
   wider = Approach { ..approach, head }
   if sweep.belongs_in(terrain) and sweep.has_room(terrain, wider) { wider } else { approach }
 }
-
-// Returns false if something is in the way.
-fn Stroke.take_step(edit self, edit garden: Garden, take rake: Rake, aim: Point) -> Bool {
-  proved require identical(@rake, some(rake))
-  claim if not result { identical(@rake, old @rake) }
-  claim if result and old @rake is some(before) {
-    @rake is some(after)
-      and touches_no_stone(after.head, before.pose, after.pose, old garden.tray.stones)
-  }
-
-  // Only the hand turns the rake back. A sweep that has to double back pivots it, handle first.
-  from = rake.pose
-  is_behind = @turned_if_pushed(from).facing.dot((aim - from.center).normalize_or_zero()) < -0.6
-  if is_behind and not @is_going_round() { @is_pushed = not @is_pushed }
-
-  onward = towing.next_pose(@terrain, @head, @turned_if_pushed(from), aim) else return false
-  if not garden.drag_teeth(edit rake, @turned_if_pushed(onward)) { return false }
-  @rake = rake
-  @has_dug = true
-  @mark_furrows(edit garden, @turned_if_pushed(from), onward)
-  true
-}
-
-fn Stroke.mark_furrows(edit self, edit garden: Garden, from: Pose, to: Pose) {
-  if @last_marked is some(last) {
-    // In a turn, the outermost tooth goes further than the middle of the head.
-    swing = distance(last.facing, to.facing) * @head.half_span()
-    if distance(last.center, to.center) + swing < mark_spacing { return }
-  }
-
-  garden.record_furrows(@number, @head, @last_marked else from, to)
-  @last_marked = to
-}
-
-// Converts between a pose that faces along the handle and one that faces the way that it's going.
-fn Stroke.turned_if_pushed(self, pose: Pose) -> Pose { pose.turned_if(@is_pushed) }

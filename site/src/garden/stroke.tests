@@ -138,9 +138,9 @@ test "in a bay, a rake sticks in a gap that's too narrow, and can be pushed back
     garden_with([boulder, Stone { ..boulder, center: point(400.0, 340.0) }] + arms_of_a_bay())
   var stroke = Stroke(0, :wide, Terrain.of(garden, :wide), point(250.0, 295.0))
   stroke.pull(edit garden, point(550.0, 295.0))
-  expect stroke.is_stuck and (stroke.rake?.pose.center.x else 999.0) < 400.0
+  expect stroke.is_stuck and (stroke.rake()?.pose.center.x else 999.0) < 400.0
   stroke.pull(edit garden, point(200.0, 295.0))
-  expect not stroke.is_stuck and (stroke.rake?.pose.center.x else 999.0) < 225.0
+  expect not stroke.is_stuck and (stroke.rake()?.pose.center.x else 999.0) < 225.0
 }
 
 test "however the hand moves, no tooth is near a stone and no grain is lost" (
@@ -153,9 +153,9 @@ test "however the hand moves, no tooth is near a stone and no grain is lost" (
     Stroke(0, head, Terrain.of(garden, head), point(270.0 + F64(start.0), 130.0 + F64(start.1)))
   for (x, y) in path {
     to = point(270.0 + F64(x), 130.0 + F64(y))
-    while distance(stroke.hand, to) >= 2.0 {
-      stroke.pull(edit garden, stroke.hand + (to - stroke.hand).normalize_or_zero() * 1.5)
-      rake = stroke.rake else continue
+    while distance(stroke.hand.at, to) >= 2.0 {
+      stroke.pull(edit garden, stroke.hand.at + (to - stroke.hand.at).normalize_or_zero() * 1.5)
+      rake = stroke.rake() else continue
       for tooth in 0..head.teeth {
         expect garden.tray.stones.all(stone => stone.gap_to(head.tooth_at(rake.pose, tooth)) > 2.0)
       }

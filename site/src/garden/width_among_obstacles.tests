@@ -22,11 +22,11 @@ fn upright_twins(seed: u16) -> List<Stone> {
   stones_at([(400.0, 215.0, small), (400.0, 297.0, small)], seed)
 }
 
-fn rake_of(track: Track) -> Rake { track.stroke.rake else panic("the rake never came down") }
+fn rake_of(track: Track) -> Rake { track.stroke.rake() else panic("the rake never came down") }
 
 // Presses a width's key. The rake stays just where it is, and a narrower one never waits.
 fn choose(edit track: Track, edit garden: Garden, head: Head) {
-  before = track.stroke.rake
+  before = track.stroke.rake()
   track.stroke.choose_head(edit garden, head)
   if before is some(rake) {
     expect rake_of(track).pose == rake.pose
@@ -40,7 +40,7 @@ fn go_on(edit track: Track, edit garden: Garden, to: Point, is_guided: Bool = tr
   while distance(track.hand, to) > 0.01 {
     step = (to - track.hand).normalize_or_zero() * min(distance(track.hand, to), 2.0)
     track.go_on(edit garden, track.hand + step, is_guided)
-    rake = track.stroke.rake else continue
+    rake = track.stroke.rake() else continue
     for tooth in 0..rake.head.teeth {
       at = rake.head.tooth_at(rake.pose, tooth)
       expect garden.tray.stones.all(stone => stone.gap_to(at) > 2.0)
@@ -294,7 +294,7 @@ test "however the hand and the width change, no tooth touches anything and no gr
     choose(edit track, edit garden, head)
 
     // The rake has the islands of the teeth that it has, and is inside at most one.
-    rake = track.stroke.rake else continue
+    rake = track.stroke.rake() else continue
     terrain = track.stroke.terrain
     islands = islands_among(stones, rake.head)
     expect islands.size == terrain.islands.size + Int(terrain.harbor is not none)

@@ -13,7 +13,7 @@ pub data Seen { pose: Pose, guide: Guide? }
 
 // This is none until the rake has come down.
 pub fn Seen.of(stroke: Stroke) -> Seen? {
-  stroke.rake.map(rake => Seen { pose: rake.pose, guide: stroke.guide() })
+  stroke.rake().map(rake => Seen { pose: rake.pose, guide: stroke.guide() })
 }
 
 // A stroke whose hand is still down, and what was seen after each move of the hand.
