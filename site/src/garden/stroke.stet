@@ -3,6 +3,7 @@
 // The hand leads a point called the aim, which eases onto the lane of a guide, or back to the hand
 // when there's none. The rake's head trails after the aim, unless it's sweeping round something.
 import ./approach { Approach }
+import ./fitting { Fitting }
 import ./garden { Garden }
 import ./grid { Point, distance }
 import ./guides { Guide, Lane }
@@ -28,15 +29,9 @@ const detour_hurry = 3
 // When the hand lifts, it takes enough to make up for having hung back.
 const last_hurry = 60
 
-// A head that's to take the place of the one in the sand, and the terrain for its width.
-data Refit { head: Head, terrain: Terrain }
-
 pub type Stroke {
   number: Int,
-  head: Head,
-  pub readonly terrain: Terrain,
-  // A wider head waits here until there's room for it.
-  awaited: Refit? = none,
+  fitting: Fitting,
   hand: Hand,
   aim: Point,
   takes_detours: Bool,
@@ -53,7 +48,7 @@ pub type Stroke {
   // The rake never has a lane that the hand has clearly pulled away from.
   claim if @lane is some(lane) { lane.distance_to(@hand.at) <= 24.0 }
   // The rake that's shown and rakes is the one that's steered clear of shores.
-  claim if @towed is some(towed) { towed.rake.head == @head }
+  claim if @towed is some(towed) { towed.rake.head == @fitting.head }
 
 pub fn Stroke.new(
   number: Int,
@@ -62,10 +57,19 @@ pub fn Stroke.new(
   hand: Point,
   takes_detours: Bool = true,
 ) -> Stroke {
-  Stroke { number, head, lane_head: head, terrain, hand: Hand(hand), aim: hand, takes_detours }
+  Stroke {
+    number,
+    fitting: Fitting(head, terrain),
+    lane_head: head,
+    hand: Hand(hand),
+    aim: hand,
+    takes_detours,
+  }
 }
 
 pub fn Stroke.rake(self) -> Rake? { @towed?.rake }
+
+pub fn Stroke.terrain(self) -> read Terrain { @fitting.terrain }
 
 pub fn Stroke.has_dug(self) -> Bool { @towed is some(towed) and towed.has_dug() }
 
@@ -73,23 +77,20 @@ pub fn Stroke.guide(self) -> Guide? { @lane?.guide }
 
 pub fn Stroke.is_going_round(self) -> Bool { @sweep is some(sweep) and sweep.is_begun() }
 
-// The head that the rake has, or will have as soon as there's room.
-fn Stroke.chosen_head(self) -> Head { @awaited?.head else @head }
-
 // Goes on with another head, from where the rake is.
 pub fn Stroke.choose_head(edit self, edit garden: Garden, head: Head) {
-  claim @chosen_head() == head and @number == old @number
+  claim @fitting.chosen_head() == head and @number == old @number
 
   // The width that it already has changes nothing.
-  claim if head == old @chosen_head() {
+  claim if head == old @fitting.chosen_head() {
     identical(self, old self) and identical(garden, old garden)
   }
 
   // The head keeps its middle and its direction.
   claim identical(@rake()?.pose, old @rake()?.pose)
 
-  if head == @chosen_head() { return }
-  @awaited = if head == @head { none } else { Refit { head, terrain: Terrain.of(garden, head) } }
+  if head == @fitting.chosen_head() { return }
+  @fitting.choose(garden, head)
   @lane = none
   @refit(edit garden)
 
@@ -129,10 +130,10 @@ fn Stroke.come_down(edit self, garden: Garden, course: Point, is_guided: Bool) {
   proved require @towed is none
 
   @is_stuck = true
-  start = towing.place_to_come_down(@terrain, @head, @hand.trail) else return
-  @terrain = @terrain.entered_at(start)
-  outlook = Outlook { head: @head, aim: start, course, held: none }
-  first_lane = if is_guided { lane_for(garden, @terrain, outlook, start) } else { none }
+  start = towing.place_to_come_down(@fitting.terrain, @fitting.head, @hand.trail) else return
+  @fitting.enter_at(start)
+  outlook = Outlook { head: @fitting.head, aim: start, course, held: none }
+  first_lane = if is_guided { lane_for(garden, @fitting.terrain, outlook, start) } else { none }
   @held = first_lane
   pose = match first_lane {
     some(lane) => Pose { center: lane.line.foot_of(start), facing: lane.line.along(course) }
@@ -140,51 +141,45 @@ fn Stroke.come_down(edit self, garden: Garden, course: Point, is_guided: Bool) {
   }
 
   @aim = if first_lane is none { @hand.at } else { pose.center }
-  @towed = Rake.lower(@head, pose, garden.tray).map(TowedRake.new)
+  @towed = Rake.lower(@fitting.head, pose, garden.tray).map(TowedRake.new)
   @is_stuck = @towed is none
 }
 
 // Puts on the head that's awaited, if there's room for it.
 fn Stroke.refit(edit self, edit garden: Garden) {
-  claim @chosen_head() == old @chosen_head() and identical(@rake()?.pose, old @rake()?.pose)
+  claim @fitting.chosen_head() == old @fitting.chosen_head()
+    and identical(@rake()?.pose, old @rake()?.pose)
 
   // No new tooth comes down on a stone, or inside a shore that's a wall to the new head.
-  claim if @head != old @head and @rake() is some(rake) {
+  claim if @fitting.head != old @fitting.head and @rake() is some(rake) {
     touches_no_stone(rake.head, rake.pose, rake.pose, old garden.tray.stones)
-      and towing.keeps_offshore(@terrain, rake.head, rake.pose.center)
+      and towing.keeps_offshore(@fitting.terrain, rake.head, rake.pose.center)
   }
 
   // For as long as it waits, nothing changes.
-  claim if @awaited is not none { identical(self, old self) and identical(garden, old garden) }
+  claim if @fitting.awaited is not none {
+    identical(self, old self) and identical(garden, old garden)
+  }
 
-  next = @awaited else return
-  var terrain = next.terrain
-  if edit @towed is some(towed) {
-    (pose, place) = (towed.going(), towed.rake.pose.center)
-    terrain = terrain.taken_over_at(place, towing.room_needed(next.head), @terrain)
-    if not towing.has_room(terrain, next.head, place) { return }
-    if not towed.change_head(edit garden, next.head) { return }
-    if @sweep is some(sweep) and not @can_carry_on(sweep, pose, next.head, terrain) {
-      @sweep = none
-    }
+  awaited = @fitting.awaited else return
+  edit towed = @towed else {
+    @sweep = none
+    return @fitting.put_on(awaited)
+  }
 
-    if edit @held is some(held) { held.guide = terrain.heir_to(held.guide, @terrain, place) }
-    @is_stuck = false
-  } else {
+  pose = towed.going()
+  next = @fitting.ready_at(pose.center) else return
+  if not towed.change_head(edit garden, next.head) { return }
+  if @sweep is some(sweep) and not sweep.outlasts(@approach(pose), next.head, next.terrain) {
     @sweep = none
   }
 
-  @head = next.head
-  @terrain = terrain
-  @awaited = none
-}
+  if edit @held is some(held) {
+    held.guide = next.terrain.heir_to(held.guide, @fitting.terrain, pose.center)
+  }
 
-// A narrower rake may no longer have an island to go round. But if it has already swung out, it
-// goes on round, since it would otherwise dart in at the hand and end up handle last.
-fn Stroke.can_carry_on(self, sweep: Sweep, pose: Pose, head: Head, terrain: Terrain) -> Bool {
-  approach = @approach(pose)
-  has_swung_out = approach.pose.facing.dot(approach.toward_hand()) < 0.8
-  sweep.belongs_in(terrain) or (head.teeth < @head.teeth and has_swung_out)
+  @fitting.put_on(next)
+  @is_stuck = false
 }
 
 // Close in front of a stone, the rake comes down already turned to go round it.
@@ -192,13 +187,13 @@ fn Stroke.first_facing(edit self, start: Point, course: Point) -> Point {
   pose = Pose { center: start, facing: course }
   @look_ahead(pose)
   @sweep.map(sweep => sweep.heading(@approach(pose)))
-    else towing.turned_aside(@terrain, @head, start, course)
+    else towing.turned_aside(@fitting.terrain, @fitting.head, start, course)
 }
 
 // Here and below, a pose faces the way that the rake is going.
 fn Stroke.approach(self, pose: Pose) -> Approach {
   Approach {
-    head: @head,
+    head: @fitting.head,
     pose,
     hand: @hand.at,
     course: @hand.course(),
@@ -208,7 +203,9 @@ fn Stroke.approach(self, pose: Pose) -> Approach {
 }
 
 fn Stroke.look_ahead(edit self, pose: Pose) {
-  if @takes_detours { @sweep = sweep_for(@terrain, @approach(pose), @sweep.take()) }
+  if @takes_detours {
+    @sweep = sweep_for(@fitting.terrain, @approach(pose), @sweep.take())
+  }
 }
 
 fn Stroke.pace(self, pose: Pose) -> Int {
@@ -226,12 +223,12 @@ fn lane_for(garden: Garden, terrain: Terrain, outlook: Outlook, hand: Point) -> 
 // A rake that's waiting to widen takes a lane of the wider one's, which leads it out to where
 // there's room. If there's none, it keeps to its own.
 fn Stroke.find_lane(edit self, garden: Garden, course: Point) {
-  outlook = Outlook { head: @chosen_head(), aim: @aim, course, held: @held }
+  outlook = Outlook { head: @fitting.chosen_head(), aim: @aim, course, held: @held }
   @lane_head = outlook.head
-  @lane = lane_for(garden, @terrain, outlook, @hand.at)
-  if @lane is none and @awaited is not none {
-    @lane_head = @head
-    @lane = lane_for(garden, @terrain, Outlook { ..outlook, head: @head }, @hand.at)
+  @lane = lane_for(garden, @fitting.terrain, outlook, @hand.at)
+  if @lane is none and @fitting.awaited is not none {
+    @lane_head = @fitting.head
+    @lane = lane_for(garden, @fitting.terrain, Outlook { ..outlook, head: @fitting.head }, @hand.at)
   }
 }
 
@@ -240,8 +237,8 @@ fn Stroke.steer(edit self, garden: Garden, step: Point, course: Point, is_guided
   // really are. They're for the head that's in the sand, or for one that's awaited.
   claim if is_guided and not old @is_going_round() {
     seen = Outlook { head: @lane_head, aim: old @aim, course, held: old @held }
-    (@lane_head == old @head or @lane_head == old @awaited?.head)
-      and if lanes_in_sight(garden, old @terrain, seen) returns offered {
+    (@lane_head == old @fitting.head or @lane_head == old @fitting.awaited?.head)
+      and if lanes_in_sight(garden, old @fitting.terrain, seen) returns offered {
         identical(@lane, guides.choose(offered, old @aim, @hand.at, old @held))
       }
   }
@@ -266,39 +263,26 @@ fn Stroke.tow(edit self, edit garden: Garden, most_steps: Int) {
     // Only the hand turns the rake back. A sweep that has to double back pivots it.
     pivots = @is_going_round()
     edit towed = @towed else return
-    @is_stuck = not towed.step_toward(edit garden, @terrain, aim, pivots, @number)
+    @is_stuck = not towed.step_toward(edit garden, @fitting.terrain, aim, pivots, @number)
     if @is_stuck { return }
-    @note_coming_out()
+
+    // Once the rake is out of an island, a way round its stones might lead back inside.
+    if @fitting.come_out_at(towed.rake.pose.center) { @sweep = none }
   }
-}
-
-// A rake has come out of an island once it has room to turn outside the shore.
-fn Stroke.note_coming_out(edit self) {
-  (some(island), some(rake)) = (@terrain.harbor, @rake()) else return
-  if island.shore.gap_to(rake.pose.center) <= towing.room_needed(@head) { return }
-  @terrain.close_harbor()
-
-  // A way round its stones might lead back inside.
-  @sweep = none
 }
 
 // The point to draw the head toward for its next step, or none if it should wait for the hand.
 fn Stroke.next_aim(self, pose: Pose) -> Point? {
-  if @sweep is some(sweep) { return sweep.next_aim(@approach_on(sweep, pose)) }
+  if @sweep is some(sweep) {
+    return sweep.next_aim(@fitting.approach_on(sweep, @approach(pose)))
+  }
+
   if distance(pose.center, @aim) <= leash { return none }
   aim = match @lane?.shape {
     some(:coast(shore, _)) => lanes.aim_along(shore, pose, @aim)
     else => @aim
   }
 
-  if @takes_detours and @approach(pose).should_wait(@terrain, aim) { return none }
+  if @takes_detours and @approach(pose).should_wait(@fitting.terrain, aim) { return none }
   aim
-}
-
-// A rake that's waiting to widen gives the wider one's berth, if that could go the same way.
-fn Stroke.approach_on(self, sweep: Sweep, pose: Pose) -> Approach {
-  approach = @approach(pose)
-  Refit { head, terrain } = @awaited else return approach
-  wider = Approach { ..approach, head }
-  if sweep.belongs_in(terrain) and sweep.has_room(terrain, wider) { wider } else { approach }
 }

@@ -4,6 +4,7 @@ import ./approach { Approach }
 import ./detour { Detour }
 import ./dodge { Dodge }
 import ./grid { Point, direction, distance }
+import ./rake { Head }
 import ./rounding { Rounding }
 import ./shore { Shore }
 import ./skirting { Skirting }
@@ -54,6 +55,14 @@ pub fn Sweep.belongs_in(self, terrain: Terrain) -> Bool {
     :away_from_pinch(dodge) => terrain.shores().has(dodge.rounding.shore)
     :round_fence(_) => true
   }
+}
+
+// Whether it goes on when the rake changes to this head and its terrain. A narrower rake may no
+// longer have an island to go round. But if it has already swung out, it goes on round, since it
+// would otherwise dart in at the hand and end up handle last.
+pub fn Sweep.outlasts(self, approach: Approach, head: Head, terrain: Terrain) -> Bool {
+  has_swung_out = approach.pose.facing.dot(approach.toward_hand()) < 0.8
+  @belongs_in(terrain) or (head.teeth < approach.head.teeth and has_swung_out)
 }
 
 // Whether there's room for the head on the flank that it takes.

@@ -45,7 +45,7 @@ fn go_on(edit track: Track, edit garden: Garden, to: Point, is_guided: Bool = tr
       at = rake.head.tooth_at(rake.pose, tooth)
       expect garden.tray.stones.all(stone => stone.gap_to(at) > 2.0)
       expect garden.fences.all(fence => fence.distance_to(at) > 2.0)
-      expect track.stroke.terrain.islands.all(island => island.shore.gap_to(at) > 2.0)
+      expect track.stroke.terrain().islands.all(island => island.shore.gap_to(at) > 2.0)
     }
   }
 }
@@ -226,7 +226,7 @@ test "wherever the width changes on the way round a stone or an island, the rake
   choose(edit track, edit garden, second)
   while track.hand.x < 730.0 {
     // One that has widened inside a shore is in a bay, where a narrow gap may stop it.
-    if track.stroke.terrain.harbor is not none and second.teeth > first.teeth { return }
+    if track.stroke.terrain().harbor is not none and second.teeth > first.teeth { return }
     go_on(edit track, edit garden, track.hand + east * 2.0, is_guided)
   }
 
@@ -295,7 +295,7 @@ test "however the hand and the width change, no tooth touches anything and no gr
 
     // The rake has the islands of the teeth that it has, and is inside at most one.
     rake = track.stroke.rake() else continue
-    terrain = track.stroke.terrain
+    terrain = track.stroke.terrain()
     islands = islands_among(stones, rake.head)
     expect islands.size == terrain.islands.size + Int(terrain.harbor is not none)
     expect islands.all(island => terrain.islands.has(island) or terrain.harbor == island)
