@@ -62,7 +62,7 @@ pub fn Scene.contact(self) -> Point? {
 fn glints_in(play: Play) -> List<Glint>? {
   :raking(stroke) = play.gesture else return none
   rake = try stroke.rake()
-  points = lanes.points_along(play.garden, stroke.terrain(), stroke.lane_head, try stroke.lane)
+  points = lanes.points_along(play.garden, stroke.terrain(), try stroke.lane())
   points.map(at => Glint {
     at,
     brightness: (1.5 - distance(at, rake.pose.center) / 90.0).clamp(0.0, 1.0),

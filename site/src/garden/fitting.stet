@@ -8,7 +8,7 @@ import ./grid { Point }
 import ./rake { Head }
 import ./sweep { Sweep }
 import ./terrain { Terrain }
-import ./towing { has_room, room_needed }
+import ./towing { has_room, keeps_offshore, room_needed }
 
 // A head that's to take the place of the one in the sand, and the terrain for its width.
 pub data Refit { head: Head, terrain: Terrain }
@@ -31,6 +31,10 @@ pub fn Fitting.choose(edit self, garden: Garden, head: Head) {
 
 // The refit that's awaited, if its head has room to take over at `place`.
 pub fn Fitting.ready_at(self, place: Point) -> Refit? {
+  claim if result is some(refit) {
+    refit.head == @chosen_head() and keeps_offshore(refit.terrain, refit.head, place)
+  }
+
   Refit { head, terrain } = try @awaited
   taken_over = terrain.taken_over_at(place, room_needed(head), @terrain)
   if has_room(taken_over, head, place) { Refit { head, terrain: taken_over } } else { none }

@@ -1,6 +1,7 @@
 // Decides which stone, island, furrow or side of the rim the rake lines itself up with.
 import ./edge { Edge }
 import ./grid { Point }
+import ./rake { Head }
 import ./shore { Shore }
 import ./stone { Stone }
 
@@ -21,9 +22,9 @@ pub type Guide = stone(Int) | island(Int) | furrow(stroke: Int) | rim
 // it's known only for a short stretch, since the furrow may bend or end.
 pub type Shape = ring(Stone, gap: F64) | coast(Shore, gap: F64) | straight | stretch
 
-// Where the middle of the rake would run, to make even ripples beside a guide. `line` touches it
+// Where the middle of `head` would run, to make even ripples beside a guide. `line` touches it
 // beside the rake. A point that's up to `leeway` on its inner side counts as being on it.
-pub data Lane { guide: Guide, shape: Shape, line: Edge, leeway: F64 = 0.0 }
+pub data Lane { guide: Guide, head: Head, shape: Shape, line: Edge, leeway: F64 = 0.0 }
 
 // This is to the lane itself, and not to `line`, which soon parts from one that curves.
 pub fn Lane.distance_to(self, place: Point) -> F64 {

@@ -7,7 +7,7 @@ const hand = point(100.0, 0.0)
 fn lane(guide: Guide, distance: F64, stray: F64) -> Lane {
   slant = (stray - distance) / 100.0
   outward = point(slant, (1.0 - slant * slant).sqrt())
-  Lane { guide, shape: :straight, line: Edge { at: outward * -distance, outward } }
+  Lane { guide, head: :medium, shape: :straight, line: Edge { at: outward * -distance, outward } }
 }
 
 // The lane that's held is the first that its guide offers.
@@ -48,13 +48,13 @@ test "pulling away from the nearest guide doesn't hand the rake to a further one
 const level_line = Edge { at: point(100.0, 50.0), outward: point(0.0, 1.0) }
 
 test "a straight lane has no end, and its leeway is on the inner side" {
-  by_rim = Lane { guide: :rim, shape: :straight, line: level_line, leeway: 20.0 }
+  by_rim = Lane { guide: :rim, head: :medium, shape: :straight, line: level_line, leeway: 20.0 }
   expect [57.0, 50.0, 30.0, 21.0].map(y => by_rim.distance_to(point(700.0, y)))
     == [7.0, 0.0, 0.0, 9.0]
 }
 
 test "beyond the end of a furrow's stretch, the distance is to that end" {
-  by_furrow = Lane { guide: :furrow(0), shape: :stretch, line: level_line }
+  by_furrow = Lane { guide: :furrow(0), head: :medium, shape: :stretch, line: level_line }
   places = [point(105.0, 54.0), point(95.0, 46.0), point(108.0, 54.0), point(65.0, 50.0)]
   expect places.map(place => by_furrow.distance_to(place)) == [4.0, 4.0, 5.0, 30.0]
 }

@@ -4,7 +4,7 @@ import ./edge { Edge }
 import ./furrows { Side }
 import ./garden { Garden }
 import ./grid { Point, angle_between, direction, height, is_on_sand, point, width }
-import ./guides { Lane, widest_sine }
+import ./guides { Lane, Shape, widest_sine }
 import ./rake { Head, Pose, pitch }
 import ./shore { Shore }
 import ./terrain { Terrain }
@@ -28,8 +28,10 @@ const rim = [
 pub data Outlook { head: Head, aim: Point, course: Point, held: Lane? }
 
 pub fn lanes_in_sight(garden: Garden, terrain: Terrain, outlook: Outlook) -> List<Lane> {
+  claim every lane in result { lane.head == outlook.head }
+
   var lanes = List<Lane>()
-  half_span = outlook.head.half_span()
+  (head, half_span) = (outlook.head, outlook.head.half_span())
 
   // The leeway is there because a hand that leans in toward one of these isn't pulling away.
   (berth, leeway) = (half_span + standoff, half_span)
@@ -37,20 +39,21 @@ pub fn lanes_in_sight(garden: Garden, terrain: Terrain, outlook: Outlook) -> Lis
     if grid.distance(stone.center, outlook.aim) > stone.reach() + berth + range { continue }
     if not terrain.stands_alone(stone) { continue }
     line = stone.edge_nearest(outlook.aim).moved_out(berth)
-    lanes.push(Lane { guide: :stone(index), shape: :ring(stone, berth), line, leeway })
+    lanes.push(Lane { guide: :stone(index), head, shape: :ring(stone, berth), line, leeway })
   }
 
   for index, island in terrain.islands {
     line = island.shore.edge_nearest(outlook.aim).moved_out(berth)
-    lanes.push(Lane { guide: :island(index), shape: :coast(island.shore, berth), line, leeway })
+    shape = Shape.coast(island.shore, berth)
+    lanes.push(Lane { guide: :island(index), head, shape, line, leeway })
   }
 
   for side in rim {
-    lanes.push(Lane { guide: :rim, shape: :straight, line: side.moved_out(berth), leeway })
+    lanes.push(Lane { guide: :rim, head, shape: :straight, line: side.moved_out(berth), leeway })
   }
 
   for side in garden.furrows.sides_abreast(garden.tray, outlook.aim) {
-    lanes.extend(lanes_by(side, outlook.head))
+    lanes.extend(lanes_by(side, head))
   }
 
   lanes.retain(lane => {
@@ -65,7 +68,7 @@ pub fn lanes_in_sight(garden: Garden, terrain: Terrain, outlook: Outlook) -> Lis
 // The rake can run beside an earlier stroke, or go over it again in the same furrows.
 fn lanes_by(side: Side, head: Head) -> List<Lane> {
   [head.half_span() + pitch, -head.half_span()].map(gap => {
-    Lane { guide: :furrow(side.stroke), shape: :stretch, line: side.edge.moved_out(gap) }
+    Lane { guide: :furrow(side.stroke), head, shape: :stretch, line: side.edge.moved_out(gap) }
   })
 }
 
@@ -85,7 +88,7 @@ fn bend(shore: Shore, from: Point, to: Point) -> F64 {
 }
 
 // Points along the guide itself, near where the rake is in its lane, to show what it's following.
-pub fn points_along(garden: Garden, terrain: Terrain, head: Head, lane: Lane) -> List<Point> {
+pub fn points_along(garden: Garden, terrain: Terrain, lane: Lane) -> List<Point> {
   match lane.guide {
     :stone(index) => List.filled_by(36, i => {
       stone = garden.tray.stones[index]
@@ -94,10 +97,10 @@ pub fn points_along(garden: Garden, terrain: Terrain, head: Head, lane: Lane) ->
     :island(index) => points_round(terrain.islands[index].shore)
     :furrow(stroke) => {
       marks = garden.furrows.some_marks_near(stroke, lane.line.at)
-      marks.filter_map(mark => side_toward(lane, mark.sides(garden.tray), head))
+      marks.filter_map(mark => side_toward(lane, mark.sides(garden.tray)))
     }
     :rim => {
-      wall = lane.line.moved_out(2.5 - head.half_span() - standoff)
+      wall = lane.line.moved_out(2.5 - lane.head.half_span() - standoff)
       List
         .filled_by(2 * width / 7, i => wall.at + wall.outward.perpendicular() * F64(7 * i - width))
         .filter(is_on_sand)
@@ -110,12 +113,13 @@ pub fn points_round(shore: Shore) -> List<Point> {
 }
 
 // Of a mark's sides, this finds the one that's most like the side that gave the lane.
-fn side_toward(lane: Lane, sides: [Side], head: Head) -> Point? {
+fn side_toward(lane: Lane, sides: [Side]) -> Point? {
   nearest = try sides
     .filter(side => side.edge.outward.dot(lane.line.outward) > 0.3)
-    .min_by(
-      side => lanes_by(side, head).map(other => lane.whole_cells_to(other.line.at)).min() else 0
-    )
+    .min_by(side => {
+      lanes_by(side, lane.head).map(other => lane.whole_cells_to(other.line.at)).min() else 0
+    })
+
   nearest.edge.at
 }
 

@@ -1,23 +1,20 @@
 // One pull of the rake, from when the hand comes down until it lifts.
 //
-// The hand leads a point called the aim, which eases onto the lane of a guide, or back to the hand
-// when there's none. The rake's head trails after the aim, unless it's sweeping round something.
+// For each cell that the hand moves, the stroke looks ahead for anything to sweep round, steers,
+// and tows the rake. The rake's head trails after the steering's aim, unless it's on a sweep.
 import ./approach { Approach }
 import ./fitting { Fitting }
 import ./garden { Garden }
 import ./grid { Point, distance }
 import ./guides { Guide, Lane }
-import ./hand { Hand }
-import ./lanes { Outlook, lanes_in_sight }
+import ./hand { Stride }
 import ./rake { Head, Pose, Rake, touches_no_stone }
 import ./ranking { sweep_for }
+import ./steering { Steering }
 import ./sweep { Sweep }
 import ./terrain { Terrain }
 import ./towed_rake { TowedRake }
 import ./towing { leash }
-
-// For each cell that the hand moves, the aim closes this much of the gap to where it belongs.
-const easing = 0.07
 
 // The most steps that the head takes for each of the hand's, when it has fallen behind.
 const hurry = 12
@@ -30,23 +27,16 @@ const detour_hurry = 3
 const last_hurry = 60
 
 pub type Stroke {
+  // Its furrows are known by this.
   number: Int,
+  steering: Steering,
   fitting: Fitting,
-  hand: Hand,
-  aim: Point,
-  takes_detours: Bool,
-  sweep: Sweep? = none,
-  pub readonly lane: Lane? = none,
-  // The head that the lane was found for.
-  pub readonly lane_head: Head,
-  // The lane that was followed for the last step.
-  held: Lane? = none,
   // This is none until the hand has shown which way it's going.
   towed: TowedRake? = none,
+  takes_detours: Bool,
+  sweep: Sweep? = none,
   pub readonly is_stuck: Bool = false,
 }
-  // The rake never has a lane that the hand has clearly pulled away from.
-  claim if @lane is some(lane) { lane.distance_to(@hand.at) <= 24.0 }
   // The rake that's shown and rakes is the one that's steered clear of shores.
   claim if @towed is some(towed) { towed.rake.head == @fitting.head }
 
@@ -57,14 +47,7 @@ pub fn Stroke.new(
   hand: Point,
   takes_detours: Bool = true,
 ) -> Stroke {
-  Stroke {
-    number,
-    fitting: Fitting(head, terrain),
-    lane_head: head,
-    hand: Hand(hand),
-    aim: hand,
-    takes_detours,
-  }
+  Stroke { number, steering: Steering(hand), fitting: Fitting(head, terrain), takes_detours }
 }
 
 pub fn Stroke.rake(self) -> Rake? { @towed?.rake }
@@ -73,7 +56,9 @@ pub fn Stroke.terrain(self) -> read Terrain { @fitting.terrain }
 
 pub fn Stroke.has_dug(self) -> Bool { @towed is some(towed) and towed.has_dug() }
 
-pub fn Stroke.guide(self) -> Guide? { @lane?.guide }
+pub fn Stroke.lane(self) -> read Lane? { @steering.lane }
+
+pub fn Stroke.guide(self) -> Guide? { @lane()?.guide }
 
 pub fn Stroke.is_going_round(self) -> Bool { @sweep is some(sweep) and sweep.is_begun() }
 
@@ -91,26 +76,22 @@ pub fn Stroke.choose_head(edit self, edit garden: Garden, head: Head) {
 
   if head == @fitting.chosen_head() { return }
   @fitting.choose(garden, head)
-  @lane = none
   @refit(edit garden)
-
-  // The guide goes on showing while the hand rests.
-  if @towed is not none and @held is not none { @find_lane(garden, @hand.course()) }
+  if @towed is not none { @steering.look_again(garden, @fitting) }
 }
 
 // Moves the hand in a straight line, a cell at a time, so that a quick stroke comes out the same as
 // a slow one.
 pub fn Stroke.pull(edit self, edit garden: Garden, to: Point, is_guided: Bool = true) {
-  claim not distance(@hand.at, to) >= 1.0
+  claim not distance(@steering.hand.at, to) >= 1.0
 
-  while distance(@hand.at, to) >= 1.0 {
-    @lane = none
-    stride = @hand.stride_toward(to)
+  while distance(@steering.hand.at, to) >= 1.0 {
+    stride = @steering.move_hand(to)
     if stride.is_under_way and @towed is none { @come_down(garden, stride.course, is_guided) }
     @refit(edit garden)
     pose = @towed?.going() else continue
     @look_ahead(pose)
-    @steer(garden, stride.step, stride.course, is_guided)
+    @steer(garden, stride, is_guided)
     @tow(edit garden, @pace(pose))
   }
 }
@@ -130,17 +111,11 @@ fn Stroke.come_down(edit self, garden: Garden, course: Point, is_guided: Bool) {
   proved require @towed is none
 
   @is_stuck = true
-  start = towing.place_to_come_down(@fitting.terrain, @fitting.head, @hand.trail) else return
+  wanted = @steering.hand.trail
+  start = towing.place_to_come_down(@fitting.terrain, @fitting.head, wanted) else return
   @fitting.enter_at(start)
-  outlook = Outlook { head: @fitting.head, aim: start, course, held: none }
-  first_lane = if is_guided { lane_for(garden, @fitting.terrain, outlook, start) } else { none }
-  @held = first_lane
-  pose = match first_lane {
-    some(lane) => Pose { center: lane.line.foot_of(start), facing: lane.line.along(course) }
-    none => Pose { center: start, facing: @first_facing(start, course) }
-  }
-
-  @aim = if first_lane is none { @hand.at } else { pose.center }
+  pose = @steering.set_out(garden, @fitting, start, course, is_guided)
+    else Pose { center: start, facing: @first_facing(start, course) }
   @towed = Rake.lower(@fitting.head, pose, garden.tray).map(TowedRake.new)
   @is_stuck = @towed is none
 }
@@ -167,17 +142,15 @@ fn Stroke.refit(edit self, edit garden: Garden) {
     return @fitting.put_on(awaited)
   }
 
-  pose = towed.going()
-  next = @fitting.ready_at(pose.center) else return
+  place = towed.rake.pose.center
+  next = @fitting.ready_at(place) else return
+  approach = @steering.approach(@fitting.head, towed.going())
   if not towed.change_head(edit garden, next.head) { return }
-  if @sweep is some(sweep) and not sweep.outlasts(@approach(pose), next.head, next.terrain) {
+  if @sweep is some(sweep) and not sweep.outlasts(approach, next.head, next.terrain) {
     @sweep = none
   }
 
-  if edit @held is some(held) {
-    held.guide = next.terrain.heir_to(held.guide, @fitting.terrain, pose.center)
-  }
-
+  @steering.hand_over(@fitting.terrain, next.terrain, place)
   @fitting.put_on(next)
   @is_stuck = false
 }
@@ -191,21 +164,21 @@ fn Stroke.first_facing(edit self, start: Point, course: Point) -> Point {
 }
 
 // Here and below, a pose faces the way that the rake is going.
-fn Stroke.approach(self, pose: Pose) -> Approach {
-  Approach {
-    head: @fitting.head,
-    pose,
-    hand: @hand.at,
-    course: @hand.course(),
-    line: @hand.line(),
-    held: @held?.guide,
-  }
-}
+fn Stroke.approach(self, pose: Pose) -> Approach { @steering.approach(@fitting.head, pose) }
 
 fn Stroke.look_ahead(edit self, pose: Pose) {
   if @takes_detours {
     @sweep = sweep_for(@fitting.terrain, @approach(pose), @sweep.take())
   }
+}
+
+fn Stroke.steer(edit self, garden: Garden, stride: Stride, is_guided: Bool) {
+  // Only a sweep keeps the rake from its guides.
+  claim if is_guided and not old @is_going_round() {
+    @steering.has_chosen_from_all(old @steering, garden, old @fitting, stride.course)
+  }
+
+  @steering.steer(garden, @fitting, stride, is_guided and not @is_going_round())
 }
 
 fn Stroke.pace(self, pose: Pose) -> Int {
@@ -216,49 +189,11 @@ fn Stroke.pace(self, pose: Pose) -> Int {
   hurry
 }
 
-fn lane_for(garden: Garden, terrain: Terrain, outlook: Outlook, hand: Point) -> Lane? {
-  guides.choose(lanes_in_sight(garden, terrain, outlook), outlook.aim, hand, outlook.held)
-}
-
-// A rake that's waiting to widen takes a lane of the wider one's, which leads it out to where
-// there's room. If there's none, it keeps to its own.
-fn Stroke.find_lane(edit self, garden: Garden, course: Point) {
-  outlook = Outlook { head: @fitting.chosen_head(), aim: @aim, course, held: @held }
-  @lane_head = outlook.head
-  @lane = lane_for(garden, @fitting.terrain, outlook, @hand.at)
-  if @lane is none and @fitting.awaited is not none {
-    @lane_head = @fitting.head
-    @lane = lane_for(garden, @fitting.terrain, Outlook { ..outlook, head: @fitting.head }, @hand.at)
-  }
-}
-
-fn Stroke.steer(edit self, garden: Garden, step: Point, course: Point, is_guided: Bool) {
-  // Except on a detour, the lane is chosen from all those in sight, by where the aim and the hand
-  // really are. They're for the head that's in the sand, or for one that's awaited.
-  claim if is_guided and not old @is_going_round() {
-    seen = Outlook { head: @lane_head, aim: old @aim, course, held: old @held }
-    (@lane_head == old @fitting.head or @lane_head == old @fitting.awaited?.head)
-      and if lanes_in_sight(garden, old @fitting.terrain, seen) returns offered {
-        identical(@lane, guides.choose(offered, old @aim, @hand.at, old @held))
-      }
-  }
-
-  if is_guided and not @is_going_round() { @find_lane(garden, course) } else { @lane = none }
-  @held = @lane
-  if @lane is some(lane) {
-    // Along the lane, the aim keeps up with the hand. Across it, only the lane counts.
-    along = lane.line.along(course)
-    @aim += along * (@hand.at - @aim).dot(along).clamp(-2.0, 2.0)
-    @aim = @aim.mix(lane.line.foot_of(@aim), easing)
-  } else {
-    @aim = (@aim + step).mix(@hand.at, easing)
-  }
-}
-
 fn Stroke.tow(edit self, edit garden: Garden, most_steps: Int) {
   @is_stuck = false
   for _ in 0..most_steps {
-    aim = @next_aim(@towed?.going() else return) else return
+    pose = @towed?.going() else return
+    aim = @next_aim(pose) else return
 
     // Only the hand turns the rake back. A sweep that has to double back pivots it.
     pivots = @is_going_round()
@@ -277,12 +212,7 @@ fn Stroke.next_aim(self, pose: Pose) -> Point? {
     return sweep.next_aim(@fitting.approach_on(sweep, @approach(pose)))
   }
 
-  if distance(pose.center, @aim) <= leash { return none }
-  aim = match @lane?.shape {
-    some(:coast(shore, _)) => lanes.aim_along(shore, pose, @aim)
-    else => @aim
-  }
-
+  aim = try @steering.next_aim(pose)
   if @takes_detours and @approach(pose).should_wait(@fitting.terrain, aim) { return none }
   aim
 }

@@ -153,8 +153,11 @@ test "however the hand moves, no tooth is near a stone and no grain is lost" (
     Stroke(0, head, Terrain.of(garden, head), point(270.0 + F64(start.0), 130.0 + F64(start.1)))
   for (x, y) in path {
     to = point(270.0 + F64(x), 130.0 + F64(y))
-    while distance(stroke.hand.at, to) >= 2.0 {
-      stroke.pull(edit garden, stroke.hand.at + (to - stroke.hand.at).normalize_or_zero() * 1.5)
+    while distance(stroke.steering.hand.at, to) >= 2.0 {
+      stroke.pull(
+        edit garden,
+        stroke.steering.hand.at + (to - stroke.steering.hand.at).normalize_or_zero() * 1.5,
+      )
       rake = stroke.rake() else continue
       for tooth in 0..head.teeth {
         expect garden.tray.stones.all(stone => stone.gap_to(head.tooth_at(rake.pose, tooth)) > 2.0)

@@ -59,8 +59,12 @@ fn TowedRake.mark_furrows(edit self, edit garden: Garden, stroke: Int, from: Pos
   @last_marked = to
 }
 
-// Returns false, and changes nothing, if one of the new teeth would come down on a stone.
+// Returns false if one of the new teeth would come down on a stone.
 pub fn TowedRake.change_head(edit self, edit garden: Garden, head: Head) -> Bool {
+  claim result == touches_no_stone(head, old @rake.pose, old @rake.pose, old garden.tray.stones)
+  claim if result { @rake.head == head and identical(@rake.pose, old @rake.pose) }
+  claim if not result { identical(self, old self) and identical(garden, old garden) }
+
   refitted = Rake.lower(head, @rake.pose, garden.tray) else return false
   @lift(edit garden, staying: head.teeth)
   @rake = refitted
