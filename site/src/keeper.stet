@@ -3,7 +3,7 @@ import browser
 import router
 import storage
 import widgets/toasts
-import ./keepsake { Keepsake, Packer, parts_of, seal_size, unpack }
+import ./keepsake { Keepsake, Packer, checksum_size, parts_of, unpack }
 import ./ledger { Edition, Ledger }
 import ./state
 
@@ -25,9 +25,9 @@ type Found = nothing | garden(Keepsake) | unreadable
 
 var ledger = Ledger()
 
-// The end of the file as this tab last saw it, which tells one garden from another. It's empty if
-// there was no file, and none if the browser wouldn't say.
-var seal: List<u8>? = none
+// The checksum of the file as this tab last saw it, which tells one garden from another. It's empty
+// if there was no file, and none if the browser wouldn't say.
+var last_checksum: List<u8>? = none
 
 // The browser says only that the file may have changed, as it does to any page that comes back by
 // the Back button.
@@ -57,25 +57,25 @@ task open_garden {
 fn find_garden() -> Found {
   stored = await Storage.get_file(file_key)
   if stored is :missing {
-    @seal = []
+    @last_checksum = []
     return :nothing
   }
 
   :found(file) = stored else return :unreadable
   packed = await Files.read_bytes(file) else return :unreadable
-  @seal = seal_of(packed)
+  @last_checksum = checksum_of(packed)
   unpack(packed).map(Found.garden) else :unreadable
 }
 
-fn seal_of(packed: [u8]) -> List<u8> { packed[max(packed.size - seal_size, 0)..].list() }
+fn checksum_of(packed: [u8]) -> List<u8> { packed[max(packed.size - checksum_size, 0)..].list() }
 
-fn find_seal() -> List<u8>? {
+fn find_checksum() -> List<u8>? {
   match await Storage.get_file(file_key) {
     :missing => []
     :failed(_) => none
     :found(file) => {
       size = Files.size(file)
-      await Files.read_bytes(Files.slice(file, max(size - seal_size, 0), size))
+      await Files.read_bytes(Files.slice(file, max(size - checksum_size, 0), size))
     }
   }
 }
@@ -83,14 +83,14 @@ fn find_seal() -> List<u8>? {
 // Gives way if another tab has kept its garden since this one last looked.
 fn look_for_a_newer_garden() {
   had_news = replace(edit @has_news, false)
-  found = await find_seal()
-  is_newer = match (found, @seal) {
+  found = await find_checksum()
+  is_newer = match (found, @last_checksum) {
     (some(stored), some(known)) => not stored.is_empty() and stored != known
     else => had_news
   }
 
   if is_newer { @ledger.give_way() }
-  if found is not none { @seal = found }
+  if found is not none { @last_checksum = found }
 }
 
 live is_due = @ledger.is_due(state.edition, state.play.finished_garden().is_at_rest())
@@ -136,7 +136,7 @@ fn keep(edition: Edition, packed: [u8]) {
   if not @ledger.offer(edition) { return }
   file = Files.from_bytes(file_key, "application/octet-stream", packed)
   is_kept = await Storage.set_file(file_key, file)
-  if is_kept { @seal = seal_of(packed) }
+  if is_kept { @last_checksum = checksum_of(packed) }
   if @ledger.hear_answer(is_kept) {
     toasts.show(
       "This browser can't keep your garden just now. Save a picture if you like it.",

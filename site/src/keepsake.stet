@@ -13,8 +13,8 @@ import ./picture/light { Hour }
 const cells_in_a_part = cell_count / 8
 const marks_in_a_part = 1000
 
-// How many bytes the checksum takes.
-pub const seal_size = 4
+// In bytes.
+pub const checksum_size = 4
 
 pub data Keepsake { garden: Garden, hour: Hour }
 
@@ -50,8 +50,8 @@ pub fn Packer.finish(take self) -> List<u8> {
 
 // This is none if the bytes have been damaged, or if their garden breaks a rule.
 pub fn unpack(packed: [u8]) -> Keepsake? {
-  if packed.size < seal_size { return none }
-  body = packed[..packed.size - seal_size]
+  if packed.size < checksum_size { return none }
+  body = packed[..packed.size - checksum_size]
   if packed.le32(body.size) != crc.crc32(0, body) { return none }
 
   var at = 0, grains = List<Grains>(), marks = List<Mark>()

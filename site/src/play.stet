@@ -46,7 +46,7 @@ pub type Play {
   pub readonly gesture: Gesture = :idle,
   pub readonly breeze_seconds: F64 = 0.0,
   // How many changes the person has finished. Undoing one is another.
-  changes: Int = 0,
+  pub readonly changes: Int = 0,
   // The garden as it was when the gesture began.
   before: Garden? = none,
   history: undo.History<Garden> = undo.History<Garden>.new(max_steps: undo_steps),
@@ -218,9 +218,10 @@ pub fn Play.finished_garden(self) -> read Garden {
   if @before is some(before) { before } else { @garden }
 }
 
-pub fn Play.edition(self) -> Edition {
+// A play knows nothing of the light, so the caller says how many times that has moved.
+pub fn Play.edition(self, lights: Int) -> Edition {
   garden = @finished_garden()
-  Edition { changes: @changes, gusts: garden.gusts, slides: garden.slides }
+  Edition { changes: @changes, lights, gusts: garden.gusts, slides: garden.slides }
 }
 
 // Whether leaving now would lose something that the person has begun.

@@ -273,7 +273,7 @@ test "the garden that's to be kept never changes without its edition changing" (
     before = copy play
     take_step(edit play, edit kit, step)
     _ = play.advance(0.05)
-    if play.edition() != before.edition() { continue }
+    if play.edition(0) != before.edition(0) { continue }
     expect play.finished_garden().tray == before.finished_garden().tray
     expect play.finished_garden().fences == before.finished_garden().fences
   }
@@ -281,17 +281,17 @@ test "the garden that's to be kept never changes without its edition changing" (
 
 test "a stone that's being carried is kept where it stood, whatever the breeze does meanwhile" {
   var play = with_two_stones()
-  (tray, edition) = (copy play.garden.tray, play.edition())
+  (tray, edition) = (copy play.garden.tray, play.edition(0))
   play.press(mason, point(200.0, 200.0))
   expect not play.is_midway()
   play.move_to(mason, point(380.0, 200.0))
   play.blow(2.0)
   expect play.is_midway() and centers(play).size == 1
-  expect play.finished_garden().tray == tray and play.edition() == edition
+  expect play.finished_garden().tray == tray and play.edition(0) == edition
 
   // A refusal isn't a change.
   expect play.release() == :stone_in_the_way
-  expect play.edition() == edition and not play.is_midway()
+  expect play.edition(0) == edition and not play.is_midway()
 }
 
 test "undo, redo, smoothing, clearing and the gardener's work are each a change" {
@@ -301,17 +301,17 @@ test "undo, redo, smoothing, clearing and the gardener's work are each a change"
   for step in [Step.undo, :redo, :redo, :level, :blow, :tend, :interrupt] {
     take_step(edit play, edit kit, step)
     _ = play.advance(0.5)
-    counts.push(play.edition().changes)
+    counts.push(play.changes)
   }
 
   for _ in 0..2 { play.start_over(false) }
-  expect counts == [4, 5, 5, 6, 6, 6, 7] and play.edition().changes == 8
+  expect counts == [4, 5, 5, 6, 6, 6, 7] and play.changes == 8
 }
 
 test "a breeze over level sand changes nothing that needs keeping" {
   var play = Play(Garden(), 0)
   play.blow(3.0)
-  expect play.edition() == Edition {}
+  expect play.edition(0) == Edition {}
 }
 
 test "what the breeze does during a press that changes nothing is no change of the person's" {
@@ -321,9 +321,9 @@ test "what the breeze does during a press that changes nothing is no change of t
   }
 
   play.undo()
-  (tray, changes) = (copy play.garden.tray, play.edition().changes)
+  (tray, changes) = (copy play.garden.tray, play.changes)
   play.press(Kit { tool: each(Tool.rake, :trowel) }, point(400.0, 420.0))
   play.blow(1.0)
   expect play.release() is none and play.garden.tray != tray
-  expect play.edition().changes == changes and play.can_redo()
+  expect play.changes == changes and play.can_redo()
 }

@@ -4,7 +4,6 @@ import ./garden/garden { Garden, Refusal, most_fences, most_stones }
 import ./garden/grid { Area, Point }
 import ./garden/rake { Head }
 import ./keepsake { Keepsake }
-import ./ledger { Edition }
 import ./opening { opening_play }
 import ./picture/light { Hour }
 import ./play { Play }
@@ -26,7 +25,7 @@ pub var holder: Input = :keys
 
 var light_changes = 0
 
-pub live edition = Edition { ..@play.edition(), lights: @light_changes }
+pub live edition = @play.edition(@light_changes)
 
 pub fn open_afresh() {
   @play = opening_play(first_seed())

@@ -66,7 +66,7 @@ test "a stroke goes from five furrows to three and then seven, and loses no grai
 
 test "a stroke is one step to undo, however often its width changes" (heads: [Head; 12]) {
   var play = after_row(List.filled_by(12, i => (heads[i], 140.0 + 7.0 * F64(i))))
-  expect play.garden.tray != Tray() and play.edition().changes == 1
+  expect play.garden.tray != Tray() and play.changes == 1
   play.undo()
   expect play.garden.tray == Tray() and not play.can_undo()
 }

@@ -29,7 +29,7 @@ pub type Garden {
   pub readonly furrows: Furrows,
   pub readonly fences: List<Fence> = [],
   // The column that the breeze will reach next. Gust after gust crosses the tray.
-  gust: Int = 0,
+  breeze_column: Int = 0,
   strokes_made: Int = 0,
   // How many times the breeze has moved sand, and how many times sand has slid.
   pub readonly gusts: Int = 0,
@@ -210,8 +210,8 @@ pub fn Garden.blow(edit self, columns: Int) {
 
   for _ in 0..columns {
     // A gust sets nothing sliding, so its sand only has to be redrawn.
-    if breeze.blow(edit @tray, edit @changed, @fences, @gust) { @gusts += 1 }
-    @gust = (@gust + 1) % width
+    if breeze.blow(edit @tray, edit @changed, @fences, @breeze_column) { @gusts += 1 }
+    @breeze_column = (@breeze_column + 1) % width
   }
 }
 
