@@ -1,4 +1,5 @@
-// How a rake and its hand stand to a stone or an island, and whether a stone is in their way.
+// How a rake and its hand stand to a stone, an island or a fence, and the measures that every sweep
+// round one goes by.
 import ./edge { Edge }
 import ./flank { Flank }
 import ./grid { Point, angle_between, direction, distance }
@@ -16,17 +17,21 @@ pub const widest_swerve = 1.9
 // are this far from what it went round.
 pub const longest_tail = 120.0
 
+// The cosine of 171 degrees, which is 9 short of straight in toward an edge. Any straighter, and
+// sliding along the edge gains too little for `towing.next_pose`, so the rake would count as stuck.
+const straight_in = -0.988
+
 // `pose` faces the way that the rake is going, and `course` is the way that the hand is. `line` is
 // the hand's way over a longer stretch, so that a shaky hand hardly moves it.
 pub data Approach { head: Head, pose: Pose, hand: Point, course: Point, line: Point, held: Guide? }
 
-// The middle of the head passes this far from a stone, as it does in a ring.
+// The middle of the head passes this far from a thing, as it does in a ring.
 pub fn Approach.berth(self) -> F64 { @head.half_span() + standoff }
 
 // On a circle this wide, even the inmost tooth goes forward.
 pub fn Approach.turning_radius(self) -> F64 { max(@berth(), leash) }
 
-// How near to a stone the head can come, and still swing either way.
+// How near to a thing the head can come, and still swing either way.
 pub fn Approach.swinging_room(self) -> F64 {
   claim 37.0 <= result <= 74.0
 
@@ -36,7 +41,7 @@ pub fn Approach.swinging_room(self) -> F64 {
 // A rake that's further than this from the hand makes for it, even if it isn't behind it.
 pub fn Approach.longest_wait(self) -> F64 { @swinging_room() + leash }
 
-// A hand that passes further than this from a stone needs no detour, since the rake glances off.
+// A hand that passes further than this from a thing needs no sweep, since the rake glances off.
 pub fn Approach.margin(self) -> F64 { @berth() / 2.0 }
 
 // Whether a place is too near a stone for the head to stand there.
@@ -111,19 +116,20 @@ pub fn Approach.is_in_the_way(self, stone: Stone, guide: Guide, is_awaited: Bool
   is_ringing_another = @is_ringing_other_than(guide) and not @has_reached(stone)
   is_head_on = [@pose.facing, @line].all(course => meets(@pose.center, course, stone, @margin()))
 
-  // A hand that has only been leaning on the stone may go on across it.
+  // A hand that has only been leaning on the stone may go on across it. The point where it counts
+  // as doing so is measured from the center toward the rake, and is further in if the stone is the
+  // guide.
   near_side = (@pose.center - stone.center).normalize_or_zero()
-  deepest_lean = stone.radius * if @held == guide { -0.5 } else { 0.3 }
-  is_across = (@hand - stone.center).dot(near_side) < deepest_lean
+  tipping_point = stone.radius * if @held == guide { -0.5 } else { 0.3 }
+  is_across = (@hand - stone.center).dot(near_side) < tipping_point
   (is_head_on and not is_ringing_another) or is_across
 }
 
-// Whether a rake that's on no detour should wait, and not turn or push toward `aim`. It should if
+// Whether a rake that's on no sweep should wait, and not turn or push toward `aim`. It should if
 // `aim` is at a stone or an island, and the rake is ahead of it or all but straight out from it.
 pub fn Approach.should_wait(self, terrain: Terrain, aim: Point) -> Bool {
   toward = (aim - @pose.center).normalize_or_zero()
   is_ahead = toward.dot(@pose.facing) < 0.0 and @course.dot(@pose.facing) > 0.0
-  straight_in = -0.988
   waits_at_stone = terrain.stones.any(stone => {
     @is_at(stone, aim)
       and terrain.stands_alone(stone)

@@ -1,4 +1,4 @@
-// The way round a stone that the hand is drawn across.
+// The way round a stone that the hand is drawn across, where that isn't part of an island.
 //
 // A rake that's headed for a stone hangs back while it still has room to swing. When the hand
 // reaches the stone, the rake picks a side, and keeps to it until it's behind the hand again.

@@ -122,11 +122,11 @@ test "in a bay, the rake stops in a pocket of stones, and doesn't back out or sp
   expect track.stroke.is_stuck and track.poses().all(pose => pose.facing.x > 0.0)
 }
 
-test "a stroke that's lifted short of a stone rakes as far as it would with no detours" {
+test "a stroke that's lifted short of a stone rakes as far as it would with no sweeps" {
   (head, start) = (each(Head.all), each(200.0, 290.0))
-  trays = [true, false].map(takes_detours => {
+  trays = [true, false].map(takes_sweeps => {
     var garden = garden_with([stone_at(400.0, 250.0)])
-    var stroke = Stroke(0, head, Terrain.of(garden, head), point(start, 250.0), takes_detours)
+    var stroke = Stroke(0, head, Terrain.of(garden, head), point(start, 250.0), takes_sweeps)
     stroke.pull(edit garden, point(358.0 - head.half_span(), 250.0))
     expect stroke.finish(edit garden)
     garden.tray

@@ -29,16 +29,15 @@ pub fn rake_at_once(edit garden: Garden, take passes: List<Pass>) {
   while not gardener.is_done() { gardener.step(edit garden) }
 }
 
-// The gardener's hand is steady, so it needs no guides. Its passes end where a stone is in the way,
-// so it takes no detours.
+// The gardener's hand is steady, so it needs no guides. Its passes end where something is in the
+// way, so it takes no sweeps.
 fn Gardener.step(edit self, edit garden: Garden) {
   place = @passes[0].path[@next_point]
   if edit @stroke is some(stroke) {
     stroke.pull(edit garden, place, is_guided: false)
   } else {
     terrain = terrain_in(garden)
-    @stroke =
-      Stroke(garden.number_a_stroke(), @passes[0].head, terrain, place, takes_detours: false)
+    @stroke = Stroke(garden.number_a_stroke(), @passes[0].head, terrain, place, takes_sweeps: false)
   }
 
   @next_point += 1

@@ -30,12 +30,12 @@ pub fn Head.tooth_at(self, pose: Pose, tooth: Int) -> Point {
 }
 
 // A rectangle that holds all that a tooth touches as it goes straight from one pose to another.
-pub fn Head.sweep(self, tooth: Int, from: Pose, to: Pose) -> Area {
+pub fn Head.area_crossed(self, tooth: Int, from: Pose, to: Pose) -> Area {
   Area.spanning(@tooth_at(from, tooth), @tooth_at(to, tooth), tooth_radius)
 }
 
 pub spec fn touches_no_stone(head: Head, from: Pose, to: Pose, stones: [Stone]) -> Bool {
-  every tooth in 0..head.teeth { has_no_stone(head.sweep(tooth, from, to), stones) }
+  every tooth in 0..head.teeth { has_no_stone(head.area_crossed(tooth, from, to), stones) }
 }
 
 spec fn has_no_stone(area: Area, stones: [Stone]) -> Bool {
@@ -88,7 +88,7 @@ fn is_way_clear(head: Head, from: Pose, to: Pose, tray: Tray) -> Bool {
   claim result == touches_no_stone(head, from, to, tray.stones)
 
   for tooth in 0..head.teeth {
-    if not is_open(head.sweep(tooth, from, to), tray) { return false }
+    if not is_open(head.area_crossed(tooth, from, to), tray) { return false }
   }
 
   true

@@ -1,4 +1,5 @@
-// The way round a shore, which is usually that of an island that the hand is drawn across.
+// The way round a shore, which is that of an island that the hand is drawn across. A `Dodge`
+// follows one too, and then it may be a lone stone's.
 //
 // It starts as a detour round a stone does. But an island can be as long as the tray, so the rake
 // may have to go far to one side, or on ahead of the hand, before it can come back to it.
@@ -186,7 +187,7 @@ pub fn Rounding.is_ended_by_hand(self, approach: Approach) -> Bool {
 
 // A rake that has passed the hand would have to go all the way round again.
 fn Rounding.has_passed_hand(self, approach: Approach) -> Bool {
-  if @stage != :catching_up or not opposition(@shore, approach) < 0.0 { return false }
+  if @stage != :catching_up or opposition(@shore, approach) >= 0.0 { return false }
   bypass = @bypass(approach)
   bypass.bearing(@flank, approach.hand) < 0.0 and not bypass.is_clear_on_either_flank()
 }

@@ -19,9 +19,9 @@ import ./towing { leash }
 // The most steps that the head takes for each of the hand's, when it has fallen behind.
 const hurry = 12
 
-// On a detour it takes only this many, so that it's seen to sweep round and doesn't jump. It takes
+// On a sweep it takes only this many, so that it's seen to go round and doesn't jump. It takes
 // more if it has been left far behind.
-const detour_hurry = 3
+const sweep_hurry = 3
 
 // When the hand lifts, it takes enough to make up for having hung back.
 const last_hurry = 60
@@ -33,7 +33,8 @@ pub type Stroke {
   fitting: Fitting,
   // This is none until the hand has shown which way it's going.
   towed: TowedRake? = none,
-  takes_detours: Bool,
+  // Without sweeps, the rake neither goes round things nor hangs back from them.
+  takes_sweeps: Bool,
   sweep: Sweep? = none,
   pub readonly is_stuck: Bool = false,
 }
@@ -45,9 +46,9 @@ pub fn Stroke.new(
   head: Head,
   take terrain: Terrain,
   hand: Point,
-  takes_detours: Bool = true,
+  takes_sweeps: Bool = true,
 ) -> Stroke {
-  Stroke { number, steering: Steering(hand), fitting: Fitting(head, terrain), takes_detours }
+  Stroke { number, steering: Steering(hand), fitting: Fitting(head, terrain), takes_sweeps }
 }
 
 pub fn Stroke.rake(self) -> Rake? { @towed?.rake }
@@ -98,7 +99,8 @@ pub fn Stroke.pull(edit self, edit garden: Garden, to: Point, is_guided: Bool = 
 
 // Returns whether the stroke has dug at all.
 pub fn Stroke.finish(take self, edit garden: Garden) -> ignorable Bool {
-  // The hand has stopped short of the stone, so the rake has no more reason to hang back.
+  // The hand has stopped short of the stone, the island or the fence, so the rake has no more
+  // reason to hang back.
   if @sweep.take() is some(sweep) and not sweep.is_begun() { @tow(edit garden, last_hurry) }
 
   if @towed is some(towed) { towed.lift(edit garden) }
@@ -155,7 +157,7 @@ fn Stroke.refit(edit self, edit garden: Garden) {
   @is_stuck = false
 }
 
-// Close in front of a stone, the rake comes down already turned to go round it.
+// Close in front of something, the rake comes down already turned to go round it.
 fn Stroke.first_facing(edit self, start: Point, course: Point) -> Point {
   pose = Pose { center: start, facing: course }
   @look_ahead(pose)
@@ -167,7 +169,7 @@ fn Stroke.first_facing(edit self, start: Point, course: Point) -> Point {
 fn Stroke.approach(self, pose: Pose) -> Approach { @steering.approach(@fitting.head, pose) }
 
 fn Stroke.look_ahead(edit self, pose: Pose) {
-  if @takes_detours {
+  if @takes_sweeps {
     @sweep = sweep_for(@fitting.terrain, @approach(pose), @sweep.take())
   }
 }
@@ -183,7 +185,7 @@ fn Stroke.steer(edit self, garden: Garden, stride: Stride, is_guided: Bool) {
 
 fn Stroke.pace(self, pose: Pose) -> Int {
   if @sweep is some(sweep) and sweep.is_begun() {
-    return (sweep.lag(@approach(pose)) / leash).to_int_clamped(detour_hurry, hurry)
+    return (sweep.lag(@approach(pose)) / leash).to_int_clamped(sweep_hurry, hurry)
   }
 
   hurry
@@ -213,6 +215,6 @@ fn Stroke.next_aim(self, pose: Pose) -> Point? {
   }
 
   aim = try @steering.next_aim(pose)
-  if @takes_detours and @approach(pose).should_wait(@fitting.terrain, aim) { return none }
+  if @takes_sweeps and @approach(pose).should_wait(@fitting.terrain, aim) { return none }
   aim
 }

@@ -1,11 +1,10 @@
 // How the garden lies on the canvas. On a tall screen it's turned on its side, to fill more of it.
-import ../garden/grid { Point, height, point, width }
+import ../garden/grid { Point, point, width }
 
 // The width of the wooden frame round the sand.
 pub const frame = 22.0
 
 pub const scene_width = F64(width) + 2.0 * frame
-pub const scene_height = F64(height) + 2.0 * frame
 
 // The size of the canvas, in any kind of pixels.
 pub data Layout { width: F64, height: F64 }
