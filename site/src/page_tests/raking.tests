@@ -111,3 +111,18 @@ test "near the rim, the rake follows it, and the page says so" {
   for y in [17.0, 27.0, 37.0, 47.0] { expect visitor.sees_furrow(400.0, y) }
   expect visitor.sees_smooth_sand(400.0, 62.0)
 }
+
+test "README.md's first ring follows its stone all the way round" {
+  set_time_limit(2m)
+  visitor = arrive()
+  visitor.set_stones("Medium", [(384.0, 256.0)])
+  visitor.tab.click("Rake")
+  visitor.press_at(444.0, 256.0)
+  for turn in List.filled_by(15, i => F64(i + 1) / 2.0) {
+    visitor.move_to(384.0 + 60.0 * turn.cos(), 256.0 + 60.0 * turn.sin())
+    expect visitor.caption() == "Following a stone."
+  }
+
+  visitor.let_go()
+  expect visitor.sees_furrow_below(384.0, 190.0) and visitor.sees_smooth_sand(384.0, 150.0)
+}
