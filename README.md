@@ -165,7 +165,7 @@ storage are only tested. A frozen tab and the Back button were checked by hand.
 
 - Two stones are in one island if the gap between them is under 30 cells for three teeth, 50 for five or
   70 for seven. Any stone or island that's inside a shore, or that close to it, joins too. Fences and the
-  rim join nothing.
+  rim join nothing. Islands follow from the stones as they stand.
 - An island guides the rake as a lone stone does, in place of its stones, and its shore is a wall to a
   rake that's outside it.
 - A rake that comes down inside a shore is guided and stopped by the stones singly, until it has come out
